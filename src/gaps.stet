@@ -1,0 +1,83 @@
+// Decides which of the gaps between a herd's fixes can be trusted.
+import ./ground { Point }
+
+// Seconds since 1970 began in UTC, for any time in the years 0 to 9999.
+pub type Instant = Int where -62_167_219_200 <= it <= 253_402_300_799
+
+// Where a herd was at one time.
+pub data Fix { time: Instant, place: Point }
+
+// The time between a fix and the same herd's next one.
+pub data Gap { from: Fix, to: Fix } where from.time <= to.time
+
+pub fn Gap.seconds(self) -> Int { @to.time - @from.time }
+
+pub fn Gap.meters(self) -> F64 { @from.place.distance(@to.place) }
+
+pub data Limits { max_seconds: u32, max_meters_per_hour: Speed }
+pub type Speed = Int where 0 <= it <= 1_000_000_000
+
+pub type Reason = too_long | too_fast
+pub data Exclusion { gap: Gap, reason: Reason }
+
+// Whether a gap is short enough, and could be covered in a straight line at the top speed. The
+// speeds are compared as squares, which is exact and needs no special case for a gap of no time.
+pub spec fn is_plausible(from: Fix, to: Fix, limits: Limits) -> Bool {
+  seconds = to.time - from.time
+  east = to.place.x - from.place.x
+  north = to.place.y - from.place.y
+  reach = limits.max_meters_per_hour * seconds
+  seconds <= limits.max_seconds and (east * east + north * north) * 3600 * 3600 <= reach * reach
+}
+
+// Returns why the gap has to be excluded, or none if it's accepted.
+fn Limits.objection(self, gap: Gap) -> Reason? {
+  claim (result is none) == is_plausible(gap.from, gap.to, self)
+  claim (result == :too_long) == (gap.to.time - gap.from.time > @max_seconds)
+
+  if gap.seconds() > @max_seconds { return :too_long }
+  reach = i128(@max_meters_per_hour * gap.seconds())
+  needed = i128(gap.from.place.squared_distance(gap.to.place)) * 3600 * 3600
+  if needed > reach * reach { :too_fast } else { none }
+}
+
+// One herd's gaps. Both lists are in order of time.
+pub data Screening { accepted: List<Gap>, excluded: List<Exclusion> }
+
+pub fn screen(fixes: [Fix], limits: Limits) -> Screening {
+  require not fixes.is_empty(), every i in 1..fixes.size { fixes[i - 1].time <= fixes[i].time }
+
+  // Only plausible gaps are accepted, and only implausible ones are excluded.
+  claim every gap in result.accepted { is_plausible(gap.from, gap.to, limits) }
+  claim every listed in result.excluded { not is_plausible(listed.gap.from, listed.gap.to, limits) }
+
+  // No gap is dropped silently, or counted twice.
+  claim every i in 1..fixes.size {
+    result.accepted.any(gap => gap.from == fixes[i - 1] and gap.to == fixes[i])
+      or result.excluded.any(
+        listed => listed.gap.from == fixes[i - 1] and listed.gap.to == fixes[i]
+      )
+  }
+
+  claim result.accepted.size + result.excluded.size == fixes.size - 1
+
+  // Every second from the first fix to the last is accounted for.
+  claim result.accepted.sum(gap => gap.seconds())
+      + result.excluded.sum(listed => listed.gap.seconds())
+    == fixes[fixes.size - 1].time - fixes[0].time
+
+  var accepted = List<Gap>(), excluded = List<Exclusion>()
+  for at in 1..fixes.size {
+    invariant accepted.sum(gap => gap.seconds()) + excluded.sum(listed => listed.gap.seconds())
+      == fixes[at - 1].time - fixes[0].time
+
+    gap = Gap { from: fixes[at - 1], to: fixes[at] }
+    if limits.objection(gap) is some(reason) {
+      excluded.push(Exclusion { gap, reason })
+    } else {
+      accepted.push(gap)
+    }
+  }
+
+  Screening { accepted, excluded }
+}
