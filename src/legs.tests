@@ -1,0 +1,37 @@
+import ./gaps { Fix }
+import ./ground { Point }
+
+fn resting(start: Instant, end: Instant) -> Gap {
+  place = Point { x: 0, y: 0 }
+  Gap { from: Fix { time: start, place }, to: Fix { time: end, place } }
+}
+
+fn seconds_by_month(gap: Gap) -> List<Int> {
+  by_month([gap]).map(legs => legs.sum(leg => leg.seconds()))
+}
+
+fn instant(text: Str) -> Instant { (time.parse(text) else panic("that's a time")).seconds() }
+
+fn seconds_between(start: Str, end: Str) -> List<Int> {
+  seconds_by_month(resting(instant(start), instant(end)))
+}
+
+test seconds_between {
+  "2024-01-31T23:59:50Z", "2024-03-01T00:00:07Z" => [10, 29 * 86_400, 7, 0, 0, 0, 0, 0, 0, 0, 0, 0]
+  "1969-12-31T23:59:59Z", "1970-01-01T00:00:02Z" => [2, 0, 0, 0, 0, 0, 0, 0, 0, 0, 0, 1]
+  "2025-06-30T23:00:00Z", "2025-07-01T00:00:00Z" => [0, 0, 0, 0, 0, 3600, 0, 0, 0, 0, 0, 0]
+  "9999-12-31T23:59:58Z", "9999-12-31T23:59:59Z" => [0, 0, 0, 0, 0, 0, 0, 0, 0, 0, 0, 1]
+  "2025-06-01T00:00:00Z", "2025-06-01T00:00:00Z" => [0, 0, 0, 0, 0, 0, 0, 0, 0, 0, 0, 0]
+}
+
+type Hour = Int where -1_000_000 <= it <= 2_000_000
+type Hours = Int where 0 <= it <= 2000
+
+test "each hour is counted in the month in which it passed" (first: Hour, count: Hours) {
+  var expected = List.filled(12, 0)
+  for hour in first..first + count {
+    expected[time.date(Moment.from_seconds(hour * 3600)).month - 1] += 3600
+  }
+
+  expect seconds_by_month(resting(first * 3600, (first + count) * 3600)) == expected
+}
