@@ -17,3 +17,16 @@ pub fn Point.squared_distance(self, other: Point) -> Int {
 pub fn Point.distance(self, other: Point) -> F64 { F64(@squared_distance(other)).sqrt() }
 
 expect Point { x: -1, y: 2 }.distance(Point { x: 2, y: -2 }) == 5.0
+
+pub type CellMeters = Int where 1 <= it <= 100_000
+pub const max_side = 10_000
+pub type Side = Int where 1 <= it <= max_side
+
+// The map's square cells. Columns count from the west, and rows from the south.
+pub data Grid {
+  west: Coordinate,
+  south: Coordinate,
+  cell_meters: CellMeters,
+  columns: Side,
+  rows: Side,
+}

@@ -1,0 +1,117 @@
+// A blur is some seconds that are spread over the cells around a point, as a Gaussian.
+//
+// No cell's share is ever rounded by itself. What's rounded is the running total at each edge
+// between cells, and a cell gets the difference between its two edges: first for the rows, and then
+// along each row. Those differences add up to the whole, and any one of them can be worked out
+// without the others, so threads that share a blur needn't talk.
+//
+// A cell's fair share is often less than a second, so rounding to the nearest would leave stripes.
+// Each rounding adds a pseudorandom fraction, the dither, which makes it right on average.
+import ./ground { Grid }
+
+// Fractions are in fixed point. A fraction of a blur's seconds fits in 32 bits.
+const fraction_bits = 15
+const whole = 1 << fraction_bits
+pub const max_seconds = 65_535
+
+pub type Fraction = u32 where it <= whole
+pub type Dither = u32 where it < whole
+pub type Seconds = u32 where it <= max_seconds
+
+// A blur ends at this many standard deviations, beyond which a Gaussian has one part in 30,000.
+const reach = 4.0
+const steps = 4096
+const steps_per_deviation = F64(steps) / (2.0 * reach)
+
+// The normal distribution's cumulative function, from exactly nothing to exactly the whole.
+const cumulative: List<Fraction> = List.filled_by(steps + 1, step => {
+  erf_at = F64(step - steps / 2) / steps_per_deviation / F64(2).sqrt()
+  share = 0.5 + 0.5 * erf_at.erf() / (reach / F64(2).sqrt()).erf()
+  u32(nearest(share * F64(whole)))
+})
+
+fn nearest(number: F64) -> Int {
+  number.round().to_int() else panic("a blur's numbers are finite")
+}
+
+// A place in that table has this many bits after the point.
+const step_bits = 16
+
+// The extra half step makes a lookup round to the nearest entry.
+const middle_place = (steps + 1) << (step_bits - 1)
+
+// A blur's shape along one axis, as the place in the table of the map's first edge, and the
+// distance in the table from one edge to the next.
+pub type Bell {
+  origin: Int where -(1 << 60) <= it <= 1 << 60,
+  stride: Int where 1 <= it <= 1 << 44,
+}
+
+// Both numbers are in cells.
+fn Bell.new(center: F64, deviation: F64) -> Bell {
+  stride = nearest((steps_per_deviation * F64(1 << step_bits) / deviation).ceil())
+  Bell { origin: middle_place - nearest(center * F64(stride)), stride }
+}
+
+// Edge n is the one before cell n.
+pub fn Bell.fraction_before(self, edge: u16) -> Fraction {
+  step = (@origin + @stride * edge) >> step_bits
+  cumulative[step.clamp(0, steps)]  // The curve is flat beyond the table's ends.
+}
+
+// The first cell that may get any time, and the one after the last. They may be off the map.
+pub fn Bell.first(self) -> Int { (-@origin).floor_div(@stride) }
+pub fn Bell.end(self) -> Int { ((steps << step_bits) - @origin).ceil_div(@stride) }
+
+pub data Blur { across: Bell, up: Bell, seconds: Seconds, seed: u32 }
+
+// The position and the standard deviation are in meters.
+pub fn Blur.new(grid: Grid, x: F64, y: F64, deviation: F64, seconds: Seconds, seed: u32) -> Blur {
+  require deviation >= 1.0
+
+  per_meter = 1.0 / F64(grid.cell_meters)
+  Blur {
+    across: Bell((x - F64(grid.west)) * per_meter, deviation * per_meter),
+    up: Bell((y - F64(grid.south)) * per_meter, deviation * per_meter),
+    seconds,
+    seed,
+  }
+}
+
+// Returns a fraction of some seconds, rounded up or down as the dither decides.
+pub fn portion(seconds: Seconds, fraction: Fraction, dither: Dither) -> Seconds {
+  claim result <= seconds
+  claim if fraction == 0 { result == 0 }
+  claim if fraction == whole { result == seconds }
+
+  (seconds * fraction + dither) >> fraction_bits
+}
+
+pub fn Blur.seconds_south_of(self, row: u16) -> Seconds {
+  portion(@seconds, @up.fraction_before(row), @seed % whole)
+}
+
+// Steps of the golden ratio keep the dithers of nearby rows far apart.
+pub fn Blur.row_dither(self, row: u16) -> Dither {
+  (@seed +% u32(row) *% 0x9e37_79b9) >> (32 - fraction_bits)
+}
+
+// This is worked out from the map's edges, and not as whatever the cells didn't get, so that it
+// can't hide a mistake in them.
+pub fn Blur.seconds_off(self, grid: Grid) -> Int {
+  south = @seconds_south_of(0)
+  north = @seconds - @seconds_south_of(u16(grid.rows))
+  var off = Int(south + north)
+
+  west = @across.fraction_before(0)
+  east = @across.fraction_before(u16(grid.columns))
+  if west == 0 and east == whole { return off }
+
+  for row in max(@up.first(), 0)..min(@up.end(), grid.rows) {
+    seconds = @seconds_south_of(u16(row + 1)) - @seconds_south_of(u16(row))
+    dither = @row_dither(u16(row))
+    off += portion(seconds, west, dither) + seconds - portion(seconds, east, dither)
+  }
+
+  off
+}

@@ -1,0 +1,94 @@
+// Turns the time between two fixes into blurs, by a Brownian bridge: the herd is likeliest to be on
+// the straight line between them, and the doubt about that is greatest midway.
+import ./blur { Blur, max_seconds }
+import ./gaps { Gap }
+import ./ground { Grid }
+import ./legs { Leg }
+
+// Both numbers are for one axis.
+pub data Motion {
+  fix_error: F64,      // The standard deviation of a fix, in meters.
+  variance_rate: F64,  // How fast wandering adds doubt, in square meters per second.
+}
+
+// Measures how much a herd wanders, from its accepted gaps in order of time. Where two gaps meet,
+// the fix between them is left out, and compared with where a bridge across both would put it.
+pub fn Motion.fit(gaps: [Gap], fix_error: F64) -> Motion {
+  var variance = 0.0, exposure = 0.0
+  for at in 1..gaps.size {
+    (before, after) = (gaps[at - 1], gaps[at])
+    if before.to != after.from or before.seconds() == 0 or after.seconds() == 0 { continue }
+
+    both = Gap { from: before.from, to: after.to }
+    progress = F64(before.seconds()) / F64(both.seconds())
+    (x, y) = center(both, progress)
+    miss = (F64(before.to.place.x) - x).powi(2) + (F64(before.to.place.y) - y).powi(2)
+    fix_variance = fix_error.powi(2) * (1.0 + progress.powi(2) + (1.0 - progress).powi(2))
+    variance += miss / 2.0 - fix_variance
+    exposure += F64(both.seconds()) * progress * (1.0 - progress)
+  }
+
+  // If no two gaps meet, the lengths of the steps are all there is to go by.
+  if exposure == 0.0 {
+    for gap in gaps {
+      variance += gap.meters().powi(2) / 2.0 - 2.0 * fix_error.powi(2)
+      exposure += F64(gap.seconds())
+    }
+  }
+
+  // The fixes' own error may explain all the movement, and more.
+  Motion { fix_error, variance_rate: if variance > 0.0 { variance / exposure } else { 0.0 } }
+}
+
+// Progress runs from 0 at a gap's first fix to 1 at its second.
+fn center(gap: Gap, progress: F64) -> (F64, F64) {
+  (from, to) = (gap.from.place, gap.to.place)
+  (F64(from.x) + progress * F64(to.x - from.x), F64(from.y) + progress * F64(to.y - from.y))
+}
+
+fn Motion.deviation(self, gap: Gap, progress: F64) -> F64 {
+  wandering = @variance_rate * F64(gap.seconds()) * (progress * (1.0 - progress))
+  (@fix_error * @fix_error + wandering).sqrt()
+}
+
+// Returns enough blurs that each differs from the last by about half a cell, or by a fix's error if
+// that's more, counting both how far it has moved and how much its width has changed.
+fn Motion.blur_count(self, leg: Leg, grid: Grid) -> Int {
+  claim 1 <= result <= leg.seconds() <= result * max_seconds
+
+  change = leg.gap.meters() + 2.0 * (@deviation(leg.gap, 0.5) - @fix_error)
+  spacing = max(F64(grid.cell_meters) / 2.0, @fix_error)
+  wanted = change / spacing * F64(leg.seconds()) / F64(leg.gap.seconds())
+  wanted.ceil().to_int_clamped(leg.seconds().ceil_div(max_seconds), leg.seconds())
+}
+
+// A blur's dither comes from its own place and time, so it's the same however the work is divided.
+fn seed_for(gap: Gap, start: Int) -> u32 {
+  var hash = u64(0)
+  for part in [start, gap.from.place.x, gap.from.place.y] {
+    hash = (hash ^ (hash >> 29) ^ u64.wrap(part)) *% 0xbf58_476d_1ce4_e5b9
+  }
+
+  u32(hash >> 32)
+}
+
+// Cuts the leg into nearly equal slices of whole seconds, and adds a blur at the middle of each.
+pub fn Motion.spread(self, leg: Leg, grid: Grid, edit blurs: List<Blur>) {
+  claim blurs.sum(blur => blur.seconds) == (old blurs).sum(blur => blur.seconds) + leg.seconds()
+
+  count = @blur_count(leg, grid)
+  (shortest, longer_count) = (leg.seconds() / count, leg.seconds() % count)
+  var start = leg.start
+  for slice in 0..count {
+    invariant start == leg.start + slice * shortest + min(slice, longer_count)
+    invariant blurs.sum(blur => blur.seconds)
+      == (old blurs).sum(blur => blur.seconds) + start - leg.start
+
+    seconds = shortest + Int(slice < longer_count)
+    progress = (F64(start - leg.gap.from.time) + F64(seconds) / 2.0) / F64(leg.gap.seconds())
+    (x, y) = center(leg.gap, progress)
+    deviation = @deviation(leg.gap, progress)
+    blurs.push(Blur(grid, x, y, deviation, u32(seconds), seed_for(leg.gap, start)))
+    start += seconds
+  }
+}

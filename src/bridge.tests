@@ -1,0 +1,84 @@
+import random
+import ./gaps { Fix, Instant }
+import ./ground { Coordinate, Point }
+import ./plain
+
+const meadow = Grid { west: 0, south: 0, cell_meters: 100, columns: 20, rows: 14 }
+
+fn fix(time: Instant, x: Coordinate, y: Coordinate) -> Fix { Fix { time, place: Point { x, y } } }
+
+fn blurs_of(motion: Motion, gap: Gap) -> List<Blur> {
+  var blurs = List<Blur>()
+  motion.spread(Leg { gap, start: gap.from.time, end: gap.to.time }, meadow, edit blurs)
+  blurs
+}
+
+test "a bridge is as narrow as a fix at its ends, and widest midway" (seconds: u16, rate: u8) {
+  motion = Motion { fix_error: 20.0, variance_rate: F64(rate) + 0.5 }
+  gap = Gap { from: fix(-1, 0, 0), to: fix(seconds, 500, 0) }
+  expect motion.deviation(gap, 0.0) == 20.0 and motion.deviation(gap, 1.0) == 20.0
+  widths = List.filled_by(17, step => motion.deviation(gap, F64(step) / 16.0))
+  for step in 0..8 {
+    expect widths[step] < widths[step + 1] and widths[step] == widths[16 - step]
+  }
+}
+
+test "the blurs put 97% of the time where the bridge's formula does" {
+  rate = each(0.0, 0.5, 6.0)
+  east = each(0, 900)
+  gap = Gap { from: fix(0, 530, 610), to: fix(20_000, 530 + east, 780) }
+
+  var expected = List.filled(20 * 14, 0.0)
+  for time in 50..20_000 by 100 {
+    part = F64(time) / 20_000.0
+    deviation = (900.0 + rate * F64(time) * F64(20_000 - time) / 20_000.0).sqrt()
+    across = List.filled_by(20, n => plain.chance(n * 100, 530.0 + F64(east) * part, deviation))
+    up = List.filled_by(14, n => plain.chance(n * 100, 610.0 + 170.0 * part, deviation))
+    for at, edit seconds in expected { seconds += 100.0 * across[at % 20] * up[at / 20] }
+  }
+
+  var misplaced = 0.0
+  for at, seconds in plain.cells(
+    meadow,
+    blurs_of(Motion { fix_error: 30.0, variance_rate: rate }, gap),
+  ) {
+    misplaced += (F64(seconds) - expected[at]).abs() / 2.0
+  }
+
+  expect misplaced < 0.03 * 20_000.0
+}
+
+test "a long rest is cut into blurs that aren't too heavy, and a dash into whole seconds" {
+  still = Motion { fix_error: 1.0, variance_rate: 0.0 }
+  rest = Gap { from: fix(0, 0, 0), to: fix(131_071, 0, 0) }
+  expect blurs_of(still, rest).map(blur => blur.seconds) == [43_691, 43_690, 43_690]
+  dash = Gap { from: fix(0, 0, 0), to: fix(3, 9000, 0) }
+  expect blurs_of(still, dash).map(blur => blur.seconds) == [1, 1, 1]
+}
+
+test "the fit finds the rate of a random walk, despite a drift, fix errors and uneven gaps" {
+  var rng = random.new(5), time = 0, x = 0.0, y = 0.0, last = fix(0, 0, 0), gaps = List<Gap>()
+  for _ in 0..5000 {
+    seconds = rng.between(100, 1000)
+    time += seconds
+    x += rng.normal() * (9.0 * F64(seconds)).sqrt() + F64(seconds)
+    y += rng.normal() * (9.0 * F64(seconds)).sqrt()
+    next = fix(
+      time,
+      (x + 30.0 * rng.normal()).to_int_clamped(),
+      (y + 30.0 * rng.normal()).to_int_clamped(),
+    )
+    gaps.push(Gap { from: replace(edit last, next), to: next })
+  }
+
+  expect 8.5 < Motion.fit(gaps, 30.0).variance_rate < 9.5
+}
+
+test "the fit copes with no gaps, gaps that don't meet and a herd that stands still" {
+  expect Motion.fit([], 10.0).variance_rate == 0.0
+  first = Gap { from: fix(0, 0, 0), to: fix(100, 0, 100) }
+  second = Gap { from: fix(900, 5000, 0), to: fix(1000, 5100, 0) }
+  expect Motion.fit([first, second], 10.0).variance_rate == 48.0
+  resting = List.filled_by(3, n => Gap { from: fix(n, 7, 7), to: fix(n + 1, 7, 7) })
+  expect Motion.fit(resting, 10.0).variance_rate == 0.0
+}
