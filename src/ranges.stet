@@ -1,0 +1,82 @@
+// Finds the busiest cells that hold a given share of a map's time.
+
+pub type Percent = Int where 1 <= it <= 100
+
+// A range is all the cells that have at least some number of seconds. So cells that tie are in or
+// out together, and nothing depends on their order.
+pub data Range { least_seconds: Int }
+
+pub fn Range.includes(self, cell_seconds: Int) -> Bool { cell_seconds >= @least_seconds }
+
+pub spec fn seconds_held(cells: [Int], least: Int) -> Int {
+  cells.sum(seconds => if seconds >= least { seconds } else { 0 })
+}
+
+pub spec fn holds_share(cells: [Int], least: Int, percent: Int) -> Bool {
+  seconds_held(cells, least) * 100 >= cells.sum() * percent
+}
+
+simd fn sum_from(cells: [Int], least: Int) -> Int {
+  claim result == seconds_held(cells, least)
+
+  cells.sum(seconds => if seconds >= least { seconds } else { 0 })
+}
+
+// This bisects on the number of seconds, which takes a few dozen scans and no sort.
+fn smallest_range(cells: [Int], percent: Percent) -> Range {
+  claim result.least_seconds >= 1
+  claim holds_share(cells, result.least_seconds, percent)
+  claim if cells.sum() > 0 {
+    not holds_share(cells, result.least_seconds + 1, percent)
+  } else {
+    result.least_seconds == 1
+  }
+
+  total = cells.sum()
+  if total <= 0 { return Range { least_seconds: 1 } }
+
+  visited = cells.filter(seconds => seconds > 0)
+  var enough = 1, too_high = (visited.max() else panic("some cell has the time")) + 1
+  while too_high - enough > 1 {
+    invariant 1 <= enough < too_high
+    invariant holds_share(cells, enough, percent) and not holds_share(cells, too_high, percent)
+
+    middle = enough + (too_high - enough) / 2
+    if i128(sum_from(visited, middle)) * 100 >= i128(total) * percent {
+      enough = middle
+    } else {
+      too_high = middle
+    }
+  }
+
+  Range { least_seconds: enough }
+}
+
+pub type Ranges { pub readonly core: Range, pub readonly wider: Range }
+  // A core range always lies inside the wider range, and neither has land that was never visited.
+  claim @core.least_seconds >= @wider.least_seconds >= 1
+
+pub proof fn core_is_inside_wider(ranges: Ranges, cell_seconds: Int) {
+  claim if ranges.core.includes(cell_seconds) { ranges.wider.includes(cell_seconds) }
+}
+
+pub fn find(cells: [Int], core_percent: Percent, wider_percent: Percent) -> Ranges {
+  require core_percent <= wider_percent
+
+  // Each range holds its share, and wouldn't without its quietest cells.
+  claim holds_share(cells, result.core.least_seconds, core_percent)
+  claim holds_share(cells, result.wider.least_seconds, wider_percent)
+  claim if cells.sum() > 0 {
+    not holds_share(cells, result.core.least_seconds + 1, core_percent)
+      and not holds_share(cells, result.wider.least_seconds + 1, wider_percent)
+  }
+
+  core = smallest_range(cells, core_percent)
+  wider = smallest_range(cells, wider_percent)
+  proof higher_cutoff_holds_less(cells, core.least_seconds + 1, wider.least_seconds)
+  Ranges { core, wider }
+}
+
+proof fn higher_cutoff_holds_less(cells: [Int], low: Int, high: Int) {
+  claim if 0 <= low <= high { seconds_held(cells, high) <= seconds_held(cells, low) }
+}
