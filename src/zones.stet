@@ -1,0 +1,100 @@
+// Proposed zones, and how much of each range they cover. A cell is in a zone if its center is.
+//
+// The geometry is in half meters from the map's corner. That puts each cell's center on a whole
+// number, so no test depends on rounding.
+import json { Json }
+import ./ground { Coordinate, Grid, max_meters }
+import ./ranges { Ranges }
+
+pub data Zone { name: Text, shape: Shape }
+
+pub type Shape = polygon(Corners) | circle(Circle)
+pub type Corner = (Coordinate, Coordinate)
+pub type Corners = List<Corner> where it.size >= 3, "needs at least three corners"
+pub data Circle { center: Corner, radius_meters: Int where 1 <= it <= max_meters }
+
+pub Zone is Json
+
+// The cells of one row, from column `first` up to `end`.
+pub data Span { row: Int, first: Int, end: Int }
+
+fn half_meters(grid: Grid, corner: Corner) -> (Int, Int) {
+  (2 * (corner.0 - grid.west), 2 * (corner.1 - grid.south))
+}
+
+// Returns the stretches of the line at height y that are inside the shape, as the x at which each
+// starts and the x just past its end. A polygon has its west and south borders but not its east and
+// north ones, so two that share a border never share a cell.
+fn Shape.crossings(self, grid: Grid, y: Int) -> List<Int> {
+  match self {
+    :circle(circle) => {
+      (center_x, center_y) = half_meters(grid, circle.center)
+      room = (2 * circle.radius_meters).pow(2) - (y - center_y).pow(2)
+      if room < 0 { [] } else { [center_x - room.isqrt(), center_x + room.isqrt() + 1] }
+    }
+    :polygon(corners) => {
+      var xs = List<Int>()
+      for at, corner in corners {
+        from = half_meters(grid, corner)
+        to = half_meters(grid, corners[(at + 1) % corners.size])
+        (low, high) = if from.1 < to.1 { (from, to) } else { (to, from) }
+        if low.1 <= y < high.1 {
+          xs.push(low.0 + ((y - low.1) * (high.0 - low.0)).ceil_div(high.1 - low.1))
+        }
+      }
+
+      xs.sorted()
+    }
+  }
+}
+
+// The number of the map's columns whose centers are west of x.
+fn columns_before(grid: Grid, x: Int) -> Int {
+  (x - grid.cell_meters).ceil_div(2 * grid.cell_meters).clamp(0, grid.columns)
+}
+
+pub fn Shape.spans(self, grid: Grid) -> List<Span> {
+  var spans = List<Span>()
+  for row in 0..grid.rows {
+    for pair in @crossings(grid, (2 * row + 1) * grid.cell_meters).chunks(2) {
+      (first, end) = (columns_before(grid, pair[0]), columns_before(grid, pair[1]))
+      if first < end { spans.push(Span { row, first, end }) }
+    }
+  }
+
+  spans
+}
+
+// What some piece of land holds.
+pub type Tally {
+  pub readonly cells: Int = 0,
+  pub readonly wider_cells: Int = 0,
+  pub readonly core_cells: Int = 0,
+  pub readonly seconds: Int = 0,
+}
+  // No land is reported to have more core range than wider range, or more of that than its area.
+  claim 0 <= @core_cells <= @wider_cells <= @cells
+
+fn Tally.add(edit self, cells: [Int], ranges: Ranges) {
+  for seconds in cells {
+    @cells += 1
+    @wider_cells += Int(ranges.wider.includes(seconds))
+    @core_cells += Int(ranges.core.includes(seconds))
+    @seconds += seconds
+  }
+}
+
+pub fn Tally.of_map(cells: [Int], ranges: Ranges) -> Tally {
+  var tally = Tally {}
+  tally.add(cells, ranges)
+  tally
+}
+
+pub fn Tally.of_zone(zone: Zone, grid: Grid, cells: [Int], ranges: Ranges) -> Tally {
+  var tally = Tally {}
+  for span in zone.shape.spans(grid) {
+    tally.add(cells.chunk(span.row, grid.columns)[span.first..span.end], ranges)
+  }
+
+  tally
+}
