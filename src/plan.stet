@@ -1,0 +1,59 @@
+// The conservancy's plan: its map, its seasons, its proposed zones and which gaps it trusts.
+import json { Json }
+import time
+import ./gaps { Limits }
+import ./ground { Grid, max_meters }
+import ./ranges { Percent }
+import ./zones { Zone }
+
+// The name of the map of all the seasons together.
+pub const all_year = "all-year"
+
+pub data Plan {
+  map: Grid,
+  seasons: Seasons,
+  zones: List<Zone> = [],
+  max_gap_minutes: Minutes = 720,
+  max_speed_kmh: KilometersPerHour = 15,
+  fix_error_meters: Meters = 20,
+  core_percent: Percent = 50,
+  wider_percent: Percent = 95,
+} where core_percent <= wider_percent, "core_percent can't be above wider_percent"
+
+pub type Minutes = Int where 1 <= it <= 50_000_000
+pub type KilometersPerHour = Decimal(3) where 0 <= it <= 1_000_000
+pub type Meters = Int where 1 <= it <= max_meters
+
+pub data Season { name: SeasonName, months: List<time.Month> }
+
+// If a month were in no season or in two, its time would be lost or counted twice.
+pub type Seasons = List<Season>
+  where has_each_month_once(it), "must have each month from 1 to 12 exactly once",
+    has_distinct_names(it), "must all have different names"
+
+fn has_each_month_once(seasons: [Season]) -> Bool {
+  months = seasons.flat_map(season => season.months)
+  months.size == 12 and Set.of(months).size == 12
+}
+
+fn has_distinct_names(seasons: [Season]) -> Bool {
+  Set.of(seasons.map(season => season.name)).size == seasons.size
+}
+
+// A season's name goes in the names of its files, which have to differ on any file system.
+pub type SeasonName = Text
+  where is_file_stem(it), "must be lower-case letters, digits and dashes",
+    it != all_year, "can't be all-year, which names the whole year's map"
+
+fn is_file_stem(name: Str) -> Bool {
+  not name.is_empty() and name.bytes.all(byte => byte is 'a'..='z' | '0'..='9' | '-')
+}
+
+Plan is Json
+
+// A misspelled setting is refused, and not left at its default.
+pub fn Plan.parse(source: [u8]) -> Plan { json.decode_strict<Plan>(source) }
+
+pub fn Plan.limits(self) -> Limits {
+  Limits { max_seconds: u32(@max_gap_minutes * 60), max_meters_per_hour: @max_speed_kmh.units }
+}

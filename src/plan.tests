@@ -1,0 +1,29 @@
+const example: Str = embed "../example/plan.json"
+
+test "the example is read, with defaults for what it leaves out" {
+  plan = Plan.parse(example.replace(`"max_speed_kmh": 15`, `"max_speed_kmh": 7.5`))
+  expect plan.limits() == Limits { max_seconds: 43_200, max_meters_per_hour: 7500 }
+  expect (plan.core_percent, plan.wider_percent, plan.fix_error_meters) == (50, 95, 20)
+  expect plan.seasons[1] == Season { name: "long-rains", months: [3, 4, 5] }
+  expect plan.zones[2].shape is :circle(_)
+}
+
+fn refusal(old_text: Str, new_text: Str) -> Text {
+  _ = Plan.parse(example.replace(old_text, new_text)) catch e { return "{e}" }
+  "accepted"
+}
+
+test refusal {
+  "[1, 2]", "[1]"         => `"seasons": must have each month from 1 to 12 exactly once`
+  "[1, 2]", "[1, 3]"      => `"seasons": must have each month from 1 to 12 exactly once`
+  "short-dry", "long-dry" => `"seasons": must all have different names`
+  "short-dry", "../dry"   => `"seasons[0].name": must be lower-case letters, digits and dashes`
+  "short-dry", "all-year" => `"seasons[0].name": can't be all-year, which names the whole year's map`
+  ": 400", ": 0"          => `"map.columns": must be 1 to 10000`
+}
+
+test "a misspelled setting, or a core that's wider than the wider range, is refused" {
+  expect refusal("max_gap_minutes", "max_gap_hours").contains("Did you mean max_gap_minutes?")
+  expect refusal(`"max_speed_kmh": 15`, `"core_percent": 96`)
+    .contains("can't be above wider_percent")
+}
