@@ -53,7 +53,7 @@ fn Motion.deviation(self, gap: Gap, progress: F64) -> F64 {
 
 // Returns enough blurs that each differs from the last by about half a cell, or by a fix's error if
 // that's more, counting both how far it has moved and how much its width has changed.
-fn Motion.blur_count(self, leg: Leg, grid: Grid) -> Int {
+pub fn Motion.blur_count(self, leg: Leg, grid: Grid) -> Int {
   claim 1 <= result <= leg.seconds() <= result * max_seconds
 
   change = leg.gap.meters() + 2.0 * (@deviation(leg.gap, 0.5) - @fix_error)

@@ -9,3 +9,10 @@ pub fn Usage.empty(grid: Grid) -> Usage {
 }
 
 pub fn Usage.total(self) -> Int { @cells.sum() + @off_map }
+
+pub fn Usage.add(edit self, other: Usage) {
+  require other.cells.size == @cells.size
+
+  for at, seconds in other.cells { @cells[at] += seconds }
+  @off_map += other.off_map
+}

@@ -1,0 +1,77 @@
+import ./gaps { Fix, Instant }
+import ./ground { Coordinate, Point }
+
+const reserve = Plan {
+  map: Grid { west: 0, south: 0, cell_meters: 100, columns: 10, rows: 10 },
+  seasons: [
+    Season { name: "wet", months: [1, 2, 3, 4, 5, 6] },
+    Season { name: "dry", months: [7, 8, 9, 10, 11, 12] },
+  ],
+  max_gap_minutes: 60,
+  max_speed_kmh: 3.6,
+}
+
+fn fix(time: Instant, x: Coordinate, y: Coordinate) -> Fix { Fix { time, place: Point { x, y } } }
+
+fn maps_of(fixes_by_herd: [List<Fix>]) -> List<RangeMap> {
+  herds = screen_herds(fixes_by_herd.map(fixes => Track { herd: "oryx", fixes }), reserve)
+  var maps = List<RangeMap>()
+  each_map(reserve, herds, map => maps.push(map))
+  maps
+}
+
+// Time 0 is the new year, when the dry season gives way to the wet one.
+type AroundNewYear = Int where -9000 <= it <= 9000
+type AroundMap = Int where -300 <= it <= 1300
+type Sighting = (AroundNewYear, AroundMap, AroundMap)
+
+test "each season's map has exactly that season's accepted time" (herds: [[Sighting; 8]; 2]) {
+  tracks = herds.map(sightings => sightings.sorted().map(((time, x, y)) => fix(time, x, y)))
+  var wet = 0, dry = 0
+  for fixes in tracks {
+    for at in 1..fixes.size {
+      (from, to) = (fixes[at - 1], fixes[at])
+      meters = F64((to.place.x - from.place.x).pow(2) + (to.place.y - from.place.y).pow(2)).sqrt()
+      if meters <= F64(to.time - from.time) <= 3600.0 {
+        wet += max(to.time, 0) - max(from.time, 0)
+        dry += min(to.time, 0) - min(from.time, 0)
+      }
+    }
+  }
+
+  expect maps_of(tracks).map(map => map.usage.cells.sum() + map.usage.off_map)
+    == [wet, dry, wet + dry]
+}
+
+test "a walk into a new season leaves each half on its own season's map" {
+  maps = maps_of([
+    [fix(-1000, 50, 550), fix(0, 500, 550), fix(1000, 950, 550)].map(late => Fix {
+      ..late,
+      time: late.time + 400,
+    }),
+  ])
+
+  // The season changes at x = 320, and a blur reaches 80 m.
+  for at in 0..100 {
+    if at % 10 < 2 { expect maps[0].usage.cells[at] == 0 }
+    if at % 10 > 3 { expect maps[1].usage.cells[at] == 0 }
+    expect maps[2].usage.cells[at] == maps[0].usage.cells[at] + maps[1].usage.cells[at]
+  }
+
+  expect maps.map(map => map.usage.total()) == [1400, 600, 2000]
+}
+
+test "excluded gaps leave no trace on any map" {
+  trusted: List<Fix> = [fix(0, 200, 200), fix(900, 400, 300), fix(1800, 300, 500)]
+  expect maps_of([[fix(-3601, 900, 900)] + trusted + [fix(1810, 900, 100)]]) == maps_of([trusted])
+}
+
+test "a month that takes several jobs loses no leg" {
+  count = each(blurs_per_job, blurs_per_job + 1)
+  maps = maps_of([List.filled_by(count + 1, second => fix(second, 550, 550))])
+  expect maps[0].whole.seconds == count
+}
+
+test "a season with no time has no ranges" {
+  expect maps_of([[fix(0, 1, 1)]]).all(map => map.whole.wider_cells == 0)
+}
