@@ -1,4 +1,5 @@
 // Decides which of the gaps between a herd's fixes can be trusted.
+import time
 import ./ground { Point }
 
 // Seconds since 1970 began in UTC, for any time in the years 0 to 9999.
@@ -6,6 +7,10 @@ pub type Instant = Int where -62_167_219_200 <= it <= 253_402_300_799
 
 // Where a herd was at one time.
 pub data Fix { time: Instant, place: Point }
+
+pub fn Fix.time_text(self) -> Text {
+  time.Timestamp.of(Moment.from_seconds(@time)).format_fixed(0)
+}
 
 // The time between a fix and the same herd's next one.
 pub data Gap { from: Fix, to: Fix } where from.time <= to.time

@@ -30,3 +30,5 @@ pub data Grid {
   columns: Side,
   rows: Side,
 }
+
+pub fn Grid.square_meters(self, cell_count: Int) -> Int { cell_count * @cell_meters * @cell_meters }

@@ -84,13 +84,16 @@ fn check_total(usage: Usage, accepted_seconds: Int) {
 }
 
 // `zones` is in the plan's order.
-pub data RangeMap { name: Text, usage: Usage, ranges: Ranges, whole: Tally, zones: List<Tally> }
+pub data Summary { season: Text, off_map: Int, whole: Tally, zones: List<Tally> }
 
-pub fn RangeMap.new(name: Str, take usage: Usage, plan: Plan) -> RangeMap {
+pub data RangeMap { usage: Usage, ranges: Ranges, summary: Summary }
+
+pub fn RangeMap.new(season: Str, take usage: Usage, plan: Plan) -> RangeMap {
   found = ranges.find(usage.cells, plan.core_percent, plan.wider_percent)
   whole = Tally.of_map(usage.cells, found)
   zones = parallel.map(plan.zones, zone => Tally.of_zone(zone, plan.map, usage.cells, found))
-  RangeMap { name, usage, ranges: found, whole, zones }
+  summary = Summary { season, off_map: usage.off_map, whole, zones }
+  RangeMap { usage, ranges: found, summary }
 }
 
 // Passes on each season's map and then the whole year's, so that only two are in memory at once.

@@ -69,9 +69,9 @@ test "excluded gaps leave no trace on any map" {
 test "a month that takes several jobs loses no leg" {
   count = each(blurs_per_job, blurs_per_job + 1)
   maps = maps_of([List.filled_by(count + 1, second => fix(second, 550, 550))])
-  expect maps[0].whole.seconds == count
+  expect maps[0].summary.whole.seconds == count
 }
 
 test "a season with no time has no ranges" {
-  expect maps_of([[fix(0, 1, 1)]]).all(map => map.whole.wider_cells == 0)
+  expect maps_of([[fix(0, 1, 1)]]).all(map => map.summary.whole.wider_cells == 0)
 }

@@ -1,0 +1,150 @@
+// The tables that are printed, and those that are saved for a spreadsheet.
+import csv
+import unicode
+import ./gaps { Reason }
+import ./ground { Grid }
+import ./plan { Plan }
+import ./survey { Herd, Summary }
+
+pub fn text(plan: Plan, herds: [Herd], summaries: [Summary]) -> Text {
+  var tables: List<Text> = [herd_table(herds), season_table(plan, summaries)]
+  if not plan.zones.is_empty() { tables.push(zone_table(plan, summaries)) }
+  tables.join("\n")
+}
+
+fn herd_table(herds: [Herd]) -> Text {
+  var rows: List<List<Text>> = [
+    ["Herd", "Fixes", "Gaps too long", "Gaps too fast", "Excluded s", "Accepted s"],
+  ]
+  for at, herd in herds { rows.push(herd_row(herd.name, herds[at..at + 1])) }
+  rows.push(herd_row("all herds", herds))
+  lay_out(rows, name_columns: 1)
+}
+
+fn herd_row(label: Str, herds: [Herd]) -> List<Text> {
+  [
+    label,
+    herds.sum(herd => herd.fix_count).with_commas(),
+    count_excluded(herds, :too_long).with_commas(),
+    count_excluded(herds, :too_fast).with_commas(),
+    herds.sum(herd => herd.excluded.sum(listed => listed.gap.seconds())).with_commas(),
+    herds.sum(herd => herd.accepted_seconds).with_commas(),
+  ]
+}
+
+fn count_excluded(herds: [Herd], reason: Reason) -> Int {
+  herds.sum(herd => herd.excluded.count(listed => listed.reason == reason))
+}
+
+fn season_table(plan: Plan, summaries: [Summary]) -> Text {
+  var rows: List<List<Text>> = [
+    [
+      "Season",
+      "On map s",
+      "Off map s",
+      "Total s",
+      "{plan.core_percent}% core km²",
+      "{plan.wider_percent}% range km²",
+    ],
+  ]
+  for summary in summaries {
+    rows.push([
+      summary.season,
+      summary.whole.seconds.with_commas(),
+      summary.off_map.with_commas(),
+      (summary.whole.seconds + summary.off_map).with_commas(),
+      square_kilometers(plan.map, summary.whole.core_cells),
+      square_kilometers(plan.map, summary.whole.wider_cells),
+    ])
+  }
+
+  lay_out(rows, name_columns: 1)
+}
+
+fn zone_table(plan: Plan, summaries: [Summary]) -> Text {
+  var rows: List<List<Text>> = [
+    ["Zone", "Season", "Zone km²", "Core km²", "Of core", "Range km²", "Of range", "Of time"],
+  ]
+  for at, zone in plan.zones {
+    for summary in summaries {
+      (inside, whole) = (summary.zones[at], summary.whole)
+      rows.push([
+        zone.name,
+        summary.season,
+        square_kilometers(plan.map, inside.cells),
+        square_kilometers(plan.map, inside.core_cells),
+        percent(inside.core_cells, whole.core_cells),
+        square_kilometers(plan.map, inside.wider_cells),
+        percent(inside.wider_cells, whole.wider_cells),
+        percent(inside.seconds, whole.seconds),
+      ])
+    }
+  }
+
+  lay_out(rows, name_columns: 2)
+}
+
+// Names are aligned left, and the numbers after them right.
+fn lay_out(rows: [List<Text>], name_columns: Int) -> Text {
+  alignments: List<unicode.Align> =
+    List.filled_by(rows[0].size, at => if at < name_columns { :left } else { :right })
+  unicode.format_table(rows, alignments)
+}
+
+pub fn square_kilometers(grid: Grid, cell_count: Int) -> Text {
+  (F64(grid.square_meters(cell_count)) / 1e6).to_fixed(2)
+}
+
+fn percent(part: Int, whole: Int) -> Text {
+  if whole == 0 { "-" } else { "{(100.0 * F64(part) / F64(whole)).to_fixed(1)}%" }
+}
+
+pub fn excluded_csv(herds: [Herd]) -> Text {
+  var out = csv.Writer.for_people(',', line_ending: :lf)
+  out.write_row(["herd", "from", "to", "seconds", "meters", "reason"])
+  for herd in herds {
+    for listed in herd.excluded {
+      gap = listed.gap
+      out.write_row([
+        herd.name,
+        gap.from.time_text(),
+        gap.to.time_text(),
+        "{gap.seconds()}",
+        gap.meters().to_fixed(0),
+        listed.reason.name,
+      ])
+    }
+  }
+
+  out.take_text()
+}
+
+pub fn overlap_csv(plan: Plan, summaries: [Summary]) -> Text {
+  var out = csv.Writer.for_people(',', line_ending: :lf)
+  out.write_row([
+    "zone", "season", "zone_m2", "core_in_zone_m2", "core_m2", "range_in_zone_m2", "range_m2",
+    "seconds_in_zone", "seconds_on_map",
+  ])
+  for at, zone in plan.zones {
+    for summary in summaries {
+      (inside, whole) = (summary.zones[at], summary.whole)
+      out.write_cell(zone.name)
+      out.write_cell(summary.season)
+      for cell_count in [
+        inside.cells,
+        inside.core_cells,
+        whole.core_cells,
+        inside.wider_cells,
+        whole.wider_cells,
+      ] {
+        out.write_cell("{plan.map.square_meters(cell_count)}")
+      }
+
+      out.write_cell("{inside.seconds}")
+      out.write_cell("{whole.seconds}")
+      out.end_row()
+    }
+  }
+
+  out.take_text()
+}
