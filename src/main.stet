@@ -5,16 +5,25 @@ import io
 import system
 import ./plan { Plan }
 import ./report
+import ./simulation
 import ./survey { Summary }
 import ./tracks { Track }
 
 // Estimates where a conservancy's herds spend their time.
 type Command =
   | map(plan: cli.File, fixes: cli.FileOrDash, MapOptions)  // map each season's ranges
+  | simulate(plan: cli.File, SimulateOptions)  // print made-up fixes for the plan's map
 
 data MapOptions {
   out: cli.File,      // the folder for the maps and lists
   threads: Threads?,  // use at most this many, instead of one for each core
+}
+
+data SimulateOptions {
+  herds: simulation.Positive = 12,          // how many herds to track
+  years: simulation.Years = 5,              // for how long
+  every_minutes: simulation.Positive = 60,  // the time between fixes
+  seed: Int = 1,                            // the same seed gives the same fixes
 }
 
 type Threads = Int where it >= 1
@@ -69,9 +78,17 @@ fn map(plan_file: cli.File, fixes_file: cli.FileOrDash, options: MapOptions) {
   io.with_stdout(print => print(report.text(plan, herds, summaries)))
 }
 
+fn print_simulation(plan_file: cli.File, options: SimulateOptions) {
+  plan = read_plan(plan_file)
+  SimulateOptions { herds, years, every_minutes, seed } = options
+  settings = simulation.Settings { herds, years, every_minutes, seed }
+  io.with_stdout(print => simulation.write_csv(plan, settings, print))
+}
+
 fn run(command: Command) {
   match command {
     :map(plan, fixes, options) => map(plan, fixes, options)
+    :simulate(plan, options) => print_simulation(plan, options)
   }
 }
 

@@ -118,3 +118,11 @@ test "damaged input is mapped or refused, and never crashes" (
     expect run_command("map plan.json fixes.csv -o maps").exit_code is 0 | 2
   })
 }
+
+test "simulated fixes can be mapped" with scenarios {
+  with_tool(() => {
+    fixes = run_command("simulate plan.json --herds 1 --years 1 --every-minutes 600").stdout
+    result = run_command("map plan.json - -o maps", input: fixes)
+    expect result.exit_code == 0 and result.stdout.contains("herd-1")
+  })
+}

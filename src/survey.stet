@@ -17,7 +17,7 @@ pub type Herd {
   pub readonly fix_count: Int,
   pub readonly accepted_seconds: Int,
   pub readonly excluded: List<Exclusion>,
-  pub readonly motion: Motion,
+  motion: Motion,
   legs_by_month: List<List<Leg>>,
 }
   // The time that goes to be mapped is exactly the accepted time.

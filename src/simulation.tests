@@ -1,0 +1,24 @@
+import ./survey
+import ./tracks
+
+const example: Str = embed "../example/plan.json"
+
+fn simulated(settings: Settings) -> Text {
+  var bytes = List<u8>()
+  write_csv(Plan.parse(example), settings, piece => bytes.extend(piece))
+  bytes.into_text() else panic("the CSV is ASCII")
+}
+
+test "the seed decides the fixes" {
+  settings = Settings { herds: 2, years: 1, every_minutes: 10_000, seed: 1 }
+  expect simulated(settings) == simulated(settings)
+  expect simulated(settings) != simulated(Settings { ..settings, seed: 2 })
+}
+
+test "a simulated year has both kinds of bad gap, and most of it is accepted" {
+  text = simulated(Settings { herds: 1, years: 1, every_minutes: 60, seed: 1 })
+  herd = survey.screen_herds(tracks.parse(text), Plan.parse(example))[0]
+  expect herd.excluded.any(listed => listed.reason == :too_long)
+  expect herd.excluded.any(listed => listed.reason == :too_fast)
+  expect 330 * 86_400 < herd.accepted_seconds < 366 * 86_400
+}
