@@ -4,9 +4,10 @@ import cores
 import io
 import system
 import ./plan { Plan }
+import ./raster
 import ./report
 import ./simulation
-import ./survey { Summary }
+import ./survey { RangeMap, Summary }
 import ./tracks { Track }
 
 // Estimates where a conservancy's herds spend their time.
@@ -61,6 +62,13 @@ fn Output.save(self, name: Str, contents: [u8]) {
   io.save(path, contents, durable: false)
 }
 
+fn Output.save_map(self, range_map: RangeMap, plan: Plan) {
+  season = range_map.summary.season
+  cells = range_map.usage.cells
+  @save("{season}.seconds.asc", raster.seconds(plan.map, cells))
+  @save("{season}.ranges.asc", raster.classes(plan.map, cells, range_map.ranges))
+}
+
 fn map(plan_file: cli.File, fixes_file: cli.FileOrDash, options: MapOptions) {
   if options.threads is some(threads) { cores.at_most(threads) }
   plan = read_plan(plan_file)
@@ -72,7 +80,10 @@ fn map(plan_file: cli.File, fixes_file: cli.FileOrDash, options: MapOptions) {
   output.save("excluded.csv", report.excluded_csv(herds))
 
   var summaries = List<Summary>()
-  survey.each_map(plan, herds, range_map => { summaries.push(range_map.summary) })
+  survey.each_map(plan, herds, range_map => {
+    output.save_map(range_map, plan)
+    summaries.push(range_map.summary)
+  })
 
   output.save("overlap.csv", report.overlap_csv(plan, summaries))
   io.with_stdout(print => print(report.text(plan, herds, summaries)))

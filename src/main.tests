@@ -71,6 +71,17 @@ test "a small survey gives the report that was worked out by hand" with scenario
   })
 }
 
+test "each season is saved as grids, with north at the top" with scenarios {
+  with_tool(() => {
+    expect run_command("map plan.json fixes.csv -o maps").exit_code == 0
+    header = "ncols 3\nnrows 2\nxllcorner 1000\nyllcorner 5000\ncellsize 1000\n"
+    expect saved("wet.seconds.asc") == "{header}0 0 0\n21600 0 0\n"
+    expect saved("dry.seconds.asc") == "{header}0 0 10800\n3600 0 0\n"
+    expect saved("dry.ranges.asc") == "{header}0 0 2\n1 0 0\n"
+    expect saved("all-year.ranges.asc") == "{header}0 0 1\n2 0 0\n"
+  })
+}
+
 fn refused(message: Str) -> CommandResult {
   CommandResult { exit_code: 2, stderr: "rangemap: {message}\n" }
 }
