@@ -3,6 +3,7 @@ import cli
 import cores
 import io
 import system
+import ./picture
 import ./plan { Plan }
 import ./raster
 import ./report
@@ -67,6 +68,7 @@ fn Output.save_map(self, range_map: RangeMap, plan: Plan) {
   cells = range_map.usage.cells
   @save("{season}.seconds.asc", raster.seconds(plan.map, cells))
   @save("{season}.ranges.asc", raster.classes(plan.map, cells, range_map.ranges))
+  @save("{season}.svg", picture.svg(range_map, plan))
 }
 
 fn map(plan_file: cli.File, fixes_file: cli.FileOrDash, options: MapOptions) {

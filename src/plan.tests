@@ -14,6 +14,7 @@ fn refusal(old_text: Str, new_text: Str) -> Text {
 }
 
 test refusal {
+  "New ", `New\b`         => `"zones[2].name": can't have control characters`
   "[1, 2]", "[1]"         => `"seasons": must have each month from 1 to 12 exactly once`
   "[1, 2]", "[1, 3]"      => `"seasons": must have each month from 1 to 12 exactly once`
   "short-dry", "long-dry" => `"seasons": must all have different names`

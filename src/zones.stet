@@ -6,7 +6,10 @@ import json { Json }
 import ./ground { Coordinate, Grid, max_meters }
 import ./ranges { Ranges }
 
-pub data Zone { name: Text, shape: Shape }
+pub data Zone { name: Name, shape: Shape }
+
+// An SVG can't hold a control character, even escaped.
+pub type Name = Text where it.bytes.all(byte => byte >= ' '), "can't have control characters"
 
 pub type Shape = polygon(Corners) | circle(Circle)
 pub type Corner = (Coordinate, Coordinate)

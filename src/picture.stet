@@ -1,0 +1,133 @@
+// Draws a season's ranges and the proposed zones as an SVG.
+import markup
+import ./ground { Grid }
+import ./plan { Plan }
+import ./ranges { Range }
+import ./report { square_kilometers }
+import ./survey { RangeMap }
+import ./zones { Corner, Zone }
+
+// These are in pixels.
+const map_size = 900
+const margin = 20
+const heading_height = 50
+const legend_height = 50
+
+const land_color = "#f5f1e6"
+const visited_color = "#e4e6c8"
+const wider_color = "#aecb8a"
+const core_color = "#37804b"
+const zone_color = "#8c2d19"
+
+// Where the map is on the page. Its longer side is `map_size`.
+type View { grid: Grid, pixels_per_cell: F64 }
+
+fn View.new(grid: Grid) -> View {
+  View { grid, pixels_per_cell: F64(map_size) / F64(max(grid.columns, grid.rows)) }
+}
+
+fn View.pixels(self, meters: Int) -> F64 {
+  (F64(meters) * @pixels_per_cell / F64(@grid.cell_meters)).round_to(1)
+}
+
+fn View.place(self, corner: Corner) -> (F64, F64) {
+  north = @grid.south + @grid.rows * @grid.cell_meters
+  (@pixels(corner.0 - @grid.west), @pixels(north - corner.1))
+}
+
+// Returns a path in units of cells, with a rectangle for each run of the range's cells in a row.
+fn range_path(grid: Grid, cells: [Int], range: Range) -> Text {
+  var path = ""
+  for row in 0..grid.rows {
+    var column = 0
+    for run in cells.chunk(row, grid.columns).chunks_by(seconds => range.includes(seconds)) {
+      if range.includes(run[0]) {
+        path.add("M{column} {grid.rows - 1 - row}h{run.size}v1h-{run.size}z")
+      }
+
+      column += run.size
+    }
+  }
+
+  path
+}
+
+fn View.zone(self, zone: Zone) -> Html {
+  match zone.shape {
+    :circle(circle) => {
+      (x, y) = @place(circle.center)
+      radius = @pixels(circle.radius_meters)
+      "<circle cx='{x}' cy='{y}' r='{radius}'/>{label(zone.name, x, y - radius - 6.0)}"
+    }
+    :polygon(corners) => {
+      places = corners.map(corner => @place(corner))
+      points = places.map(((x, y)) => "{x},{y}").join(" ")
+      middle_x = places.sum(place => place.0) / F64(places.size)
+      middle_y = places.sum(place => place.1) / F64(places.size)
+      "<polygon points='{points}'/>{label(zone.name, middle_x, middle_y)}"
+    }
+  }
+}
+
+// The white outline keeps a name readable over a core range.
+fn label(name: Str, x: F64, y: F64) -> Html {
+  """
+    <text x="{x.round()}" y="{y.round()}" text-anchor="middle" fill="{zone_color}" stroke="white"
+      stroke-width="3" paint-order="stroke">{name}</text>
+    """
+}
+
+fn legend_entry(x: Int, color: Str, caption: Str) -> Html {
+  "<rect x='{x}' width='16' height='16' fill='{color}'/><text x='{x + 22}' y='13'>{caption}</text>"
+}
+
+// The bar has the longest round length that's at most an eighth of the map's.
+fn View.scale_bar(self) -> Html {
+  room = max(@grid.columns, @grid.rows) * @grid.cell_meters / 8
+  var unit = 1
+  while unit * 10 <= room { unit *= 10 }
+  meters = unit * ([5, 2].first_where(factor => unit * factor <= room) else 1)
+  caption = if meters < 1000 { "{meters} m" } else { "{meters / 1000} km" }
+  start = F64(map_size) - @pixels(meters)
+  """
+    <rect x="{start}" y="6" width="{@pixels(meters)}" height="4"/>
+    <text x="{start - 6.0}" y="13" text-anchor="end">{caption}</text>
+    """
+}
+
+pub fn svg(map: RangeMap, plan: Plan) -> Text {
+  (grid, cells) = (plan.map, map.usage.cells[..])
+  view = View(grid)
+  width = view.pixels(grid.columns * grid.cell_meters)
+  height = view.pixels(grid.rows * grid.cell_meters)
+  page_width = map_size + 2 * margin
+  page_height = height + F64(heading_height + legend_height)
+  core_area = square_kilometers(grid, map.summary.whole.core_cells)
+  wider_area = square_kilometers(grid, map.summary.whole.wider_cells)
+  page: Html = """
+    <svg xmlns="http://www.w3.org/2000/svg" viewBox="0 0 {page_width} {page_height}"
+      font-family="sans-serif" font-size="14">
+    <rect width="{page_width}" height="{page_height}" fill="white"/>
+    <text x="{margin}" y="34" font-size="20">Grazing ranges: {map.summary.season}</text>
+    <svg x="{margin}" y="{heading_height}" width="{width}" height="{height}">
+    <rect width="{width}" height="{height}" fill="{land_color}"/>
+    <g transform="scale({view.pixels_per_cell})">
+    <path fill="{visited_color}" d="{range_path(grid, cells, Range { least_seconds: 1 })}"/>
+    <path fill="{wider_color}" d="{range_path(grid, cells, map.ranges.wider)}"/>
+    <path fill="{core_color}" d="{range_path(grid, cells, map.ranges.core)}"/>
+    </g>
+    <g fill="none" stroke="{zone_color}" stroke-width="2" stroke-linejoin="round">
+    {plan.zones.map(zone => view.zone(zone))}
+    </g>
+    </svg>
+    <g transform="translate({margin} {height + F64(heading_height + 16)})">
+    {legend_entry(0, core_color, "Core range ({plan.core_percent}%): {core_area} km²")}
+    {legend_entry(290, wider_color, "Wider range ({plan.wider_percent}%): {wider_area} km²")}
+    {legend_entry(580, visited_color, "Visited")}
+    {view.scale_bar()}
+    </g>
+    </svg>
+
+    """
+  page.text()
+}
