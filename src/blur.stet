@@ -7,7 +7,7 @@
 //
 // A cell's fair share is often less than a second, so rounding to the nearest would leave stripes.
 // Each rounding adds a pseudorandom fraction, the dither, which makes it right on average.
-import ./ground { Grid }
+import ./ground { Grid, Side, max_side }
 
 // Fractions are in fixed point. A fraction of a blur's seconds fits in 32 bits.
 const fraction_bits = 15
@@ -31,7 +31,7 @@ const cumulative: List<Fraction> = List.filled_by(steps + 1, step => {
 })
 
 fn nearest(number: F64) -> Int {
-  number.round().to_int() else panic("a blur's numbers are finite")
+  number.round_half_even().to_int() else panic("a blur's numbers are finite")
 }
 
 // A place in that table has this many bits after the point.
@@ -40,28 +40,33 @@ const step_bits = 16
 // The extra half step makes a lookup round to the nearest entry.
 const middle_place = (steps + 1) << (step_bits - 1)
 
+// Edge n is the one before cell n.
+pub type Edge = u16 where it <= max_side
+
 // A blur's shape along one axis, as the place in the table of the map's first edge, and the
 // distance in the table from one edge to the next.
 pub type Bell {
   origin: Int where -(1 << 60) <= it <= 1 << 60,
   stride: Int where 1 <= it <= 1 << 44,
+
+  // The first of the map's cells that may get any time, and the one after the last.
+  pub readonly first: Edge,
+  pub readonly end: Edge,
 }
 
-// Both numbers are in cells.
-fn Bell.new(center: F64, deviation: F64) -> Bell {
+// All three are in cells.
+inline fn Bell.new(center: F64, deviation: F64, side: Side) -> Bell {
   stride = nearest((steps_per_deviation * F64(1 << step_bits) / deviation).ceil())
-  Bell { origin: middle_place - nearest(center * F64(stride)), stride }
+  origin = middle_place - nearest(center * F64(stride))
+  first = u16(min(max(-origin, 0) / stride, side))
+  end = u16(min(max((steps << step_bits) - origin, 0).ceil_div(stride), side))
+  Bell { origin, stride, first, end }
 }
 
-// Edge n is the one before cell n.
 pub fn Bell.fraction_before(self, edge: u16) -> Fraction {
   step = (@origin + @stride * edge) >> step_bits
   cumulative[step.clamp(0, steps)]  // The curve is flat beyond the table's ends.
 }
-
-// The first cell that may get any time, and the one after the last. They may be off the map.
-pub fn Bell.first(self) -> Int { (-@origin).floor_div(@stride) }
-pub fn Bell.end(self) -> Int { ((steps << step_bits) - @origin).ceil_div(@stride) }
 
 pub data Blur { across: Bell, up: Bell, seconds: Seconds, seed: u32 }
 
@@ -71,8 +76,8 @@ pub fn Blur.new(grid: Grid, x: F64, y: F64, deviation: F64, seconds: Seconds, se
 
   per_meter = 1.0 / F64(grid.cell_meters)
   Blur {
-    across: Bell((x - F64(grid.west)) * per_meter, deviation * per_meter),
-    up: Bell((y - F64(grid.south)) * per_meter, deviation * per_meter),
+    across: Bell((x - F64(grid.west)) * per_meter, deviation * per_meter, grid.columns),
+    up: Bell((y - F64(grid.south)) * per_meter, deviation * per_meter, grid.rows),
     seconds,
     seed,
   }
@@ -107,7 +112,7 @@ pub fn Blur.seconds_off(self, grid: Grid) -> Int {
   east = @across.fraction_before(u16(grid.columns))
   if west == 0 and east == whole { return off }
 
-  for row in max(@up.first(), 0)..min(@up.end(), grid.rows) {
+  for row in @up.first..@up.end {
     seconds = @seconds_south_of(u16(row + 1)) - @seconds_south_of(u16(row))
     dither = @row_dither(u16(row))
     off += portion(seconds, west, dither) + seconds - portion(seconds, east, dither)

@@ -24,18 +24,14 @@ test "a blur's seconds are all on the map or off it" (
   expect plain.cells(small_map, [blur]).sum() + blur.seconds_off(small_map) == seconds
 }
 
-test "a blur of any size has nothing outside its first and last cells" (
+test "a blur of any size puts nothing on the map outside its first and last cells" (
   grid: Grid,
   at: Point,
   doublings: u8,
 ) {
   bell = Blur(grid, F64(at.x), F64(at.y), (F64(doublings) / 5.0).exp2(), 1, 0).across
-  for edge in [0, bell.first(), bell.end(), grid.columns] {
-    if 0 <= edge <= grid.columns {
-      if edge <= bell.first() { expect bell.fraction_before(u16(edge)) == 0 }
-      if edge >= bell.end() { expect bell.fraction_before(u16(edge)) == whole }
-    }
-  }
+  expect bell.fraction_before(bell.first) == bell.fraction_before(0)
+  expect bell.fraction_before(bell.end) == bell.fraction_before(u16(grid.columns))
 }
 
 test "a blur on a corner has three quarters of its time off the map" {

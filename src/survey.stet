@@ -24,6 +24,7 @@ pub type Herd {
   claim @legs_by_month.sum(month => month.sum(leg => leg.seconds())) == @accepted_seconds
 
 fn Herd.new(track: Track, plan: Plan) -> Herd {
+  // allow(slow-guard): checking the order of the fixes is one quick pass for each herd.
   screening = gaps.screen(track.fixes, plan.limits())
   Herd {
     name: track.herd,
@@ -40,7 +41,7 @@ pub fn screen_herds(tracks: [Track], plan: Plan) -> List<Herd> {
 }
 
 // Some of one herd's legs, which make about `blurs_per_job` blurs.
-type Job { motion: Motion, legs: [Leg] }
+type Job { motion: Motion, legs: [Leg], blur_count: Int }
 
 const blurs_per_job = 4096
 
@@ -53,7 +54,7 @@ fn jobs_for(herds: [Herd], season: Season, grid: Grid) -> List<Job> {
       for at, leg in month_legs {
         blur_count += herd.motion.blur_count(leg, grid)
         if blur_count >= blurs_per_job or at + 1 == month_legs.size {
-          jobs.push(Job { motion: herd.motion, legs: month_legs[start..at + 1] })
+          jobs.push(Job { motion: herd.motion, legs: month_legs[start..at + 1], blur_count })
           (start, blur_count) = (at + 1, 0)
         }
       }
@@ -66,6 +67,7 @@ fn jobs_for(herds: [Herd], season: Season, grid: Grid) -> List<Job> {
 fn usage_in(season: Season, herds: [Herd], grid: Grid) -> Usage {
   usage = tiles.total(grid, jobs_for(herds, season, grid), job => {
     var blurs = List<Blur>()
+    blurs.reserve(job.blur_count)
     for leg in job.legs { job.motion.spread(leg, grid, edit blurs) }
     blurs
   })

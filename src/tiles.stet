@@ -3,23 +3,32 @@
 // one thread, which adds its part of those blurs. So there are no locks, and as every sum is of
 // integers, the order of the work can't change the result.
 import parallel
-import ./blur { Blur, Fraction, portion }
-import ./ground { Grid }
+import ./blur { Blur, Dither, Edge, Fraction, Seconds, portion }
+import ./ground { Grid, max_side }
 import ./usage { Usage }
 
 const tile_columns = 64
 const tile_rows = 64
 
-// A row is painted this many cells at a time. The last block may run past the tile's edge, into
-// padding that's never read.
-const lanes = 8
+// A blur is painted in strips of this many columns. The last strip may run past the tile's edge,
+// into padding that never reaches the map.
+const lanes = 16
 const row_length = tile_columns + lanes
 
 // This bounds how many blurs are in memory at once.
 const batches_per_round = 64
 
 // A tile has no cells until a blur touches it, since much of a large map is never visited.
-type Tile { west: u16, south: u16, cells: List<Int> = [] }
+//
+// Seconds are added in 32 bits, which doubles the cells in a vector. No cell of `recent` can have
+// more than `recent_seconds`, so they're carried into `earlier` before that outgrows 32 bits.
+type Tile {
+  west: Edge,
+  south: Edge,
+  recent: List<u32> = [],
+  recent_seconds: Int = 0,
+  earlier: List<Int> = [],
+}
 
 fn tiles_across(grid: Grid) -> Int { grid.columns.ceil_div(tile_columns) }
 
@@ -30,41 +39,84 @@ fn Tile.new(grid: Grid, number: Int) -> Tile {
   Tile { west: u16(number % across * tile_columns), south: u16(number / across * tile_rows) }
 }
 
-simd fn Tile.paint(edit self, blurs: [Blur]) {
-  @cells.grow_to(tile_rows * row_length, 0)
-  var edges: [Fraction; row_length + 1] = [0; row_length + 1]
-  for blur in blurs {
-    first_column = max(blur.across.first(), @west)
-    width = min(blur.across.end(), @west + tile_columns) - first_column
-    blocks = width.ceil_div(lanes)
-    for at in 0..blocks * lanes + 1 {
-      edges[at] = blur.across.fraction_before(u16(first_column + at))
+fn Tile.carry(edit self) {
+  @earlier.grow_to(@recent.size, 0)
+  for at, edit seconds in @recent { @earlier[at] += replace(edit seconds, 0) }
+  @recent_seconds = 0
+}
+
+// One row's part of a blur. `start` is the index of the row's first cell.
+type RowShare { start: u16 = 0, seconds: Seconds = 0, dither: Dither = 0 }
+
+// Lists the tile's rows that get any of the blur's seconds, and returns how many there are. That's
+// hard to predict, so every row is stored, and an empty one is then overwritten.
+inline fn Tile.share_rows(self, blur: Blur, edit shares: [RowShare; tile_rows]) -> Int {
+  first = max(blur.up.first, @south)
+  var count = 0, before = blur.seconds_south_of(u16(first))
+  for row in first..min(blur.up.end, @south + tile_rows) {
+    through = blur.seconds_south_of(u16(row + 1))
+    shares[count] = RowShare {
+      start: u16((row - @south) * row_length),
+      seconds: through - before,
+      dither: blur.row_dither(u16(row)),
     }
 
-    first_row = max(blur.up.first(), @south)
-    var south = blur.seconds_south_of(u16(first_row))
-    for row in first_row..min(blur.up.end(), @south + tile_rows) {
-      seconds = blur.seconds_south_of(u16(row + 1)) - south
-      south += seconds
-      if seconds == 0 { continue }
+    count += Int(through != before)
+    before = through
+  }
 
-      dither = blur.row_dither(u16(row))
-      start = (row - @south) * row_length + first_column - @west
-      for at in 0..blocks * lanes {
-        @cells[start + at] += portion(seconds, edges[at + 1], dither)
-          - portion(seconds, edges[at], dither)
-      }
+  count
+}
+
+inline fn Tile.paint_strip(edit self, blur: Blur, shares: [RowShare], column: Int) {
+  require 0 <= column < max_side + tile_columns
+
+  var west: [Fraction; lanes] = [0; lanes], east: [Fraction; lanes] = [0; lanes]
+  for lane in 0..lanes {
+    east[lane] = blur.across.fraction_before(u16(column + lane + 1))
+  }
+
+  first_edge = blur.across.fraction_before(u16(column))
+  for lane in 0..lanes {
+    west[lane] = if lane == 0 { first_edge } else { east[lane - 1] }
+  }
+
+  edit from_column = @recent[column - @west..]
+  for share in shares {
+    edit cells = from_column[share.start..][..lanes]
+    for lane in 0..lanes {
+      cells[lane] = cells[lane]
+        +% portion(share.seconds, east[lane], share.dither)
+        -% portion(share.seconds, west[lane], share.dither)
+    }
+  }
+}
+
+simd fn Tile.paint(edit self, blurs: [Blur]) {
+  @recent.grow_to(tile_rows * row_length, 0)
+  var shares = [RowShare {}; tile_rows]
+  for blur in blurs {
+    if @recent_seconds + blur.seconds > u32.max_value() { @carry() }
+    @recent_seconds += blur.seconds
+
+    count = @share_rows(blur, edit shares)
+    for column in max(blur.across.first, @west)..min(
+      blur.across.end,
+      @west + tile_columns,
+    ) by lanes {
+      @paint_strip(blur, shares[..count], column)
     }
   }
 }
 
 // A tile may overhang the map. What fell there is already counted as off the map.
-fn Tile.copy_into(self, grid: Grid, edit cells: [Int]) {
-  if @cells.is_empty() { return }
+fn Tile.finish(take self, grid: Grid, edit cells: [Int]) {
+  if @recent.is_empty() { return }
+  @carry()
   width = min(tile_columns, grid.columns - @west)
   for row in 0..min(tile_rows, grid.rows - @south) {
     start = (@south + row) * grid.columns + @west
-    cells[start..start + width].copy_from(@cells[row * row_length..][..width])
+    cells[start..start + width].copy_from(@earlier[row * row_length..][..width])
   }
 }
 
@@ -76,8 +128,8 @@ fn Batch.new(grid: Grid, take blurs: List<Blur>) -> Batch {
   var runs_by_tile = List.filled(tile_count(grid), List<Run>()), off_map = 0
   for at, blur in blurs {
     off_map += blur.seconds_off(grid)
-    (west, east) = (max(blur.across.first(), 0), min(blur.across.end(), grid.columns))
-    (south, north) = (max(blur.up.first(), 0), min(blur.up.end(), grid.rows))
+    (west, east) = (Int(blur.across.first), Int(blur.across.end))
+    (south, north) = (Int(blur.up.first), Int(blur.up.end))
     if west >= east or south >= north { continue }
 
     for tile_row in south / tile_rows..north.ceil_div(tile_rows) {
@@ -115,6 +167,6 @@ pub fn total<Job>(grid: Grid, jobs: [Job], blurs_of: pure fn(Job) -> List<Blur>)
     })
   }
 
-  for tile in take tiles { tile.copy_into(grid, edit usage.cells) }
+  for tile in take tiles { tile.finish(grid, edit usage.cells) }
   usage
 }
