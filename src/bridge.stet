@@ -51,13 +51,15 @@ fn Motion.deviation(self, gap: Gap, progress: F64) -> F64 {
   (@fix_error * @fix_error + wandering).sqrt()
 }
 
-// Returns enough blurs that each differs from the last by about half a cell, or by a fix's error if
-// that's more, counting both how far it has moved and how much its width has changed.
+// Returns enough blurs that the map can't tell one from the next, counting both how far each has
+// moved and how much its width has changed. What it can tell is limited by its cells, by a fix's
+// error and by the bridge's own width, so a wide bridge needs no more blurs than a narrow one.
 pub fn Motion.blur_count(self, leg: Leg, grid: Grid) -> Int {
   claim 1 <= result <= leg.seconds() <= result * max_seconds
 
-  change = leg.gap.meters() + 2.0 * (@deviation(leg.gap, 0.5) - @fix_error)
-  spacing = max(F64(grid.cell_meters) / 2.0, @fix_error)
+  widest = @deviation(leg.gap, 0.5)
+  change = leg.gap.meters() + 2.0 * (widest - @fix_error)
+  spacing = max(F64(grid.cell_meters) / 2.0, max(@fix_error, widest / 5.0))
   wanted = change / spacing * F64(leg.seconds()) / F64(leg.gap.seconds())
   wanted.ceil().to_int_clamped(leg.seconds().ceil_div(max_seconds), leg.seconds())
 }

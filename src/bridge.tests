@@ -24,7 +24,7 @@ test "a bridge is as narrow as a fix at its ends, and widest midway" (seconds: u
 }
 
 test "the blurs put 97% of the time where the bridge's formula does" {
-  rate = each(0.0, 0.5, 6.0)
+  rate = each(0.0, 0.5, 6.0, 40.0)
   east = each(0, 900)
   gap = Gap { from: fix(0, 530, 610), to: fix(20_000, 530 + east, 780) }
 
@@ -46,6 +46,11 @@ test "the blurs put 97% of the time where the bridge's formula does" {
   }
 
   expect misplaced < 0.03 * 20_000.0
+}
+
+test "a bridge that's many cells wide still takes only a few blurs" {
+  gap = Gap { from: fix(0, 0, 0), to: fix(40_000, 9000, 0) }
+  expect blurs_of(Motion { fix_error: 1.0, variance_rate: 2500.0 }, gap).size == 19
 }
 
 test "a long rest is cut into blurs that aren't too heavy, and a dash into whole seconds" {
