@@ -6,7 +6,7 @@ import csv/split
 import ./gaps { Fix }
 import ./ground { Coordinate, Point, max_meters }
 
-// A herd's fixes, in order of time.
+// A herd's fixes, in order of time and without repeats.
 pub data Track { herd: Text, fixes: List<Fix> }
 
 pub data Problem { line: Int, message: Text }
@@ -38,6 +38,7 @@ pub fn parse(text: Str, piece_bytes: Size = 1 << 20) -> List<Track> {
   // Ties are broken by position, so that the order of the rows never matters.
   tracks.parallel_each((_, edit track) => {
     track.fixes.sort_by(fix => (fix.time, fix.place.x, fix.place.y))
+    track.fixes.dedup()
   })
 
   tracks

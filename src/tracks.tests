@@ -11,20 +11,22 @@ test "columns are found by name, and cells may be quoted, padded or fractional" 
 type Herd = eland | oryx
 type Few = Int where -2 <= it <= 2
 
-test "the order of the rows and the size of the pieces don't matter" (
+test "order, repeated rows and the size of the pieces don't matter" (
   sightings: List<(Herd, Few, Few, Few)>,
   seed: u8,
   piece_bytes: u8,
 ) {
   var rows =
     sightings.map(((herd, second, x, y)) => "{herd.name},{Moment.from_seconds(second)},{x},{y}")
+  rows.append(copy rows.first_items(2))
   var rng = random.new(seed)
   rng.shuffle(edit rows)
 
   var expected = List<Track>()
   for herd in Herd.all {
-    seen = sightings.filter(row => row.0 == herd).map(row => (row.1, row.2, row.3)).sorted()
-    fixes = seen.map(((second, x, y)) => Fix { time: second, place: Point { x, y } })
+    seen = sightings.filter(row => row.0 == herd).map(row => (row.1, row.2, row.3))
+    distinct = Set.of(seen).keys().sorted()
+    fixes = distinct.map(((second, x, y)) => Fix { time: second, place: Point { x, y } })
     if not fixes.is_empty() { expected.push(Track { herd: herd.name, fixes }) }
   }
 
