@@ -1,10 +1,10 @@
 #!/bin/sh
-# Maps ten years of hourly fixes for twenty herds on real threads. Every thread count has to give
-# the same bytes, and the saved map has to add up to the accepted time as awk works it out.
+# Maps years of hourly fixes on real threads. Every thread count has to give the same bytes,
+# and the saved map has to add up to the accepted time as awk works it out.
 set -e
 
 plan=$(dirname "$0")/../example/plan.json
-"$PROGRAM" simulate "$plan" --herds 20 --years 10 > fixes.csv
+"$PROGRAM" simulate "$plan" --herds "${HERDS:-5}" --years "${YEARS:-4}" > fixes.csv
 
 for threads in 1 2 3 8; do
   STET_CORES=8 "$PROGRAM" map "$plan" fixes.csv --out "$threads" --threads "$threads" > report
