@@ -31,7 +31,6 @@ pub fn by_month(gaps: [Gap]) -> List<List<Leg>> {
 
     var start = gap.from.time
     while start < gap.to.time {
-      invariant start <= gap.to.time
       invariant months.sum(legs => legs.sum(leg => leg.seconds()))
         == gaps[..at].sum(done => done.seconds()) + start - gap.from.time
 

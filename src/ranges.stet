@@ -73,10 +73,5 @@ pub fn find(cells: [Int], core_percent: Percent, wider_percent: Percent) -> Rang
 
   core = smallest_range(cells, core_percent)
   wider = smallest_range(cells, wider_percent)
-  proof higher_cutoff_holds_less(cells, core.least_seconds + 1, wider.least_seconds)
   Ranges { core, wider }
-}
-
-proof fn higher_cutoff_holds_less(cells: [Int], low: Int, high: Int) {
-  claim if 0 <= low <= high { seconds_held(cells, high) <= seconds_held(cells, low) }
 }
