@@ -87,7 +87,7 @@ test "the picture has the ranges, the zones and a scale" with scenarios {
     write_file("plan.json", small_plan.replace("Dam", "Dam & <weir>"))
     expect run_command("map plan.json fixes.csv -o maps").exit_code == 0
     svg = saved("dry.svg")
-    expect svg.contains(`<path fill="#aecb8a" d="M0 1h1v1h-1zM2 0h1v1h-1z"/>`)
+    expect svg.contains(`<path fill="#aecb8a" d="M2 0h1v1h-1zM0 1h1v1h-1z"/>`)
     expect svg.contains(`<path fill="#37804b" d="M2 0h1v1h-1z"/>`)
     expect svg.contains("<circle cx='750' cy='150' r='300'/>")
     expect svg.contains(">Dam &amp; &lt;weir&gt;<")

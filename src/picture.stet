@@ -36,20 +36,28 @@ fn View.place(self, corner: Corner) -> (F64, F64) {
 }
 
 // Returns a path in units of cells, with a rectangle for each run of the range's cells in a row.
+// A map with more cells than pixels is sampled, or its picture would be too large to open.
 fn range_path(grid: Grid, cells: [Int], range: Range) -> Text {
+  step = max(grid.columns, grid.rows).ceil_div(map_size)
   var path = ""
-  for row in 0..grid.rows {
+  for from_top in 0..grid.rows by step {
+    row = cells.chunk(grid.rows - 1 - from_top, grid.columns)
+    samples = row.chunks(step).map(block => range.includes(block[0]))
     var column = 0
-    for run in cells.chunk(row, grid.columns).chunks_by(seconds => range.includes(seconds)) {
-      if range.includes(run[0]) {
-        path.add("M{column} {grid.rows - 1 - row}h{run.size}v1h-{run.size}z")
-      }
-
-      column += run.size
+    for run in samples.chunks_by(is_inside => is_inside) {
+      width = run.size * step
+      if run[0] { path.add("M{column} {from_top}h{width}v{step}h-{width}z") }
+      column += width
     }
   }
 
   path
+}
+
+test "a map with more cells than pixels is drawn in larger blocks" {
+  grid = Grid { west: 0, south: 0, cell_meters: 1, columns: 1000, rows: 3 }
+  cells = List.filled_by(3000, at => Int(10 <= at % 1000 < 20))
+  expect range_path(grid, cells, Range { least_seconds: 1 }) == "M10 0h10v2h-10zM10 2h10v2h-10z"
 }
 
 fn View.zone(self, zone: Zone) -> Html {
