@@ -89,7 +89,7 @@ test "the picture has the ranges, the zones and a scale" with scenarios {
     svg = saved("dry.svg")
     expect svg.contains(`<path fill="#aecb8a" d="M2 0h1v1h-1zM0 1h1v1h-1z"/>`)
     expect svg.contains(`<path fill="#37804b" d="M2 0h1v1h-1z"/>`)
-    expect svg.contains("<circle cx='750' cy='150' r='300'/>")
+    expect svg.contains(`<circle cx='750' cy='150' r='300'/><text x="750" y="150"`)
     expect svg.contains(">Dam &amp; &lt;weir&gt;<")
     expect svg.contains(`width="60" height="4"`) and svg.contains(">200 m<")
   })

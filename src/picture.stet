@@ -65,7 +65,7 @@ fn View.zone(self, zone: Zone) -> Html {
     :circle(circle) => {
       (x, y) = @place(circle.center)
       radius = @pixels(circle.radius_meters)
-      "<circle cx='{x}' cy='{y}' r='{radius}'/>{label(zone.name, x, y - radius - 6.0)}"
+      "<circle cx='{x}' cy='{y}' r='{radius}'/>{label(zone.name, x, y)}"
     }
     :polygon(corners) => {
       places = corners.map(corner => @place(corner))
