@@ -81,6 +81,8 @@ inline fn Tile.paint_strip(edit self, blur: Blur, shares: [RowShare], column: In
     west[lane] = if lane == 0 { first_edge } else { east[lane - 1] }
   }
 
+  // These sums never wrap, since `paint` carries in time and no east edge is below its west one.
+  // The wrapping operators only keep overflow tests out of the vector loop.
   edit from_column = @recent[column - @west..]
   for share in shares {
     edit cells = from_column[share.start..][..lanes]
@@ -100,12 +102,9 @@ simd fn Tile.paint(edit self, blurs: [Blur]) {
     @recent_seconds += blur.seconds
 
     count = @share_rows(blur, edit shares)
-    for column in max(blur.across.first, @west)..min(
-      blur.across.end,
-      @west + tile_columns,
-    ) by lanes {
-      @paint_strip(blur, shares[..count], column)
-    }
+    first = max(blur.across.first, @west)
+    end = min(blur.across.end, @west + tile_columns)
+    for column in first..end by lanes { @paint_strip(blur, shares[..count], column) }
   }
 }
 
