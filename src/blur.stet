@@ -11,7 +11,7 @@ import ./ground { Grid, Side, max_side }
 
 // Fractions are in fixed point. A fraction of a blur's seconds fits in 32 bits.
 const fraction_bits = 15
-const whole = 1 << fraction_bits
+pub const whole = 1 << fraction_bits
 pub const max_seconds = 65_535
 
 pub type Fraction = u32 where it <= whole
@@ -19,18 +19,18 @@ pub type Dither = u32 where it < whole
 pub type Seconds = u32 where it <= max_seconds
 
 // A blur ends at this many standard deviations, beyond which a Gaussian has one part in 30,000.
-const reach = 4.0
-const steps = 4096
-const steps_per_deviation = F64(steps) / (2.0 * reach)
+pub const reach = 4.0
+pub const steps = 4096
+pub const steps_per_deviation = F64(steps) / (2.0 * reach)
 
 // The normal distribution's cumulative function, from exactly nothing to exactly the whole.
-const cumulative: List<Fraction> = List.filled_by(steps + 1, step => {
+pub const cumulative: List<Fraction> = List.filled_by(steps + 1, step => {
   erf_at = F64(step - steps / 2) / steps_per_deviation / F64(2).sqrt()
   share = 0.5 + 0.5 * erf_at.erf() / (reach / F64(2).sqrt()).erf()
   u32(nearest(share * F64(whole)))
 })
 
-fn nearest(number: F64) -> Int {
+pub fn nearest(number: F64) -> Int {
   number.round_half_even().to_int() else panic("a blur's numbers are finite")
 }
 
