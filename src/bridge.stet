@@ -41,12 +41,12 @@ pub fn Motion.fit(gaps: [Gap], fix_error: F64) -> Motion {
 }
 
 // Progress runs from 0 at a gap's first fix to 1 at its second.
-fn center(gap: Gap, progress: F64) -> (F64, F64) {
+pub inline fn center(gap: Gap, progress: F64) -> (F64, F64) {
   (from, to) = (gap.from.place, gap.to.place)
   (F64(from.x) + progress * F64(to.x - from.x), F64(from.y) + progress * F64(to.y - from.y))
 }
 
-fn Motion.deviation(self, gap: Gap, progress: F64) -> F64 {
+pub inline fn Motion.deviation(self, gap: Gap, progress: F64) -> F64 {
   wandering = @variance_rate * F64(gap.seconds()) * (progress * (1.0 - progress))
   (@fix_error * @fix_error + wandering).sqrt()
 }
@@ -64,14 +64,13 @@ pub fn Motion.blur_count(self, leg: Leg, grid: Grid) -> Int {
   wanted.ceil().to_int_clamped(leg.seconds().ceil_div(max_seconds), leg.seconds())
 }
 
-// A blur's dither comes from its own place and time, so it's the same however the work is divided.
-fn seed_for(gap: Gap, start: Int) -> u32 {
-  var hash = u64(0)
-  for part in [start, gap.from.place.x, gap.from.place.y] {
-    hash = (hash ^ (hash >> 29) ^ u64.wrap(part)) *% 0xbf58_476d_1ce4_e5b9
-  }
+inline fn mix(hash: u64, part: Int) -> u64 {
+  (hash ^ (hash >> 29) ^ u64.wrap(part)) *% 0xbf58_476d_1ce4_e5b9
+}
 
-  u32(hash >> 32)
+// A blur's dither comes from its own place and time, so it's the same however the work is divided.
+pub inline fn seed_for(gap: Gap, start: Int) -> u32 {
+  u32(mix(mix(mix(0, start), gap.from.place.x), gap.from.place.y) >> 32)
 }
 
 // Cuts the leg into nearly equal slices of whole seconds, and adds a blur at the middle of each.

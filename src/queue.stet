@@ -1,0 +1,90 @@
+// Makes the same blurs as `Motion.spread`, eight at a time, and holds them until they're painted.
+import ./bridge { Motion, center, seed_for }
+import ./ground { Grid }
+import ./legs { Leg }
+
+// A leg's slices from `first` up to `end`. Its first `longer_count` have one more second.
+pub data Slices { leg: Leg, motion: Motion, shortest: u16, longer_count: u32, first: u32, end: u32 }
+
+pub fn Slices.new(leg: Leg, motion: Motion, grid: Grid) -> Slices {
+  (seconds, count) = (u32(leg.seconds()), u32(motion.blur_count(leg, grid)))
+  Slices {
+    leg,
+    motion,
+    shortest: u16(seconds / count),
+    longer_count: seconds % count,
+    first: 0,
+    end: count,
+  }
+}
+
+pub const capacity = 128
+const at_once = 8
+const room = capacity + at_once
+
+// Positions are in meters. Only the first `count` of each array mean anything.
+pub type Queue {
+  pub readonly count: Int where 0 <= it < room = 0,
+  pub readonly x: [F64; room] = [0.0; room],
+  pub readonly y: [F64; room] = [0.0; room],
+  pub readonly deviation: [F64; room] = [0.0; room],
+  pub readonly seconds: [u32; room] = [0; room],
+  pub readonly seed: [u32; room] = [0; room],
+}
+
+pub inline fn Queue.new() -> Queue { Queue {} }
+
+// Adds a few of the slices, from `next` on, and returns how many. It works out eight regardless.
+pub inline fn Queue.add(edit self, slices: Slices, next: u32) -> u32 {
+  require @count < capacity, next < slices.end
+
+  (at, gap) = (@count, slices.leg.gap)
+  var start = [0; at_once], seconds = [0; at_once], progress = [0.0; at_once]
+  for k in 0..at_once {
+    slice = Int(next) + k
+    start[k] =
+      slices.leg.start + Int(u32.wrap(slice)) * slices.shortest + min(slice, slices.longer_count)
+    seconds[k] = if slice < slices.longer_count {
+      Int(slices.shortest) + 1
+    } else {
+      Int(slices.shortest)
+    }
+  }
+
+  for k in 0..at_once {
+    progress[k] = F64(2 * (start[k] - gap.from.time) + seconds[k]) / F64(2 * gap.seconds())
+  }
+
+  for k in 0..at_once { @seconds[at + k] = u32.wrap(seconds[k]) }
+  for k in 0..at_once { @seed[at + k] = seed_for(gap, start[k]) }
+  for k in 0..at_once { @x[at + k] = center(gap, progress[k]).0 }
+  for k in 0..at_once { @y[at + k] = center(gap, progress[k]).1 }
+  for k in 0..at_once {
+    @deviation[at + k] = slices.motion.deviation(gap, progress[k])
+  }
+
+  added = min(slices.end - next, at_once)
+  @count += added
+  added
+}
+
+inline fn Queue.copy_blur(edit self, from: Int, to: Int) {
+  (@x[to], @y[to], @deviation[to]) = (@x[from], @y[from], @deviation[from])
+  (@seconds[to], @seed[to]) = (@seconds[from], @seed[from])
+}
+
+// Removes the first `capacity` blurs.
+pub inline fn Queue.advance(edit self) {
+  for k in 0..at_once { @copy_blur(capacity + k, k) }
+  @count -= capacity
+}
+
+// Fills the unused places with blurs of no time, and returns how many real ones were left.
+pub fn Queue.close(edit self) -> Int {
+  for at in @count..capacity {
+    @copy_blur(0, at)
+    @seconds[at] = 0
+  }
+
+  replace(edit @count, 0)
+}
