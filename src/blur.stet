@@ -35,7 +35,7 @@ pub fn nearest(number: F64) -> Int {
 }
 
 // A place in that table has this many bits after the point.
-const step_bits = 16
+pub const step_bits = 16
 
 // The extra half step makes a lookup round to the nearest entry.
 const middle_place = (steps + 1) << (step_bits - 1)
@@ -97,8 +97,10 @@ pub fn Blur.seconds_south_of(self, row: u16) -> Seconds {
 }
 
 // Steps of the golden ratio keep the dithers of nearby rows far apart.
-pub fn Blur.row_dither(self, row: u16) -> Dither {
-  (@seed +% u32(row) *% 0x9e37_79b9) >> (32 - fraction_bits)
+pub const dither_step: u32 = 0x9e37_79b9
+
+pub fn row_dither(seed: u32, row: Int) -> Dither {
+  (seed +% u32.wrap(row) *% dither_step) >> (32 - fraction_bits)
 }
 
 // This is worked out from the map's edges, and not as whatever the cells didn't get, so that it
@@ -114,7 +116,7 @@ pub fn Blur.seconds_off(self, grid: Grid) -> Int {
 
   for row in @up.first..@up.end {
     seconds = @seconds_south_of(u16(row + 1)) - @seconds_south_of(u16(row))
-    dither = @row_dither(u16(row))
+    dither = row_dither(@seed, row)
     off += portion(seconds, west, dither) + seconds - portion(seconds, east, dither)
   }
 

@@ -95,10 +95,11 @@ inline fn distance(step: i16) -> u16 {
 
 // The steps count from the middle of the table.
 pub inline fn fractions<n>(at: [Signed; n], width: VectorWidth) -> [Lanes; n] {
+  away = several<n>((j, k) => distance(at[j][k]))
   upper = if width is :bytes64 {
-    by_cubics(several<n>((j, k) => distance(at[j][k])))
+    by_cubics(away)
   } else {
-    several<n>((j, k) => upper_half[distance(at[j][k])])
+    several<n>((j, k) => upper_half[away[j][k]])
   }
 
   several<n>((j, k) => if at[j][k] < 0 { whole -% upper[j][k] } else { upper[j][k] })

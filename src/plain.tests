@@ -1,10 +1,10 @@
 // The slow and obvious way to total blurs, with no tiles, threads or vectors.
-import ./blur { Blur, portion }
+import ./blur { Blur, portion, row_dither }
 import ./ground { Grid }
 
 fn seconds_in(blur: Blur, column: u16, row: u16) -> Int {
   seconds = blur.seconds_south_of(row + 1) - blur.seconds_south_of(row)
-  dither = blur.row_dither(row)
+  dither = row_dither(blur.seed, row)
   portion(seconds, blur.across.fraction_before(column + 1), dither)
     - portion(seconds, blur.across.fraction_before(column), dither)
 }

@@ -3,7 +3,7 @@
 // one thread, which adds its part of those blurs. So there are no locks, and as every sum is of
 // integers, the order of the work can't change the result.
 import parallel
-import ./blur { Blur, Dither, Edge, Fraction, Seconds, portion }
+import ./blur { Blur, Dither, Edge, Fraction, Seconds, portion, row_dither }
 import ./ground { Grid, max_side }
 import ./usage { Usage }
 
@@ -58,7 +58,7 @@ inline fn Tile.share_rows(self, blur: Blur, edit shares: [RowShare; tile_rows]) 
     shares[count] = RowShare {
       start: u16((row - @south) * row_length),
       seconds: through - before,
-      dither: blur.row_dither(u16(row)),
+      dither: row_dither(blur.seed, row),
     }
 
     count += Int(through != before)
