@@ -5,6 +5,7 @@ import ./bridge { Motion }
 import ./gaps { Exclusion }
 import ./ground { Grid }
 import ./legs { Leg }
+import ./packed
 import ./plan { Plan, Season, all_year }
 import ./ranges { Ranges }
 import ./tiles
@@ -25,10 +26,10 @@ pub type Herd {
 
 fn Herd.new(track: Track, plan: Plan) -> Herd {
   // allow(slow-guard): checking the order of the fixes is one quick pass for each herd.
-  screening = gaps.screen(track.fixes, plan.limits())
+  screening = gaps.screen(packed.unpack(track.blocks), plan.limits())
   Herd {
     name: track.herd,
-    fix_count: track.fixes.size,
+    fix_count: track.blocks.sum(block => Int(block.size)),
     accepted_seconds: screening.accepted.sum(gap => gap.seconds()),
     motion: Motion.fit(screening.accepted, F64(plan.fix_error_meters)),
     legs_by_month: legs.by_month(screening.accepted),

@@ -14,7 +14,7 @@ const reserve = Plan {
 fn fix(time: Instant, x: Coordinate, y: Coordinate) -> Fix { Fix { time, place: Point { x, y } } }
 
 fn maps_of(fixes_by_herd: [List<Fix>]) -> List<RangeMap> {
-  herds = screen_herds(fixes_by_herd.map(fixes => Track { herd: "oryx", fixes }), reserve)
+  herds = screen_herds(fixes_by_herd.map(fixes => Track("oryx", packed.pack(fixes))), reserve)
   var maps = List<RangeMap>()
   each_map(reserve, herds, map => maps.push(map))
   maps

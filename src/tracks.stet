@@ -5,9 +5,34 @@ import time
 import csv/split
 import ./gaps { Fix }
 import ./ground { Coordinate, Point, max_meters }
+import ./packed { Block }
 
 // A herd's fixes, in order of time and without repeats.
-pub data Track { herd: Text, fixes: List<Fix> }
+pub type Track { pub readonly herd: Text, pub readonly blocks: List<Block> }
+
+fn is_rising(blocks: [Block]) -> Bool {
+  for at in 1..blocks.size {
+    before = blocks[at - 1]
+    if before.fix(before.size - 1).time >= blocks[at].fix(0).time { return false }
+  }
+
+  blocks.all(block => block.is_rising)
+}
+
+// The fixes may be in any order.
+pub fn Track.new(take herd: Text, take blocks: List<Block>) -> Track {
+  if not is_rising(blocks) {
+    var fixes = packed.unpack(blocks)
+
+    // Ties are broken by position, so that the order of the rows never matters.
+    fixes.sort_by(fix => (fix.time, fix.place.x, fix.place.y))
+    fixes.dedup()
+    blocks = packed.pack(fixes)
+  }
+
+  packed.link(edit blocks)
+  Track { herd, blocks }
+}
 
 pub data Problem { line: Int, message: Text }
 
@@ -26,19 +51,18 @@ pub fn parse(text: Str, piece_bytes: Size = 1 << 20) -> List<Track> {
     }
   })
 
-  var fixes_by_herd = Map<Text, List<Fix>>()
+  var blocks_by_herd = Map<Text, List<Block>>()
   for piece in take pieces {
-    for herd, fixes in piece { fixes_by_herd.get_or_insert(herd, []).extend(fixes) }
+    for herd, fixes in piece {
+      blocks_by_herd.get_or_insert(herd, []).append(packed.pack(fixes))
+    }
   }
 
   var tracks = List<Track>()
-  for herd, fixes in take fixes_by_herd { tracks.push(Track { herd, fixes }) }
+  for herd, blocks in take blocks_by_herd { tracks.push(Track { herd, blocks }) }
   tracks.sort_by(track => track.herd[..])
-
-  // Ties are broken by position, so that the order of the rows never matters.
   tracks.parallel_each((_, edit track) => {
-    track.fixes.sort_by(fix => (fix.time, fix.place.x, fix.place.y))
-    track.fixes.dedup()
+    track = Track(track.herd, replace(edit track.blocks, []))
   })
 
   tracks

@@ -2,10 +2,14 @@ import random
 
 const header = "herd,time,x,y\n"
 
+fn unpacked(tracks: [Track]) -> List<(Text, List<Fix>)> {
+  tracks.map(track => (copy track.herd, packed.unpack(track.blocks)))
+}
+
 test "columns are found by name, and cells may be quoted, padded or fractional" {
   text = "\u{feff}\r\n\r\nY,collar, X ,Time,herd\r\n-2.6,7, 10.4 ,1970-01-01T03:00:05.9+03:00,\"Zebra,\nnorth\"\r\n"
-  expect parse(text, each(1, 1000))
-    == [Track { herd: "Zebra,\nnorth", fixes: [Fix { time: 5, place: Point { x: 10, y: -3 } }] }]
+  expect unpacked(parse(text, each(1, 1000)))
+    == [("Zebra,\nnorth", [Fix { time: 5, place: Point { x: 10, y: -3 } }])]
 }
 
 type Herd = eland | oryx
@@ -22,15 +26,15 @@ test "order, repeated rows and the size of the pieces don't matter" (
   var rng = random.new(seed)
   rng.shuffle(edit rows)
 
-  var expected = List<Track>()
+  var expected = List<(Text, List<Fix>)>()
   for herd in Herd.all {
     seen = sightings.filter(row => row.0 == herd).map(row => (row.1, row.2, row.3))
     distinct = Set.of(seen).keys().sorted()
     fixes = distinct.map(((second, x, y)) => Fix { time: second, place: Point { x, y } })
-    if not fixes.is_empty() { expected.push(Track { herd: herd.name, fixes }) }
+    if not fixes.is_empty() { expected.push((herd.name, fixes)) }
   }
 
-  expect parse(header + rows.join("\n"), Int(piece_bytes) + 1) == expected
+  expect unpacked(parse(header + rows.join("\n"), Int(piece_bytes) + 1)) == expected
 }
 
 fn refusal(text: Str) -> Text {
