@@ -11,33 +11,55 @@ pub data Motion {
   variance_rate: F64,  // How fast wandering adds doubt, in square meters per second.
 }
 
+// Sums from which a rate of wandering is worked out.
+type Evidence { variance: F64 = 0.0, exposure: F64 = 0.0 }
+
 // Measures how much a herd wanders, from its accepted gaps in order of time. Where two gaps meet,
-// the fix between them is left out, and compared with where a bridge across both would put it.
-pub fn Motion.fit(gaps: [Gap], fix_error: F64) -> Motion {
-  var variance = 0.0, exposure = 0.0
-  for at in 1..gaps.size {
-    (before, after) = (gaps[at - 1], gaps[at])
-    if before.to != after.from or before.seconds() == 0 or after.seconds() == 0 { continue }
+// the fix between them is left out, and compared with where a bridge across both would put it. If
+// no two gaps meet, the lengths of the steps are all there is to go by.
+pub type Fit {
+  fix_error: F64,
+  last: Gap? = none,
+  meetings: Evidence = Evidence {},
+  steps: Evidence = Evidence {},
+}
 
-    both = Gap { from: before.from, to: after.to }
-    progress = F64(before.seconds()) / F64(both.seconds())
-    (x, y) = center(both, progress)
-    miss = (F64(before.to.place.x) - x).powi(2) + (F64(before.to.place.y) - y).powi(2)
-    fix_variance = fix_error.powi(2) * (1.0 + progress.powi(2) + (1.0 - progress).powi(2))
-    variance += miss / 2.0 - fix_variance
-    exposure += F64(both.seconds()) * progress * (1.0 - progress)
-  }
+pub fn Fit.new(fix_error: F64) -> Fit { Fit { fix_error } }
 
-  // If no two gaps meet, the lengths of the steps are all there is to go by.
-  if exposure == 0.0 {
+inline fn Evidence.add_meeting(edit self, before: Gap, after: Gap, fix_error: F64) {
+  if before.to != after.from or before.seconds() == 0 or after.seconds() == 0 { return }
+
+  both = Gap { from: before.from, to: after.to }
+  progress = F64(before.seconds()) / F64(both.seconds())
+  (x, y) = center(both, progress)
+  miss = (F64(before.to.place.x) - x).powi(2) + (F64(before.to.place.y) - y).powi(2)
+  fix_variance = fix_error.powi(2) * (1.0 + progress.powi(2) + (1.0 - progress).powi(2))
+  @variance += miss / 2.0 - fix_variance
+  @exposure += F64(both.seconds()) * progress * (1.0 - progress)
+}
+
+pub fn Fit.add(edit self, gaps: [Gap]) {
+  if gaps.is_empty() { return }
+  if @last is some(before) { @meetings.add_meeting(before, gaps[0], @fix_error) }
+  for at in 1..gaps.size { @meetings.add_meeting(gaps[at - 1], gaps[at], @fix_error) }
+  @last = gaps[gaps.size - 1]
+
+  if @meetings.exposure == 0.0 {
     for gap in gaps {
-      variance += gap.meters().powi(2) / 2.0 - 2.0 * fix_error.powi(2)
-      exposure += F64(gap.seconds())
+      @steps.variance += gap.meters().powi(2) / 2.0 - 2.0 * @fix_error.powi(2)
+      @steps.exposure += F64(gap.seconds())
     }
   }
+}
+
+pub fn Fit.motion(self) -> Motion {
+  Evidence { variance, exposure } = if @meetings.exposure == 0.0 { @steps } else { @meetings }
 
   // The fixes' own error may explain all the movement, and more.
-  Motion { fix_error, variance_rate: if variance > 0.0 { variance / exposure } else { 0.0 } }
+  Motion {
+    fix_error: @fix_error,
+    variance_rate: if variance > 0.0 { variance / exposure } else { 0.0 },
+  }
 }
 
 // Progress runs from 0 at a gap's first fix to 1 at its second.
@@ -54,7 +76,7 @@ pub inline fn Motion.deviation(self, gap: Gap, progress: F64) -> F64 {
 // Returns enough blurs that the map can't tell one from the next, counting both how far each has
 // moved and how much its width has changed. What it can tell is limited by its cells, by a fix's
 // error and by the bridge's own width, so a wide bridge needs no more blurs than a narrow one.
-pub fn Motion.blur_count(self, leg: Leg, grid: Grid) -> Int {
+pub inline fn Motion.blur_count(self, leg: Leg, grid: Grid) -> Int {
   claim 1 <= result <= leg.seconds() <= result * max_seconds
 
   widest = @deviation(leg.gap, 0.5)

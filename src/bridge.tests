@@ -61,6 +61,19 @@ test "a long rest is cut into blurs that aren't too heavy, and a dash into whole
   expect blurs_of(still, dash).map(blur => blur.seconds) == [1, 1, 1]
 }
 
+// The answer can't depend on how the gaps are divided among blocks.
+fn fitted(gaps: [Gap], fix_error: F64) -> Motion {
+  var at_once = Fit(fix_error), in_parts = Fit(fix_error)
+  at_once.add(gaps)
+  for few in gaps.chunks(gaps.size / 9 + 1) {
+    in_parts.add(few)
+    in_parts.add([])
+  }
+
+  expect in_parts.motion() == at_once.motion()
+  at_once.motion()
+}
+
 test "the fit finds the rate of a random walk, despite a drift, fix errors and uneven gaps" {
   var rng = random.new(5), time = 0, x = 0.0, y = 0.0, last = fix(0, 0, 0), gaps = List<Gap>()
   for _ in 0..5000 {
@@ -76,14 +89,14 @@ test "the fit finds the rate of a random walk, despite a drift, fix errors and u
     gaps.push(Gap { from: replace(edit last, next), to: next })
   }
 
-  expect 8.5 < Motion.fit(gaps, 30.0).variance_rate < 9.5
+  expect 8.5 < fitted(gaps, 30.0).variance_rate < 9.5
 }
 
 test "the fit copes with no gaps, gaps that don't meet and a herd that stands still" {
-  expect Motion.fit([], 10.0).variance_rate == 0.0
+  expect fitted([], 10.0).variance_rate == 0.0
   first = Gap { from: fix(0, 0, 0), to: fix(100, 0, 100) }
   second = Gap { from: fix(900, 5000, 0), to: fix(1000, 5100, 0) }
-  expect Motion.fit([first, second], 10.0).variance_rate == 48.0
+  expect fitted([first, second], 10.0).variance_rate == 48.0
   resting = List.filled_by(3, n => Gap { from: fix(n, 7, 7), to: fix(n + 1, 7, 7) })
-  expect Motion.fit(resting, 10.0).variance_rate == 0.0
+  expect fitted(resting, 10.0).variance_rate == 0.0
 }

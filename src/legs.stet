@@ -1,6 +1,6 @@
 // Cuts gaps at the ends of months, so that each second can be counted in its own season.
 import time
-import ./gaps { Gap, Instant }
+import ./gaps { Fix, Gap, Instant }
 
 const seconds_per_day = 86_400
 
@@ -10,6 +10,17 @@ pub data Leg { gap: Gap, start: Instant, end: Instant }
 
 pub fn Leg.seconds(self) -> Int { @end - @start }
 
+// Unbroken accepted time in one month. It stands for all its legs, which aren't kept.
+pub data Stretch { month: time.Month, start: Instant, end: Instant }
+
+pub fn Stretch.seconds(self) -> Int { @end - @start }
+
+// Returns the stretch's part of the time between two fixes, if it has any.
+pub inline fn Stretch.leg(self, from: Fix, to: Fix) -> Leg? {
+  (start, end) = (max(from.time, @start), min(to.time, @end))
+  if start < end { Leg { gap: Gap { from, to }, start, end } } else { none }
+}
+
 // Returns the month that an instant is in, in UTC, and when the next one begins.
 fn month_around(instant: Instant) -> (time.Month, Int) {
   date = time.Date.from_day_number(instant.floor_div(seconds_per_day))
@@ -17,29 +28,41 @@ fn month_around(instant: Instant) -> (time.Month, Int) {
   (date.month, (date.day_number() + days_left) * seconds_per_day)
 }
 
-// Returns a list of legs for each month of the year, with January's first.
-pub fn by_month(gaps: [Gap]) -> List<List<Leg>> {
-  claim result.size == 12
+fn cut(from: Instant, to: Instant, edit stretches: List<Stretch>) {
+  require from <= to
 
-  // Cutting neither loses nor adds time.
-  claim result.sum(legs => legs.sum(leg => leg.seconds())) == gaps.sum(gap => gap.seconds())
+  claim stretches.sum(stretch => stretch.seconds())
+    == (old stretches).sum(stretch => stretch.seconds()) + to - from
 
-  var months = List.filled(12, List<Leg>())
+  var start = from
+  while start < to {
+    invariant stretches.sum(stretch => stretch.seconds())
+      == (old stretches).sum(stretch => stretch.seconds()) + start - from
+
+    (month, month_end) = month_around(start)
+    end = min(month_end, to)
+    stretches.push(Stretch { month, start, end })
+    start = end
+  }
+}
+
+pub fn by_month(gaps: [Gap]) -> List<Stretch> {
+  // Joining and cutting neither lose nor add time.
+  claim result.sum(stretch => stretch.seconds()) == gaps.sum(gap => gap.seconds())
+
+  var stretches = List<Stretch>(), start: Instant = 0, end: Instant = 0
   for at, gap in gaps {
-    invariant months.sum(legs => legs.sum(leg => leg.seconds()))
+    invariant stretches.sum(stretch => stretch.seconds()) + end - start
       == gaps[..at].sum(done => done.seconds())
 
-    var start = gap.from.time
-    while start < gap.to.time {
-      invariant months.sum(legs => legs.sum(leg => leg.seconds()))
-        == gaps[..at].sum(done => done.seconds()) + start - gap.from.time
-
-      (month, month_end) = month_around(start)
-      end = min(month_end, gap.to.time)
-      months[month - 1].push(Leg { gap, start, end })
-      start = end
+    if gap.from.time != end {
+      cut(start, end, edit stretches)
+      start = gap.from.time
     }
+
+    end = gap.to.time
   }
 
-  months
+  cut(start, end, edit stretches)
+  stretches
 }

@@ -1,4 +1,3 @@
-import ./gaps { Fix }
 import ./ground { Point }
 
 fn resting(start: Instant, end: Instant) -> Gap {
@@ -7,7 +6,9 @@ fn resting(start: Instant, end: Instant) -> Gap {
 }
 
 fn seconds_by_month(gap: Gap) -> List<Int> {
-  by_month([gap]).map(legs => legs.sum(leg => leg.seconds()))
+  var months = List.filled(12, 0)
+  for stretch in by_month([gap]) { months[stretch.month - 1] += stretch.seconds() }
+  months
 }
 
 fn instant(text: Str) -> Instant { (time.parse(text) else panic("that's a time")).seconds() }
@@ -22,6 +23,15 @@ test seconds_between {
   "2025-06-30T23:00:00Z", "2025-07-01T00:00:00Z" => [0, 0, 0, 0, 0, 3600, 0, 0, 0, 0, 0, 0]
   "9999-12-31T23:59:58Z", "9999-12-31T23:59:59Z" => [0, 0, 0, 0, 0, 0, 0, 0, 0, 0, 0, 1]
   "2025-06-01T00:00:00Z", "2025-06-01T00:00:00Z" => [0, 0, 0, 0, 0, 0, 0, 0, 0, 0, 0, 0]
+}
+
+test "gaps that meet are joined, and a break or a new month ends a stretch" {
+  expect by_month([resting(-9, -5), resting(-5, 2), resting(2, 2), resting(2, 4), resting(5, 6)])
+    == [
+      Stretch { month: 12, start: -9, end: 0 },
+      Stretch { month: 1, start: 0, end: 4 },
+      Stretch { month: 1, start: 5, end: 6 },
+    ]
 }
 
 type Hour = Int where -1_000_000 <= it <= 2_000_000

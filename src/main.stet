@@ -1,4 +1,5 @@
 // The command line and the files. No other module reaches outside the program.
+import chip
 import cli
 import cores
 import io
@@ -74,7 +75,8 @@ fn Output.save_map(self, range_map: RangeMap, plan: Plan) {
 fn map(plan_file: cli.File, fixes_file: cli.FileOrDash, options: MapOptions) {
   if options.threads is some(threads) { cores.at_most(threads) }
   plan = read_plan(plan_file)
-  herds = survey.screen_herds(read_tracks(fixes_file), plan)
+  all_tracks = read_tracks(fixes_file)
+  herds = survey.screen_herds(all_tracks, plan)
 
   var output = Output { folder: options.out.path(), inputs: [plan_file.path()] }
   if fixes_file.path() is some(path) { output.inputs.push(path) }
@@ -82,7 +84,7 @@ fn map(plan_file: cli.File, fixes_file: cli.FileOrDash, options: MapOptions) {
   output.save("excluded.csv", report.excluded_csv(herds))
 
   var summaries = List<Summary>()
-  survey.each_map(plan, herds, range_map => {
+  survey.each_map(plan, herds, Chip.vector_width(), range_map => {
     output.save_map(range_map, plan)
     summaries.push(range_map.summary)
   })

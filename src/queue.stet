@@ -18,6 +18,18 @@ pub fn Slices.new(leg: Leg, motion: Motion, grid: Grid) -> Slices {
   }
 }
 
+// Returns the slice at this progress along the leg's gap, or the nearest.
+fn Slices.index_at(self, progress: F64) -> u32 {
+  into_leg = progress * F64(@leg.gap.seconds()) - F64(@leg.start - @leg.gap.from.time)
+  second = into_leg.to_int_clamped(0, @leg.seconds() - 1)
+  u32(max(second / (Int(@shortest) + 1), (second - @longer_count) / @shortest))
+}
+
+// Keeps at least the slices whose middles are in this range of progress.
+pub fn Slices.between(self, low: F64, high: F64) -> Slices {
+  Slices { ..self, first: @index_at(low), end: @index_at(high) + 1 }
+}
+
 pub const capacity = 128
 const at_once = 8
 const room = capacity + at_once

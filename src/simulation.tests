@@ -17,7 +17,8 @@ test "the seed decides the fixes" {
 
 test "a simulated year has both kinds of bad gap, and most of it is accepted" {
   text = simulated(Settings { herds: 1, years: 1, every_minutes: 60, seed: 1 })
-  herd = survey.screen_herds(tracks.parse(text), Plan.parse(example))[0]
+  found = tracks.parse(text)
+  herd = survey.screen_herds(found, Plan.parse(example))[0]
   expect herd.excluded.any(listed => listed.reason == :too_long)
   expect herd.excluded.any(listed => listed.reason == :too_fast)
   expect 330 * 86_400 < herd.accepted_seconds < 366 * 86_400

@@ -1,14 +1,14 @@
 // Takes tracks through to a map for each season, with its ranges and their overlap with the zones.
+import chip { VectorWidth }
 import parallel
-import ./blur { Blur }
-import ./bridge { Motion }
+import ./bridge { Fit, Motion }
 import ./gaps { Exclusion }
 import ./ground { Grid }
-import ./legs { Leg }
-import ./packed
+import ./legs { Stretch }
+import ./packed { Block }
 import ./plan { Plan, Season, all_year }
 import ./ranges { Ranges }
-import ./tiles
+import ./tiles { Route }
 import ./tracks { Track }
 import ./usage { Usage }
 import ./zones { Tally }
@@ -19,21 +19,36 @@ pub type Herd {
   pub readonly accepted_seconds: Int,
   pub readonly excluded: List<Exclusion>,
   motion: Motion,
-  legs_by_month: List<List<Leg>>,
+  blocks: [Block],
+  stretches_by_block: List<List<Stretch>>,
 }
   // The time that goes to be mapped is exactly the accepted time.
-  claim @legs_by_month.sum(month => month.sum(leg => leg.seconds())) == @accepted_seconds
+  claim @stretches_by_block.sum(stretches => stretches.sum(stretch => stretch.seconds()))
+    == @accepted_seconds
 
 fn Herd.new(track: Track, plan: Plan) -> Herd {
-  // allow(slow-guard): checking the order of the fixes is one quick pass for each herd.
-  screening = gaps.screen(packed.unpack(track.blocks), plan.limits())
+  var fit = Fit(F64(plan.fix_error_meters)), accepted_seconds = 0
+  var excluded = List<Exclusion>(), stretches_by_block = List<List<Stretch>>()
+  for block in track.blocks {
+    invariant stretches_by_block.sum(stretches => stretches.sum(stretch => stretch.seconds()))
+      == accepted_seconds
+
+    // allow(slow-guard): checking the order of the fixes is one quick pass for each block.
+    screening = gaps.screen(block.fixes(), plan.limits())
+    fit.add(screening.accepted)
+    accepted_seconds += screening.accepted.sum(gap => gap.seconds())
+    stretches_by_block.push(legs.by_month(screening.accepted))
+    excluded.extend(screening.excluded)
+  }
+
   Herd {
     name: track.herd,
     fix_count: track.blocks.sum(block => Int(block.size)),
-    accepted_seconds: screening.accepted.sum(gap => gap.seconds()),
-    motion: Motion.fit(screening.accepted, F64(plan.fix_error_meters)),
-    legs_by_month: legs.by_month(screening.accepted),
-    excluded: screening.excluded,
+    accepted_seconds,
+    excluded,
+    motion: fit.motion(),
+    blocks: track.blocks,
+    stretches_by_block,
   }
 }
 
@@ -41,44 +56,21 @@ pub fn screen_herds(tracks: [Track], plan: Plan) -> List<Herd> {
   parallel.map(tracks, track => Herd(track, plan))
 }
 
-// Some of one herd's legs, which make about `blurs_per_job` blurs.
-type Job { motion: Motion, legs: [Leg], blur_count: Int }
-
-const blurs_per_job = 4096
-
-fn jobs_for(herds: [Herd], season: Season, grid: Grid) -> List<Job> {
-  var jobs = List<Job>()
+fn usage_in(season: Season, herds: [Herd], grid: Grid, width: VectorWidth) -> Usage {
+  var routes = List<Route>()
   for herd in herds {
-    for month in season.months {
-      month_legs = herd.legs_by_month[month - 1][..]
-      var start = 0, blur_count = 0
-      for at, leg in month_legs {
-        blur_count += herd.motion.blur_count(leg, grid)
-        if blur_count >= blurs_per_job or at + 1 == month_legs.size {
-          jobs.push(Job { motion: herd.motion, legs: month_legs[start..at + 1], blur_count })
-          (start, blur_count) = (at + 1, 0)
+    for at, stretches in herd.stretches_by_block {
+      for stretch in stretches {
+        if season.months.has(stretch.month) {
+          routes.push(Route { block: herd.blocks[at], stretch, motion: herd.motion })
         }
       }
     }
   }
 
-  jobs
-}
-
-fn usage_in(season: Season, herds: [Herd], grid: Grid) -> Usage {
-  usage = tiles.total(grid, jobs_for(herds, season, grid), job => {
-    var blurs = List<Blur>()
-    blurs.reserve(job.blur_count)
-    for leg in job.legs { job.motion.spread(leg, grid, edit blurs) }
-    blurs
-  })
-
-  check_total(usage, herds.sum(herd => herd.accepted_seconds_in(season)))
+  usage = tiles.total(grid, routes, width)
+  check_total(usage, routes.sum(route => route.stretch.seconds()))
   usage
-}
-
-fn Herd.accepted_seconds_in(self, season: Season) -> Int {
-  season.months.sum(month => @legs_by_month[month - 1].sum(leg => leg.seconds()))
 }
 
 // The tiles aren't proved, so every map is checked before anyone can plan by it.
@@ -100,10 +92,10 @@ pub fn RangeMap.new(season: Str, take usage: Usage, plan: Plan) -> RangeMap {
 }
 
 // Passes on each season's map and then the whole year's, so that only two are in memory at once.
-pub fn each_map<E>(plan: Plan, herds: [Herd], handle: fn(RangeMap) fails E) {
+pub fn each_map<E>(plan: Plan, herds: [Herd], width: VectorWidth, handle: fn(RangeMap) fails E) {
   var year = Usage.empty(plan.map)
   for season in plan.seasons {
-    usage = usage_in(season, herds, plan.map)
+    usage = usage_in(season, herds, plan.map, width)
     year.add(usage)
     handle(RangeMap(season.name, usage, plan))
   }

@@ -14,9 +14,9 @@ const reserve = Plan {
 fn fix(time: Instant, x: Coordinate, y: Coordinate) -> Fix { Fix { time, place: Point { x, y } } }
 
 fn maps_of(fixes_by_herd: [List<Fix>]) -> List<RangeMap> {
-  herds = screen_herds(fixes_by_herd.map(fixes => Track("oryx", packed.pack(fixes))), reserve)
+  tracks = fixes_by_herd.map(fixes => Track("oryx", packed.pack(fixes)))
   var maps = List<RangeMap>()
-  each_map(reserve, herds, map => maps.push(map))
+  each_map(reserve, screen_herds(tracks, reserve), :bytes64, map => maps.push(map))
   maps
 }
 
@@ -66,8 +66,8 @@ test "excluded gaps leave no trace on any map" {
   expect maps_of([[fix(-3601, 900, 900)] + trusted + [fix(1810, 900, 100)]]) == maps_of([trusted])
 }
 
-test "a month that takes several jobs loses no leg" {
-  count = each(blurs_per_job, blurs_per_job + 1)
+test "a month that takes several blocks and jobs loses no leg" {
+  count = 64 * packed.max_fixes + each(-1, 0, 1)
   maps = maps_of([List.filled_by(count + 1, second => fix(second, 550, 550))])
   expect maps[0].summary.whole.seconds == count
 }

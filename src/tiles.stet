@@ -1,171 +1,294 @@
-// Totals blurs on all cores. The work goes in rounds of two passes. In the first, each thread makes
-// a batch of blurs and sorts them by the tiles that they touch. In the second, each tile belongs to
-// one thread, which adds its part of those blurs. So there are no locks, and as every sum is of
-// integers, the order of the work can't change the result.
+// Totals blurs on all cores, in two passes. The first sorts them into tiles, a leg's at a time. In
+// the second, a thread takes a tile, paints its blurs on a canvas of its own and adds that to the
+// map. Every sum is of integers, so the order of the work can't change the result.
+//
+// Most legs go to the small tile that has their midpoint. Its canvas has a wide margin, so each of
+// their blurs is painted once, whole. A leg that overflows the margin goes to every large tile that
+// it may touch. Those have no margin, and each paints only its own part.
+import chip { VectorWidth }
 import parallel
-import ./blur { Blur, Dither, Edge, Fraction, Seconds, portion, row_dither }
-import ./ground { Grid, max_side }
+import cpu/simd512
+import ./blur { Blur }
+import ./bridge { Motion }
+import ./canvas { Canvas, Patch }
+import ./ground { Grid }
+import ./group { Frame }
+import ./legs { Leg, Stretch }
+import ./packed { Block }
+import ./queue { Slices }
 import ./usage { Usage }
 
-const tile_columns = 64
-const tile_rows = 64
+const small_side = 64
+const large_side = group.side
+const margin = (large_side - small_side) / 2
 
-// A blur is painted in strips of this many columns. The last strip may run past the tile's edge,
-// into padding that never reaches the map.
-const lanes = 16
-const row_length = tile_columns + lanes
+// A herd's movements in one stretch of time, all of whose gaps are in one block.
+pub data Route { block: read Block, stretch: Stretch, motion: Motion }
 
-// This bounds how many blurs are in memory at once.
-const batches_per_round = 64
-
-// A tile has no cells until a blur touches it, since much of a large map is never visited.
-//
-// Seconds are added in 32 bits, which doubles the cells in a vector. No cell of `recent` can have
-// more than `recent_seconds`, so they're carried into `earlier` before that outgrows 32 bits.
-type Tile {
-  west: Edge,
-  south: Edge,
-  recent: List<u32> = [],
-  recent_seconds: Int = 0,
-  earlier: List<Int> = [],
-}
-
-fn tiles_across(grid: Grid) -> Int { grid.columns.ceil_div(tile_columns) }
-
-fn tile_count(grid: Grid) -> Int { tiles_across(grid) * grid.rows.ceil_div(tile_rows) }
-
-fn Tile.new(grid: Grid, number: Int) -> Tile {
-  across = tiles_across(grid)
-  Tile { west: u16(number % across * tile_columns), south: u16(number / across * tile_rows) }
-}
-
-fn Tile.carry(edit self) {
-  @earlier.grow_to(@recent.size, 0)
-  for at, edit seconds in @recent { @earlier[at] += replace(edit seconds, 0) }
-  @recent_seconds = 0
-}
-
-// One row's part of a blur. `start` is the index of the row's first cell.
-type RowShare { start: u16 = 0, seconds: Seconds = 0, dither: Dither = 0 }
-
-// Lists the tile's rows that get any of the blur's seconds, and returns how many there are. That's
-// hard to predict, so every row is stored, and an empty one is then overwritten.
-inline fn Tile.share_rows(self, blur: Blur, edit shares: [RowShare; tile_rows]) -> Int {
-  first = max(blur.up.first, @south)
-  var count = 0, before = blur.seconds_south_of(u16(first))
-  for row in first..min(blur.up.end, @south + tile_rows) {
-    through = blur.seconds_south_of(u16(row + 1))
-    shares[count] = RowShare {
-      start: u16((row - @south) * row_length),
-      seconds: through - before,
-      dither: row_dither(blur.seed, row),
-    }
-
-    count += Int(through != before)
-    before = through
-  }
-
-  count
-}
-
-inline fn Tile.paint_strip(edit self, blur: Blur, shares: [RowShare], column: Int) {
-  require 0 <= column < max_side + tile_columns
-
-  var west: [Fraction; lanes] = [0; lanes], east: [Fraction; lanes] = [0; lanes]
-  for lane in 0..lanes {
-    east[lane] = blur.across.fraction_before(u16(column + lane + 1))
-  }
-
-  first_edge = blur.across.fraction_before(u16(column))
-  for lane in 0..lanes {
-    west[lane] = if lane == 0 { first_edge } else { east[lane - 1] }
-  }
-
-  // These sums never wrap, since `paint` carries in time and no east edge is below its west one.
-  // The wrapping operators only keep overflow tests out of the vector loop.
-  edit from_column = @recent[column - @west..]
-  for share in shares {
-    edit cells = from_column[share.start..][..lanes]
-    for lane in 0..lanes {
-      cells[lane] = cells[lane]
-        +% portion(share.seconds, east[lane], share.dither)
-        -% portion(share.seconds, west[lane], share.dither)
-    }
+// Passes on each leg, with the index of its gap.
+inline fn Route.each_leg(self, first: Int, end: Int, handle: fn(Int, Leg)) {
+  var from = @block.fix(first)
+  for gap in first..end {
+    to = @block.fix(gap + 1)
+    if @stretch.leg(from, to) is some(leg) { handle(gap, leg) }
+    if to.time >= @stretch.end { break }
+    from = to
   }
 }
 
-simd fn Tile.paint(edit self, blurs: [Blur]) {
-  @recent.grow_to(tile_rows * row_length, 0)
-  var shares = [RowShare {}; tile_rows]
-  for blur in blurs {
-    if @recent_seconds + blur.seconds > u32.max_value() { @carry() }
-    @recent_seconds += blur.seconds
+// No blur of the leg reaches further than this many meters from its center. That allows for the
+// rounding of its place in the table.
+inline fn radius(leg: Leg, motion: Motion) -> F64 {
+  (blur.reach + 0.01) * motion.deviation(leg.gap, 0.5)
+}
 
-    count = @share_rows(blur, edit shares)
-    first = max(blur.across.first, @west)
-    end = min(blur.across.end, @west + tile_columns)
-    for column in first..end by lanes { @paint_strip(blur, shares[..count], column) }
+// The cells along one axis that a leg's blurs may touch.
+type Cover { middle: F64, half: F64 }
+
+inline fn Cover.new(from: Int, to: Int, meters: F64, per_meter: F64) -> Cover {
+  Cover {
+    middle: F64(from + to) / 2.0 * per_meter,
+    half: (F64(to - from).abs() / 2.0 + meters) * per_meter + 1.0,
   }
 }
 
-// A tile may overhang the map. What fell there is already counted as off the map.
-fn Tile.finish(take self, grid: Grid, edit cells: [Int]) {
-  if @recent.is_empty() { return }
-  @carry()
-  width = min(tile_columns, grid.columns - @west)
-  for row in 0..min(tile_rows, grid.rows - @south) {
-    start = (@south + row) * grid.columns + @west
-    cells[start..start + width].copy_from(@earlier[row * row_length..][..width])
+inline fn Cover.small_tile(self, tile_count: Int) -> Int {
+  (@middle / F64(small_side)).to_int_clamped(0, tile_count - 1)
+}
+
+inline fn Cover.is_within(self, first: Int, size: Int) -> Bool {
+  F64(first) <= @middle - @half and @middle + @half <= F64(first + size)
+}
+
+fn Cover.misses(self, side: Int) -> Bool { @middle + @half < 0.0 or @middle - @half > F64(side) }
+
+// Returns the first and the last.
+fn Cover.large_tiles(self, side: Int) -> (Int, Int) {
+  (
+    (@middle - @half).to_int_clamped(0, side - 1) / large_side,
+    (@middle + @half).to_int_clamped(0, side - 1) / large_side,
+  )
+}
+
+// How many tiles there are each way. The large ones are numbered first.
+type Tiling { grid: Grid, large_across: Int, large_count: Int, small_across: Int, small_up: Int }
+
+fn Tiling.new(grid: Grid) -> Tiling {
+  large_across = grid.columns.ceil_div(large_side)
+  Tiling {
+    grid,
+    large_across,
+    large_count: large_across * grid.rows.ceil_div(large_side),
+    small_across: grid.columns.ceil_div(small_side),
+    small_up: grid.rows.ceil_div(small_side),
   }
 }
 
-// Blurs that follow each other are close together, so a tile's blurs are kept as runs of indexes.
-type Run { start: Int, end: Int }
-type Batch { blurs: List<Blur>, runs_by_tile: List<List<Run>>, off_map: Int }
+fn Tiling.is_large(self, tile: Int) -> Bool { tile < @large_count }
 
-fn Batch.new(grid: Grid, take blurs: List<Blur>) -> Batch {
-  var runs_by_tile = List.filled(tile_count(grid), List<Run>()), off_map = 0
-  for at, blur in blurs {
-    off_map += blur.seconds_off(grid)
-    (west, east) = (Int(blur.across.first), Int(blur.across.end))
-    (south, north) = (Int(blur.up.first), Int(blur.up.end))
-    if west >= east or south >= north { continue }
-
-    for tile_row in south / tile_rows..north.ceil_div(tile_rows) {
-      for tile_column in west / tile_columns..east.ceil_div(tile_columns) {
-        edit runs = runs_by_tile[tile_row * tiles_across(grid) + tile_column]
-        if edit runs.last() is some(run) and run.end == at {
-          run.end += 1
-        } else {
-          runs.push(Run { start: at, end: at + 1 })
-        }
-      }
-    }
+fn Tiling.frame(self, tile: Int) -> Frame {
+  small = tile - @large_count
+  (column, row) = if @is_large(tile) {
+    (tile % @large_across * large_side, tile / @large_across * large_side)
+  } else {
+    (small % @small_across * small_side - margin, small / @small_across * small_side - margin)
   }
 
-  Batch { blurs, runs_by_tile, off_map }
+  Frame { grid: @grid, column, row }
 }
 
-// Totals the blurs that `blurs_of` makes for each job. A job should make a few thousand.
-pub fn total<Job>(grid: Grid, jobs: [Job], blurs_of: pure fn(Job) -> List<Blur>) -> Usage {
-  var tiles = List.filled_by(tile_count(grid), number => Tile(grid, number))
-  var usage = Usage.empty(grid)
+// Legs that follow each other are close together, so a tile's are kept as runs of a route's gaps.
+const routes_per_batch = 32
+type Run { route: u8, first: u8, last: u8 }
 
-  // Neighboring jobs tend to touch the same few tiles, so each round draws from the whole list.
-  rounds = jobs.size.ceil_div(batches_per_round)
-  for round in 0..rounds {
-    batches = parallel.filled_by((jobs.size - round).ceil_div(rounds), at => {
-      Batch(grid, blurs_of(jobs[round + at * rounds]))
-    })
+// One batch's legs in one tile.
+type Lot { tile: Int, first_route: Int, runs: List<Run> }
 
-    usage.off_map += batches.sum(batch => batch.off_map)
-    tiles.parallel_each((number, edit tile) => {
-      for batch in batches {
-        for run in batch.runs_by_tile[number] { tile.paint(batch.blurs[run.start..run.end]) }
+fn Lot.leg_count(self) -> Int { @runs.sum(run => Int(run.last) - run.first + 1) }
+
+inline fn note(edit runs: List<Run>, route: u8, gap: u8) {
+  if edit runs.last() is some(run) and run.route == route and Int(run.last) + 1 == gap {
+    run.last = gap
+  } else {
+    runs.push(Run { route, first: gap, last: gap })
+  }
+}
+
+// Returns the leg's seconds that are off the map, since no large tile counts them.
+fn Tiling.sort_large(
+  self,
+  leg: Leg,
+  motion: Motion,
+  across: Cover,
+  up: Cover,
+  add_to: fn(Int),
+) -> Int {
+  if across.misses(@grid.columns) or up.misses(@grid.rows) { return leg.seconds() }
+
+  ((west, east), (south, north)) = (across.large_tiles(@grid.columns), up.large_tiles(@grid.rows))
+  for row in south..=north {
+    for column in west..=east { add_to(row * @large_across + column) }
+  }
+
+  if across.is_within(0, @grid.columns) and up.is_within(0, @grid.rows) { return 0 }
+  var blurs = List<Blur>()
+  motion.spread(leg, @grid, edit blurs)
+  blurs.sum(one => one.seconds_off(@grid))
+}
+
+type Batch { lots: List<Lot>, off_map: Int }
+
+simd fn Batch.new(tiling: Tiling, routes: [Route], first_route: Int) -> Batch {
+  (grid, per_meter) = (tiling.grid, 1.0 / F64(tiling.grid.cell_meters))
+  var runs = List.filled(tiling.large_count + tiling.small_across * tiling.small_up, List<Run>())
+  var off_map = 0
+  for at, route in routes[first_route..].first_items(routes_per_batch) {
+    route.each_leg(0, route.block.gap_count(), (gap, leg) => {
+      (from, to, meters) = (leg.gap.from.place, leg.gap.to.place, radius(leg, route.motion))
+      across = Cover(from.x - grid.west, to.x - grid.west, meters, per_meter)
+      up = Cover(from.y - grid.south, to.y - grid.south, meters, per_meter)
+      (column, row) = (across.small_tile(tiling.small_across), up.small_tile(tiling.small_up))
+      if across.is_within(column * small_side - margin, large_side)
+          and up.is_within(row * small_side - margin, large_side) {
+        note(edit runs[tiling.large_count + row * tiling.small_across + column], u8(at), u8(gap))
+      } else {
+        off_map += tiling.sort_large(
+          leg,
+          route.motion,
+          across,
+          up,
+          tile => note(edit runs[tile], u8(at), u8(gap)),
+        )
       }
     })
   }
 
-  for tile in take tiles { tile.finish(grid, edit usage.cells) }
-  usage
+  var lots = List<Lot>()
+  for tile, found in runs {
+    if not found.is_empty() { lots.push(Lot { tile, first_route, runs: found }) }
+  }
+
+  Batch { lots, off_map }
+}
+
+// Returns the progress along a gap between which it's within `low` and `high` on one axis.
+fn crossing(from: Int, to: Int, low: F64, high: F64) -> (F64, F64) {
+  if from == to { return (0.0, 1.0) }
+  (a, b) = ((low - F64(from)) / F64(to - from), (high - F64(from)) / F64(to - from))
+  (min(a, b), max(a, b))
+}
+
+// Leaves out the slices of a long leg that are nowhere near the frame.
+fn near(slices: Slices, frame: Frame) -> Slices {
+  (grid, gap) = (frame.grid, slices.leg.gap)
+  meters = radius(slices.leg, slices.motion) + F64(grid.cell_meters)
+  far_side = F64(large_side * grid.cell_meters) + meters
+  (west, south) =
+    (grid.west + frame.column * grid.cell_meters, grid.south + frame.row * grid.cell_meters)
+  across = crossing(gap.from.place.x - west, gap.to.place.x - west, -meters, far_side)
+  up = crossing(gap.from.place.y - south, gap.to.place.y - south, -meters, far_side)
+  slices.between(max(across.0, up.0), min(across.1, up.1))
+}
+
+// A crowded tile is painted as several jobs, so that it doesn't leave the other threads waiting.
+const least_jobs = 48
+const least_legs_per_job = 256
+
+type Job { tile: Int, lots: List<Lot> = [], leg_count: Int = 0 }
+
+// The longest jobs are put last, and are taken first.
+fn Tiling.jobs(self, take lots: List<Lot>) -> List<Job> {
+  enough = max(lots.sum(lot => lot.leg_count()) / least_jobs, least_legs_per_job)
+  lots.sort_by(lot => lot.tile)
+  var jobs = List<Job>()
+  for lot in take lots {
+    if not (jobs.last() is some(last) and last.tile == lot.tile and last.leg_count < enough) {
+      jobs.push(Job { tile: lot.tile })
+    }
+
+    edit job = jobs[jobs.size - 1]
+    job.leg_count += lot.leg_count()
+    job.lots.push(lot)
+  }
+
+  jobs.sort_by(job => (@is_large(job.tile), job.leg_count))
+  jobs
+}
+
+// Asking for AVX-512 here aligns the canvas for it.
+simd fn Job.paint(self, tiling: Tiling, routes: [Route], width: VectorWidth) -> List<Patch> {
+  simd512.enable()
+  frame = tiling.frame(@tile)
+  var canvas = Canvas(frame, width), legs = List<Slices>()
+  for lot in @lots {
+    for runs in lot.runs.chunks(8) {
+      legs.clear()
+      for run in runs {
+        route = routes[lot.first_route + run.route]
+        route.each_leg(
+          run.first,
+          Int(run.last) + 1,
+          (_, leg) => legs.push(Slices(leg, route.motion, tiling.grid)),
+        )
+      }
+
+      if tiling.is_large(@tile) {
+        for edit slices in legs { slices = near(slices, frame) }
+      }
+
+      canvas.add(legs)
+    }
+  }
+
+  canvas.finish()
+}
+
+// Adds the patch's cells that are on the map, and returns the seconds in those that aren't.
+simd fn add_patch(edit cells: [Int], grid: Grid, patch: Patch) -> Int {
+  first = (-patch.column).clamp(0, group.strip_columns)
+  end = (grid.columns - patch.column).clamp(first, group.strip_columns)
+  var off_map = 0
+  for up, line in patch.cells {
+    if first < end and 0 <= patch.row + up < grid.rows {
+      edit row = cells.chunk(patch.row + up, grid.columns)[patch.column + first..patch.column + end]
+      for at, seconds in line[first..end] { row[at] += seconds }
+      off_map += line[..first].sum() + line[end..].sum()
+    } else {
+      off_map += line.sum()
+    }
+  }
+
+  off_map
+}
+
+type Agenda { jobs: List<Job>, usage: Usage }
+
+pub fn total(grid: Grid, routes: [Route], width: VectorWidth) -> Usage {
+  tiling = Tiling(grid)
+  batches = parallel.filled_by(
+    routes.size.ceil_div(routes_per_batch),
+    at => Batch(tiling, routes, at * routes_per_batch),
+  )
+
+  var usage = Usage.empty(grid), lots = List<Lot>()
+  for batch in take batches {
+    usage.off_map += batch.off_map
+    lots.append(batch.lots)
+  }
+
+  finished = parallel.work_through(
+    Agenda { jobs: tiling.jobs(lots), usage },
+    at_once: 256,
+    next: (edit agenda) => agenda.jobs.pop(),
+    run: (take job) => (tiling.is_large(job.tile), job.paint(tiling, routes, width)),
+    finish: (edit agenda, take painted) => {
+      (is_large, patches) = painted
+      for patch in patches {
+        off_map = add_patch(edit agenda.usage.cells, grid, patch)
+        if not is_large { agenda.usage.off_map += off_map }
+      }
+    },
+  )
+
+  finished.usage
 }

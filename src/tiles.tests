@@ -1,43 +1,99 @@
-import ./blur { Seconds }
+import random
+import ./gaps { Fix, Gap }
 import ./ground { Point }
 import ./plain
+import ./walks
 
-fn check_against_plain(grid: Grid, jobs: [List<Blur>]) {
-  usage = total(grid, jobs, job => job)
-  blurs = jobs.flat_map(job => job)
-  expect usage.cells == plain.cells(grid, blurs)
-  expect usage.total() == blurs.sum(blur => Int(blur.seconds))
+fn total_of(grid: Grid, legs: [Leg], motion: Motion) -> Usage {
+  blocks = legs.map(leg => Block([leg.gap.from, leg.gap.to]))
+  routes = List.filled_by(legs.size, at => Route {
+    block: blocks[at],
+    stretch: Stretch { month: 1, start: legs[at].start, end: legs[at].end },
+    motion,
+  })
+
+  total(grid, routes, :bytes64)
 }
+
+fn check_against_plain(grid: Grid, legs: [Leg], motion: Motion) {
+  usage = total_of(grid, legs, motion)
+  expect usage.cells == plain.cells(grid, walks.blurs_of(legs, motion, grid))
+  expect usage.total() == legs.sum(leg => leg.seconds())
+}
+
+fn rest(place: Point, start: u32, seconds: u32) -> Leg {
+  end = Int(start) + seconds
+  Leg { gap: Gap { from: Fix { time: start, place }, to: Fix { time: end, place } }, start, end }
+}
+
+fn still(fix_error: F64) -> Motion { Motion { fix_error, variance_rate: 0.0 } }
 
 // A spot's place is in hundredths of the map's size, and may be off it.
 type Percent = Int where -20 <= it <= 120
 type Doublings = Int where 0 <= it <= 11
-type Spot { x: Percent, y: Percent, doublings: Doublings, seconds: Seconds, seed: u32 }
-type Columns = Int where 1 <= it <= 2 * tile_columns + 3
-type Rows = Int where 1 <= it <= 2 * tile_rows + 3
+type Seconds = u16 where it > 0
+type Spot { x: Percent, y: Percent, seconds: Seconds, start: u32 }
+type Side = Int where 1 <= it <= 2 * small_side + 3
 
-test "tiles give what the plain version does" (columns: Columns, rows: Rows, spots: [Spot; 4]) {
+test "tiles give what the plain version does" (
+  columns: Side,
+  rows: Side,
+  doublings: Doublings,
+  spots: [Spot; 4],
+) {
   grid = Grid { west: 0, south: 0, cell_meters: 10, columns, rows }
-  blurs = spots.map(spot => {
-    (x, y) = (F64(spot.x * columns) / 10.0, F64(spot.y * rows) / 10.0)
-    Blur(grid, x, y, F64(1 << spot.doublings), spot.seconds, spot.seed)
+  legs = spots.map(
+    spot => rest(
+      Point { x: spot.x * columns / 10, y: spot.y * rows / 10 },
+      spot.start,
+      spot.seconds,
+    )
+  )
+  check_against_plain(grid, legs, still(F64(1 << doublings)))
+}
+
+test "long legs give what the plain version does, in small tiles or across large ones" (
+  seed: u32,
+  is_upright: Bool,
+  doublings: Doublings,
+) {
+  var rng = random.new(seed)
+  (columns, rows) = if is_upright { (2, 2 * large_side + 9) } else { (2 * large_side + 9, 2) }
+  grid = Grid { west: 0, south: 0, cell_meters: 10, columns, rows }
+  ends = List.filled_by(2, n => {
+    (along, aside) = (rng.between(-2000, 12_000), rng.between(-40, 60))
+    Fix {
+      time: 50 * n,
+      place: if is_upright { Point { x: aside, y: along } } else { Point { x: along, y: aside } },
+    }
   })
 
-  check_against_plain(grid, [copy blurs[..3], copy blurs[3..]])
+  leg = Leg { gap: Gap { from: ends[0], to: ends[1] }, start: rng.below(9), end: 50 - rng.below(9) }
+  check_against_plain(grid, [leg], Motion { fix_error: F64(1 << doublings), variance_rate: 30.0 })
 }
 
 test "a blur where four tiles meet is shared among them exactly" {
-  grid = Grid { west: 0, south: 0, cell_meters: 10, columns: tile_columns + 9, rows: tile_rows + 2 }
-  (x, y) = (F64(tile_columns * 10 + each(-41, 0, 3)), F64(tile_rows * 10 + each(-1, 0)))
-  check_against_plain(grid, [[Blur(grid, x, y, each(1.0, 10.0, 300.0), 65_535, u32.max_value())]])
+  (side, fix_error) =
+    each((small_side, 1.0), (small_side, 10.0), (small_side, 300.0), (large_side, 700.0))
+  grid = Grid { west: 0, south: 0, cell_meters: 10, columns: side + 9, rows: side + 2 }
+  place = Point { x: side * 10 + each(-41, 0, 3), y: side * 10 + each(-1, 0) }
+  check_against_plain(grid, [rest(place, 0, 65_535)], still(fix_error))
 }
 
-test "every job is done once, however many rounds there are" {
+test "a blur that only just fits in the margin, or only just doesn't, loses nothing" {
+  grid = Grid { west: 0, south: 0, cell_meters: 10, columns: small_side, rows: 1 }
+  legs = List.filled_by(8, n => rest(Point { x: n % 2 * 639, y: 0 }, u32(n), 65_535))
+  check_against_plain(grid, legs, still(F64(margin * 10 / 4 + each(-6..4))))
+}
+
+test "every leg is painted once, however many batches and jobs there are" {
   grid = Grid { west: 0, south: 0, cell_meters: 10, columns: 5, rows: 3 }
-  count = each(0, 1, batches_per_round, batches_per_round + 1, 3 * batches_per_round - 1)
-  jobs: List<List<Blur>> =
-    List.filled_by(count, n => [Blur(grid, F64(n % 50), 9.0, 8.0, u32(n + 1), u32(n))])
-  check_against_plain(grid, jobs)
+  count = each(0, 1, routes_per_batch, routes_per_batch + 1, 3 * least_legs_per_job - 1)
+  check_against_plain(
+    grid,
+    List.filled_by(count, n => rest(Point { x: n % 50, y: 9 }, u32(n), u32(n + 1))),
+    still(8.0),
+  )
 }
 
 test "no time is lost from a blur of any size at any place" (
@@ -45,7 +101,7 @@ test "no time is lost from a blur of any size at any place" (
   at: Point,
   doublings: u8,
   seconds: Seconds,
-  seed: u32,
+  start: u32,
 ) {
   grid = Grid {
     west: corner.x,
@@ -55,13 +111,11 @@ test "no time is lost from a blur of any size at any place" (
     rows: 4,
   }
 
-  check_against_plain(grid, [
-    [Blur(grid, F64(at.x), F64(at.y), (F64(doublings) / 5.0).exp2(), seconds, seed)],
-  ])
+  check_against_plain(grid, [rest(at, start, seconds)], still((F64(doublings) / 5.0).exp2()))
 }
 
 test "one cell can hold more seconds than fit in 32 bits" {
   grid = Grid { west: 0, south: 0, cell_meters: 100, columns: 1, rows: 1 }
-  blurs = List.filled(70_000, Blur(grid, 50.0, 50.0, 1.0, 65_535, 0))
-  expect total(grid, [blurs], job => job) == Usage { cells: [70_000 * 65_535], off_map: 0 }
+  legs = List.filled(2, rest(Point { x: 50, y: 50 }, 0, 35_000 * 65_535))
+  expect total_of(grid, legs, still(1.0)) == Usage { cells: [70_000 * 65_535], off_map: 0 }
 }
