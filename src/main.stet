@@ -8,9 +8,10 @@ import ./picture
 import ./plan { Plan }
 import ./raster
 import ./report
+import ./rows { Problem }
 import ./simulation
 import ./survey { RangeMap, Summary }
-import ./tracks { Track }
+import ./tracks { Collector, Piece, Track }
 
 // Estimates where a conservancy's herds spend their time.
 type Command =
@@ -41,14 +42,56 @@ fn read_plan(file: cli.File) -> Plan {
   Plan.parse(source) catch e { fail BadInput { message: "{file}: {e}" } }
 }
 
-fn read_tracks(file: cli.FileOrDash) -> List<Track> {
-  source = io.reader_or_stdin(file.path()).read_all() catch e {
-    fail BadInput { message: "{e.unquoted()}" }
-  }
+const piece_bytes = 512 << 10
 
-  text = source.utf8() else fail BadInput { message: "{file}: it isn't UTF-8" }
-  tracks.parse(text) catch e {
-    fail BadInput { message: "{file}: line {e.line}: {e.message}" }
+// Returns the input as far as `end_of` says, or all that's left. It's empty only at the end.
+fn next_piece(edit input: io.Reader, end_of: fn([u8]) -> Int?) -> List<u8> {
+  var wanted = piece_bytes
+  loop {
+    available = input.fill(wanted)
+    end = end_of(input.buffered())
+    if end is not none or available < wanted {
+      piece = copy input.buffered()[..(end else available)]
+      input.skip(piece.size)
+      return piece
+    }
+
+    wanted = 2 * available
+  }
+}
+
+fn next_rows(edit input: io.Reader) -> List<u8>? {
+  piece = next_piece(edit input, rows.end_of_rows)
+  if piece.is_empty() { none } else { piece }
+}
+
+type NotUtf8 {}
+
+fn collect_tracks(take input: io.Reader) -> List<Track> {
+  header = next_piece(edit input, rows.end_of_header)
+  empty = Collector(header.utf8() else fail NotUtf8 {})
+  columns = empty.columns
+  (collected, _) = cores.fold_stream(
+    input,
+    next_rows,
+    :in_order,
+    empty,
+    bytes => Piece(bytes.utf8() else fail NotUtf8 {}, columns),
+    (edit collector, take piece) => collector.add(piece),
+  )
+
+  collected.finish()
+}
+
+fn read_tracks(file: cli.FileOrDash) -> List<Track> {
+  collect_tracks(io.reader_or_stdin(file.path())) catch failure {
+    fail BadInput {
+      message: match failure {
+        io.Error(e) => "{e.unquoted()}"
+        NotUtf8(_) => "{file}: it isn't UTF-8"
+        Problem(e) => "{file}: line {e.line}: {e.message}"
+      },
+    }
   }
 }
 

@@ -114,6 +114,21 @@ test "bad input is refused before anything is written" with scenarios {
   })
 }
 
+test "a file of several pieces is read whole, and its first problem is reported" with scenarios {
+  with_tool(() => {
+    blank_lines = "\n".repeat(piece_bytes + 5)
+    long = small_fixes.replace("eland", "\"eland{blank_lines}\"")
+    write_file("long.csv", long)
+    expect run_command("map plan.json long.csv -o maps")
+      == run_command("map plan.json fixes.csv -o maps")
+    write_file("long.csv", "{long}\na{blank_lines}b")
+    expect run_command("map plan.json long.csv -o maps")
+      == refused("long.csv: line {2 * blank_lines.size + 9}: expected 4 cells, but found 1")
+    write_file("long.csv", concat(["a,b{blank_lines}", [0xff]]))
+    expect run_command("map plan.json long.csv -o maps") == refused("long.csv: it isn't UTF-8")
+  })
+}
+
 test "an output never replaces an input" with scenarios {
   with_tool(() => {
     write_file("overlap.csv", small_fixes)

@@ -1,5 +1,5 @@
+import ./reading
 import ./survey
-import ./tracks
 
 const example: Str = embed "../example/plan.json"
 
@@ -17,7 +17,7 @@ test "the seed decides the fixes" {
 
 test "a simulated year has both kinds of bad gap, and most of it is accepted" {
   text = simulated(Settings { herds: 1, years: 1, every_minutes: 60, seed: 1 })
-  found = tracks.parse(text)
+  found = reading.parse(text)
   herd = survey.screen_herds(found, Plan.parse(example))[0]
   expect herd.excluded.any(listed => listed.reason == :too_long)
   expect herd.excluded.any(listed => listed.reason == :too_fast)

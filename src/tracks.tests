@@ -1,4 +1,7 @@
 import random
+import ./gaps { Fix }
+import ./ground { Point }
+import ./reading { parse }
 
 const header = "herd,time,x,y\n"
 
