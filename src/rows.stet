@@ -1,7 +1,7 @@
 // Reads a piece of a CSV file of fixes. Pieces end between rows, so each can go to its own core.
 import csv
 import time
-import ./gaps { Fix }
+import ./gaps { Fix, Instant }
 import ./ground { Coordinate, Point, max_meters }
 
 pub data Problem { line: Int, message: Text }
@@ -60,19 +60,23 @@ fn Columns.read_fix(self, row: [Text], line: Int) -> Fix {
   }
 
   if row[@herd].is_blank() { fail Problem { line, message: "the herd has no name" } }
-  moment = time.parse(row[@time].trim())
+  instant = parse_time(row[@time])
     else fail Problem { line, message: "the time must be like 2024-03-01T06:00:00Z" }
   place = Point { x: read_coordinate(row[@x], "x", line), y: read_coordinate(row[@y], "y", line) }
-  Fix { time: moment.micros().floor_div(1_000_000), place }
+  Fix { time: instant, place }
+}
+
+pub fn parse_time(cell: Str) -> Instant? {
+  (try time.parse(cell.trim())).micros().floor_div(1_000_000)
+}
+
+pub fn parse_coordinate(cell: Str) -> Coordinate? {
+  meters = try cell.trim().to_float()
+  try meters.round().to_int(-max_meters, max_meters)
 }
 
 fn read_coordinate(cell: Str, name: Str, line: Int) -> Coordinate {
-  if cell.trim().to_float() is some(meters)
-      and meters.round().to_int(-max_meters, max_meters) is some(rounded) {
-    return rounded
-  }
-
-  fail Problem {
+  parse_coordinate(cell) else fail Problem {
     line,
     message: "{name} must be a number of meters, within {max_meters.with_commas()} of 0",
   }

@@ -1,4 +1,5 @@
 // Joins the pieces of a file of fixes into a track for each herd.
+import ./bare_rows
 import ./packed { Block }
 import ./rows { Columns, Problem }
 
@@ -34,7 +35,10 @@ pub type Piece { by_herd: List<(Text, List<Block>)> = [], lines: Int = 0, proble
 // There are no columns if the header was refused.
 pub fn Piece.new(text: Str, columns: Columns?) -> Piece {
   known = columns else return Piece {}
-  found = known.read(text) catch problem { return Piece { problem } }
+  found = (bare_rows.read(text, known) else known.read(text)) catch problem {
+    return Piece { problem }
+  }
+
   Piece {
     by_herd: found.by_herd.map((herd, fixes) => (copy herd, packed.pack(fixes))),
     lines: found.lines,

@@ -1,0 +1,48 @@
+import sim
+
+const layout = Columns { count: 5, herd: 3, time: 1, x: 4, y: 0 }
+
+const sample = """
+  34881,2020-01-01T00:00:00Z,,herd-1,327332
+  0,2020-01-01T23:59:59Z,7,herd-10,99999999\r
+  -2.6,2020-01-01T19:50:50Z,{"a long note ".repeat(12)}, herd-1 ,100000000
+  7,2020-01-01T03:00:05.9+03:00,,the zèbres of the north, 1e3
+  00000012,2020-02-29T03:00:05Z,,fifteen letters,+4
+  12,2020-02-29T03:00:06Z,,fifteen letterS,4
+  12,2020-02-29T03:00:07Z,,herd-1,4
+
+  """
+
+fn check_against_plain(text: Str) {
+  if read(text, layout) is some(found) { expect found == layout.read(text) }
+}
+
+expect read(sample, layout) == layout.read(sample)
+
+test "with any one byte changed or cut, it gives the plain answer or gives up" {
+  for at in 0..sample.size {
+    for byte in "\n\r\t\" ,-./0369:TZz\u{0}".bytes {
+      var bytes = copy sample.bytes
+      bytes[at] = byte
+      if bytes.utf8() is some(text) { check_against_plain(text) }
+    }
+
+    if sample.bytes[..at].utf8() is some(text) { check_against_plain(text) }
+  }
+}
+
+fn any_number() -> Text {
+  sim.one_of(["{Sim.below(10)}", "{Sim.below(100_000_002)}", "-{Sim.below(999)}", "0.5"])
+}
+
+test "generated rows give the plain answer" (names: [u8; 6], gaps: [u16; 6], start: i32) {
+  var text = "", now = Int(start)
+  for at, name in names {
+    now += gaps[at]
+    text.add(
+      "{any_number()},{Moment.from_seconds(now)},,{"h".repeat(name % 18)}{name % 4},{any_number()}\n"
+    )
+  }
+
+  check_against_plain(text)
+}
