@@ -28,7 +28,7 @@ const strip_length = pairs + 37
 // A blur is painted in passes of up to this many strips, and each pass in blocks of this many pairs
 // of rows. The number of blocks is easier for the processor to predict than that of the rows.
 const most_strips = 6
-const block = 4
+const block = overrun
 
 // The strips or pairs that have been painted since the last carry.
 type Extent { first: Words = [i32.max_value(); lane_count], end: Words = [0; lane_count] }
@@ -44,7 +44,7 @@ fn Extent.bounds(self) -> (Int, Int) {
 
 // The vectors come first, so that they line up with cache lines.
 pub type Canvas {
-  edges: [Lanes; strips * strip_length] = [[0; lane_count]; strips * strip_length],
+  edges: [Lanes; (strips + 1) * strip_length] = [[0; lane_count]; (strips + 1) * strip_length],
   shares: Shares = [0; (pairs + overrun) * words_per_pair],
   fractions: [[Lanes; lane_count]; most_strips / 2] =
     [[[0; lane_count]; lane_count]; most_strips / 2],
@@ -54,6 +54,7 @@ pub type Canvas {
   peak: Int = 0,  // No cell has had more seconds than this since the last carry.
   patches: List<Patch> = [],
   patch_indexes: [u16?; strips * patches_per_strip] = [none; strips * patches_per_strip],
+  once: Int = 1,  // The compiler mustn't see that this is a constant. See `paint_strips`.
   frame: Frame,
   width: VectorWidth,
 }
@@ -128,8 +129,25 @@ simd fn Canvas.paint_plainly(edit self, at: Int) {
   }
 }
 
-// This is where most of the time goes. It paints n strips of each blur in the mask.
+// This is where most of the time goes.
+inline fn Canvas.paint_block<n>(edit self, at: Int, word: Int, fraction: [Lanes; n]) {
+  var doubled = [[u16(0); lane_count]; block], offset = [[u16(0); lane_count]; block]
+  for pair in 0..block {
+    doubled[pair] = split([@shares[word + pair * words_per_pair]; 16])
+    offset[pair] = split([@shares[word + pair * words_per_pair + lane_count]; 16])
+    for j in 0..n {
+      edit edges = @edges[at + j * strip_length + pair]
+      for k in 0..lane_count {
+        edges[k] = edges[k] +% high_product(doubled[pair][k], fraction[j][k] +% offset[pair][k])
+      }
+    }
+  }
+}
+
+// Paints n strips of each blur in the mask. The innermost loop runs once. It makes the compiler
+// work out a block's address beforehand, and not in each instruction, which saves 5% of the time.
 inline fn Canvas.paint_strips<n>(edit self, mask: u32, start: Words, pair_count: Words) {
+  once = @once
   var left = u64(mask)
   while left != 0 {
     lane = left.trailing_zeros() & (lane_count - 1)
@@ -141,27 +159,18 @@ inline fn Canvas.paint_strips<n>(edit self, mask: u32, start: Words, pair_count:
       for k in 0..lane_count { fraction[j][k] = two_strips[k / 2 * 2 + j % 2] }
     }
 
-    var at = Int(u32.wrap(start[lane])), word = Int(slots[lane])
-    end = at + pair_count[lane]
-    while at < end {
-      if at > (strips + 1 - n) * strip_length - block or not (0 <= word < pairs * words_per_pair) {
-        panic("a blur's spans are inside the frame")
-      }
+    (at, count) = (Int(u32.wrap(start[lane])), Int(pair_count[lane]))
+    if at > (strips - n) * strip_length + pairs or count > pairs {
+      panic("a blur's spans are inside the frame")
+    }
 
-      var doubled = [[u16(0); lane_count]; block], offset = [[u16(0); lane_count]; block]
-      for pair in 0..block {
-        doubled[pair] = split([@shares[word + pair * words_per_pair]; 16])
-        offset[pair] = split([@shares[word + pair * words_per_pair + lane_count]; 16])
-        for j in 0..n {
-          edit edges = @edges[at + j * strip_length + pair]
-          for k in 0..lane_count {
-            edges[k] = edges[k] +% high_product(doubled[pair][k], fraction[j][k] +% offset[pair][k])
-          }
-        }
+    for pair in 0..count by block {
+      var turns = once
+      loop {
+        @paint_block(at + pair, pair * words_per_pair + slots[lane], fraction)
+        turns = turns -% 1
+        if turns == 0 { break }
       }
-
-      at += block
-      word += block * words_per_pair
     }
   }
 }

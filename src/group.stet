@@ -245,7 +245,7 @@ inline fn Sweep.next_rows(
 }
 
 // Painting may read this many pairs past a blur's last.
-pub const overrun = 4
+pub const overrun = 5
 
 // For each pair of rows, a word for each blur with the two doubled shares, and then one for each
 // with the two offsets.
