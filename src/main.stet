@@ -98,21 +98,21 @@ fn read_tracks(file: cli.FileOrDash) -> List<Track> {
 type Output { folder: Path, inputs: List<Path> }
 
 // Each file is replaced whole. It isn't synced, since it can be made again.
-fn Output.save(self, name: Str, contents: [u8]) {
+fn Output.save(self, name: Str, write: fn(fn([u8]) fails io.Error) fails io.Error) {
   path: Path = "{@folder}/{name}"
   for input in @inputs {
     if io.is_same_file(input, path) { fail BadInput { message: "{name} would replace an input" } }
   }
 
-  io.save(path, contents, durable: false)
+  io.save_with(path, durable: false, fill: write)
 }
 
 fn Output.save_map(self, range_map: RangeMap, plan: Plan) {
   season = range_map.summary.season
   cells = range_map.usage.cells
-  @save("{season}.seconds.asc", raster.seconds(plan.map, cells))
-  @save("{season}.ranges.asc", raster.classes(plan.map, cells, range_map.ranges))
-  @save("{season}.svg", picture.svg(range_map, plan))
+  @save("{season}.seconds.asc", add => raster.seconds(plan.map, cells, add))
+  @save("{season}.ranges.asc", add => raster.classes(plan.map, cells, range_map.ranges, add))
+  @save("{season}.svg", add => add(picture.svg(range_map, plan)))
 }
 
 fn map(plan_file: cli.File, fixes_file: cli.FileOrDash, options: MapOptions) {
@@ -124,7 +124,7 @@ fn map(plan_file: cli.File, fixes_file: cli.FileOrDash, options: MapOptions) {
   var output = Output { folder: options.out.path(), inputs: [plan_file.path()] }
   if fixes_file.path() is some(path) { output.inputs.push(path) }
   io.make_folders(output.folder, durable: false)
-  output.save("excluded.csv", report.excluded_csv(herds))
+  output.save("excluded.csv", add => add(report.excluded_csv(herds)))
 
   var summaries = List<Summary>()
   survey.each_map(plan, herds, Chip.vector_width(), range_map => {
@@ -132,7 +132,7 @@ fn map(plan_file: cli.File, fixes_file: cli.FileOrDash, options: MapOptions) {
     summaries.push(range_map.summary)
   })
 
-  output.save("overlap.csv", report.overlap_csv(plan, summaries))
+  output.save("overlap.csv", add => add(report.overlap_csv(plan, summaries)))
   io.with_stdout(print => print(report.text(plan, herds, summaries)))
 }
 

@@ -1,5 +1,6 @@
 // Draws a season's ranges and the proposed zones as an SVG.
 import markup
+import parallel
 import ./ground { Grid }
 import ./plan { Plan }
 import ./ranges { Range }
@@ -42,12 +43,13 @@ fn range_path(grid: Grid, cells: [Int], range: Range) -> Text {
   var path = ""
   for from_top in 0..grid.rows by step {
     row = cells.chunk(grid.rows - 1 - from_top, grid.columns)
-    samples = row.chunks(step).map(block => range.includes(block[0]))
     var column = 0
-    for run in samples.chunks_by(is_inside => is_inside) {
-      width = run.size * step
-      if run[0] { path.add("M{column} {from_top}h{width}v{step}h-{width}z") }
-      column += width
+    while column < row.size {
+      while column < row.size and not range.includes(row[column]) { column += step }
+      start = column
+      while column < row.size and range.includes(row[column]) { column += step }
+      width = column - start
+      if width > 0 { path.add("M{start} {from_top}h{width}v{step}h-{width}z") }
     }
   }
 
@@ -112,6 +114,8 @@ pub fn svg(map: RangeMap, plan: Plan) -> Text {
   page_height = height + F64(heading_height + legend_height)
   core_area = square_kilometers(grid, map.summary.whole.core_cells)
   wider_area = square_kilometers(grid, map.summary.whole.wider_cells)
+  layers = [Range { least_seconds: 1 }, map.ranges.wider, map.ranges.core]
+  paths = parallel.map(layers, range => range_path(grid, cells, range))
   page: Html = """
     <svg xmlns="http://www.w3.org/2000/svg" viewBox="0 0 {page_width} {page_height}"
       font-family="sans-serif" font-size="14">
@@ -120,9 +124,9 @@ pub fn svg(map: RangeMap, plan: Plan) -> Text {
     <svg x="{margin}" y="{heading_height}" width="{width}" height="{height}">
     <rect width="{width}" height="{height}" fill="{land_color}"/>
     <g transform="scale({view.pixels_per_cell})">
-    <path fill="{visited_color}" d="{range_path(grid, cells, Range { least_seconds: 1 })}"/>
-    <path fill="{wider_color}" d="{range_path(grid, cells, map.ranges.wider)}"/>
-    <path fill="{core_color}" d="{range_path(grid, cells, map.ranges.core)}"/>
+    <path fill="{visited_color}" d="{paths[0]}"/>
+    <path fill="{wider_color}" d="{paths[1]}"/>
+    <path fill="{core_color}" d="{paths[2]}"/>
     </g>
     <g fill="none" stroke="{zone_color}" stroke-width="2" stroke-linejoin="round">
     {plan.zones.map(zone => view.zone(zone))}

@@ -1,4 +1,5 @@
 // Finds the busiest cells that hold a given share of a map's time.
+import parallel
 
 pub type Percent = Int where 1 <= it <= 100
 
@@ -22,6 +23,21 @@ simd fn sum_from(cells: [Int], least: Int) -> Int {
   cells.sum(seconds => if seconds >= least { seconds } else { 0 })
 }
 
+const cells_per_thread = 1 << 16
+
+fn parallel_sum_from(cells: [Int], least: Int) -> Int {
+  tested claim result == seconds_held(cells, least)
+
+  if cells.size <= cells_per_thread { return sum_from(cells, least) }
+  half = cells.size / 2
+  (low, high) = parallel.both_complete(
+    () => parallel_sum_from(cells[..half], least),
+    () => parallel_sum_from(cells[half..], least),
+  )
+
+  low + high
+}
+
 // This bisects on the number of seconds, which takes a few dozen scans and no sort.
 fn smallest_range(cells: [Int], percent: Percent) -> Range {
   claim result.least_seconds >= 1
@@ -35,14 +51,13 @@ fn smallest_range(cells: [Int], percent: Percent) -> Range {
   total = cells.sum()
   if total <= 0 { return Range { least_seconds: 1 } }
 
-  visited = cells.filter(seconds => seconds > 0)
-  var enough = 1, too_high = (visited.max() else panic("some cell has the time")) + 1
+  var enough = 1, too_high = (cells.max() else panic("some cell has the time")) + 1
   while too_high - enough > 1 {
     invariant 1 <= enough < too_high
     invariant holds_share(cells, enough, percent) and not holds_share(cells, too_high, percent)
 
     middle = enough + (too_high - enough) / 2
-    if i128(sum_from(visited, middle)) * 100 >= i128(total) * percent {
+    if i128(parallel_sum_from(cells, middle)) * 100 >= i128(total) * percent {
       enough = middle
     } else {
       too_high = middle

@@ -28,3 +28,10 @@ test "the core is the busier part of the wider range" {
   ranges = find([60, 25, 11, 4], 50, 95)
   expect (ranges.core.least_seconds, ranges.wider.least_seconds) == (60, 11)
 }
+
+test "a map that's summed in parts gives the same range" {
+  cells = List.filled_by(2 * cells_per_thread + 1, at => at % 3)
+  expect smallest_range(cells, 66).least_seconds == 2
+  expect smallest_range(cells, 67).least_seconds == 1
+  expect parallel_sum_from(cells, 1) == cells.sum()
+}

@@ -8,9 +8,9 @@ pub fn Usage.empty(grid: Grid) -> Usage {
   Usage { cells: List.filled(grid.columns * grid.rows, 0), off_map: 0 }
 }
 
-pub fn Usage.total(self) -> Int { @cells.sum() + @off_map }
+pub simd fn Usage.total(self) -> Int { @cells.sum() + @off_map }
 
-pub fn Usage.add(edit self, other: Usage) {
+pub simd fn Usage.add(edit self, other: Usage) {
   require other.cells.size == @cells.size
 
   for at, seconds in other.cells { @cells[at] += seconds }

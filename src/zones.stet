@@ -78,13 +78,11 @@ pub type Tally {
   // No land is reported to have more core range than wider range, or more of that than its area.
   claim 0 <= @core_cells <= @wider_cells <= @cells
 
-fn Tally.add(edit self, cells: [Int], ranges: Ranges) {
-  for seconds in cells {
-    @cells += 1
-    @wider_cells += Int(ranges.wider.includes(seconds))
-    @core_cells += Int(ranges.core.includes(seconds))
-    @seconds += seconds
-  }
+simd fn Tally.add(edit self, cells: [Int], ranges: Ranges) {
+  @cells += cells.size
+  @wider_cells += cells.count(seconds => ranges.wider.includes(seconds))
+  @core_cells += cells.count(seconds => ranges.core.includes(seconds))
+  @seconds += cells.sum()
 }
 
 pub fn Tally.of_map(cells: [Int], ranges: Ranges) -> Tally {
