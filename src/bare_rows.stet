@@ -2,6 +2,7 @@
 // leaves their whole piece to `Columns.read`.
 import hint
 import masks
+import cpu/simd512
 import ./gaps { Fix, Instant }
 import ./ground { Coordinate, Point }
 import ./rows { Columns, Rows, parse_coordinate, parse_time }
@@ -133,6 +134,7 @@ inline fn herd_in(
 }
 
 pub simd fn read(text: Str, columns: Columns) -> Rows? {
+  simd512.enable()
   var by_herd = Map<Text, List<Fix>>(), lines = 0, at: Size = 0
   var starts = List<Size>.filled(columns.count + 1, 0)
   var day: Day? = none, names = [ShortName {}; name_slots]

@@ -19,8 +19,12 @@ pub const patch_rows = 16
 const patch_pairs = patch_rows / 2
 const patches_per_strip = pairs / patch_pairs
 
-// Finished totals, whose corner is at this column and row of the map. They may be off its edges.
-pub data Patch { column: Int, row: Int, cells: [[Int; strip_columns]; patch_rows] }
+// A row has a place to spare, so that it fills a vector.
+pub type PatchCells = [[u32; strip_columns + 1]; patch_rows]
+
+// Finished totals, whose corner is at this column and row of the map. They may be off its edges,
+// and several may have the same corner.
+pub data Patch { column: Int, row: Int, cells: Box<PatchCells> }
 
 // A strip has room for the overrun, and is a length that keeps its neighbors out of its cache sets.
 const strip_length = pairs + 37
@@ -53,7 +57,8 @@ pub type Canvas {
   waiting: Queue = Queue(),
   peak: Int = 0,  // No cell has had more seconds than this since the last carry.
   patches: List<Patch> = [],
-  patch_indexes: [u16?; strips * patches_per_strip] = [none; strips * patches_per_strip],
+  patch_peak: Int = 0,  // Nor does any cell have more than this in the patches that are indexed.
+  patch_indexes: [u32?; strips * patches_per_strip] = [none; strips * patches_per_strip],
   once: Int = 1,  // The compiler mustn't see that this is a constant. See `paint_strips`.
   frame: Frame,
   width: VectorWidth,
@@ -66,14 +71,24 @@ fn Canvas.patch_at(edit self, strip: Int, pair: Int) -> Int {
   edit known = @patch_indexes[strip * patches_per_strip + pair / patch_pairs]
   if known is some(index) { return index }
 
-  known = u16(@patches.size)
+  known = u32(@patches.size)
   @patches.push(Patch {
     column: @frame.column + strip * strip_columns,
     row: @frame.row + pair / patch_pairs * patch_rows,
-    cells: [[0; strip_columns]; patch_rows],
+    cells: Box.of([[u32(0); strip_columns + 1]; patch_rows]),
   })
 
   @patches.size - 1
+}
+
+// Starts new patches if these seconds might overflow the old ones.
+fn Canvas.make_room(edit self, seconds: Int) {
+  if @patch_peak + seconds > u32.max_value() {
+    @patch_indexes.fill(none)
+    @patch_peak = 0
+  }
+
+  @patch_peak += seconds
 }
 
 inline fn is_blank(vectors: [Lanes]) -> Bool {
@@ -84,6 +99,8 @@ inline fn is_blank(vectors: [Lanes]) -> Bool {
 
 simd fn Canvas.carry(edit self) {
   hint.no_inline()
+  simd512.enable()
+  @make_room(replace(edit @peak, 0))
   (first_strip, end_strip) = replace(edit @painted_strips, Extent {}).bounds()
   (first_pair, end_pair) = replace(edit @painted_pairs, Extent {}).bounds()
   for strip in first_strip..end_strip {
@@ -92,23 +109,23 @@ simd fn Canvas.carry(edit self) {
       if is_blank(@edges[start..start + patch_pairs]) { continue }
 
       index = @patch_at(strip, first)
-      edit cells = @patches[index].cells
+      edit cells = @patches[index].cells.value
       for pair, edit edges in @edges[start..start + patch_pairs] {
-        seconds = halves(k => edges[min(k + 2, lane_count - 1)] -% edges[k])
-        for k in 0..strip_columns { cells[2 * pair][k] += seconds[2 * k] }
-        for k in 0..strip_columns { cells[2 * pair + 1][k] += seconds[2 * k + 1] }
+        seconds = halves(k => edges[min(k + 2, 2 * strip_columns + k % 2)] -% edges[k])
+        both = lanes.join(seconds)
+        for k in 0..16 { cells[2 * pair][k] += both[k] & 0xffff }
+        for k in 0..16 { cells[2 * pair + 1][k] += both[k] >> 16 }
         edges = [0; lane_count]
       }
     }
   }
-
-  @peak = 0
 }
 
 // Blurs that put hours in one cell don't fit in 16 bits. They're narrow, and go a cell at a time.
 simd fn Canvas.paint_plainly(edit self, at: Int) {
   hint.no_inline()
   blurs = Group(@waiting, at, @frame)
+  @make_room(lane_count * blur.max_seconds)
   (rows, columns) = (blurs.rows(), blurs.columns())
   for lane in 0..lane_count {
     (total, seed) = (u32(blurs.seconds[lane]), u32.wrap(blurs.seed[lane]))
@@ -122,7 +139,7 @@ simd fn Canvas.paint_plainly(edit self, at: Int) {
       for column in Int(columns.first[lane])..Int(columns.end[lane]) {
         through = portion(seconds, blurs.fraction_west_of(lane, column + 1), dither)
         index = @patch_at(column / strip_columns, row / 2)
-        @patches[index].cells[row % patch_rows][column % strip_columns] += through - before
+        @patches[index].cells.value[row % patch_rows][column % strip_columns] += through - before
         before = through
       }
     }
@@ -240,7 +257,7 @@ pub simd fn Canvas.add(edit self, legs: [Slices]) {
   }
 }
 
-// Returns the totals, and leaves the canvas blank.
+// Paints what's waiting, and returns the totals.
 pub fn Canvas.finish(edit self) -> List<Patch> {
   @paint(@waiting.close())
   @carry()

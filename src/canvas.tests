@@ -12,7 +12,7 @@ fn check_against_plain(frame: Frame, legs: [Leg], motion: Motion, width: VectorW
   var canvas = Canvas(frame, width), cells = List.filled(grid.columns * grid.rows, 0), total = 0
   canvas.add(legs.map(leg => Slices(leg, motion, grid)))
   for patch in canvas.finish() {
-    for up, line in patch.cells {
+    for up, line in patch.cells.value {
       for across, seconds in line {
         (column, row) = (patch.column + across, patch.row + up)
         if 0 <= column < grid.columns and 0 <= row < grid.rows {

@@ -50,6 +50,12 @@ pub inline fn split(row: [u32; lane_count / 2]) -> Lanes {
   halves(k => u16.wrap(row[k / 2] >> (16 * (k % 2))))
 }
 
+pub inline fn join(row: Lanes) -> [u32; lane_count / 2] {
+  var joined = [u32(0); lane_count / 2]
+  for k in 0..lane_count / 2 { joined[k] = u32(row[2 * k]) | (u32(row[2 * k + 1]) << 16) }
+  joined
+}
+
 inline fn bytes_of(row: Lanes) -> [u8; 64] {
   var bytes = [u8(0); 64]
   for k in 0..64 { bytes[k] = u8.wrap(row[k / 2] >> (8 * (k % 2))) }

@@ -245,16 +245,21 @@ simd fn Job.paint(self, tiling: Tiling, routes: [Route], width: VectorWidth) -> 
 
 // Adds the patch's cells that are on the map, and returns the seconds in those that aren't.
 simd fn add_patch(edit cells: [Int], grid: Grid, patch: Patch) -> Int {
-  first = (-patch.column).clamp(0, group.strip_columns)
-  end = (grid.columns - patch.column).clamp(first, group.strip_columns)
   var off_map = 0
-  for up, line in patch.cells {
-    if first < end and 0 <= patch.row + up < grid.rows {
-      edit row = cells.chunk(patch.row + up, grid.columns)[patch.column + first..patch.column + end]
-      for at, seconds in line[first..end] { row[at] += seconds }
-      off_map += line[..first].sum() + line[end..].sum()
+  for up, line in patch.cells.value {
+    is_on_map = 0 <= patch.row + up < grid.rows
+    start = (patch.row + up) * grid.columns + patch.column
+    if is_on_map and 0 <= patch.column <= grid.columns - line.size {
+      edit row = cells[start..start + line.size]
+      for at, seconds in line { row[at] += seconds }
     } else {
-      off_map += line.sum()
+      for at, seconds in line {
+        if is_on_map and 0 <= patch.column + at < grid.columns {
+          cells[start + at] += seconds
+        } else {
+          off_map += seconds
+        }
+      }
     }
   }
 
