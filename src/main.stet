@@ -42,7 +42,7 @@ fn read_plan(file: cli.File) -> Plan {
   Plan.parse(source) catch e { fail BadInput { message: "{file}: {e}" } }
 }
 
-const piece_bytes = 512 << 10
+const piece_bytes = 384 << 10
 
 // Returns the input as far as `end_of` says, or all that's left. It's empty only at the end.
 fn next_piece(edit input: io.Reader, end_of: fn([u8]) -> Int?) -> List<u8> {

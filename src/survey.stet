@@ -20,24 +20,24 @@ pub type Herd {
   pub readonly excluded: List<Exclusion>,
   motion: Motion,
   blocks: [Block],
-  stretches_by_block: List<List<Stretch>>,
+  stretches: List<Stretch>,
+  block_of_stretch: List<Int>,
 }
   // The time that goes to be mapped is exactly the accepted time.
-  claim @stretches_by_block.sum(stretches => stretches.sum(stretch => stretch.seconds()))
-    == @accepted_seconds
+  claim @stretches.sum(stretch => stretch.seconds()) == @accepted_seconds
 
 fn Herd.new(track: Track, plan: Plan) -> Herd {
   var fit = Fit(F64(plan.fix_error_meters)), accepted_seconds = 0
-  var excluded = List<Exclusion>(), stretches_by_block = List<List<Stretch>>()
-  for block in track.blocks {
-    invariant stretches_by_block.sum(stretches => stretches.sum(stretch => stretch.seconds()))
-      == accepted_seconds
+  var excluded = List<Exclusion>(), stretches = List<Stretch>(), block_of_stretch = List<Int>()
+  for at, block in track.blocks {
+    invariant stretches.sum(stretch => stretch.seconds()) == accepted_seconds
 
     // allow(slow-guard): checking the order of the fixes is one quick pass for each block.
     screening = gaps.screen(block.fixes(), plan.limits())
     fit.add(screening.accepted)
     accepted_seconds += screening.accepted.sum(gap => gap.seconds())
-    stretches_by_block.push(legs.by_month(screening.accepted))
+    stretches.append(legs.by_month(screening.accepted))
+    block_of_stretch.grow_to(stretches.size, at)
     excluded.extend(screening.excluded)
   }
 
@@ -48,7 +48,8 @@ fn Herd.new(track: Track, plan: Plan) -> Herd {
     excluded,
     motion: fit.motion(),
     blocks: track.blocks,
-    stretches_by_block,
+    stretches,
+    block_of_stretch,
   }
 }
 
@@ -59,11 +60,13 @@ pub fn screen_herds(tracks: [Track], plan: Plan) -> List<Herd> {
 fn usage_in(season: Season, herds: [Herd], grid: Grid, width: VectorWidth) -> Usage {
   var routes = List<Route>()
   for herd in herds {
-    for at, stretches in herd.stretches_by_block {
-      for stretch in stretches {
-        if season.months.has(stretch.month) {
-          routes.push(Route { block: herd.blocks[at], stretch, motion: herd.motion })
-        }
+    for at, stretch in herd.stretches {
+      if season.months.has(stretch.month) {
+        routes.push(Route {
+          block: herd.blocks[herd.block_of_stretch[at]],
+          stretch,
+          motion: herd.motion,
+        })
       }
     }
   }
