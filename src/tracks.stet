@@ -1,5 +1,6 @@
 // Joins the pieces of a file of fixes into a track for each herd.
 import ./bare_rows
+import ./gaps { Fix }
 import ./packed { Block }
 import ./rows { Columns, Problem }
 
@@ -30,7 +31,29 @@ pub fn Track.new(take herd: Text, take blocks: List<Block>) -> Track {
   Track { herd, blocks }
 }
 
-pub type Piece { by_herd: List<(Text, List<Block>)> = [], lines: Int = 0, problem: Problem? = none }
+// Some of a herd's fixes, in the file's order: first those in blocks, and then any loose ones.
+type Pile { blocks: List<Block> = [], loose: List<Fix> = [] }
+
+// If there are many herds, a piece has too few of each one's fixes to be worth a block.
+const least_per_block = 64
+
+fn Pile.new(fixes: [Fix]) -> Pile {
+  if fixes.size < least_per_block {
+    Pile { loose: fixes }
+  } else {
+    Pile { blocks: packed.pack(fixes) }
+  }
+}
+
+fn Pile.pack(edit self) { @blocks.append(packed.pack(replace(edit @loose, []))) }
+
+fn Pile.append(edit self, take later: Pile) {
+  if not later.blocks.is_empty() or @loose.size >= least_per_block { @pack() }
+  @loose.extend(later.loose)
+  @blocks.append(later.blocks)
+}
+
+pub type Piece { by_herd: List<(Text, Pile)> = [], lines: Int = 0, problem: Problem? = none }
 
 // There are no columns if the header was refused.
 pub fn Piece.new(text: Str, columns: Columns?) -> Piece {
@@ -40,7 +63,7 @@ pub fn Piece.new(text: Str, columns: Columns?) -> Piece {
   }
 
   Piece {
-    by_herd: found.by_herd.map((herd, fixes) => (copy herd, packed.pack(fixes))),
+    by_herd: found.by_herd.map((herd, fixes) => (copy herd, Pile(fixes))),
     lines: found.lines,
   }
 }
@@ -48,7 +71,7 @@ pub fn Piece.new(text: Str, columns: Columns?) -> Piece {
 // A problem doesn't stop the reading, since a file that isn't UTF-8 is reported as that instead.
 pub type Collector {
   pub readonly columns: Columns? = none,
-  by_herd: Map<Text, List<Block>> = Map(),
+  by_herd: Map<Text, Pile> = Map(),
   lines: Int = 0,
   first_problem: Problem? = none,
 }
@@ -65,7 +88,7 @@ pub fn Collector.add(edit self, take piece: Piece) {
   }
 
   @lines += piece.lines
-  for (herd, blocks) in take piece.by_herd { @by_herd.get_or_insert(herd, []).append(blocks) }
+  for (herd, pile) in take piece.by_herd { @by_herd.get_or_insert(herd, Pile {}).append(pile) }
 }
 
 // The rows may have come in any order, and the tracks are in order of name.
@@ -73,7 +96,11 @@ pub fn Collector.finish(take self) -> List<Track> {
   if @first_problem is some(problem) { fail problem }
 
   var tracks = List<Track>()
-  for herd, blocks in take @by_herd { tracks.push(Track { herd, blocks }) }
+  for herd, edit pile in @by_herd {
+    pile.pack()
+    tracks.push(Track { herd, blocks: replace(edit pile.blocks, []) })
+  }
+
   tracks.sort_by(track => track.herd[..])
   tracks.parallel_each((_, edit track) => {
     track = Track(track.herd, replace(edit track.blocks, []))

@@ -40,6 +40,15 @@ test "order, repeated rows and the size of the pieces don't matter" (
   expect unpacked(parse(header + rows.join("\n"), Int(piece_bytes) + 1)) == expected
 }
 
+test "pieces with few or many of a herd's fixes make one track" {
+  fixes = List.filled_by(900, n => Fix { time: n, place: Point { x: n, y: 0 } })
+  herds = fixes.map(fix => if fix.time % 9 == 0 or 300 <= fix.time < 600 { "a" } else { "b" })
+  text = fixes.map(fix => "{herds[fix.time]},{fix.time_text()},{fix.time},0\n").join("")
+  for (herd, found) in unpacked(parse(header + text, each(500, 4000, 99_999))) {
+    expect found == fixes.filter(fix => herds[fix.time] == herd)
+  }
+}
+
 fn refusal(text: Str) -> Text {
   _ = parse(text, 16) catch problem { return "{problem.line}: {problem.message}" }
   "accepted"
