@@ -7,6 +7,10 @@ import ./legs { Leg }
 pub data Slices { leg: Leg, motion: Motion, shortest: u16, longer_count: u32, first: u32, end: u32 }
 
 pub fn Slices.new(leg: Leg, motion: Motion, grid: Grid) -> Slices {
+  // The slices have all of the leg's time, and no more.
+  claim result.first == 0 and result.longer_count < result.end
+  claim result.end * result.shortest + result.longer_count == leg.seconds()
+
   (seconds, count) = (u32(leg.seconds()), u32(motion.blur_count(leg, grid)))
   Slices {
     leg,

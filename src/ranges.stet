@@ -26,7 +26,7 @@ simd fn sum_from(cells: [Int], least: Int) -> Int {
 const cells_per_thread = 1 << 16
 
 fn parallel_sum_from(cells: [Int], least: Int) -> Int {
-  tested claim result == seconds_held(cells, least)
+  claim result == seconds_held(cells, least)
 
   if cells.size <= cells_per_thread { return sum_from(cells, least) }
   half = cells.size / 2
