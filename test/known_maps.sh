@@ -1,0 +1,18 @@
+#!/bin/sh
+# The other tests run vector code a lane at a time. This checks the real instructions against the
+# checksums of maps that were made by the program's first, plainer tiles.
+set -e
+
+sed 's/"cell_meters": 100, .*}/"cell_meters": 50, "columns": 800, "rows": 600}/' \
+  "$(dirname "$0")/../example/plan.json" > plan.json
+
+check() {
+  "$PROGRAM" simulate plan.json --herds 5 --years 2 --every-minutes "$1" |
+    "$PROGRAM" map plan.json - --out maps > report
+  actual=$(cat report maps/all-year.seconds.asc maps/all-year.ranges.asc | cksum)
+  echo "every $1 minutes: expected $2, and found $actual"
+  [ "$actual" = "$2" ]
+}
+
+check 60 '1279100953 2581799'
+check 240 '554217355 2622735'
