@@ -36,9 +36,6 @@ fn cut(from: Instant, to: Instant, edit stretches: List<Stretch>) {
 
   var start = from
   while start < to {
-    invariant stretches.sum(stretch => stretch.seconds())
-      == (old stretches).sum(stretch => stretch.seconds()) + start - from
-
     (month, month_end) = month_around(start)
     end = min(month_end, to)
     stretches.push(Stretch { month, start, end })

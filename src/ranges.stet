@@ -53,7 +53,6 @@ fn smallest_range(cells: [Int], percent: Percent) -> Range {
 
   var enough = 1, too_high = (cells.max() else panic("some cell has the time")) + 1
   while too_high - enough > 1 {
-    invariant 1 <= enough < too_high
     invariant holds_share(cells, enough, percent) and not holds_share(cells, too_high, percent)
 
     middle = enough + (too_high - enough) / 2

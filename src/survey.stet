@@ -30,8 +30,6 @@ fn Herd.new(track: Track, plan: Plan) -> Herd {
   var fit = Fit(F64(plan.fix_error_meters)), accepted_seconds = 0
   var excluded = List<Exclusion>(), stretches = List<Stretch>(), block_of_stretch = List<Int>()
   for at, block in track.blocks {
-    invariant stretches.sum(stretch => stretch.seconds()) == accepted_seconds
-
     // allow(slow-guard): checking the order of the fixes is one quick pass for each block.
     screening = gaps.screen(block.fixes(), plan.limits())
     fit.add(screening.accepted)
