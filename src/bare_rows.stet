@@ -1,8 +1,6 @@
 // A faster way to read rows that have no quotes and no mistakes. It gives up on any others, and
 // leaves their whole piece to `Columns.read`.
-import hint
 import masks
-import cpu/simd512
 import ./gaps { Fix, Instant }
 import ./ground { Coordinate, Point }
 import ./rows { Columns, Rows, parse_coordinate, parse_time }
@@ -103,7 +101,6 @@ type ShortName { low: u64 = 0, high: u64 = 0, position: Int = 0 }
 const name_slots = 1024
 
 fn position_of(name: Str, edit by_herd: Map<Text, List<Fix>>) -> Int? {
-  hint.no_inline()
   if name.is_blank() { none } else { by_herd.position_or_insert(name.trim(), []) }
 }
 
@@ -134,7 +131,6 @@ inline fn herd_in(
 }
 
 pub simd fn read(text: Str, columns: Columns) -> Rows? {
-  simd512.enable()
   var by_herd = Map<Text, List<Fix>>(), lines = 0, at: Size = 0
   var starts = List<Size>.filled(columns.count + 1, 0)
   var day: Day? = none, names = [ShortName {}; name_slots]

@@ -3,11 +3,7 @@
 // What's added up is each row's portion at each edge, in 16 bits, and those sums are meant to wrap.
 // A cell's seconds are the difference between its two edges, which is exact as long as it's under
 // 2^16. So the cells are carried into wider totals before any of them can have that many.
-import chip { VectorWidth }
-import hint
 import masks { bitmask_x32 }
-import cpu/simd
-import cpu/simd512
 import ./blur { portion, whole }
 import ./group {
   Frame, Group, Shares, Spans, overrun, pairs, slots, strip_columns, strips, words_per_pair,
@@ -61,10 +57,9 @@ pub type Canvas {
   patch_indexes: [u32?; strips * patches_per_strip] = [none; strips * patches_per_strip],
   once: Int = 1,  // The compiler mustn't see that this is a constant. See `paint_strips`.
   frame: Frame,
-  width: VectorWidth,
 }
 
-pub inline fn Canvas.new(frame: Frame, width: VectorWidth) -> Canvas { Canvas { frame, width } }
+pub inline fn Canvas.new(frame: Frame) -> Canvas { Canvas { frame } }
 
 // Returns the index of the patch that has this pair of rows, which is made if it's new.
 fn Canvas.patch_at(edit self, strip: Int, pair: Int) -> Int {
@@ -98,8 +93,6 @@ inline fn is_blank(vectors: [Lanes]) -> Bool {
 }
 
 simd fn Canvas.carry(edit self) {
-  hint.no_inline()
-  simd512.enable()
   @make_room(replace(edit @peak, 0))
   (first_strip, end_strip) = replace(edit @painted_strips, Extent {}).bounds()
   (first_pair, end_pair) = replace(edit @painted_pairs, Extent {}).bounds()
@@ -123,7 +116,6 @@ simd fn Canvas.carry(edit self) {
 
 // Blurs that put hours in one cell don't fit in 16 bits. They're narrow, and go a cell at a time.
 simd fn Canvas.paint_plainly(edit self, at: Int) {
-  hint.no_inline()
   blurs = Group(@waiting, at, @frame)
   @make_room(lane_count * blur.max_seconds)
   (rows, columns) = (blurs.rows(), blurs.columns())
@@ -192,7 +184,7 @@ inline fn Canvas.paint_strips<n>(edit self, mask: u32, start: Words, pair_count:
   }
 }
 
-inline fn Canvas.paint_group(edit self, at: Int, width: VectorWidth) {
+inline fn Canvas.paint_group(edit self, at: Int) {
   blurs = Group(@waiting, at, @frame)
   rows = blurs.rows()
   peak = blurs.peak()
@@ -200,7 +192,7 @@ inline fn Canvas.paint_group(edit self, at: Int, width: VectorWidth) {
   if @peak + peak > u16.max_value() { @carry() }
   @peak += peak
 
-  columns = blurs.share(rows, @frame, edit @shares, width)
+  columns = blurs.share(rows, @frame, edit @shares)
   @painted_pairs.cover(rows)
   @painted_strips.cover(columns)
 
@@ -211,7 +203,7 @@ inline fn Canvas.paint_group(edit self, at: Int, width: VectorWidth) {
     for j in 0..most_strips / 2 {
       needed = bitmask_x32(k => left[k] > i32(2 * j))
       if needed == 0 { break }
-      blurs.fractions_across(words(k => first[k] +% i32(2 * j)), needed, edit @fractions[j], width)
+      blurs.fractions_across(words(k => first[k] +% i32(2 * j)), needed, edit @fractions[j])
     }
 
     start = words(k => first[k] *% strip_length +% rows.first[k])
@@ -226,25 +218,12 @@ inline fn Canvas.paint_group(edit self, at: Int, width: VectorWidth) {
   }
 }
 
-simd fn Canvas.paint_with_avx512(edit self, count: Int) {
-  hint.no_inline()
-  simd512.enable()
-  simd.enable_gathers()
-  for at in 0..count by lane_count { @paint_group(at, :bytes64) }
-}
-
-simd fn Canvas.paint_without_avx512(edit self, count: Int) {
-  hint.no_inline()
-  for at in 0..count by lane_count { @paint_group(at, :bytes32) }
-}
-
-fn Canvas.paint(edit self, count: Int) {
-  if @width is :bytes64 { @paint_with_avx512(count) } else { @paint_without_avx512(count) }
+simd fn Canvas.paint(edit self, count: Int) {
+  for at in 0..count by lane_count { @paint_group(at) }
 }
 
 // Whatever falls outside the frame is left out.
 pub simd fn Canvas.add(edit self, legs: [Slices]) {
-  simd512.enable()
   for slices in legs {
     var next = slices.first
     while next < slices.end {

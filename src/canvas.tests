@@ -7,9 +7,9 @@ import ./plain
 import ./walks
 
 // The frame has to cover the map. Returns the seconds in the whole frame.
-fn check_against_plain(frame: Frame, legs: [Leg], motion: Motion, width: VectorWidth) -> Int {
+fn check_against_plain(frame: Frame, legs: [Leg], motion: Motion) -> Int {
   grid = frame.grid
-  var canvas = Canvas(frame, width), cells = List.filled(grid.columns * grid.rows, 0), total = 0
+  var canvas = Canvas(frame), cells = List.filled(grid.columns * grid.rows, 0), total = 0
   canvas.add(legs.map(leg => Slices(leg, motion, grid)))
   for patch in canvas.finish() {
     for up, line in patch.cells.value {
@@ -34,14 +34,13 @@ test "a canvas gives what the plain version does, for blurs of any width and wei
   seed: u32,
   wide: Doublings,
   heavy: Doublings,
-  width: VectorWidth,
 ) {
   var rng = random.new(seed)
   grid = Grid { west: -70, south: 900, cell_meters: 50, columns: 19, rows: 9 }
   frame = Frame { grid, column: -rng.below(group.side - 18), row: -rng.below(group.side - 8) }
   legs = List.filled_by(3, _ => walks.any_leg(grid, 3, 1 + rng.below(2 << heavy), edit rng))
   motion = Motion { fix_error: F64(1 << wide) * (1.0 + rng.float()), variance_rate: rng.float() }
-  _ = check_against_plain(frame, legs, motion, width)
+  _ = check_against_plain(frame, legs, motion)
 }
 
 test "a blur that spans any number of strips is painted once in each" {
@@ -53,12 +52,7 @@ test "a blur that spans any number of strips is painted once in each" {
     variance_rate: 0.0,
   }
 
-  _ = check_against_plain(
-    Frame { grid, column: 0, row: -99 },
-    legs,
-    motion,
-    each(:bytes32, :bytes64),
-  )
+  _ = check_against_plain(Frame { grid, column: 0, row: -99 }, legs, motion)
 }
 
 test "no cell is lost to wrapping, as the queue fills and the cells are carried many times" {
@@ -74,8 +68,7 @@ test "no cell is lost to wrapping, as the queue fills and the cells are carried 
   })
 
   motion = Motion { fix_error, variance_rate: 0.0 }
-  expect check_against_plain(Frame { grid, column: -14, row: -15 }, legs, motion, :bytes64)
-    == 300 * seconds
+  expect check_against_plain(Frame { grid, column: -14, row: -15 }, legs, motion) == 300 * seconds
 }
 
 test "a blur of any size at any place matches the plain version" (
@@ -83,7 +76,6 @@ test "a blur of any size at any place matches the plain version" (
   place: Point,
   doublings: u8,
   seconds: u16,
-  width: VectorWidth,
 ) {
   grid = Grid {
     west: corner.x,
@@ -101,5 +93,5 @@ test "a blur of any size at any place matches the plain version" (
   }
 
   motion = Motion { fix_error: (F64(doublings) / 5.0).exp2(), variance_rate: 0.0 }
-  _ = check_against_plain(Frame { grid, column: 0, row: 4 - group.side }, [leg], motion, width)
+  _ = check_against_plain(Frame { grid, column: 0, row: 4 - group.side }, [leg], motion)
 }

@@ -1,13 +1,13 @@
 // Gives many entries of the blurs' table at once.
 //
-// Gathering them from memory is slow, so with AVX-512 they're worked out instead. The table is
+// Gathering them from memory is slow, so they're worked out instead. The table is
 // symmetric, and its upper half is cut into 32 pieces. Each has a cubic in 16-bit fixed point that
 // gives every one of its entries exactly. The cubics are searched for as the program is built.
-import arrays
-import chip { VectorWidth }
 import math { tau }
 import ./blur { Fraction, cumulative, nearest, reach, steps, steps_per_deviation, whole }
-import ./lanes { Lanes, Signed, high_product, lane_count, look_up_bytes, several }
+import ./lanes {
+  Lanes, Signed, Table, bytes_of, halves, high_product, lane_count, look_up_bytes, several,
+}
 
 pub const middle = steps / 2
 const piece_steps = middle / lane_count
@@ -60,18 +60,16 @@ fn Cubic.fit(piece: Int) -> Cubic {
 }
 
 const cubics = List.filled_by(lane_count, piece => Cubic.fit(piece))
-const bases: Lanes = arrays.filled_by(n => u16(cubics[n].base))
-const slopes: Lanes = arrays.filled_by(n => u16(cubics[n].slope))
-const twists: Lanes = arrays.filled_by(n => u16.wrap(cubics[n].twist))
+
+fn coefficients(of_piece: fn(Int) -> Int) -> Table { bytes_of(halves(n => u16.wrap(of_piece(n)))) }
+
+const bases = coefficients(n => cubics[n].base)
+const slopes = coefficients(n => cubics[n].slope)
+const twists = coefficients(n => cubics[n].twist)
 
 // These two are offset, modulo 2^16, so that t can count from the middle of the table.
-const leads: Lanes = arrays.filled_by(n => u16.wrap(cubics[n].lead - 32 * n * piece_steps))
-
-const bends: Lanes =
-  arrays.filled_by(n => u16.wrap(cubics[n].bend - cubics[n].twist * n * piece_steps))
-
-// The table's last two entries are equal, so this can do without the last.
-const upper_half: [u16; middle] = arrays.filled_by(step => u16(cumulative[middle + step]))
+const leads = coefficients(n => cubics[n].lead - 32 * n * piece_steps)
+const bends = coefficients(n => cubics[n].bend - cubics[n].twist * n * piece_steps)
 
 inline fn by_cubics<n>(away: [Lanes; n]) -> [Lanes; n] {
   // These are the indexes of both bytes of the piece's lane.
@@ -88,19 +86,14 @@ inline fn by_cubics<n>(away: [Lanes; n]) -> [Lanes; n] {
   several<n>((j, k) => base[j][k] +% rise[j][k])
 }
 
-// The curve is flat beyond the table's ends.
+// The curve is flat beyond the table's ends, and the last two entries at each end are equal.
 inline fn distance(step: i16) -> u16 {
   min(u16.wrap(if step < 0 { 0 -% step } else { step }), middle - 1)
 }
 
 // The steps count from the middle of the table.
-pub inline fn fractions<n>(at: [Signed; n], width: VectorWidth) -> [Lanes; n] {
+pub inline fn fractions<n>(at: [Signed; n]) -> [Lanes; n] {
   away = several<n>((j, k) => distance(at[j][k]))
-  upper = if width is :bytes64 {
-    by_cubics(away)
-  } else {
-    several<n>((j, k) => upper_half[away[j][k]])
-  }
-
+  upper = by_cubics(away)
   several<n>((j, k) => if at[j][k] < 0 { whole -% upper[j][k] } else { upper[j][k] })
 }

@@ -3,8 +3,6 @@
 //
 // Places are in the blurs' table, as in `Bell`, but count from its middle. They fit in 32 bits as
 // long as they're near it, so their sums and products wrap only where the result isn't used.
-import arrays
-import chip { VectorWidth }
 import ./blur { Fraction, cumulative, step_bits, steps, steps_per_deviation, whole }
 import ./curve { middle }
 import ./ground { Grid }
@@ -107,21 +105,34 @@ pub inline fn Group.peak(self) -> Int {
   Int(total) + 3 * lane_count
 }
 
-// Entry f is a distance from the table's middle beyond which a tail has at most the fraction f. It
-// has a step to spare, which is far more than the F32s below can be out by.
-const tail_count = 1024
+// Sorts the fractions that a tail may have into 64 classes, roughly by their logarithms.
+inline fn tail_class(tail: u16) -> u16 {
+  min(min(tail, 12 + tail / 4), min(24 + tail / 16, min(36 + tail / 64, 63)))
+}
 
-const tails: [F32; tail_count] = arrays.filled_by(tail => {
-  F32((middle + 2 - cumulative.partition_point(fraction => fraction <= tail)) << step_bits)
+// For each class, a distance from the table's middle beyond which a tail has at most the class's
+// least fraction. It has a step to spare, which is far more than the F32s below can be out by.
+const steps_per_unit = 8
+
+const tail_units = lanes.byte_table(class => {
+  var tail = u16(0)
+  while tail_class(tail) < class { tail += 1 }
+  (middle + 2 - cumulative.partition_point(fraction => fraction <= tail)).ceil_div(steps_per_unit)
 })
+
+inline fn tail_distances(tail: Lanes) -> Floats {
+  found = lanes.look_up_bytes(tail_units, [halves(k => tail_class(tail[k]))])[0]
+  distance = words(k => i32(found[k] % 256) * (steps_per_unit << step_bits))
+  floats(k => F32(distance[k]))
+}
 
 // Each blur's pairs of rows, its strips or its columns.
 pub data Spans { first: Words, end: Words }
 
 // Returns the blocks of `size` cells that are left when these fractions are cut off each end.
-inline fn Axis.spans(self, per_stride: Floats, low: Words, high: Words, size: Int) -> Spans {
-  below = floats(k => tails[low[k].clamp(0, tail_count - 1)])
-  above = floats(k => tails[high[k].clamp(0, tail_count - 1)])
+inline fn Axis.spans(self, per_stride: Floats, low: Lanes, high: Lanes, size: Int) -> Spans {
+  below = tail_distances(low)
+  above = tail_distances(high)
   first = floats(k => F32(@edge[k]) - (below[k] + F32(@place[k])) * per_stride[k])
   last = floats(k => F32(@edge[k]) + (above[k] - F32(@place[k])) * per_stride[k])
   per_cell = 1.0 / F32(size)
@@ -138,8 +149,8 @@ pub inline fn Group.rows(self) -> Spans {
   north = floats(k => F32(@seed[k] & (whole - 1)) * at_most_per_second[k])
   @up.spans(
     @per_stride,
-    words(k => i32(south[k].to_int_clamped(0, tail_count - 1))),
-    words(k => i32(north[k].to_int_clamped(0, tail_count - 1))),
+    halves(k => u16(south[k].to_int_clamped(0, whole))),
+    halves(k => u16(north[k].to_int_clamped(0, whole))),
     2,
   )
 }
@@ -162,8 +173,9 @@ type Sweep {
   south: Lanes = [0; lane_count],
 
   // No row so far has a second in a west tail that's less than this, or an east one up to this.
-  west_tail: Lanes = [tail_count; lane_count],
-  east_tail: Lanes = [tail_count; lane_count],
+  // Both are fine fractions.
+  west_tail: Lanes = [u16.max_value(); lane_count],
+  east_tail: Lanes = [u16.max_value(); lane_count],
 }
 
 // This is the seconds before a fraction, plus a constant for each blur, modulo 2^16.
@@ -173,7 +185,7 @@ inline fn Sweep.portion(self, k: Int, fraction: u16) -> u16 {
   if @seconds[k] >= whole { low_bits_part +% shifted } else { low_bits_part }
 }
 
-inline fn Sweep.new(group: Group, rows: Spans, frame: Frame, width: VectorWidth) -> Sweep {
+inline fn Sweep.new(group: Group, rows: Spans, frame: Frame) -> Sweep {
   row = words(k => rows.first[k] *% 2)
   place = words(k => group.up.place[k] +% group.stride[k] *% (row[k] -% group.up.edge[k]))
   dither =
@@ -187,10 +199,10 @@ inline fn Sweep.new(group: Group, rows: Spans, frame: Frame, width: VectorWidth)
     dither: halves(k => u16.wrap(dither[k] >> 16)),
     dither_low: halves(k => u16.wrap(dither[k])),
     seconds,
-    offset: rounding.offsets([seconds], [halves(k => u16.wrap(group.seed[k]) % whole)], width)[0],
+    offset: rounding.offsets([seconds], [halves(k => u16.wrap(group.seed[k]) % whole)])[0],
   }
 
-  fraction = curve.fractions([sweep.step], width)[0]
+  fraction = curve.fractions([sweep.step])[0]
   sweep.south = halves(k => sweep.portion(k, fraction[k]))
   sweep
 }
@@ -216,13 +228,10 @@ inline fn Sweep.next_dither(edit self) -> Lanes {
 }
 
 // Returns twice the seconds of each of the next rows, and their offsets.
-inline fn Sweep.next_rows(
-  edit self,
-  width: VectorWidth,
-) -> ([Lanes; rows_at_once], [Lanes; rows_at_once]) {
+inline fn Sweep.next_rows(edit self) -> ([Lanes; rows_at_once], [Lanes; rows_at_once]) {
   var step = [[i16(0); lane_count]; rows_at_once]
   for j in 0..rows_at_once { step[j] = @next_step() }
-  fraction = curve.fractions(step, width)
+  fraction = curve.fractions(step)
   through = several<rows_at_once>((j, k) => @portion(k, fraction[j][k]))
 
   var seconds = [[u16(0); lane_count]; rows_at_once], dither = [[u16(0); lane_count]; rows_at_once]
@@ -233,9 +242,9 @@ inline fn Sweep.next_rows(
   }
 
   doubled = several<rows_at_once>((j, k) => seconds[j][k] +% seconds[j][k])
-  offset = rounding.offsets(doubled, dither, width)
+  offset = rounding.offsets(doubled, dither)
   for j in 0..rows_at_once {
-    per_second = rounding.fraction_per_second(seconds[j], width)
+    per_second = rounding.fraction_per_second(seconds[j])
     east = halves(k => high_product(dither[j][k], per_second[k]))
     @east_tail = halves(k => min(@east_tail[k], east[k]))
     @west_tail = halves(k => min(@west_tail[k], per_second[k] -% east[k]))
@@ -254,7 +263,11 @@ pub type Shares = [u32; (pairs + overrun) * words_per_pair]
 
 // Where a lane's word is. This is the order in which a processor interleaves two vectors.
 type Slot = u8 where it < lane_count
-pub const slots: [Slot; lane_count] = arrays.filled_by(k => u8(k % 8 / 4 * 16 + k / 8 * 4 + k % 4))
+
+pub const slots: [Slot; lane_count] = [
+  0, 1, 2, 3, 16, 17, 18, 19, 4, 5, 6, 7, 20, 21, 22, 23, 8, 9, 10, 11, 24, 25, 26, 27, 12, 13, 14,
+  15, 28, 29, 30, 31,
+]
 
 inline fn interleave(south: Lanes, north: Lanes, edit out: [u32]) {
   require out.size == lane_count
@@ -279,20 +292,14 @@ inline fn interleave(south: Lanes, north: Lanes, edit out: [u32]) {
 
 // Shares each blur among its rows, and returns the strips that get any of it. No row may have as
 // many as 2^15 seconds.
-pub inline fn Group.share(
-  self,
-  rows: Spans,
-  frame: Frame,
-  edit shares: Shares,
-  width: VectorWidth,
-) -> Spans {
+pub inline fn Group.share(self, rows: Spans, frame: Frame, edit shares: Shares) -> Spans {
   var most = i32(0)
   for k in 0..lane_count { most = max(most, rows.end[k] -% rows.first[k]) }
   count = min(Int(most), pairs)
 
-  var sweep = Sweep(self, rows, frame, width)
+  var sweep = Sweep(self, rows, frame)
   for pair in 0..count by rows_at_once / 2 {
-    (doubled, offset) = sweep.next_rows(width)
+    (doubled, offset) = sweep.next_rows()
     for j in 0..rows_at_once / 2 {
       at = (pair + j) * words_per_pair
       interleave(doubled[2 * j], doubled[2 * j + 1], edit shares[at..at + lane_count])
@@ -310,13 +317,13 @@ pub inline fn Group.share(
 
   @across.spans(
     @per_stride,
-    words(k => i32(sweep.west_tail[k]) - 1),
-    words(k => sweep.east_tail[k]),
+    halves(k => sweep.west_tail[k].saturating_sub(1) / rounding.fine),
+    halves(k => sweep.east_tail[k] / rounding.fine),
     strip_columns,
   )
 }
 
-const edge_numbers: [i32; 16] = arrays.filled_by(k => i32(k))
+const edge_numbers: [i32; 16] = [0, 1, 2, 3, 4, 5, 6, 7, 8, 9, 10, 11, 12, 13, 14, 15]
 
 // Up to this stride, a place that's a strip past the table's end still fits in 32 bits. With a
 // longer one, every edge that's two or more from the nearest is outside the table.
@@ -349,13 +356,7 @@ pub inline fn Group.steps_across(self, lane: Int, first_edge: Words, first_place
 const blurs_at_once = 4
 
 // For each lane in the mask, finds the fractions at the edges of its strip and the next one.
-pub inline fn Group.fractions_across(
-  self,
-  strip: Words,
-  mask: u32,
-  edit out: [Lanes; lane_count],
-  width: VectorWidth,
-) {
+pub inline fn Group.fractions_across(self, strip: Words, mask: u32, edit out: [Lanes; lane_count]) {
   first_edge = words(k => strip[k] *% strip_columns -% @across.edge[k])
   first_place = words(k => @across.place[k] +% @stride[k] *% first_edge[k])
   var left = u64(mask)
@@ -368,7 +369,7 @@ pub inline fn Group.fractions_across(
       step[j] = @steps_across(chosen[j] & (lane_count - 1), first_edge, first_place)
     }
 
-    found = curve.fractions(step, width)
+    found = curve.fractions(step)
     for j in 0..blurs_at_once { out[chosen[j] & (lane_count - 1)] = found[j] }
   }
 }

@@ -12,7 +12,6 @@ test "the spans leave out no second, and the shares are each row's own" (
   seed: u32,
   doublings: Doublings,
   seconds: u16,
-  width: VectorWidth,
 ) {
   grid = Grid { west: -700, south: 900, cell_meters: 100, columns: side, rows: side }
   frame = Frame { grid, column: 0, row: 0 }
@@ -28,7 +27,7 @@ test "the spans leave out no second, and the shares are each row's own" (
 
   blurs = Group(waiting, 0, frame)
   rows = blurs.rows()
-  columns = blurs.share(rows, frame, edit shares, width)
+  columns = blurs.share(rows, frame, edit shares)
   for k, plain in walks.blurs_of(legs, motion, grid) {
     (first, end) = (u16(2 * rows.first[k]), u16(2 * rows.end[k]))
     expect plain.seconds_south_of(first) == plain.seconds_south_of(0)

@@ -1,5 +1,4 @@
 // Small arrays that stand for vectors. All of this is meant to be inlined into a `simd fn`.
-import cpu/simd512
 
 pub const lane_count = 32
 
@@ -56,20 +55,31 @@ pub inline fn join(row: Lanes) -> [u32; lane_count / 2] {
   joined
 }
 
-inline fn bytes_of(row: Lanes) -> [u8; 64] {
+pub type Table = [u8; 64]
+
+pub fn byte_table(value_of: fn(Int) -> Int) -> Table {
+  var bytes = [u8(0); 64]
+  for k in 0..64 { bytes[k] = u8(value_of(k)) }
+  bytes
+}
+
+pub inline fn bytes_of(row: Lanes) -> [u8; 64] {
   var bytes = [u8(0); 64]
   for k in 0..64 { bytes[k] = u8.wrap(row[k / 2] >> (8 * (k % 2))) }
   bytes
 }
 
-// Replaces each byte with the table's byte that its low six bits name. That's one instruction with
-// AVX-512, and very slow without it.
-pub inline fn look_up_bytes<n>(table: Lanes, indexes: [Lanes; n]) -> [Lanes; n] {
-  var rows = [[u16(0); lane_count]; n]
-  for j in 0..n {
-    found = simd512.permute_u8x64(bytes_of(table), bytes_of(indexes[j]))
-    rows[j] = halves(k => u16(found[2 * k]) | (u16(found[2 * k + 1]) << 8))
-  }
+inline fn look_up(table: Table, indexes: Lanes) -> Lanes {
+  index = bytes_of(indexes)
+  var found = [u8(0); 64]
+  for k in 0..64 { found[k] = table[index[k] & 63] }
+  halves(k => u16(found[2 * k]) | (u16(found[2 * k + 1]) << 8))
+}
 
+// Replaces each byte with the table's byte that its low six bits name. With AVX-512, that's one
+// instruction for each vector.
+pub inline fn look_up_bytes<n>(table: Table, indexes: [Lanes; n]) -> [Lanes; n] {
+  var rows = [[u16(0); lane_count]; n]
+  for j in 0..n { rows[j] = look_up(table, indexes[j]) }
   rows
 }

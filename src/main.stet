@@ -1,5 +1,4 @@
 // The command line and the files. No other module reaches outside the program.
-import chip
 import cli
 import cores
 import io
@@ -127,7 +126,7 @@ fn map(plan_file: cli.File, fixes_file: cli.FileOrDash, options: MapOptions) {
   output.save("excluded.csv", add => add(report.excluded_csv(herds)))
 
   var summaries = List<Summary>()
-  survey.each_map(plan, herds, Chip.vector_width(), range_map => {
+  survey.each_map(plan, herds, range_map => {
     output.save_map(range_map, plan)
     summaries.push(range_map.summary)
   })

@@ -5,10 +5,9 @@ test "an offset gives the same differences as a dither, for any seconds" (
   doublings: u8,
   dither: Dither,
   fraction: Fraction,
-  width: VectorWidth,
 ) {
   seconds = halves(k => (first +% u16(k)) <<% (doublings % 16))
-  found = offsets([seconds], [halves(_ => u16(dither))], width)[0]
+  found = offsets([seconds], [halves(_ => u16(dither))])[0]
   for k, offset in found {
     difference =
       ((Int(seconds[k]) * (fraction + offset)) >> 15) - ((Int(seconds[k]) * offset) >> 15)
@@ -17,10 +16,9 @@ test "an offset gives the same differences as a dither, for any seconds" (
 }
 
 test "the fraction for a second is never too high" {
-  width = each(VectorWidth.all)
   for first in 0..65_536 by 32 {
-    for k, fraction in fraction_per_second(halves(k => u16(first + k)), width) {
-      expect fraction * (first + k) <= whole
+    for k, fraction in fraction_per_second(halves(k => u16(first + k))) {
+      expect fraction * (first + k) <= fine * whole
     }
   }
 }

@@ -1,5 +1,4 @@
 // Takes tracks through to a map for each season, with its ranges and their overlap with the zones.
-import chip { VectorWidth }
 import parallel
 import ./bridge { Fit, Motion }
 import ./gaps { Exclusion }
@@ -55,7 +54,7 @@ pub fn screen_herds(tracks: [Track], plan: Plan) -> List<Herd> {
   parallel.map(tracks, track => Herd(track, plan))
 }
 
-fn usage_in(season: Season, herds: [Herd], grid: Grid, width: VectorWidth) -> Usage {
+fn usage_in(season: Season, herds: [Herd], grid: Grid) -> Usage {
   var routes = List<Route>()
   for herd in herds {
     for at, stretch in herd.stretches {
@@ -69,7 +68,7 @@ fn usage_in(season: Season, herds: [Herd], grid: Grid, width: VectorWidth) -> Us
     }
   }
 
-  usage = tiles.total(grid, routes, width)
+  usage = tiles.total(grid, routes)
   check_total(usage, routes.sum(route => route.stretch.seconds()))
   usage
 }
@@ -93,10 +92,10 @@ pub fn RangeMap.new(season: Str, take usage: Usage, plan: Plan) -> RangeMap {
 }
 
 // Passes on each season's map and then the whole year's, so that only two are in memory at once.
-pub fn each_map<E>(plan: Plan, herds: [Herd], width: VectorWidth, handle: fn(RangeMap) fails E) {
+pub fn each_map<E>(plan: Plan, herds: [Herd], handle: fn(RangeMap) fails E) {
   var year = Usage.empty(plan.map)
   for season in plan.seasons {
-    usage = usage_in(season, herds, plan.map, width)
+    usage = usage_in(season, herds, plan.map)
     year.add(usage)
     handle(RangeMap(season.name, usage, plan))
   }

@@ -16,7 +16,7 @@ fn fix(time: Instant, x: Coordinate, y: Coordinate) -> Fix { Fix { time, place: 
 fn maps_of(fixes_by_herd: [List<Fix>]) -> List<RangeMap> {
   tracks = fixes_by_herd.map(fixes => Track("oryx", packed.pack(fixes)))
   var maps = List<RangeMap>()
-  each_map(reserve, screen_herds(tracks, reserve), :bytes64, map => maps.push(map))
+  each_map(reserve, screen_herds(tracks, reserve), map => maps.push(map))
   maps
 }
 

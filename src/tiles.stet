@@ -5,9 +5,7 @@
 // Most legs go to the small tile that has their midpoint. Its canvas has a wide margin, so each of
 // their blurs is painted once, whole. A leg that overflows the margin goes to every large tile that
 // it may touch. Those have no margin, and each paints only its own part.
-import chip { VectorWidth }
 import parallel
-import cpu/simd512
 import ./blur { Blur }
 import ./bridge { Motion }
 import ./canvas { Canvas, Patch }
@@ -215,13 +213,14 @@ fn Tiling.jobs(self, take lots: List<Lot>) -> List<Job> {
   jobs
 }
 
-// Asking for AVX-512 here aligns the canvas for it.
-simd fn Job.paint(self, tiling: Tiling, routes: [Route], width: VectorWidth) -> List<Patch> {
-  simd512.enable()
+// The legs of a few runs are sliced before any is painted, so that their divisions overlap.
+const runs_at_once = 8
+
+simd fn Job.paint(self, tiling: Tiling, routes: [Route]) -> List<Patch> {
   frame = tiling.frame(@tile)
-  var canvas = Canvas(frame, width), legs = List<Slices>()
+  var canvas = Canvas(frame), legs = List<Slices>()
   for lot in @lots {
-    for runs in lot.runs.chunks(8) {
+    for runs in lot.runs.chunks(runs_at_once) {
       legs.clear()
       for run in runs {
         route = routes[lot.first_route + run.route]
@@ -268,7 +267,7 @@ simd fn add_patch(edit cells: [Int], grid: Grid, patch: Patch) -> Int {
 
 type Agenda { jobs: List<Job>, usage: Usage }
 
-pub fn total(grid: Grid, routes: [Route], width: VectorWidth) -> Usage {
+pub fn total(grid: Grid, routes: [Route]) -> Usage {
   tiling = Tiling(grid)
   batches = parallel.filled_by(
     routes.size.ceil_div(routes_per_batch),
@@ -285,7 +284,7 @@ pub fn total(grid: Grid, routes: [Route], width: VectorWidth) -> Usage {
     Agenda { jobs: tiling.jobs(lots), usage },
     at_once: 256,
     next: (edit agenda) => agenda.jobs.pop(),
-    run: (take job) => (tiling.is_large(job.tile), job.paint(tiling, routes, width)),
+    run: (take job) => (tiling.is_large(job.tile), job.paint(tiling, routes)),
     finish: (edit agenda, take painted) => {
       (is_large, patches) = painted
       for patch in patches {

@@ -12,7 +12,7 @@ fn total_of(grid: Grid, legs: [Leg], motion: Motion) -> Usage {
     motion,
   })
 
-  total(grid, routes, :bytes64)
+  total(grid, routes)
 }
 
 fn check_against_plain(grid: Grid, legs: [Leg], motion: Motion) {
