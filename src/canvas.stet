@@ -186,13 +186,13 @@ inline fn Canvas.paint_strips<n>(edit self, mask: u32, start: Words, pair_count:
 
 inline fn Canvas.paint_group(edit self, at: Int) {
   blurs = Group(@waiting, at, @frame)
-  rows = blurs.rows()
+  rows = blurs.rows().up_to(@frame.height.ceil_div(2))
   peak = blurs.peak()
   if peak > u16.max_value() { return @paint_plainly(at) }
   if @peak + peak > u16.max_value() { @carry() }
   @peak += peak
 
-  columns = blurs.share(rows, @frame, edit @shares)
+  columns = blurs.share(rows, @frame, edit @shares).up_to(@frame.width.ceil_div(strip_columns))
   @painted_pairs.cover(rows)
   @painted_strips.cover(columns)
 

@@ -18,8 +18,9 @@ pub const strips = 32
 pub const side = strips * strip_columns
 pub const pairs = side / 2
 
-// A square of `side` cells each way, whose corner is at this column and row of the map.
-pub data Frame { grid: Grid, column: Int, row: Int }
+// A square of `side` cells each way, whose corner is at this column and row of the map. Only its
+// first `width` columns and `height` rows have to be painted.
+pub data Frame { grid: Grid, column: Int, row: Int, width: u16 = side, height: u16 = side }
 
 // This place is a little past the table's end, and one further out would have the same fraction.
 const beyond = (middle + 2) << step_bits
@@ -128,6 +129,10 @@ inline fn tail_distances(tail: Lanes) -> Floats {
 
 // Each blur's pairs of rows, its strips or its columns.
 pub data Spans { first: Words, end: Words }
+
+pub inline fn Spans.up_to(self, limit: u16) -> Spans {
+  Spans { first: @first, end: words(k => min(@end[k], i32(limit))) }
+}
 
 // Returns the blocks of `size` cells that are left when these fractions are cut off each end.
 inline fn Axis.spans(self, per_stride: Floats, low: Lanes, high: Lanes, size: Int) -> Spans {

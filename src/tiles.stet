@@ -85,14 +85,16 @@ fn Tiling.new(grid: Grid) -> Tiling {
 fn Tiling.is_large(self, tile: Int) -> Bool { tile < @large_count }
 
 fn Tiling.frame(self, tile: Int) -> Frame {
-  small = tile - @large_count
-  (column, row) = if @is_large(tile) {
-    (tile % @large_across * large_side, tile / @large_across * large_side)
+  if @is_large(tile) {
+    (column, row) = (tile % @large_across * large_side, tile / @large_across * large_side)
+    width = u16(min(@grid.columns - column, large_side))
+    height = u16(min(@grid.rows - row, large_side))
+    Frame { grid: @grid, column, row, width, height }
   } else {
-    (small % @small_across * small_side - margin, small / @small_across * small_side - margin)
+    small = tile - @large_count
+    (column, row) = (small % @small_across * small_side, small / @small_across * small_side)
+    Frame { grid: @grid, column: column - margin, row: row - margin }
   }
-
-  Frame { grid: @grid, column, row }
 }
 
 // Legs that follow each other are close together, so a tile's are kept as runs of a route's gaps.
