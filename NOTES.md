@@ -4,7 +4,7 @@
 - **What share of the time makes a range?** The spec doesn't say. The core range holds 50% and the wider range 95%, as is usual in ecology, and a plan can change both.
 - **Does time off the map count toward that share?** It doesn't, since a range could then be impossible to draw. So a map that's too small understates the ranges.
 - **Is there a map for each herd?** Herds are pooled, and each second of each herd counts the same, whatever the herd's size. A herd that was tracked for longer weighs more.
-- **How large may a map be?** The spec gives no limit. A side has at most 10,000 cells, which takes 2 to 3 GB, so that a slip in the plan is refused and doesn't exhaust the memory.
+- **How large may a map be?** The spec gives no limit. A side has at most 10,000 cells, which takes 1 to 2 GB, so that a slip in the plan is refused and doesn't exhaust the memory.
 
 ## Rules that must always hold
 1. No time is lost or made up: the seconds on the map and off its edges add up to the accepted tracking time exactly.
