@@ -46,3 +46,20 @@ test "generated rows give the plain answer" (names: [u8; 6], gaps: [u16; 6], sta
 
   check_against_plain(text)
 }
+
+// There are more names than slots, so some have to share one.
+test "herds are kept apart, wherever their names differ" {
+  (before, after) =
+    each(("", ""), ("", "-elephants"), ("herd", ""), ("elephant-", ""), ("the elephant", ""))
+  names = List.filled_by(name_slots + 1, n => "{before}{n}{after}")
+  text = (names + names).map(name => "1,2020-01-01T00:00:00Z,,{name},2\n").join("")
+  found = read(text, layout) else panic("these rows are bare")
+  expect found.by_herd.keys() == names
+  expect found.by_herd.all((_, fixes) => fixes.size == 2)
+}
+
+test "a name's length counts, even if it ends in zero bytes" {
+  names = List.filled_by(18, n => "a{"\u{0}".repeat(n)}")
+  text = (names + names).map(name => "1,2020-01-01T00:00:00Z,,{name},2\n").join("")
+  expect read(text, layout) == layout.read(text)
+}

@@ -1,4 +1,5 @@
 import random
+import ./blur { Bell }
 import ./gaps { Fix, Gap }
 import ./ground { Point }
 import ./plain
@@ -118,4 +119,52 @@ test "one cell can hold more seconds than fit in 32 bits" {
   grid = Grid { west: 0, south: 0, cell_meters: 100, columns: 1, rows: 1 }
   legs = List.filled(2, rest(Point { x: 50, y: 50 }, 0, 35_000 * 65_535))
   expect total_of(grid, legs, still(1.0)) == Usage { cells: [70_000 * 65_535], off_map: 0 }
+}
+
+type Wandering = Int where 0 <= it <= 20
+
+// Only a heavy blur has whole seconds in its far tails. This asks about fractions, which all have.
+test "a slice that a large tile leaves out has no part of its blur there" (
+  seed: u32,
+  doublings: Doublings,
+  wandering: Wandering,
+) {
+  var rng = random.new(seed)
+  grid = Grid { west: -900, south: 70, cell_meters: 10, columns: 1000, rows: 1100 }
+  leg = walks.any_leg(grid, 1000, 1 + rng.below(200), edit rng)
+  motion = Motion {
+    fix_error: F64(1 << doublings),
+    variance_rate: F64((1 << wandering) - 1) * rng.float(),
+  }
+
+  (tiling, blurs) = (Tiling(grid), walks.blurs_of([leg], motion, grid))
+  for tile in 0..tiling.large_count {
+    frame = tiling.frame(tile)
+    kept = near(Slices(leg, motion, grid), frame)
+    for at, one in blurs {
+      if reaches(one.across, frame.column, frame.width)
+          and reaches(one.up, frame.row, frame.height) {
+        expect kept.first <= at < kept.end
+      }
+    }
+  }
+}
+
+fn reaches(bell: Bell, first: Int, size: Int) -> Bool {
+  bell.fraction_before(u16(first)) != bell.fraction_before(u16(first + size))
+}
+
+test "heavy blurs leave their far tails in the large tile that they're approaching" {
+  (is_upright, is_forward) = (each(false, true), each(false, true))
+  (columns, rows) = if is_upright { (1, large_side + 40) } else { (large_side + 40, 1) }
+  grid = Grid { west: 0, south: 0, cell_meters: 10, columns, rows }
+  ends = (if is_forward { [0, 9000] } else { [9000, 0] }).map(along => if is_upright {
+    Point { x: 5, y: along }
+  } else {
+    Point { x: along, y: 5 }
+  })
+
+  end = 40 * 60_000
+  gap = Gap { from: Fix { time: 0, place: ends[0] }, to: Fix { time: end, place: ends[1] } }
+  check_against_plain(grid, [Leg { gap, start: 0, end }], still(240.0))
 }

@@ -49,6 +49,15 @@ test "pieces with few or many of a herd's fixes make one track" {
   }
 }
 
+test "a repeat, a tie or a step back is sorted out, inside a block or between two" {
+  fixes = List.filled_by(300, n => Fix { time: 2 * n, place: Point { x: 5, y: 0 } })
+  at = each(0, 1, packed.max_fixes - 2, packed.max_fixes - 1, packed.max_fixes, 299)
+  extra = Fix { time: 2 * at - each(0, 1), place: Point { x: each(4, 5, 6), y: 0 } }
+  given = fixes[..=at] + [extra] + fixes[at + 1..]
+  expected = Set.of(given).keys().sorted_by(fix => (fix.time, fix.place.x))
+  expect unpacked([Track("oryx", packed.pack(given))]) == [("oryx", expected)]
+}
+
 fn refusal(text: Str) -> Text {
   _ = parse(text, 16) catch problem { return "{problem.line}: {problem.message}" }
   "accepted"
