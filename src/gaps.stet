@@ -17,6 +17,22 @@ pub data Gap { from: Fix, to: Fix } where from.time <= to.time
 
 pub fn Gap.seconds(self) -> Int { @to.time - @from.time }
 
+pub spec fn is_in_order(fixes: [Fix]) -> Bool {
+  every i in 1..fixes.size { fixes[i - 1].time <= fixes[i].time }
+}
+
+// The gap from each fix to the next. This only means anything if they're in order.
+pub spec fn between(fixes: [Fix]) -> List<Gap> {
+  claim result.size == max(fixes.size - 1, 0)
+  claim every i in 0..result.size { result[i] == gap_from(fixes[i], fixes[i + 1]) }
+
+  range_list(0, fixes.size - 1).map(i => gap_from(fixes[i], fixes[i + 1]))
+}
+
+spec fn gap_from(from: Fix, to: Fix) -> Gap {
+  Gap { from, to: if from.time <= to.time { to } else { from } }
+}
+
 pub fn Gap.meters(self) -> F64 { @from.place.distance(@to.place) }
 
 pub data Limits { max_seconds: u32, max_meters_per_hour: Speed }
@@ -35,6 +51,18 @@ pub spec fn is_plausible(from: Fix, to: Fix, limits: Limits) -> Bool {
   seconds <= limits.max_seconds and (east * east + north * north) * 3600 * 3600 <= reach * reach
 }
 
+pub spec fn accepted_among(gaps: [Gap], limits: Limits) -> List<Gap> {
+  gaps.filter(gap => is_plausible(gap.from, gap.to, limits))
+}
+
+// A gap that breaks both limits is listed as too long.
+pub spec fn excluded_among(gaps: [Gap], limits: Limits) -> List<Exclusion> {
+  gaps.filter(gap => not is_plausible(gap.from, gap.to, limits)).map(gap => Exclusion {
+    gap,
+    reason: if gap.to.time - gap.from.time > limits.max_seconds { :too_long } else { :too_fast },
+  })
+}
+
 // Returns why the gap has to be excluded, or none if it's accepted.
 fn Limits.objection(self, gap: Gap) -> Reason? {
   claim (result is none) == is_plausible(gap.from, gap.to, self)
@@ -51,6 +79,10 @@ pub data Screening { accepted: List<Gap>, excluded: List<Exclusion> }
 
 pub fn screen(fixes: [Fix], limits: Limits) -> Screening {
   require not fixes.is_empty(), every i in 1..fixes.size { fixes[i - 1].time <= fixes[i].time }
+
+  // These are the two lists exactly, with their order and their reasons.
+  claim result.accepted == accepted_among(between(fixes), limits)
+  claim result.excluded == excluded_among(between(fixes), limits)
 
   // Only plausible gaps are accepted, and only implausible ones are excluded.
   claim every gap in result.accepted { is_plausible(gap.from, gap.to, limits) }
@@ -75,6 +107,8 @@ pub fn screen(fixes: [Fix], limits: Limits) -> Screening {
   for at in 1..fixes.size {
     invariant accepted.sum(gap => gap.seconds()) + excluded.sum(listed => listed.gap.seconds())
       == fixes[at - 1].time - fixes[0].time
+    invariant accepted == accepted_among(between(fixes)[..at - 1], limits)
+    invariant excluded == excluded_among(between(fixes)[..at - 1], limits)
 
     gap = Gap { from: fixes[at - 1], to: fixes[at] }
     if limits.objection(gap) is some(reason) {
