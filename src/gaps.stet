@@ -17,6 +17,8 @@ pub data Gap { from: Fix, to: Fix } where from.time <= to.time
 
 pub fn Gap.seconds(self) -> Int { @to.time - @from.time }
 
+pub spec fn Gap.has(self, second: Int) -> Bool { @from.time <= second < @to.time }
+
 pub spec fn is_in_order(fixes: [Fix]) -> Bool {
   every i in 1..fixes.size { fixes[i - 1].time <= fixes[i].time }
 }
