@@ -23,6 +23,10 @@ pub spec fn is_in_order(fixes: [Fix]) -> Bool {
   every i in 1..fixes.size { fixes[i - 1].time <= fixes[i].time }
 }
 
+pub spec fn is_rising(fixes: [Fix]) -> Bool {
+  every i in 1..fixes.size { fixes[i - 1].time < fixes[i].time }
+}
+
 // The gap from each fix to the next. This only means anything if they're in order.
 pub spec fn between(fixes: [Fix]) -> List<Gap> {
   claim result.size == max(fixes.size - 1, 0)

@@ -1,7 +1,11 @@
 // Keeps fixes in about five bytes each. They're most of the program's memory, since none can be
 // mapped until its herd's whole track has been read.
+part proofs/packed
+
+import cursor/low_bits { low_mask, number_at }
+import ./bit_fields { Writer, bits_from, lowest }
 import ./gaps { Fix, Instant }
-import ./ground { Coordinate, Point }
+import ./ground { Point }
 
 pub const max_fixes = 256
 
@@ -10,40 +14,27 @@ type PlaceBits = u8 where it <= 28
 
 // Each fix is the ticks since `start` and the meters from `corner`, in as few bits as the block's
 // largest needs. A tick is the most seconds that divide every gap, since collars keep a schedule.
-pub type Block {
+type Layout {
   start: Instant,
   tick: Int where 1 <= it < 1 << 39,
   corner: Point,
-  bits: List<u8>,
-  following: Fix? = none,  // The first fix of the track's next block.
-  pub readonly size: u16 where 1 <= it <= max_fixes,
   time_bits: TimeBits,
   x_bits: PlaceBits,
   y_bits: PlaceBits,
-  pub readonly is_rising: Bool,  // Whether each fix is later than the one before.
 }
 
-type BitWriter {
-  bytes: List<u8>,
-  at: Size = 0,
-  pending: u64 = 0,
-  pending_bits: u8 where it < 8 = 0,
-}
+inline fn Layout.width(self) -> Int { Int(@time_bits) + @x_bits + @y_bits }
 
-inline fn BitWriter.put(edit self, value: Int, bit_count: u8) {
-  require bit_count <= 56
+inline fn Layout.new(fixes: [Fix]) -> Layout {
+  require not fixes.is_empty()
+  claim every fix in fixes { result.has_room_for(fix) }
 
-  (word, total) = (@pending | (u64.wrap(value) <<% @pending_bits), @pending_bits + bit_count)
-  @bytes.store_le64(@at, word)
-  @at += total / 8
-  (@pending, @pending_bits) = (word >> (total / 8 * 8), total % 8)
-}
-
-pub simd fn Block.new(fixes: [Fix]) -> Block {
-  require 1 <= fixes.size <= max_fixes
-
-  var low = fixes[0], high = fixes[0], tick = 0, is_rising = true
+  var low = fixes[0], high = fixes[0], tick = 0
   for at in 1..fixes.size {
+    invariant every fix in fixes[..at] { is_between(fix, low, high) }
+    invariant tick >= 0 and is_multiple(low.time - fixes[0].time, tick)
+    invariant every fix in fixes[..at] { is_multiple(fix.time - fixes[0].time, tick) }
+
     Fix { time, place } = fixes[at]
     low = Fix {
       time: min(low.time, time),
@@ -56,72 +47,162 @@ pub simd fn Block.new(fixes: [Fix]) -> Block {
     }
 
     seconds = time - fixes[at - 1].time
-    if seconds <= 0 { is_rising = false }
+    spec coarser = tick
     if seconds != tick and tick != 1 { tick = tick.gcd(seconds) }
+    proof {
+      prove is_multiple(coarser, tick) and is_multiple(seconds, tick) by {
+        unfold is_multiple(coarser, tick)
+        unfold is_multiple(seconds, tick)
+      }
+
+      prove every fix in fixes[..at] { is_multiple(fix.time - fixes[0].time, tick) } by {
+        multiple_of_multiple(fix.time - fixes[0].time, coarser, tick)
+      }
+
+      multiples_add(fixes[at - 1].time - fixes[0].time, seconds, tick)
+      if low.time != time {
+        multiple_of_multiple(low.time - fixes[0].time, coarser, tick)
+      }
+    }
   }
 
+  spec common = tick
   tick = max(tick, 1)
-  time_bits: TimeBits = u8(((high.time - low.time) / tick).bit_width())
-  x_bits: PlaceBits = u8((high.place.x - low.place.x).bit_width())
-  y_bits: PlaceBits = u8((high.place.y - low.place.y).bit_width())
-
-  // Eight bytes are read and written at a time.
-  var writer = BitWriter {
-    bytes: List.filled(fixes.size * (time_bits + x_bits + y_bits) / 8 + 8, 0),
-  }
-
-  for fix in fixes {
-    writer.put((fix.time - low.time) / tick, time_bits)
-    writer.put(
-      (fix.place.x - low.place.x) | ((fix.place.y - low.place.y) << x_bits),
-      x_bits + y_bits,
-    )
-  }
-
-  Block {
+  layout = Layout {
     start: low.time,
     tick,
     corner: low.place,
-    bits: writer.bytes,
-    size: u16(fixes.size),
-    time_bits,
-    x_bits,
-    y_bits,
-    is_rising,
+    time_bits: u8(((high.time - low.time) / tick).bit_width()),
+    x_bits: u8((high.place.x - low.place.x).bit_width()),
+    y_bits: u8((high.place.y - low.place.y).bit_width()),
   }
+
+  prove every fix in fixes { layout.has_room_for(fix) } by {
+    multiples_add(fix.time - fixes[0].time, low.time - fixes[0].time, common)
+    counts_ticks(fix.time - low.time, high.time - low.time, common)
+  }
+
+  layout
 }
 
-pub fn pack(fixes: [Fix]) -> List<Block> { fixes.chunks(max_fixes).map(few => Block(few)) }
+inline fn Layout.write(self, fix: Fix, edit writer: Writer) {
+  proved require @has_room_for(fix)
 
-inline fn Block.bits_from(self, bit: Size) -> u64 { @bits.load_le64(bit / 8) >> (bit % 8) }
+  spec start = old writer.position()
+  claim writer.position() == start + @width()
+  claim @is_written(fix, writer.bytes, start)
+  claim every from in 0..=start - @width() {
+    every earlier: Fix {
+      if @is_written(earlier, old writer.bytes, from) { @is_written(earlier, writer.bytes, from) }
+    }
+  }
 
-inline fn low_bits(word: u64, count: TimeBits) -> Int { Int(word & ((u64(1) << count) - 1)) }
+  (east, north) = (fix.place.x - @corner.x, fix.place.y - @corner.y)
+  proof joins_fields(east, @x_bits, north, @y_bits)
+  writer.put((fix.time - @start) / @tick, @time_bits)
+  writer.put(east | (north << @x_bits), @x_bits + @y_bits)
+}
+
+pub type Block {
+  layout: Layout,
+  bits: List<u8>,
+  following: Fix? = none,  // The first fix of the track's next block.
+  pub readonly size: u16 where 1 <= it <= max_fixes,
+  pub readonly is_rising: Bool,
+
+  // The fixes that it was made from.
+  pub readonly own: ProofOnly<List<Fix>>,
+}
+  claim @own.size == @size and @is_rising == gaps.is_rising(@own)
+  claim every at, fix in @own { @layout.is_written(fix, @bits, at * @layout.width()) }
+
+pub simd fn Block.new(fixes: [Fix]) -> Block {
+  require 1 <= fixes.size <= max_fixes
+  claim result.own == fixes and result.following is none
+
+  layout = Layout(fixes)
+  var writer = Writer(fixes.size * layout.width()), is_rising = true
+  for at, fix in fixes {
+    invariant writer.position() == at * layout.width()
+    invariant every i in 0..at {
+      layout.is_written(fixes[i], writer.bytes, i * layout.width())
+    }
+
+    invariant is_rising == gaps.is_rising(fixes[..at])
+
+    prove every i in 0..at {
+      0 <= i * layout.width() <= at * layout.width() - layout.width()
+    }
+
+    layout.write(fix, edit writer)
+    if at > 0 and fix.time <= fixes[at - 1].time { is_rising = false }
+  }
+
+  Block { layout, bits: writer.bytes, size: u16(fixes.size), is_rising, own: proof_only(fixes) }
+}
+
+pub spec fn fixes_in(blocks: [Block]) -> List<Fix> { blocks.flat_map(block => block.own) }
+
+pub fn pack(fixes: [Fix]) -> List<Block> {
+  claim fixes_in(result) == fixes
+
+  var blocks = List<Block>()
+  blocks.reserve(fixes.size.ceil_div(max_fixes))
+  for start in 0..fixes.size by max_fixes {
+    invariant fixes_in(blocks) == fixes[..start]
+
+    blocks.push(Block(fixes[start..].first_items(max_fixes)))
+  }
+
+  blocks
+}
 
 // The fixes can be read as far as the following one, so that each gap is in one block.
-pub fn Block.gap_count(self) -> Int { Int(@size) - Int(@following is none) }
+pub spec fn Block.ends(self) -> List<Fix> {
+  if @following is some(next) { @own + [next] } else { @own }
+}
+
+pub fn Block.gap_count(self) -> Int {
+  claim result == @ends().size - 1
+
+  Int(@size) - Int(@following is none)
+}
 
 pub inline fn Block.fix(self, at: Int) -> Fix {
   require 0 <= at <= @size
+  claim at < @ends().size and result == @ends()[at]
 
   if at == @size {
     return @following else panic("a track's last block has no gap after it")
   }
 
-  bit = at * (@time_bits + @x_bits + @y_bits)
-  place = @bits_from(bit + @time_bits)
+  Layout { start, tick, corner, time_bits, x_bits, y_bits } = @layout
+  bit = at * @layout.width()
+  place = bits_from(@bits, bit + time_bits)
+  proof {
+    prove @layout.is_written(@own[at], @bits, bit)
+    splits_fields(place, @own[at].place.x - corner.x, x_bits, @own[at].place.y - corner.y, y_bits)
+  }
+
   Fix {
-    time: @start + @tick * low_bits(@bits_from(bit), @time_bits),
+    time: start + tick * lowest(bits_from(@bits, bit), time_bits),
     place: Point {
-      x: @corner.x + low_bits(place, @x_bits),
-      y: @corner.y + low_bits(place >> @x_bits, @y_bits),
+      x: corner.x + lowest(place, x_bits),
+      y: corner.y + lowest(place >> x_bits, y_bits),
     },
   }
 }
 
 // Returns the fixes at both ends of each of the block's gaps.
-pub simd fn Block.fixes(self) -> List<Fix> { List.filled_by(@gap_count() + 1, at => @fix(at)) }
+pub simd fn Block.fixes(self) -> List<Fix> {
+  claim result == @ends()
+
+  List.filled_by(@gap_count() + 1, at => @fix(at))
+}
 
 pub fn unpack(blocks: [Block]) -> List<Fix> {
+  claim result == fixes_in(blocks)
+
   blocks.flat_map(block => List.filled_by(block.size, at => block.fix(at)))
 }
 
