@@ -4,7 +4,7 @@ part proofs/packed
 
 import cursor/low_bits { low_mask, number_at }
 import ./bit_fields { Writer, bits_from, lowest }
-import ./gaps { Fix, Instant }
+import ./gaps { Fix, Gap, Instant }
 import ./ground { Point }
 
 pub const max_fixes = 256
@@ -206,7 +206,27 @@ pub fn unpack(blocks: [Block]) -> List<Fix> {
   blocks.flat_map(block => List.filled_by(block.size, at => block.fix(at)))
 }
 
+pub spec fn Block.gaps(self) -> List<Gap> { gaps.between(@ends()) }
+
 // Gives each block the gap that leads to the next.
 pub fn link(edit blocks: [Block]) {
-  for at in 1..blocks.size { blocks[at - 1].following = blocks[at].fix(0) }
+  claim fixes_in(blocks) == fixes_in(old blocks)
+
+  // The blocks then have each gap once, and in order.
+  claim blocks.flat_map(block => block.gaps()) == gaps.between(fixes_in(blocks))
+  claim if gaps.is_in_order(fixes_in(blocks)) {
+    every block in blocks { gaps.is_in_order(block.ends()) }
+  }
+
+  for at in 0..blocks.size {
+    invariant every i in 0..blocks.size { blocks[i].own == (old blocks)[i].own }
+    invariant every i in 0..at { is_linked(blocks, i) }
+
+    blocks[at].following = if at + 1 < blocks.size { blocks[at + 1].fix(0) } else { none }
+  }
+
+  proof {
+    flat_map_same(blocks, block => block.own, old blocks, block => block.own)
+    linked_blocks_have_each_gap(blocks)
+  }
 }

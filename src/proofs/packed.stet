@@ -1,4 +1,4 @@
-// Why a block's fixes come back as they went in.
+// Why a block's fixes come back as they went in, and linked blocks have each gap once.
 part of packed
 
 spec fn is_between(fix: Fix, low: Fix, high: Fix) -> Bool {
@@ -59,4 +59,45 @@ proof fn counts_ticks(seconds: Int, most: Int, common: Int) {
 
   spec tick = max(common, 1)
   claim seconds == tick * (seconds / tick) and 0 <= seconds / tick <= most / tick
+}
+
+spec fn is_linked(blocks: [Block], at: Int) -> Bool {
+  require 0 <= at < blocks.size
+
+  if at + 1 < blocks.size {
+    blocks[at].following == blocks[at + 1].own[0]
+  } else {
+    blocks[at].following is none
+  }
+}
+
+proof fn linked_blocks_have_each_gap(blocks: [Block]) {
+  require every at in 0..blocks.size { is_linked(blocks, at) }
+  decreases blocks.size
+
+  claim blocks.flat_map(block => block.gaps()) == gaps.between(fixes_in(blocks))
+  claim if gaps.is_in_order(fixes_in(blocks)) {
+    every block in blocks { gaps.is_in_order(block.ends()) }
+  }
+
+  if blocks.size > 1 {
+    (first, rest) = (blocks[0], blocks[1..])
+    prove every at in 0..rest.size { is_linked(rest, at) } by { prove is_linked(blocks, at + 1) }
+    linked_blocks_have_each_gap(rest)
+    prove fixes_in(blocks) == first.own + fixes_in(rest)
+    prove fixes_in(rest) == rest[0].own + fixes_in(rest[1..])
+    prove first.ends() == first.own + [fixes_in(rest)[0]]
+    gaps_of_joined(first.own, fixes_in(rest))
+    prove blocks.flat_map(block => block.gaps())
+      == first.gaps() + rest.flat_map(block => block.gaps())
+  }
+}
+
+proof fn gaps_of_joined(early: [Fix], late: [Fix]) {
+  require late.size > 0
+
+  claim gaps.between(early + late) == gaps.between(early + [late[0]]) + gaps.between(late)
+  claim if gaps.is_in_order(early + late) {
+    gaps.is_in_order(early + [late[0]]) and gaps.is_in_order(late)
+  }
 }
