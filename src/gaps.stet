@@ -41,6 +41,28 @@ spec fn gap_from(from: Fix, to: Fix) -> Gap {
 
 pub fn Gap.meters(self) -> F64 { @from.place.distance(@to.place) }
 
+// When the first fix was taken, and the last. They're equal if there are none.
+pub spec fn first_time(fixes: [Fix]) -> Int { fixes.first()?.time else 0 }
+
+pub spec fn last_time(fixes: [Fix]) -> Int { fixes.last()?.time else 0 }
+
+pub proof fn gaps_fill_their_span(fixes: [Fix]) {
+  require is_in_order(fixes)
+  decreases fixes.size
+
+  claim between(fixes).sum(gap => gap.seconds()) == last_time(fixes) - first_time(fixes) >= 0
+  claim every second: Instant {
+    between(fixes).count(gap => gap.has(second))
+      == Int(first_time(fixes) <= second < last_time(fixes))
+  }
+
+  if fixes.size > 1 {
+    last = fixes.size - 1
+    gaps_fill_their_span(fixes[..last])
+    prove between(fixes) == between(fixes[..last]) + [gap_from(fixes[last - 1], fixes[last])]
+  }
+}
+
 pub data Limits { max_seconds: u32, max_meters_per_hour: Speed }
 pub type Speed = Int where 0 <= it <= 1_000_000_000
 
@@ -67,6 +89,24 @@ pub spec fn excluded_among(gaps: [Gap], limits: Limits) -> List<Exclusion> {
     gap,
     reason: if gap.to.time - gap.from.time > limits.max_seconds { :too_long } else { :too_fast },
   })
+}
+
+pub proof fn each_gap_is_accepted_or_excluded(gaps: [Gap], limits: Limits) {
+  spec accepted = accepted_among(gaps, limits)
+  spec excluded = excluded_among(gaps, limits)
+  claim accepted.sum(gap => gap.seconds()) + excluded.sum(listed => listed.gap.seconds())
+    == gaps.sum(gap => gap.seconds())
+  claim every second: Instant {
+    accepted.count(gap => gap.has(second)) + excluded.count(listed => listed.gap.has(second))
+      == gaps.count(gap => gap.has(second))
+  }
+}
+
+pub proof fn screenings_join(early: [Gap], late: [Gap], limits: Limits) {
+  claim accepted_among(early + late, limits)
+    == accepted_among(early, limits) + accepted_among(late, limits)
+  claim excluded_among(early + late, limits)
+    == excluded_among(early, limits) + excluded_among(late, limits)
 }
 
 // Returns why the gap has to be excluded, or none if it's accepted.

@@ -143,6 +143,12 @@ pub simd fn Block.new(fixes: [Fix]) -> Block {
 
 pub spec fn fixes_in(blocks: [Block]) -> List<Fix> { blocks.flat_map(block => block.own) }
 
+pub fn fix_count(blocks: [Block]) -> Int {
+  claim result == fixes_in(blocks).size
+
+  blocks.sum(block => Int(block.size))
+}
+
 pub fn pack(fixes: [Fix]) -> List<Block> {
   claim fixes_in(result) == fixes
 

@@ -55,5 +55,8 @@ Plan is Json
 pub fn Plan.parse(source: [u8]) -> Plan { json.decode_strict<Plan>(source) }
 
 pub fn Plan.limits(self) -> Limits {
+  claim result.max_seconds == 60 * @max_gap_minutes
+  claim result.max_meters_per_hour == @max_speed_kmh.units  // Those are thousandths.
+
   Limits { max_seconds: u32(@max_gap_minutes * 60), max_meters_per_hour: @max_speed_kmh.units }
 }

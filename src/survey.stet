@@ -1,7 +1,9 @@
 // Takes tracks through to a map for each season, with its ranges and their overlap with the zones.
 import parallel
 import ./bridge { Fit, Motion }
-import ./gaps { Exclusion }
+import ./gaps {
+  Exclusion, Gap, Instant, accepted_among, excluded_among, Limits, first_time, last_time,
+}
 import ./ground { Grid }
 import ./legs { Stretch }
 import ./packed { Block }
@@ -21,16 +23,61 @@ pub type Herd {
   blocks: [Block],
   stretches: List<Stretch>,
   block_of_stretch: List<Int>,
+  accepted: ProofOnly<List<Gap>>,
 }
   // The time that goes to be mapped is exactly the accepted time.
   claim @stretches.sum(stretch => stretch.seconds()) == @accepted_seconds
+  claim every second: Instant {
+    @stretches.count(stretch => stretch.has(second)) == @accepted.count(gap => gap.has(second))
+  }
+  claim every stretch in @stretches { stretch.is_in_its_month() }
+
+// The herd's numbers and lists are those of screening its whole track at once.
+pub spec fn Herd.is_screening_of(self, track: Track, limits: Limits) -> Bool {
+  all_gaps = gaps.between(track.fixes())
+  @name == track.herd
+    and @fix_count == track.fixes().size
+    and @accepted == accepted_among(all_gaps, limits)
+    and @accepted_seconds == @accepted.sum(gap => gap.seconds())
+    and @excluded == excluded_among(all_gaps, limits)
+}
 
 fn Herd.new(track: Track, plan: Plan) -> Herd {
+  claim result.is_screening_of(track, plan.limits())
+
+  // Each second from the first fix to the last is either mapped once or listed once, and no other
+  // is.
+  spec first = first_time(track.fixes())
+  spec last = last_time(track.fixes())
+  claim result.accepted_seconds + result.excluded.sum(listed => listed.gap.seconds())
+    == last - first
+  claim every second: Instant {
+    result.stretches.count(stretch => stretch.has(second))
+        + result.excluded.count(listed => listed.gap.has(second))
+      == Int(first <= second < last)
+  }
+
+  limits = plan.limits()
   var fit = Fit(F64(plan.fix_error_meters)), accepted_seconds = 0
   var excluded = List<Exclusion>(), stretches = List<Stretch>(), block_of_stretch = List<Int>()
   for at, block in track.blocks {
+    spec done = track.blocks[..at].flat_map(earlier => earlier.gaps())
+    spec accepted = accepted_among(done, limits)
+
+    invariant excluded == excluded_among(done, limits)
+    invariant accepted_seconds == accepted.sum(gap => gap.seconds())
+    invariant accepted_seconds == stretches.sum(stretch => stretch.seconds())
+    invariant every second: Instant {
+      stretches.count(stretch => stretch.has(second)) == accepted.count(gap => gap.has(second))
+    }
+
+    invariant every stretch in stretches { stretch.is_in_its_month() }
+
+    proof gaps.screenings_join(done, block.gaps(), limits)
+    prove track.blocks[..at + 1].flat_map(earlier => earlier.gaps()) == done + block.gaps()
+
     // allow(slow-guard): checking the order of the fixes is one quick pass for each block.
-    screening = gaps.screen(block.fixes(), plan.limits())
+    screening = gaps.screen(block.fixes(), limits)
     fit.add(screening.accepted)
     accepted_seconds += screening.accepted.sum(gap => gap.seconds())
     stretches.append(legs.by_month(screening.accepted))
@@ -38,19 +85,29 @@ fn Herd.new(track: Track, plan: Plan) -> Herd {
     excluded.extend(screening.excluded)
   }
 
+  spec all_gaps = gaps.between(track.fixes())
+  proof {
+    gaps.gaps_fill_their_span(track.fixes())
+    gaps.each_gap_is_accepted_or_excluded(all_gaps, limits)
+  }
+
   Herd {
     name: track.herd,
-    fix_count: track.blocks.sum(block => Int(block.size)),
+    fix_count: packed.fix_count(track.blocks),
     accepted_seconds,
     excluded,
     motion: fit.motion(),
     blocks: track.blocks,
     stretches,
     block_of_stretch,
+    accepted: proof_only(accepted_among(all_gaps, limits)),
   }
 }
 
 pub fn screen_herds(tracks: [Track], plan: Plan) -> List<Herd> {
+  claim result.size == tracks.size
+  claim every at, herd in result { herd.is_screening_of(tracks[at], plan.limits()) }
+
   parallel.map(tracks, track => Herd(track, plan))
 }
 
