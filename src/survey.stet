@@ -9,7 +9,8 @@ import ./legs { Stretch }
 import ./packed { Block }
 import ./plan { Plan, Season, all_year }
 import ./ranges { Ranges }
-import ./tiles { Route }
+import ./routes { Route, covers }
+import ./tiles
 import ./tracks { Track }
 import ./usage { Usage }
 import ./zones { Tally }
@@ -31,6 +32,13 @@ pub type Herd {
     @stretches.count(stretch => stretch.has(second)) == @accepted.count(gap => gap.has(second))
   }
   claim every stretch in @stretches { stretch.is_in_its_month() }
+  claim are_in_their_blocks(@stretches, @block_of_stretch, @blocks)
+
+spec fn are_in_their_blocks(stretches: [Stretch], indexes: [Int], blocks: [Block]) -> Bool {
+  indexes.size == stretches.size and every at, index in indexes {
+    0 <= index < blocks.size and covers(blocks[index], stretches[at])
+  }
+}
 
 // The herd's numbers and lists are those of screening its whole track at once.
 pub spec fn Herd.is_screening_of(self, track: Track, limits: Limits) -> Bool {
@@ -72,6 +80,7 @@ fn Herd.new(track: Track, plan: Plan) -> Herd {
     }
 
     invariant every stretch in stretches { stretch.is_in_its_month() }
+    invariant are_in_their_blocks(stretches, block_of_stretch, track.blocks)
 
     proof gaps.screenings_join(done, block.gaps(), limits)
     prove track.blocks[..at + 1].flat_map(earlier => earlier.gaps()) == done + block.gaps()
@@ -80,7 +89,13 @@ fn Herd.new(track: Track, plan: Plan) -> Herd {
     screening = gaps.screen(block.fixes(), limits)
     fit.add(screening.accepted)
     accepted_seconds += screening.accepted.sum(gap => gap.seconds())
-    stretches.append(legs.by_month(screening.accepted))
+    by_month = legs.by_month(screening.accepted)
+    prove every stretch in by_month { covers(block, stretch) } by {
+      is_between_the_fixes(block, limits, by_month, stretch, stretch.start)
+      is_between_the_fixes(block, limits, by_month, stretch, stretch.end - 1)
+    }
+
+    stretches.append(by_month)
     block_of_stretch.grow_to(stretches.size, at)
     excluded.extend(screening.excluded)
   }
@@ -104,6 +119,23 @@ fn Herd.new(track: Track, plan: Plan) -> Herd {
   }
 }
 
+proof fn is_between_the_fixes(
+  block: Block,
+  limits: Limits,
+  stretches: [Stretch],
+  one: Stretch,
+  second: Instant,
+) {
+  require gaps.is_in_order(block.ends()), stretches.has(one), one.has(second)
+  require stretches.count(stretch => stretch.has(second))
+    == accepted_among(block.gaps(), limits).count(gap => gap.has(second))
+  claim first_time(block.ends()) <= second < last_time(block.ends())
+
+  gaps.gaps_fill_their_span(block.ends())
+  gaps.each_gap_is_accepted_or_excluded(block.gaps(), limits)
+  prove stretches.count(stretch => stretch.has(second)) > 0
+}
+
 pub fn screen_herds(tracks: [Track], plan: Plan) -> List<Herd> {
   claim result.size == tracks.size
   claim every at, herd in result { herd.is_screening_of(tracks[at], plan.limits()) }
@@ -116,11 +148,7 @@ fn usage_in(season: Season, herds: [Herd], grid: Grid) -> Usage {
   for herd in herds {
     for at, stretch in herd.stretches {
       if season.months.has(stretch.month) {
-        routes.push(Route {
-          block: herd.blocks[herd.block_of_stretch[at]],
-          stretch,
-          motion: herd.motion,
-        })
+        routes.push(Route(herd.blocks[herd.block_of_stretch[at]], stretch, herd.motion))
       }
     }
   }

@@ -11,28 +11,14 @@ import ./bridge { Motion }
 import ./canvas { Canvas, Patch }
 import ./ground { Grid }
 import ./group { Frame }
-import ./legs { Leg, Stretch }
-import ./packed { Block }
+import ./legs { Leg }
 import ./queue { Slices }
+import ./routes { NumberedLeg, Route }
 import ./usage { Usage }
 
 const small_side = 64
 const large_side = group.side
 const margin = (large_side - small_side) / 2
-
-// A herd's movements in one stretch of time, all of whose gaps are in one block.
-pub data Route { block: read Block, stretch: Stretch, motion: Motion }
-
-// Passes on each leg, with the index of its gap.
-inline fn Route.each_leg(self, first: Int, end: Int, handle: fn(Int, Leg)) {
-  var from = @block.fix(first)
-  for gap in first..end {
-    to = @block.fix(gap + 1)
-    if @stretch.leg(from, to) is some(leg) { handle(gap, leg) }
-    if to.time >= @stretch.end { break }
-    from = to
-  }
-}
 
 // No blur of the leg reaches further than this many meters from its center. That allows for the
 // rounding of its place in the table.
@@ -143,24 +129,24 @@ simd fn Batch.new(tiling: Tiling, routes: [Route], first_route: Int) -> Batch {
   var runs = List.filled(tiling.large_count + tiling.small_across * tiling.small_up, List<Run>())
   var off_map = 0
   for at, route in routes[first_route..].first_items(routes_per_batch) {
-    route.each_leg(0, route.block.gap_count(), (gap, leg) => {
+    for NumberedLeg { gap, leg } in route.legs(0, route.block.gap_count()) {
       (from, to, meters) = (leg.gap.from.place, leg.gap.to.place, radius(leg, route.motion))
       across = Cover(from.x - grid.west, to.x - grid.west, meters, per_meter)
       up = Cover(from.y - grid.south, to.y - grid.south, meters, per_meter)
       (column, row) = (across.small_tile(tiling.small_across), up.small_tile(tiling.small_up))
       if across.is_within(column * small_side - margin, large_side)
           and up.is_within(row * small_side - margin, large_side) {
-        note(edit runs[tiling.large_count + row * tiling.small_across + column], u8(at), u8(gap))
+        note(edit runs[tiling.large_count + row * tiling.small_across + column], u8(at), gap)
       } else {
         off_map += tiling.sort_large(
           leg,
           route.motion,
           across,
           up,
-          tile => note(edit runs[tile], u8(at), u8(gap)),
+          tile => note(edit runs[tile], u8(at), gap),
         )
       }
-    })
+    }
   }
 
   var lots = List<Lot>()
@@ -226,11 +212,9 @@ simd fn Job.paint(self, tiling: Tiling, routes: [Route]) -> List<Patch> {
       legs.clear()
       for run in runs {
         route = routes[lot.first_route + run.route]
-        route.each_leg(
-          run.first,
-          Int(run.last) + 1,
-          (_, leg) => legs.push(Slices(leg, route.motion, tiling.grid)),
-        )
+        for found in route.legs(run.first, Int(run.last) + 1) {
+          legs.push(Slices(found.leg, route.motion, tiling.grid))
+        }
       }
 
       if tiling.is_large(@tile) {

@@ -2,15 +2,15 @@ import random
 import ./blur { Bell }
 import ./gaps { Fix, Gap }
 import ./ground { Point }
+import ./legs { Stretch }
+import ./packed { Block }
 import ./plain
 import ./walks
 
 fn total_of(grid: Grid, legs: [Leg], motion: Motion) -> Usage {
   blocks = legs.map(leg => Block([leg.gap.from, leg.gap.to]))
-  routes = List.filled_by(legs.size, at => Route {
-    block: blocks[at],
-    stretch: Stretch { month: 1, start: legs[at].start, end: legs[at].end },
-    motion,
+  routes = List.filled_by(legs.size, at => {
+    Route(blocks[at], Stretch { month: 1, start: legs[at].start, end: legs[at].end }, motion)
   })
 
   total(grid, routes)
