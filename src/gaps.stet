@@ -3,7 +3,9 @@ import time
 import ./ground { Point }
 
 // Seconds since 1970 began in UTC, for any time in the years 0 to 9999.
-pub type Instant = Int where -62_167_219_200 <= it <= 253_402_300_799
+pub type Instant = Int where earliest <= it <= latest
+pub const earliest = -62_167_219_200
+pub const latest = 253_402_300_799
 
 // Where a herd was at one time.
 pub data Fix { time: Instant, place: Point }

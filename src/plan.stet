@@ -32,8 +32,19 @@ pub type Seasons = List<Season>
     has_distinct_names(it), "must all have different names"
 
 fn has_each_month_once(seasons: [Season]) -> Bool {
-  months = seasons.flat_map(season => season.months)
-  months.size == 12 and Set.of(months).size == 12
+  claim if result {
+    every month: time.Month { seasons.count(season => season.months.has(month)) == 1 }
+  }
+
+  seasons.sum(season => season.months.size) == 12 and every month in 1..=12 {
+    seasons.count(season => season.months.any(each => each == month)) == 1
+  }
+}
+
+pub proof fn each_month_has_one_season(plan: Plan, month: time.Month) {
+  claim plan.seasons.count(season => season.months.has(month)) == 1
+
+  prove has_each_month_once(plan.seasons)
 }
 
 fn has_distinct_names(seasons: [Season]) -> Bool {

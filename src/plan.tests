@@ -17,6 +17,8 @@ test refusal {
   "New ", `New\b`         => `"zones[2].name": can't have control characters`
   "[1, 2]", "[1]"         => `"seasons": must have each month from 1 to 12 exactly once`
   "[1, 2]", "[1, 3]"      => `"seasons": must have each month from 1 to 12 exactly once`
+  "[1, 2]", "[1, 2, 2]"   => `"seasons": must have each month from 1 to 12 exactly once`
+  "[1, 2]", "[1, 2, 12]"  => `"seasons": must have each month from 1 to 12 exactly once`
   "short-dry", "long-dry" => `"seasons": must all have different names`
   "short-dry", "../dry"   => `"seasons[0].name": must be lower-case letters, digits and dashes`
   "short-dry", "all-year" => `"seasons[0].name": can't be all-year, which names the whole year's map`

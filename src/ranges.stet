@@ -74,16 +74,25 @@ pub proof fn core_is_inside_wider(ranges: Ranges, cell_seconds: Int) {
   claim if ranges.core.includes(cell_seconds) { ranges.wider.includes(cell_seconds) }
 }
 
+// Each range holds its share, and wouldn't without its quietest cells.
+pub spec fn Ranges.are_smallest_for(
+  self,
+  cells: [Int],
+  core_percent: Int,
+  wider_percent: Int,
+) -> Bool {
+  holds_share(cells, @core.least_seconds, core_percent)
+    and holds_share(cells, @wider.least_seconds, wider_percent)
+    and if cells.sum() > 0 {
+      not holds_share(cells, @core.least_seconds + 1, core_percent)
+        and not holds_share(cells, @wider.least_seconds + 1, wider_percent)
+    }
+}
+
 pub fn find(cells: [Int], core_percent: Percent, wider_percent: Percent) -> Ranges {
   require core_percent <= wider_percent
 
-  // Each range holds its share, and wouldn't without its quietest cells.
-  claim holds_share(cells, result.core.least_seconds, core_percent)
-  claim holds_share(cells, result.wider.least_seconds, wider_percent)
-  claim if cells.sum() > 0 {
-    not holds_share(cells, result.core.least_seconds + 1, core_percent)
-      and not holds_share(cells, result.wider.least_seconds + 1, wider_percent)
-  }
+  claim result.are_smallest_for(cells, core_percent, wider_percent)
 
   core = smallest_range(cells, core_percent)
   wider = smallest_range(cells, wider_percent)

@@ -143,32 +143,83 @@ pub fn screen_herds(tracks: [Track], plan: Plan) -> List<Herd> {
   parallel.map(tracks, track => Herd(track, plan))
 }
 
-fn usage_in(season: Season, herds: [Herd], grid: Grid) -> Usage {
-  var routes = List<Route>()
-  for herd in herds {
-    for at, stretch in herd.stretches {
-      if season.months.has(stretch.month) {
-        routes.push(Route(herd.blocks[herd.block_of_stretch[at]], stretch, herd.motion))
-      }
-    }
+// How many times a second belongs on a season's map: once for each herd that has it in an accepted
+// gap, if it passed in one of the season's months.
+pub spec fn times_in(season: Season, herds: [Herd], second: Int) -> Int {
+  if season.months.has(legs.month_of(second)) {
+    herds.sum(herd => herd.accepted.count(gap => gap.has(second)))
+  } else {
+    0
   }
-
-  usage = tiles.total(grid, routes)
-  check_total(usage, routes.sum(route => route.stretch.seconds()))
-  usage
 }
 
-// The tiles aren't proved, so every map is checked before anyone can plan by it.
-fn check_total(usage: Usage, accepted_seconds: Int) {
-  if usage.total() != accepted_seconds { panic("a map's total isn't the accepted tracking time") }
+fn Herd.add_routes(self, season: Season, edit routes: List<Route>) {
+  from self
+  claim every second: Instant {
+    times_among(routes, second)
+      == times_among(old routes, second)
+        + if season.months.has(legs.month_of(second)) {
+          @accepted.count(gap => gap.has(second))
+        } else {
+          0
+        }
+  }
+
+  for at, stretch in @stretches {
+    invariant every second: Instant {
+      times_among(routes, second)
+        == times_among(old routes, second)
+          + if season.months.has(legs.month_of(second)) {
+            @stretches[..at].count(done => done.has(second))
+          } else {
+            0
+          }
+    }
+
+    if season.months.has(stretch.month) {
+      routes.push(Route(@blocks[@block_of_stretch[at]], stretch, @motion))
+    }
+  }
+}
+
+spec fn times_among(routes: [Route], second: Int) -> Int {
+  routes.count(route => route.stretch.has(second))
+}
+
+fn routes_in(season: Season, herds: [Herd]) -> List<Route> {
+  claim every second: Instant {
+    times_among(result, second) == times_in(season, herds, second)
+  }
+
+  var routes = List<Route>()
+  for at, herd in herds {
+    invariant every second: Instant {
+      times_among(routes, second) == times_in(season, herds[..at], second)
+    }
+
+    herd.add_routes(season, edit routes)
+  }
+
+  routes
 }
 
 // `zones` is in the plan's order.
 pub data Summary { season: Text, off_map: Int, whole: Tally, zones: List<Tally> }
 
-pub data RangeMap { usage: Usage, ranges: Ranges, summary: Summary }
+pub type RangeMap {
+  pub readonly usage: Usage,
+  pub readonly ranges: Ranges,
+  pub readonly summary: Summary,
+}
+  // What's reported is what's on the map.
+  claim @summary.whole.seconds == @usage.cells.sum() and @summary.off_map == @usage.off_map
 
-pub fn RangeMap.new(season: Str, take usage: Usage, plan: Plan) -> RangeMap {
+fn RangeMap.new(season: Str, take usage: Usage, accepted_seconds: Int, plan: Plan) -> RangeMap {
+  claim result.summary.season == season and result.usage == old usage
+  claim result.has_total(accepted_seconds)
+  claim result.ranges.are_smallest_for(result.usage.cells, plan.core_percent, plan.wider_percent)
+
+  check_total(usage, accepted_seconds)
   found = ranges.find(usage.cells, plan.core_percent, plan.wider_percent)
   whole = Tally.of_map(usage.cells, found)
   zones = parallel.map(plan.zones, zone => Tally.of_zone(zone, plan.map, usage.cells, found))
@@ -176,15 +227,78 @@ pub fn RangeMap.new(season: Str, take usage: Usage, plan: Plan) -> RangeMap {
   RangeMap { usage, ranges: found, summary }
 }
 
+spec fn RangeMap.has_total(self, seconds: Int) -> Bool {
+  @usage.cells.sum() + @usage.off_map == seconds
+}
+
+// The tiles aren't proved, so every map is checked before anyone can plan by it.
+fn check_total(usage: Usage, accepted_seconds: Int) {
+  if usage.total() != accepted_seconds { panic("a map's total isn't the accepted tracking time") }
+}
+
+fn map_of_season(season: Season, herds: [Herd], plan: Plan) -> RangeMap {
+  claim result.summary.season == season.name
+  claim result.has_total(all_seconds().sum(second => times_in(season, herds, second)))
+
+  routes = routes_in(season, herds)
+  proof {
+    seconds_add_up(routes)
+    sum_same(
+      all_seconds(),
+      second => times_among(routes, second),
+      second => times_in(season, herds, second),
+    )
+  }
+
+  RangeMap(
+    season.name,
+    tiles.total(plan.map, routes),
+    routes.sum(route => route.stretch.seconds()),
+    plan,
+  )
+}
+
+spec fn all_seconds() -> List<Int> { range_list(gaps.earliest, gaps.latest) }
+
+proof fn seconds_add_up(routes: [Route]) {
+  claim routes.sum(route => route.stretch.seconds())
+    == all_seconds().sum(second => times_among(routes, second))
+
+  prove every route in routes {
+    route.stretch.seconds() == all_seconds().sum(second => Int(route.stretch.has(second)))
+  } by {
+    counts_its_seconds(route.stretch, gaps.earliest, gaps.latest)
+  }
+
+  sum_by_rows_or_columns(
+    routes,
+    all_seconds(),
+    (route, second) => Int(route.stretch.has(second)),
+    route => route.stretch.seconds(),
+    second => times_among(routes, second),
+  )
+}
+
+proof fn counts_its_seconds(stretch: Stretch, from: Int, to: Int) {
+  claim range_list(from, to).sum(second => Int(stretch.has(second)))
+    == max(min(to, stretch.end) - max(from, stretch.start), 0)
+}
+
+fn map_of_year(take usage: Usage, herds: [Herd], plan: Plan) -> RangeMap {
+  claim result.summary.season == all_year
+  claim result.has_total(herds.sum(herd => herd.accepted_seconds))
+
+  RangeMap(all_year, usage, herds.sum(herd => herd.accepted_seconds), plan)
+}
+
 // Passes on each season's map and then the whole year's, so that only two are in memory at once.
 pub fn each_map<E>(plan: Plan, herds: [Herd], handle: fn(RangeMap) fails E) {
   var year = Usage.empty(plan.map)
   for season in plan.seasons {
-    usage = usage_in(season, herds, plan.map)
-    year.add(usage)
-    handle(RangeMap(season.name, usage, plan))
+    map = map_of_season(season, herds, plan)
+    year.add(map.usage)
+    handle(map)
   }
 
-  check_total(year, herds.sum(herd => herd.accepted_seconds))
-  handle(RangeMap(all_year, year, plan))
+  handle(map_of_year(year, herds, plan))
 }

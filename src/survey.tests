@@ -1,3 +1,5 @@
+import sim
+import tasks
 import ./gaps { Fix, Instant }
 import ./ground { Coordinate, Point }
 
@@ -74,4 +76,14 @@ test "a month that takes several blocks and jobs loses no leg" {
 
 test "a season with no time has no ranges" {
   expect maps_of([[fix(0, 1, 1)]]).all(map => map.summary.whole.wider_cells == 0)
+}
+
+test "no map is made whose total is a second out" {
+  sim.allow_panics(1)
+  usage = Usage { cells: List.filled(100, 3), off_map: 7 }
+  expect RangeMap("wet", usage, 307, reserve).usage == usage
+  accepted = each(306, 308, 300)
+  expect tasks.isolated(
+    () => RangeMap("wet", usage, accepted, reserve).summary.off_map
+  ) fails tasks.StopReport { .. }
 }
