@@ -57,9 +57,22 @@ pub type Canvas {
   patch_indexes: [u32?; strips * patches_per_strip] = [none; strips * patches_per_strip],
   once: Int = 1,  // The compiler mustn't see that this is a constant. See `paint_strips`.
   frame: Frame,
+
+  // The seconds in all the groups that `paint_group` has been given.
+  grouped: ProofOnly<Total> = proof_only(Total { seconds: 0 }),
 }
 
-pub inline fn Canvas.new(frame: Frame) -> Canvas { Canvas { frame } }
+spec data Total { seconds: Int }
+
+pub spec fn Canvas.seconds_grouped(self) -> Int { @grouped.seconds }
+
+pub spec fn Canvas.seconds_taken(self) -> Int { @grouped.seconds + @waiting.total() }
+
+pub inline fn Canvas.new(frame: Frame) -> Canvas {
+  claim result.seconds_taken() == 0
+
+  Canvas { frame }
+}
 
 // Returns the index of the patch that has this pair of rows, which is made if it's new.
 fn Canvas.patch_at(edit self, strip: Int, pair: Int) -> Int {
@@ -185,7 +198,15 @@ inline fn Canvas.paint_strips<n>(edit self, mask: u32, start: Words, pair_count:
 }
 
 inline fn Canvas.paint_group(edit self, at: Int) {
+  claim 0 <= at <= queue.capacity - lane_count
+  claim @grouped.seconds == old @grouped.seconds + @waiting.seconds[at..at + lane_count].sum()
+
   blurs = Group(@waiting, at, @frame)
+  prove every n in 0..=lane_count {
+    blurs.seconds[..n].sum() == @waiting.seconds[at..at + n].sum()
+  }
+
+  @grouped = proof_only(Total { seconds: @grouped.seconds + blurs.seconds.sum() })
   rows = blurs.rows().up_to(@frame.height.ceil_div(2))
   peak = blurs.peak()
   if peak > u16.max_value() { return @paint_plainly(at) }
@@ -219,14 +240,32 @@ inline fn Canvas.paint_group(edit self, at: Int) {
 }
 
 simd fn Canvas.paint(edit self, count: Int) {
-  for at in 0..count by lane_count { @paint_group(at) }
+  proved require count >= 0
+  claim count <= queue.capacity
+  claim @grouped.seconds
+    == old @grouped.seconds + @waiting.seconds[..count.round_up(lane_count)].sum()
+
+  for at in 0..count by lane_count {
+    invariant at <= queue.capacity
+      and @grouped.seconds == old @grouped.seconds + @waiting.seconds[..at].sum()
+
+    @paint_group(at)
+  }
 }
 
 // Whatever falls outside the frame is left out.
 pub simd fn Canvas.add(edit self, legs: [Slices]) {
-  for slices in legs {
+  claim @seconds_taken() == old @seconds_taken() + legs.sum(slices => slices.seconds())
+
+  for at, slices in legs {
+    invariant @seconds_taken() == old @seconds_taken() + legs[..at].sum(done => done.seconds())
+
+    spec before = @seconds_taken()
     var next = slices.first
     while next < slices.end {
+      invariant slices.first <= next <= max(slices.first, slices.end)
+      invariant @seconds_taken() == before + slices.start_of(next) - slices.start_of(slices.first)
+
       next += @waiting.add(slices, next)
       if @waiting.count >= queue.capacity {
         @paint(queue.capacity)
@@ -238,6 +277,8 @@ pub simd fn Canvas.add(edit self, legs: [Slices]) {
 
 // Paints what's waiting, and returns the totals.
 pub fn Canvas.finish(edit self) -> List<Patch> {
+  claim @seconds_grouped() == old @seconds_taken() == @seconds_taken()
+
   @paint(@waiting.close())
   @carry()
   @patch_indexes.fill(none)

@@ -52,6 +52,7 @@ pub type Group {
 
 pub inline fn Group.new(blurs: Queue, at: Int, frame: Frame) -> Group {
   require 0 <= at <= queue.capacity - lane_count
+  claim every k in 0..lane_count { result.seconds[k] == blurs.seconds[at + k] }
 
   per_meter = 1.0 / F64(frame.grid.cell_meters)
   var exact_stride = [0.0; lane_count], x = [0.0; lane_count], y = [0.0; lane_count]

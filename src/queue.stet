@@ -1,15 +1,31 @@
 // Makes the same blurs as `Motion.spread`, eight at a time, and holds them until they're painted.
+import ./blur { max_seconds }
 import ./bridge { Motion, center, seed_for }
 import ./ground { Grid }
 import ./legs { Leg }
 
 // A leg's slices from `first` up to `end`. Its first `longer_count` have one more second.
-pub data Slices { leg: Leg, motion: Motion, shortest: u16, longer_count: u32, first: u32, end: u32 }
+pub type Slices {
+  pub readonly leg: Leg,
+  pub readonly motion: Motion,
+  shortest: u16,
+  longer_count: u32,
+  pub readonly first: u32,
+  pub readonly end: u32,
+}
+  claim @longer_count == 0 or @shortest < max_seconds
+
+pub spec fn Slices.start_of(self, slice: Int) -> Int {
+  @leg.start + slice * @shortest + min(slice, @longer_count)
+}
+
+pub spec fn Slices.seconds(self) -> Int { @start_of(max(@first, @end)) - @start_of(@first) }
 
 pub fn Slices.new(leg: Leg, motion: Motion, grid: Grid) -> Slices {
   // The slices have all of the leg's time, and no more.
   claim result.first == 0 and result.longer_count < result.end
   claim result.end * result.shortest + result.longer_count == leg.seconds()
+  claim result.seconds() == leg.seconds()
 
   (seconds, count) = (u32(leg.seconds()), u32(motion.blur_count(leg, grid)))
   Slices {
@@ -47,12 +63,17 @@ pub type Queue {
   pub readonly seconds: [u32; room] = [0; room],
   pub readonly seed: [u32; room] = [0; room],
 }
+  claim every seconds in @seconds { seconds <= max_seconds }
+
+pub spec fn Queue.total(self) -> Int { @seconds[..@count].sum() }
 
 pub inline fn Queue.new() -> Queue { Queue {} }
 
 // Adds a few of the slices, from `next` on, and returns how many. It works out eight regardless.
 pub inline fn Queue.add(edit self, slices: Slices, next: u32) -> u32 {
   require @count < capacity, next < slices.end
+  claim 1 <= result <= slices.end - next and @count == old @count + result
+  claim @total() == old @total() + slices.start_of(next + result) - slices.start_of(next)
 
   (at, gap) = (@count, slices.leg.gap)
   var start = [0; at_once], seconds = [0; at_once], progress = [0.0; at_once]
@@ -80,6 +101,10 @@ pub inline fn Queue.add(edit self, slices: Slices, next: u32) -> u32 {
   }
 
   added = min(slices.end - next, at_once)
+  prove every k in 0..added + 1 {
+    @seconds[..at + k].sum() == old @total() + slices.start_of(next + k) - slices.start_of(next)
+  }
+
   @count += added
   added
 }
@@ -91,12 +116,17 @@ inline fn Queue.copy_blur(edit self, from: Int, to: Int) {
 
 // Removes the first `capacity` blurs.
 pub inline fn Queue.advance(edit self) {
+  claim @total() == old @total() - (old @seconds)[..capacity].sum()
+
   for k in 0..at_once { @copy_blur(capacity + k, k) }
   @count -= capacity
 }
 
 // Fills the unused places with blurs of no time, and returns how many real ones were left.
 pub fn Queue.close(edit self) -> Int {
+  claim result == old @count and @count == 0
+  claim every end in result..=capacity { @seconds[..end].sum() == old @total() }
+
   for at in @count..capacity {
     @copy_blur(0, at)
     @seconds[at] = 0
