@@ -1,7 +1,7 @@
 // Turns the time between two fixes into blurs, by a Brownian bridge: the herd is likeliest to be on
 // the straight line between them, and the doubt about that is greatest midway.
 import ./blur { Blur, max_seconds }
-import ./gaps { Gap }
+import ./gaps { Gap, Instant }
 import ./ground { Grid }
 import ./legs { Leg }
 
@@ -95,9 +95,45 @@ pub inline fn seed_for(gap: Gap, start: Int) -> u32 {
   u32(mix(mix(mix(0, start), gap.from.place.x), gap.from.place.y) >> 32)
 }
 
+// What a blur is made from. Its lengths are in meters.
+pub spec data Spot { x: F64, y: F64, deviation: F64, seconds: Int, seed: u32 }
+
+// The blur that stands for the time from `start` to `end` is where the bridge is midway through it.
+pub spec fn Motion.spot(self, gap: Gap, start: Instant, end: Instant) -> Spot {
+  progress = F64(start + end - 2 * gap.from.time) / F64(2 * gap.seconds())
+  (x, y) = center(gap, progress)
+  Spot {
+    x,
+    y,
+    deviation: @deviation(gap, progress),
+    seconds: end - start,
+    seed: seed_for(gap, start),
+  }
+}
+
+// Where a slice starts, if a leg is cut into `count` that differ by at most a second, longest
+// first.
+pub spec fn slice_start(leg: Leg, count: Int, slice: Int) -> Instant {
+  if count < 1 { return leg.start }
+  (leg.start + slice * (leg.seconds() / count) + min(slice, leg.seconds() % count)).clamp(
+    leg.start, leg.end,
+  )
+}
+
+pub spec fn Motion.spot_of_slice(self, leg: Leg, grid: Grid, slice: Int) -> Spot {
+  count = @blur_count(leg, grid)
+  @spot(leg.gap, slice_start(leg, count, slice), slice_start(leg, count, slice + 1))
+}
+
 // Cuts the leg into nearly equal slices of whole seconds, and adds a blur at the middle of each.
 pub fn Motion.spread(self, leg: Leg, grid: Grid, edit blurs: List<Blur>) {
   claim blurs.sum(blur => blur.seconds) == (old blurs).sum(blur => blur.seconds) + leg.seconds()
+  claim blurs.size == (old blurs).size + @blur_count(leg, grid)
+  claim every slice in 0..@blur_count(leg, grid) {
+    Spot { x, y, deviation, seconds, seed } = @spot_of_slice(leg, grid, slice)
+    0 <= seconds <= max_seconds
+      and blurs[(old blurs).size + slice] == Blur(grid, x, y, deviation, u32(seconds), seed)
+  }
 
   count = @blur_count(leg, grid)
   (shortest, longer_count) = (leg.seconds() / count, leg.seconds() % count)
@@ -106,9 +142,18 @@ pub fn Motion.spread(self, leg: Leg, grid: Grid, edit blurs: List<Blur>) {
     invariant start == leg.start + slice * shortest + min(slice, longer_count)
     invariant blurs.sum(blur => blur.seconds)
       == (old blurs).sum(blur => blur.seconds) + start - leg.start
+    invariant blurs.size == (old blurs).size + slice
+    invariant every done in 0..slice {
+      spot = @spot_of_slice(leg, grid, done)
+      0 <= spot.seconds <= max_seconds
+        and blurs[(old blurs).size + done]
+          == Blur(grid, spot.x, spot.y, spot.deviation, u32(spot.seconds), spot.seed)
+    }
 
     seconds = shortest + Int(slice < longer_count)
-    progress = (F64(start - leg.gap.from.time) + F64(seconds) / 2.0) / F64(leg.gap.seconds())
+    progress = F64(2 * (start - leg.gap.from.time) + seconds) / F64(2 * leg.gap.seconds())
+    prove slice_start(leg, count, slice) == start
+      and slice_start(leg, count, slice + 1) == start + seconds
     (x, y) = center(leg.gap, progress)
     deviation = @deviation(leg.gap, progress)
     blurs.push(Blur(grid, x, y, deviation, u32(seconds), seed_for(leg.gap, start)))

@@ -1,6 +1,6 @@
 // Makes the same blurs as `Motion.spread`, eight at a time, and holds them until they're painted.
 import ./blur { max_seconds }
-import ./bridge { Motion, center, seed_for }
+import ./bridge { Motion, Spot, center, seed_for }
 import ./ground { Grid }
 import ./legs { Leg }
 
@@ -12,11 +12,22 @@ pub type Slices {
   longer_count: u32,
   pub readonly first: u32,
   pub readonly end: u32,
+  count: ProofOnly<u32>,  // How many the whole leg has.
 }
   claim @longer_count == 0 or @shortest < max_seconds
+  claim @count * @shortest + @longer_count == @leg.seconds()
+  claim @longer_count < @count and @end <= @count
 
 pub spec fn Slices.start_of(self, slice: Int) -> Int {
   @leg.start + slice * @shortest + min(slice, @longer_count)
+}
+
+pub spec fn Slices.spot(self, slice: Int) -> Spot {
+  @motion.spot(
+    @leg.gap,
+    @start_of(slice).clamp(@leg.start, @leg.end),
+    @start_of(slice + 1).clamp(@leg.start, @leg.end),
+  )
 }
 
 pub spec fn Slices.seconds(self) -> Int { @start_of(max(@first, @end)) - @start_of(@first) }
@@ -27,6 +38,12 @@ pub fn Slices.new(leg: Leg, motion: Motion, grid: Grid) -> Slices {
   claim result.end * result.shortest + result.longer_count == leg.seconds()
   claim result.seconds() == leg.seconds()
 
+  // They're the ones that `Motion.spread` makes.
+  claim result.end == motion.blur_count(leg, grid)
+  claim every slice in 0..result.end {
+    identical(result.spot(slice), motion.spot_of_slice(leg, grid, slice))
+  }
+
   (seconds, count) = (u32(leg.seconds()), u32(motion.blur_count(leg, grid)))
   Slices {
     leg,
@@ -35,11 +52,14 @@ pub fn Slices.new(leg: Leg, motion: Motion, grid: Grid) -> Slices {
     longer_count: seconds % count,
     first: 0,
     end: count,
+    count: proof_only(count),
   }
 }
 
 // Returns the slice at this progress along the leg's gap, or the nearest.
 fn Slices.index_at(self, progress: F64) -> u32 {
+  claim result < @count
+
   into_leg = progress * F64(@leg.gap.seconds()) - F64(@leg.start - @leg.gap.from.time)
   second = into_leg.to_int_clamped(0, @leg.seconds() - 1)
   u32(max(second / (Int(@shortest) + 1), (second - @longer_count) / @shortest))
@@ -65,6 +85,12 @@ pub type Queue {
 }
   claim every seconds in @seconds { seconds <= max_seconds }
 
+pub spec fn Queue.spot(self, at: Int) -> Spot {
+  require 0 <= at < room
+
+  Spot { x: @x[at], y: @y[at], deviation: @deviation[at], seconds: @seconds[at], seed: @seed[at] }
+}
+
 pub spec fn Queue.total(self) -> Int { @seconds[..@count].sum() }
 
 pub inline fn Queue.new() -> Queue { Queue {} }
@@ -74,6 +100,8 @@ pub inline fn Queue.add(edit self, slices: Slices, next: u32) -> u32 {
   require @count < capacity, next < slices.end
   claim 1 <= result <= slices.end - next and @count == old @count + result
   claim @total() == old @total() + slices.start_of(next + result) - slices.start_of(next)
+  claim every k in 0..result { identical(@spot(old @count + k), slices.spot(next + k)) }
+  claim every at in 0..old @count { identical(@spot(at), (old self).spot(at)) }
 
   (at, gap) = (@count, slices.leg.gap)
   var start = [0; at_once], seconds = [0; at_once], progress = [0.0; at_once]
@@ -117,6 +145,7 @@ inline fn Queue.copy_blur(edit self, from: Int, to: Int) {
 // Removes the first `capacity` blurs.
 pub inline fn Queue.advance(edit self) {
   claim @total() == old @total() - (old @seconds)[..capacity].sum()
+  claim every at in 0..@count { identical(@spot(at), (old self).spot(capacity + at)) }
 
   for k in 0..at_once { @copy_blur(capacity + k, k) }
   @count -= capacity
@@ -126,6 +155,7 @@ pub inline fn Queue.advance(edit self) {
 pub fn Queue.close(edit self) -> Int {
   claim result == old @count and @count == 0
   claim every end in result..=capacity { @seconds[..end].sum() == old @total() }
+  claim every at in 0..result { identical(@spot(at), (old self).spot(at)) }
 
   for at in @count..capacity {
     @copy_blur(0, at)
