@@ -129,6 +129,7 @@ pub spec fn Motion.spot_of_slice(self, leg: Leg, grid: Grid, slice: Int) -> Spot
 pub fn Motion.spread(self, leg: Leg, grid: Grid, edit blurs: List<Blur>) {
   claim blurs.sum(blur => blur.seconds) == (old blurs).sum(blur => blur.seconds) + leg.seconds()
   claim blurs.size == (old blurs).size + @blur_count(leg, grid)
+  claim every at in (old blurs).size..blurs.size { blurs[at].is_for(grid) }
   claim every slice in 0..@blur_count(leg, grid) {
     Spot { x, y, deviation, seconds, seed } = @spot_of_slice(leg, grid, slice)
     0 <= seconds <= max_seconds
@@ -143,6 +144,7 @@ pub fn Motion.spread(self, leg: Leg, grid: Grid, edit blurs: List<Blur>) {
     invariant blurs.sum(blur => blur.seconds)
       == (old blurs).sum(blur => blur.seconds) + start - leg.start
     invariant blurs.size == (old blurs).size + slice
+    invariant every at in (old blurs).size..blurs.size { blurs[at].is_for(grid) }
     invariant every done in 0..slice {
       spot = @spot_of_slice(leg, grid, done)
       0 <= spot.seconds <= max_seconds
@@ -159,4 +161,26 @@ pub fn Motion.spread(self, leg: Leg, grid: Grid, edit blurs: List<Blur>) {
     blurs.push(Blur(grid, x, y, deviation, u32(seconds), seed_for(leg.gap, start)))
     start += seconds
   }
+}
+
+fn Motion.blurs(self, leg: Leg, grid: Grid) -> List<Blur> {
+  var blurs = List<Blur>()
+  @spread(leg, grid, edit blurs)
+  blurs
+}
+
+pub fn Motion.seconds_off(self, leg: Leg, grid: Grid) -> Int {
+  // Each of the leg's seconds is in a cell or off the map.
+  claim @blurs(leg, grid).sum(one => one.seconds_on(grid)) + result == leg.seconds()
+
+  blurs = @blurs(leg, grid)
+  var off = 0
+  for at, one in blurs {
+    invariant blurs[..at].sum(done => done.seconds_on(grid)) + off
+      == blurs[..at].sum(done => done.seconds)
+
+    off += one.seconds_off(grid)
+  }
+
+  off
 }

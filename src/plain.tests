@@ -1,18 +1,11 @@
 // The slow and obvious way to total blurs, with no tiles, threads or vectors.
-import ./blur { Blur, portion, row_dither }
+import ./blur { Blur }
 import ./ground { Grid }
-
-fn seconds_in(blur: Blur, column: u16, row: u16) -> Int {
-  seconds = blur.seconds_south_of(row + 1) - blur.seconds_south_of(row)
-  dither = row_dither(blur.seed, row)
-  portion(seconds, blur.across.fraction_before(column + 1), dither)
-    - portion(seconds, blur.across.fraction_before(column), dither)
-}
 
 // Asks every blur about every cell.
 pub fn cells(grid: Grid, blurs: [Blur]) -> List<Int> {
   List.filled_by(grid.columns * grid.rows, at => {
-    blurs.sum(blur => seconds_in(blur, u16(at % grid.columns), u16(at / grid.columns)))
+    blurs.sum(blur => Int(blur.seconds_in(u16(at % grid.columns), u16(at / grid.columns))))
   })
 }
 

@@ -6,7 +6,7 @@
 // their blurs is painted once, whole. A leg that overflows the margin goes to every large tile that
 // it may touch. Those have no margin, and each paints only its own part.
 import parallel
-import ./blur { Blur }
+import ./blur
 import ./bridge { Motion }
 import ./canvas { Canvas, Patch }
 import ./ground { Grid }
@@ -117,9 +117,7 @@ fn Tiling.sort_large(
   }
 
   if across.is_within(0, @grid.columns) and up.is_within(0, @grid.rows) { return 0 }
-  var blurs = List<Blur>()
-  motion.spread(leg, @grid, edit blurs)
-  blurs.sum(one => one.seconds_off(@grid))
+  motion.seconds_off(leg, @grid)
 }
 
 type Batch { lots: List<Lot>, off_map: Int }
