@@ -53,6 +53,25 @@ pub proof fn legs_fill_their_stretch(route: Route) {
   later_legs_fill_the_rest(route, 0)
 }
 
+// How much of the stretch has passed at one of the block's fixes.
+pub spec fn Route.seconds_before(self, fix: Int) -> Int {
+  @block.ends()[fix.clamp(0, @block.ends().size - 1)].time.clamp(@stretch.start, @stretch.end)
+    - @stretch.start
+}
+
+pub proof fn legs_add_up(route: Route, first: Int, end: Int) {
+  require 0 <= first <= end
+  decreases end - first
+
+  claim route.legs_among(first, end).sum(found => found.leg.seconds())
+    == route.seconds_before(end) - route.seconds_before(first)
+  claim every found in route.legs_among(first, end) {
+    found.leg.seconds() == route.seconds_before(found.gap + 1) - route.seconds_before(found.gap)
+  }
+
+  if first < end { legs_add_up(route, first + 1, end) }
+}
+
 proof fn later_legs_fill_the_rest(route: Route, first: Int) {
   require 0 <= first < route.block.ends().size
   decreases route.block.ends().size - first

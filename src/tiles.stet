@@ -13,7 +13,7 @@ import ./ground { Grid }
 import ./group { Frame }
 import ./legs { Leg }
 import ./queue { Slices }
-import ./routes { NumberedLeg, Route }
+import ./routes { NumberedLeg, Route, legs_add_up }
 import ./usage { Usage }
 
 const small_side = 64
@@ -85,12 +85,22 @@ fn Tiling.frame(self, tile: Int) -> Frame {
 
 // Legs that follow each other are close together, so a tile's are kept as runs of a route's gaps.
 const routes_per_batch = 32
-type Run { route: u8, first: u8, last: u8 }
+type Run { route: u8, first: u8, last: u8 } where first <= last
 
 // One batch's legs in one tile.
 type Lot { tile: Int, first_route: Int, runs: List<Run> }
 
 fn Lot.leg_count(self) -> Int { @runs.sum(run => Int(run.last) - run.first + 1) }
+
+spec fn seconds_in(runs: [Run], routes: [Route], first_route: Int) -> Int {
+  runs.sum(run => if routes.get(first_route + run.route) is some(route) {
+    route.seconds_before(run.last + 1) - route.seconds_before(run.first)
+  } else {
+    0
+  })
+}
+
+spec fn Lot.seconds(self, routes: [Route]) -> Int { seconds_in(@runs, routes, @first_route) }
 
 inline fn note(edit runs: List<Run>, route: u8, gap: u8) {
   if edit runs.last() is some(run) and run.route == route and Int(run.last) + 1 == gap {
@@ -182,10 +192,28 @@ type Job { tile: Int, lots: List<Lot> = [], leg_count: Int = 0 }
 
 // The longest jobs are put last, and are taken first.
 fn Tiling.jobs(self, take lots: List<Lot>) -> List<Job> {
+  claim every job in result {
+    every lot in job.lots { lot.tile == job.tile }
+  }
+
+  claim every one: Lot {
+    result.sum(job => job.lots.count(lot => lot == one)) == (old lots).count(lot => lot == one)
+  }
+
   enough = max(lots.sum(lot => lot.leg_count()) / least_jobs, least_legs_per_job)
   lots.sort_by(lot => lot.tile)
   var jobs = List<Job>()
-  for lot in take lots {
+  spec sorted = lots
+  for at, lot in take lots {
+    invariant every job in jobs {
+      every held in job.lots { held.tile == job.tile }
+    }
+
+    invariant every one: Lot {
+      jobs.sum(job => job.lots.count(held => held == one))
+        == sorted[..at].count(held => held == one)
+    }
+
     if not (jobs.last() is some(last) and last.tile == lot.tile and last.leg_count < enough) {
       jobs.push(Job { tile: lot.tile })
     }
@@ -202,17 +230,53 @@ fn Tiling.jobs(self, take lots: List<Lot>) -> List<Job> {
 // The legs of a few runs are sliced before any is painted, so that their divisions overlap.
 const runs_at_once = 8
 
-simd fn Job.paint(self, tiling: Tiling, routes: [Route]) -> List<Patch> {
+inline fn Run.slice(self, route: Route, grid: Grid, edit legs: List<Slices>) {
+  claim legs.sum(slices => slices.seconds())
+    == (old legs).sum(slices => slices.seconds())
+      + route.seconds_before(@last + 1)
+      - route.seconds_before(@first)
+
+  proof legs_add_up(route, @first, @last + 1)
+  for found in route.legs(@first, Int(@last) + 1) {
+    invariant legs.sum(slices => slices.seconds())
+        + _rest.remaining().sum(later => later.leg.seconds())
+      == (old legs).sum(slices => slices.seconds())
+        + route.seconds_before(@last + 1)
+        - route.seconds_before(@first)
+
+    legs.push(Slices(found.leg, route.motion, grid))
+  }
+}
+
+simd fn Job.paint(self, tiling: Tiling, routes: [Route], edit canvas: Canvas) {
+  // A small tile's canvas gets all of its legs' time.
+  spec is_small = not tiling.is_large(@tile)
+  claim if is_small {
+    canvas.seconds_taken() == old canvas.seconds_taken() + @lots.sum(lot => lot.seconds(routes))
+  }
+
   frame = tiling.frame(@tile)
-  var canvas = Canvas(frame), legs = List<Slices>()
-  for lot in @lots {
-    for runs in lot.runs.chunks(runs_at_once) {
+  var legs = List<Slices>()
+  for at, lot in @lots {
+    invariant if is_small {
+      canvas.seconds_taken()
+        == old canvas.seconds_taken() + @lots[..at].sum(done => done.seconds(routes))
+    }
+
+    spec before = canvas.seconds_taken()
+    for start in 0..lot.runs.size by runs_at_once {
+      invariant if is_small {
+        canvas.seconds_taken() == before + seconds_in(lot.runs[..start], routes, lot.first_route)
+      }
+
       legs.clear()
-      for run in runs {
-        route = routes[lot.first_route + run.route]
-        for found in route.legs(run.first, Int(run.last) + 1) {
-          legs.push(Slices(found.leg, route.motion, tiling.grid))
-        }
+      for next in start..min(start + runs_at_once, lot.runs.size) {
+        invariant legs.sum(slices => slices.seconds())
+            + seconds_in(lot.runs[..start], routes, lot.first_route)
+          == seconds_in(lot.runs[..next], routes, lot.first_route)
+
+        run = lot.runs[next]
+        run.slice(routes[lot.first_route + run.route], tiling.grid, edit legs)
       }
 
       if tiling.is_large(@tile) {
@@ -222,21 +286,38 @@ simd fn Job.paint(self, tiling: Tiling, routes: [Route]) -> List<Patch> {
       canvas.add(legs)
     }
   }
+}
 
+simd fn Job.patches(self, tiling: Tiling, routes: [Route]) -> List<Patch> {
+  var canvas = Canvas(tiling.frame(@tile))
+  @paint(tiling, routes, edit canvas)
   canvas.finish()
 }
 
 // Adds the patch's cells that are on the map, and returns the seconds in those that aren't.
 simd fn add_patch(edit cells: [Int], grid: Grid, patch: Patch) -> Int {
+  claim cells.sum() + result == (old cells).sum() + patch.cells.value.sum(line => line.sum())
+
   var off_map = 0
   for up, line in patch.cells.value {
+    invariant cells.sum() + off_map
+      == (old cells).sum() + patch.cells.value[..up].sum(done => done.sum())
+
+    spec before = cells.sum() + off_map
     is_on_map = 0 <= patch.row + up < grid.rows
     start = (patch.row + up) * grid.columns + patch.column
     if is_on_map and 0 <= patch.column <= grid.columns - line.size {
       edit row = cells[start..start + line.size]
-      for at, seconds in line { row[at] += seconds }
+      spec in_row = row.sum()
+      for at, seconds in line {
+        invariant row.sum() == in_row + line[..at].sum()
+
+        row[at] += seconds
+      }
     } else {
       for at, seconds in line {
+        invariant cells.sum() + off_map == before + line[..at].sum()
+
         if is_on_map and 0 <= patch.column + at < grid.columns {
           cells[start + at] += seconds
         } else {
@@ -268,7 +349,7 @@ pub fn total(grid: Grid, routes: [Route]) -> Usage {
     Agenda { jobs: tiling.jobs(lots), usage },
     at_once: 256,
     next: (edit agenda) => agenda.jobs.pop(),
-    run: (take job) => (tiling.is_large(job.tile), job.paint(tiling, routes)),
+    run: (take job) => (tiling.is_large(job.tile), job.patches(tiling, routes)),
     finish: (edit agenda, take painted) => {
       (is_large, patches) = painted
       for patch in patches {
