@@ -13,7 +13,7 @@ import ./ground { Grid }
 import ./group { Frame }
 import ./legs { Leg }
 import ./queue { Slices }
-import ./routes { NumberedLeg, Route, legs_add_up }
+import ./routes { NumberedLeg, Route, legs_add_up, legs_fill_their_stretch }
 import ./usage { Usage }
 
 const small_side = 64
@@ -54,8 +54,16 @@ fn Cover.large_tiles(self, side: Int) -> (Int, Int) {
   )
 }
 
+type Count = Int where 1 <= it <= ground.max_side
+
 // How many tiles there are each way. The large ones are numbered first.
-type Tiling { grid: Grid, large_across: Int, large_count: Int, small_across: Int, small_up: Int }
+type Tiling {
+  grid: Grid,
+  large_across: Count,
+  large_count: Size,
+  small_across: Count,
+  small_up: Count,
+}
 
 fn Tiling.new(grid: Grid) -> Tiling {
   large_across = grid.columns.ceil_div(large_side)
@@ -81,6 +89,25 @@ fn Tiling.frame(self, tile: Int) -> Frame {
     (column, row) = (small % @small_across * small_side, small / @small_across * small_side)
     Frame { grid: @grid, column: column - margin, row: row - margin }
   }
+}
+
+// Returns what the leg covers across the map, and up it.
+inline fn Tiling.covers(self, leg: Leg, motion: Motion) -> (Cover, Cover) {
+  (from, to, meters) = (leg.gap.from.place, leg.gap.to.place, radius(leg, motion))
+  per_meter = 1.0 / F64(@grid.cell_meters)
+  (
+    Cover(from.x - @grid.west, to.x - @grid.west, meters, per_meter),
+    Cover(from.y - @grid.south, to.y - @grid.south, meters, per_meter),
+  )
+}
+
+// Returns which of the small tiles holds all of the leg's blurs, if one does.
+inline fn Tiling.small_tile(self, leg: Leg, motion: Motion) -> Int? {
+  (across, up) = @covers(leg, motion)
+  (column, row) = (across.small_tile(@small_across), up.small_tile(@small_up))
+  fits = across.is_within(column * small_side - margin, large_side)
+    and up.is_within(row * small_side - margin, large_side)
+  if fits { row * @small_across + column } else { none }
 }
 
 // Legs that follow each other are close together, so a tile's are kept as runs of a route's gaps.
@@ -111,14 +138,8 @@ inline fn note(edit runs: List<Run>, route: u8, gap: u8) {
 }
 
 // Returns the leg's seconds that are off the map, since no large tile counts them.
-fn Tiling.sort_large(
-  self,
-  leg: Leg,
-  motion: Motion,
-  across: Cover,
-  up: Cover,
-  add_to: fn(Int),
-) -> Int {
+fn Tiling.sort_large(self, leg: Leg, motion: Motion, add_to: fn(Int)) -> Int {
+  (across, up) = @covers(leg, motion)
   if across.misses(@grid.columns) or up.misses(@grid.rows) { return leg.seconds() }
 
   ((west, east), (south, north)) = (across.large_tiles(@grid.columns), up.large_tiles(@grid.rows))
@@ -130,39 +151,96 @@ fn Tiling.sort_large(
   motion.seconds_off(leg, @grid)
 }
 
+// The time in the legs that are too large for any small tile.
+spec fn Tiling.large_seconds(self, legs: [NumberedLeg], motion: Motion) -> Int {
+  legs.sum(found => if @small_tile(found.leg, motion) is none { found.leg.seconds() } else { 0 })
+}
+
+// Each tile's runs, as a batch is sorted.
+type Sorter { large: List<List<Run>>, small: List<List<Run>>, off_map: Int = 0 }
+
+spec fn Sorter.small_seconds(self, routes: [Route], first_route: Int) -> Int {
+  @small.sum(runs => seconds_in(runs, routes, first_route))
+}
+
+inline fn Sorter.add(edit self, tiling: Tiling, routes: [Route], first_route: Size, at: u8) {
+  require first_route + at < routes.size
+
+  spec added = routes[first_route + at]
+  claim @small_seconds(routes, first_route) + tiling.large_seconds(added.all_legs(), added.motion)
+    == (old self).small_seconds(routes, first_route) + added.stretch.seconds()
+
+  route = routes[first_route + at]
+  proof {
+    legs_fill_their_stretch(route)
+    legs_add_up(route, 0, route.block.ends().size - 1)
+  }
+
+  for NumberedLeg { gap, leg } in route.legs(0, route.block.gap_count()) {
+    invariant every later in _rest.remaining() {
+      later.leg.seconds() == route.seconds_before(later.gap + 1) - route.seconds_before(later.gap)
+    }
+
+    invariant @small_seconds(routes, first_route)
+        + _rest.remaining().sum(later => later.leg.seconds())
+        + tiling.large_seconds(route.all_legs(), route.motion)
+        - tiling.large_seconds(_rest.remaining(), route.motion)
+      == (old self).small_seconds(routes, first_route) + route.stretch.seconds()
+
+    if tiling.small_tile(leg, route.motion) is some(tile) {
+      edit runs = @small[tile]
+      spec before = seconds_in(runs, routes, first_route)
+      note(edit runs, at, gap)
+      prove seconds_in(runs, routes, first_route) == before + leg.seconds()
+    } else {
+      @off_map += tiling.sort_large(leg, route.motion, tile => note(edit @large[tile], at, gap))
+    }
+  }
+}
+
 type Batch { lots: List<Lot>, off_map: Int }
 
-simd fn Batch.new(tiling: Tiling, routes: [Route], first_route: Int) -> Batch {
-  (grid, per_meter) = (tiling.grid, 1.0 / F64(tiling.grid.cell_meters))
-  var runs = List.filled(tiling.large_count + tiling.small_across * tiling.small_up, List<Run>())
-  var off_map = 0
-  for at, route in routes[first_route..].first_items(routes_per_batch) {
-    for NumberedLeg { gap, leg } in route.legs(0, route.block.gap_count()) {
-      (from, to, meters) = (leg.gap.from.place, leg.gap.to.place, radius(leg, route.motion))
-      across = Cover(from.x - grid.west, to.x - grid.west, meters, per_meter)
-      up = Cover(from.y - grid.south, to.y - grid.south, meters, per_meter)
-      (column, row) = (across.small_tile(tiling.small_across), up.small_tile(tiling.small_up))
-      if across.is_within(column * small_side - margin, large_side)
-          and up.is_within(row * small_side - margin, large_side) {
-        note(edit runs[tiling.large_count + row * tiling.small_across + column], u8(at), gap)
-      } else {
-        off_map += tiling.sort_large(
-          leg,
-          route.motion,
-          across,
-          up,
-          tile => note(edit runs[tile], u8(at), gap),
-        )
-      }
-    }
+simd fn Batch.new(tiling: Tiling, routes: [Route], first_route: Size) -> Batch {
+  require first_route <= routes.size
+
+  // The small tiles get the routes' time, less that of the legs that are too large for them.
+  spec batch = routes[first_route..].first_items(routes_per_batch)
+  claim result.lots.sum(lot => if tiling.is_large(lot.tile) { 0 } else { lot.seconds(routes) })
+    == batch.sum(
+      route => route.stretch.seconds() - tiling.large_seconds(route.all_legs(), route.motion)
+    )
+
+  var sorter = Sorter {
+    large: List.filled(tiling.large_count, []),
+    small: List.filled(tiling.small_across * tiling.small_up, []),
+  }
+
+  for at in 0..min(routes.size - first_route, routes_per_batch) {
+    invariant sorter.large.size == tiling.large_count
+    invariant sorter.small_seconds(routes, first_route) == batch[..at].sum(
+      route => route.stretch.seconds() - tiling.large_seconds(route.all_legs(), route.motion)
+    )
+
+    sorter.add(tiling, routes, first_route, u8(at))
   }
 
   var lots = List<Lot>()
-  for tile, found in runs {
-    if not found.is_empty() { lots.push(Lot { tile, first_route, runs: found }) }
+  for tile, runs in sorter.large {
+    invariant every lot in lots { tiling.is_large(lot.tile) }
+
+    if not runs.is_empty() { lots.push(Lot { tile, first_route, runs }) }
   }
 
-  Batch { lots, off_map }
+  for at, runs in sorter.small {
+    invariant lots.sum(lot => if tiling.is_large(lot.tile) { 0 } else { lot.seconds(routes) })
+      == sorter.small[..at].sum(done => seconds_in(done, routes, first_route))
+
+    if not runs.is_empty() {
+      lots.push(Lot { tile: tiling.large_count + at, first_route, runs })
+    }
+  }
+
+  Batch { lots, off_map: sorter.off_map }
 }
 
 // Returns the progress along a gap between which it's within `low` and `high` on one axis.
