@@ -1,7 +1,11 @@
+import random { Rng }
 import sim
 import tasks
+import ./blur { Blur }
 import ./gaps { Fix, Instant }
 import ./ground { Coordinate, Point }
+import ./legs { Leg }
+import ./plain
 
 const reserve = Plan {
   map: Grid { west: 0, south: 0, cell_meters: 100, columns: 10, rows: 10 },
@@ -86,4 +90,55 @@ test "no map is made whose total is a second out" {
   expect tasks.isolated(
     () => RangeMap("wet", usage, accepted, reserve).summary.off_map
   ) fails tasks.StopReport { .. }
+}
+
+// Works from a herd's fixes, with no blocks, stretches or tiles. Returns its blurs before and after
+// the new year.
+fn plain_blurs(fixes: [Fix]) -> (List<Blur>, List<Blur>) {
+  accepted = List
+    .filled_by(fixes.size - 1, at => Gap { from: fixes[at], to: fixes[at + 1] })
+    .filter(gap => gap.meters() <= F64(gap.seconds()) <= 3600.0)
+  var fit = Fit(20.0), before = List<Blur>(), after = List<Blur>()
+  fit.add(accepted)
+  for gap in accepted {
+    (start, end) = (gap.from.time, gap.to.time)
+    if start < 0 {
+      fit.motion().spread(Leg { gap, start, end: min(end, 0) }, reserve.map, edit before)
+    }
+
+    if end > 0 {
+      fit.motion().spread(Leg { gap, start: max(start, 0), end }, reserve.map, edit after)
+    }
+  }
+
+  (before, after)
+}
+
+// Wanders over the map and off it around the new year, with a few long silences and wild fixes.
+fn any_walk(count: Int, stride: Int, edit rng: Rng) -> List<Fix> {
+  var time = -rng.below(400 * count), x = rng.below(1000), y = rng.below(1000)
+  List.filled_by(count, _ => {
+    time += if rng.below(30) == 0 { 3600 + rng.below(2) } else { 1 + rng.below(600) }
+    x = (x + rng.between(-stride, stride)).clamp(-300, 1300)
+    y = (y + rng.between(-stride, stride)).clamp(-300, 1300)
+    fix(time, if rng.below(30) == 0 { 9000 } else { x }, y)
+  })
+}
+
+// A map's total can't show a second that's in the wrong cell, or a herd that's given another's
+// rate.
+test "each season's cells are what a plain version makes of the same fixes" (seed: u32) {
+  var rng = random.new(seed)
+  herds = [any_walk(packed.max_fixes + rng.below(40), 40, edit rng), any_walk(30, 250, edit rng)]
+  blurs = herds.map(fixes => plain_blurs(fixes))
+  (dry, wet) = (blurs.flat_map(both => both.0), blurs.flat_map(both => both.1))
+  expected = [wet, dry].map(season => Usage {
+    cells: plain.cells(reserve.map, season),
+    off_map: season.sum(one => one.seconds_off(reserve.map)),
+  })
+
+  maps = maps_of(herds)
+  expect maps[0].usage == expected[0] and maps[1].usage == expected[1]
+  expect maps[2].usage.cells
+    == List.filled_by(100, at => expected[0].cells[at] + expected[1].cells[at])
 }
