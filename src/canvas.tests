@@ -95,3 +95,22 @@ test "a blur of any size at any place matches the plain version" (
   motion = Motion { fix_error: (F64(doublings) / 5.0).exp2(), variance_rate: 0.0 }
   _ = check_against_plain(Frame { grid, column: 0, row: 4 - group.side }, [leg], motion)
 }
+
+test "a patch that's nearly full isn't added to, however a blur is painted" {
+  grid = Grid { west: 0, south: 0, cell_meters: 100, columns: 1, rows: 1 }
+  var canvas = Canvas(Frame { grid, column: 0, row: 0 })
+  nearly_full = u32.max_value() - 99
+  canvas.make_room(nearly_full)
+  index = canvas.patch_at(0, 0)
+  canvas.patches[index].cells.value[0][0] = nearly_full
+
+  (place, end) = (Point { x: 50, y: 50 }, each(100, 65_535))
+  leg = Leg {
+    gap: Gap { from: Fix { time: 0, place }, to: Fix { time: end, place } },
+    start: 0,
+    end,
+  }
+
+  canvas.add([Slices(leg, Motion { fix_error: 1.0, variance_rate: 0.0 }, grid)])
+  expect canvas.finish().map(patch => Int(patch.cells.value[0][0])) == [Int(nearly_full), end]
+}

@@ -1,6 +1,9 @@
 import random
 import ./blur { portion, row_dither }
 import ./bridge { Motion }
+import ./gaps { Fix, Gap }
+import ./ground { Point }
+import ./legs { Leg }
 import ./queue { Slices }
 import ./walks
 
@@ -45,5 +48,23 @@ test "the spans leave out no second, and the shares are each row's own" (
       )
       expect before[0] == before[1] and before[2] == before[3]
     }
+  }
+}
+
+// The canvas relies on this to carry its 16-bit sums in time.
+test "no cell gets more than the peak, even if all of a group's blurs are on its middle" {
+  grid = Grid { west: 0, south: 0, cell_meters: 100, columns: 1, rows: 1 }
+  (place, seconds) = (Point { x: 50, y: 50 }, each(1, 900, 65_535))
+  legs = List.filled_by(lane_count, start => {
+    end = start + seconds
+    Leg { gap: Gap { from: Fix { time: start, place }, to: Fix { time: end, place } }, start, end }
+  })
+
+  for step in 0..200 {
+    motion = Motion { fix_error: F64(1.05).powi(step), variance_rate: 0.0 }
+    var waiting = Queue()
+    for leg in legs { expect waiting.add(Slices(leg, motion, grid), 0) == 1 }
+    peak = Group(waiting, 0, Frame { grid, column: 0, row: 0 }).peak()
+    expect walks.blurs_of(legs, motion, grid).sum(one => Int(one.seconds_in(0, 0))) <= peak
   }
 }

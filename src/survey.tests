@@ -19,10 +19,10 @@ const reserve = Plan {
 
 fn fix(time: Instant, x: Coordinate, y: Coordinate) -> Fix { Fix { time, place: Point { x, y } } }
 
-fn maps_of(fixes_by_herd: [List<Fix>]) -> List<RangeMap> {
+fn maps_of(fixes_by_herd: [List<Fix>], plan: Plan = reserve) -> List<RangeMap> {
   tracks = fixes_by_herd.map(fixes => Track("oryx", packed.pack(fixes)))
   var maps = List<RangeMap>()
-  each_map(reserve, screen_herds(tracks, reserve), map => maps.push(map))
+  each_map(plan, screen_herds(tracks, plan), map => maps.push(map))
   maps
 }
 
@@ -98,7 +98,7 @@ fn plain_blurs(fixes: [Fix]) -> (List<Blur>, List<Blur>) {
   accepted = List
     .filled_by(fixes.size - 1, at => Gap { from: fixes[at], to: fixes[at + 1] })
     .filter(gap => gap.meters() <= F64(gap.seconds()) <= 3600.0)
-  var fit = Fit(20.0), before = List<Blur>(), after = List<Blur>()
+  var fit = Fit(12.0), before = List<Blur>(), after = List<Blur>()
   fit.add(accepted)
   for gap in accepted {
     (start, end) = (gap.from.time, gap.to.time)
@@ -137,7 +137,7 @@ test "each season's cells are what a plain version makes of the same fixes" (see
     off_map: season.sum(one => one.seconds_off(reserve.map)),
   })
 
-  maps = maps_of(herds)
+  maps = maps_of(herds, Plan { ..reserve, fix_error_meters: 12 })
   expect maps[0].usage == expected[0] and maps[1].usage == expected[1]
   expect maps[2].usage.cells
     == List.filled_by(100, at => expected[0].cells[at] + expected[1].cells[at])

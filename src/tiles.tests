@@ -168,3 +168,50 @@ test "heavy blurs leave their far tails in the large tile that they're approachi
   gap = Gap { from: Fix { time: 0, place: ends[0] }, to: Fix { time: end, place: ends[1] } }
   check_against_plain(grid, [Leg { gap, start: 0, end }], still(240.0))
 }
+
+test "no blur reaches past its leg's cover" (
+  seed: u32,
+  doublings: Doublings,
+  wandering: Wandering,
+) {
+  var rng = random.new(seed)
+  leg = walks.any_leg(
+    Grid { west: 0, south: 0, cell_meters: 10, columns: 9, rows: 9 },
+    30,
+    1 + rng.below(60),
+    edit rng,
+  )
+  motion = Motion {
+    fix_error: F64(1 << doublings) * (1.0 + rng.float()),
+    variance_rate: F64((1 << wandering) - 1) * rng.float(),
+  }
+
+  grid = Grid { west: -50_000, south: -40_000, cell_meters: 10, columns: 10_000, rows: 10_000 }
+  (across, up) = Tiling(grid).covers(leg, motion)
+  for one in walks.blurs_of([leg], motion, grid) {
+    for (bell, cover) in [(one.across, across), (one.up, up)] {
+      expect cover.middle - cover.half <= F64(bell.first)
+        and F64(bell.end) <= cover.middle + cover.half
+    }
+  }
+}
+
+test "a large leg's time off the map is exact, however close it comes to any edge" {
+  (columns, rows) = each((40, 90), (90, 40))
+  grid = Grid { west: 0, south: 0, cell_meters: 10, columns, rows }
+  motion = still(each(1.0, 20.0))
+  for inward in -120..120 by 7 {
+    for (x, y) in [
+      (inward, 200),
+      (10 * columns - inward, 200),
+      (200, inward),
+      (200, 10 * rows - inward),
+    ] {
+      leg = rest(Point { x, y }, 0, 65_535)
+      var tiles = List<Int>()
+      off_map = Tiling(grid).sort_large(leg, motion, tile => tiles.push(tile))
+      expect off_map == motion.seconds_off(leg, grid)
+      expect tiles == [0] or tiles == [] and off_map == 65_535
+    }
+  }
+}
