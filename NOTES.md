@@ -16,7 +16,7 @@
 
 ## Other rules
 - Months are in UTC, and a season's map pools all the years.
-- Times are rounded down to the second, and positions to the nearest meter.
+- Times are rounded down to the second, and positions to the nearest meter. A leap second is read as the second after it.
 - A repeated fix counts once. Two positions at one time are taken from west to east, then south to north, and the gap between them is too fast.
 - A gap that's exactly at a limit is accepted. One that breaks both is listed as too long.
 - A wild fix costs the gap on each side of it. Its neighbors aren't joined up.

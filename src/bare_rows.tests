@@ -63,3 +63,29 @@ test "a name's length counts, even if it ends in zero bytes" {
   text = (names + names).map(name => "1,2020-01-01T00:00:00Z,,{name},2\n").join("")
   expect read(text, layout) == layout.read(text)
 }
+
+// Such names may not share a slot by chance, so the first one is put in them all.
+test "no name is taken for one that differs from it by a bit" {
+  for size in 1..=17 {
+    for bit in 0..8 * size {
+      if bit % 8 == 7 { continue }
+      var other = List.filled(size, u8('h'))
+      other[bit / 8] ^= u8(1) << (bit % 8)
+      text = "{"h".repeat(size)}{other.utf8_lossy()}{",".repeat(16)}"
+
+      var recent = [ShortName {}; name_slots], by_herd = Map<Text, List<Fix>>()
+      expect herd_in(text, 0, size, edit recent, edit by_herd) == 0
+      if recent.first_where(known => known.low != 0) is some(known) { recent.fill(copy known) }
+      expect herd_in(text, size, 2 * size, edit recent, edit by_herd) == 1
+    }
+  }
+}
+
+test "any two digits in a time give the plain answer, on a day that has been seen" {
+  for n in 0..100 {
+    digits = n.zero_pad(2)
+    for clock in ["{digits}:00:00", "00:{digits}:00", "23:59:{digits}"] {
+      check_against_plain("1,2020-01-01T06:00:00Z,,a,2\n1,2020-01-01T{clock}Z,,a,2\n")
+    }
+  }
+}

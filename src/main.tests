@@ -95,6 +95,100 @@ test "the picture has the ranges, the zones and a scale" with scenarios {
   })
 }
 
+// The herd rests for 7, 2 and 1 hours in three cells, and all in the wet season.
+test "the plan's own shares and each of its zones are reported, and an empty season has none"
+    with scenarios {
+  with_tool(() => {
+    strip = `{"name": "Strip", "shape": {"polygon": [[1000, 5000], [4000, 5000], [4000, 6000], [1000, 6000]]}}`
+    write_file(
+      "plan.json",
+      small_plan.replace(
+        `"zones": [`,
+        `"core_percent": 60, "wider_percent": 80, "zones": [` + strip + ",",
+      ),
+    )
+    write_file(
+      "fixes.csv",
+      """
+        herd,time,x,y
+        kudu,2024-02-01T00:00:00Z,2500,5500
+        kudu,2024-02-01T07:00:00Z,2500,5500
+        kudu,2024-02-02T00:00:00Z,3500,6500
+        kudu,2024-02-02T02:00:00Z,3500,6500
+        kudu,2024-02-03T00:00:00Z,3500,5500
+        kudu,2024-02-03T01:00:00Z,3500,5500
+        """,
+    )
+
+    expect run_command("map plan.json fixes.csv -o maps").stdout == """
+      Herd       Fixes  Gaps too long  Gaps too fast  Excluded s  Accepted s
+      kudu           6              2              0     140,400      36,000
+      all herds      6              2              0     140,400      36,000
+
+      Season    On map s  Off map s  Total s  60% core km²  80% range km²
+      wet         36,000          0   36,000          1.00           2.00
+      dry              0          0        0          0.00           0.00
+      all-year    36,000          0   36,000          1.00           2.00
+
+      Zone   Season    Zone km²  Core km²  Of core  Range km²  Of range  Of time
+      Strip  wet           3.00      1.00   100.0%       1.00     50.0%    80.0%
+      Strip  dry           3.00      0.00        -       0.00         -        -
+      Strip  all-year      3.00      1.00   100.0%       1.00     50.0%    80.0%
+      Dam    wet           3.00      0.00     0.0%       1.00     50.0%    30.0%
+      Dam    dry           3.00      0.00        -       0.00         -        -
+      Dam    all-year      3.00      0.00     0.0%       1.00     50.0%    30.0%
+
+      """
+    expect saved("overlap.csv") == """
+      zone,season,zone_m2,core_in_zone_m2,core_m2,range_in_zone_m2,range_m2,seconds_in_zone,seconds_on_map
+      Strip,wet,3000000,1000000,1000000,1000000,2000000,28800,36000
+      Strip,dry,3000000,0,0,0,0,0,0
+      Strip,all-year,3000000,1000000,1000000,1000000,2000000,28800,36000
+      Dam,wet,3000000,0,1000000,1000000,2000000,10800,36000
+      Dam,dry,3000000,0,0,0,0,0,0
+      Dam,all-year,3000000,0,1000000,1000000,2000000,10800,36000
+
+      """
+    expect saved("wet.ranges.asc").ends_with("\n0 0 1\n0 2 0\n")
+
+    svg = saved("wet.svg")
+    expect svg.contains(`<path fill="#e4e6c8" d="M2 0h1v1h-1zM1 1h2v1h-2z"/>`)
+    expect svg.contains(`<path fill="#aecb8a" d="M2 0h1v1h-1zM1 1h1v1h-1z"/>`)
+    expect svg.contains(`<path fill="#37804b" d="M1 1h1v1h-1z"/>`)
+    expect svg.contains("<polygon points='0,600 900,600 900,300 0,300'/>")
+    expect svg.contains("Core range (60%): 1.00 km²")
+      and svg.contains("Wider range (80%): 2.00 km²")
+  })
+}
+
+test "every herd's excluded gaps are listed in order, however many blocks they're in"
+    with scenarios {
+  var fixes = "herd,time,x,y\n", listed = "herd,from,to,seconds,meters,reason\n"
+  for herd in ["eland", "zebra"] {
+    var time = Moment.epoch(), x = 0
+    fixes.add("{herd},{time},{x},0\n")
+    for n in 0..300 {
+      (seconds, meters, reason) = if n % 2 == 0 {
+        (36_001, 0, "too_long")
+      } else {
+        (60, 167, "too_fast")
+      }
+
+      next = time + Duration.from_seconds(seconds)
+      listed.add("{herd},{time},{next},{seconds},{meters},{reason}\n")
+      (time, x) = (next, x + meters)
+      fixes.add("{herd},{time},{x},0\n")
+    }
+  }
+
+  with_tool(() => {
+    report = run_command("map plan.json - -o maps", input: fixes).stdout
+    expect report.lines()[3]
+      == "all herds    602            300            300  10,818,300           0"
+    expect saved("excluded.csv") == listed.replace(".000Z", "Z")
+  })
+}
+
 fn refused(message: Str) -> CommandResult {
   CommandResult { exit_code: 2, stderr: "rangemap: {message}\n" }
 }
@@ -135,6 +229,9 @@ test "an output never replaces an input" with scenarios {
     expect run_command("map plan.json overlap.csv -o .")
       == refused("overlap.csv would replace an input")
     expect read_file("overlap.csv") == small_fixes
+    write_file("dry.svg", small_plan)
+    expect run_command("map dry.svg fixes.csv -o .") == refused("dry.svg would replace an input")
+    expect read_file("dry.svg") == small_plan
   })
 }
 
