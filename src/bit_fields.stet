@@ -40,19 +40,7 @@ pub inline fn Writer.put(edit self, value: Int, bit_count: u8) {
   proof {
     low_bits.stored_word_matches(word, @bytes, @at)
     low_bits.field_is_number(word, @bytes, 8 * @at, @pending_bits, bit_count)
-    low_bits.right_shift_matches(word, @bytes, 8 * @at, 64, total / 8 * 8)
-    prove every i in 0..8 * @at { bit_at(@bytes, i) == bit_at(old @bytes, i) }
-    prove every i in 8 * @at..start { bit_at(@bytes, i) == bit_at(old @bytes, i) } by {
-      prove has_bit(word, i - 8 * @at) == has_bit(@pending, i - 8 * @at)
-    }
-
-    prove every from in 0..=start {
-      every count in 0..=start - from {
-        number_at(@bytes, from, count) == number_at(old @bytes, from, count)
-      }
-    } by {
-      low_bits.same_bits_give_same_number(@bytes, from, old @bytes, from, count)
-    }
+    prove every i in 8 * @at..start { bit_at(@bytes, i) == bit_at(old @bytes, i) }
   }
 
   @at += total / 8

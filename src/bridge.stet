@@ -144,7 +144,6 @@ pub fn Motion.spread(self, leg: Leg, grid: Grid, edit blurs: List<Blur>) {
     invariant blurs.sum(blur => blur.seconds)
       == (old blurs).sum(blur => blur.seconds) + start - leg.start
     invariant blurs.size == (old blurs).size + slice
-    invariant every at in (old blurs).size..blurs.size { blurs[at].is_for(grid) }
     invariant every done in 0..slice {
       spot = @spot_of_slice(leg, grid, done)
       0 <= spot.seconds <= max_seconds

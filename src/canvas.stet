@@ -202,10 +202,6 @@ inline fn Canvas.paint_group(edit self, at: Int) {
   claim @grouped.seconds == old @grouped.seconds + @waiting.seconds[at..at + lane_count].sum()
 
   blurs = Group(@waiting, at, @frame)
-  prove every n in 0..=lane_count {
-    blurs.seconds[..n].sum() == @waiting.seconds[at..at + n].sum()
-  }
-
   @grouped = proof_only(Total { seconds: @grouped.seconds + blurs.seconds.sum() })
   rows = blurs.rows().up_to(@frame.height.ceil_div(2))
   peak = blurs.peak()
@@ -245,25 +241,17 @@ simd fn Canvas.paint(edit self, count: Int) {
   claim @grouped.seconds
     == old @grouped.seconds + @waiting.seconds[..count.round_up(lane_count)].sum()
 
-  for at in 0..count by lane_count {
-    invariant at <= queue.capacity
-      and @grouped.seconds == old @grouped.seconds + @waiting.seconds[..at].sum()
-
-    @paint_group(at)
-  }
+  for at in 0..count by lane_count { @paint_group(at) }
 }
 
 // Whatever falls outside the frame is left out.
 pub simd fn Canvas.add(edit self, legs: [Slices]) {
   claim @seconds_taken() == old @seconds_taken() + legs.sum(slices => slices.seconds())
 
-  for at, slices in legs {
-    invariant @seconds_taken() == old @seconds_taken() + legs[..at].sum(done => done.seconds())
-
+  for slices in legs {
     spec before = @seconds_taken()
     var next = slices.first
     while next < slices.end {
-      invariant slices.first <= next <= max(slices.first, slices.end)
       invariant @seconds_taken() == before + slices.start_of(next) - slices.start_of(slices.first)
 
       next += @waiting.add(slices, next)

@@ -39,12 +39,10 @@ fn month_around(instant: Instant) -> (time.Month, Int) {
   claim every second in instant..result.1 { month_of(second) == result.0 }
 
   date = time.Date.from_day_number(instant.floor_div(seconds_per_day))
-  proof time.date_round_trip_from_day(instant.floor_div(seconds_per_day))
   days_left = time.days_in_month(date.year, date.month) - date.day + 1
   end = (date.day_number() + days_left) * seconds_per_day
   prove every second in instant..end { month_of(second) == date.month } by {
     later_in_month(date, second.floor_div(86_400) - time.epoch_day(date))
-    unfold month_of(second)
   }
 
   (date.month, end)
@@ -73,15 +71,6 @@ fn cut(from: Instant, to: Instant, edit stretches: List<Stretch>) {
 
   var start = from
   while start < to {
-    invariant every second: Instant {
-      stretches.count(stretch => stretch.has(second))
-        == (old stretches).count(stretch => stretch.has(second)) + Int(from <= second < start)
-    }
-
-    invariant if every stretch in old stretches { stretch.is_in_its_month() } {
-      every stretch in stretches { stretch.is_in_its_month() }
-    }
-
     (month, month_end) = month_around(start)
     end = min(month_end, to)
     stretches.push(Stretch { month, start, end })
@@ -104,6 +93,8 @@ pub fn by_month(gaps: [Gap]) -> List<Stretch> {
   for at, gap in gaps {
     invariant stretches.sum(stretch => stretch.seconds()) + end - start
       == gaps[..at].sum(done => done.seconds())
+
+    // The time from `start` to `end` is joined, and waits to be cut.
     invariant every second: Instant {
       stretches.count(stretch => stretch.has(second)) + Int(start <= second < end)
         == gaps[..at].count(done => done.has(second))

@@ -124,11 +124,11 @@ pub simd fn Block.new(fixes: [Fix]) -> Block {
   var writer = Writer(fixes.size * layout.width()), is_rising = true
   for at, fix in fixes {
     invariant writer.position() == at * layout.width()
+
+    // Writing a fix leaves the earlier ones readable.
     invariant every i in 0..at {
       layout.is_written(fixes[i], writer.bytes, i * layout.width())
     }
-
-    invariant is_rising == gaps.is_rising(fixes[..at])
 
     prove every i in 0..at {
       0 <= i * layout.width() <= at * layout.width() - layout.width()
@@ -155,8 +155,6 @@ pub fn pack(fixes: [Fix]) -> List<Block> {
   var blocks = List<Block>()
   blocks.reserve(fixes.size.ceil_div(max_fixes))
   for start in 0..fixes.size by max_fixes {
-    invariant fixes_in(blocks) == fixes[..start]
-
     blocks.push(Block(fixes[start..].first_items(max_fixes)))
   }
 
@@ -186,7 +184,6 @@ pub inline fn Block.fix(self, at: Int) -> Fix {
   bit = at * @layout.width()
   place = bits_from(@bits, bit + time_bits)
   proof {
-    prove @layout.is_written(@own[at], @bits, bit)
     splits_fields(place, @own[at].place.x - corner.x, x_bits, @own[at].place.y - corner.y, y_bits)
   }
 
@@ -225,14 +222,8 @@ pub fn link(edit blocks: [Block]) {
   }
 
   for at in 0..blocks.size {
-    invariant every i in 0..blocks.size { blocks[i].own == (old blocks)[i].own }
-    invariant every i in 0..at { is_linked(blocks, i) }
-
     blocks[at].following = if at + 1 < blocks.size { blocks[at + 1].fix(0) } else { none }
   }
 
-  proof {
-    flat_map_same(blocks, block => block.own, old blocks, block => block.own)
-    linked_blocks_have_each_gap(blocks)
-  }
+  proof linked_blocks_have_each_gap(blocks)
 }

@@ -43,8 +43,6 @@ fn has_each_month_once(seasons: [Season]) -> Bool {
 
 pub proof fn each_month_has_one_season(plan: Plan, month: time.Month) {
   claim plan.seasons.count(season => season.months.has(month)) == 1
-
-  prove has_each_month_once(plan.seasons)
 }
 
 fn has_distinct_names(seasons: [Season]) -> Bool {

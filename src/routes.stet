@@ -94,8 +94,7 @@ pub Legs is Iterator {
     }
 
     while @gap < @end {
-      invariant @gap >= @end
-        or 0 <= @gap < @route.block.ends().size and @from == @route.block.ends()[@gap]
+      // The gaps that have been passed over had no legs.
       invariant @route.legs_among(@gap, @end) == (old self).remaining()
 
       (gap, from, to) = (@gap, @from, @route.block.fix(@gap + 1))

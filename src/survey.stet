@@ -177,13 +177,7 @@ fn routes_in(season: Season, herds: [Herd]) -> List<Route> {
   }
 
   var routes = List<Route>()
-  for at, herd in herds {
-    invariant every second: Instant {
-      times_among(routes, second) == times_in(season, herds[..at], second)
-    }
-
-    herd.add_routes(season, edit routes)
-  }
+  for herd in herds { herd.add_routes(season, edit routes) }
 
   routes
 }
@@ -226,15 +220,7 @@ fn map_of_season(season: Season, herds: [Herd], plan: Plan) -> RangeMap {
   claim result.has_total(all_seconds().sum(second => times_in(season, herds, second)))
 
   routes = routes_in(season, herds)
-  proof {
-    seconds_add_up(routes)
-    sum_same(
-      all_seconds(),
-      second => times_among(routes, second),
-      second => times_in(season, herds, second),
-    )
-  }
-
+  proof seconds_add_up(routes)
   RangeMap(
     season.name,
     tiles.total(plan.map, routes),

@@ -216,7 +216,6 @@ simd fn Batch.new(tiling: Tiling, routes: [Route], first_route: Size) -> Batch {
   }
 
   for at in 0..min(routes.size - first_route, routes_per_batch) {
-    invariant sorter.large.size == tiling.large_count
     invariant sorter.small_seconds(routes, first_route) == batch[..at].sum(
       route => route.stretch.seconds() - tiling.large_seconds(route.all_legs(), route.motion)
     )
@@ -226,8 +225,6 @@ simd fn Batch.new(tiling: Tiling, routes: [Route], first_route: Size) -> Batch {
 
   var lots = List<Lot>()
   for tile, runs in sorter.large {
-    invariant every lot in lots { tiling.is_large(lot.tile) }
-
     if not runs.is_empty() { lots.push(Lot { tile, first_route, runs }) }
   }
 
@@ -283,10 +280,6 @@ fn Tiling.jobs(self, take lots: List<Lot>) -> List<Job> {
   var jobs = List<Job>()
   spec sorted = lots
   for at, lot in take lots {
-    invariant every job in jobs {
-      every held in job.lots { held.tile == job.tile }
-    }
-
     invariant every one: Lot {
       jobs.sum(job => job.lots.count(held => held == one))
         == sorted[..at].count(held => held == one)
@@ -386,12 +379,7 @@ simd fn add_patch(edit cells: [Int], grid: Grid, patch: Patch) -> Int {
     start = (patch.row + up) * grid.columns + patch.column
     if is_on_map and 0 <= patch.column <= grid.columns - line.size {
       edit row = cells[start..start + line.size]
-      spec in_row = row.sum()
-      for at, seconds in line {
-        invariant row.sum() == in_row + line[..at].sum()
-
-        row[at] += seconds
-      }
+      for at, seconds in line { row[at] += seconds }
     } else {
       for at, seconds in line {
         invariant cells.sum() + off_map == before + line[..at].sum()

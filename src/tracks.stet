@@ -27,10 +27,6 @@ fn is_rising(blocks: [Block]) -> Bool {
   claim if result { gaps.is_rising(fixes_in(blocks)) }
 
   for at in 1..blocks.size {
-    invariant every i in 1..at {
-      blocks[i - 1].own[blocks[i - 1].size - 1].time < blocks[i].own[0].time
-    }
-
     before = blocks[at - 1]
     if before.fix(before.size - 1).time >= blocks[at].fix(0).time { return false }
   }

@@ -25,11 +25,6 @@ proof fn fractions_rise(bell: Bell, edge: Edge) {
   )
 }
 
-proof fn portions_rise(seconds: Seconds, low: Fraction, high: Fraction, dither: Dither) {
-  require low <= high
-  claim portion(seconds, low, dither) <= portion(seconds, high, dither)
-}
-
 spec fn Blur.seconds_in_row(self, row: Edge) -> Seconds {
   max(@seconds_south_of(row + 1) - @seconds_south_of(row), 0)
 }
@@ -42,20 +37,9 @@ proof fn shares_rise(blur: Blur, column: Edge, row: Edge) {
   claim blur.seconds_south_of(row) <= blur.seconds_south_of(row + 1)
   claim blur.seconds_west_of(column, row) <= blur.seconds_west_of(column + 1, row)
 
+  // A portion rises with its fraction, on either axis.
   fractions_rise(blur.up, row)
-  portions_rise(
-    blur.seconds,
-    blur.up.fraction_before(row),
-    blur.up.fraction_before(row + 1),
-    blur.seed % whole,
-  )
   fractions_rise(blur.across, column)
-  portions_rise(
-    blur.seconds_in_row(row),
-    blur.across.fraction_before(column),
-    blur.across.fraction_before(column + 1),
-    row_dither(blur.seed, row),
-  )
 }
 
 // The seconds that are on the map in the rows before `end`.

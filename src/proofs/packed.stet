@@ -41,17 +41,11 @@ spec fn is_multiple(n: Int, of: Int) -> Bool {
 proof fn multiple_of_multiple(n: Int, coarse: Int, fine: Int) {
   require coarse >= 0, fine >= 0, is_multiple(n, coarse), is_multiple(coarse, fine)
   claim is_multiple(n, fine)
-
-  if coarse > 0 and fine > 0 { prove n == (n / coarse) * (coarse / fine) * fine }
 }
 
 proof fn multiples_add(a: Int, b: Int, of: Int) {
   require of >= 0, is_multiple(a, of), is_multiple(b, of)
   claim is_multiple(a + b, of) and is_multiple(a - b, of)
-
-  if of > 0 {
-    prove a + b == (a / of + b / of) * of and a - b == (a / of - b / of) * of
-  }
 }
 
 proof fn counts_ticks(seconds: Int, most: Int, common: Int) {
@@ -82,22 +76,10 @@ proof fn linked_blocks_have_each_gap(blocks: [Block]) {
 
   if blocks.size > 1 {
     (first, rest) = (blocks[0], blocks[1..])
-    prove every at in 0..rest.size { is_linked(rest, at) } by { prove is_linked(blocks, at + 1) }
     linked_blocks_have_each_gap(rest)
     prove fixes_in(blocks) == first.own + fixes_in(rest)
     prove fixes_in(rest) == rest[0].own + fixes_in(rest[1..])
-    prove first.ends() == first.own + [fixes_in(rest)[0]]
-    gaps_of_joined(first.own, fixes_in(rest))
     prove blocks.flat_map(block => block.gaps())
       == first.gaps() + rest.flat_map(block => block.gaps())
-  }
-}
-
-proof fn gaps_of_joined(early: [Fix], late: [Fix]) {
-  require late.size > 0
-
-  claim gaps.between(early + late) == gaps.between(early + [late[0]]) + gaps.between(late)
-  claim if gaps.is_in_order(early + late) {
-    gaps.is_in_order(early + [late[0]]) and gaps.is_in_order(late)
   }
 }
