@@ -4,7 +4,7 @@ part proofs/survey
 import parallel
 import ./bridge { Fit, Motion }
 import ./gaps {
-  Exclusion, Gap, Instant, accepted_among, excluded_among, Limits, first_time, last_time,
+  Exclusion, Gap, Instant, Limits, accepted_among, excluded_among, first_time, last_time,
 }
 import ./ground { Grid }
 import ./legs { Stretch }
@@ -46,6 +46,7 @@ spec fn are_in_their_blocks(stretches: [Stretch], indexes: [Int], blocks: [Block
 pub spec fn Herd.is_screening_of(self, track: Track, limits: Limits) -> Bool {
   all_gaps = gaps.between(track.fixes())
   @name == track.herd
+    and identical(@blocks, track.blocks)
     and @fix_count == track.fixes().size
     and @accepted == accepted_among(all_gaps, limits)
     and @accepted_seconds == @accepted.sum(gap => gap.seconds())
@@ -55,8 +56,7 @@ pub spec fn Herd.is_screening_of(self, track: Track, limits: Limits) -> Bool {
 fn Herd.new(track: Track, plan: Plan) -> Herd {
   claim result.is_screening_of(track, plan.limits())
 
-  // Each second from the first fix to the last is either mapped once or listed once, and no other
-  // is.
+  // The seconds from the first fix to the last, and no others, are each mapped once or listed once.
   spec first = first_time(track.fixes())
   spec last = last_time(track.fixes())
   claim result.accepted_seconds + result.excluded.sum(listed => listed.gap.seconds())
@@ -210,7 +210,7 @@ spec fn RangeMap.has_total(self, seconds: Int) -> Bool {
   @usage.cells.sum() + @usage.off_map == seconds
 }
 
-// The tiles aren't proved, so every map is checked before anyone can plan by it.
+// Painting isn't proved, so every map is checked before anyone can plan by it.
 fn check_total(usage: Usage, accepted_seconds: Int) {
   if usage.total() != accepted_seconds { panic("a map's total isn't the accepted tracking time") }
 }
