@@ -38,8 +38,9 @@ END
       }
     }' > fixes.csv
 
+  # These are set from outside, since threads.sh would pass if --threads were ignored.
   for threads in 1 3 8; do
-    STET_CORES=8 "$PROGRAM" map plan.json fixes.csv --out "$threads" --threads "$threads" > report
+    STET_CORES=$threads "$PROGRAM" map plan.json fixes.csv --out "$threads" > report
     mv report "$threads/"
     diff -r 1 "$threads"
   done
