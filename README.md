@@ -39,8 +39,8 @@ It exits with 2 for bad input, and with 3 if the output couldn't be written.
 Time is counted in whole seconds, so choose cells that are large enough to get many of them. Otherwise the ranges are speckled.
 
 ## How it works
-1. The file is read in pieces on all cores (src/rows.stet, bare_rows.stet), and each fix is kept in about five bytes (packed.stet).
-2. Gaps are screened (gaps.stet) and cut at the ends of months (legs.stet).
+1. The file is read in pieces on all cores (src/rows.stet, bare_rows.stet), and each fix is kept in about five bytes (packed.stet, bit_fields.stet).
+2. Gaps are screened (gaps.stet) and cut at the ends of months (legs.stet). A gap's part in one month is a leg, and legs are read back from the packed fixes when they're needed (routes.stet).
 3. Each is sliced into Gaussian blurs along the line between its fixes (bridge.stet). At a fraction `a` of the way through a gap of `T` seconds, the variance is `error² + rate·T·a·(1 − a)`. Each herd's rate is fitted from its own fixes. Running totals are rounded in place of shares, so no second is lost (blur.stet).
 4. The blurs are sorted into tiles, a gap's at a time. A thread takes a tile, or a part of a crowded one's gaps, and totals it on a canvas of its own (tiles.stet, canvas.stet). That's vector code, which works on 32 blurs at once (queue.stet, group.stet) and gives exactly what blur.stet describes.
 5. The busiest cells make up the ranges (ranges.stet), which are compared with the zones (zones.stet).
@@ -56,17 +56,27 @@ Time is counted in whole seconds, so choose cells that are large enough to get m
 Those times are with AVX-512. With only AVX2, the two loads in cells of 50 m take about three times as long. slow/time.sh runs those two.
 
 ## What's proved, and what isn't
-**Proved:**
-- A core range lies inside the wider range.
-- The cells at or above each range's cutoff hold at least its share of the time on the map. If the map has any time, a cutoff one second higher wouldn't.
-- Screening accepts every gap that's within both limits, and excludes every other. It's given a track in blocks of up to 256 gaps, and each block's accepted and excluded time add up to the time from its first fix to its last.
-- Cutting the accepted time at the ends of months neither loses nor adds a second. Nor does choosing the number and lengths of a piece's slices.
+The proofs follow each second from a herd's fixes as far as the painting. They say nothing about a run that stops with a panic.
 
-**Checked on every run:** before a map is saved, its cells and the time off its edges have to add up to the accepted time exactly, or the program stops. The time off the edges is worked out separately, and not as the remainder.
+**Proved:**
+- **Tracks.** Packed fixes come back unchanged. A track has each fix that it's given once, in order, and its blocks have each of its gaps once.
+- **Screening.** Over a herd's whole track, every gap that's within both of the plan's limits is accepted. The herd's list of excluded gaps has exactly the others, in order and with the right reasons. Each second from its first fix to its last is accepted once or listed once, so the two times add up to that span.
+- **Seasons.** Every month is in one season. Each accepted second is sent to be mapped once, in the season that has its month in UTC, and no other second is.
+- **Legs.** The legs that are read back have each of those seconds once. In each batch, the small tiles get all their time but that of the legs that are too large for one. Dividing the tiles into jobs loses and repeats nothing.
+- **Slices.** A leg's slices add up to its time, and a small tile's canvas is given all the time of its job's legs. Every second that a canvas is given reaches the painting once. The queue makes the same blurs as the plain code that works out the time off the map.
+- **Blurs.** As blur.stet defines them, a blur's cells and its time off the edges add up to its seconds, and no cell's share is negative. So do a whole leg's.
+- **Adding up.** Each second in a painted patch goes to a cell or is counted as off the map. The seconds on and off the map in a season's summary are those of its map.
+- **Ranges.** A core range lies inside the wider range. The cells at or above each range's cutoff hold at least the plan's share of the time on the map. If the map has any time, a cutoff one second higher wouldn't.
+
+**Checked on every run:** since the painting isn't proved, each map's cells and the time off its edges have to add up to the accepted time exactly, or the program stops before that map is saved. It's proved that the check is made, and that a season's map is checked against the accepted seconds that passed in its months. The time off the edges is worked out separately, and not as the remainder. The check can't see a second that's in the wrong cell.
 
 **Only tested:**
-- Packed fixes come back unchanged, and each gap is in exactly one block.
-- The vector code that makes and paints the blurs, and the tiles, match a plain version with no threads or vectors, and 1, 2, 3 and 8 threads write the same bytes.
+- The vector code paints what blur.stet defines, in the right cells, and never overflows a sum.
+- A tile has room for the blurs that it's given. A leg that's too large for a small tile reaches every large one that it touches, with all the slices that matter there, and its time off the map is counted once.
+- Every batch and job is run, and the year's map is the sum of the seasons'. Whole surveys match a plain version that has no blocks, tiles, threads or vectors.
+- 1, 2, 3 and 8 threads write the same bytes.
 - The blurs follow the bridge's formula, and the fit finds a random walk's rate.
-- Each second goes to the right season, each zone gets the right cells, and areas are counted correctly.
-- Reading the input, writing the tables and files, including the list of excluded gaps, and the simulator.
+- Each zone gets the right cells, and areas are counted correctly.
+- Reading the input and giving each row to its herd, writing the tables and files, including the list of excluded gaps, and the simulator.
+
+The scripts in test/ run the built program with the vector instructions of the machine that they're on, and no others.
