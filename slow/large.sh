@@ -1,9 +1,11 @@
 #!/bin/sh
-# Runs $PROGRAM on 500 herd-years, and on the largest map. Start it in an empty folder.
+# Runs $PROGRAM on 500 herd-years, on many long legs, and on the largest map. Start it in an empty
+# folder.
 set -e
 
 project=$(dirname "$0")/..
 HERDS=50 YEARS=10 sh "$project/test/threads.sh"
+FIXES=20000 sh "$project/test/odd_surveys.sh"
 
 sed 's/"cell_meters": 100, .*}/"cell_meters": 4, "columns": 10000, "rows": 10000}/' \
   "$project/example/plan.json" > plan.json

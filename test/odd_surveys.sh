@@ -55,8 +55,11 @@ END
   [ "$actual" = "$expected" ]
 }
 
+# slow/large.sh raises this, which takes minutes in a build that isn't optimized.
+many=${FIXES:-600}
+
 #     name             columns rows cell   error herds fixes hours
-check 'two large tiles'    520   64  100      20     1 20000     1
+check 'two large tiles'    520   64  100      20     1 $many     1
 check 'heavy tails'         64  990  100    2500     2   150   170
 check 'nine large tiles'  1000 1000   10       5     3    40    12
 check 'hours in a cell'      2    2 5000       1   200    30    40
