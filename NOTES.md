@@ -25,6 +25,6 @@
 - Cells with equal time are in a range or out of it together, so a range may hold more than its share.
 - A season with no time on the map has empty ranges, and its percentages are shown as `-`.
 - A cell is in a zone if its center is, and only a zone's part on the map is measured. Polygons that share a border share no cell. Zones that overlap each count the land in full.
-- Each output file is replaced whole, and never if it's a named input. Other files in the folder are left alone, even those of a season that has been renamed.
+- Each output file is replaced whole, and never if it's an input, whether that's named or redirected with `<`. The file behind a pipe can't be known. Other files in the folder are left alone, even those of a season that has been renamed.
 - The picture of a map with a side of over 900 cells is drawn from a sample of them. Its numbers are from all of them.
 - Simulated fixes start on January 1, 2020.

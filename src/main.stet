@@ -82,8 +82,19 @@ fn collect_tracks(take input: io.Reader) -> List<Track> {
   collected.finish()
 }
 
-fn read_tracks(file: cli.FileOrDash) -> List<Track> {
-  collect_tracks(io.reader_or_stdin(file.path())) catch failure {
+// Also returns the file that the fixes are in, which standard input may be redirected from.
+fn read_fixes(file: cli.FileOrDash) -> (List<Track>, io.Stat?) {
+  if file.path() is some(path) {
+    (collect_tracks(io.reader(path)), io.stat(path))
+  } else if io.open_stdin() is some(redirected) {
+    (collect_tracks(redirected.reader()), redirected.stat())
+  } else {
+    (collect_tracks(io.stdin()), none)
+  }
+}
+
+fn read_tracks(file: cli.FileOrDash) -> (List<Track>, io.Stat?) {
+  read_fixes(file) catch failure {
     fail BadInput {
       message: match failure {
         io.Error(e) => "{e.unquoted()}"
@@ -94,13 +105,13 @@ fn read_tracks(file: cli.FileOrDash) -> List<Track> {
   }
 }
 
-type Output { folder: Path, inputs: List<Path> }
+type Output { folder: Path, inputs: List<io.Stat> }
 
 // Each file is replaced whole. It isn't synced, since it can be made again.
 fn Output.save(self, name: Str, write: fn(fn([u8]) fails io.Error) fails io.Error) {
   path: Path = "{@folder}/{name}"
-  for input in @inputs {
-    if io.is_same_file(input, path) { fail BadInput { message: "{name} would replace an input" } }
+  if io.stat(path) is some(existing) and @inputs.any(input => input.is_same_file(existing)) {
+    fail BadInput { message: "{name} would replace an input" }
   }
 
   io.save_with(path, durable: false, fill: write)
@@ -117,11 +128,11 @@ fn Output.save_map(self, range_map: RangeMap, plan: Plan) {
 fn map(plan_file: cli.File, fixes_file: cli.FileOrDash, options: MapOptions) {
   if options.threads is some(threads) { cores.at_most(threads) }
   plan = read_plan(plan_file)
-  all_tracks = read_tracks(fixes_file)
+  (all_tracks, fixes_stat) = read_tracks(fixes_file)
   herds = survey.screen_herds(all_tracks, plan)
 
-  var output = Output { folder: options.out.path(), inputs: [plan_file.path()] }
-  if fixes_file.path() is some(path) { output.inputs.push(path) }
+  inputs = [io.stat(plan_file.path()), fixes_stat].filter_map(stat => stat)
+  output = Output { folder: options.out.path(), inputs }
   io.make_folders(output.folder, durable: false)
   output.save("excluded.csv", add => add(report.excluded_csv(herds)))
 
