@@ -235,6 +235,17 @@ test "an output never replaces an input" with scenarios {
   })
 }
 
+test "a run that would replace an input leaves the last run's files alone" with scenarios {
+  with_tool(() => {
+    expect run_command("map plan.json fixes.csv -o maps").exit_code == 0
+    (excluded, seconds) = (saved("excluded.csv"), saved("wet.seconds.asc"))
+    write_file("maps/overlap.csv", "herd,time,x,y\n")
+    expect run_command("map plan.json maps/overlap.csv -o maps")
+      == refused("overlap.csv would replace an input")
+    expect saved("excluded.csv") == excluded and saved("wet.seconds.asc") == seconds
+  })
+}
+
 test "a folder that can't be made ends the run with 3" with scenarios {
   with_tool(() => {
     expect run_command("map plan.json fixes.csv -o fixes.csv").exit_code == 3
