@@ -9,7 +9,7 @@ import ./raster
 import ./report
 import ./rows { Problem }
 import ./simulation
-import ./survey { RangeMap, Summary }
+import ./survey { Herd, RangeMap, Summary }
 import ./tracks { Collector, Piece, Track }
 
 // Estimates where a conservancy's herds spend their time.
@@ -125,14 +125,8 @@ fn Output.save_map(self, range_map: RangeMap, plan: Plan) {
   @save("{season}.svg", add => add(picture.svg(range_map, plan)))
 }
 
-fn map(plan_file: cli.File, fixes_file: cli.FileOrDash, options: MapOptions) {
-  if options.threads is some(threads) { cores.at_most(threads) }
-  plan = read_plan(plan_file)
-  (all_tracks, fixes_stat) = read_tracks(fixes_file)
-  herds = survey.screen_herds(all_tracks, plan)
-
-  inputs = [io.stat(plan_file.path()), fixes_stat].filter_map(stat => stat)
-  output = Output { folder: options.out.path(), inputs }
+// Once anything is written, it's too late to refuse the input.
+fn write_results(output: Output, plan: Plan, herds: [Herd]) fails io.Error {
   io.make_folders(output.folder, durable: false)
   output.save("excluded.csv", add => add(report.excluded_csv(herds)))
 
@@ -144,6 +138,15 @@ fn map(plan_file: cli.File, fixes_file: cli.FileOrDash, options: MapOptions) {
 
   output.save("overlap.csv", add => add(report.overlap_csv(plan, summaries)))
   io.with_stdout(print => print(report.text(plan, herds, summaries)))
+}
+
+fn map(plan_file: cli.File, fixes_file: cli.FileOrDash, options: MapOptions) {
+  if options.threads is some(threads) { cores.at_most(threads) }
+  plan = read_plan(plan_file)
+  (all_tracks, fixes_stat) = read_tracks(fixes_file)
+  inputs = [io.stat(plan_file.path()), fixes_stat].filter_map(stat => stat)
+  output = Output { folder: options.out.path(), inputs }
+  write_results(output, plan, survey.screen_herds(all_tracks, plan))
 }
 
 fn print_simulation(plan_file: cli.File, options: SimulateOptions) {

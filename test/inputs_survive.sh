@@ -1,6 +1,6 @@
 #!/bin/sh
 # Puts an input where each file of a run would be saved, and hands it over in each way that a shell
-# can. The run has to be refused, and the input has to survive.
+# can. The run has to be refused before it saves anything, and the input has to survive.
 set -e
 
 cat > plan.json <<END
@@ -44,5 +44,6 @@ for way in plan-named plan-device fixes-named fixes-linked fixes-device fixes-da
     map "$way" "maps/$name" 2> message || status=$?
     cmp "$input" "maps/$name"
     [ "$status: $(cat message)" = "2: rangemap: $name would replace an input" ]
+    [ "$(ls -A maps)" = "$name" ]
   done
 done
