@@ -4,7 +4,7 @@ import cores
 import io
 import system
 import ./picture
-import ./plan { Plan }
+import ./plan { Plan, all_year }
 import ./raster
 import ./report
 import ./rows { Problem }
@@ -105,30 +105,48 @@ fn read_tracks(file: cli.FileOrDash) -> (List<Track>, io.Stat?) {
   }
 }
 
-type Output { folder: Path, inputs: List<io.Stat> }
+const excluded_name = "excluded.csv"
+const overlap_name = "overlap.csv"
+
+fn map_names(season: Str) -> [Text; 3] {
+  ["{season}.seconds.asc", "{season}.ranges.asc", "{season}.svg"]
+}
+
+type Output { folder: Path }
+
+// Refuses a folder in which any of the plan's files would replace an input.
+fn Output.new(folder: Path, plan: Plan, inputs: [io.Stat]) -> Output {
+  var names: List<Text> = [excluded_name, overlap_name]
+  for season in plan.seasons { names.extend(map_names(season.name)) }
+  names.extend(map_names(all_year))
+
+  for name in names {
+    existing = io.stat("{folder}/{name}") else continue
+    if inputs.any(input => input.is_same_file(existing)) {
+      fail BadInput { message: "{name} would replace an input" }
+    }
+  }
+
+  Output { folder }
+}
 
 // Each file is replaced whole. It isn't synced, since it can be made again.
 fn Output.save(self, name: Str, write: fn(fn([u8]) fails io.Error) fails io.Error) {
-  path: Path = "{@folder}/{name}"
-  if io.stat(path) is some(existing) and @inputs.any(input => input.is_same_file(existing)) {
-    fail BadInput { message: "{name} would replace an input" }
-  }
-
-  io.save_with(path, durable: false, fill: write)
+  io.save_with("{@folder}/{name}", durable: false, fill: write)
 }
 
 fn Output.save_map(self, range_map: RangeMap, plan: Plan) {
-  season = range_map.summary.season
+  [seconds_name, ranges_name, picture_name] = map_names(range_map.summary.season)
   cells = range_map.usage.cells
-  @save("{season}.seconds.asc", add => raster.seconds(plan.map, cells, add))
-  @save("{season}.ranges.asc", add => raster.classes(plan.map, cells, range_map.ranges, add))
-  @save("{season}.svg", add => add(picture.svg(range_map, plan)))
+  @save(seconds_name, add => raster.seconds(plan.map, cells, add))
+  @save(ranges_name, add => raster.classes(plan.map, cells, range_map.ranges, add))
+  @save(picture_name, add => add(picture.svg(range_map, plan)))
 }
 
 // Once anything is written, it's too late to refuse the input.
 fn write_results(output: Output, plan: Plan, herds: [Herd]) fails io.Error {
   io.make_folders(output.folder, durable: false)
-  output.save("excluded.csv", add => add(report.excluded_csv(herds)))
+  output.save(excluded_name, add => add(report.excluded_csv(herds)))
 
   var summaries = List<Summary>()
   survey.each_map(plan, herds, range_map => {
@@ -136,7 +154,7 @@ fn write_results(output: Output, plan: Plan, herds: [Herd]) fails io.Error {
     summaries.push(range_map.summary)
   })
 
-  output.save("overlap.csv", add => add(report.overlap_csv(plan, summaries)))
+  output.save(overlap_name, add => add(report.overlap_csv(plan, summaries)))
   io.with_stdout(print => print(report.text(plan, herds, summaries)))
 }
 
@@ -145,7 +163,7 @@ fn map(plan_file: cli.File, fixes_file: cli.FileOrDash, options: MapOptions) {
   plan = read_plan(plan_file)
   (all_tracks, fixes_stat) = read_tracks(fixes_file)
   inputs = [io.stat(plan_file.path()), fixes_stat].filter_map(stat => stat)
-  output = Output { folder: options.out.path(), inputs }
+  output = Output(options.out.path(), plan, inputs)
   write_results(output, plan, survey.screen_herds(all_tracks, plan))
 }
 
