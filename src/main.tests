@@ -95,6 +95,14 @@ test "the picture has the ranges, the zones and a scale" with scenarios {
   })
 }
 
+test "a character that XML forbids doesn't reach the picture" with scenarios {
+  with_tool(() => {
+    write_file("plan.json", small_plan.replace("Dam", each(`Dam\ufffe`, `Dam\uffff`)))
+    expect run_command("map plan.json fixes.csv -o maps").exit_code == 0
+    expect saved("dry.svg").contains(">Dam\u{fffd}<")
+  })
+}
+
 // The herd rests for 7, 2 and 1 hours in three cells, and all in the wet season.
 test "the plan's own shares and each of its zones are reported, and an empty season has none"
     with scenarios {
