@@ -141,5 +141,5 @@ pub fn svg(map: RangeMap, plan: Plan) -> Text {
     </svg>
 
     """
-  page.text()
+  page.xml()
 }
