@@ -23,3 +23,8 @@ test "a simulated year has both kinds of bad gap, and most of it is accepted" {
   expect herd.excluded.any(listed => listed.reason == :too_fast)
   expect 330 * 86_400 < herd.accepted_seconds < 366 * 86_400
 }
+
+test "a collar that reports every 90 days gives fixes" {
+  expect simulated(Settings { herds: 1, years: 5, every_minutes: 90 * 1440, seed: 1 })
+    .contains("herd-1,")
+}
