@@ -28,3 +28,13 @@ test "a collar that reports every 90 days gives fixes" {
   expect simulated(Settings { herds: 1, years: 5, every_minutes: 90 * 1440, seed: 1 })
     .contains("herd-1,")
 }
+
+// Outages and misses should cost about one fix in twenty.
+test "most of the scheduled fixes arrive, however far apart they are" {
+  days = 1 << each(0..=20)
+  per_herd = Int(366).ceil_div(days)
+  herds = Int(2000).ceil_div(per_herd)
+  settings = Settings { herds: u32(herds), years: 1, every_minutes: u32(1440 * days), seed: days }
+  arrived = simulated(settings).count("\n") - 1
+  expect 0.92 < F64(arrived) / F64(herds * per_herd) < 0.98
+}
