@@ -24,6 +24,7 @@ const wild_fix_chance = 0.0005
 const wild_fix_distance = 60_000.0
 const mean_time_between_outages = 90.0 * day
 const longest_outage = 4 * 86_400
+const mean_outage = longest_outage / 2
 
 // The last of these years has to have four digits.
 pub type Years = Int where 1 <= it <= 9999 - first_year
@@ -98,7 +99,9 @@ fn roam<E>(
     }
 
     place = place.toward(goal, F64(step)).scattered((variance_rate * F64(step)).sqrt(), edit rng)
-    if happens_within(step, mean_time_between_outages, edit rng) {
+
+    // An outage that began early in a long step is over by now.
+    if happens_within(min(step, mean_outage), mean_time_between_outages, edit rng) {
       silent_until = now + rng.below(longest_outage)
     }
 
