@@ -142,3 +142,12 @@ test "each season's cells are what a plain version makes of the same fixes" (see
   expect maps[2].usage.cells
     == List.filled_by(100, at => expected[0].cells[at] + expected[1].cells[at])
 }
+
+test "a second fix a few seconds after each doesn't shrink the ranges" {
+  var rng = random.new(1)
+  fixes = List.filled_by(300, n => fix(3000 * n, rng.between(400, 600), rng.between(400, 600)))
+  pairs = fixes.flat_map(first => List.filled_by(2, n => Fix { ..first, time: first.time + 5 * n }))
+  plan = Plan { ..reserve, map: Grid { ..reserve.map, cell_meters: 25, columns: 40, rows: 40 } }
+  cells = [fixes, pairs].map(track => maps_of([track], plan)[0].summary.whole.wider_cells)
+  expect 0.97 < F64(cells[1]) / F64(cells[0]) < 1.03
+}
