@@ -100,3 +100,28 @@ test "the fit copes with no gaps, gaps that don't meet and a herd that stands st
   resting = List.filled_by(3, n => Gap { from: fix(n, 7, 7), to: fix(n + 1, 7, 7) })
   expect fitted(resting, 10.0).variance_rate == 0.0
 }
+
+// Follows a random walk whose rate is 9, in bursts of `count` fixes that are `apart` seconds apart.
+fn bursts(count: Int, apart: Int, pause: Int, fix_error: F64) -> List<Gap> {
+  var rng = random.new(count), time = 0, x = 0.0, y = 0.0, last = fix(0, 0, 0)
+  List.filled_by(400 * count, n => {
+    seconds = if n % count == 0 { pause } else { apart }
+    time += seconds
+    x += rng.normal() * (9.0 * F64(seconds)).sqrt()
+    y += rng.normal() * (9.0 * F64(seconds)).sqrt()
+    next = fix(
+      time,
+      (x + fix_error * rng.normal()).to_int_clamped(),
+      (y + fix_error * rng.normal()).to_int_clamped(),
+    )
+    Gap { from: replace(edit last, next), to: next }
+  })
+}
+
+// The plan's error of 20 m is a guess, and the collar may be better or worse. Screening drops the
+// gaps in a burst whose errors make them too fast.
+test "the fit finds the rate of a random walk, however its fixes are bunched" {
+  all = bursts(each(1, 2, 3, 12), each(1, 5, 60), each(3600, 14_400), each(3.0, 20.0, 25.0))
+  accepted = all.filter(gap => gap.meters() <= 4.0 * F64(gap.seconds()))
+  expect 4.5 < fitted(accepted, 20.0).variance_rate < 13.5
+}
