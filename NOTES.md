@@ -21,7 +21,9 @@
 - A gap that's exactly at a limit is accepted. One that breaks both is listed as too long.
 - A wild fix costs the gap on each side of it. Its neighbors aren't joined up.
 - One unreadable row refuses the whole file, with its line number, before anything is written.
-- A fix's error is the same all along a bridge, so the blur is always widest midway. Horne's formula shrinks it there, which can make a short bridge narrowest midway.
+- A fix's error is the same all along a bridge, so the blur is never wider than it is midway. Horne's formula shrinks it there, which can make a short bridge narrowest midway.
+- A herd's rate of wandering is fitted from fixes at least five minutes apart, unless most of its accepted time is in shorter gaps. Every accepted gap is still mapped.
+- The rate comes from how far each fix is from the line between its neighbors. If fewer than one gap in ten meets the next, it comes from the gaps' lengths, which counts steady travel as wandering.
 - Cells with equal time are in a range or out of it together, so a range may hold more than its share.
 - A season with no time on the map has empty ranges, and its percentages are shown as `-`.
 - A cell is in a zone if its center is, and only a zone's part on the map is measured. Polygons that share a border share no cell. Zones that overlap each count the land in full.

@@ -12,19 +12,7 @@ pub data Motion {
 }
 
 // Sums from which a rate of wandering is worked out.
-type Evidence { variance: F64 = 0.0, exposure: F64 = 0.0 }
-
-// Measures how much a herd wanders, from its accepted gaps in order of time. Where two gaps meet,
-// the fix between them is left out, and compared with where a bridge across both would put it. If
-// no two gaps meet, the lengths of the steps are all there is to go by.
-pub type Fit {
-  fix_error: F64,
-  last: Gap? = none,
-  meetings: Evidence = Evidence {},
-  steps: Evidence = Evidence {},
-}
-
-pub fn Fit.new(fix_error: F64) -> Fit { Fit { fix_error } }
+type Evidence { count: Int = 0, variance: F64 = 0.0, exposure: F64 = 0.0 }
 
 inline fn Evidence.add_meeting(edit self, before: Gap, after: Gap, fix_error: F64) {
   if before.to != after.from or before.seconds() == 0 or after.seconds() == 0 { return }
@@ -34,32 +22,80 @@ inline fn Evidence.add_meeting(edit self, before: Gap, after: Gap, fix_error: F6
   (x, y) = center(both, progress)
   miss = (F64(before.to.place.x) - x).powi(2) + (F64(before.to.place.y) - y).powi(2)
   fix_variance = fix_error.powi(2) * (1.0 + progress.powi(2) + (1.0 - progress).powi(2))
+  @count += 1
   @variance += miss / 2.0 - fix_variance
   @exposure += F64(both.seconds()) * progress * (1.0 - progress)
 }
 
-pub fn Fit.add(edit self, gaps: [Gap]) {
-  if gaps.is_empty() { return }
-  if @last is some(before) { @meetings.add_meeting(before, gaps[0], @fix_error) }
-  for at in 1..gaps.size { @meetings.add_meeting(gaps[at - 1], gaps[at], @fix_error) }
-  @last = gaps[gaps.size - 1]
+inline fn Evidence.add_step(edit self, gap: Gap, fix_error: F64) {
+  @count += 1
+  @variance += F64(gap.from.place.squared_distance(gap.to.place)) / 2.0 - 2.0 * fix_error.powi(2)
+  @exposure += F64(gap.seconds())
+}
 
-  if @meetings.exposure == 0.0 {
-    for gap in gaps {
-      @steps.variance += gap.meters().powi(2) / 2.0 - 2.0 * @fix_error.powi(2)
-      @steps.exposure += F64(gap.seconds())
+// Where two gaps meet, the fix between them is left out, and compared with where a bridge across
+// both would put it. If few gaps meet, the lengths of the steps are all there is to go by.
+type Sample { last: Gap? = none, meetings: Evidence = Evidence {}, steps: Evidence = Evidence {} }
+
+const most_steps_per_meeting = 10
+
+inline fn Sample.add(edit self, gap: Gap, fix_error: F64) {
+  if @last is some(before) { @meetings.add_meeting(before, gap, fix_error) }
+  @steps.add_step(gap, fix_error)
+  @last = gap
+}
+
+fn Sample.variance_rate(self) -> F64 {
+  few_meet = @steps.count > most_steps_per_meeting * @meetings.count
+  Evidence { variance, exposure, .. } = if few_meet { @steps } else { @meetings }
+
+  // The fixes' own error may explain all the movement, and more.
+  if variance > 0.0 { variance / exposure } else { 0.0 }
+}
+
+// Fixes that are closer together than this are a burst.
+const burst_seconds = 300
+
+// Measures how much a herd wanders, from its accepted gaps in order of time. Within a burst, the
+// fixes' errors hide the wandering. So unless bursts have most of the time, their fixes are
+// thinned.
+pub type Fit {
+  fix_error: F64,
+  full: Sample = Sample {},
+  thinned: Sample = Sample {},
+  joined: Gap? = none,  // The latest gaps, while together they're too short for `thinned`.
+  seconds_in_bursts: Int = 0,
+  other_seconds: Int = 0,
+}
+
+pub fn Fit.new(fix_error: F64) -> Fit { Fit { fix_error } }
+
+pub fn Fit.add(edit self, gaps: [Gap]) {
+  for gap in gaps {
+    @full.add(gap, @fix_error)
+    if gap.seconds() < burst_seconds {
+      @seconds_in_bursts += gap.seconds()
+    } else {
+      @other_seconds += gap.seconds()
+    }
+
+    joined = if @joined.take() is some(before) and before.to == gap.from {
+      Gap { from: before.from, to: gap.to }
+    } else {
+      gap
+    }
+
+    if joined.seconds() < burst_seconds {
+      @joined = joined
+    } else {
+      @thinned.add(joined, @fix_error)
     }
   }
 }
 
 pub fn Fit.motion(self) -> Motion {
-  Evidence { variance, exposure } = if @meetings.exposure == 0.0 { @steps } else { @meetings }
-
-  // The fixes' own error may explain all the movement, and more.
-  Motion {
-    fix_error: @fix_error,
-    variance_rate: if variance > 0.0 { variance / exposure } else { 0.0 },
-  }
+  sample = if @seconds_in_bursts > @other_seconds { @full } else { @thinned }
+  Motion { fix_error: @fix_error, variance_rate: sample.variance_rate() }
 }
 
 // Progress runs from 0 at a gap's first fix to 1 at its second.

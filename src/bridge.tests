@@ -125,3 +125,16 @@ test "the fit finds the rate of a random walk, however its fixes are bunched" {
   accepted = all.filter(gap => gap.meters() <= 4.0 * F64(gap.seconds()))
   expect 4.5 < fitted(accepted, 20.0).variance_rate < 13.5
 }
+
+test "one meeting doesn't decide the rate of many gaps that don't meet" {
+  apart = List.filled_by(98, n => Gap { from: fix(900 * n, 0, 0), to: fix(900 * n + 600, 0, 600) })
+  rest =
+    List.filled_by(2, n => Gap { from: fix(600 * n - 1800, 0, 0), to: fix(600 * n - 1200, 0, 0) })
+  expect 290.0 < fitted(rest + apart, 10.0).variance_rate < 300.0
+}
+
+test "a track that's all close fixes is fitted from every one" {
+  zigzag = List.filled_by(3, n => fix(60 * n, 0, 100 * (n % 2)))
+  gaps = List.filled_by(2, n => Gap { from: zigzag[n], to: zigzag[n + 1] })
+  expect fitted(gaps, 10.0).variance_rate == (5000.0 - 150.0) / 30.0
+}
