@@ -159,6 +159,11 @@ fn write_results(output: Output, plan: Plan, herds: [Herd]) fails io.Error {
 }
 
 fn map(plan_file: cli.File, fixes_file: cli.FileOrDash, options: MapOptions) {
+  // No output would show that the limit was ignored.
+  claim before read_tracks(_) {
+    if options.threads is some(limit) { system.Threads.at_most(limit) called }
+  }
+
   if options.threads is some(threads) { cores.at_most(threads) }
   plan = read_plan(plan_file)
   (all_tracks, fixes_stat) = read_tracks(fixes_file)

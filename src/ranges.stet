@@ -13,6 +13,12 @@ pub spec fn seconds_held(cells: [Int], least: Int) -> Int {
   cells.sum(seconds => if seconds >= least { seconds } else { 0 })
 }
 
+// The cells that are drawn and counted as a range are those whose share is proved.
+pub proof fn range_has_the_seconds_held(range: Range, cells: [Int]) {
+  claim cells.sum(seconds => if range.includes(seconds) { seconds } else { 0 })
+    == seconds_held(cells, range.least_seconds)
+}
+
 pub spec fn holds_share(cells: [Int], least: Int, percent: Int) -> Bool {
   seconds_held(cells, least) * 100 >= cells.sum() * percent
 }
