@@ -66,7 +66,8 @@ The proofs follow each second from a herd's fixes as far as the painting. They s
 - **Slices.** A leg's slices add up to its time, and a small tile's canvas is given all the time of its job's legs. Every second that a canvas is given reaches the painting once. The queue makes the same blurs as the plain code that works out the time off the map.
 - **Blurs.** As blur.stet defines them, a blur's cells and its time off the edges add up to its seconds, and no cell's share is negative. So do a whole leg's.
 - **Adding up.** Each second in a painted patch goes to a cell or is counted as off the map. The seconds on and off the map in a season's summary are those of its map.
-- **Ranges.** A core range lies inside the wider range. The cells at or above each range's cutoff hold at least the plan's share of the time on the map. If the map has any time, a cutoff one second higher wouldn't.
+- **Ranges.** A core range lies inside the wider range. A range is the cells at or above its cutoff, and they hold at least the plan's share of the time on the map. If the map has any time, a cutoff one second higher wouldn't.
+- **Threads.** The limit from `--threads` is passed to the runtime before the fixes are read.
 
 **Checked on every run:** since the painting isn't proved, each map's cells and the time off its edges have to add up to the accepted time exactly, or the program stops before that map is saved. It's proved that the check is made, and that a season's map is checked against the accepted seconds that passed in its months. The time off the edges is worked out separately, and not as the remainder. The check can't see a second that's in the wrong cell.
 
@@ -75,8 +76,9 @@ The proofs follow each second from a herd's fixes as far as the painting. They s
 - A tile has room for the blurs that it's given. A leg that's too large for a small tile reaches every large one that it touches, with all the slices that matter there, and its time off the map is counted once.
 - Every batch and job is run, and the year's map is the sum of the seasons'. Whole surveys match a plain version that has no blocks, tiles, threads or vectors.
 - 1, 2, 3 and 8 threads write the same bytes.
-- The blurs follow the bridge's formula, and the fit finds a random walk's rate.
+- The blurs follow the bridge's formula, and the fit finds a random walk's rate, even from fixes in bursts.
 - Each zone gets the right cells, and areas are counted correctly.
+- No output replaces an input.
 - Reading the input and giving each row to its herd, writing the tables and files, including the list of excluded gaps, and the simulator.
 
 The scripts in test/ run the built program with the vector instructions of the machine that they're on, and no others.
