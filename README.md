@@ -16,7 +16,7 @@
 | overlap.csv | Each zone's overlap with each season's ranges, in square meters and seconds |
 | excluded.csv | Each gap that was too long or too fast |
 
-It exits with 2 for bad input, and with 3 if the output couldn't be written.
+It exits with 2 for bad input, with 3 if the output couldn't be written, and with 141 if it prints to a closed pipe. Files are replaced one at a time, so a run that didn't finish can leave new files beside old ones. Run it again before you use them.
 
 ## Input
 **Fixes** are a CSV file, or `-` for standard input, with rows in any order. Positions are meters in a flat projection such as UTM, and not degrees. Other columns are ignored.
