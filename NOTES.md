@@ -1,7 +1,6 @@
 # Notes
 
 ## Open questions
-- **Is one rate of wandering enough for a herd?** It's an average over the whole track. A few wild fixes that are within the speed limit can double it. Bursts of over five minutes in which the herd hardly moves can bring it to 0, which makes each bridge as narrow as a fix and can halve the ranges. The plan could set the rate instead, or the report could show it.
 - **Should a zone count parts of cells?** It has the cells whose centers are in it. So a water point that's smaller than a cell may have none, and show no overlap even inside a core range.
 
 ## Rules that must always hold
@@ -11,6 +10,7 @@
 4. A core range always lies inside the wider range.
 5. A range holds at least its share of the time, and takes the busiest land first and no more of it than it needs.
 6. Each second counts in the season in which it passed.
+7. Each herd is mapped with the rate that the plan gives it, or else with its own fitted rate, and that's the rate shown. A rate never changes which gaps are accepted.
 
 ## Other rules
 - By default the core range holds 50% of the time on the map, and the wider range 95%. Time off the map doesn't count, so a map that's too small understates the ranges.
@@ -26,6 +26,9 @@
 - A fix's error is the same all along a bridge, so the blur is never wider than it is midway. Horne's formula shrinks it there, which can make a short bridge narrowest midway.
 - A herd's rate of wandering is fitted from fixes at least five minutes apart, unless most of its accepted time is in shorter gaps. Every accepted gap is still mapped.
 - The rate comes from how far each fix is from the line between its neighbors. If fewer than one gap in ten meets the next, it comes from the gaps' lengths, which counts steady travel as wandering.
+- A fitted rate is rounded only where it's shown. A herd with no accepted time shows `-`, even if the plan gives it a rate.
+- A name in the plan's `herds` isn't trimmed. A `wander_rate` is read by its value, as `max_speed_kmh` is, so `45.150` and `"45.15"` are both 45.15.
+- `simulate` makes no use of `herds`, but it refuses a plan with a bad rate or a repeated name, as it does any bad plan.
 - Cells with equal time are in a range or out of it together, so a range may hold more than its share.
 - A season with no time on the map has empty ranges, and its percentages are shown as `-`.
 - A cell is in a zone if its center is, and only a zone's part on the map is measured. Polygons that share a border share no cell. Zones that overlap each count the land in full.
