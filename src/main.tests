@@ -281,3 +281,49 @@ test "simulated fixes can be mapped" with scenarios {
     expect result.exit_code == 0 and result.stdout.contains("herd-1")
   })
 }
+
+// A square map with its corner at the origin and one season, followed by any other settings.
+fn square_plan(side: Int, cell_meters: Int, settings: [Str] = []) -> Text {
+  """
+    \{
+      "map": \{"west": 0, "south": 0, "cell_meters": {cell_meters}, "columns": {side}, "rows": {side}},
+      "seasons": [\{"name": "year", "months": [1, 2, 3, 4, 5, 6, 7, 8, 9, 10, 11, 12]}]
+      {settings.map(setting => ", {setting}").join("")}
+    }
+    """
+}
+
+fn run_map(plan_json: Str, fixes: Str) -> CommandResult {
+  write_file("plan.json", plan_json)
+  run_command("map plan.json - -o maps", input: "herd,time,x,y\n{fixes}")
+}
+
+// Its fitted rate is (600² / 2 - 1.5 × 20²) / 1800.
+const there_and_back = """
+  oryx,2024-03-01T00:00:00Z,50000,50000
+  oryx,2024-03-01T01:00:00Z,50600,50000
+  oryx,2024-03-01T02:00:00Z,50000,50000
+  """
+
+test "each herd that has accepted time shows its rate" with scenarios {
+  fixes = """
+    {there_and_back}
+    zebra,2024-03-01T00:00:00Z,50000,50000
+    zebra,2024-03-01T01:00:00Z,50000,50000
+    eland,2024-03-01T00:00:00Z,50000,50000
+    """
+  with_tool(() => {
+    expect run_map(square_plan(1, 100_000), fixes).stdout == """
+      Herd       Fixes  Gaps too long  Gaps too fast  Excluded s  Accepted s  Rate m²/s
+      eland          1              0              0           0           0          -
+      oryx           3              0              0           0       7,200      99.67
+      zebra          2              0              0           0       3,600       0.00
+      all herds      6              0              0           0      10,800          -
+
+      Season    On map s  Off map s  Total s  50% core km²  95% range km²
+      year        10,800          0   10,800      10000.00       10000.00
+      all-year    10,800          0   10,800      10000.00       10000.00
+
+      """
+  })
+}
