@@ -327,3 +327,35 @@ test "each herd that has accepted time shows its rate" with scenarios {
       """
   })
 }
+
+// The variance of the year's time north and south of the map's middle, in square meters.
+fn variance_northward(cell_meters: Int) -> F64 {
+  by_row = saved("year.seconds.asc").lines()[5..].map(line => {
+    line.words().map(word => word.to_float() else panic("a cell is a number")).sum()
+  })
+
+  var moment = 0.0
+  for row, seconds in by_row {
+    moment += seconds * (F64((2 * row + 1 - by_row.size) * cell_meters) / 2.0).powi(2)
+  }
+
+  moment / by_row.sum()
+}
+
+type Stride = Int where 0 <= it <= 400
+
+// The herd goes east and back, so only its bridges' width takes it north or south. Over a gap of T
+// seconds their variance averages error² + rate × T / 6, to which the cells add their side² / 12.
+test "the map is as wide as the rate that's shown makes it" (stride: Stride) with scenarios {
+  fixes = """
+    oryx,2024-03-01T00:00:00Z,800,1000
+    oryx,2024-03-01T04:00:00Z,{800 + stride},1000
+    oryx,2024-03-01T08:00:00Z,800,1000
+    """
+  with_tool(() => {
+    row = run_map(square_plan(50, 40), fixes).stdout.lines()[1].words().list()
+    rate = row.get(6)?.to_float() else panic("no rate is shown")
+    expected = 400.0 + rate * 14_400.0 / 6.0 + 1600.0 / 12.0
+    expect 0.95 < variance_northward(40) / expected < 1.05
+  })
+}
