@@ -44,10 +44,10 @@ test "a small survey gives the report that was worked out by hand" with scenario
     result = run_command("map plan.json {arguments} -o maps", input: small_fixes)
     expect result.exit_code == 0 and result.stderr == ""
     expect result.stdout == """
-      Herd       Fixes  Gaps too long  Gaps too fast  Excluded s  Accepted s
-      eland          2              0              0           0         600
-      zebra          5              1              1      86,460      36,000
-      all herds      7              1              1      86,460      36,600
+      Herd       Fixes  Gaps too long  Gaps too fast  Excluded s  Accepted s  Rate m²/s
+      eland          2              0              0           0         600       0.00
+      zebra          5              1              1      86,460      36,000       0.00
+      all herds      7              1              1      86,460      36,600          -
 
       Season    On map s  Off map s  Total s  50% core km²  95% range km²
       wet         21,600        600   22,200          1.00           1.00
@@ -129,9 +129,9 @@ test "the plan's own shares and each of its zones are reported, and an empty sea
     )
 
     expect run_command("map plan.json fixes.csv -o maps").stdout == """
-      Herd       Fixes  Gaps too long  Gaps too fast  Excluded s  Accepted s
-      kudu           6              2              0     140,400      36,000
-      all herds      6              2              0     140,400      36,000
+      Herd       Fixes  Gaps too long  Gaps too fast  Excluded s  Accepted s  Rate m²/s
+      kudu           6              2              0     140,400      36,000       0.00
+      all herds      6              2              0     140,400      36,000          -
 
       Season    On map s  Off map s  Total s  60% core km²  80% range km²
       wet         36,000          0   36,000          1.00           2.00
@@ -192,7 +192,7 @@ test "every herd's excluded gaps are listed in order, however many blocks they'r
   with_tool(() => {
     report = run_command("map plan.json - -o maps", input: fixes).stdout
     expect report.lines()[3]
-      == "all herds    602            300            300  10,818,300           0"
+      == "all herds    602            300            300  10,818,300           0          -"
     expect saved("excluded.csv") == listed.replace(".000Z", "Z")
   })
 }

@@ -14,14 +14,17 @@ pub fn text(plan: Plan, herds: [Herd], summaries: [Summary]) -> Text {
 
 fn herd_table(herds: [Herd]) -> Text {
   var rows: List<List<Text>> = [
-    ["Herd", "Fixes", "Gaps too long", "Gaps too fast", "Excluded s", "Accepted s"],
+    ["Herd", "Fixes", "Gaps too long", "Gaps too fast", "Excluded s", "Accepted s", "Rate m²/s"],
   ]
-  for at, herd in herds { rows.push(herd_row(herd.name, herds[at..at + 1])) }
-  rows.push(herd_row("all herds", herds))
+  for at, herd in herds {
+    rows.push(herd_row(herd.name, herds[at..at + 1], wander_rate(herd)))
+  }
+
+  rows.push(herd_row("all herds", herds, "-"))
   lay_out(rows, name_columns: 1)
 }
 
-fn herd_row(label: Str, herds: [Herd]) -> List<Text> {
+fn herd_row(label: Str, herds: [Herd], rate: Str) -> List<Text> {
   [
     label,
     herds.sum(herd => herd.fix_count).with_commas(),
@@ -29,7 +32,12 @@ fn herd_row(label: Str, herds: [Herd]) -> List<Text> {
     count_excluded(herds, :too_fast).with_commas(),
     herds.sum(herd => herd.excluded.sum(listed => listed.gap.seconds())).with_commas(),
     herds.sum(herd => herd.accepted_seconds).with_commas(),
+    rate,
   ]
+}
+
+fn wander_rate(herd: Herd) -> Text {
+  if herd.accepted_seconds == 0 { "-" } else { herd.motion.variance_rate.to_fixed(2) }
 }
 
 fn count_excluded(herds: [Herd], reason: Reason) -> Int {

@@ -22,7 +22,7 @@ pub type Herd {
   pub readonly fix_count: Int,
   pub readonly accepted_seconds: Int,
   pub readonly excluded: List<Exclusion>,
-  motion: Motion,
+  pub readonly motion: Motion,
   blocks: [Block],
   stretches: List<Stretch>,
   block_of_stretch: List<Int>,
