@@ -359,3 +359,66 @@ test "the map is as wide as the rate that's shown makes it" (stride: Stride) wit
     expect 0.95 < variance_northward(40) / expected < 1.05
   })
 }
+
+fn rate_setting(herd: Str, rate: Str) -> Text {
+  """
+    "herds": [\{"name": "{herd}", "wander_rate": {rate}}]
+    """
+}
+
+test "a herd that stands still is spread by the plan's rate" with scenarios {
+  fixes = "zebra,2024-03-01T00:00:00Z,4500,4500\nzebra,2024-03-01T04:00:00Z,4500,4500"
+  with_tool(() => {
+    expect run_map(square_plan(9, 1000, [rate_setting("zebra", "45.15")]), fixes).stdout == """
+      Herd       Fixes  Gaps too long  Gaps too fast  Excluded s  Accepted s  Rate m²/s
+      zebra          2              0              0           0      14,400      45.15
+      all herds      2              0              0           0      14,400          -
+
+      Season    On map s  Off map s  Total s  50% core km²  95% range km²
+      year        14,400          0   14,400          1.00           5.00
+      all-year    14,400          0   14,400          1.00           5.00
+
+      """
+  })
+}
+
+test "a rate of 0 replaces the fitted one, for that exact name, and accepts the same gaps"
+    with scenarios {
+  fixes = """
+    {there_and_back}
+    {there_and_back.replace("oryx", "Oryx")}
+    oryx,2024-03-01T03:00:00Z,90000,50000
+    """
+  with_tool(() => {
+    expect run_map(square_plan(1, 100_000, [rate_setting("oryx", "0")]), fixes).stdout == """
+      Herd       Fixes  Gaps too long  Gaps too fast  Excluded s  Accepted s  Rate m²/s
+      Oryx           3              0              0           0       7,200      99.67
+      oryx           4              0              1       3,600       7,200       0.00
+      all herds      7              0              1       3,600      14,400          -
+
+      Season    On map s  Off map s  Total s  50% core km²  95% range km²
+      year        14,400          0   14,400      10000.00       10000.00
+      all-year    14,400          0   14,400      10000.00       10000.00
+
+      """
+  })
+}
+
+test "the plan's rate is shown without commas, and only if a bridge uses it" with scenarios {
+  largest = square_plan(1, 100_000, [rate_setting("oryx", "10000")])
+  too_long = "oryx,2024-03-01T00:00:00Z,0,0\noryx,2024-03-09T00:00:00Z,0,0"
+  with_tool(() => {
+    expect run_map(largest, there_and_back).stdout.lines()[1].ends_with(" 7,200   10000.00")
+    expect run_map(largest, too_long).stdout.lines()[1].ends_with(" 0          -")
+  })
+}
+
+test "simulate makes no use of the plan's rates" with scenarios {
+  command = "simulate plan.json --herds 1 --years 1 --every-minutes 6000"
+  with_tool(() => {
+    write_file("plan.json", square_plan(9, 1000))
+    without = run_command(command)
+    write_file("plan.json", square_plan(9, 1000, [rate_setting(each("herd-1", "oryx"), "900")]))
+    expect without.exit_code == 0 and run_command(command) == without
+  })
+}

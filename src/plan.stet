@@ -1,6 +1,8 @@
-// The conservancy's plan: its map, its seasons, its proposed zones and which gaps it trusts.
+// The conservancy's plan: its map, its seasons, its proposed zones, which gaps it trusts and any
+// rates of wandering that it knows.
 import json { Json }
 import time
+import ./bridge { Motion }
 import ./gaps { Limits }
 import ./ground { Grid, max_meters }
 import ./ranges { Percent }
@@ -13,6 +15,7 @@ pub data Plan {
   map: Grid,
   seasons: Seasons,
   zones: List<Zone> = [],
+  herds: HerdRates = [],
   max_gap_minutes: Minutes = 720,
   max_speed_kmh: KilometersPerHour = 15,
   fix_error_meters: Meters = 20,
@@ -58,6 +61,12 @@ fn is_file_stem(name: Str) -> Bool {
   not name.is_empty() and name.bytes.all(byte => byte is 'a'..='z' | '0'..='9' | '-')
 }
 
+pub data HerdRate { name: Text, wander_rate: SquareMetersPerSecond }
+pub type SquareMetersPerSecond = Decimal(2) where 0 <= it <= 10_000
+
+pub type HerdRates = List<HerdRate>
+  where Set.of(it.map(herd => herd.name)).size == it.size, "must all have different names"
+
 Plan is Json
 
 // A misspelled setting is refused, and not left at its default.
@@ -68,4 +77,20 @@ pub fn Plan.limits(self) -> Limits {
   claim result.max_meters_per_hour == @max_speed_kmh.units  // Those are thousandths.
 
   Limits { max_seconds: u32(@max_gap_minutes * 60), max_meters_per_hour: @max_speed_kmh.units }
+}
+
+pub fn Plan.motion_of(self, herd: Str, fitted: Motion) -> Motion {
+  claim identical(result.fix_error, fitted.fix_error)
+  claim @allows_rate(herd, result.variance_rate)
+  claim if every listed in @herds { listed.name != herd } { identical(result, fitted) }
+
+  given = @herds.first_where(listed => listed.name == herd) else return fitted
+  Motion { ..fitted, variance_rate: F64(given.wander_rate.units) / 100.0 }
+}
+
+// If the plan gives the herd a rate, it's this one. The plan's units are hundredths.
+pub spec fn Plan.allows_rate(self, herd: Str, rate: F64) -> Bool {
+  every listed in @herds {
+    if listed.name == herd { identical(rate, F64(listed.wander_rate.units) / 100.0) }
+  }
 }

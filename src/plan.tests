@@ -30,3 +30,20 @@ test "a misspelled setting, or a core that's wider than the wider range, is refu
   expect refusal(`"max_speed_kmh": 15`, `"core_percent": 96`)
     .contains("can't be above wider_percent")
 }
+
+fn refusal_of_herds(entries: Str) -> Text {
+  refusal(`"zones"`, `"herds": [` + entries + `], "zones"`)
+}
+
+test refusal_of_herds {
+  ""                                       => "accepted"
+  `{"name": "a", "wander_rate": 0}, {"name": "A", "wander_rate": 0}` => "accepted"
+  `{"name": "a", "wander_rate": 0}, {"name": "a", "wander_rate": 0}` => `"herds": must all have different names`
+  `{"name": "a", "wander_rate": 10000}`    => "accepted"
+  `{"name": "a", "wander_rate": 10000.01}` => `"herds[0].wander_rate": must be 0 to 10000`
+  `{"name": "a", "wander_rate": -0.01}`    => `"herds[0].wander_rate": must be 0 to 10000`
+  `{"name": "a", "wander_rate": 45.151}`   => `"herds[0].wander_rate": must have at most 2 digits after the point`
+  `{"name": "a", "wander_rate": null}`     => `"herds[0].wander_rate": is null`
+  `{"name": "a"}`                          => `"herds[0].wander_rate": is needed`
+  `{"wander_rate": 1}`                     => `"herds[0].name": is needed`
+}

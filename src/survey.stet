@@ -55,6 +55,7 @@ pub spec fn Herd.is_screening_of(self, track: Track, limits: Limits) -> Bool {
 
 fn Herd.new(track: Track, plan: Plan) -> Herd {
   claim result.is_screening_of(track, plan.limits())
+  claim plan.allows_rate(result.name, result.motion.variance_rate)
 
   // The seconds from the first fix to the last, and no others, are each mapped once or listed once.
   spec first = first_time(track.fixes())
@@ -113,7 +114,7 @@ fn Herd.new(track: Track, plan: Plan) -> Herd {
     fix_count: packed.fix_count(track.blocks),
     accepted_seconds,
     excluded,
-    motion: fit.motion(),
+    motion: plan.motion_of(track.herd, fit.motion()),
     blocks: track.blocks,
     stretches,
     block_of_stretch,
@@ -124,6 +125,7 @@ fn Herd.new(track: Track, plan: Plan) -> Herd {
 pub fn screen_herds(tracks: [Track], plan: Plan) -> List<Herd> {
   claim result.size == tracks.size
   claim every at, herd in result { herd.is_screening_of(tracks[at], plan.limits()) }
+  claim every herd in result { plan.allows_rate(herd.name, herd.motion.variance_rate) }
 
   parallel.map(tracks, track => Herd(track, plan))
 }

@@ -6,6 +6,7 @@ import ./gaps { Fix, Instant }
 import ./ground { Coordinate, Point }
 import ./legs { Leg }
 import ./plain
+import ./plan { HerdRate, SquareMetersPerSecond }
 
 const reserve = Plan {
   map: Grid { west: 0, south: 0, cell_meters: 100, columns: 10, rows: 10 },
@@ -20,7 +21,8 @@ const reserve = Plan {
 fn fix(time: Instant, x: Coordinate, y: Coordinate) -> Fix { Fix { time, place: Point { x, y } } }
 
 fn maps_of(fixes_by_herd: [List<Fix>], plan: Plan = reserve) -> List<RangeMap> {
-  tracks = fixes_by_herd.map(fixes => Track("oryx", packed.pack(fixes)))
+  tracks =
+    List.filled_by(fixes_by_herd.size, at => Track("herd-{at}", packed.pack(fixes_by_herd[at])))
   var maps = List<RangeMap>()
   each_map(plan, screen_herds(tracks, plan), map => maps.push(map))
   maps
@@ -94,20 +96,25 @@ test "no map is made whose total is a second out" {
 
 // Works from a herd's fixes, with no blocks, stretches or tiles. Returns its blurs before and after
 // the new year.
-fn plain_blurs(fixes: [Fix]) -> (List<Blur>, List<Blur>) {
+fn plain_blurs(fixes: [Fix], given: SquareMetersPerSecond?) -> (List<Blur>, List<Blur>) {
   accepted = List
     .filled_by(fixes.size - 1, at => Gap { from: fixes[at], to: fixes[at + 1] })
     .filter(gap => gap.meters() <= F64(gap.seconds()) <= 3600.0)
   var fit = Fit(12.0), before = List<Blur>(), after = List<Blur>()
   fit.add(accepted)
+  var motion = fit.motion()
+  if given is some(rate) {
+    motion.variance_rate = "{rate}".to_float() else panic("it's a number")
+  }
+
   for gap in accepted {
     (start, end) = (gap.from.time, gap.to.time)
     if start < 0 {
-      fit.motion().spread(Leg { gap, start, end: min(end, 0) }, reserve.map, edit before)
+      motion.spread(Leg { gap, start, end: min(end, 0) }, reserve.map, edit before)
     }
 
     if end > 0 {
-      fit.motion().spread(Leg { gap, start: max(start, 0), end }, reserve.map, edit after)
+      motion.spread(Leg { gap, start: max(start, 0), end }, reserve.map, edit after)
     }
   }
 
@@ -127,20 +134,33 @@ fn any_walk(count: Int, stride: Int, edit rng: Rng) -> List<Fix> {
 
 // A map's total can't show a second that's in the wrong cell, or a herd that's given another's
 // rate.
-test "each season's cells are what a plain version makes of the same fixes" (seed: u32) {
+fn check_against_plain(seed: u32, rates: [SquareMetersPerSecond?; 2]) {
   var rng = random.new(seed)
   herds = [any_walk(packed.max_fixes + rng.below(40), 40, edit rng), any_walk(30, 250, edit rng)]
-  blurs = herds.map(fixes => plain_blurs(fixes))
+  blurs = List.filled_by(2, at => plain_blurs(herds[at], rates[at]))
   (dry, wet) = (blurs.flat_map(both => both.0), blurs.flat_map(both => both.1))
   expected = [wet, dry].map(season => Usage {
     cells: plain.cells(reserve.map, season),
     off_map: season.sum(one => one.seconds_off(reserve.map)),
   })
 
-  maps = maps_of(herds, Plan { ..reserve, fix_error_meters: 12 })
+  var listed = List<HerdRate>()
+  for at, rate in reverse rates {
+    if rate is some(wander_rate) { listed.push(HerdRate { name: "herd-{at}", wander_rate }) }
+  }
+
+  maps = maps_of(herds, Plan { ..reserve, herds: listed, fix_error_meters: 12 })
   expect maps[0].usage == expected[0] and maps[1].usage == expected[1]
   expect maps[2].usage.cells
     == List.filled_by(100, at => expected[0].cells[at] + expected[1].cells[at])
+}
+
+test "each season's cells are what a plain version makes of the same fixes" (seed: u32) {
+  check_against_plain(seed, [none, none])
+}
+
+test "a rate in the plan replaces that herd's alone, in every season" {
+  check_against_plain(1, [each(none, 0, 45.15), each(none, 0, 0.01, 10_000)])
 }
 
 test "a second fix a few seconds after each doesn't shrink the ranges" {
