@@ -105,6 +105,18 @@ fn read_tracks(file: cli.FileOrDash) -> (List<Track>, io.Stat?) {
   }
 }
 
+// A misspelled name would leave its herd with the fitted rate.
+fn check_herd_names(plan: Plan, all_tracks: [Track]) {
+  claim succeeds == every herd in plan.herds { all_tracks.any(track => track.herd == herd.name) }
+
+  tracked = Set.of(all_tracks.map(track => track.herd))
+  if plan.herds.first_where(herd => not tracked.has(herd.name)) is some(unknown) {
+    fail BadInput {
+      message: "the plan gives a rate to \"{unknown.name}\", but no fix has that herd",
+    }
+  }
+}
+
 const excluded_name = "excluded.csv"
 const overlap_name = "overlap.csv"
 
@@ -164,9 +176,12 @@ fn map(plan_file: cli.File, fixes_file: cli.FileOrDash, options: MapOptions) {
     if options.threads is some(limit) { system.Threads.at_most(limit) called }
   }
 
+  claim before write_results(_, _, _) { check_herd_names returned _ }
+
   if options.threads is some(threads) { cores.at_most(threads) }
   plan = read_plan(plan_file)
   (all_tracks, fixes_stat) = read_tracks(fixes_file)
+  check_herd_names(plan, all_tracks)
   inputs = [io.stat(plan_file.path()), fixes_stat].filter_map(stat => stat)
   output = Output(options.out.path(), plan, inputs)
   write_results(output, plan, survey.screen_herds(all_tracks, plan))

@@ -413,6 +413,23 @@ test "the plan's rate is shown without commas, and only if a bridge uses it" wit
   })
 }
 
+test "a bad rate, a repeated name or an unknown herd is refused before anything is written"
+    with scenarios {
+  twice = `"herds": [{"name": "oryx", "wander_rate": 1}, {"name": "oryx", "wander_rate": 1}]`
+  with_tool(() => {
+    for name in ["Oryx", "oryx ", ""] {
+      expect run_map(square_plan(1, 100_000, [rate_setting(name, "45")]), there_and_back)
+        == refused("the plan gives a rate to \"{name}\", but no fix has that herd")
+    }
+
+    expect run_map(square_plan(1, 100_000, [rate_setting("oryx", "10000.01")]), there_and_back)
+      == refused(`plan.json: "herds[0].wander_rate": must be 0 to 10000`)
+    expect run_map(square_plan(1, 100_000, [twice]), there_and_back)
+      == refused(`plan.json: "herds": must all have different names`)
+    expect read_file("maps/excluded.csv") is none
+  })
+}
+
 test "simulate makes no use of the plan's rates" with scenarios {
   command = "simulate plan.json --herds 1 --years 1 --every-minutes 6000"
   with_tool(() => {
