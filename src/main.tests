@@ -439,3 +439,38 @@ test "simulate makes no use of the plan's rates" with scenarios {
     expect without.exit_code == 0 and run_command(command) == without
   })
 }
+
+fn circle_zone(name: Str, x: Int, y: Int, radius: Int) -> Text {
+  """
+    \{"name": "{name}", "shape": \{"circle": \{"center": [{x}, {y}], "radius_meters": {radius}}}}
+    """
+}
+
+// Nine cells, with fixes so exact that a resting herd stays in one.
+fn plan_with_zones(cell_meters: Int, zones: [Text]) -> Text {
+  square_plan(3, cell_meters, [`"fix_error_meters": 1`, `"zones": [` + zones.join(", ") + "]"])
+}
+
+fn rest(herd: Str, x: Int, y: Int, length: Duration) -> Text {
+  "{herd},{Moment.epoch()},{x},{y}\n{herd},{Moment.epoch() + length},{x},{y}\n"
+}
+
+fn printed_zones(result: CommandResult) -> Str {
+  result.stdout.split_text("\n\n").get(2) else panic("there's no table of zones")
+}
+
+test "a small water point overlaps the core range that it's in" with scenarios {
+  zones = [circle_zone("Trough", 100, 100, 70), circle_zone("Well", 200, 200, 70)]
+  with_tool(() => {
+    result = run_map(plan_with_zones(100, zones), rest("oryx", 150, 150, 1h))
+    expect result.exit_code == 0 and result.stderr == ""
+    expect printed_zones(result) == """
+      Zone    Season    Zone km²  Core km²  Of core  Range km²  Of range  Of time
+      Trough  year          0.01      0.01   100.0%       0.01    100.0%   100.0%
+      Trough  all-year      0.01      0.01   100.0%       0.01    100.0%   100.0%
+      Well    year          0.01      0.00     0.0%       0.00      0.0%     0.0%
+      Well    all-year      0.01      0.00     0.0%       0.00      0.0%     0.0%
+
+      """
+  })
+}
