@@ -199,6 +199,11 @@ fn RangeMap.new(season: Str, take usage: Usage, accepted_seconds: Int, plan: Pla
   claim result.summary.season == season and result.usage == old usage
   claim result.has_total(accepted_seconds)
   claim result.ranges.are_smallest_for(result.usage.cells, plan.core_percent, plan.wider_percent)
+  claim result.summary.zones.size == plan.zones.size and every at, zone in plan.zones {
+    if zone.is_centered_in(result.ranges.core, plan.map, result.usage.cells) {
+      result.summary.zones[at].core_cells > 0
+    }
+  }
 
   check_total(usage, accepted_seconds)
   found = ranges.find(usage.cells, plan.core_percent, plan.wider_percent)

@@ -4,7 +4,7 @@
 // number, so no test depends on rounding.
 import json { Json }
 import ./ground { Coordinate, Grid, max_meters }
-import ./ranges { Ranges }
+import ./ranges { Range, Ranges }
 
 pub data Zone { name: Name, shape: Shape }
 
@@ -91,7 +91,28 @@ pub fn Tally.of_map(cells: [Int], ranges: Ranges) -> Tally {
   tally
 }
 
+// A cell holds its west and south edges, but not its east and north ones.
+spec fn Shape.is_centered_in(self, grid: Grid, column: Int, row: Int) -> Bool {
+  (west, south) = (grid.west + column * grid.cell_meters, grid.south + row * grid.cell_meters)
+  self is :circle(circle)
+    and west <= circle.center.0 < west + grid.cell_meters
+    and south <= circle.center.1 < south + grid.cell_meters
+}
+
+pub spec fn Zone.is_centered_in(self, range: Range, grid: Grid, cells: [Int]) -> Bool {
+  any row in 0..grid.rows {
+    any column in 0..grid.columns {
+      @shape.is_centered_in(grid, column, row)
+        and cells.get(row * grid.columns + column) is some(seconds)
+        and range.includes(seconds)
+    }
+  }
+}
+
 pub fn Tally.of_zone(zone: Zone, grid: Grid, cells: [Int], ranges: Ranges) -> Tally {
+  // A water point in a core range never looks clear of it, however small it is.
+  claim if zone.is_centered_in(ranges.core, grid, cells) { result.core_cells > 0 }
+
   var tally = Tally {}
   for span in zone.shape.spans(grid) {
     tally.add(cells.chunk(span.row, grid.columns)[span.first..span.end], ranges)
