@@ -1,7 +1,7 @@
 # Notes
 
 ## Open questions
-- **Should a zone count parts of cells?** It has the cells whose centers are in it. So a water point that's smaller than a cell may have none, and show no overlap even inside a core range.
+There are none.
 
 ## Rules that must always hold
 1. No time is lost or made up: the seconds on the map and off its edges add up to the accepted tracking time exactly.
@@ -11,6 +11,7 @@
 5. A range holds at least its share of the time, and takes the busiest land first and no more of it than it needs.
 6. Each second counts in the season in which it passed.
 7. Each herd is mapped with the rate that the plan gives it, or else with its own fitted rate, and that's the rate shown. A rate never changes which gaps are accepted.
+8. A circle whose center is in a core range always shows some overlap with it.
 
 ## Other rules
 - By default the core range holds 50% of the time on the map, and the wider range 95%. Time off the map doesn't count, so a map that's too small understates the ranges.
@@ -31,7 +32,7 @@
 - `simulate` makes no use of `herds`, but it refuses a plan with a bad rate or a repeated name, as it does any bad plan.
 - Cells with equal time are in a range or out of it together, so a range may hold more than its share.
 - A season with no time on the map has empty ranges, and its percentages are shown as `-`.
-- A cell is in a zone if its center is, and only a zone's part on the map is measured. Polygons that share a border share no cell. Zones that overlap each count the land in full.
+- A cell is in a zone if its center is. A circle also has the cell that holds its own center, and a cell holds its west and south edges but not its east and north ones. Only a zone's part on the map is measured. Polygons that share a border share no cell. Zones that overlap each count the land in full.
 - Output files are replaced one at a time. Each is replaced whole, and never if it's an input, whether that's named or redirected with `<`. Such a run is refused before anything is written. The file behind a pipe can't be known. Other files in the folder are left alone, even those of a season that has been renamed.
 - The picture of a map with a side of over 900 cells is drawn from a sample of them, so it can miss a very small range. Its numbers are from all of them, and the grids have every cell.
 - Simulated fixes start on January 1, 2020.

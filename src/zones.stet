@@ -1,4 +1,5 @@
-// Proposed zones, and how much of each range they cover. A cell is in a zone if its center is.
+// Proposed zones, and how much of each range they cover. A cell is in a zone if its center is, and
+// a circle also has the cell that holds its own center.
 //
 // The geometry is in half meters from the map's corner. That puts each cell's center on a whole
 // number, so no test depends on rounding.
@@ -20,6 +21,10 @@ pub Zone is Json
 
 // The cells of one row, from column `first` up to `end`.
 pub data Span { row: Int, first: Int, end: Int }
+
+fn Span.contains(self, other: Span) -> Bool {
+  @row == other.row and @first <= other.first and other.end <= @end
+}
 
 fn half_meters(grid: Grid, corner: Corner) -> (Int, Int) {
   (2 * (corner.0 - grid.west), 2 * (corner.1 - grid.south))
@@ -56,13 +61,40 @@ fn columns_before(grid: Grid, x: Int) -> Int {
   (x - grid.cell_meters).ceil_div(2 * grid.cell_meters).clamp(0, grid.columns)
 }
 
+// A cell holds its west and south edges, but not its east and north ones.
+spec fn Shape.is_centered_in(self, grid: Grid, column: Int, row: Int) -> Bool {
+  (west, south) = (grid.west + column * grid.cell_meters, grid.south + row * grid.cell_meters)
+  self is :circle(circle)
+    and west <= circle.center.0 < west + grid.cell_meters
+    and south <= circle.center.1 < south + grid.cell_meters
+}
+
+fn Circle.center_cell(self, grid: Grid) -> Span? {
+  column = (@center.0 - grid.west).floor_div(grid.cell_meters)
+  row = (@center.1 - grid.south).floor_div(grid.cell_meters)
+  if not (0 <= column < grid.columns and 0 <= row < grid.rows) { return none }
+  Span { row, first: column, end: column + 1 }
+}
+
 pub fn Shape.spans(self, grid: Grid) -> List<Span> {
+  claim every row in 0..grid.rows {
+    every column in 0..grid.columns {
+      if @is_centered_in(grid, column, row) {
+        result.any(span => span.row == row and span.first <= column < span.end)
+      }
+    }
+  }
+
   var spans = List<Span>()
   for row in 0..grid.rows {
     for pair in @crossings(grid, (2 * row + 1) * grid.cell_meters).chunks(2) {
       (first, end) = (columns_before(grid, pair[0]), columns_before(grid, pair[1]))
       if first < end { spans.push(Span { row, first, end }) }
     }
+  }
+
+  if self is :circle(circle) and circle.center_cell(grid) is some(cell) {
+    if not spans.any(span => span.contains(cell)) { spans.push(cell) }
   }
 
   spans
@@ -91,20 +123,15 @@ pub fn Tally.of_map(cells: [Int], ranges: Ranges) -> Tally {
   tally
 }
 
-// A cell holds its west and south edges, but not its east and north ones.
-spec fn Shape.is_centered_in(self, grid: Grid, column: Int, row: Int) -> Bool {
-  (west, south) = (grid.west + column * grid.cell_meters, grid.south + row * grid.cell_meters)
-  self is :circle(circle)
-    and west <= circle.center.0 < west + grid.cell_meters
-    and south <= circle.center.1 < south + grid.cell_meters
+spec fn has_cell(range: Range, cells: [Int], at: Int) -> Bool {
+  0 <= at < cells.size and range.includes(cells[at])
 }
 
 pub spec fn Zone.is_centered_in(self, range: Range, grid: Grid, cells: [Int]) -> Bool {
   any row in 0..grid.rows {
     any column in 0..grid.columns {
       @shape.is_centered_in(grid, column, row)
-        and cells.get(row * grid.columns + column) is some(seconds)
-        and range.includes(seconds)
+        and has_cell(range, cells, row * grid.columns + column)
     }
   }
 }
@@ -114,7 +141,14 @@ pub fn Tally.of_zone(zone: Zone, grid: Grid, cells: [Int], ranges: Ranges) -> Ta
   claim if zone.is_centered_in(ranges.core, grid, cells) { result.core_cells > 0 }
 
   var tally = Tally {}
-  for span in zone.shape.spans(grid) {
+  spans = zone.shape.spans(grid)
+  for at, span in spans {
+    invariant tally.core_cells > 0 or every done in spans[..at] {
+      every column in done.first..done.end {
+        not has_cell(ranges.core, cells, done.row * grid.columns + column)
+      }
+    }
+
     tally.add(cells.chunk(span.row, grid.columns)[span.first..span.end], ranges)
   }
 

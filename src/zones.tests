@@ -30,9 +30,20 @@ test "a polygon has the cells that a ray test finds" (points: [(Near, Near); 6])
   expect centers_in(:polygon(corners)) == all_centers().filter(((x, y)) => is_inside(corners, x, y))
 }
 
-test "a circle has the cells within its radius" (east: Near, north: Near, radius: Radius) {
+fn check_circle(east: Near, north: Near, radius: Radius) {
   expect centers_in(:circle(Circle { center: (east, north), radius_meters: radius }))
-    == all_centers().filter(((x, y)) => (x - east).pow(2) + (y - north).pow(2) <= radius.pow(2))
+    == all_centers().filter(((x, y)) => {
+      holds_center = x - 1 <= east < x + 1 and y - 1 <= north < y + 1
+      holds_center or (x - east).pow(2) + (y - north).pow(2) <= radius.pow(2)
+    })
+}
+
+test "a circle has the cells within its radius" (east: Near, north: Near, radius: Radius) {
+  check_circle(east, north, radius)
+}
+
+test "the smallest circle has the cell that holds its center, if that's on the map" {
+  check_circle(each(-6..15), each(0..17), 1)
 }
 
 test "zones that share a border share no cell, and miss none" (bottom: Near, top: Near) {
