@@ -474,3 +474,29 @@ test "a small water point overlaps the core range that it's in" with scenarios {
       """
   })
 }
+
+fn no_cell_warning(zone: Str) -> Text { "rangemap: the zone \"{zone}\" has no cell on the map\n" }
+
+test "a zone that has no cell is named, and has no percentages" with scenarios {
+  lane = `{"name": "Lane", "shape": {"polygon": [[10, 0], [40, 0], [40, 300], [10, 300]]}}`
+  zones: List<Text> = [lane, circle_zone("Dam", -1, 150, 30)]
+  with_tool(() => {
+    result = run_map(plan_with_zones(100, zones), rest("oryx", 50, 150, 1h))
+    expect printed_zones(result) == """
+      Zone  Season    Zone km²  Core km²  Of core  Range km²  Of range  Of time
+      Lane  year          0.00      0.00        -       0.00         -        -
+      Lane  all-year      0.00      0.00        -       0.00         -        -
+      Dam   year          0.00      0.00        -       0.00         -        -
+      Dam   all-year      0.00      0.00        -       0.00         -        -
+
+      """
+    expect result.exit_code == 0
+    expect result.stderr == no_cell_warning("Lane") + no_cell_warning("Dam")
+    expect saved("overlap.csv").lines()[1..] == [
+      "Lane,year,0,0,10000,0,10000,0,3600",
+      "Lane,all-year,0,0,10000,0,10000,0,3600",
+      "Dam,year,0,0,10000,0,10000,0,3600",
+      "Dam,all-year,0,0,10000,0,10000,0,3600",
+    ]
+  })
+}
