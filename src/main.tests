@@ -500,3 +500,35 @@ test "a zone that has no cell is named, and has no percentages" with scenarios {
     ]
   })
 }
+
+type NearMap = Int where -100 <= it <= 400
+type Reach = Int where 1 <= it <= 150
+type Site { x: NearMap, y: NearMap, reach: Reach, is_round: Bool }
+
+fn Site.zone(self, name: Str) -> Text {
+  if @is_round { return circle_zone(name, @x, @y, @reach) }
+  corners = "[{@x}, {@y}], [{@x + @reach}, {@y}], [{@x}, {@y + @reach}]"
+  """
+    \{"name": "{name}", "shape": \{"polygon": [{corners}]}}
+    """
+}
+
+test "each zone is either measured or named as having no cell" (sites: [Site; 4]) with scenarios {
+  zones = List.filled_by(4, at => sites[at].zone("site-{at}"))
+  with_tool(() => {
+    result = run_map(plan_with_zones(100, zones), rest("oryx", 50, 50, 1h))
+    (shown, exact) = (printed_zones(result).lines(), saved("overlap.csv").lines())
+    var warnings = ""
+    for at in 1..=8 {
+      row = shown[at].words().list()
+      has_no_cell = exact[at].split(',').get(2) == "0"
+      for column in [4, 6, 7] {
+        expect if has_no_cell { row[column] == "-" } else { row[column].ends_with("%") }
+      }
+
+      if has_no_cell and row[1] == "year" { warnings.add(no_cell_warning(row[0])) }
+    }
+
+    expect result.exit_code == 0 and result.stderr == warnings
+  })
+}
