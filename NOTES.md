@@ -33,6 +33,7 @@ There are none.
 - Cells with equal time are in a range or out of it together, so a range may hold more than its share.
 - A season with no time on the map has empty ranges, and its percentages are shown as `-`.
 - A cell is in a zone if its center is. A circle also has the cell that holds its own center, and a cell holds its west and south edges but not its east and north ones. Only a zone's part on the map is measured. Polygons that share a border share no cell. Zones that overlap each count the land in full.
+- Zones with no cell are named after the files are saved, and before the tables are printed.
 - Output files are replaced one at a time. Each is replaced whole, and never if it's an input, whether that's named or redirected with `<`. Such a run is refused before anything is written. The file behind a pipe can't be known. Other files in the folder are left alone, even those of a season that has been renamed.
 - The picture of a map with a side of over 900 cells is drawn from a sample of them, so it can miss a very small range. Its numbers are from all of them, and the grids have every cell.
 - Simulated fixes start on January 1, 2020.

@@ -38,6 +38,11 @@ It exits with 2 for bad input, with 3 if the output couldn't be written, and wit
 
 Time is counted in whole seconds, so choose cells that are large enough to get many of them. Otherwise the ranges are speckled.
 
+### Small zones
+A zone has the cells whose centers are in it, and a circle also has the cell that holds its own center, if that's on the map. So a small water point is measured as one whole cell.
+
+A zone that has no cell, such as a thin lane or one off the map, shows `-` for its percentages and is named on standard error. The run still exits with 0, and the zone keeps its rows in overlap.csv.
+
 ## How it works
 1. The file is read in pieces on all cores (src/rows.stet, bare_rows.stet), and each fix is kept in about five bytes (packed.stet, bit_fields.stet).
 2. Gaps are screened (gaps.stet) and cut at the ends of months (legs.stet). A gap's part in one month is a leg, and legs are read back from the packed fixes when they're needed (routes.stet).

@@ -155,6 +155,15 @@ fn Output.save_map(self, range_map: RangeMap, plan: Plan) {
   @save(picture_name, add => add(picture.svg(range_map, plan)))
 }
 
+// Any season's summary will do, since a zone has the same cells in each.
+fn warn_of_empty_zones(plan: Plan, summary: Summary) {
+  for at, zone in plan.zones {
+    if summary.zones[at].cells == 0 {
+      Log.line("rangemap: the zone \"{system.unquoted_line(zone.name)}\" has no cell on the map")
+    }
+  }
+}
+
 // Once anything is written, it's too late to refuse the input.
 fn write_results(output: Output, plan: Plan, herds: [Herd]) fails io.Error {
   io.make_folders(output.folder, durable: false)
@@ -167,6 +176,7 @@ fn write_results(output: Output, plan: Plan, herds: [Herd]) fails io.Error {
   })
 
   output.save(overlap_name, add => add(report.overlap_csv(plan, summaries)))
+  warn_of_empty_zones(plan, summaries[0])
   io.with_stdout(print => print(report.text(plan, herds, summaries)))
 }
 

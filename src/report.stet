@@ -5,6 +5,7 @@ import ./gaps { Reason }
 import ./ground { Grid }
 import ./plan { Plan }
 import ./survey { Herd, Summary }
+import ./zones { Tally }
 
 pub fn text(plan: Plan, herds: [Herd], summaries: [Summary]) -> Text {
   var tables: List<Text> = [herd_table(herds), season_table(plan, summaries)]
@@ -75,21 +76,29 @@ fn zone_table(plan: Plan, summaries: [Summary]) -> Text {
   ]
   for at, zone in plan.zones {
     for summary in summaries {
-      (inside, whole) = (summary.zones[at], summary.whole)
-      rows.push([
-        zone.name,
-        summary.season,
-        square_kilometers(plan.map, inside.cells),
-        square_kilometers(plan.map, inside.core_cells),
-        percent(inside.core_cells, whole.core_cells),
-        square_kilometers(plan.map, inside.wider_cells),
-        percent(inside.wider_cells, whole.wider_cells),
-        percent(inside.seconds, whole.seconds),
-      ])
+      rows.push(zone_row(zone.name, summary.zones[at], summary, plan.map))
     }
   }
 
   lay_out(rows, name_columns: 2)
+}
+
+fn zone_row(name: Str, inside: Tally, summary: Summary, grid: Grid) -> List<Text> {
+  [
+    name,
+    summary.season,
+    square_kilometers(grid, inside.cells),
+    square_kilometers(grid, inside.core_cells),
+    share(inside, summary.whole, tally => tally.core_cells),
+    square_kilometers(grid, inside.wider_cells),
+    share(inside, summary.whole, tally => tally.wider_cells),
+    share(inside, summary.whole, tally => tally.seconds),
+  ]
+}
+
+// A zone with no cell wasn't measured, so it mustn't look clear.
+fn share(inside: Tally, whole: Tally, amount: fn(Tally) -> Int) -> Text {
+  if inside.cells == 0 { "-" } else { percent(amount(inside), amount(whole)) }
 }
 
 // Names are aligned left, and the numbers after them right.
