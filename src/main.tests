@@ -532,3 +532,29 @@ test "each zone is either measured or named as having no cell" (sites: [Site; 4]
     expect result.exit_code == 0 and result.stderr == warnings
   })
 }
+
+test "an area or a share that's too small for its digits isn't shown as zero" with scenarios {
+  zones = [circle_zone("Trough", 60, 60, 5), circle_zone("Well", 110, 110, 5)]
+  fixes = rest("oryx", 75, 75, 10h) + rest("zebra", 125, 125, 10s)
+  with_tool(() => {
+    expect run_map(plan_with_zones(50, zones), fixes).stdout == """
+      Herd       Fixes  Gaps too long  Gaps too fast  Excluded s  Accepted s  Rate m²/s
+      oryx           2              0              0           0      36,000       0.00
+      zebra          2              0              0           0          10       0.00
+      all herds      4              0              0           0      36,010          -
+
+      Season    On map s  Off map s  Total s  50% core km²  95% range km²
+      year        36,010          0   36,010         <0.01          <0.01
+      all-year    36,010          0   36,010         <0.01          <0.01
+
+      Zone    Season    Zone km²  Core km²  Of core  Range km²  Of range  Of time
+      Trough  year         <0.01     <0.01   100.0%      <0.01    100.0%   100.0%
+      Trough  all-year     <0.01     <0.01   100.0%      <0.01    100.0%   100.0%
+      Well    year         <0.01      0.00     0.0%       0.00      0.0%    <0.1%
+      Well    all-year     <0.01      0.00     0.0%       0.00      0.0%    <0.1%
+
+      """
+    expect saved("year.svg").contains(">Core range (50%): &lt;0.01 km²<")
+    expect saved("year.svg").contains(">Wider range (95%): &lt;0.01 km²<")
+  })
+}
