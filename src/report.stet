@@ -84,6 +84,9 @@ fn zone_table(plan: Plan, summaries: [Summary]) -> Text {
 }
 
 fn zone_row(name: Str, inside: Tally, summary: Summary, grid: Grid) -> List<Text> {
+  // A zone that overlaps the core range never looks clear of it.
+  claim if inside.core_cells > 0 { result[3] != "0.00" and result[4] != "0.0%" }
+
   [
     name,
     summary.season,
@@ -109,10 +112,14 @@ fn lay_out(rows: [List<Text>], name_columns: Int) -> Text {
 }
 
 pub fn square_kilometers(grid: Grid, cell_count: Int) -> Text {
+  claim if cell_count > 0 { result != "0.00" }
+
   (F64(grid.square_meters(cell_count)) / 1e6).to_fixed(2)
 }
 
 fn percent(part: Int, whole: Int) -> Text {
+  claim if part > 0 { result != "0.0%" }
+
   if whole == 0 { "-" } else { "{(100.0 * F64(part) / F64(whole)).to_fixed(1)}%" }
 }
 
