@@ -43,6 +43,8 @@ A zone has the cells whose centers are in it, and a circle also has the cell tha
 
 A zone that has no cell, such as a thin lane or one off the map, shows `-` for its percentages and is named on standard error. The run still exits with 0, and the zone keeps its rows in overlap.csv.
 
+In the tables and the pictures' legends, an area or a percentage that's above zero but would round to it is shown as `<0.01` or `<0.1%`.
+
 ## How it works
 1. The file is read in pieces on all cores (src/rows.stet, bare_rows.stet), and each fix is kept in about five bytes (packed.stet, bit_fields.stet).
 2. Gaps are screened (gaps.stet) and cut at the ends of months (legs.stet). A gap's part in one month is a leg, and legs are read back from the packed fixes when they're needed (routes.stet).

@@ -114,13 +114,29 @@ fn lay_out(rows: [List<Text>], name_columns: Int) -> Text {
 pub fn square_kilometers(grid: Grid, cell_count: Int) -> Text {
   claim if cell_count > 0 { result != "0.00" }
 
-  (F64(grid.square_meters(cell_count)) / 1e6).to_fixed(2)
+  shown = (F64(grid.square_meters(cell_count)) / 1e6).to_fixed(2)
+  if cell_count > 0 and shown == "0.00" { "<0.01" } else { shown }
+}
+
+test "an area is rounded, unless that would hide it" {
+  grid = Grid { west: 0, south: 0, cell_meters: 1, columns: 100, rows: 100 }
+  expect [0, 1, 4999, 5000].map(cells => square_kilometers(grid, cells))
+    == ["0.00", "<0.01", "<0.01", "0.01"]
 }
 
 fn percent(part: Int, whole: Int) -> Text {
   claim if part > 0 { result != "0.0%" }
 
-  if whole == 0 { "-" } else { "{(100.0 * F64(part) / F64(whole)).to_fixed(1)}%" }
+  if whole == 0 { return "-" }
+  shown = "{(100.0 * F64(part) / F64(whole)).to_fixed(1)}%"
+  if part > 0 and shown == "0.0%" { "<0.1%" } else { shown }
+}
+
+test percent {
+  0, 0    => "-"
+  0, 2001 => "0.0%"
+  1, 2001 => "<0.1%"
+  1, 2000 => "0.1%"
 }
 
 pub fn excluded_csv(herds: [Herd]) -> Text {
