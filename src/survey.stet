@@ -152,6 +152,9 @@ fn Herd.add_routes(self, season: Season, edit routes: List<Route>) {
         }
   }
 
+  // The herd's time is mapped with the motion that's reported for it.
+  claim every at in (old routes).size..routes.size { identical(routes[at].motion, @motion) }
+
   for at, stretch in @stretches {
     invariant every second: Instant {
       times_among(routes, second)
