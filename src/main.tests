@@ -501,6 +501,13 @@ test "a zone that has no cell is named, and has no percentages" with scenarios {
   })
 }
 
+test "a warning spells a zone's name as the plan does" with scenarios {
+  with_tool(() => {
+    result = run_map(plan_with_zones(100, [circle_zone(`Old \"Ol Ng'arua\"`, -9, -9, 1)]), "")
+    expect result.stderr == no_cell_warning(`Old "Ol Ng'arua"`)
+  })
+}
+
 type NearMap = Int where -100 <= it <= 400
 type Reach = Int where 1 <= it <= 150
 type Site { x: NearMap, y: NearMap, reach: Reach, is_round: Bool }
