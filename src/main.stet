@@ -159,7 +159,8 @@ fn Output.save_map(self, range_map: RangeMap, plan: Plan) {
 fn warn_of_empty_zones(plan: Plan, summary: Summary) {
   for at, zone in plan.zones {
     if summary.zones[at].cells == 0 {
-      Log.line("rangemap: the zone \"{system.unquoted_line(zone.name)}\" has no cell on the map")
+      message = "the zone \"{zone.name}\" has no cell on the map"
+      Log.line("rangemap: {system.unquoted_line(message)}")
     }
   }
 }
