@@ -31,12 +31,24 @@ It exits with 2 for bad input, with 3 if the output couldn't be written, and wit
 | `map` | Its `west` and `south` edges, `cell_meters`, and up to 10,000 `columns` and `rows` | |
 | `seasons` | Each has a `name` and `months`. Every month is in exactly one | |
 | `zones` | Each has a `name` and a `shape`, which is a `polygon` or a `circle` | none |
+| `herds` | Each has a `name` and a `wander_rate`, which replaces that herd's fitted rate | none |
 | `max_gap_minutes` | Longer gaps are excluded | 720 |
 | `max_speed_kmh` | Gaps that are faster in a straight line are excluded | 15 |
 | `fix_error_meters` | The standard deviation of a fix | 20 |
 | `core_percent`, `wider_percent` | The share of the time on the map that each range holds | 50, 95 |
 
 Time is counted in whole seconds, so choose cells that are large enough to get many of them. Otherwise the ranges are speckled.
+
+### Rates of wandering
+A herd's rate sets how wide its bridges are, and is the last column of the herd table. It's fitted from the herd's own fixes, which has two limits. Take one herd's year of four-hourly fixes on the example plan, with a rate of 45.15 m²/s and a core range of 62 km²:
+- **A wild fix that's within the speed limit raises the rate.** Moving one fix by 50 km makes that core about 79 km².
+- **Bursts in which the herd hardly moves lower it,** even to 0, if they last five minutes or more. Repeating each fix five minutes later makes the core 29 km².
+
+If a rate looks wrong beside those of similar herds or other years, give it in the plan. In both cases this brings the core back to 61 or 62 km²:
+
+    "herds": [{"name": "herd-1", "wander_rate": 45.15}]
+
+The rate is in m²/s, from 0 to 10000, with at most two decimals. It's used in every season, and other herds are still fitted. A bad rate, a name that's listed twice or one that no fix has exactly is refused before anything is written. `simulate` makes no use of the list.
 
 ### Small zones
 A zone has the cells whose centers are in it, and a circle also has the cell that holds its own center, if that's on the map. So a small water point is measured as one whole cell.
@@ -48,7 +60,7 @@ In the tables and the pictures' legends, an area or a percentage that's above ze
 ## How it works
 1. The file is read in pieces on all cores (src/rows.stet, bare_rows.stet), and each fix is kept in about five bytes (packed.stet, bit_fields.stet).
 2. Gaps are screened (gaps.stet) and cut at the ends of months (legs.stet). A gap's part in one month is a leg, and legs are read back from the packed fixes when they're needed (routes.stet).
-3. Each is sliced into Gaussian blurs along the line between its fixes (bridge.stet). At a fraction `a` of the way through a gap of `T` seconds, the variance is `error² + rate·T·a·(1 − a)`. Each herd's rate is fitted from its own fixes. Running totals are rounded in place of shares, so no second is lost (blur.stet).
+3. Each is sliced into Gaussian blurs along the line between its fixes (bridge.stet). At a fraction `a` of the way through a gap of `T` seconds, the variance is `error² + rate·T·a·(1 − a)`. Each herd's rate comes from the plan, or else is fitted from its own fixes. Running totals are rounded in place of shares, so no second is lost (blur.stet).
 4. The blurs are sorted into tiles, a gap's at a time. A thread takes a tile, or a part of a crowded one's gaps, and totals it on a canvas of its own (tiles.stet, canvas.stet). That's vector code, which works on 32 blurs at once (queue.stet, group.stet) and gives exactly what blur.stet describes.
 5. The busiest cells make up the ranges (ranges.stet), which are compared with the zones (zones.stet).
 
@@ -69,11 +81,13 @@ The proofs follow each second from a herd's fixes as far as the painting. They s
 - **Tracks.** Packed fixes come back unchanged. A track has each fix that it's given once, in order, and its blocks have each of its gaps once.
 - **Screening.** Over a herd's whole track, every gap that's within both of the plan's limits is accepted. The herd's list of excluded gaps has exactly the others, in order and with the right reasons. Each second from its first fix to its last is accepted once or listed once, so the two times add up to that span.
 - **Seasons.** Every month is in one season. Each accepted second is sent to be mapped once, in the season that has its month in UTC, and no other second is.
+- **Rates.** A herd that the plan lists has the plan's rate, and each herd's time is sent to be mapped with the rate that it has. No results are written if the plan lists a herd that has no track.
 - **Legs.** The legs that are read back have each of those seconds once. In each batch, the small tiles get all their time but that of the legs that are too large for one. Dividing the tiles into jobs loses and repeats nothing.
 - **Slices.** A leg's slices add up to its time, and a small tile's canvas is given all the time of its job's legs. Every second that a canvas is given reaches the painting once. The queue makes the same blurs as the plain code that works out the time off the map.
 - **Blurs.** As blur.stet defines them, a blur's cells and its time off the edges add up to its seconds, and no cell's share is negative. So do a whole leg's.
 - **Adding up.** Each second in a painted patch goes to a cell or is counted as off the map. The seconds on and off the map in a season's summary are those of its map.
 - **Ranges.** A core range lies inside the wider range. A range is the cells at or above its cutoff, and they hold at least the plan's share of the time on the map. If the map has any time, a cutoff one second higher wouldn't.
+- **Water points.** A circle whose center is in a cell of a map's core range is counted as having some of that range. A zone's row never gives such a count as `0.00` or `0.0%`.
 - **Threads.** The limit from `--threads` is passed to the runtime before the fixes are read.
 
 **Checked on every run:** since the painting isn't proved, each map's cells and the time off its edges have to add up to the accepted time exactly, or the program stops before that map is saved. It's proved that the check is made, and that a season's map is checked against the accepted seconds that passed in its months. The time off the edges is worked out separately, and not as the remainder. The check can't see a second that's in the wrong cell.
@@ -84,7 +98,8 @@ The proofs follow each second from a herd's fixes as far as the painting. They s
 - Every batch and job is run, and the year's map is the sum of the seasons'. Whole surveys match a plain version that has no blocks, tiles, threads or vectors.
 - 1, 2, 3 and 8 threads write the same bytes.
 - The blurs follow the bridge's formula, and the fit finds a random walk's rate, even from fixes in bursts.
-- Each zone gets the right cells, and areas are counted correctly.
+- A herd that the plan doesn't list keeps its own fitted rate. The map is painted with the rate that the table shows.
+- Each zone gets the right cells, and areas are counted correctly. A zone with no cell is named, and has no percentages.
 - No output replaces an input.
 - Reading the input and giving each row to its herd, writing the tables and files, including the list of excluded gaps, and the simulator.
 
