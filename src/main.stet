@@ -187,7 +187,7 @@ fn map(plan_file: cli.File, fixes_file: cli.FileOrDash, options: MapOptions) {
     if options.threads is some(limit) { system.Threads.at_most(limit) called }
   }
 
-  claim before write_results(_, _, _) { check_herd_names returned _ }
+  claim before write_results(_, mapped, _) { check_herd_names(plan: mapped) returned _ }
 
   if options.threads is some(threads) { cores.at_most(threads) }
   plan = read_plan(plan_file)
