@@ -9,13 +9,10 @@ sed 's/"cell_meters": 100, .*}/"cell_meters": 50, "columns": 800, "rows": 600}/'
 check() {
   "$PROGRAM" simulate plan.json --herds 5 --years 2 --every-minutes "$1" |
     "$PROGRAM" map plan.json - --out maps > report
-
-  # The herd table had no last column then.
-  actual=$(sed -E '1,7s/ +(Rate .*|[^ ]+)$//' report |
-    cat - maps/all-year.seconds.asc maps/all-year.ranges.asc | cksum)
+  actual=$(cat report maps/all-year.seconds.asc maps/all-year.ranges.asc | cksum)
   echo "every $1 minutes: expected $2, and found $actual"
   [ "$actual" = "$2" ]
 }
 
-check 60 '1279100953 2581799'
-check 240 '554217355 2622735'
+check 60 '2228197011 2581877'
+check 240 '3824270812 2622813'
