@@ -111,8 +111,9 @@ fn check_herd_names(plan: Plan, all_tracks: [Track]) {
 
   tracked = Set.of(all_tracks.map(track => track.herd))
   if plan.herds.first_where(herd => not tracked.has(herd.name)) is some(unknown) {
+    given = if unknown.wander_rate is none { "species" } else { "rate" }
     fail BadInput {
-      message: "the plan gives a rate to \"{unknown.name}\", but no fix has that herd",
+      message: "the plan gives a {given} to \"{unknown.name}\", but no fix has that herd",
     }
   }
 }

@@ -565,3 +565,30 @@ test "an area or a share that's too small for its digits isn't shown as zero" wi
     expect saved("year.svg").contains(">Wider range (95%): &lt;0.01 km²<")
   })
 }
+
+test "species, head and min_tracked_days change nothing in map or simulate" with scenarios {
+  counted = `"min_tracked_days": 365, "herds": [{"name": "oryx", "species": "oryx", "head": 9`
+  (without, with_species) = each(
+    (`"herds": []`, counted + "}]"),
+    (rate_setting("oryx", "5"), counted + `, "wander_rate": 5}]`),
+  )
+  with_tool(() => {
+    results = [without, with_species].map(
+      setting => (
+        run_map(square_plan(60, 1000, [setting]), there_and_back),
+        saved("year.seconds.asc"),
+        run_command("simulate plan.json --herds 1 --years 1 --every-minutes 6000"),
+      )
+    )
+
+    expect results[0] == results[1]
+  })
+}
+
+test "a species for a herd that has no fix is refused" with scenarios {
+  setting = `"herds": [{"name": "Oryx", "species": "oryx", "head": 9}]`
+  with_tool(() => {
+    expect run_map(square_plan(1, 100_000, [setting]), there_and_back)
+      == refused(`the plan gives a species to "Oryx", but no fix has that herd`)
+  })
+}

@@ -1,5 +1,5 @@
-// The conservancy's plan: its map, its seasons, its proposed zones, which gaps it trusts and any
-// rates of wandering that it knows.
+// The conservancy's plan: its map, its seasons, its proposed zones, which gaps it trusts and what
+// it knows of its herds.
 import json { Json }
 import time
 import ./bridge { Motion }
@@ -11,21 +11,26 @@ import ./zones { Zone }
 // The name of the map of all the seasons together.
 pub const all_year = "all-year"
 
+// The name of the maps of all the species together.
+pub const all_species = "all-species"
+
 pub data Plan {
   map: Grid,
   seasons: Seasons,
   zones: List<Zone> = [],
-  herds: HerdRates = [],
+  herds: ListedHerds = [],
   max_gap_minutes: Minutes = 720,
   max_speed_kmh: KilometersPerHour = 15,
   fix_error_meters: Meters = 20,
   core_percent: Percent = 50,
   wider_percent: Percent = 95,
+  min_tracked_days: Days = 7,
 } where core_percent <= wider_percent, "core_percent can't be above wider_percent"
 
 pub type Minutes = Int where 1 <= it <= 50_000_000
 pub type KilometersPerHour = Decimal(3) where 0 <= it <= 1_000_000
 pub type Meters = Int where 1 <= it <= max_meters
+pub type Days = Int where 1 <= it <= 365
 
 pub data Season { name: SeasonName, months: List<time.Month> }
 
@@ -61,13 +66,27 @@ fn is_file_stem(name: Str) -> Bool {
   not name.is_empty() and name.bytes.all(byte => byte is 'a'..='z' | '0'..='9' | '-')
 }
 
-pub data HerdRate { name: Text, wander_rate: SquareMetersPerSecond }
-pub type SquareMetersPerSecond = Decimal(2) where 0 <= it <= 10_000
+pub data ListedHerd {
+  name: Text,
+  wander_rate: SquareMetersPerSecond? = none,
+  species: SpeciesName? = none,
+  head: Head? = none,
+}
+  where (species is none) == (head is none), "needs species and head together",
+    wander_rate is not none or species is not none, "needs wander_rate, or species and head"
 
-pub type HerdRates = List<HerdRate>
+pub type SquareMetersPerSecond = Decimal(2) where 0 <= it <= 10_000
+pub type Head = Int where 1 <= it <= 1_000_000
+
+pub type SpeciesName = Text
+  where is_file_stem(it), "must be lower-case letters, digits and dashes",
+    it != all_species, "can't be all-species, which names their sum"
+
+pub type ListedHerds = List<ListedHerd>
   where Set.of(it.map(herd => herd.name)).size == it.size, "must all have different names"
 
 Plan is Json
+ListedHerd is Json { null_is_none = false }
 
 // A misspelled setting is refused, and not left at its default.
 pub fn Plan.parse(source: [u8]) -> Plan { json.decode_strict<Plan>(source) }
@@ -82,15 +101,19 @@ pub fn Plan.limits(self) -> Limits {
 pub fn Plan.motion_of(self, herd: Str, fitted: Motion) -> Motion {
   claim identical(result.fix_error, fitted.fix_error)
   claim @allows_rate(herd, result.variance_rate)
-  claim if every listed in @herds { listed.name != herd } { identical(result, fitted) }
+  claim if every listed in @herds { listed.name != herd or listed.wander_rate is none } {
+    identical(result, fitted)
+  }
 
-  given = @herds.first_where(listed => listed.name == herd) else return fitted
-  Motion { ..fitted, variance_rate: F64(given.wander_rate.units) / 100.0 }
+  given = @herds.first_where(listed => listed.name == herd)?.wander_rate else return fitted
+  Motion { ..fitted, variance_rate: F64(given.units) / 100.0 }
 }
 
 // If the plan gives the herd a rate, it's this one. The plan's units are hundredths.
 pub spec fn Plan.allows_rate(self, herd: Str, rate: F64) -> Bool {
   every listed in @herds {
-    if listed.name == herd { identical(rate, F64(listed.wander_rate.units) / 100.0) }
+    if listed.name == herd and listed.wander_rate is some(given) {
+      identical(rate, F64(given.units) / 100.0)
+    }
   }
 }

@@ -44,6 +44,31 @@ test refusal_of_herds {
   `{"name": "a", "wander_rate": -0.01}`    => `"herds[0].wander_rate": must be 0 to 10000`
   `{"name": "a", "wander_rate": 45.151}`   => `"herds[0].wander_rate": must have at most 2 digits after the point`
   `{"name": "a", "wander_rate": null}`     => `"herds[0].wander_rate": is null`
-  `{"name": "a"}`                          => `"herds[0].wander_rate": is needed`
+  `{"name": "a"}`                          => `"herds[0]": needs wander_rate, or species and head`
   `{"wander_rate": 1}`                     => `"herds[0].name": is needed`
+}
+
+fn refusal_of_herd(settings: Str) -> Text { refusal_of_herds(`{"name": "a", ` + settings + "}") }
+
+test refusal_of_herd {
+  `"species": "gnu-2", "head": 1`                       => "accepted"
+  `"species": "all-year", "head": 1`                    => "accepted"
+  `"species": "gnu", "head": 1000000, "wander_rate": 0` => "accepted"
+  `"species": "gnu", "head": 1000001`                   => `"herds[0].head": must be 1 to 1000000`
+  `"species": "gnu", "head": 0`                         => `"herds[0].head": must be 1 to 1000000`
+  `"species": "gnu", "head": 1.5`                       => `"herds[0].head": must be a whole number`
+  `"species": "gnu"`                                    => `"herds[0]": needs species and head together`
+  `"head": 1, "wander_rate": 0`                         => `"herds[0]": needs species and head together`
+  `"species": null, "wander_rate": 0`                   => `"herds[0].species": is null`
+  `"species": "Gnu", "head": 1`                         => `"herds[0].species": must be lower-case letters, digits and dashes`
+  `"species": "a.b", "head": 1`                         => `"herds[0].species": must be lower-case letters, digits and dashes`
+  `"species": "", "head": 1`                            => `"herds[0].species": must be lower-case letters, digits and dashes`
+  `"species": "all-species", "head": 1`                 => `"herds[0].species": can't be all-species, which names their sum`
+}
+
+test "min_tracked_days is from 1 to 365, and 7 by default" {
+  expect Plan.parse(example).min_tracked_days == 7
+  expect refusal(`"max_speed_kmh": 15`, `"min_tracked_days": ` + each("1", "365")) == "accepted"
+  expect refusal(`"max_speed_kmh": 15`, `"min_tracked_days": ` + each("0", "366"))
+    == `"min_tracked_days": must be 1 to 365`
 }

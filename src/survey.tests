@@ -6,7 +6,7 @@ import ./gaps { Fix, Instant }
 import ./ground { Coordinate, Point }
 import ./legs { Leg }
 import ./plain
-import ./plan { HerdRate, SquareMetersPerSecond }
+import ./plan { ListedHerd, SquareMetersPerSecond }
 
 const reserve = Plan {
   map: Grid { west: 0, south: 0, cell_meters: 100, columns: 10, rows: 10 },
@@ -144,9 +144,9 @@ fn check_against_plain(seed: u32, rates: [SquareMetersPerSecond?; 2]) {
     off_map: season.sum(one => one.seconds_off(reserve.map)),
   })
 
-  var listed = List<HerdRate>()
+  var listed = List<ListedHerd>()
   for at, rate in reverse rates {
-    if rate is some(wander_rate) { listed.push(HerdRate { name: "herd-{at}", wander_rate }) }
+    if rate is some(wander_rate) { listed.push(ListedHerd { name: "herd-{at}", wander_rate }) }
   }
 
   maps = maps_of(herds, Plan { ..reserve, herds: listed, fix_error_meters: 12 })
