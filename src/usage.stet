@@ -2,6 +2,7 @@
 import ./ground { Grid }
 
 // The seconds in each cell, a row at a time from the south, and those beyond the map's edges.
+// In a map of use, they're animal-seconds.
 pub data Usage { cells: List<Int>, off_map: Int }
 
 pub fn Usage.empty(grid: Grid) -> Usage {
@@ -15,4 +16,24 @@ pub simd fn Usage.add(edit self, other: Usage) {
 
   for at, seconds in other.cells { @cells[at] += seconds }
   @off_map += other.off_map
+}
+
+// Divides an amount among the cells and the land off the map, in proportion to the time spent
+// there. Each remainder is carried to the next cell, so none is lost, and quiet land gets its share
+// even if no one cell's comes to a whole unit.
+pub fn Usage.add_shares(edit self, amount: Int, spent: Usage) {
+  require spent.cells.size == @cells.size, spent.total() > 0
+
+  whole = spent.total()
+  var carry = 0
+  for at, seconds in spent.cells {
+    if seconds == 0 { continue }  // Most cells are empty, and dividing is slow.
+
+    due = i128(amount) * seconds + carry
+    share = due.floor_div(whole)
+    @cells[at] += Int(share)
+    carry = Int(due - share * whole)
+  }
+
+  @off_map += Int((i128(amount) * spent.off_map + carry).floor_div(whole))
 }
