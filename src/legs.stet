@@ -2,7 +2,7 @@
 import time
 import ./gaps { Fix, Gap, Instant }
 
-const seconds_per_day = 86_400
+pub const seconds_per_day = 86_400
 
 // The part of a gap that falls in one month.
 pub data Leg { gap: Gap, start: Instant, end: Instant }

@@ -34,6 +34,9 @@ pub type Days = Int where 1 <= it <= 365
 
 pub data Season { name: SeasonName, months: List<time.Month> }
 
+// A season's length is always that in a year of 365 days, such as 2001.
+pub fn Season.days(self) -> Int { @months.sum(month => time.days_in_month(2001, month)) }
+
 // If a month were in no season or in two, its time would be lost or counted twice.
 pub type Seasons = List<Season>
   where has_each_month_once(it), "must have each month from 1 to 12 exactly once",
@@ -97,6 +100,8 @@ pub fn Plan.limits(self) -> Limits {
 
   Limits { max_seconds: u32(@max_gap_minutes * 60), max_meters_per_hour: @max_speed_kmh.units }
 }
+
+pub fn Plan.total_head(self) -> Int { @herds.sum(listed => listed.head else 0) }
 
 pub fn Plan.motion_of(self, herd: Str, fitted: Motion) -> Motion {
   claim identical(result.fix_error, fitted.fix_error)

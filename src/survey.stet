@@ -187,6 +187,19 @@ fn routes_in(season: Season, herds: [Herd]) -> List<Route> {
   routes
 }
 
+pub fn Herd.seconds_in(self, season: Season) -> Int {
+  @stretches.sum(stretch => if season.months.has(stretch.month) { stretch.seconds() } else { 0 })
+}
+
+// What the season's map would have if this were the only herd.
+pub fn Herd.usage_in(self, season: Season, grid: Grid) -> Usage {
+  var routes = List<Route>()
+  @add_routes(season, edit routes)
+  usage = tiles.total(grid, routes)
+  check_total(usage, @seconds_in(season))
+  usage
+}
+
 // `zones` is in the plan's order.
 pub data Summary { season: Text, off_map: Int, whole: Tally, zones: List<Tally> }
 
@@ -198,9 +211,10 @@ pub type RangeMap {
   // What's reported is what's on the map.
   claim @summary.whole.seconds == @usage.cells.sum() and @summary.off_map == @usage.off_map
 
-fn RangeMap.new(season: Str, take usage: Usage, accepted_seconds: Int, plan: Plan) -> RangeMap {
+// `total` is the accepted time, or for a map of use, the animal-seconds that were tracked.
+pub fn RangeMap.new(season: Str, take usage: Usage, total: Int, plan: Plan) -> RangeMap {
   claim result.summary.season == season and result.usage == old usage
-  claim result.has_total(accepted_seconds)
+  claim result.has_total(total)
   claim result.ranges.are_smallest_for(result.usage.cells, plan.core_percent, plan.wider_percent)
   claim result.summary.zones.size == plan.zones.size and every at, zone in plan.zones {
     if zone.is_centered_in(result.ranges.core, plan.map, result.usage.cells) {
@@ -208,7 +222,7 @@ fn RangeMap.new(season: Str, take usage: Usage, accepted_seconds: Int, plan: Pla
     }
   }
 
-  check_total(usage, accepted_seconds)
+  check_total(usage, total)
   found = ranges.find(usage.cells, plan.core_percent, plan.wider_percent)
   whole = Tally.of_map(usage.cells, found)
   zones = parallel.map(plan.zones, zone => Tally.of_zone(zone, plan.map, usage.cells, found))

@@ -1,0 +1,103 @@
+// Weighs each herd by its head, and not by how long it was tracked, to map each species' use of the
+// land in animal-seconds.
+import ./legs { seconds_per_day }
+import ./plan { Head, Plan, Season, all_species, all_year }
+import ./survey { Herd, RangeMap, Summary }
+import ./usage { Usage }
+
+type Member { species: Str, head: Head, herd: read Herd }
+
+// The species are in order of first mention.
+fn members_by_species(plan: Plan, herds: [Herd]) -> Map<Text, List<Member>> {
+  var positions = Map<Text, Int>(), members = List<Member>()
+  for at, herd in herds { positions[herd.name] = at }
+
+  for listed in plan.herds {
+    if listed.species is some(species) and listed.head is some(head) {
+      at = positions.get(listed.name) else panic("each listed herd has a track")
+      members.push(Member { species, head, herd: herds[at] })
+    }
+  }
+
+  members.group_by(member => copy member.species)
+}
+
+type Use { tracked: Usage, untracked: Int }
+
+fn Use.empty(plan: Plan) -> Use { Use { tracked: Usage.empty(plan.map), untracked: 0 } }
+
+fn Use.add(edit self, other: Use) {
+  @tracked.add(other.tracked)
+  @untracked += other.untracked
+}
+
+pub fn is_tracked(herd: Herd, season: Season, plan: Plan) -> Bool {
+  herd.seconds_in(season) >= plan.min_tracked_days * seconds_per_day
+}
+
+fn Use.add_herd(edit self, member: Member, season: Season, plan: Plan) {
+  amount = member.head * season.days() * seconds_per_day
+  if is_tracked(member.herd, season, plan) {
+    @tracked.add_shares(amount, member.herd.usage_in(season, plan.map))
+  } else {
+    @untracked += amount
+  }
+}
+
+// Each herd's own map is dropped before the next is painted.
+fn Use.of_herds(members: [Member], season: Season, plan: Plan) -> Use {
+  var use = Use.empty(plan)
+  for member in members { use.add_herd(member, season, plan) }
+  use
+}
+
+type Species { name: Str, head: Int }
+
+// What's reported of one species in one season.
+pub data Pressure { species: Text, season_days: Int, untracked: Int, summary: Summary }
+
+pub data UseMap { range_map: RangeMap, pressure: Pressure }
+
+fn UseMap.new(
+  species: Species,
+  season: Str,
+  season_days: Int,
+  take use: Use,
+  plan: Plan,
+) -> UseMap {
+  Use { tracked, untracked } = take use
+  range_map =
+    RangeMap(season, tracked, species.head * season_days * seconds_per_day - untracked, plan)
+  pressure = Pressure { species: species.name, season_days, untracked, summary: range_map.summary }
+  UseMap { range_map, pressure }
+}
+
+const days_per_year = 365
+
+// `use_in` is given a season's position in the plan.
+fn Species.each_map<E>(self, plan: Plan, handle: fn(UseMap) fails E, use_in: fn(Int) -> Use) {
+  var year = Use.empty(plan)
+  for at, season in plan.seasons {
+    use = use_in(at)
+    year.add(use)
+    handle(UseMap(self, season.name, season.days(), use, plan))
+  }
+
+  handle(UseMap(self, all_year, days_per_year, year, plan))
+}
+
+// Passes on each species' maps and then those of their sum. However many herds and species there
+// are, that keeps a map for each season in memory, and three more.
+pub fn each_map<E>(plan: Plan, herds: [Herd], handle: fn(UseMap) fails E) {
+  var sums = plan.seasons.map(_ => Use.empty(plan))
+  for name, members in members_by_species(plan, herds) {
+    species = Species { name, head: members.sum(member => member.head) }
+    species.each_map(plan, handle, at => {
+      use = Use.of_herds(members, plan.seasons[at], plan)
+      sums[at].add(use)
+      use
+    })
+  }
+
+  Species { name: all_species, head: plan.total_head() }.each_map(plan, handle, at => sums[at])
+}

@@ -1,0 +1,96 @@
+import random
+import ./gaps { Fix }
+import ./ground { Grid, Point }
+import ./packed
+import ./plan { ListedHerd }
+import ./tracks { Track }
+
+const reserve = Plan {
+  map: Grid { west: 0, south: 0, cell_meters: 200, columns: 5, rows: 4 },
+  seasons: [
+    Season { name: "wet", months: [1, 2, 3, 4, 5] },
+    Season { name: "dry", months: [6, 7, 8, 9, 10, 11, 12] },
+  ],
+  min_tracked_days: 1,
+}
+
+const season_seconds = [151 * 86_400, 214 * 86_400]
+
+type Kind = zebra | oryx | eland
+type Collar { species: Kind, head: Head, seed: u32, has_rate: Bool }
+
+// Wanders on and off the map for a few days around the new year, so that it may be tracked in
+// either season, in both or in neither.
+fn Collar.track(self, name: Str) -> Track {
+  var rng = random.new(@seed)
+  var time = -rng.below(250_000)
+  fixes = List.filled_by(1 + rng.below(24), _ => {
+    time += 1 + rng.below(46_000)
+    Fix { time, place: Point { x: rng.between(-200, 1200), y: rng.between(0, 500) } }
+  })
+
+  Track(name, packed.pack(fixes))
+}
+
+fn survey_of(collars: [Collar]) -> (Plan, List<Track>) {
+  herds = List.filled_by(collars.size, at => ListedHerd {
+    name: "herd-{at}",
+    wander_rate: if collars[at].has_rate { 2 } else { none },
+    species: collars[at].species.name,
+    head: collars[at].head,
+  })
+
+  (Plan { ..reserve, herds }, List.filled_by(collars.size, at => collars[at].track("herd-{at}")))
+}
+
+fn maps_of(collars: [Collar]) -> List<UseMap> {
+  (plan, tracks) = survey_of(collars)
+  backwards = tracks.reversed()
+  var maps = List<UseMap>()
+  each_map(plan, survey.screen_herds(backwards, plan), map => maps.push(map))
+  maps
+}
+
+// The cells, then the land off the map, and then what's untracked.
+fn parts(map: UseMap) -> List<Int> {
+  map.range_map.usage.cells + [map.range_map.usage.off_map, map.pressure.untracked]
+}
+
+fn sum_of(lists: [List<Int>]) -> List<Int> {
+  List.filled_by(lists[0].size, at => lists.sum(list => list[at]))
+}
+
+test "a herd's use follows the time that map gives it, or is all untracked" (collar: Collar) {
+  (plan, tracks) = survey_of([collar])
+  var times = List<Usage>()
+  survey.each_map(plan, survey.screen_herds(tracks, plan), map => times.push(map.usage))
+
+  maps = maps_of([collar])
+  for season, length in season_seconds {
+    (found, time, use) = (parts(maps[season]), times[season], collar.head * length)
+    expect found.sum() == use
+    if time.total() < 86_400 {
+      expect found == List.filled(21, 0) + [use]
+    } else {
+      for at, seconds in time.cells + [time.off_map, 0] {
+        expect (i128(found[at]) * time.total() - i128(use) * seconds).abs() < time.total()
+      }
+    }
+  }
+
+  expect parts(maps[2]) == sum_of(maps[..2].map(parts))
+}
+
+test "a species is the sum of its own herds, each mapped alone" (collars: [Collar; 3]) {
+  maps = maps_of(collars)
+  alone = collars.map(collar => maps_of([collar]))
+  names = Set.of(collars.map(collar => "{collar.species.name}")).keys() + ["all-species"]
+  expect maps.size == 3 * names.size
+  for at, map in maps {
+    (name, season) = (names[at / 3], at % 3)
+    own = alone.filter(herd => name == "all-species" or name == herd[0].pressure.species)
+    expect map.pressure.species == name and map.pressure.season_days == [151, 214, 365][season]
+    expect parts(map) == sum_of(own.map(herd => parts(herd[season])))
+    if own.size == 1 { expect map.range_map == own[0][season].range_map }
+  }
+}
