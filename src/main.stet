@@ -4,7 +4,8 @@ import cores
 import io
 import system
 import ./picture
-import ./plan { Plan, all_year }
+import ./plan { Plan, all_species, all_year }
+import ./pressure { Pressure }
 import ./raster
 import ./report
 import ./rows { Problem }
@@ -15,6 +16,7 @@ import ./tracks { Collector, Piece, Track }
 // Estimates where a conservancy's herds spend their time.
 type Command =
   | map(plan: cli.File, fixes: cli.FileOrDash, MapOptions)  // map each season's ranges
+  | pressure(plan: cli.File, fixes: cli.FileOrDash, MapOptions)  // map each species' grazing
   | simulate(plan: cli.File, SimulateOptions)  // print made-up fixes for the plan's map
 
 data MapOptions {
@@ -105,7 +107,7 @@ fn read_tracks(file: cli.FileOrDash) -> (List<Track>, io.Stat?) {
   }
 }
 
-// A misspelled name would leave its herd with the fitted rate.
+// A misspelled name would leave its herd with the fitted rate, or with no species.
 fn check_herd_names(plan: Plan, all_tracks: [Track]) {
   claim succeeds == every herd in plan.herds { all_tracks.any(track => track.herd == herd.name) }
 
@@ -118,21 +120,58 @@ fn check_herd_names(plan: Plan, all_tracks: [Track]) {
   }
 }
 
+fn check_species(plan: Plan, all_tracks: [Track]) {
+  counted = Set.of(plan.herds.filter(herd => herd.species is not none).map(herd => herd.name))
+  if all_tracks.first_where(track => not counted.has(track.herd)) is some(unknown) {
+    fail BadInput { message: "the plan gives no species to the herd \"{unknown.herd}\"" }
+  }
+}
+
+fn check_total_head(plan: Plan) {
+  if plan.total_head() > pressure.max_total_head {
+    fail BadInput { message: "the herds can't have over {pressure.max_total_head} head in all" }
+  }
+}
+
 const excluded_name = "excluded.csv"
 const overlap_name = "overlap.csv"
 
-fn map_names(season: Str) -> [Text; 3] {
+// The files for one map's amounts, its ranges and its picture.
+type MapNames = [Text; 3]
+
+fn map_names(season: Str) -> MapNames {
   ["{season}.seconds.asc", "{season}.ranges.asc", "{season}.svg"]
+}
+
+fn use_map_names(species: Str, season: Str) -> MapNames {
+  ["{species}.{season}.use.asc", "{species}.{season}.ranges.asc", "{species}.{season}.svg"]
+}
+
+fn files_of_map(plan: Plan) -> List<Text> {
+  var names: List<Text> = [excluded_name, overlap_name]
+  for season in plan.seasons { names.extend(map_names(season.name)) }
+  names.extend(map_names(all_year))
+  names
+}
+
+fn files_of_pressure(plan: Plan) -> List<Text> {
+  var mapped = Set<Text>()
+  for herd in plan.herds { mapped.add(herd.species else continue) }
+  mapped.add(all_species)
+
+  var names: List<Text> = [excluded_name]
+  for species in mapped {
+    for season in plan.seasons { names.extend(use_map_names(species, season.name)) }
+    names.extend(use_map_names(species, all_year))
+  }
+
+  names
 }
 
 type Output { folder: Path }
 
-// Refuses a folder in which any of the plan's files would replace an input.
-fn Output.new(folder: Path, plan: Plan, inputs: [io.Stat]) -> Output {
-  var names: List<Text> = [excluded_name, overlap_name]
-  for season in plan.seasons { names.extend(map_names(season.name)) }
-  names.extend(map_names(all_year))
-
+// Refuses a folder in which any of these files would replace an input.
+fn Output.new(folder: Path, names: [Text], inputs: [io.Stat]) -> Output {
   for name in names {
     existing = io.stat("{folder}/{name}") else continue
     if inputs.any(input => input.is_same_file(existing)) {
@@ -148,21 +187,31 @@ fn Output.save(self, name: Str, write: fn(fn([u8]) fails io.Error) fails io.Erro
   io.save_with("{@folder}/{name}", durable: false, fill: write)
 }
 
-fn Output.save_map(self, range_map: RangeMap, plan: Plan) {
-  [seconds_name, ranges_name, picture_name] = map_names(range_map.summary.season)
+fn Output.save_map(self, names: MapNames, title: Str, range_map: RangeMap, plan: Plan) {
+  [seconds_name, ranges_name, picture_name] = names
   cells = range_map.usage.cells
   @save(seconds_name, add => raster.seconds(plan.map, cells, add))
   @save(ranges_name, add => raster.classes(plan.map, cells, range_map.ranges, add))
-  @save(picture_name, add => add(picture.svg(range_map, plan)))
+  @save(picture_name, add => add(picture.svg(title, range_map, plan)))
+}
+
+fn warn(message: Str) { Log.line("rangemap: {system.unquoted_line(message)}") }
+
+fn warn_of_untracked_use(plan: Plan, herds: [Herd]) {
+  least = plan.min_tracked_days.with_noun("day")
+  for herd in herds {
+    untracked = plan.seasons.filter(season => not pressure.is_tracked(herd, season, plan))
+    if not untracked.is_empty() {
+      seasons = untracked.map(season => season.name).join(", ")
+      warn("the herd \"{herd.name}\" is untracked in {seasons} (under {least} of accepted time)")
+    }
+  }
 }
 
 // Any season's summary will do, since a zone has the same cells in each.
 fn warn_of_empty_zones(plan: Plan, summary: Summary) {
   for at, zone in plan.zones {
-    if summary.zones[at].cells == 0 {
-      message = "the zone \"{zone.name}\" has no cell on the map"
-      Log.line("rangemap: {system.unquoted_line(message)}")
-    }
+    if summary.zones[at].cells == 0 { warn("the zone \"{zone.name}\" has no cell on the map") }
   }
 }
 
@@ -173,7 +222,8 @@ fn write_results(output: Output, plan: Plan, herds: [Herd]) fails io.Error {
 
   var summaries = List<Summary>()
   survey.each_map(plan, herds, range_map => {
-    output.save_map(range_map, plan)
+    season = range_map.summary.season
+    output.save_map(map_names(season), season, range_map, plan)
     summaries.push(range_map.summary)
   })
 
@@ -182,21 +232,54 @@ fn write_results(output: Output, plan: Plan, herds: [Herd]) fails io.Error {
   io.with_stdout(print => print(report.text(plan, herds, summaries)))
 }
 
-fn map(plan_file: cli.File, fixes_file: cli.FileOrDash, options: MapOptions) {
+fn write_pressure(output: Output, plan: Plan, herds: [Herd]) fails io.Error {
+  io.make_folders(output.folder, durable: false)
+  output.save(excluded_name, add => add(report.excluded_csv(herds)))
+
+  var pressures = List<Pressure>()
+  pressure.each_map(plan, herds, use_map => {
+    (species, season) = (use_map.pressure.species, use_map.pressure.summary.season)
+    output.save_map(use_map_names(species, season), "{species}, {season}", use_map.range_map, plan)
+    pressures.push(use_map.pressure)
+  })
+
+  warn_of_untracked_use(plan, herds)
+  io.with_stdout(print => print(report.pressure_text(plan, herds, pressures)))
+}
+
+// Also returns the files that were read.
+fn read_inputs(
+  plan_file: cli.File,
+  fixes_file: cli.FileOrDash,
+  options: MapOptions,
+) -> (Plan, List<Track>, List<io.Stat>) {
   // No output would show that the limit was ignored.
   claim before read_tracks(_) {
     if options.threads is some(limit) { system.Threads.at_most(limit) called }
   }
 
-  claim before write_results(_, mapped, _) { check_herd_names(plan: mapped) returned _ }
-
   if options.threads is some(threads) { cores.at_most(threads) }
   plan = read_plan(plan_file)
   (all_tracks, fixes_stat) = read_tracks(fixes_file)
+  (plan, all_tracks, [io.stat(plan_file.path()), fixes_stat].filter_map(stat => stat))
+}
+
+fn map(plan_file: cli.File, fixes_file: cli.FileOrDash, options: MapOptions) {
+  claim before write_results(_, mapped, _) { check_herd_names(plan: mapped) returned _ }
+
+  (plan, all_tracks, inputs) = read_inputs(plan_file, fixes_file, options)
   check_herd_names(plan, all_tracks)
-  inputs = [io.stat(plan_file.path()), fixes_stat].filter_map(stat => stat)
-  output = Output(options.out.path(), plan, inputs)
+  output = Output(options.out.path(), files_of_map(plan), inputs)
   write_results(output, plan, survey.screen_herds(all_tracks, plan))
+}
+
+fn map_pressure(plan_file: cli.File, fixes_file: cli.FileOrDash, options: MapOptions) {
+  (plan, all_tracks, inputs) = read_inputs(plan_file, fixes_file, options)
+  check_total_head(plan)
+  check_herd_names(plan, all_tracks)
+  check_species(plan, all_tracks)
+  output = Output(options.out.path(), files_of_pressure(plan), inputs)
+  write_pressure(output, plan, survey.screen_herds(all_tracks, plan))
 }
 
 fn print_simulation(plan_file: cli.File, options: SimulateOptions) {
@@ -209,6 +292,7 @@ fn print_simulation(plan_file: cli.File, options: SimulateOptions) {
 fn run(command: Command) {
   match command {
     :map(plan, fixes, options) => map(plan, fixes, options)
+    :pressure(plan, fixes, options) => map_pressure(plan, fixes, options)
     :simulate(plan, options) => print_simulation(plan, options)
   }
 }

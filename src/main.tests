@@ -567,10 +567,10 @@ test "an area or a share that's too small for its digits isn't shown as zero" wi
 }
 
 test "species, head and min_tracked_days change nothing in map or simulate" with scenarios {
-  counted = `"min_tracked_days": 365, "herds": [{"name": "oryx", "species": "oryx", "head": 9`
+  listed = `"min_tracked_days": 365, "herds": [{"name": "oryx", "species": "oryx", "head": 9`
   (without, with_species) = each(
-    (`"herds": []`, counted + "}]"),
-    (rate_setting("oryx", "5"), counted + `, "wander_rate": 5}]`),
+    (`"herds": []`, listed + "}]"),
+    (rate_setting("oryx", "5"), listed + `, "wander_rate": 5}]`),
   )
   with_tool(() => {
     results = [without, with_species].map(
@@ -590,5 +590,194 @@ test "a species for a herd that has no fix is refused" with scenarios {
   with_tool(() => {
     expect run_map(square_plan(1, 100_000, [setting]), there_and_back)
       == refused(`the plan gives a species to "Oryx", but no fix has that herd`)
+  })
+}
+
+fn counted(name: Str, species: Str, head: Int) -> Text {
+  """
+    \{"name": "{name}", "species": "{species}", "head": {head}}
+    """
+}
+
+// Eight cells of a square kilometer, in which a herd can rest for ten days between fixes.
+fn pressure_plan(herds: [Text], settings: [Str] = []) -> Text {
+  """
+    \{
+      "map": \{"west": 0, "south": 0, "cell_meters": 1000, "columns": 4, "rows": 2},
+      "max_gap_minutes": 14400,
+      "fix_error_meters": 1,
+      "seasons": [{wet_and_dry}],
+      "herds": [{herds.join(", ")}]
+      {settings.map(setting => ", {setting}").join("")}
+    }
+    """
+}
+
+const wet_and_dry =
+  `{"name": "wet", "months": [1, 2, 3, 4, 5]}, {"name": "dry", "months": [6, 7, 8, 9, 10, 11, 12]}`
+
+// The herd rests from one midnight to another.
+fn stay(herd: Str, from: Str, to: Str, x: Int, y: Int) -> Text {
+  "{herd},{from}T00:00:00Z,{x},{y}\n{herd},{to}T00:00:00Z,{x},{y}\n"
+}
+
+fn run_pressure(plan_json: Str, stays: [Text]) -> CommandResult {
+  write_file("plan.json", plan_json)
+  run_command("pressure plan.json - -o maps", input: "herd,time,x,y\n{stays.join("")}")
+}
+
+const west_block =
+  `{"name": "West block", "shape": {"polygon": [[0, 0], [2000, 0], [2000, 2000], [0, 2000]]}}`
+
+const borehole = circle_zone("Borehole", 3400, 400, 70)
+
+test "800 zebra outweigh ten oryx that were tracked for longer" with scenarios {
+  oryx = `{"name": "o1", "species": "oryx", "head": 10, "wander_rate": 0}`
+  plan_json =
+    pressure_plan([counted("z1", "zebra", 800), oryx], ["\"zones\": [{west_block}, {borehole}]"])
+  var stays: List<Text> = [
+    stay("z1", "2024-03-01", "2024-03-09", 500, 500),
+    stay("z1", "2024-08-01", "2024-08-07", 1500, 1500),
+    stay("z1", "2024-10-01", "2024-10-03", 3500, 500),
+  ]
+  for year in 2022..=2024 {
+    for month in ["02", "07"] {
+      stays.push(stay("o1", "{year}-{month}-01", "{year}-{month}-11", 3500, 500))
+    }
+  }
+
+  with_tool(() => {
+    result = run_pressure(plan_json, stays)
+    expect result.exit_code == 0 and result.stderr == ""
+    expect result.stdout == """
+      Herd       Fixes  Gaps too long  Gaps too fast  Excluded s  Accepted s  Rate m²/s
+      o1            12              5              0  71,798,400   5,184,000       0.00
+      z1             6              2              0  17,280,000   1,382,400       0.00
+      all herds     18              7              0  89,078,400   6,566,400          -
+
+      Species      Season    Animal-days on map  Off map  Untracked  50% core km²  95% range km²
+      zebra        wet                 120800.0      0.0        0.0          1.00           1.00
+      zebra        dry                 171200.0      0.0        0.0          1.00           2.00
+      zebra        all-year            292000.0      0.0        0.0          2.00           3.00
+      oryx         wet                   1510.0      0.0        0.0          1.00           1.00
+      oryx         dry                   2140.0      0.0        0.0          1.00           1.00
+      oryx         all-year              3650.0      0.0        0.0          1.00           1.00
+      all-species  wet                 122310.0      0.0        0.0          1.00           1.00
+      all-species  dry                 173340.0      0.0        0.0          1.00           2.00
+      all-species  all-year            295650.0      0.0        0.0          2.00           3.00
+
+      """
+    expect saved("zebra.dry.use.asc").ends_with("\n0 11093760000 0 0\n0 0 0 3697920000\n")
+    expect saved("all-species.all-year.ranges.asc").ends_with("\n0 2 0 0\n2 0 0 1\n")
+    expect saved("oryx.wet.svg").contains(">Grazing ranges: oryx, wet<")
+
+    expect run_command("map plan.json - -o .", input: "herd,time,x,y\n{stays.join("")}").exit_code
+      == 0
+    expect read_file("excluded.csv") == saved("excluded.csv")
+  })
+}
+
+test "two herds of a species each divide their use between the map and the land off it"
+    with scenarios {
+  plan_json = pressure_plan(
+    [counted("a", "eland", 30), counted("b", "eland", 101)],
+    [`"min_tracked_days": 1`],
+  )
+  stays = [
+    stay("a", "2024-05-29", "2024-06-08", 500, 500),
+    stay("a", "2024-09-01", "2024-09-05", 9500, 500),
+    stay("b", "2024-01-01", "2024-01-02", 2500, 1500),
+    stay("b", "2024-02-01", "2024-02-03", -5000, 500),
+    stay("b", "2024-07-01", "2024-07-03", 500, 500),
+    stay("b", "2024-08-01", "2024-08-06", 1500, 500),
+  ]
+  with_tool(() => {
+    result = run_pressure(plan_json, stays)
+    expect result.exit_code == 0 and result.stderr == ""
+    expect result.stdout == """
+      Herd       Fixes  Gaps too long  Gaps too fast  Excluded s  Accepted s  Rate m²/s
+      a              4              1              0   7,344,000   1,209,600       0.00
+      b              8              3              0  17,971,200     864,000       0.00
+      all herds     12              4              0  25,315,200   2,073,600          -
+
+      Species      Season    Animal-days on map  Off map  Untracked  50% core km²  95% range km²
+      eland        wet                   9613.7  10167.3        0.0          1.00           2.00
+      eland        dry                  25699.5   2334.5        0.0          1.00           2.00
+      eland        all-year             35313.1  12501.9        0.0          2.00           3.00
+      all-species  wet                   9613.7  10167.3        0.0          1.00           2.00
+      all-species  dry                  25699.5   2334.5        0.0          1.00           2.00
+      all-species  all-year             35313.1  12501.9        0.0          2.00           3.00
+
+      """
+  })
+}
+
+fn untracked_warning(herd: Str, seasons: Str) -> Text {
+  "rangemap: the herd \"{herd}\" is untracked in {seasons} (under 7 days of accepted time)\n"
+}
+
+test "a week over two years is enough to be tracked, and a second less isn't" with scenarios {
+  plan_json = pressure_plan(
+    [counted("north", "zebra", 70), counted("south", "oryx", 20)],
+    ["\"zones\": [{west_block}]"],
+  )
+  stays = [
+    stay("north", "2023-03-01", "2023-03-04", 500, 500),
+    stay("north", "2024-03-01", "2024-03-05", 2500, 500),
+    "north,2024-07-01T00:00:00Z,500,500\nnorth,2024-07-07T23:59:59Z,500,500\n",
+    stay("south", "2024-03-01", "2024-03-08", -9000, 500),
+    stay("south", "2024-07-01", "2024-07-08", 1500, 500),
+  ]
+  with_tool(() => {
+    result = run_pressure(plan_json, stays)
+    expect result.exit_code == 0 and result.stderr == untracked_warning("north", "dry")
+    expect result.stdout == """
+      Herd       Fixes  Gaps too long  Gaps too fast  Excluded s  Accepted s  Rate m²/s
+      north          6              2              0  41,558,400   1,209,599       0.00
+      south          4              1              0   9,936,000   1,209,600       0.00
+      all herds     10              3              0  51,494,400   2,419,199          -
+
+      Species      Season    Animal-days on map  Off map  Untracked  50% core km²  95% range km²
+      zebra        wet                  10570.0      0.0        0.0          1.00           2.00
+      zebra        dry                      0.0      0.0    14980.0          0.00           0.00
+      zebra        all-year             10570.0      0.0    14980.0          1.00           2.00
+      oryx         wet                      0.0   3020.0        0.0          0.00           0.00
+      oryx         dry                   4280.0      0.0        0.0          1.00           1.00
+      oryx         all-year              4280.0   3020.0        0.0          1.00           1.00
+      all-species  wet                  10570.0   3020.0        0.0          1.00           2.00
+      all-species  dry                   4280.0      0.0    14980.0          1.00           1.00
+      all-species  all-year             14850.0   3020.0    14980.0          2.00           3.00
+
+      """
+  })
+}
+
+test "a herd gets one warning for all its untracked seasons" with scenarios {
+  plan_json = pressure_plan([counted("b", "gnu", 1), counted("a", "gnu", 1)])
+  stays = [stay("a", "2024-07-01", "2024-07-09", 0, 0), "b,2024-07-01T00:00:00Z,0,0"]
+  with_tool(() => {
+    expect run_pressure(plan_json, stays).stderr
+      == untracked_warning("a", "wet") + untracked_warning("b", "wet, dry")
+  })
+}
+
+test "pressure refuses a bad, uncounted or unknown herd before anything is written" with scenarios {
+  stays = [
+    stay("z1", "2024-03-01", "2024-03-09", 0, 0),
+    stay("o1", "2024-03-01", "2024-03-09", 0, 0),
+  ]
+  (zebra, oryx) = (counted("z1", "zebra", 800), counted("o1", "oryx", 10))
+  no_species = refused(`the plan gives no species to the herd "o1"`)
+  with_tool(() => {
+    expect run_pressure(pressure_plan([zebra]), stays) == no_species
+    expect run_pressure(pressure_plan([zebra, `{"name": "o1", "wander_rate": 0}`]), stays)
+      == no_species
+    expect run_pressure(pressure_plan([counted("z1", "zebra", 0), oryx]), stays)
+      == refused(`plan.json: "herds[0].head": must be 1 to 1000000`)
+    expect run_pressure(pressure_plan([counted("z1", "all-species", 800), oryx]), stays)
+      == refused(`plan.json: "herds[0].species": can't be all-species, which names their sum`)
+    expect run_pressure(pressure_plan([zebra, oryx, counted("g1", "gnu", 1)]), stays)
+      == refused(`the plan gives a species to "g1", but no fix has that herd`)
+    expect read_file("maps/excluded.csv") is none
   })
 }

@@ -105,7 +105,7 @@ fn View.scale_bar(self) -> Html {
     """
 }
 
-pub fn svg(map: RangeMap, plan: Plan) -> Text {
+pub fn svg(title: Str, map: RangeMap, plan: Plan) -> Text {
   (grid, cells) = (plan.map, map.usage.cells[..])
   view = View(grid)
   width = view.pixels(grid.columns * grid.cell_meters)
@@ -120,7 +120,7 @@ pub fn svg(map: RangeMap, plan: Plan) -> Text {
     <svg xmlns="http://www.w3.org/2000/svg" viewBox="0 0 {page_width} {page_height}"
       font-family="sans-serif" font-size="14">
     <rect width="{page_width}" height="{page_height}" fill="white"/>
-    <text x="{margin}" y="34" font-size="20">Grazing ranges: {map.summary.season}</text>
+    <text x="{margin}" y="34" font-size="20">Grazing ranges: {title}</text>
     <svg x="{margin}" y="{heading_height}" width="{width}" height="{height}">
     <rect width="{width}" height="{height}" fill="{land_color}"/>
     <g transform="scale({view.pixels_per_cell})">

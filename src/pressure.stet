@@ -5,6 +5,11 @@ import ./plan { Head, Plan, Season, all_species, all_year }
 import ./survey { Herd, RangeMap, Summary }
 import ./usage { Usage }
 
+const days_per_year = 365
+
+// With any more, a year's animal-seconds wouldn't fit in an Int.
+pub const max_total_head = Int.max_value() / (days_per_year * seconds_per_day)
+
 type Member { species: Str, head: Head, herd: read Herd }
 
 // The species are in order of first mention.
@@ -71,8 +76,6 @@ fn UseMap.new(
   pressure = Pressure { species: species.name, season_days, untracked, summary: range_map.summary }
   UseMap { range_map, pressure }
 }
-
-const days_per_year = 365
 
 // `use_in` is given a season's position in the plan.
 fn Species.each_map<E>(self, plan: Plan, handle: fn(UseMap) fails E, use_in: fn(Int) -> Use) {

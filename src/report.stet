@@ -3,13 +3,20 @@ import csv
 import unicode
 import ./gaps { Reason }
 import ./ground { Grid }
+import ./legs { seconds_per_day }
 import ./plan { Plan }
+import ./pressure { Pressure }
 import ./survey { Herd, Summary }
 import ./zones { Tally }
 
 pub fn text(plan: Plan, herds: [Herd], summaries: [Summary]) -> Text {
   var tables: List<Text> = [herd_table(herds), season_table(plan, summaries)]
   if not plan.zones.is_empty() { tables.push(zone_table(plan, summaries)) }
+  tables.join("\n")
+}
+
+pub fn pressure_text(plan: Plan, herds: [Herd], pressures: [Pressure]) -> Text {
+  tables: List<Text> = [herd_table(herds), species_table(plan, pressures)]
   tables.join("\n")
 }
 
@@ -47,14 +54,7 @@ fn count_excluded(herds: [Herd], reason: Reason) -> Int {
 
 fn season_table(plan: Plan, summaries: [Summary]) -> Text {
   var rows: List<List<Text>> = [
-    [
-      "Season",
-      "On map s",
-      "Off map s",
-      "Total s",
-      "{plan.core_percent}% core km²",
-      "{plan.wider_percent}% range km²",
-    ],
+    ["Season", "On map s", "Off map s", "Total s"] + range_headings(plan),
   ]
   for summary in summaries {
     rows.push([
@@ -68,6 +68,29 @@ fn season_table(plan: Plan, summaries: [Summary]) -> Text {
   }
 
   lay_out(rows, name_columns: 1)
+}
+
+fn range_headings(plan: Plan) -> List<Text> {
+  ["{plan.core_percent}% core km²", "{plan.wider_percent}% range km²"]
+}
+
+fn species_table(plan: Plan, pressures: [Pressure]) -> Text {
+  var rows: List<List<Text>> = [
+    ["Species", "Season", "Animal-days on map", "Off map", "Untracked"] + range_headings(plan),
+  ]
+  for Pressure { species, untracked, summary, .. } in pressures {
+    rows.push([
+      species,
+      summary.season,
+      animal_days(summary.whole.seconds),
+      animal_days(summary.off_map),
+      animal_days(untracked),
+      square_kilometers(plan.map, summary.whole.core_cells),
+      square_kilometers(plan.map, summary.whole.wider_cells),
+    ])
+  }
+
+  lay_out(rows, name_columns: 2)
 }
 
 fn zone_table(plan: Plan, summaries: [Summary]) -> Text {
@@ -137,6 +160,21 @@ test percent {
   0, 2001 => "0.0%"
   1, 2001 => "<0.1%"
   1, 2000 => "0.1%"
+}
+
+fn animal_days(animal_seconds: Int) -> Text {
+  tenths = animal_seconds.mul_div(10, seconds_per_day, :half_up) else panic("it's no larger")
+  if animal_seconds > 0 and tenths == 0 { "<0.1" } else { "{tenths / 10}.{tenths % 10}" }
+}
+
+test animal_days {
+  0               => "0.0"
+  1               => "<0.1"
+  4319            => "<0.1"
+  4320            => "0.1"
+  21_599          => "0.2"
+  21_600          => "0.3"
+  Int.max_value() => "106751991167300.6"
 }
 
 pub fn excluded_csv(herds: [Herd]) -> Text {
