@@ -135,6 +135,7 @@ fn check_total_head(plan: Plan) {
 
 const excluded_name = "excluded.csv"
 const overlap_name = "overlap.csv"
+const pressure_name = "pressure.csv"
 
 // The files for one map's amounts, its ranges and its picture.
 type MapNames = [Text; 3]
@@ -159,7 +160,7 @@ fn files_of_pressure(plan: Plan) -> List<Text> {
   for herd in plan.herds { mapped.add(herd.species else continue) }
   mapped.add(all_species)
 
-  var names: List<Text> = [excluded_name]
+  var names: List<Text> = [excluded_name, pressure_name]
   for species in mapped {
     for season in plan.seasons { names.extend(use_map_names(species, season.name)) }
     names.extend(use_map_names(species, all_year))
@@ -243,7 +244,9 @@ fn write_pressure(output: Output, plan: Plan, herds: [Herd]) fails io.Error {
     pressures.push(use_map.pressure)
   })
 
+  output.save(pressure_name, add => add(report.pressure_csv(plan, pressures)))
   warn_of_untracked_use(plan, herds)
+  warn_of_empty_zones(plan, pressures[0].summary)
   io.with_stdout(print => print(report.pressure_text(plan, herds, pressures)))
 }
 

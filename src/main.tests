@@ -666,10 +666,38 @@ test "800 zebra outweigh ten oryx that were tracked for longer" with scenarios {
       all-species  dry                 173340.0      0.0        0.0          1.00           2.00
       all-species  all-year            295650.0      0.0        0.0          2.00           3.00
 
+      Zone        Species      Season    Animal-days  Animals/km²  Of core  Of range  Of use
+      West block  zebra        wet          120800.0       200.00   100.0%    100.0%  100.0%
+      West block  zebra        dry          128400.0       150.00   100.0%     50.0%   75.0%
+      West block  zebra        all-year     249200.0       170.68   100.0%     66.7%   85.3%
+      West block  oryx         wet               0.0         0.00     0.0%      0.0%    0.0%
+      West block  oryx         dry               0.0         0.00     0.0%      0.0%    0.0%
+      West block  oryx         all-year          0.0         0.00     0.0%      0.0%    0.0%
+      West block  all-species  wet          120800.0       200.00   100.0%    100.0%   98.8%
+      West block  all-species  dry          128400.0       150.00   100.0%     50.0%   74.1%
+      West block  all-species  all-year     249200.0       170.68   100.0%     66.7%   84.3%
+      Borehole    zebra        wet               0.0         0.00     0.0%      0.0%    0.0%
+      Borehole    zebra        dry           42800.0       200.00     0.0%     50.0%   25.0%
+      Borehole    zebra        all-year      42800.0       117.26     0.0%     33.3%   14.7%
+      Borehole    oryx         wet            1510.0        10.00   100.0%    100.0%  100.0%
+      Borehole    oryx         dry            2140.0        10.00   100.0%    100.0%  100.0%
+      Borehole    oryx         all-year       3650.0        10.00   100.0%    100.0%  100.0%
+      Borehole    all-species  wet            1510.0        10.00     0.0%      0.0%    1.2%
+      Borehole    all-species  dry           44940.0       210.00     0.0%     50.0%   25.9%
+      Borehole    all-species  all-year      46450.0       127.26     0.0%     33.3%   15.7%
+
       """
     expect saved("zebra.dry.use.asc").ends_with("\n0 11093760000 0 0\n0 0 0 3697920000\n")
     expect saved("all-species.all-year.ranges.asc").ends_with("\n0 2 0 0\n2 0 0 1\n")
     expect saved("oryx.wet.svg").contains(">Grazing ranges: oryx, wet<")
+
+    exact = saved("pressure.csv").lines()
+    expect exact.size == 19
+    expect exact[0]
+      == "zone,species,season,zone_m2,core_in_zone_m2,core_m2,range_in_zone_m2,range_m2,"
+        + "animal_seconds_in_zone,animal_seconds_on_map"
+    expect exact[11]
+      == "Borehole,zebra,dry,1000000,0,1000000,1000000,2000000,3697920000,14791680000"
 
     expect run_command("map plan.json - -o .", input: "herd,time,x,y\n{stays.join("")}").exit_code
       == 0
@@ -748,6 +776,17 @@ test "a week over two years is enough to be tracked, and a second less isn't" wi
       all-species  dry                   4280.0      0.0    14980.0          1.00           1.00
       all-species  all-year             14850.0   3020.0    14980.0          2.00           3.00
 
+      Zone        Species      Season    Animal-days  Animals/km²  Of core  Of range  Of use
+      West block  zebra        wet            4530.0         7.50     0.0%     50.0%   42.9%
+      West block  zebra        dry                 -            -        -         -       -
+      West block  zebra        all-year       4530.0         3.10     0.0%     50.0%   42.9%
+      West block  oryx         wet               0.0         0.00        -         -       -
+      West block  oryx         dry            4280.0         5.00   100.0%    100.0%  100.0%
+      West block  oryx         all-year       4280.0         2.93   100.0%    100.0%  100.0%
+      West block  all-species  wet            4530.0         7.50     0.0%     50.0%   42.9%
+      West block  all-species  dry            4280.0         5.00   100.0%    100.0%  100.0%
+      West block  all-species  all-year       8810.0         6.03    50.0%     66.7%   59.3%
+
       """
   })
 }
@@ -779,5 +818,68 @@ test "pressure refuses a bad, uncounted or unknown herd before anything is writt
     expect run_pressure(pressure_plan([zebra, oryx, counted("g1", "gnu", 1)]), stays)
       == refused(`the plan gives a species to "g1", but no fix has that herd`)
     expect read_file("maps/excluded.csv") is none
+  })
+}
+
+test "one rhino isn't lost beside a million wildebeest, and a lane with no cell has no numbers"
+    with scenarios {
+  lane = `{"name": "Lane", "shape": {"polygon": [[0, 900], [4000, 900], [4000, 950], [0, 950]]}}`
+  one_season = `{"name": "any", "months": [1, 2, 3, 4, 5, 6, 7, 8, 9, 10, 11, 12]}`
+  plan_json = pressure_plan(
+    [counted("lone", "rhino", 1), counted("big", "wildebeest", 1_000_000)],
+    ["\"zones\": [{borehole}, {lane}]", `"core_percent": 80`, `"wider_percent": 100`],
+  )
+  stays = [
+    stay("big", "2024-01-01", "2024-01-11", 500, 500),
+    stay("big", "2024-03-01", "2024-03-04", 1500, 500),
+    stay("lone", "2024-01-01", "2024-01-10", 2500, 500),
+    "lone,2024-03-01T00:00:00Z,3500,500\nlone,2024-03-01T00:00:10Z,3500,500\n",
+  ]
+  with_tool(() => {
+    result = run_pressure(plan_json.replace(wet_and_dry, one_season), stays)
+    expect result.exit_code == 0 and result.stderr == no_cell_warning("Lane")
+    expect result.stdout == """
+      Herd       Fixes  Gaps too long  Gaps too fast  Excluded s  Accepted s  Rate m²/s
+      big            4              1              0   4,320,000   1,123,200       0.00
+      lone           4              1              0   4,406,400     777,610       0.00
+      all herds      8              2              0   8,726,400   1,900,810          -
+
+      Species      Season    Animal-days on map  Off map  Untracked  80% core km²  100% range km²
+      rhino        any                    365.0      0.0        0.0          1.00            2.00
+      rhino        all-year               365.0      0.0        0.0          1.00            2.00
+      wildebeest   any              365000000.0      0.0        0.0          2.00            2.00
+      wildebeest   all-year         365000000.0      0.0        0.0          2.00            2.00
+      all-species  any              365000365.0      0.0        0.0          2.00            4.00
+      all-species  all-year         365000365.0      0.0        0.0          2.00            4.00
+
+      Zone      Species      Season    Animal-days  Animals/km²  Of core  Of range  Of use
+      Borehole  rhino        any              <0.1        <0.01     0.0%     50.0%   <0.1%
+      Borehole  rhino        all-year         <0.1        <0.01     0.0%     50.0%   <0.1%
+      Borehole  wildebeest   any               0.0         0.00     0.0%      0.0%    0.0%
+      Borehole  wildebeest   all-year          0.0         0.00     0.0%      0.0%    0.0%
+      Borehole  all-species  any              <0.1        <0.01     0.0%     25.0%   <0.1%
+      Borehole  all-species  all-year         <0.1        <0.01     0.0%     25.0%   <0.1%
+      Lane      rhino        any                 -            -        -         -       -
+      Lane      rhino        all-year            -            -        -         -       -
+      Lane      wildebeest   any                 -            -        -         -       -
+      Lane      wildebeest   all-year            -            -        -         -       -
+      Lane      all-species  any                 -            -        -         -       -
+      Lane      all-species  all-year            -            -        -         -       -
+
+      """
+  })
+}
+
+test "with no herds, no zone looks clear" with scenarios {
+  with_tool(() => {
+    result = run_pressure(pressure_plan([], ["\"zones\": [{borehole}]"]), [])
+    expect result.exit_code == 0 and result.stderr == ""
+    expect printed_zones(result) == """
+      Zone      Species      Season    Animal-days  Animals/km²  Of core  Of range  Of use
+      Borehole  all-species  wet                 -            -        -         -       -
+      Borehole  all-species  dry                 -            -        -         -       -
+      Borehole  all-species  all-year            -            -        -         -       -
+
+      """
   })
 }

@@ -16,7 +16,8 @@ pub fn text(plan: Plan, herds: [Herd], summaries: [Summary]) -> Text {
 }
 
 pub fn pressure_text(plan: Plan, herds: [Herd], pressures: [Pressure]) -> Text {
-  tables: List<Text> = [herd_table(herds), species_table(plan, pressures)]
+  var tables: List<Text> = [herd_table(herds), species_table(plan, pressures)]
+  if not plan.zones.is_empty() { tables.push(zone_pressure_table(plan, pressures)) }
   tables.join("\n")
 }
 
@@ -122,6 +123,34 @@ fn zone_row(name: Str, inside: Tally, summary: Summary, grid: Grid) -> List<Text
   ]
 }
 
+fn zone_pressure_table(plan: Plan, pressures: [Pressure]) -> Text {
+  var rows: List<List<Text>> = [
+    ["Zone", "Species", "Season", "Animal-days", "Animals/km²", "Of core", "Of range", "Of use"],
+  ]
+  for at, zone in plan.zones {
+    for pressure in pressures {
+      names: List<Text> = [zone.name, pressure.species, pressure.summary.season]
+      rows.push(names + pressure_numbers(pressure.summary.zones[at], pressure, plan.map))
+    }
+  }
+
+  lay_out(rows, name_columns: 3)
+}
+
+fn pressure_numbers(inside: Tally, pressure: Pressure, grid: Grid) -> List<Text> {
+  whole = pressure.summary.whole
+  is_all_untracked = whole.seconds + pressure.summary.off_map == 0
+  if inside.cells == 0 or is_all_untracked { return ["-", "-", "-", "-", "-"] }
+
+  [
+    animal_days(inside.seconds),
+    density(inside.seconds, pressure.season_days, grid.square_meters(inside.cells)),
+    percent(inside.core_cells, whole.core_cells),
+    percent(inside.wider_cells, whole.wider_cells),
+    percent(inside.seconds, whole.seconds),
+  ]
+}
+
 // A zone with no cell wasn't measured, so it mustn't look clear.
 fn share(inside: Tally, whole: Tally, amount: fn(Tally) -> Int) -> Text {
   if inside.cells == 0 { "-" } else { percent(amount(inside), amount(whole)) }
@@ -177,6 +206,25 @@ test animal_days {
   Int.max_value() => "106751991167300.6"
 }
 
+// In animals for each square kilometer.
+fn density(animal_seconds: Int, days: Int, square_meters: Int) -> Text {
+  room = i128(days) * seconds_per_day * square_meters
+  hundredths = (i128(animal_seconds) * 100 * 1_000_000).div_round(room, :half_up)
+    else panic("there's some time and some land")
+  if animal_seconds > 0 and hundredths == 0 { return "<0.01" }
+  "{hundredths / 100}.{Int(hundredths % 100).zero_pad(2)}"
+}
+
+test density {
+  0, 1, 1_000_000                              => "0.00"
+  431, 1, 1_000_000                            => "<0.01"
+  432, 1, 1_000_000                            => "0.01"
+  86_831, 1, 1_000_000                         => "1.00"
+  86_832, 1, 1_000_000                         => "1.01"
+  1, 365, 1_000_000_000_000_000_000            => "<0.01"
+  pressure.max_total_head * 31_536_000, 365, 1 => "292471208677000000.00"
+}
+
 pub fn excluded_csv(herds: [Herd]) -> Text {
   var out = csv.Writer.for_people(',', line_ending: :lf)
   out.write_row(["herd", "from", "to", "seconds", "meters", "reason"])
@@ -197,32 +245,55 @@ pub fn excluded_csv(herds: [Herd]) -> Text {
   out.take_text()
 }
 
+const area_headings: List<Text> = [
+  "zone_m2", "core_in_zone_m2", "core_m2", "range_in_zone_m2", "range_m2",
+]
+
 pub fn overlap_csv(plan: Plan, summaries: [Summary]) -> Text {
   var out = csv.Writer.for_people(',', line_ending: :lf)
-  out.write_row([
-    "zone", "season", "zone_m2", "core_in_zone_m2", "core_m2", "range_in_zone_m2", "range_m2",
-    "seconds_in_zone", "seconds_on_map",
-  ])
+  out.write_row(["zone", "season"] + area_headings + ["seconds_in_zone", "seconds_on_map"])
   for at, zone in plan.zones {
     for summary in summaries {
-      (inside, whole) = (summary.zones[at], summary.whole)
       out.write_cell(zone.name)
-      out.write_cell(summary.season)
-      for cell_count in [
-        inside.cells,
-        inside.core_cells,
-        whole.core_cells,
-        inside.wider_cells,
-        whole.wider_cells,
-      ] {
-        out.write_cell("{plan.map.square_meters(cell_count)}")
-      }
-
-      out.write_cell("{inside.seconds}")
-      out.write_cell("{whole.seconds}")
-      out.end_row()
+      finish_overlap_row(edit out, summary.zones[at], summary, plan.map)
     }
   }
 
   out.take_text()
+}
+
+pub fn pressure_csv(plan: Plan, pressures: [Pressure]) -> Text {
+  var out = csv.Writer.for_people(',', line_ending: :lf)
+  out.write_row(
+    ["zone", "species", "season"]
+      + area_headings
+      + ["animal_seconds_in_zone", "animal_seconds_on_map"]
+  )
+  for at, zone in plan.zones {
+    for Pressure { species, summary, .. } in pressures {
+      out.write_cell(zone.name)
+      out.write_cell(species)
+      finish_overlap_row(edit out, summary.zones[at], summary, plan.map)
+    }
+  }
+
+  out.take_text()
+}
+
+fn finish_overlap_row(edit out: csv.Writer, inside: Tally, summary: Summary, grid: Grid) {
+  whole = summary.whole
+  out.write_cell(summary.season)
+  for cell_count in [
+    inside.cells,
+    inside.core_cells,
+    whole.core_cells,
+    inside.wider_cells,
+    whole.wider_cells,
+  ] {
+    out.write_cell("{grid.square_meters(cell_count)}")
+  }
+
+  out.write_cell("{inside.seconds}")
+  out.write_cell("{whole.seconds}")
+  out.end_row()
 }
