@@ -1,0 +1,30 @@
+#!/bin/sh
+# The most animals that pressure takes are counted exactly, and one more is refused.
+set -e
+
+# Has 292,471 herds of a million with one fix each, and a tracked herd of $1.
+run() {
+  awk -v head="$1" 'BEGIN {
+    print "{\"map\": {\"west\": 0, \"south\": 0, \"cell_meters\": 1000, \"columns\": 1, \"rows\": 1},"
+    print "\"seasons\": [{\"name\": \"any\", \"months\": [1, 2, 3, 4, 5, 6, 7, 8, 9, 10, 11, 12]}],"
+    print "\"herds\": ["
+    print "herd,time,x,y" > "fixes.csv"
+    for (n = 0; n < 292471; n++) {
+      print "{\"name\": \"" n "\", \"species\": \"gnu\", \"head\": 1000000},"
+      print n ",2024-01-01T00:00:00Z,500,500" > "fixes.csv"
+    }
+    print "{\"name\": \"last\", \"species\": \"gnu\", \"head\": " head "}], \"max_gap_minutes\": 14400}"
+    print "last,2024-01-01T00:00:00Z,500,500\nlast,2024-01-08T00:00:00Z,500,500" > "fixes.csv"
+  }' > plan.json
+  "$PROGRAM" pressure plan.json fixes.csv --out maps > report 2> messages
+}
+
+status=0
+run 208678 || status=$?
+[ "$status: $(cat messages)" = "2: rangemap: the herds can't have over 292471208677 head in all" ]
+[ ! -e maps ]
+
+# slow/pressure.sh sets this. Looking up so many herds' rates takes minutes of processor time.
+[ -n "$MAP_THEM" ] || exit 0
+run 208677
+grep -Eq "^all-species +all-year +$((208677 * 365)).0 +0.0 +$((292471000000 * 365)).0 " report

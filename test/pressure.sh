@@ -1,0 +1,43 @@
+#!/bin/sh
+# Runs README.md's example of pressure on real threads. Every thread count has to give the same
+# bytes, each species' use has to add up, and a species mustn't depend on the others.
+set -e
+
+plan=$(dirname "$0")/../example/species.json
+"$PROGRAM" simulate "$plan" --herds 4 --years 2 > fixes.csv
+
+for threads in 1 2 3 8; do
+  STET_CORES=8 "$PROGRAM" pressure "$plan" fixes.csv --out "$threads" --threads "$threads" > report
+  mv report "$threads/"
+  diff -r 1 "$threads"
+done
+
+# The grid is exact, but the use off the map is printed to the nearest 8,640 animal-seconds.
+check_total() {
+  species=$1 season=$2 head=$3 days=$4
+  elsewhere=$(awk -v row="$species $season" \
+    '$1 " " $2 == row { printf "%.0f", ($4 + $5) * 86400 }' 1/report)
+  on_map=$(awk 'NR > 5 { for (i = 1; i <= NF; i++) sum += $i } END { printf "%.0f", sum }' \
+    "1/$species.$season.use.asc")
+  expected=$(((head * days * 86400 - on_map + 4320) / 8640 * 8640))
+  echo "$species, $season: expected $expected elsewhere, and found $elsewhere"
+  [ "$on_map" -gt 0 ]
+  [ "$elsewhere" = "$expected" ]
+}
+
+check_total zebra short-dry 1150 59
+check_total oryx long-dry 10 122
+check_total eland all-year 60 365
+check_total all-species long-rains 1220 92
+check_total all-species all-year 1220 365
+
+# The oryx and the eland get the same files without the zebra.
+grep -v zebra "$plan" > fewer.json
+grep -v '^herd-[12],' fixes.csv | "$PROGRAM" pressure fewer.json - --out fewer > report
+for file in 1/oryx.* 1/eland.*; do cmp "$file" "fewer/${file#1/}"; done
+[ "$(grep -E ',(oryx|eland),' 1/pressure.csv)" = "$(grep -E ',(oryx|eland),' fewer/pressure.csv)" ]
+
+# The species make no difference to map.
+"$PROGRAM" map "$plan" fixes.csv --out with > report
+"$PROGRAM" map "$(dirname "$plan")/plan.json" fixes.csv --out without | cmp - report
+diff -r with without
