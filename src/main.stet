@@ -121,6 +121,10 @@ fn check_herd_names(plan: Plan, all_tracks: [Track]) {
 }
 
 fn check_species(plan: Plan, all_tracks: [Track]) {
+  claim succeeds == every track in all_tracks {
+    plan.herds.any(herd => herd.name == track.herd and herd.species is not none)
+  }
+
   counted = Set.of(plan.herds.filter(herd => herd.species is not none).map(herd => herd.name))
   if all_tracks.first_where(track => not counted.has(track.herd)) is some(unknown) {
     fail BadInput { message: "the plan gives no species to the herd \"{unknown.herd}\"" }
@@ -277,6 +281,9 @@ fn map(plan_file: cli.File, fixes_file: cli.FileOrDash, options: MapOptions) {
 }
 
 fn map_pressure(plan_file: cli.File, fixes_file: cli.FileOrDash, options: MapOptions) {
+  claim before write_pressure(_, mapped, _) { check_herd_names(plan: mapped) returned _ }
+  claim before write_pressure(_, mapped, _) { check_species(plan: mapped) returned _ }
+
   (plan, all_tracks, inputs) = read_inputs(plan_file, fixes_file, options)
   check_total_head(plan)
   check_herd_names(plan, all_tracks)

@@ -35,7 +35,11 @@ pub type Days = Int where 1 <= it <= 365
 pub data Season { name: SeasonName, months: List<time.Month> }
 
 // A season's length is always that in a year of 365 days, such as 2001.
-pub fn Season.days(self) -> Int { @months.sum(month => time.days_in_month(2001, month)) }
+pub fn Season.days(self) -> Int {
+  claim result == @months.sum(month => [31, 28, 31, 30, 31, 30, 31, 31, 30, 31, 30, 31][month - 1])
+
+  @months.sum(month => time.days_in_month(2001, month))
+}
 
 // If a month were in no season or in two, its time would be lost or counted twice.
 pub type Seasons = List<Season>

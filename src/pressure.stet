@@ -14,6 +14,11 @@ type Member { species: Str, head: Head, herd: read Herd }
 
 // The species are in order of first mention.
 fn members_by_species(plan: Plan, herds: [Herd]) -> Map<Text, List<Member>> {
+  // No species is given another's herd.
+  claim every species, members in result {
+    every member in members { member.species == species }
+  }
+
   var positions = Map<Text, Int>(), members = List<Member>()
   for at, herd in herds { positions[herd.name] = at }
 
@@ -29,9 +34,13 @@ fn members_by_species(plan: Plan, herds: [Herd]) -> Map<Text, List<Member>> {
 
 type Use { tracked: Usage, untracked: Int }
 
+spec fn Use.total(self) -> Int { @tracked.exact_total() + @untracked }
+
 fn Use.empty(plan: Plan) -> Use { Use { tracked: Usage.empty(plan.map), untracked: 0 } }
 
 fn Use.add(edit self, other: Use) {
+  claim @total() == (old self).total() + other.total()
+
   @tracked.add(other.tracked)
   @untracked += other.untracked
 }
@@ -41,6 +50,14 @@ pub fn is_tracked(herd: Herd, season: Season, plan: Plan) -> Bool {
 }
 
 fn Use.add_herd(edit self, member: Member, season: Season, plan: Plan) {
+  spec owed = member.head * season.days() * 86_400
+  claim @total() == (old self).total() + owed
+  claim if member.herd.seconds_in(season) < plan.min_tracked_days * 86_400 {
+    @tracked == old @tracked
+  } else {
+    @untracked == old @untracked
+  }
+
   amount = member.head * season.days() * seconds_per_day
   if is_tracked(member.herd, season, plan) {
     @tracked.add_shares(amount, member.herd.usage_in(season, plan.map))
@@ -51,6 +68,8 @@ fn Use.add_herd(edit self, member: Member, season: Season, plan: Plan) {
 
 // Each herd's own map is dropped before the next is painted.
 fn Use.of_herds(members: [Member], season: Season, plan: Plan) -> Use {
+  claim result.total() == members.sum(member => member.head) * season.days() * 86_400
+
   var use = Use.empty(plan)
   for member in members { use.add_herd(member, season, plan) }
   use
@@ -70,6 +89,12 @@ fn UseMap.new(
   take use: Use,
   plan: Plan,
 ) -> UseMap {
+  // What's reported adds up to the species' head times the season's length.
+  claim result.pressure.summary.whole.seconds
+      + result.pressure.summary.off_map
+      + result.pressure.untracked
+    == species.head * result.pressure.season_days * 86_400
+
   Use { tracked, untracked } = take use
   range_map =
     RangeMap(season, tracked, species.head * season_days * seconds_per_day - untracked, plan)

@@ -9,13 +9,22 @@ pub fn Usage.empty(grid: Grid) -> Usage {
   Usage { cells: List.filled(grid.columns * grid.rows, 0), off_map: 0 }
 }
 
+pub spec fn Usage.exact_total(self) -> Int { @cells.sum() + @off_map }
+
 pub simd fn Usage.total(self) -> Int { @cells.sum() + @off_map }
 
 pub simd fn Usage.add(edit self, other: Usage) {
   require other.cells.size == @cells.size
 
+  claim @exact_total() == (old self).exact_total() + other.exact_total()
+
   for at, seconds in other.cells { @cells[at] += seconds }
   @off_map += other.off_map
+}
+
+// Whether `share` is amount × part / whole, rounded up or down.
+spec fn is_rounded_share(share: Int, amount: Int, part: Int, whole: Int) -> Bool {
+  -whole < share * whole - amount * part < whole
 }
 
 // Divides an amount among the cells and the land off the map, in proportion to the time spent
@@ -24,9 +33,25 @@ pub simd fn Usage.add(edit self, other: Usage) {
 pub fn Usage.add_shares(edit self, amount: Int, spent: Usage) {
   require spent.cells.size == @cells.size, spent.total() > 0
 
+  claim @exact_total() == (old self).exact_total() + amount
+  claim @cells.size == spent.cells.size and every at, seconds in spent.cells {
+    is_rounded_share(@cells[at] - (old @cells)[at], amount, seconds, spent.exact_total())
+  }
+
+  claim is_rounded_share(@off_map - old @off_map, amount, spent.off_map, spent.exact_total())
+
   whole = spent.total()
   var carry = 0
   for at, seconds in spent.cells {
+    invariant 0 <= carry < whole
+    invariant (@cells.sum() - (old @cells).sum()) * whole + carry
+      == amount * spent.cells[..at].sum()
+    invariant every done in 0..at {
+      is_rounded_share(@cells[done] - (old @cells)[done], amount, spent.cells[done], whole)
+    }
+
+    invariant every later in at..@cells.size { @cells[later] == (old @cells)[later] }
+
     if seconds == 0 { continue }  // Most cells are empty, and dividing is slow.
 
     due = i128(amount) * seconds + carry
