@@ -1,6 +1,6 @@
 # Grazing Range Maps
 
-`rangemap` estimates where a conservancy's herds spend their time. It spreads the time between each two position fixes over the land by a Brownian bridge, and reports each season's core range, its wider range, and how they overlap proposed grazing areas and water points.
+`rangemap` estimates where a conservancy's herds spend their time. It spreads the time between each two position fixes over the land by a Brownian bridge, and reports each season's core range, its wider range, and how they overlap proposed grazing areas and water points. It can also say how many animals of each species a zone already feeds.
 
     stet build -o tmp/rangemap
     tmp/rangemap simulate example/plan.json --herds 12 --years 5 > tmp/fixes.csv
@@ -18,6 +18,25 @@
 
 It exits with 2 for bad input, with 3 if the output couldn't be written, and with 141 if it prints to a closed pipe. Files are replaced one at a time, so a run that didn't finish can leave new files beside old ones. Run it again before you use them.
 
+## Grazing pressure
+`map` pools collar time, so a small herd that was tracked for years outweighs a large one that wasn't. `pressure` weighs each herd by its head. It takes the same options, and a plan that gives every herd a `species` and a `head`, like [example/species.json](example/species.json).
+
+    tmp/rangemap simulate example/species.json --herds 4 --years 2 > tmp/four.csv
+    tmp/rangemap pressure example/species.json tmp/four.csv --out tmp/pressure
+
+A herd's **use** in a season is its head times the season's length in a 365-day year. That's divided among the cells and the land off the map in proportion to the herd's time there. A species is the sum of its herds, and `all-species` the sum of the species. Each has its own ranges.
+
+If a herd has under `min_tracked_days` of accepted time in a season, over all years, its use in that season is **untracked**, and the herd is named on standard error. That use is put nowhere, so **untracked use makes densities too low.** Look at the `Untracked` column before you rely on one.
+
+It prints tables of herds, species and zones. A zone's `Animals/km²` is its animal-days, divided by the season's days and by the area of its cells. Its numbers are all `-` if it has no cell, or if all of the row's use is untracked.
+
+| File | What it has |
+|-|-|
+| SPECIES.SEASON.use.asc | The animal-seconds in each cell |
+| SPECIES.SEASON.ranges.asc, SPECIES.SEASON.svg | The ranges, in the same form as `map`'s |
+| pressure.csv | Each zone's overlap with those ranges, in square meters and animal-seconds |
+| excluded.csv | The same as `map`'s |
+
 ## Input
 **Fixes** are a CSV file, or `-` for standard input, with rows in any order. Positions are meters in a flat projection such as UTM, and not degrees. Other columns are ignored.
 
@@ -31,7 +50,8 @@ It exits with 2 for bad input, with 3 if the output couldn't be written, and wit
 | `map` | Its `west` and `south` edges, `cell_meters`, and up to 10,000 `columns` and `rows` | |
 | `seasons` | Each has a `name` and `months`. Every month is in exactly one | |
 | `zones` | Each has a `name` and a `shape`, which is a `polygon` or a `circle` | none |
-| `herds` | Each has a `name` and a `wander_rate`, which replaces that herd's fitted rate | none |
+| `herds` | Each has a `name`, and a `wander_rate`, or a `species` and a `head`, or all three. A species is lower-case letters, digits and dashes, and a head is from 1 to 1,000,000 | none |
+| `min_tracked_days` | The accepted time that `pressure` needs of a herd in a season, from 1 to 365 | 7 |
 | `max_gap_minutes` | Longer gaps are excluded | 720 |
 | `max_speed_kmh` | Gaps that are faster in a straight line are excluded | 15 |
 | `fix_error_meters` | The standard deviation of a fix | 20 |
@@ -63,6 +83,7 @@ In the tables and the pictures' legends, an area or a percentage that's above ze
 3. Each is sliced into Gaussian blurs along the line between its fixes (bridge.stet). At a fraction `a` of the way through a gap of `T` seconds, the variance is `error² + rate·T·a·(1 − a)`. Each herd's rate comes from the plan, or else is fitted from its own fixes. Running totals are rounded in place of shares, so no second is lost (blur.stet).
 4. The blurs are sorted into tiles, a gap's at a time. A thread takes a tile, or a part of a crowded one's gaps, and totals it on a canvas of its own (tiles.stet, canvas.stet). That's vector code, which works on 32 blurs at once (queue.stet, group.stet) and gives exactly what blur.stet describes.
 5. The busiest cells make up the ranges (ranges.stet), which are compared with the zones (zones.stet).
+6. `pressure` paints one herd at a time, adds its shares to its species' map, and drops it (pressure.stet, usage.stet).
 
 | Fixes | Cells | On four cores | Memory |
 |-|-|-|-|
@@ -74,6 +95,8 @@ In the tables and the pictures' legends, an area or a percentage that's above ze
 
 Those times are with AVX-512. With only AVX2, the two loads in cells of 50 m take about three times as long. slow/time.sh runs those two.
 
+`pressure` takes 3.5 s and 67 MB for the third load, with five species. It goes over the whole map for each herd in each season, so 2,000 herds take half a minute. Its memory is up to a map for each season and three more, however many herds and species there are. With four seasons on the largest map, that came to 4.7 GB. slow/pressure.sh measures it.
+
 ## What's proved, and what isn't
 The proofs follow each second from a herd's fixes as far as the painting. They say nothing about a run that stops with a panic.
 
@@ -81,16 +104,19 @@ The proofs follow each second from a herd's fixes as far as the painting. They s
 - **Tracks.** Packed fixes come back unchanged. A track has each fix that it's given once, in order, and its blocks have each of its gaps once.
 - **Screening.** Over a herd's whole track, every gap that's within both of the plan's limits is accepted. The herd's list of excluded gaps has exactly the others, in order and with the right reasons. Each second from its first fix to its last is accepted once or listed once, so the two times add up to that span.
 - **Seasons.** Every month is in one season. Each accepted second is sent to be mapped once, in the season that has its month in UTC, and no other second is.
-- **Rates.** A herd that the plan lists has the plan's rate, and each herd's time is sent to be mapped with the rate that it has. No results are written if the plan lists a herd that has no track.
+- **Rates.** A herd that the plan gives a rate has that rate, and each herd's time is sent to be mapped with the rate that it has. No results are written if the plan lists a herd that has no track.
 - **Legs.** The legs that are read back have each of those seconds once. In each batch, the small tiles get all their time but that of the legs that are too large for one. Dividing the tiles into jobs loses and repeats nothing.
 - **Slices.** A leg's slices add up to its time, and a small tile's canvas is given all the time of its job's legs. Every second that a canvas is given reaches the painting once. The queue makes the same blurs as the plain code that works out the time off the map.
 - **Blurs.** As blur.stet defines them, a blur's cells and its time off the edges add up to its seconds, and no cell's share is negative. So do a whole leg's.
 - **Adding up.** Each second in a painted patch goes to a cell or is counted as off the map. The seconds on and off the map in a season's summary are those of its map.
 - **Ranges.** A core range lies inside the wider range. A range is the cells at or above its cutoff, and they hold at least the plan's share of the time on the map. If the map has any time, a cutoff one second higher wouldn't.
 - **Water points.** A circle whose center is in a cell of a map's core range is counted as having some of that range. A zone's row never gives such a count as `0.00` or `0.0%`.
+- **Use.** The use that's worked out for a list of herds in a season, on the map, off it and untracked, is exactly their head times the season's length. A herd under `min_tracked_days` puts nothing on or off the map, and any other leaves nothing untracked. When an amount is divided by a map of time, each part is its exact share, rounded up or down. `pressure` writes no results if a herd has no species.
 - **Threads.** The limit from `--threads` is passed to the runtime before the fixes are read.
 
 **Checked on every run:** since the painting isn't proved, each map's cells and the time off its edges have to add up to the accepted time exactly, or the program stops before that map is saved. It's proved that the check is made, and that a season's map is checked against the accepted seconds that passed in its months. The time off the edges is worked out separately, and not as the remainder. The check can't see a second that's in the wrong cell.
+
+`pressure` makes that check of each herd's own map. It also checks that each of its maps, including `all-species` and `all-year`, adds up with its untracked use to its head times its days.
 
 **Only tested:**
 - The vector code paints what blur.stet defines, in the right cells, and never overflows a sum.
@@ -98,8 +124,10 @@ The proofs follow each second from a herd's fixes as far as the painting. They s
 - Every batch and job is run, and the year's map is the sum of the seasons'. Whole surveys match a plain version that has no blocks, tiles, threads or vectors.
 - 1, 2, 3 and 8 threads write the same bytes.
 - The blurs follow the bridge's formula, and the fit finds a random walk's rate, even from fixes in bursts.
-- A herd that the plan doesn't list keeps its own fitted rate. The map is painted with the rate that the table shows.
+- A herd that the plan gives no rate keeps its own fitted rate. The map is painted with the rate that the table shows.
 - Each zone gets the right cells, and areas are counted correctly. A zone with no cell is named, and has no percentages.
+- In `pressure`, each species gets its own herds and no others, each herd's use follows the time that `map` gives it, and its accepted time in a season is counted correctly. `all-species` and `all-year` are sums cell by cell. Animal-days and densities are worked out and rounded correctly.
+- `species`, `head` and `min_tracked_days` make no difference to `map` or `simulate`.
 - No output replaces an input.
 - Reading the input and giving each row to its herd, writing the tables and files, including the list of excluded gaps, and the simulator.
 
