@@ -1,7 +1,7 @@
 # Notes
 
 ## Open questions
-- Should a listed herd that has no fix be refused even if it has only `species` and `head`? For now `map` and `pressure` both refuse it, as they do any listed name that no fix has, since it's likely to be misspelled. So a herd with no collar can't be counted as untracked, and a plan can't be used with only some of its herds' fixes.
+- What should `--fill` do in a season in which no herd of a species is tracked? The ticket says that `Untracked` shows 0.0, but there's no use to divide it by. Dropping it would break rule 9, and following other species would break rule 11. For now it stays untracked, in `all-species` and `all-year` too, its herds' warnings still say `is untracked in` for that season, and the run exits with 0. Should it follow the species' other seasons, or be refused?
 
 ## Rules that must always hold
 1. No time is lost or made up: the seconds on the map and off its edges add up to the accepted tracking time exactly.
@@ -12,10 +12,11 @@
 6. Each second counts in the season in which it passed.
 7. Each herd is mapped with the rate that the plan gives it, or else with its own fitted rate, and that's the rate shown. A rate never changes which gaps are accepted.
 8. A circle whose center is in a core range always shows some overlap with it.
-9. For every species and season, the use on the map, off it and untracked adds up exactly to its head times the season's length in a 365-day year.
-10. Each part of a herd's use is its exact share, rounded up or down to a whole animal-second.
+9. For every species and season, the use on the map, off it and untracked adds up exactly to its head times the season's length in a 365-day year, with or without `--fill`.
+10. Each part of a herd's use, and of what's filled in for a species, is its exact share, rounded up or down to a whole animal-second.
 11. One species' herds never change another's results.
 12. `species`, `head` and `min_tracked_days` never change the results of `map` or `simulate`.
+13. Filling never lowers a cell's use.
 
 ## Other rules
 - By default the core range holds 50% of the time on the map, and the wider range 95%. Time off the map doesn't count, so a map that's too small understates the ranges.
@@ -33,16 +34,19 @@
 - The rate comes from how far each fix is from the line between its neighbors. If fewer than one gap in ten meets the next, it comes from the gaps' lengths, which counts steady travel as wandering.
 - A fitted rate is rounded only where it's shown. A herd with no accepted time shows `-`, even if the plan gives it a rate.
 - A name in the plan's `herds` isn't trimmed. A `wander_rate` is read by its value, as `max_speed_kmh` is, so `45.150` and `"45.15"` are both 45.15.
+- A listed herd needs a fix only if it has a `wander_rate`. So `map` doesn't notice a misspelled name that has only `species` and `head`. `pressure` does, since the real herd's fixes then have no species.
 - `simulate` makes no use of `herds`, but it refuses a plan with a bad entry or a repeated name, as it does any bad plan.
 - Cells with equal time are in a range or out of it together, so a range may hold more than its share.
 - A season with no time on the map has empty ranges, and its percentages are shown as `-`.
 - A cell is in a zone if its center is. A circle also has the cell that holds its own center, and a cell holds its west and south edges but not its east and north ones. Only a zone's part on the map is measured. Polygons that share a border share no cell. Zones that overlap each count the land in full.
-- Zones with no cell are named after the files are saved, and before the tables are printed. Herds with untracked use are named just before them, in the herd table's order.
+- Zones with no cell are named after the files are saved, and before the tables are printed. Herds with untracked use are named just before them, in the herd table's order, and then those with no fix, in the plan's.
+- A herd that's filled in for some seasons and not for others gets one warning, as in `is filled in wet and is untracked in dry`.
 - What's left from rounding one cell's use is carried to the next, from west to east and then south to north, and last to the land off the map. So cells with equal time can differ by an animal-second for each herd, and a range can have one without the other.
+- `--fill` divides all of a species' untracked use in a season at once, and rounds it in the same way. If the tracked herds were only off the map, all of it goes there.
 - A herd that's tracked for exactly `min_tracked_days` counts as tracked. Its time off the map counts toward that.
 - A species may be called `all-year`, and a season `all-species`.
 - With no herds at all, `pressure` reports only `all-species`, with no use, and `-` for each zone.
-- `pressure` refuses a plan with over 292,471,208,677 head in all, since their animal-seconds wouldn't fit in 64 bits.
+- `pressure` refuses a plan with over 292,471,208,677 head in all, counting the herds with no fix, since their animal-seconds wouldn't fit in 64 bits.
 - Output files are replaced one at a time. Each is replaced whole, and never if it's an input, whether that's named or redirected with `<`. Such a run is refused before anything is written. The file behind a pipe can't be known. Other files in the folder are left alone, even those of a season that has been renamed.
 - The picture of a map with a side of over 900 cells is drawn from a sample of them, so it can miss a very small range. Its numbers are from all of them, and the grids have every cell.
 - Simulated fixes start on January 1, 2020.
