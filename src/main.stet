@@ -107,15 +107,18 @@ fn read_tracks(file: cli.FileOrDash) -> (List<Track>, io.Stat?) {
   }
 }
 
-// A misspelled name would leave its herd with the fitted rate, or with no species.
+// A misspelled name would leave its herd with the fitted rate. A herd with no rate needs no fix.
 fn check_herd_names(plan: Plan, all_tracks: [Track]) {
-  claim succeeds == every herd in plan.herds { all_tracks.any(track => track.herd == herd.name) }
+  claim succeeds == every herd in plan.herds {
+    herd.wander_rate is none or all_tracks.any(track => track.herd == herd.name)
+  }
 
   tracked = Set.of(all_tracks.map(track => track.herd))
-  if plan.herds.first_where(herd => not tracked.has(herd.name)) is some(unknown) {
-    given = if unknown.wander_rate is none { "species" } else { "rate" }
-    fail BadInput {
-      message: "the plan gives a {given} to \"{unknown.name}\", but no fix has that herd",
+  for herd in plan.herds {
+    if herd.wander_rate is not none and not tracked.has(herd.name) {
+      fail BadInput {
+        message: "the plan gives a rate to \"{herd.name}\", but no fix has that herd",
+      }
     }
   }
 }
@@ -204,11 +207,11 @@ fn warn(message: Str) { Log.line("rangemap: {system.unquoted_line(message)}") }
 
 fn warn_of_untracked_use(plan: Plan, herds: [Herd]) {
   least = plan.min_tracked_days.with_noun("day")
-  for herd in herds {
-    untracked = plan.seasons.filter(season => not pressure.is_tracked(herd, season, plan))
+  for member in pressure.members_by_row(plan, herds) {
+    untracked = plan.seasons.filter(season => not member.is_tracked(season, plan))
     if not untracked.is_empty() {
       seasons = untracked.map(season => season.name).join(", ")
-      warn("the herd \"{herd.name}\" is untracked in {seasons} (under {least} of accepted time)")
+      warn("the herd \"{member.name}\" is untracked in {seasons} (under {least} of accepted time)")
     }
   }
 }

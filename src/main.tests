@@ -585,11 +585,14 @@ test "species, head and min_tracked_days change nothing in map or simulate" with
   })
 }
 
-test "a species for a herd that has no fix is refused" with scenarios {
-  setting = `"herds": [{"name": "Oryx", "species": "oryx", "head": 9}]`
+test "map ignores a counted herd that has no fix, unless it has a rate" with scenarios {
+  listed = `"herds": [{"name": "Oryx", "species": "oryx", "head": 9`
   with_tool(() => {
-    expect run_map(square_plan(1, 100_000, [setting]), there_and_back)
-      == refused(`the plan gives a species to "Oryx", but no fix has that herd`)
+    without = run_map(square_plan(1, 100_000), there_and_back)
+    expect without.exit_code == 0
+    expect run_map(square_plan(1, 100_000, [listed + "}]"]), there_and_back) == without
+    expect run_map(square_plan(1, 100_000, [listed + `, "wander_rate": 0}]`]), there_and_back)
+      == refused(`the plan gives a rate to "Oryx", but no fix has that herd`)
   })
 }
 
@@ -806,6 +809,7 @@ test "pressure refuses a bad, uncounted or unknown herd before anything is writt
     stay("o1", "2024-03-01", "2024-03-09", 0, 0),
   ]
   (zebra, oryx) = (counted("z1", "zebra", 800), counted("o1", "oryx", 10))
+  gnu = `{"name": "g1", "species": "gnu", "head": 1, "wander_rate": 30}`
   no_species = refused(`the plan gives no species to the herd "o1"`)
   with_tool(() => {
     expect run_pressure(pressure_plan([zebra]), stays) == no_species
@@ -815,8 +819,9 @@ test "pressure refuses a bad, uncounted or unknown herd before anything is writt
       == refused(`plan.json: "herds[0].head": must be 1 to 1000000`)
     expect run_pressure(pressure_plan([counted("z1", "all-species", 800), oryx]), stays)
       == refused(`plan.json: "herds[0].species": can't be all-species, which names their sum`)
-    expect run_pressure(pressure_plan([zebra, oryx, counted("g1", "gnu", 1)]), stays)
-      == refused(`the plan gives a species to "g1", but no fix has that herd`)
+    expect run_pressure(pressure_plan([zebra, counted("O1", "oryx", 10)]), stays) == no_species
+    expect run_pressure(pressure_plan([zebra, oryx, gnu]), stays)
+      == refused(`the plan gives a rate to "g1", but no fix has that herd`)
     expect read_file("maps/excluded.csv") is none
   })
 }
@@ -881,5 +886,96 @@ test "with no herds, no zone looks clear" with scenarios {
       Borehole  all-species  all-year            -            -        -         -       -
 
       """
+  })
+}
+
+// Three cells of a square kilometer in a row, of which the first is a zone.
+fn strip_plan(herds: [Text]) -> Text {
+  """
+    \{
+      "map": \{"west": 0, "south": 0, "cell_meters": 1000, "columns": 3, "rows": 1},
+      "max_gap_minutes": 14400,
+      "seasons": [
+        \{"name": "wet", "months": [1, 2, 3, 4, 5, 6]},
+        \{"name": "dry", "months": [7, 8, 9, 10, 11, 12]}
+      ],
+      "zones": [\{"name": "Block", "shape": \{"polygon": [[0, 0], [1000, 0], [1000, 1000], [0, 1000]]}}],
+      "herds": [{herds.join(", ")}]
+    }
+    """
+}
+
+const with_bachelors = strip_plan([counted("z1", "zebra", 100), counted("bachelors", "zebra", 300)])
+
+const z1_stays: List<Text> = [
+  stay("z1", "2023-01-01", "2023-01-07", 500, 500),
+  stay("z1", "2023-03-01", "2023-03-03", 1500, 500),
+  stay("z1", "2023-08-01", "2023-08-09", 2500, 500),
+]
+
+test "a herd with no fix is untracked, and has no row in the herd table" with scenarios {
+  with_tool(() => {
+    result = run_pressure(with_bachelors, z1_stays)
+    expect result.exit_code == 0 and result.stderr == untracked_warning("bachelors", "wet, dry")
+    expect result.stdout == """
+      Herd       Fixes  Gaps too long  Gaps too fast  Excluded s  Accepted s  Rate m²/s
+      z1             6              2              0  17,625,600   1,382,400       0.00
+      all herds      6              2              0  17,625,600   1,382,400          -
+
+      Species      Season    Animal-days on map  Off map  Untracked  50% core km²  95% range km²
+      zebra        wet                  18100.0      0.0    54300.0          1.00           2.00
+      zebra        dry                  18400.0      0.0    55200.0          1.00           1.00
+      zebra        all-year             36500.0      0.0   109500.0          1.00           3.00
+      all-species  wet                  18100.0      0.0    54300.0          1.00           2.00
+      all-species  dry                  18400.0      0.0    55200.0          1.00           1.00
+      all-species  all-year             36500.0      0.0   109500.0          1.00           3.00
+
+      Zone   Species      Season    Animal-days  Animals/km²  Of core  Of range  Of use
+      Block  zebra        wet           13575.0        75.00   100.0%     50.0%   75.0%
+      Block  zebra        dry               0.0         0.00     0.0%      0.0%    0.0%
+      Block  zebra        all-year      13575.0        37.19     0.0%     33.3%   37.2%
+      Block  all-species  wet           13575.0        75.00   100.0%     50.0%   75.0%
+      Block  all-species  dry               0.0         0.00     0.0%      0.0%    0.0%
+      Block  all-species  all-year      13575.0        37.19     0.0%     33.3%   37.2%
+
+      """
+  })
+}
+
+test "map reports only the herd that has fixes" with scenarios {
+  fixes = z1_stays.join("").replace("08-09", "08-10")
+  with_tool(() => {
+    result = run_map(with_bachelors, fixes)
+    expect result.exit_code == 0 and result.stderr == ""
+    expect result.stdout == """
+      Herd       Fixes  Gaps too long  Gaps too fast  Excluded s  Accepted s  Rate m²/s
+      z1             6              2              0  17,625,600   1,468,800       0.00
+      all herds      6              2              0  17,625,600   1,468,800          -
+
+      Season     On map s  Off map s    Total s  50% core km²  95% range km²
+      wet         691,200          0    691,200          1.00           2.00
+      dry         777,600          0    777,600          1.00           1.00
+      all-year  1,468,800          0  1,468,800          1.00           3.00
+
+      Zone   Season    Zone km²  Core km²  Of core  Range km²  Of range  Of time
+      Block  wet           1.00      1.00   100.0%       1.00     50.0%    75.0%
+      Block  dry           1.00      0.00     0.0%       0.00      0.0%     0.0%
+      Block  all-year      1.00      0.00     0.0%       1.00     33.3%    35.3%
+
+      """
+  })
+}
+
+test "herds with no fix are named after the others, in the plan's order, and before zones"
+    with scenarios {
+  herds = ["d", "z", "a", "y", "c"].map(
+    name => counted(name, if name == "a" { "kudu" } else { "gnu" }, 1)
+  )
+  plan_json = pressure_plan(herds, ["\"zones\": [{circle_zone("Dam", -9, -9, 1)}]"])
+  with_tool(() => {
+    result = run_pressure(plan_json, ["z,2024-07-01T00:00:00Z,0,0\ny,2024-07-01T00:00:00Z,0,0"])
+    warnings = ["y", "z", "d", "a", "c"].map(name => untracked_warning(name, "wet, dry"))
+    expect result.exit_code == 0 and result.stderr == warnings.join("") + no_cell_warning("Dam")
+    expect saved("kudu.all-year.use.asc").ends_with("\n0 0 0 0\n0 0 0 0\n")
   })
 }

@@ -10,7 +10,37 @@ const days_per_year = 365
 // With any more, a year's animal-seconds wouldn't fit in an Int.
 pub const max_total_head = Int.max_value() / (days_per_year * seconds_per_day)
 
-type Member { species: Str, head: Head, herd: read Herd }
+// A herd that the plan counts. `herd` is none if it has no fix.
+pub data Member { name: Str, species: Str, head: Head, herd: read Herd? }
+
+pub fn Member.is_tracked(self, season: Season, plan: Plan) -> Bool {
+  @herd is some(herd) and herd.seconds_in(season) >= plan.min_tracked_days * seconds_per_day
+}
+
+fn rows_by_name(herds: [Herd]) -> Map<Text, Int> {
+  var rows = Map<Text, Int>()
+  for at, herd in herds { rows[herd.name] = at }
+  rows
+}
+
+fn listed_members(plan: Plan, herds: [Herd]) -> List<Member> {
+  rows = rows_by_name(herds)
+  var members = List<Member>()
+  for listed in plan.herds {
+    if listed.species is some(species) and listed.head is some(head) {
+      herd: read Herd? = if rows.get(listed.name) is some(at) { herds[at] } else { none }
+      members.push(Member { name: listed.name, species, head, herd })
+    }
+  }
+
+  members
+}
+
+// These are in the herd table's order, followed by those that have no fix, in the plan's.
+pub fn members_by_row(plan: Plan, herds: [Herd]) -> List<Member> {
+  rows = rows_by_name(herds)
+  listed_members(plan, herds).sorted_by(member => rows.get(member.name) else herds.size)
+}
 
 // The species are in order of first mention.
 fn members_by_species(plan: Plan, herds: [Herd]) -> Map<Text, List<Member>> {
@@ -19,17 +49,7 @@ fn members_by_species(plan: Plan, herds: [Herd]) -> Map<Text, List<Member>> {
     every member in members { member.species == species }
   }
 
-  var positions = Map<Text, Int>(), members = List<Member>()
-  for at, herd in herds { positions[herd.name] = at }
-
-  for listed in plan.herds {
-    if listed.species is some(species) and listed.head is some(head) {
-      at = positions.get(listed.name) else panic("each listed herd has a track")
-      members.push(Member { species, head, herd: herds[at] })
-    }
-  }
-
-  members.group_by(member => copy member.species)
+  listed_members(plan, herds).group_by(member => copy member.species)
 }
 
 type Use { tracked: Usage, untracked: Int }
@@ -45,22 +65,18 @@ fn Use.add(edit self, other: Use) {
   @untracked += other.untracked
 }
 
-pub fn is_tracked(herd: Herd, season: Season, plan: Plan) -> Bool {
-  herd.seconds_in(season) >= plan.min_tracked_days * seconds_per_day
-}
-
 fn Use.add_herd(edit self, member: Member, season: Season, plan: Plan) {
   spec owed = member.head * season.days() * 86_400
   claim @total() == (old self).total() + owed
-  claim if member.herd.seconds_in(season) < plan.min_tracked_days * 86_400 {
-    @tracked == old @tracked
-  } else {
+  claim if member.herd is some(herd) and herd.seconds_in(season) >= plan.min_tracked_days * 86_400 {
     @untracked == old @untracked
+  } else {
+    @tracked == old @tracked
   }
 
   amount = member.head * season.days() * seconds_per_day
-  if is_tracked(member.herd, season, plan) {
-    @tracked.add_shares(amount, member.herd.usage_in(season, plan.map))
+  if member.herd is some(herd) and member.is_tracked(season, plan) {
+    @tracked.add_shares(amount, herd.usage_in(season, plan.map))
   } else {
     @untracked += amount
   }

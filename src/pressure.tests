@@ -19,6 +19,9 @@ const season_seconds = [151 * 86_400, 214 * 86_400]
 type Kind = zebra | oryx | eland
 type Collar { species: Kind, head: Head, seed: u32, has_rate: Bool }
 
+// Only one herd in five has none, so that there's usually some use to divide.
+fn Collar.has_fixes(self) -> Bool { @seed % 5 != 4 }
+
 // Wanders on and off the map for a few days around the new year, so that it may be tracked in
 // either season, in both or in neither.
 fn Collar.track(self, name: Str) -> Track {
@@ -35,12 +38,17 @@ fn Collar.track(self, name: Str) -> Track {
 fn survey_of(collars: [Collar]) -> (Plan, List<Track>) {
   herds = List.filled_by(collars.size, at => ListedHerd {
     name: "herd-{at}",
-    wander_rate: if collars[at].has_rate { 2 } else { none },
+    wander_rate: if collars[at].has_rate and collars[at].has_fixes() { 2 } else { none },
     species: collars[at].species.name,
     head: collars[at].head,
   })
 
-  (Plan { ..reserve, herds }, List.filled_by(collars.size, at => collars[at].track("herd-{at}")))
+  var tracks = List<Track>()
+  for at, collar in collars {
+    if collar.has_fixes() { tracks.push(collar.track("herd-{at}")) }
+  }
+
+  (Plan { ..reserve, herds }, tracks)
 }
 
 fn maps_of(collars: [Collar]) -> List<UseMap> {
