@@ -245,7 +245,7 @@ fn write_pressure(output: Output, plan: Plan, herds: [Herd]) fails io.Error {
   output.save(excluded_name, add => add(report.excluded_csv(herds)))
 
   var pressures = List<Pressure>()
-  pressure.each_map(plan, herds, use_map => {
+  pressure.each_map(plan, herds, false, use_map => {
     (species, season) = (use_map.pressure.species, use_map.pressure.summary.season)
     output.save_map(use_map_names(species, season), "{species}, {season}", use_map.range_map, plan)
     pressures.push(use_map.pressure)

@@ -91,6 +91,15 @@ fn Use.of_herds(members: [Member], season: Season, plan: Plan) -> Use {
   use
 }
 
+// Sends the untracked use where the tracked use went. If there's none to follow, it stays
+// untracked, since dropping it would lose animals.
+fn Use.fill(edit self) {
+  if @untracked > 0 and @tracked.total() > 0 {
+    @tracked.add_shares(@untracked, @tracked)
+    @untracked = 0
+  }
+}
+
 type Species { name: Str, head: Int }
 
 // What's reported of one species in one season.
@@ -132,12 +141,13 @@ fn Species.each_map<E>(self, plan: Plan, handle: fn(UseMap) fails E, use_in: fn(
 
 // Passes on each species' maps and then those of their sum. However many herds and species there
 // are, that keeps a map for each season in memory, and three more.
-pub fn each_map<E>(plan: Plan, herds: [Herd], handle: fn(UseMap) fails E) {
+pub fn each_map<E>(plan: Plan, herds: [Herd], should_fill: Bool, handle: fn(UseMap) fails E) {
   var sums = plan.seasons.map(_ => Use.empty(plan))
   for name, members in members_by_species(plan, herds) {
     species = Species { name, head: members.sum(member => member.head) }
     species.each_map(plan, handle, at => {
-      use = Use.of_herds(members, plan.seasons[at], plan)
+      var use = Use.of_herds(members, plan.seasons[at], plan)
+      if should_fill { use.fill() }
       sums[at].add(use)
       use
     })

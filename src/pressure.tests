@@ -51,11 +51,11 @@ fn survey_of(collars: [Collar]) -> (Plan, List<Track>) {
   (Plan { ..reserve, herds }, tracks)
 }
 
-fn maps_of(collars: [Collar]) -> List<UseMap> {
+fn maps_of(collars: [Collar], should_fill: Bool = false) -> List<UseMap> {
   (plan, tracks) = survey_of(collars)
   backwards = tracks.reversed()
   var maps = List<UseMap>()
-  each_map(plan, survey.screen_herds(backwards, plan), map => maps.push(map))
+  each_map(plan, survey.screen_herds(backwards, plan), should_fill, map => maps.push(map))
   maps
 }
 
@@ -101,4 +101,58 @@ test "a species is the sum of its own herds, each mapped alone" (collars: [Colla
     expect parts(map) == sum_of(own.map(herd => parts(herd[season])))
     if own.size == 1 { expect map.range_map == own[0][season].range_map }
   }
+}
+
+// Both lists have the cells, then the land off the map, and then what's untracked.
+fn filled(before: [Int]) -> List<Int> {
+  last = before.size - 1
+  var use = Use {
+    tracked: Usage { cells: copy before[..last - 1], off_map: before[last - 1] },
+    untracked: before[last],
+  }
+
+  use.fill()
+  use.tracked.cells + [use.tracked.off_map, use.untracked]
+}
+
+test filled {
+  [1, 0, 2, 3, 12]            => [3, 0, 6, 9, 0]
+  [1, 0, 2, 3, 0]             => [1, 0, 2, 3, 0]
+  [5, 5, 5, 0, 1]             => [5, 5, 6, 0, 0]
+  [0, 0, 7, 10]               => [0, 0, 17, 0]
+  [0, 0, 0, 10]               => [0, 0, 0, 10]
+  [1 << 62, 0, (1 << 62) - 1] => [Int.max_value(), 0, 0]
+}
+
+test "filling divides a species' untracked use by its own use in that season" (
+  collars: [Collar; 4],
+) {
+  (before, after) = (maps_of(collars), maps_of(collars, should_fill: true))
+  expect after.map(map => map.pressure.species) == before.map(map => map.pressure.species)
+
+  species_rows = after.size - 3
+  for at, map in after {
+    (had, has) = (parts(before[at]), parts(map))
+    (tracked, untracked) = (had[..21].sum(), had[21])
+    expect has.sum() == had.sum()
+    for part in 0..21 { expect has[part] >= had[part] }
+
+    if at % 3 == 2 {
+      expect has == sum_of(after[at - 2..at].map(parts))
+    } else if at >= species_rows {
+      expect has == sum_of(List.filled_by(species_rows / 3, n => parts(after[3 * n + at % 3])))
+    } else if tracked == 0 {
+      expect has == had
+    } else {
+      expect has[21] == 0
+      for part in 0..21 {
+        expect (i128(has[part] - had[part]) * tracked - i128(untracked) * had[part]).abs() < tracked
+      }
+    }
+  }
+}
+
+test "a species is filled in as if there were no other" (collars: [Collar; 4]) {
+  own = collars.filter(collar => collar.species == collars[0].species)
+  expect maps_of(collars, should_fill: true)[..3] == maps_of(own, should_fill: true)[..3]
 }
