@@ -16,12 +16,18 @@ import ./tracks { Collector, Piece, Track }
 // Estimates where a conservancy's herds spend their time.
 type Command =
   | map(plan: cli.File, fixes: cli.FileOrDash, MapOptions)  // map each season's ranges
-  | pressure(plan: cli.File, fixes: cli.FileOrDash, MapOptions)  // map each species' grazing
+  | pressure(plan: cli.File, fixes: cli.FileOrDash, PressureOptions)  // map each species' grazing
   | simulate(plan: cli.File, SimulateOptions)  // print made-up fixes for the plan's map
 
 data MapOptions {
   out: cli.File,      // the folder for the maps and lists
   threads: Threads?,  // use at most this many, instead of one for each core
+}
+
+data PressureOptions {
+  out: cli.File,      // the folder for the maps and lists
+  threads: Threads?,  // use at most this many, instead of one for each core
+  fill: Bool,         // take untracked animals to go where the rest of their species went
 }
 
 data SimulateOptions {
@@ -35,6 +41,7 @@ type Threads = Int where it >= 1
 
 Command is cli.Cli
 MapOptions is cli.Cli { out as "-o --out FOLDER" }
+PressureOptions is cli.Cli { out as "-o --out FOLDER" }
 
 type BadInput { message: Text }
 
@@ -205,14 +212,19 @@ fn Output.save_map(self, names: MapNames, title: Str, range_map: RangeMap, plan:
 
 fn warn(message: Str) { Log.line("rangemap: {system.unquoted_line(message)}") }
 
-fn warn_of_untracked_use(plan: Plan, herds: [Herd]) {
+// `filled` has each species and season in which the untracked use was filled in.
+fn warn_of_untracked_use(plan: Plan, herds: [Herd], filled: Set<(Text, Text)>) {
   least = plan.min_tracked_days.with_noun("day")
   for member in pressure.members_by_row(plan, herds) {
     untracked = plan.seasons.filter(season => not member.is_tracked(season, plan))
-    if not untracked.is_empty() {
-      seasons = untracked.map(season => season.name).join(", ")
-      warn("the herd \"{member.name}\" is untracked in {seasons} (under {least} of accepted time)")
-    }
+    if untracked.is_empty() { continue }
+
+    by_state = untracked.map(season => season.name).group_by(season => {
+      if filled.has((member.species, season)) { "filled" } else { "untracked" }
+    })
+
+    states = by_state.map((state, seasons) => "is {state} in {seasons.join(", ")}").join(" and ")
+    warn("the herd \"{member.name}\" {states} (under {least} of accepted time)")
   }
 }
 
@@ -240,19 +252,20 @@ fn write_results(output: Output, plan: Plan, herds: [Herd]) fails io.Error {
   io.with_stdout(print => print(report.text(plan, herds, summaries)))
 }
 
-fn write_pressure(output: Output, plan: Plan, herds: [Herd]) fails io.Error {
+fn write_pressure(output: Output, plan: Plan, herds: [Herd], should_fill: Bool) fails io.Error {
   io.make_folders(output.folder, durable: false)
   output.save(excluded_name, add => add(report.excluded_csv(herds)))
 
-  var pressures = List<Pressure>()
-  pressure.each_map(plan, herds, false, use_map => {
+  var pressures = List<Pressure>(), filled = Set<(Text, Text)>()
+  pressure.each_map(plan, herds, should_fill, use_map => {
     (species, season) = (use_map.pressure.species, use_map.pressure.summary.season)
     output.save_map(use_map_names(species, season), "{species}, {season}", use_map.range_map, plan)
+    if should_fill and use_map.pressure.untracked == 0 { filled.add((species, season)) }
     pressures.push(use_map.pressure)
   })
 
   output.save(pressure_name, add => add(report.pressure_csv(plan, pressures)))
-  warn_of_untracked_use(plan, herds)
+  warn_of_untracked_use(plan, herds, filled)
   warn_of_empty_zones(plan, pressures[0].summary)
   io.with_stdout(print => print(report.pressure_text(plan, herds, pressures)))
 }
@@ -261,14 +274,14 @@ fn write_pressure(output: Output, plan: Plan, herds: [Herd]) fails io.Error {
 fn read_inputs(
   plan_file: cli.File,
   fixes_file: cli.FileOrDash,
-  options: MapOptions,
+  threads: Threads?,
 ) -> (Plan, List<Track>, List<io.Stat>) {
   // No output would show that the limit was ignored.
   claim before read_tracks(_) {
-    if options.threads is some(limit) { system.Threads.at_most(limit) called }
+    if threads is some(limit) { system.Threads.at_most(limit) called }
   }
 
-  if options.threads is some(threads) { cores.at_most(threads) }
+  if threads is some(limit) { cores.at_most(limit) }
   plan = read_plan(plan_file)
   (all_tracks, fixes_stat) = read_tracks(fixes_file)
   (plan, all_tracks, [io.stat(plan_file.path()), fixes_stat].filter_map(stat => stat))
@@ -277,22 +290,22 @@ fn read_inputs(
 fn map(plan_file: cli.File, fixes_file: cli.FileOrDash, options: MapOptions) {
   claim before write_results(_, mapped, _) { check_herd_names(plan: mapped) returned _ }
 
-  (plan, all_tracks, inputs) = read_inputs(plan_file, fixes_file, options)
+  (plan, all_tracks, inputs) = read_inputs(plan_file, fixes_file, options.threads)
   check_herd_names(plan, all_tracks)
   output = Output(options.out.path(), files_of_map(plan), inputs)
   write_results(output, plan, survey.screen_herds(all_tracks, plan))
 }
 
-fn map_pressure(plan_file: cli.File, fixes_file: cli.FileOrDash, options: MapOptions) {
-  claim before write_pressure(_, mapped, _) { check_herd_names(plan: mapped) returned _ }
-  claim before write_pressure(_, mapped, _) { check_species(plan: mapped) returned _ }
+fn map_pressure(plan_file: cli.File, fixes_file: cli.FileOrDash, options: PressureOptions) {
+  claim before write_pressure(_, mapped, _, _) { check_herd_names(plan: mapped) returned _ }
+  claim before write_pressure(_, mapped, _, _) { check_species(plan: mapped) returned _ }
 
-  (plan, all_tracks, inputs) = read_inputs(plan_file, fixes_file, options)
+  (plan, all_tracks, inputs) = read_inputs(plan_file, fixes_file, options.threads)
   check_total_head(plan)
   check_herd_names(plan, all_tracks)
   check_species(plan, all_tracks)
   output = Output(options.out.path(), files_of_pressure(plan), inputs)
-  write_pressure(output, plan, survey.screen_herds(all_tracks, plan))
+  write_pressure(output, plan, survey.screen_herds(all_tracks, plan), options.fill)
 }
 
 fn print_simulation(plan_file: cli.File, options: SimulateOptions) {
