@@ -15,6 +15,9 @@ measure() {
   env time -f "$herds herds of $species species on $columns by $rows cells: %e s, %M KB" \
     "$PROGRAM" pressure plan.json fixes.csv --out maps > report
   [ "$(wc -l < maps/all-species.all-year.use.asc)" -eq $((rows + 5)) ]
+  grep -v '^herd-1,' fixes.csv > fewer.csv
+  env time -f "The same with one herd filled in: %e s, %M KB" \
+    "$PROGRAM" pressure plan.json fewer.csv --out maps --fill > report
   rm -r maps
 }
 

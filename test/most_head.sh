@@ -24,6 +24,17 @@ run 208678 || status=$?
 [ "$status: $(cat messages)" = "2: rangemap: the herds can't have over 292471208677 head in all" ]
 [ ! -e maps ]
 
+# Without their fixes, the large herds are all filled in from the last.
+mv plan.json too_many.json
+sed 's/"head": 208678/"head": 208677/' too_many.json > plan.json
+grep -E '^(herd|last),' fixes.csv > last.csv
+status=0
+"$PROGRAM" pressure too_many.json last.csv --out filled --fill > report 2> messages || status=$?
+[ "$status: $(cat messages)" = "2: rangemap: the herds can't have over 292471208677 head in all" ]
+"$PROGRAM" pressure plan.json last.csv --out filled --fill > report 2> messages
+[ "$(tail -n 1 filled/all-species.all-year.use.asc)" = $((292471208677 * 365 * 86400)) ]
+[ "$(grep -c 'is filled in any' messages)" = 292471 ]
+
 # slow/pressure.sh sets this. Looking up so many herds' rates takes minutes of processor time.
 [ -n "$MAP_THEM" ] || exit 0
 run 208677
