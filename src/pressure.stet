@@ -3,7 +3,7 @@
 import ./legs { seconds_per_day }
 import ./plan { Head, Plan, Season, all_species, all_year }
 import ./survey { Herd, RangeMap, Summary }
-import ./usage { Usage }
+import ./usage { Usage, is_rounded_share }
 
 const days_per_year = 365
 
@@ -94,6 +94,29 @@ fn Use.of_herds(members: [Member], season: Season, plan: Plan) -> Use {
 // Sends the untracked use where the tracked use went. If there's none to follow, it stays
 // untracked, since dropping it would lose animals.
 fn Use.fill(edit self) {
+  spec before = old @tracked
+  spec amount = old @untracked
+  claim @total() == (old self).total()
+  claim if amount > 0 and before.exact_total() > 0 {
+    @untracked == 0
+      and is_rounded_share(
+        @tracked.off_map - before.off_map,
+        amount,
+        before.off_map,
+        before.exact_total(),
+      )
+      and every at, had in before.cells {
+        is_rounded_share(@tracked.cells[at] - had, amount, had, before.exact_total())
+      }
+  } else {
+    self == old self
+  }
+
+  // No cell's use is lowered, and no animal is put where its species never went.
+  claim @tracked.cells.size == before.cells.size and every at, had in before.cells {
+    if had > 0 { @tracked.cells[at] >= had } else if had == 0 { @tracked.cells[at] == 0 }
+  }
+
   if @untracked > 0 and @tracked.total() > 0 {
     @tracked.add_shares(@untracked, @tracked)
     @untracked = 0

@@ -23,7 +23,7 @@ pub simd fn Usage.add(edit self, other: Usage) {
 }
 
 // Whether `share` is amount × part / whole, rounded up or down.
-spec fn is_rounded_share(share: Int, amount: Int, part: Int, whole: Int) -> Bool {
+pub spec fn is_rounded_share(share: Int, amount: Int, part: Int, whole: Int) -> Bool {
   -whole < share * whole - amount * part < whole
 }
 
