@@ -19,7 +19,7 @@
 It exits with 2 for bad input, with 3 if the output couldn't be written, and with 141 if it prints to a closed pipe. Files are replaced one at a time, so a run that didn't finish can leave new files beside old ones. Run it again before you use them.
 
 ## Grazing pressure
-`map` pools collar time, so a small herd that was tracked for years outweighs a large one that wasn't. `pressure` weighs each herd by its head. It takes the same options, and a plan that gives every herd a `species` and a `head`, like [example/species.json](example/species.json).
+`map` pools collar time, so a small herd that was tracked for years outweighs a large one that wasn't. `pressure` weighs each herd by its head. It takes `map`'s options, and a plan that gives every herd a `species` and a `head`, like [example/species.json](example/species.json).
 
     tmp/rangemap simulate example/species.json --herds 4 --years 2 > tmp/four.csv
     tmp/rangemap pressure example/species.json tmp/four.csv --out tmp/pressure
@@ -27,6 +27,8 @@ It exits with 2 for bad input, with 3 if the output couldn't be written, and wit
 A herd's **use** in a season is its head times the season's length in a 365-day year. That's divided among the cells and the land off the map in proportion to the herd's time there. A species is the sum of its herds, and `all-species` the sum of the species. Each has its own ranges.
 
 If a herd has under `min_tracked_days` of accepted time in a season, over all years, its use in that season is **untracked**, and the herd is named on standard error. That use is put nowhere, so **untracked use makes densities too low.** Look at the `Untracked` column before you rely on one.
+
+A herd that was counted but never collared can be listed with just its `species` and `head`. It's untracked in every season and has no row in the herd table. `map` ignores it.
 
 It prints tables of herds, species and zones. A zone's `Animals/km²` is its animal-days, divided by the season's days and by the area of its cells. Its numbers are all `-` if it has no cell, or if all of the row's use is untracked.
 
@@ -36,6 +38,17 @@ It prints tables of herds, species and zones. A zone's `Animals/km²` is its ani
 | SPECIES.SEASON.ranges.asc, SPECIES.SEASON.svg | The ranges, in the same form as `map`'s |
 | pressure.csv | Each zone's overlap with those ranges, in square meters and animal-seconds |
 | excluded.csv | The same as `map`'s |
+
+### Filling in untracked use
+With `--fill`, untracked animals are taken to go where the rest of their species went. Here one of the two zebra herds has no collar:
+
+    grep -v '^herd-2,' tmp/four.csv | tmp/rangemap pressure example/species.json - --out tmp/filled --fill
+
+A species' untracked use in a season is divided among the cells and the land off the map, in proportion to its tracked use there, and is added to it. An untracked herd's own few fixes play no part. The ranges, tables and files all come from the filled use, and each herd's warning says `is filled in`.
+
+**Filling assumes that the tracked herds are typical.** If the others graze elsewhere, densities are too high where the collars went, and too low where they didn't. The tables and files don't say how much was filled in, so run without `--fill` to see that.
+
+If no herd of a species is tracked in a season, there's nothing to follow. That use stays under `Untracked`, and the warning still says `is untracked in` for that season.
 
 ## Input
 **Fixes** are a CSV file, or `-` for standard input, with rows in any order. Positions are meters in a flat projection such as UTM, and not degrees. Other columns are ignored.
@@ -68,7 +81,7 @@ If a rate looks wrong beside those of similar herds or other years, give it in t
 
     "herds": [{"name": "herd-1", "wander_rate": 45.15}]
 
-The rate is in m²/s, from 0 to 10000, with at most two decimals. It's used in every season, and other herds are still fitted. A bad rate, a name that's listed twice or one that no fix has exactly is refused before anything is written. `simulate` makes no use of the list.
+The rate is in m²/s, from 0 to 10000, with at most two decimals. It's used in every season, and other herds are still fitted. A bad rate, a name that's listed twice or a rate for a name that no fix has exactly is refused before anything is written. `simulate` makes no use of the list.
 
 ### Small zones
 A zone has the cells whose centers are in it, and a circle also has the cell that holds its own center, if that's on the map. So a small water point is measured as one whole cell.
@@ -83,7 +96,7 @@ In the tables and the pictures' legends, an area or a percentage that's above ze
 3. Each is sliced into Gaussian blurs along the line between its fixes (bridge.stet). At a fraction `a` of the way through a gap of `T` seconds, the variance is `error² + rate·T·a·(1 − a)`. Each herd's rate comes from the plan, or else is fitted from its own fixes. Running totals are rounded in place of shares, so no second is lost (blur.stet).
 4. The blurs are sorted into tiles, a gap's at a time. A thread takes a tile, or a part of a crowded one's gaps, and totals it on a canvas of its own (tiles.stet, canvas.stet). That's vector code, which works on 32 blurs at once (queue.stet, group.stet) and gives exactly what blur.stet describes.
 5. The busiest cells make up the ranges (ranges.stet), which are compared with the zones (zones.stet).
-6. `pressure` paints one herd at a time, adds its shares to its species' map, and drops it (pressure.stet, usage.stet).
+6. `pressure` paints one herd at a time, adds its shares to its species' map, and drops it. `--fill` then fills in that map, before it's added to the sums (pressure.stet, usage.stet).
 
 | Fixes | Cells | On four cores | Memory |
 |-|-|-|-|
@@ -95,7 +108,7 @@ In the tables and the pictures' legends, an area or a percentage that's above ze
 
 Those times are with AVX-512. With only AVX2, the two loads in cells of 50 m take about three times as long. slow/time.sh runs those two.
 
-`pressure` takes 3.5 s and 67 MB for the third load, with five species. It goes over the whole map for each herd in each season, so 2,000 herds take half a minute. Its memory is up to a map for each season and three more, however many herds and species there are. With four seasons on the largest map, that came to 4.7 GB. slow/pressure.sh measures it.
+`pressure` takes 3.5 s and 67 MB for the third load, with five species. It goes over the whole map for each herd in each season, so 2,000 herds take half a minute. Its memory is up to a map for each season and three more, however many herds and species there are. With four seasons on the largest map, that came to 4.7 GB. `--fill` adds little to the time or the memory. slow/pressure.sh measures it.
 
 ## What's proved, and what isn't
 The proofs follow each second from a herd's fixes as far as the painting. They say nothing about a run that stops with a panic.
@@ -104,14 +117,15 @@ The proofs follow each second from a herd's fixes as far as the painting. They s
 - **Tracks.** Packed fixes come back unchanged. A track has each fix that it's given once, in order, and its blocks have each of its gaps once.
 - **Screening.** Over a herd's whole track, every gap that's within both of the plan's limits is accepted. The herd's list of excluded gaps has exactly the others, in order and with the right reasons. Each second from its first fix to its last is accepted once or listed once, so the two times add up to that span.
 - **Seasons.** Every month is in one season. Each accepted second is sent to be mapped once, in the season that has its month in UTC, and no other second is.
-- **Rates.** A herd that the plan gives a rate has that rate, and each herd's time is sent to be mapped with the rate that it has. No results are written if the plan lists a herd that has no track.
+- **Rates.** A herd that the plan gives a rate has that rate, and each herd's time is sent to be mapped with the rate that it has. No results are written if the plan gives a rate to a herd that has no track.
 - **Legs.** The legs that are read back have each of those seconds once. In each batch, the small tiles get all their time but that of the legs that are too large for one. Dividing the tiles into jobs loses and repeats nothing.
 - **Slices.** A leg's slices add up to its time, and a small tile's canvas is given all the time of its job's legs. Every second that a canvas is given reaches the painting once. The queue makes the same blurs as the plain code that works out the time off the map.
 - **Blurs.** As blur.stet defines them, a blur's cells and its time off the edges add up to its seconds, and no cell's share is negative. So do a whole leg's.
 - **Adding up.** Each second in a painted patch goes to a cell or is counted as off the map. The seconds on and off the map in a season's summary are those of its map.
 - **Ranges.** A core range lies inside the wider range. A range is the cells at or above its cutoff, and they hold at least the plan's share of the time on the map. If the map has any time, a cutoff one second higher wouldn't.
 - **Water points.** A circle whose center is in a cell of a map's core range is counted as having some of that range. A zone's row never gives such a count as `0.00` or `0.0%`.
-- **Use.** The use that's worked out for a list of herds in a season, on the map, off it and untracked, is exactly their head times the season's length. A herd under `min_tracked_days` puts nothing on or off the map, and any other leaves nothing untracked. When an amount is divided by a map of time, each part is its exact share, rounded up or down. `pressure` writes no results if a herd has no species.
+- **Use.** The use that's worked out for a list of herds in a season, on the map, off it and untracked, is exactly their head times the season's length. Before any filling, a herd that has no track or is under `min_tracked_days` puts nothing on or off the map, and any other leaves nothing untracked. When an amount is divided by a map of time, each part is its exact share, rounded up or down. `pressure` writes no results if a herd has no species.
+- **Filling.** Filling in one map of use keeps its total, lowers no cell's use and puts none in an empty cell. If the map has both tracked and untracked use, nothing is left untracked, and each cell and the land off the map gets its exact share, rounded up or down. Otherwise the map is unchanged. That the right maps are filled in is only tested.
 - **Threads.** The limit from `--threads` is passed to the runtime before the fixes are read.
 
 **Checked on every run:** since the painting isn't proved, each map's cells and the time off its edges have to add up to the accepted time exactly, or the program stops before that map is saved. It's proved that the check is made, and that a season's map is checked against the accepted seconds that passed in its months. The time off the edges is worked out separately, and not as the remainder. The check can't see a second that's in the wrong cell.
@@ -127,7 +141,8 @@ The proofs follow each second from a herd's fixes as far as the painting. They s
 - A herd that the plan gives no rate keeps its own fitted rate. The map is painted with the rate that the table shows.
 - Each zone gets the right cells, and areas are counted correctly. A zone with no cell is named, and has no percentages.
 - In `pressure`, each species gets its own herds and no others, each herd's use follows the time that `map` gives it, and its accepted time in a season is counted correctly. `all-species` and `all-year` are sums cell by cell. Animal-days and densities are worked out and rounded correctly.
-- `species`, `head` and `min_tracked_days` make no difference to `map` or `simulate`.
+- With `--fill`, and only then, each species' map for each season is filled in, whatever the other species do, and the sums are made from those. The warnings name the right herds and seasons, in order.
+- `species`, `head` and `min_tracked_days` make no difference to `map` or `simulate`, and nor does a counted herd with no fix.
 - No output replaces an input.
 - Reading the input and giving each row to its herd, writing the tables and files, including the list of excluded gaps, and the simulator.
 
