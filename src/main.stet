@@ -288,6 +288,7 @@ fn read_inputs(
 }
 
 fn map(plan_file: cli.File, fixes_file: cli.FileOrDash, options: MapOptions) {
+  claim before read_inputs(_, _, threads) { threads == options.threads }
   claim before write_results(_, mapped, _) { check_herd_names(plan: mapped) returned _ }
 
   (plan, all_tracks, inputs) = read_inputs(plan_file, fixes_file, options.threads)
@@ -297,6 +298,7 @@ fn map(plan_file: cli.File, fixes_file: cli.FileOrDash, options: MapOptions) {
 }
 
 fn map_pressure(plan_file: cli.File, fixes_file: cli.FileOrDash, options: PressureOptions) {
+  claim before read_inputs(_, _, threads) { threads == options.threads }
   claim before write_pressure(_, mapped, _, _) { check_herd_names(plan: mapped) returned _ }
   claim before write_pressure(_, mapped, _, _) { check_species(plan: mapped) returned _ }
 
