@@ -111,22 +111,22 @@ Those times are with AVX-512. With only AVX2, the two loads in cells of 50 m tak
 `pressure` takes 3.5 s and 67 MB for the third load, with five species. It goes over the whole map for each herd in each season, so 2,000 herds take half a minute. Its memory is up to a map for each season and three more, however many herds and species there are. With four seasons on the largest map, that came to 4.7 GB. `--fill` adds little to the time or the memory. slow/pressure.sh measures it.
 
 ## What's proved, and what isn't
-The proofs follow each second from a herd's fixes as far as the painting. They say nothing about a run that stops with a panic.
+The proofs follow each second from a herd's fixes as far as the painting, which is the code that adds blurs to cells. They take up again at the finished map. They leave out reading the input and nearly all of writing the results, and say nothing about a run that stops with a panic.
 
 **Proved:**
-- **Tracks.** Packed fixes come back unchanged. A track has each fix that it's given once, in order, and its blocks have each of its gaps once.
+- **Tracks.** A herd's track has each fix that it's given once, unchanged and in order of time.
 - **Screening.** Over a herd's whole track, every gap that's within both of the plan's limits is accepted. The herd's list of excluded gaps has exactly the others, in order and with the right reasons. Each second from its first fix to its last is accepted once or listed once, so the two times add up to that span.
 - **Seasons.** Every month is in one season. Each accepted second is sent to be mapped once, in the season that has its month in UTC, and no other second is.
 - **Rates.** A herd that the plan gives a rate has that rate, and each herd's time is sent to be mapped with the rate that it has. No results are written if the plan gives a rate to a herd that has no track.
-- **Legs.** The legs that are read back have each of those seconds once. In each batch, the small tiles get all their time but that of the legs that are too large for one. Dividing the tiles into jobs loses and repeats nothing.
-- **Slices.** A leg's slices add up to its time, and a small tile's canvas is given all the time of its job's legs. Every second that a canvas is given reaches the painting once. The queue makes the same blurs as the plain code that works out the time off the map.
-- **Blurs.** As blur.stet defines them, a blur's cells and its time off the edges add up to its seconds, and no cell's share is negative. So do a whole leg's.
-- **Adding up.** Each second in a painted patch goes to a cell or is counted as off the map. The seconds on and off the map in a season's summary are those of its map.
-- **Ranges.** A core range lies inside the wider range. A range is the cells at or above its cutoff, and they hold at least the plan's share of the time on the map. If the map has any time, a cutoff one second higher wouldn't.
-- **Water points.** A circle whose center is in a cell of a map's core range is counted as having some of that range. A zone's row never gives such a count as `0.00` or `0.0%`.
-- **Use.** The use that's worked out for a list of herds in a season, on the map, off it and untracked, is exactly their head times the season's length. Before any filling, a herd that has no track or is under `min_tracked_days` puts nothing on or off the map, and any other leaves nothing untracked. When an amount is divided by a map of time, each part is its exact share, rounded up or down. `pressure` writes no results if a herd has no species.
+- **Dividing the work.** Cutting a gap by month and into blurs loses and repeats no time, and nor does dividing the tiles among jobs. A job brings all the time of its gaps to the painting, if they fit in a small tile. Larger gaps, and that every job is run, are only tested.
+- **Blurs.** In the plain definition that the painting is tested against (blur.stet), a blur's cells and its time off the map add up to its seconds, and no cell's share is negative.
+- **Totals.** The seconds that a season is said to have on and off the map are those of its map. That they add up to the accepted time is checked on every run (see below).
+- **Ranges.** A core range lies inside the wider range. Each is made of the busiest cells, and holds at least the plan's share of the time on the map. If the map has any time, it wouldn't hold that share without its quietest cells.
+- **Water points.** A circle whose center is in a core range is counted as having some of that range. In `map`'s zone table, that's never shown as `0.00` or `0.0%`. `pressure`'s zone table is only tested.
+- **Use.** In a season, the herds' use on the map, off it and untracked adds up to exactly their head times the season's length. Before any filling, a herd's use is all untracked if it has no fix or is under `min_tracked_days`, and otherwise none of it is. Dividing use over a map gives each part its exact share, rounded up or down. That each herd is given its own head, accepted time and map is only tested.
+- **Species.** `pressure` writes no results if a herd that has fixes has no species.
 - **Filling.** Filling in one map of use keeps its total, lowers no cell's use and puts none in an empty cell. If the map has both tracked and untracked use, nothing is left untracked, and each cell and the land off the map gets its exact share, rounded up or down. Otherwise the map is unchanged. That the right maps are filled in is only tested.
-- **Threads.** The limit from `--threads` is passed to the runtime before the fixes are read.
+- **Threads.** The limit from `--threads` is set before the fixes are read. That the number of threads never changes a result is only tested.
 
 **Checked on every run:** since the painting isn't proved, each map's cells and the time off its edges have to add up to the accepted time exactly, or the program stops before that map is saved. It's proved that the check is made, and that a season's map is checked against the accepted seconds that passed in its months. The time off the edges is worked out separately, and not as the remainder. The check can't see a second that's in the wrong cell.
 
@@ -134,10 +134,10 @@ The proofs follow each second from a herd's fixes as far as the painting. They s
 
 **Only tested:**
 - The vector code paints what blur.stet defines, in the right cells, and never overflows a sum.
-- A tile has room for the blurs that it's given. A leg that's too large for a small tile reaches every large one that it touches, with all the slices that matter there, and its time off the map is counted once.
+- A tile has room for the blurs that it's given. A gap that's too large for a small tile reaches every large one that it touches, and its time off the map is counted once.
 - Every batch and job is run, and the year's map is the sum of the seasons'. Whole surveys match a plain version that has no blocks, tiles, threads or vectors.
 - 1, 2, 3 and 8 threads write the same bytes.
-- The blurs follow the bridge's formula, and the fit finds a random walk's rate, even from fixes in bursts.
+- The blurs follow the bridge's formula, and the fit finds a random walk's rate, even from fixes in bursts of under five minutes.
 - A herd that the plan gives no rate keeps its own fitted rate. The map is painted with the rate that the table shows.
 - Each zone gets the right cells, and areas are counted correctly. A zone with no cell is named, and has no percentages.
 - In `pressure`, each species gets its own herds and no others, each herd's use follows the time that `map` gives it, and its accepted time in a season is counted correctly. `all-species` and `all-year` are sums cell by cell. Animal-days and densities are worked out and rounded correctly.
