@@ -24,3 +24,46 @@ These follow the written rules, but could mislead a planner or cost time. The li
 7. **`pressure` takes minutes for many herds on a fine map.** A year of 50 herds on the largest map took 127 s, and `map` 15 s. A year of 500 herds on 2,000 by 1,500 cells took 99 s, and `map` 10 s. README.md gives the reason, but no time as long as these.
 8. **A move of under half a cell can be mapped at its midpoint alone.** Take cells of 1 km from x = 0, a rate of 0, and fixes 12 hours apart at x = 700 and 1190. The east cell gets 128 s, where the formula gives it about 16,750. This could matter to a water point on a coarse map with few fixes.
 9. **A cell of use can exceed 32 bits.** With cells of 1 km and 8,000 head in herd-1, four.csv puts 3,628,536,068 in a cell of zebra.all-year.use.asc. That's right, but a GIS may read a grid of whole numbers as 32-bit. No GIS was at hand to try it.
+
+## 2027-01-08, at bba6ea1
+This review looked where the one above didn't. **It found two bugs, and no wrong number.** `one.csv` and `four.csv` are as above.
+
+### Bugs
+1. **Redirected fixes are saved over if a line of them was read first.** The fixes are lost, though it takes a file that has an output's name, in the output folder.
+   - Input: an export whose title line has to be skipped.
+
+         mkdir maps; (echo Title; cat one.csv) > maps/overlap.csv
+         { read -r title; rangemap map example/plan.json - --out maps; } < maps/overlap.csv
+
+   - Right answer: exit 2 with `overlap.csv would replace an input`, and nothing written, as for one.csv with a plain `<`. NOTES.md says that a file is never replaced if it's an input, "whether that's named or redirected with `<`", and excepts only pipes.
+   - What it did: it exited with 0 and no warning, and the file's 2,116 lines became the 16 of the overlap table. The same happens to excluded.csv, to `pressure`'s pressure.csv, and with `<>` in place of `read` and `<`.
+2. **The pictures can put a zone's name on another zone, or leave it out.**
+   - Input: `map` with one.csv, and example/plan.json with these zones. They're an L-shaped block around a square reserve, and a corridor with 40 km² on the map and the rest east of it.
+
+         {"name": "Grazing block", "shape": {"polygon": [[305000, 25000], [325000, 25000], [325000, 29000], [309000, 29000], [309000, 45000], [305000, 45000]]}},
+         {"name": "Reserve", "shape": {"polygon": [[309000, 29000], [325000, 29000], [325000, 45000], [309000, 45000]]}},
+         {"name": "Corridor", "shape": {"polygon": [[330000, 25000], [360000, 25000], [360000, 29000], [330000, 29000]]}}
+
+   - Right answer: each name is on its own zone's part of the map. The outlines all look alike, so the name is all that tells a reader which land is for grazing.
+   - What it did: in all-year.svg, `Grazing block` is at (293, 383), which is 4 km inside the reserve's outline, and the block itself has no name on it. `Corridor` is at x = 1013 on a map that's 900 wide, so its outline is drawn with no name.
+
+### What was tried
+All of it was on the built program.
+- About 21,800 random surveys with given rates, against a separate model in C of the blurs and their rounding. Each was run with AVX-512 and in a build with `--no-avx512`. Every cell of the year's map agreed to the second, and both builds wrote the same bytes. They agreed on `pressure`'s example too, with and without `--fill`.
+- 240 rewritings of four.csv, each of many pieces, as files and through pipes: up to 74 columns in any order, a few or many quoted rows, time zones, odd numbers and repeated rows. Each gave four.csv's results, or the right line for a planted mistake.
+- About 85 odd plans, odd options and folder names, and `simulate` at the limits of its years, schedules and seeds.
+- Fixes replaced or removed while they're read, runs killed part-way, a limit on file size, closed standard streams, and a link, a pipe or a folder in an output's place.
+- The pictures' outlines, names and scale bars, from their coordinates, with odd names and very thin maps.
+- Time and memory for daily fixes in cells of 10 m, 1.9 million excluded gaps, and a herd for each of 494,000 rows. The slowest took 19 s.
+
+Not tried: a GIS, an SVG viewer, and processors that are ARM or lack AVX2.
+
+### For the owner to decide
+These follow the written rules, and are numbered on from the list above. `minutes.csv` is from `simulate example/plan.json --herds 1 --years 1 --every-minutes 1`.
+
+10. **A polygon with its corners out of order is measured with no warning.** A square of 10 km with two corners swapped is taken as two triangles. It has 50 km² and 7.7% of four.csv's time, in place of 100 km² and 10.6%. The picture shows it, but the tables don't. Should a polygon that crosses itself be refused?
+11. **A collar that writes 0,0 when it has no position counts as a herd that's off the map.** Only the gaps into and out of the run of zeros are excluded. With herd-1 at 0,0 for each July and August of four.csv, the West grazing block has 1.31 zebra/km² in long-dry. Without those rows it has 1.83. Only the off-map column shows why.
+12. **Too large a `fix_error_meters` can take the fitted rate to 0,** which isn't one of README.md's two limits of the fit. Keep all of minutes.csv through July, and its four-hourly fixes after that. With the true error of 20 m, the rate is 27.36 and the core 52 km². With 40 m they're 0.00 and 40 km². If the change of schedule comes after May, 40 m gives 23.72 and 53 km².
+13. **A slower collar gives larger ranges.** minutes.csv's core is 48 km². Thinned to every hour, 4 hours and 12 hours, it's 52, 58 and 84. README.md doesn't warn against comparing herds or years whose schedules differ.
+14. **The default gap limit drops half of a twice-daily collar's time.** With one.csv's 12-hourly fixes each up to a minute late, 358 of 696 gaps are too long, in place of 29. They're all listed. Should the default leave a little room?
+15. **Two zones may have the same name,** and a herd may be called `all herds`. Their rows then differ only by their place in the table.
