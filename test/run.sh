@@ -20,3 +20,11 @@ status=0
 "$PROGRAM" map "$plan" - --out maps < maps/excluded.csv > report || status=$?
 cmp fixes.csv maps/excluded.csv
 [ "$status" -eq 2 ]
+
+# Nor are they if a title line was read first.
+{ echo Title; cat fixes.csv; } > export.csv
+cp export.csv maps/overlap.csv
+status=0
+{ read -r title; "$PROGRAM" map "$plan" - --out maps; } < maps/overlap.csv > report || status=$?
+cmp export.csv maps/overlap.csv
+[ "$status" -eq 2 ]
