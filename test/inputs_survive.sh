@@ -15,37 +15,52 @@ oryx,2024-01-01T00:00:00Z,50,50
 oryx,2024-01-01T01:00:00Z,250,150
 END
 
-# Runs $command into the folder maps, with the file $2 as the input that $1 describes.
+# Each way is the input, its operand, its redirection, and any line that the shell reads first.
+ways='plan:named plan:linked fixes:named fixes:linked'
+for redirection in '<' '<>'; do
+  for input in plan fixes; do
+    ways="$ways $input:/dev/stdin:0$redirection $input:/dev/fd/3:3$redirection"
+  done
+
+  ways="$ways fixes:-:0$redirection fixes:-:0$redirection:Title"
+done
+
+# Runs $command into the folder maps, and hands over the file $1 in the current way.
 map() {
-  case $1 in
-    plan-named) "$PROGRAM" "$command" "$2" fixes.csv --out maps ;;
-    plan-device) "$PROGRAM" "$command" /dev/stdin fixes.csv --out maps < "$2" ;;
-    fixes-named) "$PROGRAM" "$command" plan.json "$2" --out maps ;;
-    fixes-linked) ln -sf "$2" link && "$PROGRAM" "$command" plan.json link --out maps ;;
-    fixes-device) "$PROGRAM" "$command" plan.json /dev/stdin --out maps < "$2" ;;
-    fixes-dash) "$PROGRAM" "$command" plan.json - --out maps < "$2" ;;
-  esac > report
+  case $operand in
+    named) given=$1 ;;
+    linked) ln -sf "$1" link && given=link ;;
+    *) given=$operand ;;
+  esac
+
+  plan=plan.json fixes=fixes.csv
+  case $input in plan) plan=$given ;; fixes) fixes=$given ;; esac
+  eval '{ [ -z "$title" ] || read -r _; "$PROGRAM" "$command" "$plan" "$fixes" --out maps; }' \
+    "${redirection:+$redirection \"\$1\"}" > report
 }
 
 for command in map pressure; do
   rm -rf expected
   "$PROGRAM" "$command" plan.json fixes.csv --out expected > report
 
-  for way in plan-named plan-device fixes-named fixes-linked fixes-device fixes-dash; do
-    case $way in plan-*) input=plan.json ;; *) input=fixes.csv ;; esac
+  for way in $ways; do
+    IFS=: read -r input operand redirection title <<END
+$way
+END
+    { [ -z "$title" ] || echo "$title"; cat "$input".*; } > original
 
     # An input under any other name may share the folder.
-    rm -rf maps && mkdir maps && cp "$input" maps/input
-    map "$way" maps/input
-    cmp "$input" maps/input
+    rm -rf maps && mkdir maps && cp original maps/input
+    map maps/input
+    cmp original maps/input
     diff -r -x input expected maps
 
     for name in $(ls expected); do
       echo "$way: $name"
-      rm -rf maps && mkdir maps && cp "$input" "maps/$name"
+      rm -rf maps && mkdir maps && cp original "maps/$name"
       status=0
-      map "$way" "maps/$name" 2> message || status=$?
-      cmp "$input" "maps/$name"
+      map "maps/$name" 2> message || status=$?
+      cmp original "maps/$name"
       [ "$status: $(cat message)" = "2: rangemap: $name would replace an input" ]
       [ "$(ls -A maps)" = "$name" ]
     done
