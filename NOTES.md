@@ -17,6 +17,7 @@
 11. One species' herds never change another's results.
 12. `species`, `head` and `min_tracked_days` never change the results of `map` or `simulate`.
 13. Filling never lowers a cell's use.
+14. No run replaces a file that it was given as input, by name or by any redirection.
 
 ## Other rules
 - By default the core range holds 50% of the time on the map, and the wider range 95%. Time off the map doesn't count, so a map that's too small understates the ranges.
@@ -47,6 +48,6 @@
 - A species may be called `all-year`, and a season `all-species`.
 - With no herds at all, `pressure` reports only `all-species`, with no use, and `-` for each zone.
 - `pressure` refuses a plan with over 292,471,208,677 head in all, counting the herds with no fix, since their animal-seconds wouldn't fit in 64 bits.
-- Output files are replaced one at a time. Each is replaced whole, and never if it's an input, whether that's named or redirected with `<`. Such a run is refused before anything is written. The file behind a pipe can't be known. Other files in the folder are left alone, even those of a season that has been renamed.
+- Output files are replaced one at a time. Each is replaced whole. A run that would replace an input is refused before anything is written. The file behind a pipe can't be known, and standard input is an input only if the command line names it, as `-` does. Other files in the folder are left alone, even those of a season that has been renamed.
 - The picture of a map with a side of over 900 cells is drawn from a sample of them, so it can miss a very small range. Its numbers are from all of them, and the grids have every cell.
 - Simulated fixes start on January 1, 2020.

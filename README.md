@@ -143,7 +143,7 @@ The proofs follow each second from a herd's fixes as far as the painting, which 
 - In `pressure`, each species gets its own herds and no others, each herd's use follows the time that `map` gives it, and its accepted time in a season is counted correctly. `all-species` and `all-year` are sums cell by cell. Animal-days and densities are worked out and rounded correctly.
 - With `--fill`, and only then, each species' map for each season is filled in, whatever the other species do, and the sums are made from those. The warnings name the right herds and seasons, in order.
 - `species`, `head` and `min_tracked_days` make no difference to `map` or `simulate`, and nor does a counted herd with no fix.
-- No output replaces an input.
+- No output replaces an input, whether that's named, or redirected with `<` or `<>`, even after some of it was read.
 - Reading the input and giving each row to its herd, writing the tables and files, including the list of excluded gaps, and the simulator.
 
 The scripts in test/ run the built program with the vector instructions of the machine that they're on, and no others.

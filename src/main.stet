@@ -98,7 +98,8 @@ fn read_fixes(file: cli.FileOrDash) -> (List<Track>, io.Stat?) {
   } else if io.open_stdin() is some(redirected) {
     (collect_tracks(redirected.reader()), redirected.stat())
   } else {
-    (collect_tracks(io.stdin()), none)
+    // This may still be a file, if it's partly read or is open for writing too.
+    (collect_tracks(io.stdin()), io.stat("/dev/stdin"))
   }
 }
 
