@@ -1141,3 +1141,67 @@ test "map and simulate refuse --fill" with scenarios {
     expect read_file("maps/excluded.csv") is none
   })
 }
+
+fn off_map_warning(share: Str, what: Str) -> Text { "rangemap: {share} of {what} is off the map\n" }
+
+test "map warns of a fifth of a season's time off the map, but not of exactly a tenth"
+    with scenarios {
+  stays = [
+    stay("oryx", "2023-01-01", "2023-01-09", 500, 500),
+    stay("oryx", "2023-03-01", "2023-03-03", 9500, 500),
+    stay("oryx", "2023-07-01", "2023-07-10", 1500, 500),
+    stay("oryx", "2023-09-01", "2023-09-02", 9500, 500),
+  ]
+  with_tool(() => {
+    result = run_map(strip_plan([]), stays.join(""))
+    expect result.exit_code == 0 and result.stderr == off_map_warning("20.0%", "the time in wet")
+    expect result.stdout.split_text("\n\n").get(1) == """
+      Season     On map s  Off map s    Total s  50% core km²  95% range km²
+      wet         691,200    172,800    864,000          1.00           1.00
+      dry         777,600     86,400    864,000          1.00           1.00
+      all-year  1,468,800    259,200  1,728,000          1.00           2.00
+      """
+
+    a_second_more = stays.join("").replace("09-02T00:00:00", "09-02T00:00:01")
+    expect run_map(strip_plan([]), a_second_more).stderr
+      == result.stderr + off_map_warning("10.0%", "the time in dry")
+  })
+}
+
+test "positions in degrees get a warning, after the others, and a season with no time doesn't"
+    with scenarios {
+  plan_json = pressure_plan(
+    [counted("o1", "oryx", 9)],
+    ["\"zones\": [{circle_zone("Dam", -9, -9, 1)}]"],
+  ).replace(`"west": 0, "south": 0`, `"west": 300000, "south": 20000`)
+  fixes = stay("o1", "2023-08-01", "2023-08-09", 37, 1)
+  with_tool(() => {
+    expect run_map(plan_json, fixes).stderr
+      == no_cell_warning("Dam") + off_map_warning("100.0%", "the time in dry")
+    expect run_pressure(plan_json, [fixes]).stderr
+      == untracked_warning("o1", "wet")
+        + no_cell_warning("Dam")
+        + off_map_warning("100.0%", "oryx's use in dry")
+  })
+}
+
+test "pressure's share off the map is by head, and leaves out what's untracked" with scenarios {
+  plan_json = strip_plan([
+    counted("z1", "zebra", 300),
+    counted("z2", "zebra", 100),
+    counted("z3", "zebra", 600),
+  ])
+  stays = [
+    stay("z1", "2023-01-01", "2023-01-08", 500, 500),
+    stay("z2", "2023-01-01", "2023-01-11", 9500, 500),
+    stay("z1", "2023-07-01", "2023-07-09", 1500, 500),
+    stay("z2", "2023-07-01", "2023-07-09", 1500, 500),
+  ]
+  off_map = off_map_warning("25.0%", "zebra's use in wet")
+  with_tool(() => {
+    result = run_pressure(plan_json, stays)
+    expect result.exit_code == 0 and result.stderr == untracked_warning("z3", "wet, dry") + off_map
+    expect run_pressure(plan_json, stays, "--fill").stderr
+      == filled_warning("z3", "wet, dry") + off_map
+  })
+}
