@@ -1205,3 +1205,54 @@ test "pressure's share off the map is by head, and leaves out what's untracked" 
       == filled_warning("z3", "wet, dry") + off_map
   })
 }
+
+type DayCount = Int where 0 <= it <= 9
+type Visit { on_map: DayCount, off_map: DayCount }
+
+fn Visit.fixes(self, herd: Str, month: Int) -> Text {
+  (first, next) = ("2023-0{month}", "2023-0{month + 1}")
+  stay(herd, "{first}-10", "{first}-{10 + @on_map}", 500, 500)
+    + stay(herd, "{next}-10", "{next}-{10 + @off_map}", 9500, 500)
+}
+
+fn expected_warning(visits: [Visit], what: Str) -> Text {
+  (off, all) = (visits.sum(one => one.off_map), visits.sum(one => one.on_map + one.off_map))
+  if 10 * off <= all { return "" }
+  off_map_warning("{(F64(100 * off) / F64(all)).to_fixed(1)}%", what)
+}
+
+// Each herd is its own species. A species or a season may have the name of the other kind's sum.
+test "each season or species with over a tenth off the map gets one warning, and nothing else does" (
+  visits: [[Visit; 2]; 2],
+) with scenarios {
+  (species, seasons) = (["zebra", "all-year"], ["wet", "all-species"])
+  plan_json =
+    strip_plan(species.map(name => counted(name, name, 1_000_000))).replace("dry", seasons[1])
+  var stays = List<Text>(), of_time = "", of_use = "", untracked = ""
+  for at, season in seasons {
+    of_time.add(expected_warning([visits[0][at], visits[1][at]], "the time in {season}"))
+  }
+
+  for herd, name in species {
+    var short = List<Text>()
+    for at, visit in visits[herd] {
+      stays.push(visit.fixes(name, 1 + 6 * at))
+      if visit.on_map + visit.off_map < 7 {
+        short.push(seasons[at])
+      } else {
+        of_use.add(expected_warning([visit], "{name}'s use in {seasons[at]}"))
+      }
+    }
+
+    // The herd table is in order of name, which is the reverse of the plan's.
+    if not short.is_empty() {
+      untracked.insert(0, untracked_warning(name, short.join(", ")))
+    }
+  }
+
+  with_tool(() => {
+    (mapped, weighed) = (run_map(plan_json, stays.join("")), run_pressure(plan_json, stays))
+    expect mapped.exit_code == 0 and mapped.stderr == of_time
+    expect weighed.exit_code == 0 and weighed.stderr == untracked + of_use
+  })
+}
