@@ -41,6 +41,7 @@
 - A season with no time on the map has empty ranges, and its percentages are shown as `-`.
 - A cell is in a zone if its center is. A circle also has the cell that holds its own center, and a cell holds its west and south edges but not its east and north ones. Only a zone's part on the map is measured. Polygons that share a border share no cell. Zones that overlap each count the land in full.
 - Zones with no cell are named after the files are saved, and before the tables are printed. Herds with untracked use are named just before them, in the herd table's order, and then those with no fix, in the plan's.
+- The warning of time off the map goes by the exact share, so just over a tenth is warned of as `10.0%`. With `--fill`, it's a share of the filled use, as in the table.
 - A herd that's filled in for some seasons and not for others gets one warning, as in `is filled in wet and is untracked in dry`. Whichever has the plan's earlier season comes first.
 - What's left from rounding one cell's use is carried to the next, from west to east and then south to north, and last to the land off the map. So cells with equal time can differ by an animal-second for each herd, and a range can have one without the other.
 - `--fill` divides all of a species' untracked use in a season at once, and rounds it in the same way. If the tracked herds were only off the map, all of it goes there.

@@ -90,6 +90,14 @@ A zone that has no cell, such as a thin lane or one off the map, shows `-` for i
 
 In the tables and the pictures' legends, an area or a percentage that's above zero but would round to it is shown as `<0.01` or `<0.1%`.
 
+### Time off the map
+Ranges and zones' percentages count only what's on the map, so a map that misses the herds misleads. If more than a tenth is off it, standard error says so, after any other warnings. `map` has a line for each such season, and `pressure` for each such species and season, leaving out untracked use. `all-year` and `all-species` get none, and the run still exits with 0.
+
+    rangemap: 20.0% of the time in wet is off the map
+    rangemap: 25.0% of zebra's use in wet is off the map
+
+Check that the positions are in the map's meters, and that the map is large enough.
+
 ## How it works
 1. The file is read in pieces on all cores (src/rows.stet, bare_rows.stet), and each fix is kept in about five bytes (packed.stet, bit_fields.stet).
 2. Gaps are screened (gaps.stet) and cut at the ends of months (legs.stet). A gap's part in one month is a leg, and legs are read back from the packed fixes when they're needed (routes.stet).
@@ -142,6 +150,7 @@ The proofs follow each second from a herd's fixes as far as the painting, which 
 - Each zone gets the right cells, and areas are counted correctly. A zone with no cell is named, and has no percentages.
 - In `pressure`, each species gets its own herds and no others, each herd's use follows the time that `map` gives it, and its accepted time in a season is counted correctly. `all-species` and `all-year` are sums cell by cell. Animal-days and densities are worked out and rounded correctly.
 - With `--fill`, and only then, each species' map for each season is filled in, whatever the other species do, and the sums are made from those. The warnings name the right herds and seasons, in order.
+- The right seasons and species are warned of as being off the map, in order and with the right percentages.
 - `species`, `head` and `min_tracked_days` make no difference to `map` or `simulate`, and nor does a counted herd with no fix.
 - No output replaces an input, whether that's named, or redirected with `<` or `<>`, even after some of it was read.
 - Reading the input and giving each row to its herd, writing the tables and files, including the list of excluded gaps, and the simulator.

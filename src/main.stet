@@ -236,6 +236,13 @@ fn warn_of_empty_zones(plan: Plan, summary: Summary) {
   }
 }
 
+// `what` is whose time the summary has. The whole year is only a sum, so it gets no warning.
+fn warn_if_off_map(what: Str, summary: Summary) {
+  if summary.season != all_year and report.large_share_off_map(summary) is some(share) {
+    warn("{share} of {what} in {summary.season} is off the map")
+  }
+}
+
 // Once anything is written, it's too late to refuse the input.
 fn write_results(output: Output, plan: Plan, herds: [Herd]) fails io.Error {
   io.make_folders(output.folder, durable: false)
@@ -250,6 +257,7 @@ fn write_results(output: Output, plan: Plan, herds: [Herd]) fails io.Error {
 
   output.save(overlap_name, add => add(report.overlap_csv(plan, summaries)))
   warn_of_empty_zones(plan, summaries[0])
+  for summary in summaries { warn_if_off_map("the time", summary) }
   io.with_stdout(print => print(report.text(plan, herds, summaries)))
 }
 
@@ -268,6 +276,10 @@ fn write_pressure(output: Output, plan: Plan, herds: [Herd], should_fill: Bool) 
   output.save(pressure_name, add => add(report.pressure_csv(plan, pressures)))
   warn_of_untracked_use(plan, herds, filled)
   warn_of_empty_zones(plan, pressures[0].summary)
+  for Pressure { species, summary, .. } in pressures {
+    if species != all_species { warn_if_off_map("{species}'s use", summary) }
+  }
+
   io.with_stdout(print => print(report.pressure_text(plan, herds, pressures)))
 }
 

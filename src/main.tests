@@ -724,7 +724,7 @@ test "two herds of a species each divide their use between the map and the land 
   ]
   with_tool(() => {
     result = run_pressure(plan_json, stays)
-    expect result.exit_code == 0 and result.stderr == ""
+    expect result.exit_code == 0 and result.stderr == off_map_warning("51.4%", "eland's use in wet")
     expect result.stdout == """
       Herd       Fixes  Gaps too long  Gaps too fast  Excluded s  Accepted s  Rate m²/s
       a              4              1              0   7,344,000   1,209,600       0.00
@@ -761,7 +761,9 @@ test "a week over two years is enough to be tracked, and a second less isn't" wi
   ]
   with_tool(() => {
     result = run_pressure(plan_json, stays)
-    expect result.exit_code == 0 and result.stderr == untracked_warning("north", "dry")
+    expect result.exit_code == 0
+    expect result.stderr
+      == untracked_warning("north", "dry") + off_map_warning("100.0%", "oryx's use in wet")
     expect result.stdout == """
       Herd       Fixes  Gaps too long  Gaps too fast  Excluded s  Accepted s  Rate m²/s
       north          6              2              0  41,558,400   1,209,599       0.00
@@ -799,7 +801,9 @@ test "a herd gets one warning for all its untracked seasons" with scenarios {
   stays = [stay("a", "2024-07-01", "2024-07-09", 0, 0), "b,2024-07-01T00:00:00Z,0,0"]
   with_tool(() => {
     expect run_pressure(plan_json, stays).stderr
-      == untracked_warning("a", "wet") + untracked_warning("b", "wet, dry")
+      == untracked_warning("a", "wet")
+        + untracked_warning("b", "wet, dry")
+        + off_map_warning("75.0%", "gnu's use in dry")
   })
 }
 
@@ -1036,7 +1040,9 @@ test "--fill follows the tracked herds by their head, off the map too, and not a
   ]
   with_tool(() => {
     result = run_pressure(plan_json, stays, "--fill")
-    expect result.exit_code == 0 and result.stderr == filled_warning("thin", "wet")
+    expect result.exit_code == 0
+    expect result.stderr
+      == filled_warning("thin", "wet") + off_map_warning("12.5%", "eland's use in wet")
     expect result.stdout == """
       Herd       Fixes  Gaps too long  Gaps too fast  Excluded s  Accepted s  Rate m²/s
       a              4              1              0  17,625,600   1,382,400       0.00

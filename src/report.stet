@@ -191,6 +191,14 @@ test percent {
   1, 2000 => "0.1%"
 }
 
+// Returns the percentage that's off the map, if it's enough to warn of.
+pub fn large_share_off_map(summary: Summary) -> Text? {
+  claim (result is not none) == (10 * summary.off_map > summary.whole.seconds + summary.off_map)
+
+  total = summary.whole.seconds + summary.off_map
+  if summary.off_map > total.floor_div(10) { percent(summary.off_map, total) } else { none }
+}
+
 fn animal_days(animal_seconds: Int) -> Text {
   tenths = animal_seconds.mul_div(10, seconds_per_day, :half_up) else panic("it's no larger")
   if animal_seconds > 0 and tenths == 0 { "<0.1" } else { "{tenths / 10}.{tenths % 10}" }
