@@ -1262,3 +1262,39 @@ test "each season or species with over a tenth off the map gets one warning, and
     expect weighed.exit_code == 0 and weighed.stderr == untracked + of_use
   })
 }
+
+fn polygon_zone(name: Str, corners: Str) -> Text {
+  """
+    \{"name": "{name}", "shape": \{"polygon": [{corners}]}}
+    """
+}
+
+// Returns the x and y of the text.
+fn place_of_name(svg: Str, name: Str) -> (F64, F64) {
+  (before, some(_)) = svg.cut_text(">{name}</text>") else panic("{name} isn't in the picture")
+  values = before.cut_last('<').1?.split('"').filter_map(value => value.to_float())
+  some([x, y, ..]) = values else panic("a name has a place")
+  (x, y)
+}
+
+test "an L-shaped block and a corridor that leaves the map are named on their own land"
+    with scenarios {
+  zones = [
+    polygon_zone(
+      "Grazing block",
+      "[5000, 5000], [25000, 5000], [25000, 9000], [9000, 9000], [9000, 25000], [5000, 25000]",
+    ),
+    polygon_zone("Reserve", "[9000, 9000], [25000, 9000], [25000, 25000], [9000, 25000]"),
+    polygon_zone("Corridor", "[35000, 5000], [65000, 5000], [65000, 9000], [35000, 9000]"),
+  ]
+
+  // A kilometer is 20 pixels, and each name has to be that far inside.
+  plan_json = square_plan(45, 1000, ["\"zones\": [{zones.join(", ")}]"])
+  with_tool(() => {
+    expect run_map(plan_json, "").exit_code == 0
+    (x, y) = place_of_name(saved("all-year.svg"), "Grazing block")
+    expect 120.0 < x < 160.0 and 420.0 < y < 780.0 or 120.0 < x < 480.0 and 740.0 < y < 780.0
+    expect place_of_name(saved("all-year.svg"), "Reserve") == (340.0, 560.0)
+    expect place_of_name(saved("all-year.svg"), "Corridor") == (800.0, 760.0)
+  })
+}
