@@ -51,4 +51,5 @@
 - `pressure` refuses a plan with over 292,471,208,677 head in all, counting the herds with no fix, since their animal-seconds wouldn't fit in 64 bits.
 - Output files are replaced one at a time. Each is replaced whole. A run that would replace an input is refused before anything is written. The file behind a pipe can't be known, and standard input is an input only if the command line names it, as `-` does. Other files in the folder are left alone, even those of a season that has been renamed.
 - The picture of a map with a side of over 900 cells is drawn from a sample of them, so it can miss a very small range. Its numbers are from all of them, and the grids have every cell.
+- A zone's land in a picture is what's inside its outline, even where another zone overlaps it. A circle is named at its center if that's half its radius or more inside the map. A zone with no cell is named on its land too, or not at all if none is found on the map. The map's edge can cut off the ends of a name.
 - Simulated fixes start on January 1, 2020.

@@ -10,7 +10,7 @@
 
 | File | What it has |
 |-|-|
-| SEASON.svg | A picture of the ranges and the zones |
+| SEASON.svg | A picture of the ranges and the zones, each named well inside its own land on the map |
 | SEASON.seconds.asc | The seconds in each cell, as an Esri ASCII grid for a GIS |
 | SEASON.ranges.asc | A grid with 2 in the core range, 1 in the rest of the wider range, and 0 elsewhere |
 | overlap.csv | Each zone's overlap with each season's ranges, in square meters and seconds |
@@ -103,7 +103,7 @@ Check that the positions are in the map's meters, and that the map is large enou
 2. Gaps are screened (gaps.stet) and cut at the ends of months (legs.stet). A gap's part in one month is a leg, and legs are read back from the packed fixes when they're needed (routes.stet).
 3. Each is sliced into Gaussian blurs along the line between its fixes (bridge.stet). At a fraction `a` of the way through a gap of `T` seconds, the variance is `error² + rate·T·a·(1 − a)`. Each herd's rate comes from the plan, or else is fitted from its own fixes. Running totals are rounded in place of shares, so no second is lost (blur.stet).
 4. The blurs are sorted into tiles, a gap's at a time. A thread takes a tile, or a part of a crowded one's gaps, and totals it on a canvas of its own (tiles.stet, canvas.stet). That's vector code, which works on 32 blurs at once (queue.stet, group.stet) and gives exactly what blur.stet describes.
-5. The busiest cells make up the ranges (ranges.stet), which are compared with the zones (zones.stet).
+5. The busiest cells make up the ranges (ranges.stet), which are compared with the zones (zones.stet) and drawn with them (picture.stet, labels.stet).
 6. `pressure` paints one herd at a time, adds its shares to its species' map, and drops it. `--fill` then fills in that map, before it's added to the sums (pressure.stet, usage.stet).
 
 | Fixes | Cells | On four cores | Memory |
@@ -148,6 +148,7 @@ The proofs follow each second from a herd's fixes as far as the painting, which 
 - The blurs follow the bridge's formula, and the fit finds a random walk's rate, even from fixes in bursts of under five minutes.
 - A herd that the plan gives no rate keeps its own fitted rate. The map is painted with the rate that the table shows.
 - Each zone gets the right cells, and areas are counted correctly. A zone with no cell is named, and has no percentages.
+- In the pictures, a zone that has a cell is named on its own land within the map, and well inside that.
 - In `pressure`, each species gets its own herds and no others, each herd's use follows the time that `map` gives it, and its accepted time in a season is counted correctly. `all-species` and `all-year` are sums cell by cell. Animal-days and densities are worked out and rounded correctly.
 - With `--fill`, and only then, each species' map for each season is filled in, whatever the other species do, and the sums are made from those. The warnings name the right herds and seasons, in order.
 - The right seasons and species are warned of as being off the map, in order and with the right percentages.

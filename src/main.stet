@@ -2,6 +2,7 @@
 import cli
 import cores
 import io
+import markup
 import system
 import ./picture
 import ./plan { Plan, all_species, all_year }
@@ -203,12 +204,19 @@ fn Output.save(self, name: Str, write: fn(fn([u8]) fails io.Error) fails io.Erro
   io.save_with("{@folder}/{name}", durable: false, fill: write)
 }
 
-fn Output.save_map(self, names: MapNames, title: Str, range_map: RangeMap, plan: Plan) {
+fn Output.save_map(
+  self,
+  names: MapNames,
+  title: Str,
+  range_map: RangeMap,
+  drawn_zones: [Html],
+  plan: Plan,
+) {
   [seconds_name, ranges_name, picture_name] = names
   cells = range_map.usage.cells
   @save(seconds_name, add => raster.seconds(plan.map, cells, add))
   @save(ranges_name, add => raster.classes(plan.map, cells, range_map.ranges, add))
-  @save(picture_name, add => add(picture.svg(title, range_map, plan)))
+  @save(picture_name, add => add(picture.svg(title, range_map, drawn_zones, plan)))
 }
 
 fn warn(message: Str) { Log.line("rangemap: {system.unquoted_line(message)}") }
@@ -248,10 +256,11 @@ fn write_results(output: Output, plan: Plan, herds: [Herd]) fails io.Error {
   io.make_folders(output.folder, durable: false)
   output.save(excluded_name, add => add(report.excluded_csv(herds)))
 
+  drawn_zones = picture.draw_zones(plan)
   var summaries = List<Summary>()
   survey.each_map(plan, herds, range_map => {
     season = range_map.summary.season
-    output.save_map(map_names(season), season, range_map, plan)
+    output.save_map(map_names(season), season, range_map, drawn_zones, plan)
     summaries.push(range_map.summary)
   })
 
@@ -265,10 +274,17 @@ fn write_pressure(output: Output, plan: Plan, herds: [Herd], should_fill: Bool) 
   io.make_folders(output.folder, durable: false)
   output.save(excluded_name, add => add(report.excluded_csv(herds)))
 
+  drawn_zones = picture.draw_zones(plan)
   var pressures = List<Pressure>(), filled = Set<(Text, Text)>()
   pressure.each_map(plan, herds, should_fill, use_map => {
     (species, season) = (use_map.pressure.species, use_map.pressure.summary.season)
-    output.save_map(use_map_names(species, season), "{species}, {season}", use_map.range_map, plan)
+    output.save_map(
+      use_map_names(species, season),
+      "{species}, {season}",
+      use_map.range_map,
+      drawn_zones,
+      plan,
+    )
     if should_fill and use_map.pressure.untracked == 0 { filled.add((species, season)) }
     pressures.push(use_map.pressure)
   })

@@ -2,11 +2,12 @@
 import markup
 import parallel
 import ./ground { Grid }
+import ./labels
 import ./plan { Plan }
 import ./ranges { Range }
 import ./report { square_kilometers }
 import ./survey { RangeMap }
-import ./zones { Corner, Zone }
+import ./zones { Corner, Shape, Zone }
 
 // These are in pixels.
 const map_size = 900
@@ -62,29 +63,38 @@ test "a map with more cells than pixels is drawn in larger blocks" {
   expect range_path(grid, cells, Range { least_seconds: 1 }) == "M10 0h10v2h-10zM10 2h10v2h-10z"
 }
 
-fn View.zone(self, zone: Zone) -> Html {
-  match zone.shape {
+fn View.outline(self, shape: Shape) -> Html {
+  match shape {
     :circle(circle) => {
       (x, y) = @place(circle.center)
-      radius = @pixels(circle.radius_meters)
-      "<circle cx='{x}' cy='{y}' r='{radius}'/>{label(zone.name, x, y)}"
+      "<circle cx='{x}' cy='{y}' r='{@pixels(circle.radius_meters)}'/>"
     }
     :polygon(corners) => {
-      places = corners.map(corner => @place(corner))
-      points = places.map(((x, y)) => "{x},{y}").join(" ")
-      middle_x = places.sum(place => place.0) / F64(places.size)
-      middle_y = places.sum(place => place.1) / F64(places.size)
-      "<polygon points='{points}'/>{label(zone.name, middle_x, middle_y)}"
+      points = corners.map(corner => @place(corner)).map(((x, y)) => "{x},{y}").join(" ")
+      "<polygon points='{points}'/>"
     }
   }
 }
 
-// The white outline keeps a name readable over a core range.
-fn label(name: Str, x: F64, y: F64) -> Html {
+// The white outline keeps a name readable over a core range. Its middle is placed finely, since a
+// zone may be much thinner than a pixel.
+fn View.label(self, zone: Zone) -> Html {
+  middle = labels.place(zone.shape, @grid) else return ""
+  per_meter = @pixels_per_cell / F64(@grid.cell_meters)
+  (x, y) = (middle.x * per_meter, (F64(@grid.rows * @grid.cell_meters) - middle.y) * per_meter)
   """
-    <text x="{x.round()}" y="{y.round()}" text-anchor="middle" fill="{zone_color}" stroke="white"
-      stroke-width="3" paint-order="stroke">{name}</text>
+    <text x="{x.round_to(9)}" y="{y.round_to(9)}" text-anchor="middle" dominant-baseline="central"
+      fill="{zone_color}" stroke="white" stroke-width="3" paint-order="stroke">{zone.name}</text>
     """
+}
+
+// These are the same in every picture, so a run draws them once.
+pub fn draw_zones(plan: Plan) -> List<Html> {
+  view = View(plan.map)
+  parallel.map(plan.zones, zone => {
+    drawn: Html = "{view.outline(zone.shape)}{view.label(zone)}"
+    drawn
+  })
 }
 
 fn legend_entry(x: Int, color: Str, caption: Str) -> Html {
@@ -105,7 +115,7 @@ fn View.scale_bar(self) -> Html {
     """
 }
 
-pub fn svg(title: Str, map: RangeMap, plan: Plan) -> Text {
+pub fn svg(title: Str, map: RangeMap, drawn_zones: [Html], plan: Plan) -> Text {
   (grid, cells) = (plan.map, map.usage.cells[..])
   view = View(grid)
   width = view.pixels(grid.columns * grid.cell_meters)
@@ -129,7 +139,7 @@ pub fn svg(title: Str, map: RangeMap, plan: Plan) -> Text {
     <path fill="{core_color}" d="{paths[2]}"/>
     </g>
     <g fill="none" stroke="{zone_color}" stroke-width="2" stroke-linejoin="round">
-    {plan.zones.map(zone => view.zone(zone))}
+    {drawn_zones}
     </g>
     </svg>
     <g transform="translate({margin} {height + F64(heading_height + 16)})">
