@@ -1366,3 +1366,27 @@ test "a zone that has a cell is named well inside its land, and none is named of
     }
   })
 }
+
+// Returns the seconds in each cell of the wet season's map, from the north-west.
+fn wet_seconds() -> List<Int> {
+  saved("wet.seconds.asc").lines()[5..].join(" ").words().filter_map(word => word.to_int())
+}
+
+test "a move of under half a cell is shared between the cells that it's in" with scenarios {
+  plan_json = strip_plan([`{"name": "oryx", "wander_rate": 0}`])
+  fixes = "oryx,2024-03-01T00:00:00Z,700,500\noryx,2024-03-01T12:00:00Z,1190,500"
+  with_tool(() => {
+    expect run_map(plan_json, fixes).exit_code == 0
+    expect (wet_seconds()[1] - 16_750).abs() <= 43_200 / 20
+  })
+}
+
+test "a short move northward gives both of its large cells a part in the wider range"
+    with scenarios {
+  fixes = "oryx,2024-03-01T00:00:00Z,2500,5600\noryx,2024-03-01T04:00:00Z,2500,3600"
+  with_tool(() => {
+    report = run_map(square_plan(2, 5000, [rate_setting("oryx", "1.5")]), fixes).stdout
+    expect report.lines()[5]
+      == "year        14,400          0   14,400         25.00          50.00"
+  })
+}
