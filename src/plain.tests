@@ -9,8 +9,8 @@ pub fn cells(grid: Grid, blurs: [Blur]) -> List<Int> {
   })
 }
 
-// The chance that a Gaussian falls in the 100 meters from `low`.
-pub fn chance(low: Int, mean: F64, deviation: F64) -> F64 {
+// The chance that a Gaussian falls in the meters from `low`.
+pub fn chance(low: Int, mean: F64, deviation: F64, meters: Int = 100) -> F64 {
   scale = deviation * F64(2).sqrt()
-  (((F64(low + 100) - mean) / scale).erf() - ((F64(low) - mean) / scale).erf()) / 2.0
+  (((F64(low + meters) - mean) / scale).erf() - ((F64(low) - mean) / scale).erf()) / 2.0
 }

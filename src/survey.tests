@@ -171,3 +171,87 @@ test "a second fix a few seconds after each doesn't shrink the ranges" {
   cells = [fixes, pairs].map(track => maps_of([track], plan)[0].summary.whole.wider_cells)
   expect 0.97 < F64(cells[1]) / F64(cells[0]) < 1.03
 }
+
+// Adds up README.md's formula over a thousand moments of the gap.
+fn seconds_by_formula(gap: Gap, grid: Grid, fix_error: Int, rate: F64) -> List<F64> {
+  (from, to, seconds, cell) = (gap.from.place, gap.to.place, F64(gap.seconds()), grid.cell_meters)
+  var cells = List.filled(grid.columns * grid.rows, 0.0)
+  for moment in 0..1000 {
+    a = (F64(moment) + 0.5) / 1000.0
+    deviation = (F64(fix_error * fix_error) + rate * seconds * a * (1.0 - a)).sqrt()
+    (x, y) = (F64(from.x) + a * F64(to.x - from.x), F64(from.y) + a * F64(to.y - from.y))
+    across =
+      List.filled_by(grid.columns, n => plain.chance(grid.west + n * cell, x, deviation, cell))
+    up = List.filled_by(grid.rows, n => plain.chance(grid.south + n * cell, y, deviation, cell))
+    for at, edit sum in cells {
+      sum += seconds / 1000.0 * across[at % grid.columns] * up[at / grid.columns]
+    }
+  }
+
+  cells
+}
+
+fn check_against_formula(gap: Gap, grid: Grid, fix_error: Int, rate: SquareMetersPerSecond) {
+  plan = Plan {
+    ..reserve,
+    map: grid,
+    herds: [ListedHerd { name: "herd-0", wander_rate: rate }],
+    fix_error_meters: fix_error,
+    max_gap_minutes: 50_000_000,
+    max_speed_kmh: 1_000_000,
+  }
+
+  year = maps_of([[gap.from, gap.to]], plan)[2].usage
+  expected = seconds_by_formula(gap, grid, fix_error, F64(rate.units) / 100.0)
+  limit = max(F64(gap.seconds()) / 20.0, 300.0)
+  expect year.total() == gap.seconds()
+  expect (F64(year.off_map) - (F64(gap.seconds()) - expected.sum())).abs() <= limit
+  for at, seconds in year.cells { expect (F64(seconds) - expected[at]).abs() <= limit }
+}
+
+// Each order of magnitude is as likely as the next.
+fn any_size(low: F64, high: F64, edit rng: Rng) -> Int {
+  (low * (high / low).pow(rng.float())).to_int_clamped()
+}
+
+// Time is only misplaced across an edge, so the cells are about the bridge's size or larger, and
+// one has a corner close to it. About half of the gaps are cut by the new year.
+test "a gap's time in each cell and off the map is within the limit of the formula" (seed: u32) {
+  var rng = random.new(seed)
+  for _ in 0..8 {
+    (seconds, fix_error) = (any_size(200.0, 4e6, edit rng), any_size(1.0, 500.0, edit rng))
+    hundredths = if rng.below(4) == 0 { 0 } else { any_size(1.0, 1e6, edit rng) }
+    width = F64(fix_error * fix_error + hundredths * seconds / 400).sqrt()
+    reach = any_size(width / 4.0, 100.0 * width, edit rng) + 1
+    (east, north) = (rng.between(-reach, reach), rng.between(-reach, reach) * rng.below(2))
+    start = -rng.below(2 * seconds)
+    gap = Gap { from: fix(start, 0, 0), to: fix(start + seconds, east, north) }
+
+    size = width + gap.meters()
+    cell_meters = any_size(size / 30.0, 10.0 * size, edit rng).clamp(1, 100_000)
+    (columns, rows, a) = (1 + rng.below(3), 1 + rng.below(3), rng.float())
+    x = (a * F64(east) + width * rng.normal()).to_int_clamped()
+    y = (a * F64(north) + width * rng.normal()).to_int_clamped()
+    west = x - rng.below(columns + 1) * cell_meters
+    south = y - rng.below(rows + 1) * cell_meters
+    rate = SquareMetersPerSecond.units(hundredths)
+    check_against_formula(gap, Grid { west, south, cell_meters, columns, rows }, fix_error, rate)
+  }
+}
+
+test "a herd that crosses one cell sharply keeps to the limit, wherever its edges fall" {
+  seconds = each(301, 601, 3600, 6000, 43_200)
+  gap = Gap { from: fix(0, 0, 0), to: fix(seconds, 60_000, 0) }
+  for step in 0..12 {
+    grid = Grid {
+      west: 250 * step - 60_000,
+      south: -9000,
+      cell_meters: 100_000,
+      columns: 1,
+      rows: 1,
+    }
+
+    check_against_formula(gap, grid, 1, 0)
+    check_against_formula(gap, Grid { ..grid, west: 250 * step, cell_meters: 42_400 }, 1, 0)
+  }
+}
