@@ -18,6 +18,7 @@
 12. `species`, `head` and `min_tracked_days` never change the results of `map` or `simulate`.
 13. Filling never lowers a cell's use.
 14. No run replaces a file that it was given as input, by name or by any redirection.
+15. For any one gap, the seconds in each cell, and those off the map, differ from README.md's formula by no more than a twentieth of the gap, or five minutes if that's more.
 
 ## Other rules
 - By default the core range holds 50% of the time on the map, and the wider range 95%. Time off the map doesn't count, so a map that's too small understates the ranges.

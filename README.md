@@ -101,7 +101,7 @@ Check that the positions are in the map's meters, and that the map is large enou
 ## How it works
 1. The file is read in pieces on all cores (src/rows.stet, bare_rows.stet), and each fix is kept in about five bytes (packed.stet, bit_fields.stet).
 2. Gaps are screened (gaps.stet) and cut at the ends of months (legs.stet). A gap's part in one month is a leg, and legs are read back from the packed fixes when they're needed (routes.stet).
-3. Each is sliced into Gaussian blurs along the line between its fixes (bridge.stet). At a fraction `a` of the way through a gap of `T` seconds, the variance is `error² + rate·T·a·(1 − a)`. Each herd's rate comes from the plan, or else is fitted from its own fixes. Running totals are rounded in place of shares, so no second is lost (blur.stet).
+3. Each is sliced into Gaussian blurs along the line between its fixes (bridge.stet). At a fraction `a` of the way through a gap of `T` seconds, the variance is `error² + rate·T·a·(1 − a)`. For any one gap, the seconds in each cell, and those off the map, differ from that formula by no more than a twentieth of the gap, or five minutes if that's more. Each herd's rate comes from the plan, or else is fitted from its own fixes. Running totals are rounded in place of shares, so no second is lost (blur.stet).
 4. The blurs are sorted into tiles, a gap's at a time. A thread takes a tile, or a part of a crowded one's gaps, and totals it on a canvas of its own (tiles.stet, canvas.stet). That's vector code, which works on 32 blurs at once (queue.stet, group.stet) and gives exactly what blur.stet describes.
 5. The busiest cells make up the ranges (ranges.stet), which are compared with the zones (zones.stet) and drawn with them (picture.stet, labels.stet).
 6. `pressure` paints one herd at a time, adds its shares to its species' map, and drops it. `--fill` then fills in that map, before it's added to the sums (pressure.stet, usage.stet).
@@ -145,7 +145,8 @@ The proofs follow each second from a herd's fixes as far as the painting, which 
 - A tile has room for the blurs that it's given. A gap that's too large for a small tile reaches every large one that it touches, and its time off the map is counted once.
 - Every batch and job is run, and the year's map is the sum of the seasons'. Whole surveys match a plain version that has no blocks, tiles, threads or vectors.
 - 1, 2, 3 and 8 threads write the same bytes.
-- The blurs follow the bridge's formula, and the fit finds a random walk's rate, even from fixes in bursts of under five minutes.
+- Each gap's time is within the limit above of the bridge's formula, in each cell and off the map.
+- The fit finds a random walk's rate, even from fixes in bursts of under five minutes.
 - A herd that the plan gives no rate keeps its own fitted rate. The map is painted with the rate that the table shows.
 - Each zone gets the right cells, and areas are counted correctly. A zone with no cell is named, and has no percentages.
 - In the pictures, a zone that has a cell is named on its own land within the map, and well inside that.

@@ -109,16 +109,31 @@ pub inline fn Motion.deviation(self, gap: Gap, progress: F64) -> F64 {
   (@fix_error * @fix_error + wandering).sqrt()
 }
 
+// Returns enough blurs for a gap that no cell is out by a twentieth of it, or by five minutes if
+// that's more. An edge can fall anywhere on a bridge, so large cells need as many as small ones.
+//
+// Either of two numbers will do. If a blur moves by no more than the bridge's width from one to
+// the next, and widens by no more than a tenth of it, a numerical search finds no cell that's out
+// by 2.5%. And a line enters and leaves a cell once, so however sharp the bridge is, a cell is out
+// by about one blur's time at most. Both leave room for rounding.
+inline fn Motion.blurs_for_edges(self, gap: Gap, widest: F64) -> F64 {
+  if_smooth = (gap.meters() + 10.0 * (widest - @fix_error)) / widest
+  if_sharp = min(24.0, F64(gap.seconds()) / 250.0)
+  min(if_smooth, if_sharp)
+}
+
 // Returns enough blurs that the map can't tell one from the next, counting both how far each has
 // moved and how much its width has changed. What it can tell is limited by its cells, by a fix's
 // error and by the bridge's own width, so a wide bridge needs no more blurs than a narrow one.
+// In large cells, it takes more than that to get the edges right.
 pub inline fn Motion.blur_count(self, leg: Leg, grid: Grid) -> Int {
   claim 1 <= result <= leg.seconds() <= result * max_seconds
 
   widest = @deviation(leg.gap, 0.5)
   change = leg.gap.meters() + 2.0 * (widest - @fix_error)
   spacing = max(F64(grid.cell_meters) / 2.0, max(@fix_error, widest / 5.0))
-  wanted = change / spacing * F64(leg.seconds()) / F64(leg.gap.seconds())
+  for_gap = max(change / spacing, @blurs_for_edges(leg.gap, widest))
+  wanted = for_gap * F64(leg.seconds()) / F64(leg.gap.seconds())
   wanted.ceil().to_int_clamped(leg.seconds().ceil_div(max_seconds), leg.seconds())
 }
 
