@@ -1390,3 +1390,46 @@ test "a short move northward gives both of its large cells a part in the wider r
       == "year        14,400          0   14,400         25.00          50.00"
   })
 }
+
+fn plan_with_polygon(name: Str, corners: Str) -> Text {
+  plan_with_zones(1000, [west_block, polygon_zone(name, corners)])
+}
+
+test "a polygon whose sides cross is refused before anything is written" with scenarios {
+  (corners, sides) = each(
+    (
+      "[0, 0], [10000, 0], [0, 10000], [10000, 10000]",
+      "[10000, 0] to [0, 10000] and [10000, 10000] to [0, 0]",
+    ),
+    (
+      "[0, 0], [4000, 0], [4000, 4000], [9000, 3000]",
+      "[4000, 0] to [4000, 4000] and [9000, 3000] to [0, 0]",
+    ),
+  )
+  refusal = refused("plan.json: the zone \"Swapped\" has sides that cross: {sides}")
+  with_tool(() => {
+    expect run_map(plan_with_polygon("Swapped", corners), "") == refusal
+    expect run_pressure(plan_with_polygon("Swapped", corners), []) == refusal
+    expect run_command("simulate plan.json --herds 1 --years 1 --every-minutes 60000") == refusal
+    expect read_file("maps/excluded.csv") is none
+  })
+}
+
+test "sides may touch or run along each other, and corners may be repeated" with scenarios {
+  (corners, area) = each(
+    (
+      "[0, 0], [3000, 0], [3000, 3000], [0, 3000], [0, 1000], [1000, 1000], [1000, 2000], "
+        + "[2000, 2000], [2000, 1000], [0, 1000], [0, 0]",
+      "8.00",
+    ),
+    (
+      "[0, 0], [1000, 0], [1000, 1000], [2000, 1000], [2000, 2000], [1000, 2000], "
+        + "[1000, 1000], [0, 1000]",
+      "2.00",
+    ),
+  )
+  with_tool(() => {
+    result = run_map(plan_with_polygon("Touching", corners), "")
+    expect result.exit_code == 0 and printed_zones(result).lines()[3].words().get(2) == area
+  })
+}
