@@ -1,5 +1,7 @@
 // These tests run the real main on a simulated machine.
 import server/scenarios { CommandResult, read_file, run_command, write_file }
+import ./plain
+import ./zones { Corner }
 
 const small_plan = """
   \{
@@ -1431,5 +1433,24 @@ test "sides may touch or run along each other, and corners may be repeated" with
   with_tool(() => {
     result = run_map(plan_with_polygon("Touching", corners), "")
     expect result.exit_code == 0 and printed_zones(result).lines()[3].words().get(2) == area
+  })
+}
+
+// With so few places for a corner, sides often touch, overlap or have no length.
+type Peg = Int where 0 <= it <= 3
+
+test "a plan is refused just when two sides cross, and two that do are named" (
+  pegs: [(Peg, Peg); 7],
+) with scenarios {
+  corners: List<Corner> = pegs[..each(4, 5, 7)].map(((x, y)) => (x, y))
+  shown = corners.map(((x, y)) => "[{x}, {y}]")
+  refusals = plain.crossing_sides(corners).map(((first, second)) => {
+    sides = [first, second].map(at => "{shown[at]} to {shown[(at + 1) % shown.size]}")
+    refused("plan.json: the zone \"Drawn\" has sides that cross: {sides.join(" and ")}")
+  })
+
+  with_tool(() => {
+    result = run_map(plan_with_polygon("Drawn", shown.join(", ")), "")
+    expect if refusals.is_empty() { result.exit_code == 0 } else { refusals.has(result) }
   })
 }
