@@ -41,6 +41,7 @@
 - Cells with equal time are in a range or out of it together, so a range may hold more than its share.
 - A season with no time on the map has empty ranges, and its percentages are shown as `-`.
 - A cell is in a zone if its center is. A circle also has the cell that holds its own center, and a cell holds its west and south edges but not its east and north ones. Only a zone's part on the map is measured. Polygons that share a border share no cell. Zones that overlap each count the land in full.
+- An outline that passes through itself exactly at a corner has no sides that cross, so it's accepted. Land that it goes around twice is outside it. `simulate` refuses sides that cross too.
 - Zones with no cell are named after the files are saved, and before the tables are printed. Herds with untracked use are named just before them, in the herd table's order, and then those with no fix, in the plan's.
 - The warning of time off the map goes by the exact share, so just over a tenth is warned of as `10.0%`. With `--fill`, it's a share of the filled use, as in the table.
 - A herd that's filled in for some seasons and not for others gets one warning, as in `is filled in wet and is untracked in dry`. Whichever has the plan's earlier season comes first.

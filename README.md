@@ -83,6 +83,9 @@ If a rate looks wrong beside those of similar herds or other years, give it in t
 
 The rate is in m²/s, from 0 to 10000, with at most two decimals. It's used in every season, and other herds are still fitted. A bad rate, a name that's listed twice or a rate for a name that no fix has exactly is refused before anything is written. `simulate` makes no use of the list.
 
+### Polygons
+A polygon's corners go in order around it, and the last is joined to the first. A plan is refused if two sides of a polygon cross, which means that they share just one point and it's an end of neither. The message names the zone and two such sides, and nothing is written. Sides may touch or run along each other, and corners may be repeated. Checking 50,000 corners takes under a second.
+
 ### Small zones
 A zone has the cells whose centers are in it, and a circle also has the cell that holds its own center, if that's on the map. So a small water point is measured as one whole cell.
 
@@ -149,6 +152,7 @@ The proofs follow each second from a herd's fixes as far as the painting, which 
 - The fit finds a random walk's rate, even from fixes in bursts of under five minutes.
 - A herd that the plan gives no rate keeps its own fitted rate. The map is painted with the rate that the table shows.
 - Each zone gets the right cells, and areas are counted correctly. A zone with no cell is named, and has no percentages.
+- A plan is refused just when two sides of a polygon cross, and the two that are named do.
 - In the pictures, a zone that has a cell is named on its own land within the map, and well inside that.
 - In `pressure`, each species gets its own herds and no others, each herd's use follows the time that `map` gives it, and its accepted time in a season is counted correctly. `all-species` and `all-year` are sums cell by cell. Animal-days and densities are worked out and rounded correctly.
 - With `--fill`, and only then, each species' map for each season is filled in, whatever the other species do, and the sums are made from those. The warnings name the right herds and seasons, in order.
