@@ -26,11 +26,16 @@ fn Place.depth_in_polygon(self, corners: [Corner], grid: Grid) -> F64 {
   for corner in corners {
     to = Place.of(corner, grid)
     (east, north, x, y) = (to.x - from.x, to.y - from.y, @x - from.x, @y - from.y)
-    if (from.y > @y) != (to.y > @y) and x < east * y / north { is_inside = not is_inside }
+    (along, aside) = (east * x + north * y, east * y - north * x)
+    if (from.y > @y) != (to.y > @y) and (aside > 0.0) == (north > 0.0) { is_inside = not is_inside }
 
-    // A side is at least a meter long, unless its corner is repeated.
-    along = ((x * east + y * north) / max(east * east + north * north, 1.0)).clamp(0.0, 1.0)
-    least_square = min(least_square, (x - along * east).powi(2) + (y - along * north).powi(2))
+    // The nearest point is a corner, or is partway along a side. Dividing is slow, so it's put off.
+    (corner_square, side_square) = (x * x + y * y, east * east + north * north)
+    if corner_square < least_square { least_square = corner_square }
+    if aside * aside < least_square * side_square and 0.0 < along < side_square {
+      least_square = aside * aside / side_square
+    }
+
     from = to
   }
 
@@ -86,15 +91,17 @@ fn is_more_promising(a: Square, b: Square) -> Bool { a.promise() > b.promise() }
 // is named in its middle.
 const worth_moving = 1.25
 
-// Each depth takes a pass over the corners, and a shape that's thin all over could need millions.
-const most_squares = 1000
+// How many squares are cut across a whole shape, and then close to one place. Each takes four
+// passes over the corners, and a shape that's thin all over could need millions.
+const wide_cuts = 1000
+const close_cuts = 100
 
 // Cuts the most promising square into quarters, until none could hold a much deeper place. Returns
 // none if it finds no land.
-fn Square.search(self, shape: Shape, grid: Grid) -> Place? {
+fn Square.search(self, shape: Shape, grid: Grid, most_cuts: Int) -> Place? {
   var best: Place? = none, to_beat = 0.0, waiting = Heap.of([self], is_more_promising)
   if @depth > 0.0 { (best, to_beat) = (@middle, worth_moving * @depth) }
-  for _ in 0..most_squares {
+  for _ in 0..most_cuts {
     square = waiting.pop(is_more_promising) else break
     if square.promise() <= to_beat { break }
 
@@ -130,9 +137,9 @@ pub fn place(shape: Shape, grid: Grid) -> Place? {
     if 2.0 * center.depth_in_map(grid) >= F64(circle.radius_meters) { return center }
   }
 
-  if Square.around(shape, grid).search(shape, grid) is some(found) { return found }
+  if Square.around(shape, grid).search(shape, grid, wide_cuts) is some(found) { return found }
 
   // The search can miss a sliver, so this looks again from close by.
   known = try known_land(shape, grid)
-  Square(known, 1.0, shape, grid).search(shape, grid) else known
+  Square(known, 1.0, shape, grid).search(shape, grid, close_cuts) else known
 }
