@@ -1,7 +1,7 @@
 # Notes
 
 ## Open questions
-- What should `--fill` do in a season in which no herd of a species is tracked? The ticket says that `Untracked` shows 0.0, but there's no use to divide it by. Dropping it would break rule 9, and following other species would break rule 11. For now it stays untracked, in `all-species` and `all-year` too, its herds' warnings still say `is untracked in` for that season, and the run exits with 0. Should it follow the species' other seasons, or be refused?
+None.
 
 ## Rules that must always hold
 1. No time is lost or made up: the seconds on the map and off its edges add up to the accepted tracking time exactly.
@@ -47,6 +47,7 @@
 - A herd that's filled in for some seasons and not for others gets one warning, as in `is filled in wet and is untracked in dry`. Whichever has the plan's earlier season comes first.
 - What's left from rounding one cell's use is carried to the next, from west to east and then south to north, and last to the land off the map. So cells with equal time can differ by an animal-second for each herd, and a range can have one without the other.
 - `--fill` divides all of a species' untracked use in a season at once, and rounds it in the same way. If the tracked herds were only off the map, all of it goes there.
+- Use that `--fill` leaves untracked, because its species has no tracked herd in that season, is untracked in `all-species` and `all-year` too. The run still exits with 0.
 - A herd that's tracked for exactly `min_tracked_days` counts as tracked. Its time off the map counts toward that.
 - A species may be called `all-year`, and a season `all-species`.
 - With no herds at all, `pressure` reports only `all-species`, with no use, and `-` for each zone.
