@@ -1400,6 +1400,10 @@ fn plan_with_polygon(name: Str, corners: Str) -> Text {
 test "a polygon whose sides cross is refused before anything is written" with scenarios {
   (corners, sides) = each(
     (
+      "[0, 0], [1000, 0], [0, 1000], [1000, 1000]",
+      "[1000, 0] to [0, 1000] and [1000, 1000] to [0, 0]",
+    ),
+    (
       "[0, 0], [10000, 0], [0, 10000], [10000, 10000]",
       "[10000, 0] to [0, 10000] and [10000, 10000] to [0, 0]",
     ),
@@ -1452,5 +1456,202 @@ test "a plan is refused just when two sides cross, and two that do are named" (
   with_tool(() => {
     result = run_map(plan_with_polygon("Drawn", shown.join(", ")), "")
     expect if refusals.is_empty() { result.exit_code == 0 } else { refusals.has(result) }
+  })
+}
+
+test "columns and rows may be in any order, with time zones, fractions, quotes and repeats"
+    with scenarios {
+  fixes = [
+    "Y,collar,Time,X,Herd",
+    "500,7,2024-08-01T08:00:00.9Z,2500.4, oryx ",
+    `499.6,3,2024-07-01T09:00:00+03:00,500,"Zebra, north"`,
+    "500,7,2024-08-01T06:00:00Z,2500,oryx",
+    `500,3,2024-07-01T01:00:00+03:00,500,"Zebra, north"`,
+    "500,7,2024-08-01T06:00:00Z,2500,oryx",
+  ]
+  with_tool(() => {
+    write_file("plan.json", strip_plan([]))
+    result =
+      run_command("map plan.json - --out maps --threads 2", input: fixes.join("\r\n") + "\r\n")
+    expect result.exit_code == 0 and result.stderr == ""
+    expect result.stdout == """
+      Herd          Fixes  Gaps too long  Gaps too fast  Excluded s  Accepted s  Rate m²/s
+      Zebra, north      2              0              0           0      28,800       0.00
+      oryx              2              0              0           0       7,200       0.00
+      all herds         4              0              0           0      36,000          -
+
+      Season    On map s  Off map s  Total s  50% core km²  95% range km²
+      wet          7,200          0    7,200          1.00           1.00
+      dry         28,800          0   28,800          1.00           2.00
+      all-year    36,000          0   36,000          1.00           2.00
+
+      Zone   Season    Zone km²  Core km²  Of core  Range km²  Of range  Of time
+      Block  wet           1.00      1.00   100.0%       1.00    100.0%   100.0%
+      Block  dry           1.00      1.00   100.0%       1.00     50.0%    75.0%
+      Block  all-year      1.00      1.00   100.0%       1.00     50.0%    80.0%
+
+      """
+  })
+}
+
+test "a gap that's exactly at a limit is accepted, and one that breaks both is too long"
+    with scenarios {
+  plan_json = square_plan(1, 100_000, [`"max_speed_kmh": 5`, rate_setting("gnu", "1.5")]).replace(
+    `"year", "months": [1, 2, 3, 4, 5, 6, `,
+    `"wet", "months": [1, 2, 3, 4, 5, 6]}, {"name": "dry", "months": [`,
+  )
+  fixes = """
+    eland,2024-03-01T00:00:00Z,30000,30000
+    eland,2024-03-01T12:00:00Z,30000,30000
+    eland,2024-03-02T00:00:01Z,30000,30000
+    gnu,2024-03-01T00:00:00Z,30000,30000
+    gnu,2024-03-01T01:00:00Z,33000,34000
+    gnu,2024-03-01T02:00:00Z,36001,38000
+    kudu,2024-03-01T00:00:00Z,30001,30000
+    kudu,2024-03-01T00:00:00Z,30000,30000
+    kudu,2024-03-01T13:00:00Z,99000,30000
+    """
+  with_tool(() => {
+    result = run_map(plan_json, fixes)
+    expect result.exit_code == 0 and result.stderr == ""
+    expect result.stdout == """
+      Herd       Fixes  Gaps too long  Gaps too fast  Excluded s  Accepted s  Rate m²/s
+      eland          3              1              0      43,201      43,200       0.00
+      gnu            3              0              1       3,600       3,600       1.50
+      kudu           3              1              1      46,800           0          -
+      all herds      9              2              2      93,601      46,800          -
+
+      Season    On map s  Off map s  Total s  50% core km²  95% range km²
+      wet         46,800          0   46,800      10000.00       10000.00
+      dry              0          0        0          0.00           0.00
+      all-year    46,800          0   46,800      10000.00       10000.00
+
+      """
+  })
+}
+
+test "cells that tie are in a range together, neighbors share no cell, and a bow tie is measured"
+    with scenarios {
+  zones = [
+    polygon_zone("West", "[0, 0], [1500, 0], [1500, 2000], [0, 2000]"),
+    polygon_zone("East", "[1500, 0], [4000, 0], [4000, 2000], [1500, 2000]"),
+    polygon_zone(
+      "Bow tie",
+      "[0, 0], [2000, 1000], [4000, 2000], [4000, 0], [2000, 1000], [0, 2000]",
+    ),
+  ]
+  plan_json = pressure_plan(
+    [],
+    [`"core_percent": 30`, `"wider_percent": 80`, "\"zones\": [{zones.join(", ")}]"],
+  )
+  fixes = rest("a", 500, 500, 4h) + rest("b", 1500, 1500, 4h) + rest("c", 3500, 500, 2h)
+  with_tool(() => {
+    result = run_map(plan_json, fixes)
+    expect result.exit_code == 0 and result.stderr == ""
+    expect result.stdout == """
+      Herd       Fixes  Gaps too long  Gaps too fast  Excluded s  Accepted s  Rate m²/s
+      a              2              0              0           0      14,400       0.00
+      b              2              0              0           0      14,400       0.00
+      c              2              0              0           0       7,200       0.00
+      all herds      6              0              0           0      36,000          -
+
+      Season    On map s  Off map s  Total s  30% core km²  80% range km²
+      wet         36,000          0   36,000          2.00           2.00
+      dry              0          0        0          0.00           0.00
+      all-year    36,000          0   36,000          2.00           2.00
+
+      Zone     Season    Zone km²  Core km²  Of core  Range km²  Of range  Of time
+      West     wet           2.00      1.00    50.0%       1.00     50.0%    40.0%
+      West     dry           2.00      0.00        -       0.00         -        -
+      West     all-year      2.00      1.00    50.0%       1.00     50.0%    40.0%
+      East     wet           6.00      1.00    50.0%       1.00     50.0%    60.0%
+      East     dry           6.00      0.00        -       0.00         -        -
+      East     all-year      6.00      1.00    50.0%       1.00     50.0%    60.0%
+      Bow tie  wet           4.00      1.00    50.0%       1.00     50.0%    60.0%
+      Bow tie  dry           4.00      0.00        -       0.00         -        -
+      Bow tie  all-year      4.00      1.00    50.0%       1.00     50.0%    60.0%
+
+      """
+  })
+}
+
+const with_kudu =
+  strip_plan([counted("z1", "zebra", 40), counted("z2", "zebra", 60), counted("k1", "kudu", 5)])
+
+const wet_stays: List<Text> = [
+  stay("z1", "2023-02-01", "2023-02-07", 500, 500),
+  stay("z1", "2023-04-01", "2023-04-03", 1500, 500),
+]
+
+test "use that --fill leaves untracked is in no zone's density" with scenarios {
+  with_tool(() => {
+    result = run_pressure(with_kudu, wet_stays, "--fill")
+    expect result.exit_code == 0
+    expect result.stderr
+      == untracked_warning("z1", "dry")
+        + filled_warning("z2", "wet and is untracked in dry")
+        + untracked_warning("k1", "wet, dry")
+    expect result.stdout == """
+      Herd       Fixes  Gaps too long  Gaps too fast  Excluded s  Accepted s  Rate m²/s
+      z1             4              1              0   4,579,200     691,200       0.00
+      all herds      4              1              0   4,579,200     691,200          -
+
+      Species      Season    Animal-days on map  Off map  Untracked  50% core km²  95% range km²
+      zebra        wet                  18100.0      0.0        0.0          1.00           2.00
+      zebra        dry                      0.0      0.0    18400.0          0.00           0.00
+      zebra        all-year             18100.0      0.0    18400.0          1.00           2.00
+      kudu         wet                      0.0      0.0      905.0          0.00           0.00
+      kudu         dry                      0.0      0.0      920.0          0.00           0.00
+      kudu         all-year                 0.0      0.0     1825.0          0.00           0.00
+      all-species  wet                  18100.0      0.0      905.0          1.00           2.00
+      all-species  dry                      0.0      0.0    19320.0          0.00           0.00
+      all-species  all-year             18100.0      0.0    20225.0          1.00           2.00
+
+      Zone   Species      Season    Animal-days  Animals/km²  Of core  Of range  Of use
+      Block  zebra        wet           13575.0        75.00   100.0%     50.0%   75.0%
+      Block  zebra        dry                 -            -        -         -       -
+      Block  zebra        all-year      13575.0        37.19   100.0%     50.0%   75.0%
+      Block  kudu         wet                 -            -        -         -       -
+      Block  kudu         dry                 -            -        -         -       -
+      Block  kudu         all-year            -            -        -         -       -
+      Block  all-species  wet           13575.0        75.00   100.0%     50.0%   75.0%
+      Block  all-species  dry                 -            -        -         -       -
+      Block  all-species  all-year      13575.0        37.19   100.0%     50.0%   75.0%
+
+      """
+  })
+}
+
+test "a species' picture never replaces an input, even for a season with no use" with scenarios {
+  fixes = "herd,time,x,y\n{wet_stays.join("")}"
+  with_tool(() => {
+    write_file("plan.json", with_kudu)
+    write_file("maps/zebra.dry.svg", fixes)
+    expect run_command("pressure plan.json maps/zebra.dry.svg --out maps")
+      == refused("zebra.dry.svg would replace an input")
+    expect saved("zebra.dry.svg") == fixes
+  })
+}
+
+test "a day that doesn't exist is refused with its line" with scenarios {
+  fixes = """
+    herd,time,x,y
+    oryx,2023-02-27T00:00:00Z,500,500
+    oryx,2023-02-27T01:00:00Z,500,500
+    oryx,2023-02-29T00:00:00Z,500,500
+    """
+  with_tool(() => {
+    write_file("fixes.csv", fixes)
+    expect run_command("map plan.json fixes.csv --out maps")
+      == refused("fixes.csv: line 4: the time must be like 2024-03-01T06:00:00Z")
+  })
+}
+
+test "a misspelled setting is refused, with the name that was meant" with scenarios {
+  hint = "Did you mean max_gap_minutes?"
+  with_tool(() => {
+    write_file("plan.json", small_plan.replace("max_gap_minutes", "max_gap_hours"))
+    expect run_command("map plan.json fixes.csv --out maps")
+      == refused("plan.json: line 3: the name at column 3 isn't allowed here. {hint}")
   })
 }
