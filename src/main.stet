@@ -10,7 +10,6 @@ import ./pressure { Pressure }
 import ./raster
 import ./report
 import ./rows { Problem }
-import ./sides
 import ./simulation
 import ./survey { Herd, RangeMap, Summary }
 import ./tracks { Collector, Piece, Track }
@@ -49,17 +48,7 @@ type BadInput { message: Text }
 
 fn read_plan(file: cli.File) -> Plan {
   source = io.read(file.path()) catch e { fail BadInput { message: "{e.unquoted()}" } }
-  plan = Plan.parse(source) catch e { fail BadInput { message: "{file}: {e}" } }
-
-  // Corners that are out of order would give a zone the wrong land.
-  for zone in plan.zones {
-    if zone.shape is :polygon(corners) and sides.find_crossing(corners) is some((first, second)) {
-      both = "{first.text()} and {second.text()}"
-      fail BadInput { message: "{file}: the zone \"{zone.name}\" has sides that cross: {both}" }
-    }
-  }
-
-  plan
+  Plan.parse(source) catch bad { fail BadInput { message: "{file}: {bad.message}" } }
 }
 
 const piece_bytes = 384 << 10

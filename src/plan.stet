@@ -6,6 +6,7 @@ import ./bridge { Motion }
 import ./gaps { Limits }
 import ./ground { Grid, max_meters }
 import ./ranges { Percent }
+import ./sides
 import ./zones { Zone }
 
 // The name of the map of all the seasons together.
@@ -95,8 +96,23 @@ pub type ListedHerds = List<ListedHerd>
 Plan is Json
 ListedHerd is Json { null_is_none = false }
 
+// Why a plan can't be used, in words for its author.
+pub data BadPlan { message: Text }
+
 // A misspelled setting is refused, and not left at its default.
-pub fn Plan.parse(source: [u8]) -> Plan { json.decode_strict<Plan>(source) }
+pub fn Plan.parse(source: [u8]) -> Plan {
+  plan = json.decode_strict<Plan>(source) catch e { fail BadPlan { message: "{e}" } }
+  for zone in plan.zones { check_sides(zone) }
+  plan
+}
+
+// Corners that are out of order would give a zone the wrong land.
+fn check_sides(zone: Zone) {
+  if zone.shape is :polygon(corners) and sides.find_crossing(corners) is some((first, second)) {
+    both = "{first.text()} and {second.text()}"
+    fail BadPlan { message: "the zone \"{zone.name}\" has sides that cross: {both}" }
+  }
+}
 
 pub fn Plan.limits(self) -> Limits {
   claim result.max_seconds == 60 * @max_gap_minutes

@@ -9,7 +9,7 @@ test "the example is read, with defaults for what it leaves out" {
 }
 
 fn refusal(old_text: Str, new_text: Str) -> Text {
-  _ = Plan.parse(example.replace(old_text, new_text)) catch e { return "{e}" }
+  _ = Plan.parse(example.replace(old_text, new_text)) catch bad { return bad.message }
   "accepted"
 }
 
@@ -29,6 +29,12 @@ test "a misspelled setting, or a core that's wider than the wider range, is refu
   expect refusal("max_gap_minutes", "max_gap_hours").contains("Did you mean max_gap_minutes?")
   expect refusal(`"max_speed_kmh": 15`, `"core_percent": 96`)
     .contains("can't be above wider_percent")
+}
+
+test "a polygon with two corners swapped is refused" {
+  expect refusal("[324000, 24000], [336000, 25000]", "[336000, 25000], [324000, 24000]")
+    == `the zone "East grazing block" has sides that cross: `
+      + "[324000, 24000] to [335000, 35000] and [326000, 33000] to [336000, 25000]"
 }
 
 fn refusal_of_herds(entries: Str) -> Text {
