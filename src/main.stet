@@ -5,7 +5,7 @@ import io
 import markup
 import system
 import ./picture
-import ./plan { Plan, all_species, all_year }
+import ./plan { BadPlan, Plan, all_species, all_year }
 import ./pressure { Pressure }
 import ./raster
 import ./report
@@ -113,39 +113,6 @@ fn read_tracks(file: cli.FileOrDash) -> (List<Track>, io.Stat?) {
         Problem(e) => "{file}: line {e.line}: {e.message}"
       },
     }
-  }
-}
-
-// A misspelled name would leave its herd with the fitted rate. A herd with no rate needs no fix.
-fn check_herd_names(plan: Plan, all_tracks: [Track]) {
-  claim succeeds == every herd in plan.herds {
-    herd.wander_rate is none or all_tracks.any(track => track.herd == herd.name)
-  }
-
-  tracked = Set.of(all_tracks.map(track => track.herd))
-  for herd in plan.herds {
-    if herd.wander_rate is not none and not tracked.has(herd.name) {
-      fail BadInput {
-        message: "the plan gives a rate to \"{herd.name}\", but no fix has that herd",
-      }
-    }
-  }
-}
-
-fn check_species(plan: Plan, all_tracks: [Track]) {
-  claim succeeds == every track in all_tracks {
-    plan.herds.any(herd => herd.name == track.herd and herd.species is not none)
-  }
-
-  counted = Set.of(plan.herds.filter(herd => herd.species is not none).map(herd => herd.name))
-  if all_tracks.first_where(track => not counted.has(track.herd)) is some(unknown) {
-    fail BadInput { message: "the plan gives no species to the herd \"{unknown.herd}\"" }
-  }
-}
-
-fn check_total_head(plan: Plan) {
-  if plan.total_head() > pressure.max_total_head {
-    fail BadInput { message: "the herds can't have over {pressure.max_total_head} head in all" }
   }
 }
 
@@ -318,23 +285,23 @@ fn read_inputs(
 
 fn map(plan_file: cli.File, fixes_file: cli.FileOrDash, options: MapOptions) {
   claim before read_inputs(_, _, threads) { threads == options.threads }
-  claim before write_results(_, mapped, _) { check_herd_names(plan: mapped) returned _ }
+  claim before write_results(_, mapped, _) { survey.check_herd_names(plan: mapped) returned _ }
 
   (plan, all_tracks, inputs) = read_inputs(plan_file, fixes_file, options.threads)
-  check_herd_names(plan, all_tracks)
+  survey.check_herd_names(plan, all_tracks)
   output = Output(options.out.path(), files_of_map(plan), inputs)
   write_results(output, plan, survey.screen_herds(all_tracks, plan))
 }
 
 fn map_pressure(plan_file: cli.File, fixes_file: cli.FileOrDash, options: PressureOptions) {
   claim before read_inputs(_, _, threads) { threads == options.threads }
-  claim before write_pressure(_, mapped, _, _) { check_herd_names(plan: mapped) returned _ }
-  claim before write_pressure(_, mapped, _, _) { check_species(plan: mapped) returned _ }
+  claim before write_pressure(_, mapped, _, _) { survey.check_herd_names(plan: mapped) returned _ }
+  claim before write_pressure(_, mapped, _, _) { pressure.check_species(plan: mapped) returned _ }
 
   (plan, all_tracks, inputs) = read_inputs(plan_file, fixes_file, options.threads)
-  check_total_head(plan)
-  check_herd_names(plan, all_tracks)
-  check_species(plan, all_tracks)
+  pressure.check_total_head(plan)
+  survey.check_herd_names(plan, all_tracks)
+  pressure.check_species(plan, all_tracks)
   output = Output(options.out.path(), files_of_pressure(plan), inputs)
   write_pressure(output, plan, survey.screen_herds(all_tracks, plan), options.fill)
 }
@@ -354,11 +321,14 @@ fn run(command: Command) {
   }
 }
 
+fn refuse(message: Str) -> u8 { io.report(2, "rangemap: {system.unquoted_line(message)}") }
+
 fn main() -> u8 {
   command = cli.read<Command>("rangemap") catch e { return cli.report(e) }
   run(command) catch failure {
     return match failure {
-      BadInput(bad) => io.report(2, "rangemap: {system.unquoted_line(bad.message)}")
+      BadInput(bad) => refuse(bad.message)
+      BadPlan(bad) => refuse(bad.message)
       io.Error(e) => io.report(3, "rangemap: the output is incomplete: {e}")
     }
   }

@@ -1,14 +1,32 @@
 // Weighs each herd by its head, and not by how long it was tracked, to map each species' use of the
 // land in animal-seconds.
 import ./legs { seconds_per_day }
-import ./plan { Head, Plan, Season, all_species, all_year }
+import ./plan { BadPlan, Head, Plan, Season, all_species, all_year }
 import ./survey { Herd, RangeMap, Summary }
+import ./tracks { Track }
 import ./usage { Usage, is_rounded_share }
 
 const days_per_year = 365
 
 // With any more, a year's animal-seconds wouldn't fit in an Int.
 pub const max_total_head = Int.max_value() / (days_per_year * seconds_per_day)
+
+pub fn check_total_head(plan: Plan) {
+  if plan.total_head() > max_total_head {
+    fail BadPlan { message: "the herds can't have over {max_total_head} head in all" }
+  }
+}
+
+pub fn check_species(plan: Plan, all_tracks: [Track]) {
+  claim succeeds == every track in all_tracks {
+    plan.herds.any(herd => herd.name == track.herd and herd.species is not none)
+  }
+
+  counted = Set.of(plan.herds.filter(herd => herd.species is not none).map(herd => herd.name))
+  if all_tracks.first_where(track => not counted.has(track.herd)) is some(unknown) {
+    fail BadPlan { message: "the plan gives no species to the herd \"{unknown.herd}\"" }
+  }
+}
 
 // A herd that the plan counts. `herd` is none if it has no fix.
 pub data Member { name: Str, species: Str, head: Head, herd: read Herd? }

@@ -9,7 +9,7 @@ import ./gaps {
 import ./ground { Grid }
 import ./legs { Stretch }
 import ./packed { Block }
-import ./plan { Plan, Season, all_year }
+import ./plan { BadPlan, Plan, Season, all_year }
 import ./ranges { Ranges }
 import ./routes { Route, covers }
 import ./tiles
@@ -119,6 +119,20 @@ fn Herd.new(track: Track, plan: Plan) -> Herd {
     stretches,
     block_of_stretch,
     accepted: proof_only(accepted_among(all_gaps, limits)),
+  }
+}
+
+// A misspelled name would leave its herd with the fitted rate. A herd with no rate needs no fix.
+pub fn check_herd_names(plan: Plan, all_tracks: [Track]) {
+  claim succeeds == every herd in plan.herds {
+    herd.wander_rate is none or all_tracks.any(track => track.herd == herd.name)
+  }
+
+  tracked = Set.of(all_tracks.map(track => track.herd))
+  for herd in plan.herds {
+    if herd.wander_rate is not none and not tracked.has(herd.name) {
+      fail BadPlan { message: "the plan gives a rate to \"{herd.name}\", but no fix has that herd" }
+    }
   }
 }
 
