@@ -188,8 +188,12 @@ fn Output.save_map(
 
 fn warn(message: Str) { Log.line("rangemap: {system.unquoted_line(message)}") }
 
-// `filled` has each species and season in which the untracked use was filled in.
-fn warn_of_untracked_use(plan: Plan, herds: [Herd], filled: Set<(Text, Text)>) {
+fn warn_of_untracked_use(plan: Plan, herds: [Herd], pressures: [Pressure]) {
+  var filled = Set<(Text, Text)>()
+  for pressure in pressures {
+    if pressure.filled > 0 { filled.add((pressure.species, pressure.summary.season)) }
+  }
+
   least = plan.min_tracked_days.with_noun("day")
   for member in pressure.members_by_row(plan, herds) {
     untracked = plan.seasons.filter(season => not member.is_tracked(season, plan))
@@ -242,7 +246,7 @@ fn write_pressure(output: Output, plan: Plan, herds: [Herd], should_fill: Bool) 
   output.save(excluded_name, add => add(report.excluded_csv(herds)))
 
   drawn_zones = picture.draw_zones(plan)
-  var pressures = List<Pressure>(), filled = Set<(Text, Text)>()
+  var pressures = List<Pressure>()
   pressure.each_map(plan, herds, should_fill, use_map => {
     (species, season) = (use_map.pressure.species, use_map.pressure.summary.season)
     output.save_map(
@@ -252,12 +256,11 @@ fn write_pressure(output: Output, plan: Plan, herds: [Herd], should_fill: Bool) 
       drawn_zones,
       plan,
     )
-    if should_fill and use_map.pressure.untracked == 0 { filled.add((species, season)) }
     pressures.push(use_map.pressure)
   })
 
   output.save(pressure_name, add => add(report.pressure_csv(plan, pressures)))
-  warn_of_untracked_use(plan, herds, filled)
+  warn_of_untracked_use(plan, herds, pressures)
   warn_of_empty_zones(plan, pressures[0].summary)
   for Pressure { species, summary, .. } in pressures {
     if species != all_species { warn_if_off_map("{species}'s use", summary) }

@@ -70,7 +70,8 @@ fn members_by_species(plan: Plan, herds: [Herd]) -> Map<Text, List<Member>> {
   listed_members(plan, herds).group_by(member => copy member.species)
 }
 
-type Use { tracked: Usage, untracked: Int }
+// `filled` is how much of `tracked` was filled in.
+type Use { tracked: Usage, untracked: Int, filled: Int = 0 }
 
 spec fn Use.total(self) -> Int { @tracked.exact_total() + @untracked }
 
@@ -81,6 +82,7 @@ fn Use.add(edit self, other: Use) {
 
   @tracked.add(other.tracked)
   @untracked += other.untracked
+  @filled += other.filled
 }
 
 fn Use.add_herd(edit self, member: Member, season: Season, plan: Plan) {
@@ -117,6 +119,7 @@ fn Use.fill(edit self) {
   claim @total() == (old self).total()
   claim if amount > 0 and before.exact_total() > 0 {
     @untracked == 0
+      and @filled == old @filled + amount
       and is_rounded_share(
         @tracked.off_map - before.off_map,
         amount,
@@ -137,6 +140,7 @@ fn Use.fill(edit self) {
 
   if @untracked > 0 and @tracked.total() > 0 {
     @tracked.add_shares(@untracked, @tracked)
+    @filled += @untracked
     @untracked = 0
   }
 }
@@ -144,7 +148,7 @@ fn Use.fill(edit self) {
 type Species { name: Str, head: Int }
 
 // What's reported of one species in one season.
-pub data Pressure { species: Text, season_days: Int, untracked: Int, summary: Summary }
+pub data Pressure { species: Text, season_days: Int, untracked: Int, filled: Int, summary: Summary }
 
 pub data UseMap { range_map: RangeMap, pressure: Pressure }
 
@@ -161,10 +165,17 @@ fn UseMap.new(
       + result.pressure.untracked
     == species.head * result.pressure.season_days * 86_400
 
-  Use { tracked, untracked } = take use
+  Use { tracked, untracked, filled } = take use
   range_map =
     RangeMap(season, tracked, species.head * season_days * seconds_per_day - untracked, plan)
-  pressure = Pressure { species: species.name, season_days, untracked, summary: range_map.summary }
+  pressure = Pressure {
+    species: species.name,
+    season_days,
+    untracked,
+    filled,
+    summary: range_map.summary,
+  }
+
   UseMap { range_map, pressure }
 }
 

@@ -135,6 +135,7 @@ test "filling divides a species' untracked use by its own use in that season" (
     (had, has) = (parts(before[at]), parts(map))
     (tracked, untracked) = (had[..21].sum(), had[21])
     expect has.sum() == had.sum()
+    expect before[at].pressure.filled == 0 and map.pressure.filled == untracked - has[21]
     for part in 0..21 { expect has[part] >= had[part] }
 
     if at % 3 == 2 {
