@@ -13,6 +13,7 @@ import ./rows { Problem }
 import ./simulation
 import ./survey { Herd, RangeMap, Summary }
 import ./tracks { Collector, Piece, Track }
+import ./warnings
 
 // Estimates where a conservancy's herds spend their time.
 type Command =
@@ -188,40 +189,6 @@ fn Output.save_map(
 
 fn warn(message: Str) { Log.line("rangemap: {system.unquoted_line(message)}") }
 
-fn warn_of_untracked_use(plan: Plan, herds: [Herd], pressures: [Pressure]) {
-  var filled = Set<(Text, Text)>()
-  for pressure in pressures {
-    if pressure.filled > 0 { filled.add((pressure.species, pressure.summary.season)) }
-  }
-
-  least = plan.min_tracked_days.with_noun("day")
-  for member in pressure.members_by_row(plan, herds) {
-    untracked = plan.seasons.filter(season => not member.is_tracked(season, plan))
-    if untracked.is_empty() { continue }
-
-    by_state = untracked.map(season => season.name).group_by(season => {
-      if filled.has((member.species, season)) { "filled" } else { "untracked" }
-    })
-
-    states = by_state.map((state, seasons) => "is {state} in {seasons.join(", ")}").join(" and ")
-    warn("the herd \"{member.name}\" {states} (under {least} of accepted time)")
-  }
-}
-
-// Any season's summary will do, since a zone has the same cells in each.
-fn warn_of_empty_zones(plan: Plan, summary: Summary) {
-  for at, zone in plan.zones {
-    if summary.zones[at].cells == 0 { warn("the zone \"{zone.name}\" has no cell on the map") }
-  }
-}
-
-// `what` is whose time the summary has. The whole year is only a sum, so it gets no warning.
-fn warn_if_off_map(what: Str, summary: Summary) {
-  if summary.season != all_year and report.large_share_off_map(summary) is some(share) {
-    warn("{share} of {what} in {summary.season} is off the map")
-  }
-}
-
 // Once anything is written, it's too late to refuse the input.
 fn write_results(output: Output, plan: Plan, herds: [Herd]) fails io.Error {
   io.make_folders(output.folder, durable: false)
@@ -236,8 +203,7 @@ fn write_results(output: Output, plan: Plan, herds: [Herd]) fails io.Error {
   })
 
   output.save(overlap_name, add => add(report.overlap_csv(plan, summaries)))
-  warn_of_empty_zones(plan, summaries[0])
-  for summary in summaries { warn_if_off_map("the time", summary) }
+  for warning in warnings.of_map(plan, summaries) { warn(warning) }
   io.with_stdout(print => print(report.text(plan, herds, summaries)))
 }
 
@@ -260,12 +226,7 @@ fn write_pressure(output: Output, plan: Plan, herds: [Herd], should_fill: Bool) 
   })
 
   output.save(pressure_name, add => add(report.pressure_csv(plan, pressures)))
-  warn_of_untracked_use(plan, herds, pressures)
-  warn_of_empty_zones(plan, pressures[0].summary)
-  for Pressure { species, summary, .. } in pressures {
-    if species != all_species { warn_if_off_map("{species}'s use", summary) }
-  }
-
+  for warning in warnings.of_pressure(plan, herds, pressures) { warn(warning) }
   io.with_stdout(print => print(report.pressure_text(plan, herds, pressures)))
 }
 

@@ -176,7 +176,7 @@ test "an area is rounded, unless that would hide it" {
     == ["0.00", "<0.01", "<0.01", "0.01"]
 }
 
-fn percent(part: Int, whole: Int) -> Text {
+pub fn percent(part: Int, whole: Int) -> Text {
   claim if part > 0 { result != "0.0%" }
 
   if whole == 0 { return "-" }
@@ -189,14 +189,6 @@ test percent {
   0, 2001 => "0.0%"
   1, 2001 => "<0.1%"
   1, 2000 => "0.1%"
-}
-
-// Returns the percentage that's off the map, if it's enough to warn of.
-pub fn large_share_off_map(summary: Summary) -> Text? {
-  claim (result is not none) == (10 * summary.off_map > summary.whole.seconds + summary.off_map)
-
-  total = summary.whole.seconds + summary.off_map
-  if summary.off_map > total.floor_div(10) { percent(summary.off_map, total) } else { none }
 }
 
 fn animal_days(animal_seconds: Int) -> Text {
