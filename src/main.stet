@@ -134,26 +134,18 @@ fn use_map_names(species: Str, season: Str) -> MapNames {
 
 fn files_of_map(plan: Plan) -> List<Text> {
   var names: List<Text> = [excluded_name, overlap_name]
-  for season in plan.seasons { names.extend(map_names(season.name)) }
-  names.extend(map_names(all_year))
+  for season in survey.list_maps(plan) { names.extend(map_names(season)) }
   names
 }
 
 fn files_of_pressure(plan: Plan) -> List<Text> {
-  var mapped = Set<Text>()
-  for herd in plan.herds { mapped.add(herd.species else continue) }
-  mapped.add(all_species)
-
   var names: List<Text> = [excluded_name, pressure_name]
-  for species in mapped {
-    for season in plan.seasons { names.extend(use_map_names(species, season.name)) }
-    names.extend(use_map_names(species, all_year))
-  }
-
+  for (species, season) in pressure.list_maps(plan) { names.extend(use_map_names(species, season)) }
   names
 }
 
-type Output { folder: Path }
+// `safe_names` are those that were found to replace no input.
+type Output { folder: Path, safe_names: Set<Text> }
 
 // Refuses a folder in which any of these files would replace an input.
 fn Output.new(folder: Path, names: [Text], inputs: [io.Stat]) -> Output {
@@ -164,11 +156,13 @@ fn Output.new(folder: Path, names: [Text], inputs: [io.Stat]) -> Output {
     }
   }
 
-  Output { folder }
+  Output { folder, safe_names: Set.of(names) }
 }
 
 // Each file is replaced whole. It isn't synced, since it can be made again.
 fn Output.save(self, name: Str, write: fn(fn([u8]) fails io.Error) fails io.Error) {
+  require @safe_names.has(name)  // A file that wasn't listed beforehand could be an input.
+
   io.save_with("{@folder}/{name}", durable: false, fill: write)
 }
 

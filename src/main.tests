@@ -1,4 +1,6 @@
 // These tests run the real main on a simulated machine.
+import sim
+import tasks
 import server/scenarios { CommandResult, read_file, run_command, write_file }
 import ./plain
 import ./zones { Corner }
@@ -253,6 +255,17 @@ test "a run that would replace an input leaves the last run's files alone" with 
     expect run_command("map plan.json maps/overlap.csv -o maps")
       == refused("overlap.csv would replace an input")
     expect saved("excluded.csv") == excluded and saved("wet.seconds.asc") == seconds
+  })
+}
+
+test "a file that wasn't checked against the inputs isn't saved" with scenarios {
+  sim.allow_panics(1)
+  with_tool(() => {
+    output = Output(".", ["overlap.csv"], [])
+    expect tasks.isolated(
+      () => output.save("fixes.csv", add => add("lost"))
+    ) fails tasks.StopReport { .. }
+    expect read_file("fixes.csv") == small_fixes
   })
 }
 

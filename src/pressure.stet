@@ -191,6 +191,14 @@ fn Species.each_map<E>(self, plan: Plan, handle: fn(UseMap) fails E, use_in: fn(
   handle(UseMap(self, all_year, days_per_year, year, plan))
 }
 
+// The species and season of each map that `each_map` will pass on, in order. The fixes make no
+// difference to that.
+pub fn list_maps(plan: Plan) -> List<(Text, Text)> {
+  seasons = survey.list_maps(plan)
+  names = members_by_species(plan, []).keys() + [all_species]
+  names.flat_map(species => seasons.map(season => (copy species, copy season)))
+}
+
 // Passes on each species' maps and then those of their sum. However many herds and species there
 // are, that keeps a map for each season in memory, and three more.
 pub fn each_map<E>(plan: Plan, herds: [Herd], should_fill: Bool, handle: fn(UseMap) fails E) {

@@ -103,6 +103,12 @@ test "a species is the sum of its own herds, each mapped alone" (collars: [Colla
   }
 }
 
+test "the maps that are made are those that were listed" (collars: [Collar; 3], should_fill: Bool) {
+  few = collars[..each(0, 3)]
+  made = maps_of(few, should_fill).map(map => map.pressure)
+  expect made.map(one => (copy one.species, copy one.summary.season)) == list_maps(survey_of(few).0)
+}
+
 // Both lists have the cells, then the land off the map, and then what's untracked.
 fn filled(before: [Int]) -> List<Int> {
   last = before.size - 1

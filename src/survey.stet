@@ -276,6 +276,9 @@ fn map_of_year(take usage: Usage, herds: [Herd], plan: Plan) -> RangeMap {
   RangeMap(all_year, usage, herds.sum(herd => herd.accepted_seconds), plan)
 }
 
+// The seasons that `each_map` will pass on, in order.
+pub fn list_maps(plan: Plan) -> List<Text> { plan.seasons.map(season => season.name) + [all_year] }
+
 // Passes on each season's map and then the whole year's, so that only two are in memory at once.
 pub fn each_map<E>(plan: Plan, herds: [Herd], handle: fn(RangeMap) fails E) {
   var year = Usage.empty(plan.map)

@@ -80,6 +80,10 @@ test "a month that takes several blocks and jobs loses no leg" {
   expect maps[0].summary.whole.seconds == count
 }
 
+test "the maps that are made are those that were listed" {
+  expect maps_of([]).map(map => map.summary.season) == list_maps(reserve)
+}
+
 test "a season with no time has no ranges" {
   expect maps_of([[fix(0, 1, 1)]]).all(map => map.summary.whole.wider_cells == 0)
 }
