@@ -5,15 +5,15 @@ import io
 import markup
 import system
 import ./picture
-import ./plan { BadPlan, Plan, all_species, all_year }
-import ./pressure { Pressure }
+import ./plan { BadPlan, Plan }
+import ./pressure
 import ./raster
 import ./report
+import ./results { Analysis, MapFiles, excluded_name }
 import ./rows { Problem }
 import ./simulation
-import ./survey { Herd, RangeMap, Summary }
+import ./survey { Herd, RangeMap }
 import ./tracks { Collector, Piece, Track }
-import ./warnings
 
 // Estimates where a conservancy's herds spend their time.
 type Command =
@@ -117,33 +117,6 @@ fn read_tracks(file: cli.FileOrDash) -> (List<Track>, io.Stat?) {
   }
 }
 
-const excluded_name = "excluded.csv"
-const overlap_name = "overlap.csv"
-const pressure_name = "pressure.csv"
-
-// The files for one map's amounts, its ranges and its picture.
-type MapNames = [Text; 3]
-
-fn map_names(season: Str) -> MapNames {
-  ["{season}.seconds.asc", "{season}.ranges.asc", "{season}.svg"]
-}
-
-fn use_map_names(species: Str, season: Str) -> MapNames {
-  ["{species}.{season}.use.asc", "{species}.{season}.ranges.asc", "{species}.{season}.svg"]
-}
-
-fn files_of_map(plan: Plan) -> List<Text> {
-  var names: List<Text> = [excluded_name, overlap_name]
-  for season in survey.list_maps(plan) { names.extend(map_names(season)) }
-  names
-}
-
-fn files_of_pressure(plan: Plan) -> List<Text> {
-  var names: List<Text> = [excluded_name, pressure_name]
-  for (species, season) in pressure.list_maps(plan) { names.extend(use_map_names(species, season)) }
-  names
-}
-
 // `safe_names` are those that were found to replace no input.
 type Output { folder: Path, safe_names: Set<Text> }
 
@@ -166,62 +139,26 @@ fn Output.save(self, name: Str, write: fn(fn([u8]) fails io.Error) fails io.Erro
   io.save_with("{@folder}/{name}", durable: false, fill: write)
 }
 
-fn Output.save_map(
-  self,
-  names: MapNames,
-  title: Str,
-  range_map: RangeMap,
-  drawn_zones: [Html],
-  plan: Plan,
-) {
-  [seconds_name, ranges_name, picture_name] = names
+fn Output.save_map(self, files: MapFiles, range_map: RangeMap, drawn_zones: [Html], plan: Plan) {
   cells = range_map.usage.cells
-  @save(seconds_name, add => raster.seconds(plan.map, cells, add))
-  @save(ranges_name, add => raster.classes(plan.map, cells, range_map.ranges, add))
-  @save(picture_name, add => add(picture.svg(title, range_map, drawn_zones, plan)))
+  @save(files.amounts, add => raster.seconds(plan.map, cells, add))
+  @save(files.ranges, add => raster.classes(plan.map, cells, range_map.ranges, add))
+  @save(files.picture, add => add(picture.svg(files.title, range_map, drawn_zones, plan)))
 }
-
-fn warn(message: Str) { Log.line("rangemap: {system.unquoted_line(message)}") }
 
 // Once anything is written, it's too late to refuse the input.
-fn write_results(output: Output, plan: Plan, herds: [Herd]) fails io.Error {
+fn write_results(output: Output, analysis: Analysis, plan: Plan, herds: [Herd]) fails io.Error {
   io.make_folders(output.folder, durable: false)
   output.save(excluded_name, add => add(report.excluded_csv(herds)))
 
   drawn_zones = picture.draw_zones(plan)
-  var summaries = List<Summary>()
-  survey.each_map(plan, herds, range_map => {
-    season = range_map.summary.season
-    output.save_map(map_names(season), season, range_map, drawn_zones, plan)
-    summaries.push(range_map.summary)
+  findings = analysis.run(plan, herds, (files, range_map) => {
+    output.save_map(files, range_map, drawn_zones, plan)
   })
 
-  output.save(overlap_name, add => add(report.overlap_csv(plan, summaries)))
-  for warning in warnings.of_map(plan, summaries) { warn(warning) }
-  io.with_stdout(print => print(report.text(plan, herds, summaries)))
-}
-
-fn write_pressure(output: Output, plan: Plan, herds: [Herd], should_fill: Bool) fails io.Error {
-  io.make_folders(output.folder, durable: false)
-  output.save(excluded_name, add => add(report.excluded_csv(herds)))
-
-  drawn_zones = picture.draw_zones(plan)
-  var pressures = List<Pressure>()
-  pressure.each_map(plan, herds, should_fill, use_map => {
-    (species, season) = (use_map.pressure.species, use_map.pressure.summary.season)
-    output.save_map(
-      use_map_names(species, season),
-      "{species}, {season}",
-      use_map.range_map,
-      drawn_zones,
-      plan,
-    )
-    pressures.push(use_map.pressure)
-  })
-
-  output.save(pressure_name, add => add(report.pressure_csv(plan, pressures)))
-  for warning in warnings.of_pressure(plan, herds, pressures) { warn(warning) }
-  io.with_stdout(print => print(report.pressure_text(plan, herds, pressures)))
+  output.save(analysis.zones_name(), add => add(findings.zones_csv))
+  for warning in findings.warnings { Log.line("rangemap: {system.unquoted_line(warning)}") }
+  io.with_stdout(print => print(findings.tables))
 }
 
 // Also returns the files that were read.
@@ -243,25 +180,27 @@ fn read_inputs(
 
 fn map(plan_file: cli.File, fixes_file: cli.FileOrDash, options: MapOptions) {
   claim before read_inputs(_, _, threads) { threads == options.threads }
-  claim before write_results(_, mapped, _) { survey.check_herd_names(plan: mapped) returned _ }
+  claim before write_results(_, _, mapped, _) { survey.check_herd_names(plan: mapped) returned _ }
 
   (plan, all_tracks, inputs) = read_inputs(plan_file, fixes_file, options.threads)
   survey.check_herd_names(plan, all_tracks)
-  output = Output(options.out.path(), files_of_map(plan), inputs)
-  write_results(output, plan, survey.screen_herds(all_tracks, plan))
+  analysis = Analysis.map
+  output = Output(options.out.path(), analysis.file_names(plan), inputs)
+  write_results(output, analysis, plan, survey.screen_herds(all_tracks, plan))
 }
 
 fn map_pressure(plan_file: cli.File, fixes_file: cli.FileOrDash, options: PressureOptions) {
   claim before read_inputs(_, _, threads) { threads == options.threads }
-  claim before write_pressure(_, mapped, _, _) { survey.check_herd_names(plan: mapped) returned _ }
-  claim before write_pressure(_, mapped, _, _) { pressure.check_species(plan: mapped) returned _ }
+  claim before write_results(_, _, mapped, _) { survey.check_herd_names(plan: mapped) returned _ }
+  claim before write_results(_, _, mapped, _) { pressure.check_species(plan: mapped) returned _ }
 
   (plan, all_tracks, inputs) = read_inputs(plan_file, fixes_file, options.threads)
   pressure.check_total_head(plan)
   survey.check_herd_names(plan, all_tracks)
   pressure.check_species(plan, all_tracks)
-  output = Output(options.out.path(), files_of_pressure(plan), inputs)
-  write_pressure(output, plan, survey.screen_herds(all_tracks, plan), options.fill)
+  analysis = Analysis.pressure(should_fill: options.fill)
+  output = Output(options.out.path(), analysis.file_names(plan), inputs)
+  write_results(output, analysis, plan, survey.screen_herds(all_tracks, plan))
 }
 
 fn print_simulation(plan_file: cli.File, options: SimulateOptions) {

@@ -9,7 +9,7 @@ import ./pressure { Pressure }
 import ./survey { Herd, Summary }
 import ./zones { Tally }
 
-pub fn text(plan: Plan, herds: [Herd], summaries: [Summary]) -> Text {
+pub fn map_text(plan: Plan, herds: [Herd], summaries: [Summary]) -> Text {
   var tables: List<Text> = [herd_table(herds), season_table(plan, summaries)]
   if not plan.zones.is_empty() { tables.push(zone_table(plan, summaries)) }
   tables.join("\n")
