@@ -2,21 +2,13 @@
 import sim
 import tasks
 import server/scenarios { CommandResult, read_file, run_command, write_file }
+import ./end_to_end/plans {
+  PlanFile, borehole, circle_zone, counted, dam, half_years, nine_cells, one_cell, polygon_zone,
+  ranch, rated, season, small_plan, square, strip, west_block,
+}
+import ./ground { Grid }
 import ./plain
 import ./zones { Corner }
-
-const small_plan = """
-  \{
-    "map": \{"west": 1000, "south": 5000, "cell_meters": 1000, "columns": 3, "rows": 2},
-    "max_gap_minutes": 600,
-    "max_speed_kmh": 10,
-    "seasons": [
-      \{"name": "wet", "months": [1, 2, 3, 4, 5, 6]},
-      \{"name": "dry", "months": [7, 8, 9, 10, 11, 12]}
-    ],
-    "zones": [\{"name": "Dam", "shape": \{"circle": \{"center": [3500, 6500], "radius_meters": 1000}}}]
-  }
-  """
 
 // In every accepted gap the herd rests in the middle of a cell or far off the map, so the answers
 // can be worked out by hand.
@@ -35,10 +27,12 @@ fn with_tool(scene: fn()) {
   scenarios.run(
     main,
     autostart: false,
-    files: [("plan.json", small_plan), ("fixes.csv", small_fixes)],
+    files: [("plan.json", small_plan.json()), ("fixes.csv", small_fixes)],
     scene,
   )
 }
+
+fn write_plan(plan: PlanFile) { write_file("plan.json", plan.json()) }
 
 fn saved(name: Str) -> Text { read_file("maps/{name}") else panic("{name} wasn't saved") }
 
@@ -86,9 +80,13 @@ test "each season is saved as grids, with north at the top" with scenarios {
   })
 }
 
+fn with_dam_named(name: Str) -> PlanFile {
+  PlanFile { ..small_plan, zones: [circle_zone(name, 3500, 6500, 1000)] }
+}
+
 test "the picture has the ranges, the zones and a scale" with scenarios {
   with_tool(() => {
-    write_file("plan.json", small_plan.replace("Dam", "Dam & <weir>"))
+    write_plan(with_dam_named("Dam & <weir>"))
     expect run_command("map plan.json fixes.csv -o maps").exit_code == 0
     svg = saved("dry.svg")
     expect svg.contains(`<path fill="#aecb8a" d="M2 0h1v1h-1zM0 1h1v1h-1z"/>`)
@@ -101,7 +99,7 @@ test "the picture has the ranges, the zones and a scale" with scenarios {
 
 test "a character that XML forbids doesn't reach the picture" with scenarios {
   with_tool(() => {
-    write_file("plan.json", small_plan.replace("Dam", each(`Dam\ufffe`, `Dam\uffff`)))
+    write_plan(with_dam_named(each(`Dam\ufffe`, `Dam\uffff`)))
     expect run_command("map plan.json fixes.csv -o maps").exit_code == 0
     expect saved("dry.svg").contains(">Dam\u{fffd}<")
   })
@@ -111,14 +109,14 @@ test "a character that XML forbids doesn't reach the picture" with scenarios {
 test "the plan's own shares and each of its zones are reported, and an empty season has none"
     with scenarios {
   with_tool(() => {
-    strip = `{"name": "Strip", "shape": {"polygon": [[1000, 5000], [4000, 5000], [4000, 6000], [1000, 6000]]}}`
-    write_file(
-      "plan.json",
-      small_plan.replace(
-        `"zones": [`,
-        `"core_percent": 60, "wider_percent": 80, "zones": [` + strip + ",",
-      ),
-    )
+    south_row = polygon_zone("Strip", "[1000, 5000], [4000, 5000], [4000, 6000], [1000, 6000]")
+    write_plan(PlanFile {
+      ..small_plan,
+      zones: [south_row, dam],
+      core_percent: 60,
+      wider_percent: 80,
+    })
+
     write_file(
       "fixes.csv",
       """
@@ -212,7 +210,8 @@ test "bad input is refused before anything is written" with scenarios {
     write_file("bad.csv", small_fixes.replace("T01:01", " at 1"))
     expect run_command("map plan.json bad.csv -o maps")
       == refused("bad.csv: line 4: the time must be like 2024-03-01T06:00:00Z")
-    write_file("bad.json", small_plan.replace("5, 6", "5"))
+    no_june = PlanFile { ..small_plan, seasons: [season("wet", 1, 5), season("dry", 7, 12)] }
+    write_file("bad.json", no_june.json())
     expect run_command("map bad.json fixes.csv -o maps")
       == refused(`bad.json: "seasons": must have each month from 1 to 12 exactly once`)
     expect run_command("map plan.json fixes.csv -o maps --threads 0").exit_code == 2
@@ -241,9 +240,9 @@ test "an output never replaces an input" with scenarios {
     expect run_command("map plan.json overlap.csv -o .")
       == refused("overlap.csv would replace an input")
     expect read_file("overlap.csv") == small_fixes
-    write_file("dry.svg", small_plan)
+    write_file("dry.svg", small_plan.json())
     expect run_command("map dry.svg fixes.csv -o .") == refused("dry.svg would replace an input")
-    expect read_file("dry.svg") == small_plan
+    expect read_file("dry.svg") == small_plan.json()
   })
 }
 
@@ -280,7 +279,7 @@ test "damaged input is mapped or refused, and never crashes" (
   position: u16,
   new_byte: u8?,
 ) with scenarios {
-  var input = copy (if in_plan { small_plan } else { small_fixes }).bytes
+  var input = copy (if in_plan { small_plan.json() } else { small_fixes }).bytes
   at = Int(position) % input.size
   if new_byte is some(byte) { input[at] = byte } else { input.truncate(at) }
   with_tool(() => {
@@ -297,19 +296,8 @@ test "simulated fixes can be mapped" with scenarios {
   })
 }
 
-// A square map with its corner at the origin and one season, followed by any other settings.
-fn square_plan(side: Int, cell_meters: Int, settings: [Str] = []) -> Text {
-  """
-    \{
-      "map": \{"west": 0, "south": 0, "cell_meters": {cell_meters}, "columns": {side}, "rows": {side}},
-      "seasons": [\{"name": "year", "months": [1, 2, 3, 4, 5, 6, 7, 8, 9, 10, 11, 12]}]
-      {settings.map(setting => ", {setting}").join("")}
-    }
-    """
-}
-
-fn run_map(plan_json: Str, fixes: Str) -> CommandResult {
-  write_file("plan.json", plan_json)
+fn run_map(plan: PlanFile, fixes: Str) -> CommandResult {
+  write_plan(plan)
   run_command("map plan.json - -o maps", input: "herd,time,x,y\n{fixes}")
 }
 
@@ -328,7 +316,7 @@ test "each herd that has accepted time shows its rate" with scenarios {
     eland,2024-03-01T00:00:00Z,50000,50000
     """
   with_tool(() => {
-    expect run_map(square_plan(1, 100_000), fixes).stdout == """
+    expect run_map(one_cell, fixes).stdout == """
       Herd       Fixes  Gaps too long  Gaps too fast  Excluded s  Accepted s  Rate m²/s
       eland          1              0              0           0           0          -
       oryx           3              0              0           0       7,200      99.67
@@ -368,23 +356,21 @@ test "the map is as wide as the rate that's shown makes it" (stride: Stride) wit
     oryx,2024-03-01T08:00:00Z,800,1000
     """
   with_tool(() => {
-    row = run_map(square_plan(50, 40), fixes).stdout.lines()[1].words().list()
+    row = run_map(square(50, 40), fixes).stdout.lines()[1].words().list()
     rate = row.get(6)?.to_float() else panic("no rate is shown")
     expected = 400.0 + rate * 14_400.0 / 6.0 + 1600.0 / 12.0
     expect 0.95 < variance_northward(40) / expected < 1.05
   })
 }
 
-fn rate_setting(herd: Str, rate: Str) -> Text {
-  """
-    "herds": [\{"name": "{herd}", "wander_rate": {rate}}]
-    """
+fn with_rate(plan: PlanFile, herd: Str, rate: Str) -> PlanFile {
+  PlanFile { ..plan, herds: [rated(herd, rate)] }
 }
 
 test "a herd that stands still is spread by the plan's rate" with scenarios {
   fixes = "zebra,2024-03-01T00:00:00Z,4500,4500\nzebra,2024-03-01T04:00:00Z,4500,4500"
   with_tool(() => {
-    expect run_map(square_plan(9, 1000, [rate_setting("zebra", "45.15")]), fixes).stdout == """
+    expect run_map(with_rate(square(9, 1000), "zebra", "45.15"), fixes).stdout == """
       Herd       Fixes  Gaps too long  Gaps too fast  Excluded s  Accepted s  Rate m²/s
       zebra          2              0              0           0      14,400      45.15
       all herds      2              0              0           0      14,400          -
@@ -405,7 +391,7 @@ test "a rate of 0 replaces the fitted one, for that exact name, and accepts the 
     oryx,2024-03-01T03:00:00Z,90000,50000
     """
   with_tool(() => {
-    expect run_map(square_plan(1, 100_000, [rate_setting("oryx", "0")]), fixes).stdout == """
+    expect run_map(with_rate(one_cell, "oryx", "0"), fixes).stdout == """
       Herd       Fixes  Gaps too long  Gaps too fast  Excluded s  Accepted s  Rate m²/s
       Oryx           3              0              0           0       7,200      99.67
       oryx           4              0              1       3,600       7,200       0.00
@@ -420,7 +406,7 @@ test "a rate of 0 replaces the fitted one, for that exact name, and accepts the 
 }
 
 test "the plan's rate is shown without commas, and only if a bridge uses it" with scenarios {
-  largest = square_plan(1, 100_000, [rate_setting("oryx", "10000")])
+  largest = with_rate(one_cell, "oryx", "10000")
   too_long = "oryx,2024-03-01T00:00:00Z,0,0\noryx,2024-03-09T00:00:00Z,0,0"
   with_tool(() => {
     expect run_map(largest, there_and_back).stdout.lines()[1].ends_with(" 7,200   10000.00")
@@ -430,16 +416,16 @@ test "the plan's rate is shown without commas, and only if a bridge uses it" wit
 
 test "a bad rate, a repeated name or an unknown herd is refused before anything is written"
     with scenarios {
-  twice = `"herds": [{"name": "oryx", "wander_rate": 1}, {"name": "oryx", "wander_rate": 1}]`
+  twice = PlanFile { ..one_cell, herds: [rated("oryx", "1"), rated("oryx", "1")] }
   with_tool(() => {
     for name in ["Oryx", "oryx ", ""] {
-      expect run_map(square_plan(1, 100_000, [rate_setting(name, "45")]), there_and_back)
+      expect run_map(with_rate(one_cell, name, "45"), there_and_back)
         == refused("the plan gives a rate to \"{name}\", but no fix has that herd")
     }
 
-    expect run_map(square_plan(1, 100_000, [rate_setting("oryx", "10000.01")]), there_and_back)
+    expect run_map(with_rate(one_cell, "oryx", "10000.01"), there_and_back)
       == refused(`plan.json: "herds[0].wander_rate": must be 0 to 10000`)
-    expect run_map(square_plan(1, 100_000, [twice]), there_and_back)
+    expect run_map(twice, there_and_back)
       == refused(`plan.json: "herds": must all have different names`)
     expect read_file("maps/excluded.csv") is none
   })
@@ -448,22 +434,11 @@ test "a bad rate, a repeated name or an unknown herd is refused before anything 
 test "simulate makes no use of the plan's rates" with scenarios {
   command = "simulate plan.json --herds 1 --years 1 --every-minutes 6000"
   with_tool(() => {
-    write_file("plan.json", square_plan(9, 1000))
+    write_plan(square(9, 1000))
     without = run_command(command)
-    write_file("plan.json", square_plan(9, 1000, [rate_setting(each("herd-1", "oryx"), "900")]))
+    write_plan(with_rate(square(9, 1000), each("herd-1", "oryx"), "900"))
     expect without.exit_code == 0 and run_command(command) == without
   })
-}
-
-fn circle_zone(name: Str, x: Int, y: Int, radius: Int) -> Text {
-  """
-    \{"name": "{name}", "shape": \{"circle": \{"center": [{x}, {y}], "radius_meters": {radius}}}}
-    """
-}
-
-// Nine cells, with fixes so exact that a resting herd stays in one.
-fn plan_with_zones(cell_meters: Int, zones: [Text]) -> Text {
-  square_plan(3, cell_meters, [`"fix_error_meters": 1`, `"zones": [` + zones.join(", ") + "]"])
 }
 
 fn rest(herd: Str, x: Int, y: Int, length: Duration) -> Text {
@@ -477,7 +452,7 @@ fn printed_zones(result: CommandResult) -> Str {
 test "a small water point overlaps the core range that it's in" with scenarios {
   zones = [circle_zone("Trough", 100, 100, 70), circle_zone("Well", 200, 200, 70)]
   with_tool(() => {
-    result = run_map(plan_with_zones(100, zones), rest("oryx", 150, 150, 1h))
+    result = run_map(nine_cells(100, zones), rest("oryx", 150, 150, 1h))
     expect result.exit_code == 0 and result.stderr == ""
     expect printed_zones(result) == """
       Zone    Season    Zone km²  Core km²  Of core  Range km²  Of range  Of time
@@ -493,10 +468,10 @@ test "a small water point overlaps the core range that it's in" with scenarios {
 fn no_cell_warning(zone: Str) -> Text { "rangemap: the zone \"{zone}\" has no cell on the map\n" }
 
 test "a zone that has no cell is named, and has no percentages" with scenarios {
-  lane = `{"name": "Lane", "shape": {"polygon": [[10, 0], [40, 0], [40, 300], [10, 300]]}}`
+  lane = polygon_zone("Lane", "[10, 0], [40, 0], [40, 300], [10, 300]")
   zones: List<Text> = [lane, circle_zone("Dam", -1, 150, 30)]
   with_tool(() => {
-    result = run_map(plan_with_zones(100, zones), rest("oryx", 50, 150, 1h))
+    result = run_map(nine_cells(100, zones), rest("oryx", 50, 150, 1h))
     expect printed_zones(result) == """
       Zone  Season    Zone km²  Core km²  Of core  Range km²  Of range  Of time
       Lane  year          0.00      0.00        -       0.00         -        -
@@ -518,7 +493,7 @@ test "a zone that has no cell is named, and has no percentages" with scenarios {
 
 test "a warning spells a zone's name as the plan does" with scenarios {
   with_tool(() => {
-    result = run_map(plan_with_zones(100, [circle_zone(`Old \"Ol Ng'arua\"`, -9, -9, 1)]), "")
+    result = run_map(nine_cells(100, [circle_zone(`Old \"Ol Ng'arua\"`, -9, -9, 1)]), "")
     expect result.stderr == no_cell_warning(`Old "Ol Ng'arua"`)
   })
 }
@@ -529,16 +504,13 @@ type Site { x: NearMap, y: NearMap, reach: Reach, is_round: Bool }
 
 fn Site.zone(self, name: Str) -> Text {
   if @is_round { return circle_zone(name, @x, @y, @reach) }
-  corners = "[{@x}, {@y}], [{@x + @reach}, {@y}], [{@x}, {@y + @reach}]"
-  """
-    \{"name": "{name}", "shape": \{"polygon": [{corners}]}}
-    """
+  polygon_zone(name, "[{@x}, {@y}], [{@x + @reach}, {@y}], [{@x}, {@y + @reach}]")
 }
 
 test "each zone is either measured or named as having no cell" (sites: [Site; 4]) with scenarios {
   zones = List.filled_by(4, at => sites[at].zone("site-{at}"))
   with_tool(() => {
-    result = run_map(plan_with_zones(100, zones), rest("oryx", 50, 50, 1h))
+    result = run_map(nine_cells(100, zones), rest("oryx", 50, 50, 1h))
     (shown, exact) = (printed_zones(result).lines(), saved("overlap.csv").lines())
     var warnings = ""
     for at in 1..=8 {
@@ -559,7 +531,7 @@ test "an area or a share that's too small for its digits isn't shown as zero" wi
   zones = [circle_zone("Trough", 60, 60, 5), circle_zone("Well", 110, 110, 5)]
   fixes = rest("oryx", 75, 75, 10h) + rest("zebra", 125, 125, 10s)
   with_tool(() => {
-    expect run_map(plan_with_zones(50, zones), fixes).stdout == """
+    expect run_map(nine_cells(50, zones), fixes).stdout == """
       Herd       Fixes  Gaps too long  Gaps too fast  Excluded s  Accepted s  Rate m²/s
       oryx           2              0              0           0      36,000       0.00
       zebra          2              0              0           0          10       0.00
@@ -582,15 +554,22 @@ test "an area or a share that's too small for its digits isn't shown as zero" wi
 }
 
 test "species, head and min_tracked_days change nothing in map or simulate" with scenarios {
-  listed = `"min_tracked_days": 365, "herds": [{"name": "oryx", "species": "oryx", "head": 9`
-  (without, with_species) = each(
-    (`"herds": []`, listed + "}]"),
-    (rate_setting("oryx", "5"), listed + `, "wander_rate": 5}]`),
-  )
+  rate: Str? = each(none, "5")
+  without = PlanFile {
+    ..square(60, 1000),
+    herds: if rate is some(given) { [rated("oryx", given)] } else { [] },
+  }
+
+  with_species = PlanFile {
+    ..without,
+    herds: [counted("oryx", "oryx", 9, rate)],
+    min_tracked_days: 365,
+  }
+
   with_tool(() => {
     results = [without, with_species].map(
-      setting => (
-        run_map(square_plan(60, 1000, [setting]), there_and_back),
+      plan => (
+        run_map(plan, there_and_back),
         saved("year.seconds.asc"),
         run_command("simulate plan.json --herds 1 --years 1 --every-minutes 6000"),
       )
@@ -601,58 +580,30 @@ test "species, head and min_tracked_days change nothing in map or simulate" with
 }
 
 test "map ignores a counted herd that has no fix, unless it has a rate" with scenarios {
-  listed = `"herds": [{"name": "Oryx", "species": "oryx", "head": 9`
+  listed = PlanFile { ..one_cell, herds: [counted("Oryx", "oryx", 9)] }
+  with_a_rate = PlanFile { ..one_cell, herds: [counted("Oryx", "oryx", 9, rate: "0")] }
   with_tool(() => {
-    without = run_map(square_plan(1, 100_000), there_and_back)
+    without = run_map(one_cell, there_and_back)
     expect without.exit_code == 0
-    expect run_map(square_plan(1, 100_000, [listed + "}]"]), there_and_back) == without
-    expect run_map(square_plan(1, 100_000, [listed + `, "wander_rate": 0}]`]), there_and_back)
+    expect run_map(listed, there_and_back) == without
+    expect run_map(with_a_rate, there_and_back)
       == refused(`the plan gives a rate to "Oryx", but no fix has that herd`)
   })
 }
-
-fn counted(name: Str, species: Str, head: Int) -> Text {
-  """
-    \{"name": "{name}", "species": "{species}", "head": {head}}
-    """
-}
-
-// Eight cells of a square kilometer, in which a herd can rest for ten days between fixes.
-fn pressure_plan(herds: [Text], settings: [Str] = []) -> Text {
-  """
-    \{
-      "map": \{"west": 0, "south": 0, "cell_meters": 1000, "columns": 4, "rows": 2},
-      "max_gap_minutes": 14400,
-      "fix_error_meters": 1,
-      "seasons": [{wet_and_dry}],
-      "herds": [{herds.join(", ")}]
-      {settings.map(setting => ", {setting}").join("")}
-    }
-    """
-}
-
-const wet_and_dry =
-  `{"name": "wet", "months": [1, 2, 3, 4, 5]}, {"name": "dry", "months": [6, 7, 8, 9, 10, 11, 12]}`
 
 // The herd rests from one midnight to another.
 fn stay(herd: Str, from: Str, to: Str, x: Int, y: Int) -> Text {
   "{herd},{from}T00:00:00Z,{x},{y}\n{herd},{to}T00:00:00Z,{x},{y}\n"
 }
 
-fn run_pressure(plan_json: Str, stays: [Text], options: Str = "") -> CommandResult {
-  write_file("plan.json", plan_json)
+fn run_pressure(plan: PlanFile, stays: [Text], options: Str = "") -> CommandResult {
+  write_plan(plan)
   run_command("pressure plan.json - -o maps {options}", input: "herd,time,x,y\n{stays.join("")}")
 }
 
-const west_block =
-  `{"name": "West block", "shape": {"polygon": [[0, 0], [2000, 0], [2000, 2000], [0, 2000]]}}`
-
-const borehole = circle_zone("Borehole", 3400, 400, 70)
-
 test "800 zebra outweigh ten oryx that were tracked for longer" with scenarios {
-  oryx = `{"name": "o1", "species": "oryx", "head": 10, "wander_rate": 0}`
-  plan_json =
-    pressure_plan([counted("z1", "zebra", 800), oryx], ["\"zones\": [{west_block}, {borehole}]"])
+  herds = [counted("z1", "zebra", 800), counted("o1", "oryx", 10, rate: "0")]
+  plan = PlanFile { ..ranch, herds, zones: [west_block, borehole] }
   var stays: List<Text> = [
     stay("z1", "2024-03-01", "2024-03-09", 500, 500),
     stay("z1", "2024-08-01", "2024-08-07", 1500, 1500),
@@ -665,7 +616,7 @@ test "800 zebra outweigh ten oryx that were tracked for longer" with scenarios {
   }
 
   with_tool(() => {
-    result = run_pressure(plan_json, stays)
+    result = run_pressure(plan, stays)
     expect result.exit_code == 0 and result.stderr == ""
     expect result.stdout == """
       Herd       Fixes  Gaps too long  Gaps too fast  Excluded s  Accepted s  Rate m²/s
@@ -725,10 +676,12 @@ test "800 zebra outweigh ten oryx that were tracked for longer" with scenarios {
 
 test "two herds of a species each divide their use between the map and the land off it"
     with scenarios {
-  plan_json = pressure_plan(
-    [counted("a", "eland", 30), counted("b", "eland", 101)],
-    [`"min_tracked_days": 1`],
-  )
+  plan = PlanFile {
+    ..ranch,
+    herds: [counted("a", "eland", 30), counted("b", "eland", 101)],
+    min_tracked_days: 1,
+  }
+
   stays = [
     stay("a", "2024-05-29", "2024-06-08", 500, 500),
     stay("a", "2024-09-01", "2024-09-05", 9500, 500),
@@ -738,7 +691,7 @@ test "two herds of a species each divide their use between the map and the land 
     stay("b", "2024-08-01", "2024-08-06", 1500, 500),
   ]
   with_tool(() => {
-    result = run_pressure(plan_json, stays)
+    result = run_pressure(plan, stays)
     expect result.exit_code == 0 and result.stderr == off_map_warning("51.4%", "eland's use in wet")
     expect result.stdout == """
       Herd       Fixes  Gaps too long  Gaps too fast  Excluded s  Accepted s  Rate m²/s
@@ -763,10 +716,12 @@ fn untracked_warning(herd: Str, seasons: Str) -> Text {
 }
 
 test "a week over two years is enough to be tracked, and a second less isn't" with scenarios {
-  plan_json = pressure_plan(
-    [counted("north", "zebra", 70), counted("south", "oryx", 20)],
-    ["\"zones\": [{west_block}]"],
-  )
+  plan = PlanFile {
+    ..ranch,
+    herds: [counted("north", "zebra", 70), counted("south", "oryx", 20)],
+    zones: [west_block],
+  }
+
   stays = [
     stay("north", "2023-03-01", "2023-03-04", 500, 500),
     stay("north", "2024-03-01", "2024-03-05", 2500, 500),
@@ -775,7 +730,7 @@ test "a week over two years is enough to be tracked, and a second less isn't" wi
     stay("south", "2024-07-01", "2024-07-08", 1500, 500),
   ]
   with_tool(() => {
-    result = run_pressure(plan_json, stays)
+    result = run_pressure(plan, stays)
     expect result.exit_code == 0
     expect result.stderr
       == untracked_warning("north", "dry") + off_map_warning("100.0%", "oryx's use in wet")
@@ -812,10 +767,10 @@ test "a week over two years is enough to be tracked, and a second less isn't" wi
 }
 
 test "a herd gets one warning for all its untracked seasons" with scenarios {
-  plan_json = pressure_plan([counted("b", "gnu", 1), counted("a", "gnu", 1)])
+  plan = PlanFile { ..ranch, herds: [counted("b", "gnu", 1), counted("a", "gnu", 1)] }
   stays = [stay("a", "2024-07-01", "2024-07-09", 0, 0), "b,2024-07-01T00:00:00Z,0,0"]
   with_tool(() => {
-    expect run_pressure(plan_json, stays).stderr
+    expect run_pressure(plan, stays).stderr
       == untracked_warning("a", "wet")
         + untracked_warning("b", "wet, dry")
         + off_map_warning("75.0%", "gnu's use in dry")
@@ -828,18 +783,20 @@ test "pressure refuses a bad, uncounted or unknown herd before anything is writt
     stay("o1", "2024-03-01", "2024-03-09", 0, 0),
   ]
   (zebra, oryx) = (counted("z1", "zebra", 800), counted("o1", "oryx", 10))
-  gnu = `{"name": "g1", "species": "gnu", "head": 1, "wander_rate": 30}`
+  gnu = counted("g1", "gnu", 1, rate: "30")
   no_species = refused(`the plan gives no species to the herd "o1"`)
   with_tool(() => {
-    expect run_pressure(pressure_plan([zebra]), stays) == no_species
-    expect run_pressure(pressure_plan([zebra, `{"name": "o1", "wander_rate": 0}`]), stays)
-      == no_species
-    expect run_pressure(pressure_plan([counted("z1", "zebra", 0), oryx]), stays)
+    expect run_pressure(PlanFile { ..ranch, herds: [zebra] }, stays) == no_species
+    expect run_pressure(PlanFile { ..ranch, herds: [zebra, rated("o1", "0")] }, stays) == no_species
+    expect run_pressure(PlanFile { ..ranch, herds: [counted("z1", "zebra", 0), oryx] }, stays)
       == refused(`plan.json: "herds[0].head": must be 1 to 1000000`)
-    expect run_pressure(pressure_plan([counted("z1", "all-species", 800), oryx]), stays)
-      == refused(`plan.json: "herds[0].species": can't be all-species, which names their sum`)
-    expect run_pressure(pressure_plan([zebra, counted("O1", "oryx", 10)]), stays) == no_species
-    expect run_pressure(pressure_plan([zebra, oryx, gnu]), stays)
+    expect run_pressure(
+      PlanFile { ..ranch, herds: [counted("z1", "all-species", 800), oryx] },
+      stays,
+    ) == refused(`plan.json: "herds[0].species": can't be all-species, which names their sum`)
+    expect run_pressure(PlanFile { ..ranch, herds: [zebra, counted("O1", "oryx", 10)] }, stays)
+      == no_species
+    expect run_pressure(PlanFile { ..ranch, herds: [zebra, oryx, gnu] }, stays)
       == refused(`the plan gives a rate to "g1", but no fix has that herd`)
     expect read_file("maps/excluded.csv") is none
   })
@@ -847,12 +804,16 @@ test "pressure refuses a bad, uncounted or unknown herd before anything is writt
 
 test "one rhino isn't lost beside a million wildebeest, and a lane with no cell has no numbers"
     with scenarios {
-  lane = `{"name": "Lane", "shape": {"polygon": [[0, 900], [4000, 900], [4000, 950], [0, 950]]}}`
-  one_season = `{"name": "any", "months": [1, 2, 3, 4, 5, 6, 7, 8, 9, 10, 11, 12]}`
-  plan_json = pressure_plan(
-    [counted("lone", "rhino", 1), counted("big", "wildebeest", 1_000_000)],
-    ["\"zones\": [{borehole}, {lane}]", `"core_percent": 80`, `"wider_percent": 100`],
-  )
+  lane = polygon_zone("Lane", "[0, 900], [4000, 900], [4000, 950], [0, 950]")
+  plan = PlanFile {
+    ..ranch,
+    seasons: [season("any", 1, 12)],
+    herds: [counted("lone", "rhino", 1), counted("big", "wildebeest", 1_000_000)],
+    zones: [borehole, lane],
+    core_percent: 80,
+    wider_percent: 100,
+  }
+
   stays = [
     stay("big", "2024-01-01", "2024-01-11", 500, 500),
     stay("big", "2024-03-01", "2024-03-04", 1500, 500),
@@ -860,7 +821,7 @@ test "one rhino isn't lost beside a million wildebeest, and a lane with no cell 
     "lone,2024-03-01T00:00:00Z,3500,500\nlone,2024-03-01T00:00:10Z,3500,500\n",
   ]
   with_tool(() => {
-    result = run_pressure(plan_json.replace(wet_and_dry, one_season), stays)
+    result = run_pressure(plan, stays)
     expect result.exit_code == 0 and result.stderr == no_cell_warning("Lane")
     expect result.stdout == """
       Herd       Fixes  Gaps too long  Gaps too fast  Excluded s  Accepted s  Rate m²/s
@@ -896,7 +857,7 @@ test "one rhino isn't lost beside a million wildebeest, and a lane with no cell 
 
 test "with no herds, no zone looks clear" with scenarios {
   with_tool(() => {
-    result = run_pressure(pressure_plan([], ["\"zones\": [{borehole}]"]), [])
+    result = run_pressure(PlanFile { ..ranch, herds: [], zones: [borehole] }, [])
     expect result.exit_code == 0 and result.stderr == ""
     expect printed_zones(result) == """
       Zone      Species      Season    Animal-days  Animals/km²  Of core  Of range  Of use
@@ -908,23 +869,10 @@ test "with no herds, no zone looks clear" with scenarios {
   })
 }
 
-// Three cells of a square kilometer in a row, of which the first is a zone.
-fn strip_plan(herds: [Text]) -> Text {
-  """
-    \{
-      "map": \{"west": 0, "south": 0, "cell_meters": 1000, "columns": 3, "rows": 1},
-      "max_gap_minutes": 14400,
-      "seasons": [
-        \{"name": "wet", "months": [1, 2, 3, 4, 5, 6]},
-        \{"name": "dry", "months": [7, 8, 9, 10, 11, 12]}
-      ],
-      "zones": [\{"name": "Block", "shape": \{"polygon": [[0, 0], [1000, 0], [1000, 1000], [0, 1000]]}}],
-      "herds": [{herds.join(", ")}]
-    }
-    """
+const with_bachelors = PlanFile {
+  ..strip,
+  herds: [counted("z1", "zebra", 100), counted("bachelors", "zebra", 300)],
 }
-
-const with_bachelors = strip_plan([counted("z1", "zebra", 100), counted("bachelors", "zebra", 300)])
 
 const z1_stays: List<Text> = [
   stay("z1", "2023-01-01", "2023-01-07", 500, 500),
@@ -990,9 +938,9 @@ test "herds with no fix are named after the others, in the plan's order, and bef
   herds = ["d", "z", "a", "y", "c"].map(
     name => counted(name, if name == "a" { "kudu" } else { "gnu" }, 1)
   )
-  plan_json = pressure_plan(herds, ["\"zones\": [{circle_zone("Dam", -9, -9, 1)}]"])
+  plan = PlanFile { ..ranch, herds, zones: [circle_zone("Dam", -9, -9, 1)] }
   with_tool(() => {
-    result = run_pressure(plan_json, ["z,2024-07-01T00:00:00Z,0,0\ny,2024-07-01T00:00:00Z,0,0"])
+    result = run_pressure(plan, ["z,2024-07-01T00:00:00Z,0,0\ny,2024-07-01T00:00:00Z,0,0"])
     warnings = ["y", "z", "d", "a", "c"].map(name => untracked_warning(name, "wet, dry"))
     expect result.exit_code == 0 and result.stderr == warnings.join("") + no_cell_warning("Dam")
     expect saved("kudu.all-year.use.asc").ends_with("\n0 0 0 0\n0 0 0 0\n")
@@ -1036,12 +984,16 @@ test "--fill sends a herd with no fix where its species went" with scenarios {
 
 test "--fill follows the tracked herds by their head, off the map too, and not a herd's few fixes"
     with scenarios {
-  plan_json = strip_plan([
-    counted("a", "eland", 60),
-    counted("o1", "oryx", 11),
-    counted("b", "eland", 20),
-    counted("thin", "eland", 40),
-  ])
+  plan = PlanFile {
+    ..strip,
+    herds: [
+      counted("a", "eland", 60),
+      counted("o1", "oryx", 11),
+      counted("b", "eland", 20),
+      counted("thin", "eland", 40),
+    ],
+  }
+
   stays = [
     stay("a", "2023-01-01", "2023-01-09", 500, 500),
     stay("a", "2023-08-01", "2023-08-09", 500, 500),
@@ -1054,7 +1006,7 @@ test "--fill follows the tracked herds by their head, off the map too, and not a
     stay("o1", "2023-09-01", "2023-09-08", 500, 500),
   ]
   with_tool(() => {
-    result = run_pressure(plan_json, stays, "--fill")
+    result = run_pressure(plan, stays, "--fill")
     expect result.exit_code == 0
     expect result.stderr
       == filled_warning("thin", "wet") + off_map_warning("12.5%", "eland's use in wet")
@@ -1093,13 +1045,13 @@ test "--fill follows the tracked herds by their head, off the map too, and not a
 }
 
 test "two herds that are tracked in different seasons fill each other in" with scenarios {
-  plan_json = strip_plan([counted("early", "zebra", 30), counted("late", "zebra", 50)])
+  plan = PlanFile { ..strip, herds: [counted("early", "zebra", 30), counted("late", "zebra", 50)] }
   stays = [
     stay("early", "2023-02-01", "2023-02-08", 500, 500),
     stay("late", "2023-09-01", "2023-09-08", 2500, 500),
   ]
   with_tool(() => {
-    result = run_pressure(plan_json, stays, "--fill")
+    result = run_pressure(plan, stays, "--fill")
     expect result.exit_code == 0
     expect result.stderr == filled_warning("early", "dry") + filled_warning("late", "wet")
     expect result.stdout == """
@@ -1130,11 +1082,14 @@ test "two herds that are tracked in different seasons fill each other in" with s
 
 test "a species with no tracked herd in a season stays untracked there, even with --fill"
     with scenarios {
-  plan_json =
-    strip_plan([counted("z1", "zebra", 1), counted("z2", "zebra", 9), counted("k1", "kudu", 100)])
+  plan = PlanFile {
+    ..strip,
+    herds: [counted("z1", "zebra", 1), counted("z2", "zebra", 9), counted("k1", "kudu", 100)],
+  }
+
   stays = [stay("z1", "2023-02-01", "2023-02-08", 500, 500)]
   with_tool(() => {
-    result = run_pressure(plan_json, stays, "--fill")
+    result = run_pressure(plan, stays, "--fill")
     expect result.exit_code == 0
     expect result.stderr
       == untracked_warning("z1", "dry")
@@ -1174,7 +1129,7 @@ test "map warns of a fifth of a season's time off the map, but not of exactly a 
     stay("oryx", "2023-09-01", "2023-09-02", 9500, 500),
   ]
   with_tool(() => {
-    result = run_map(strip_plan([]), stays.join(""))
+    result = run_map(strip, stays.join(""))
     expect result.exit_code == 0 and result.stderr == off_map_warning("20.0%", "the time in wet")
     expect result.stdout.split_text("\n\n").get(1) == """
       Season     On map s  Off map s    Total s  50% core km²  95% range km²
@@ -1184,22 +1139,25 @@ test "map warns of a fifth of a season's time off the map, but not of exactly a 
       """
 
     a_second_more = stays.join("").replace("09-02T00:00:00", "09-02T00:00:01")
-    expect run_map(strip_plan([]), a_second_more).stderr
+    expect run_map(strip, a_second_more).stderr
       == result.stderr + off_map_warning("10.0%", "the time in dry")
   })
 }
 
 test "positions in degrees get a warning, after the others, and a season with no time doesn't"
     with scenarios {
-  plan_json = pressure_plan(
-    [counted("o1", "oryx", 9)],
-    ["\"zones\": [{circle_zone("Dam", -9, -9, 1)}]"],
-  ).replace(`"west": 0, "south": 0`, `"west": 300000, "south": 20000`)
+  plan = PlanFile {
+    ..ranch,
+    map: Grid { ..ranch.map, west: 300_000, south: 20_000 },
+    herds: [counted("o1", "oryx", 9)],
+    zones: [circle_zone("Dam", -9, -9, 1)],
+  }
+
   fixes = stay("o1", "2023-08-01", "2023-08-09", 37, 1)
   with_tool(() => {
-    expect run_map(plan_json, fixes).stderr
+    expect run_map(plan, fixes).stderr
       == no_cell_warning("Dam") + off_map_warning("100.0%", "the time in dry")
-    expect run_pressure(plan_json, [fixes]).stderr
+    expect run_pressure(plan, [fixes]).stderr
       == untracked_warning("o1", "wet")
         + no_cell_warning("Dam")
         + off_map_warning("100.0%", "oryx's use in dry")
@@ -1207,11 +1165,11 @@ test "positions in degrees get a warning, after the others, and a season with no
 }
 
 test "pressure's share off the map is by head, and leaves out what's untracked" with scenarios {
-  plan_json = strip_plan([
-    counted("z1", "zebra", 300),
-    counted("z2", "zebra", 100),
-    counted("z3", "zebra", 600),
-  ])
+  plan = PlanFile {
+    ..strip,
+    herds: [counted("z1", "zebra", 300), counted("z2", "zebra", 100), counted("z3", "zebra", 600)],
+  }
+
   stays = [
     stay("z1", "2023-01-01", "2023-01-08", 500, 500),
     stay("z2", "2023-01-01", "2023-01-11", 9500, 500),
@@ -1220,10 +1178,9 @@ test "pressure's share off the map is by head, and leaves out what's untracked" 
   ]
   off_map = off_map_warning("25.0%", "zebra's use in wet")
   with_tool(() => {
-    result = run_pressure(plan_json, stays)
+    result = run_pressure(plan, stays)
     expect result.exit_code == 0 and result.stderr == untracked_warning("z3", "wet, dry") + off_map
-    expect run_pressure(plan_json, stays, "--fill").stderr
-      == filled_warning("z3", "wet, dry") + off_map
+    expect run_pressure(plan, stays, "--fill").stderr == filled_warning("z3", "wet, dry") + off_map
   })
 }
 
@@ -1247,11 +1204,15 @@ test "each season or species with over a tenth off the map gets one warning, and
   visits: [[Visit; 2]; 2],
 ) with scenarios {
   (species, seasons) = (["zebra", "all-year"], ["wet", "all-species"])
-  plan_json =
-    strip_plan(species.map(name => counted(name, name, 1_000_000))).replace("dry", seasons[1])
+  plan = PlanFile {
+    ..strip,
+    seasons: [season(seasons[0], 1, 6), season(seasons[1], 7, 12)],
+    herds: species.map(name => counted(name, name, 1_000_000)),
+  }
+
   var stays = List<Text>(), of_time = "", of_use = "", untracked = ""
-  for at, season in seasons {
-    of_time.add(expected_warning([visits[0][at], visits[1][at]], "the time in {season}"))
+  for at, name in seasons {
+    of_time.add(expected_warning([visits[0][at], visits[1][at]], "the time in {name}"))
   }
 
   for herd, name in species {
@@ -1272,16 +1233,10 @@ test "each season or species with over a tenth off the map gets one warning, and
   }
 
   with_tool(() => {
-    (mapped, weighed) = (run_map(plan_json, stays.join("")), run_pressure(plan_json, stays))
+    (mapped, weighed) = (run_map(plan, stays.join("")), run_pressure(plan, stays))
     expect mapped.exit_code == 0 and mapped.stderr == of_time
     expect weighed.exit_code == 0 and weighed.stderr == untracked + of_use
   })
-}
-
-fn polygon_zone(name: Str, corners: Str) -> Text {
-  """
-    \{"name": "{name}", "shape": \{"polygon": [{corners}]}}
-    """
 }
 
 // Returns the x and y of the text.
@@ -1304,9 +1259,9 @@ test "an L-shaped block and a corridor that leaves the map are named on their ow
   ]
 
   // A kilometer is 20 pixels, and each name has to be that far inside.
-  plan_json = square_plan(45, 1000, ["\"zones\": [{zones.join(", ")}]"])
+  plan = PlanFile { ..square(45, 1000), zones }
   with_tool(() => {
-    expect run_map(plan_json, "").exit_code == 0
+    expect run_map(plan, "").exit_code == 0
     (x, y) = place_of_name(saved("all-year.svg"), "Grazing block")
     expect 120.0 < x < 160.0 and 420.0 < y < 780.0 or 120.0 < x < 480.0 and 740.0 < y < 780.0
     expect place_of_name(saved("all-year.svg"), "Reserve") == (340.0, 560.0)
@@ -1359,11 +1314,11 @@ fn Plot.depth(self, x: F64, y: F64) -> F64 {
 test "a zone that has a cell is named well inside its land, and none is named off it" (
   plots: [Plot; 4],
 ) with scenarios {
-  zones = List.filled_by(4, at => plots[at].zone("plot-{at}")).join(", ")
-  plan_json = small_plan.replace(`"zones": [`, "\"zones\": [{zones}, ")
+  zones = List.filled_by(4, at => plots[at].zone("plot-{at}"))
+  plan = PlanFile { ..small_plan, zones: zones + [dam] }
   with_tool(() => {
-    warnings = run_map(plan_json, "").stderr
-    expect run_pressure(plan_json, []).exit_code == 0
+    warnings = run_map(plan, "").stderr
+    expect run_pressure(plan, []).exit_code == 0
     for at, plot in plots {
       name = "plot-{at}"
       samples = List.filled_by(600, n => plot.depth(F64(n % 30 * 100 + 49), F64(n / 30 * 100 + 52)))
@@ -1388,10 +1343,10 @@ fn wet_seconds() -> List<Int> {
 }
 
 test "a move of under half a cell is shared between the cells that it's in" with scenarios {
-  plan_json = strip_plan([`{"name": "oryx", "wander_rate": 0}`])
+  plan = PlanFile { ..strip, herds: [rated("oryx", "0")] }
   fixes = "oryx,2024-03-01T00:00:00Z,700,500\noryx,2024-03-01T12:00:00Z,1190,500"
   with_tool(() => {
-    expect run_map(plan_json, fixes).exit_code == 0
+    expect run_map(plan, fixes).exit_code == 0
     expect (wet_seconds()[1] - 16_750).abs() <= 43_200 / 20
   })
 }
@@ -1400,14 +1355,14 @@ test "a short move northward gives both of its large cells a part in the wider r
     with scenarios {
   fixes = "oryx,2024-03-01T00:00:00Z,2500,5600\noryx,2024-03-01T04:00:00Z,2500,3600"
   with_tool(() => {
-    report = run_map(square_plan(2, 5000, [rate_setting("oryx", "1.5")]), fixes).stdout
+    report = run_map(with_rate(square(2, 5000), "oryx", "1.5"), fixes).stdout
     expect report.lines()[5]
       == "year        14,400          0   14,400         25.00          50.00"
   })
 }
 
-fn plan_with_polygon(name: Str, corners: Str) -> Text {
-  plan_with_zones(1000, [west_block, polygon_zone(name, corners)])
+fn plan_with_polygon(name: Str, corners: Str) -> PlanFile {
+  nine_cells(1000, [west_block, polygon_zone(name, corners)])
 }
 
 test "a polygon whose sides cross is refused before anything is written" with scenarios {
@@ -1483,7 +1438,7 @@ test "columns and rows may be in any order, with time zones, fractions, quotes a
     "500,7,2024-08-01T06:00:00Z,2500,oryx",
   ]
   with_tool(() => {
-    write_file("plan.json", strip_plan([]))
+    write_plan(PlanFile { ..strip, max_gap_minutes: none })
     result =
       run_command("map plan.json - --out maps --threads 2", input: fixes.join("\r\n") + "\r\n")
     expect result.exit_code == 0 and result.stderr == ""
@@ -1509,10 +1464,13 @@ test "columns and rows may be in any order, with time zones, fractions, quotes a
 
 test "a gap that's exactly at a limit is accepted, and one that breaks both is too long"
     with scenarios {
-  plan_json = square_plan(1, 100_000, [`"max_speed_kmh": 5`, rate_setting("gnu", "1.5")]).replace(
-    `"year", "months": [1, 2, 3, 4, 5, 6, `,
-    `"wet", "months": [1, 2, 3, 4, 5, 6]}, {"name": "dry", "months": [`,
-  )
+  plan = PlanFile {
+    ..one_cell,
+    seasons: half_years,
+    herds: [rated("gnu", "1.5")],
+    max_speed_kmh: 5,
+  }
+
   fixes = """
     eland,2024-03-01T00:00:00Z,30000,30000
     eland,2024-03-01T12:00:00Z,30000,30000
@@ -1525,7 +1483,7 @@ test "a gap that's exactly at a limit is accepted, and one that breaks both is t
     kudu,2024-03-01T13:00:00Z,99000,30000
     """
   with_tool(() => {
-    result = run_map(plan_json, fixes)
+    result = run_map(plan, fixes)
     expect result.exit_code == 0 and result.stderr == ""
     expect result.stdout == """
       Herd       Fixes  Gaps too long  Gaps too fast  Excluded s  Accepted s  Rate m²/s
@@ -1553,13 +1511,17 @@ test "cells that tie are in a range together, neighbors share no cell, and a bow
       "[0, 0], [2000, 1000], [4000, 2000], [4000, 0], [2000, 1000], [0, 2000]",
     ),
   ]
-  plan_json = pressure_plan(
-    [],
-    [`"core_percent": 30`, `"wider_percent": 80`, "\"zones\": [{zones.join(", ")}]"],
-  )
+  plan = PlanFile {
+    map: ranch.map,
+    seasons: half_years,
+    zones,
+    core_percent: 30,
+    wider_percent: 80,
+  }
+
   fixes = rest("a", 500, 500, 4h) + rest("b", 1500, 1500, 4h) + rest("c", 3500, 500, 2h)
   with_tool(() => {
-    result = run_map(plan_json, fixes)
+    result = run_map(plan, fixes)
     expect result.exit_code == 0 and result.stderr == ""
     expect result.stdout == """
       Herd       Fixes  Gaps too long  Gaps too fast  Excluded s  Accepted s  Rate m²/s
@@ -1588,8 +1550,10 @@ test "cells that tie are in a range together, neighbors share no cell, and a bow
   })
 }
 
-const with_kudu =
-  strip_plan([counted("z1", "zebra", 40), counted("z2", "zebra", 60), counted("k1", "kudu", 5)])
+const with_kudu = PlanFile {
+  ..strip,
+  herds: [counted("z1", "zebra", 40), counted("z2", "zebra", 60), counted("k1", "kudu", 5)],
+}
 
 const wet_stays: List<Text> = [
   stay("z1", "2023-02-01", "2023-02-07", 500, 500),
@@ -1638,7 +1602,7 @@ test "use that --fill leaves untracked is in no zone's density" with scenarios {
 test "a species' picture never replaces an input, even for a season with no use" with scenarios {
   fixes = "herd,time,x,y\n{wet_stays.join("")}"
   with_tool(() => {
-    write_file("plan.json", with_kudu)
+    write_plan(with_kudu)
     write_file("maps/zebra.dry.svg", fixes)
     expect run_command("pressure plan.json maps/zebra.dry.svg --out maps")
       == refused("zebra.dry.svg would replace an input")
@@ -1663,8 +1627,8 @@ test "a day that doesn't exist is refused with its line" with scenarios {
 test "a misspelled setting is refused, with the name that was meant" with scenarios {
   hint = "Did you mean max_gap_minutes?"
   with_tool(() => {
-    write_file("plan.json", small_plan.replace("max_gap_minutes", "max_gap_hours"))
+    write_file("plan.json", `{"max_gap_hours": 24}`)
     expect run_command("map plan.json fixes.csv --out maps")
-      == refused("plan.json: line 3: the name at column 3 isn't allowed here. {hint}")
+      == refused("plan.json: line 1: the name at column 2 isn't allowed here. {hint}")
   })
 }
