@@ -220,7 +220,7 @@ fn run(command: Command) {
 
 fn refuse(message: Str) -> u8 { io.report(2, "rangemap: {system.unquoted_line(message)}") }
 
-fn main() -> u8 {
+pub fn main() -> u8 {
   command = cli.read<Command>("rangemap") catch e { return cli.report(e) }
   run(command) catch failure {
     return match failure {

@@ -6,35 +6,13 @@ import ./end_to_end/plans {
   PlanFile, borehole, circle_zone, counted, dam, half_years, nine_cells, one_cell, polygon_zone,
   ranch, rated, season, small_plan, square, strip, west_block,
 }
+import ./end_to_end/sightings { day, fixes_file, small_fixes, stay, there_and_back }
+import ./end_to_end/runs {
+  printed_zones, refused, run_map, run_pressure, saved, with_tool, write_plan,
+}
 import ./ground { Grid }
 import ./plain
 import ./zones { Corner }
-
-// In every accepted gap the herd rests in the middle of a cell or far off the map, so the answers
-// can be worked out by hand.
-const small_fixes = """
-  herd,time,x,y
-  zebra,2024-06-30T18:00:00Z,1500,5500
-  zebra,2024-07-01T01:00:00Z,1500,5500
-  zebra,2024-07-01T01:01:00Z,3500,6500
-  zebra,2024-07-01T04:01:00Z,3500,6500
-  zebra,2024-07-02T04:01:00Z,3500,6500
-  eland,2024-02-01T00:00:00Z,-9000,0
-  eland,2024-02-01T00:10:00Z,-9000,0
-  """
-
-fn with_tool(scene: fn()) {
-  scenarios.run(
-    main,
-    autostart: false,
-    files: [("plan.json", small_plan.json()), ("fixes.csv", small_fixes)],
-    scene,
-  )
-}
-
-fn write_plan(plan: PlanFile) { write_file("plan.json", plan.json()) }
-
-fn saved(name: Str) -> Text { read_file("maps/{name}") else panic("{name} wasn't saved") }
 
 test "a small survey gives the report that was worked out by hand" with scenarios {
   with_tool(() => {
@@ -199,10 +177,6 @@ test "every herd's excluded gaps are listed in order, however many blocks they'r
   })
 }
 
-fn refused(message: Str) -> CommandResult {
-  CommandResult { exit_code: 2, stderr: "rangemap: {message}\n" }
-}
-
 test "bad input is refused before anything is written" with scenarios {
   with_tool(() => {
     expect run_command("map plan.json lost.csv -o maps")
@@ -296,18 +270,6 @@ test "simulated fixes can be mapped" with scenarios {
   })
 }
 
-fn run_map(plan: PlanFile, fixes: Str) -> CommandResult {
-  write_plan(plan)
-  run_command("map plan.json - -o maps", input: "herd,time,x,y\n{fixes}")
-}
-
-// Its fitted rate is (600² / 2 - 1.5 × 20²) / 1800.
-const there_and_back = """
-  oryx,2024-03-01T00:00:00Z,50000,50000
-  oryx,2024-03-01T01:00:00Z,50600,50000
-  oryx,2024-03-01T02:00:00Z,50000,50000
-  """
-
 test "each herd that has accepted time shows its rate" with scenarios {
   fixes = """
     {there_and_back}
@@ -316,7 +278,7 @@ test "each herd that has accepted time shows its rate" with scenarios {
     eland,2024-03-01T00:00:00Z,50000,50000
     """
   with_tool(() => {
-    expect run_map(one_cell, fixes).stdout == """
+    expect run_map(one_cell, [fixes]).stdout == """
       Herd       Fixes  Gaps too long  Gaps too fast  Excluded s  Accepted s  Rate m²/s
       eland          1              0              0           0           0          -
       oryx           3              0              0           0       7,200      99.67
@@ -356,7 +318,7 @@ test "the map is as wide as the rate that's shown makes it" (stride: Stride) wit
     oryx,2024-03-01T08:00:00Z,800,1000
     """
   with_tool(() => {
-    row = run_map(square(50, 40), fixes).stdout.lines()[1].words().list()
+    row = run_map(square(50, 40), [fixes]).stdout.lines()[1].words().list()
     rate = row.get(6)?.to_float() else panic("no rate is shown")
     expected = 400.0 + rate * 14_400.0 / 6.0 + 1600.0 / 12.0
     expect 0.95 < variance_northward(40) / expected < 1.05
@@ -368,9 +330,9 @@ fn with_rate(plan: PlanFile, herd: Str, rate: Str) -> PlanFile {
 }
 
 test "a herd that stands still is spread by the plan's rate" with scenarios {
-  fixes = "zebra,2024-03-01T00:00:00Z,4500,4500\nzebra,2024-03-01T04:00:00Z,4500,4500"
+  fixes = stay("zebra", "2024-03-01", 4h, 4500, 4500)
   with_tool(() => {
-    expect run_map(with_rate(square(9, 1000), "zebra", "45.15"), fixes).stdout == """
+    expect run_map(with_rate(square(9, 1000), "zebra", "45.15"), [fixes]).stdout == """
       Herd       Fixes  Gaps too long  Gaps too fast  Excluded s  Accepted s  Rate m²/s
       zebra          2              0              0           0      14,400      45.15
       all herds      2              0              0           0      14,400          -
@@ -391,7 +353,7 @@ test "a rate of 0 replaces the fitted one, for that exact name, and accepts the 
     oryx,2024-03-01T03:00:00Z,90000,50000
     """
   with_tool(() => {
-    expect run_map(with_rate(one_cell, "oryx", "0"), fixes).stdout == """
+    expect run_map(with_rate(one_cell, "oryx", "0"), [fixes]).stdout == """
       Herd       Fixes  Gaps too long  Gaps too fast  Excluded s  Accepted s  Rate m²/s
       Oryx           3              0              0           0       7,200      99.67
       oryx           4              0              1       3,600       7,200       0.00
@@ -407,10 +369,10 @@ test "a rate of 0 replaces the fitted one, for that exact name, and accepts the 
 
 test "the plan's rate is shown without commas, and only if a bridge uses it" with scenarios {
   largest = with_rate(one_cell, "oryx", "10000")
-  too_long = "oryx,2024-03-01T00:00:00Z,0,0\noryx,2024-03-09T00:00:00Z,0,0"
+  too_long = stay("oryx", "2024-03-01", 8 * day, 0, 0)
   with_tool(() => {
-    expect run_map(largest, there_and_back).stdout.lines()[1].ends_with(" 7,200   10000.00")
-    expect run_map(largest, too_long).stdout.lines()[1].ends_with(" 0          -")
+    expect run_map(largest, [there_and_back]).stdout.lines()[1].ends_with(" 7,200   10000.00")
+    expect run_map(largest, [too_long]).stdout.lines()[1].ends_with(" 0          -")
   })
 }
 
@@ -419,13 +381,13 @@ test "a bad rate, a repeated name or an unknown herd is refused before anything 
   twice = PlanFile { ..one_cell, herds: [rated("oryx", "1"), rated("oryx", "1")] }
   with_tool(() => {
     for name in ["Oryx", "oryx ", ""] {
-      expect run_map(with_rate(one_cell, name, "45"), there_and_back)
+      expect run_map(with_rate(one_cell, name, "45"), [there_and_back])
         == refused("the plan gives a rate to \"{name}\", but no fix has that herd")
     }
 
-    expect run_map(with_rate(one_cell, "oryx", "10000.01"), there_and_back)
+    expect run_map(with_rate(one_cell, "oryx", "10000.01"), [there_and_back])
       == refused(`plan.json: "herds[0].wander_rate": must be 0 to 10000`)
-    expect run_map(twice, there_and_back)
+    expect run_map(twice, [there_and_back])
       == refused(`plan.json: "herds": must all have different names`)
     expect read_file("maps/excluded.csv") is none
   })
@@ -441,18 +403,10 @@ test "simulate makes no use of the plan's rates" with scenarios {
   })
 }
 
-fn rest(herd: Str, x: Int, y: Int, length: Duration) -> Text {
-  "{herd},{Moment.epoch()},{x},{y}\n{herd},{Moment.epoch() + length},{x},{y}\n"
-}
-
-fn printed_zones(result: CommandResult) -> Str {
-  result.stdout.split_text("\n\n").get(2) else panic("there's no table of zones")
-}
-
 test "a small water point overlaps the core range that it's in" with scenarios {
   zones = [circle_zone("Trough", 100, 100, 70), circle_zone("Well", 200, 200, 70)]
   with_tool(() => {
-    result = run_map(nine_cells(100, zones), rest("oryx", 150, 150, 1h))
+    result = run_map(nine_cells(100, zones), [stay("oryx", "2024-03-01", 1h, 150, 150)])
     expect result.exit_code == 0 and result.stderr == ""
     expect printed_zones(result) == """
       Zone    Season    Zone km²  Core km²  Of core  Range km²  Of range  Of time
@@ -471,7 +425,7 @@ test "a zone that has no cell is named, and has no percentages" with scenarios {
   lane = polygon_zone("Lane", "[10, 0], [40, 0], [40, 300], [10, 300]")
   zones: List<Text> = [lane, circle_zone("Dam", -1, 150, 30)]
   with_tool(() => {
-    result = run_map(nine_cells(100, zones), rest("oryx", 50, 150, 1h))
+    result = run_map(nine_cells(100, zones), [stay("oryx", "2024-03-01", 1h, 50, 150)])
     expect printed_zones(result) == """
       Zone  Season    Zone km²  Core km²  Of core  Range km²  Of range  Of time
       Lane  year          0.00      0.00        -       0.00         -        -
@@ -493,7 +447,7 @@ test "a zone that has no cell is named, and has no percentages" with scenarios {
 
 test "a warning spells a zone's name as the plan does" with scenarios {
   with_tool(() => {
-    result = run_map(nine_cells(100, [circle_zone(`Old \"Ol Ng'arua\"`, -9, -9, 1)]), "")
+    result = run_map(nine_cells(100, [circle_zone(`Old \"Ol Ng'arua\"`, -9, -9, 1)]), [])
     expect result.stderr == no_cell_warning(`Old "Ol Ng'arua"`)
   })
 }
@@ -510,7 +464,7 @@ fn Site.zone(self, name: Str) -> Text {
 test "each zone is either measured or named as having no cell" (sites: [Site; 4]) with scenarios {
   zones = List.filled_by(4, at => sites[at].zone("site-{at}"))
   with_tool(() => {
-    result = run_map(nine_cells(100, zones), rest("oryx", 50, 50, 1h))
+    result = run_map(nine_cells(100, zones), [stay("oryx", "2024-03-01", 1h, 50, 50)])
     (shown, exact) = (printed_zones(result).lines(), saved("overlap.csv").lines())
     var warnings = ""
     for at in 1..=8 {
@@ -529,9 +483,9 @@ test "each zone is either measured or named as having no cell" (sites: [Site; 4]
 
 test "an area or a share that's too small for its digits isn't shown as zero" with scenarios {
   zones = [circle_zone("Trough", 60, 60, 5), circle_zone("Well", 110, 110, 5)]
-  fixes = rest("oryx", 75, 75, 10h) + rest("zebra", 125, 125, 10s)
+  fixes = stay("oryx", "2024-03-01", 10h, 75, 75) + stay("zebra", "2024-03-01", 10s, 125, 125)
   with_tool(() => {
-    expect run_map(nine_cells(50, zones), fixes).stdout == """
+    expect run_map(nine_cells(50, zones), [fixes]).stdout == """
       Herd       Fixes  Gaps too long  Gaps too fast  Excluded s  Accepted s  Rate m²/s
       oryx           2              0              0           0      36,000       0.00
       zebra          2              0              0           0          10       0.00
@@ -569,7 +523,7 @@ test "species, head and min_tracked_days change nothing in map or simulate" with
   with_tool(() => {
     results = [without, with_species].map(
       plan => (
-        run_map(plan, there_and_back),
+        run_map(plan, [there_and_back]),
         saved("year.seconds.asc"),
         run_command("simulate plan.json --herds 1 --years 1 --every-minutes 6000"),
       )
@@ -583,35 +537,25 @@ test "map ignores a counted herd that has no fix, unless it has a rate" with sce
   listed = PlanFile { ..one_cell, herds: [counted("Oryx", "oryx", 9)] }
   with_a_rate = PlanFile { ..one_cell, herds: [counted("Oryx", "oryx", 9, rate: "0")] }
   with_tool(() => {
-    without = run_map(one_cell, there_and_back)
+    without = run_map(one_cell, [there_and_back])
     expect without.exit_code == 0
-    expect run_map(listed, there_and_back) == without
-    expect run_map(with_a_rate, there_and_back)
+    expect run_map(listed, [there_and_back]) == without
+    expect run_map(with_a_rate, [there_and_back])
       == refused(`the plan gives a rate to "Oryx", but no fix has that herd`)
   })
-}
-
-// The herd rests from one midnight to another.
-fn stay(herd: Str, from: Str, to: Str, x: Int, y: Int) -> Text {
-  "{herd},{from}T00:00:00Z,{x},{y}\n{herd},{to}T00:00:00Z,{x},{y}\n"
-}
-
-fn run_pressure(plan: PlanFile, stays: [Text], options: Str = "") -> CommandResult {
-  write_plan(plan)
-  run_command("pressure plan.json - -o maps {options}", input: "herd,time,x,y\n{stays.join("")}")
 }
 
 test "800 zebra outweigh ten oryx that were tracked for longer" with scenarios {
   herds = [counted("z1", "zebra", 800), counted("o1", "oryx", 10, rate: "0")]
   plan = PlanFile { ..ranch, herds, zones: [west_block, borehole] }
   var stays: List<Text> = [
-    stay("z1", "2024-03-01", "2024-03-09", 500, 500),
-    stay("z1", "2024-08-01", "2024-08-07", 1500, 1500),
-    stay("z1", "2024-10-01", "2024-10-03", 3500, 500),
+    stay("z1", "2024-03-01", 8 * day, 500, 500),
+    stay("z1", "2024-08-01", 6 * day, 1500, 1500),
+    stay("z1", "2024-10-01", 2 * day, 3500, 500),
   ]
   for year in 2022..=2024 {
     for month in ["02", "07"] {
-      stays.push(stay("o1", "{year}-{month}-01", "{year}-{month}-11", 3500, 500))
+      stays.push(stay("o1", "{year}-{month}-01", 10 * day, 3500, 500))
     }
   }
 
@@ -668,8 +612,7 @@ test "800 zebra outweigh ten oryx that were tracked for longer" with scenarios {
     expect exact[11]
       == "Borehole,zebra,dry,1000000,0,1000000,1000000,2000000,3697920000,14791680000"
 
-    expect run_command("map plan.json - -o .", input: "herd,time,x,y\n{stays.join("")}").exit_code
-      == 0
+    expect run_command("map plan.json - -o .", input: fixes_file(stays)).exit_code == 0
     expect read_file("excluded.csv") == saved("excluded.csv")
   })
 }
@@ -683,12 +626,12 @@ test "two herds of a species each divide their use between the map and the land 
   }
 
   stays = [
-    stay("a", "2024-05-29", "2024-06-08", 500, 500),
-    stay("a", "2024-09-01", "2024-09-05", 9500, 500),
-    stay("b", "2024-01-01", "2024-01-02", 2500, 1500),
-    stay("b", "2024-02-01", "2024-02-03", -5000, 500),
-    stay("b", "2024-07-01", "2024-07-03", 500, 500),
-    stay("b", "2024-08-01", "2024-08-06", 1500, 500),
+    stay("a", "2024-05-29", 10 * day, 500, 500),
+    stay("a", "2024-09-01", 4 * day, 9500, 500),
+    stay("b", "2024-01-01", day, 2500, 1500),
+    stay("b", "2024-02-01", 2 * day, -5000, 500),
+    stay("b", "2024-07-01", 2 * day, 500, 500),
+    stay("b", "2024-08-01", 5 * day, 1500, 500),
   ]
   with_tool(() => {
     result = run_pressure(plan, stays)
@@ -723,11 +666,11 @@ test "a week over two years is enough to be tracked, and a second less isn't" wi
   }
 
   stays = [
-    stay("north", "2023-03-01", "2023-03-04", 500, 500),
-    stay("north", "2024-03-01", "2024-03-05", 2500, 500),
-    "north,2024-07-01T00:00:00Z,500,500\nnorth,2024-07-07T23:59:59Z,500,500\n",
-    stay("south", "2024-03-01", "2024-03-08", -9000, 500),
-    stay("south", "2024-07-01", "2024-07-08", 1500, 500),
+    stay("north", "2023-03-01", 3 * day, 500, 500),
+    stay("north", "2024-03-01", 4 * day, 2500, 500),
+    stay("north", "2024-07-01", 7 * day - 1s, 500, 500),
+    stay("south", "2024-03-01", 7 * day, -9000, 500),
+    stay("south", "2024-07-01", 7 * day, 1500, 500),
   ]
   with_tool(() => {
     result = run_pressure(plan, stays)
@@ -768,7 +711,7 @@ test "a week over two years is enough to be tracked, and a second less isn't" wi
 
 test "a herd gets one warning for all its untracked seasons" with scenarios {
   plan = PlanFile { ..ranch, herds: [counted("b", "gnu", 1), counted("a", "gnu", 1)] }
-  stays = [stay("a", "2024-07-01", "2024-07-09", 0, 0), "b,2024-07-01T00:00:00Z,0,0"]
+  stays = [stay("a", "2024-07-01", 8 * day, 0, 0), "b,2024-07-01T00:00:00Z,0,0"]
   with_tool(() => {
     expect run_pressure(plan, stays).stderr
       == untracked_warning("a", "wet")
@@ -778,10 +721,7 @@ test "a herd gets one warning for all its untracked seasons" with scenarios {
 }
 
 test "pressure refuses a bad, uncounted or unknown herd before anything is written" with scenarios {
-  stays = [
-    stay("z1", "2024-03-01", "2024-03-09", 0, 0),
-    stay("o1", "2024-03-01", "2024-03-09", 0, 0),
-  ]
+  stays = [stay("z1", "2024-03-01", 8 * day, 0, 0), stay("o1", "2024-03-01", 8 * day, 0, 0)]
   (zebra, oryx) = (counted("z1", "zebra", 800), counted("o1", "oryx", 10))
   gnu = counted("g1", "gnu", 1, rate: "30")
   no_species = refused(`the plan gives no species to the herd "o1"`)
@@ -815,10 +755,10 @@ test "one rhino isn't lost beside a million wildebeest, and a lane with no cell 
   }
 
   stays = [
-    stay("big", "2024-01-01", "2024-01-11", 500, 500),
-    stay("big", "2024-03-01", "2024-03-04", 1500, 500),
-    stay("lone", "2024-01-01", "2024-01-10", 2500, 500),
-    "lone,2024-03-01T00:00:00Z,3500,500\nlone,2024-03-01T00:00:10Z,3500,500\n",
+    stay("big", "2024-01-01", 10 * day, 500, 500),
+    stay("big", "2024-03-01", 3 * day, 1500, 500),
+    stay("lone", "2024-01-01", 9 * day, 2500, 500),
+    stay("lone", "2024-03-01", 10s, 3500, 500),
   ]
   with_tool(() => {
     result = run_pressure(plan, stays)
@@ -875,9 +815,9 @@ const with_bachelors = PlanFile {
 }
 
 const z1_stays: List<Text> = [
-  stay("z1", "2023-01-01", "2023-01-07", 500, 500),
-  stay("z1", "2023-03-01", "2023-03-03", 1500, 500),
-  stay("z1", "2023-08-01", "2023-08-09", 2500, 500),
+  stay("z1", "2023-01-01", 6 * day, 500, 500),
+  stay("z1", "2023-03-01", 2 * day, 1500, 500),
+  stay("z1", "2023-08-01", 8 * day, 2500, 500),
 ]
 
 test "a herd with no fix is untracked, and has no row in the herd table" with scenarios {
@@ -910,9 +850,9 @@ test "a herd with no fix is untracked, and has no row in the herd table" with sc
 }
 
 test "map reports only the herd that has fixes" with scenarios {
-  fixes = z1_stays.join("").replace("08-09", "08-10")
+  stays = z1_stays[..2] + [stay("z1", "2023-08-01", 9 * day, 2500, 500)]
   with_tool(() => {
-    result = run_map(with_bachelors, fixes)
+    result = run_map(with_bachelors, stays)
     expect result.exit_code == 0 and result.stderr == ""
     expect result.stdout == """
       Herd       Fixes  Gaps too long  Gaps too fast  Excluded s  Accepted s  Rate m²/s
@@ -995,15 +935,15 @@ test "--fill follows the tracked herds by their head, off the map too, and not a
   }
 
   stays = [
-    stay("a", "2023-01-01", "2023-01-09", 500, 500),
-    stay("a", "2023-08-01", "2023-08-09", 500, 500),
-    stay("b", "2023-01-01", "2023-01-06", 1500, 500),
-    stay("b", "2023-03-01", "2023-03-06", 9500, 500),
-    stay("b", "2023-08-01", "2023-08-11", 1500, 500),
-    stay("thin", "2023-02-01", "2023-02-04", 2500, 500),
-    stay("thin", "2023-09-01", "2023-09-08", 2500, 500),
-    stay("o1", "2023-02-01", "2023-02-08", 2500, 500),
-    stay("o1", "2023-09-01", "2023-09-08", 500, 500),
+    stay("a", "2023-01-01", 8 * day, 500, 500),
+    stay("a", "2023-08-01", 8 * day, 500, 500),
+    stay("b", "2023-01-01", 5 * day, 1500, 500),
+    stay("b", "2023-03-01", 5 * day, 9500, 500),
+    stay("b", "2023-08-01", 10 * day, 1500, 500),
+    stay("thin", "2023-02-01", 3 * day, 2500, 500),
+    stay("thin", "2023-09-01", 7 * day, 2500, 500),
+    stay("o1", "2023-02-01", 7 * day, 2500, 500),
+    stay("o1", "2023-09-01", 7 * day, 500, 500),
   ]
   with_tool(() => {
     result = run_pressure(plan, stays, "--fill")
@@ -1047,8 +987,8 @@ test "--fill follows the tracked herds by their head, off the map too, and not a
 test "two herds that are tracked in different seasons fill each other in" with scenarios {
   plan = PlanFile { ..strip, herds: [counted("early", "zebra", 30), counted("late", "zebra", 50)] }
   stays = [
-    stay("early", "2023-02-01", "2023-02-08", 500, 500),
-    stay("late", "2023-09-01", "2023-09-08", 2500, 500),
+    stay("early", "2023-02-01", 7 * day, 500, 500),
+    stay("late", "2023-09-01", 7 * day, 2500, 500),
   ]
   with_tool(() => {
     result = run_pressure(plan, stays, "--fill")
@@ -1087,7 +1027,7 @@ test "a species with no tracked herd in a season stays untracked there, even wit
     herds: [counted("z1", "zebra", 1), counted("z2", "zebra", 9), counted("k1", "kudu", 100)],
   }
 
-  stays = [stay("z1", "2023-02-01", "2023-02-08", 500, 500)]
+  stays = [stay("z1", "2023-02-01", 7 * day, 500, 500)]
   with_tool(() => {
     result = run_pressure(plan, stays, "--fill")
     expect result.exit_code == 0
@@ -1123,13 +1063,13 @@ fn off_map_warning(share: Str, what: Str) -> Text { "rangemap: {share} of {what}
 test "map warns of a fifth of a season's time off the map, but not of exactly a tenth"
     with scenarios {
   stays = [
-    stay("oryx", "2023-01-01", "2023-01-09", 500, 500),
-    stay("oryx", "2023-03-01", "2023-03-03", 9500, 500),
-    stay("oryx", "2023-07-01", "2023-07-10", 1500, 500),
-    stay("oryx", "2023-09-01", "2023-09-02", 9500, 500),
+    stay("oryx", "2023-01-01", 8 * day, 500, 500),
+    stay("oryx", "2023-03-01", 2 * day, 9500, 500),
+    stay("oryx", "2023-07-01", 9 * day, 1500, 500),
+    stay("oryx", "2023-09-01", day, 9500, 500),
   ]
   with_tool(() => {
-    result = run_map(strip, stays.join(""))
+    result = run_map(strip, stays)
     expect result.exit_code == 0 and result.stderr == off_map_warning("20.0%", "the time in wet")
     expect result.stdout.split_text("\n\n").get(1) == """
       Season     On map s  Off map s    Total s  50% core km²  95% range km²
@@ -1138,7 +1078,7 @@ test "map warns of a fifth of a season's time off the map, but not of exactly a 
       all-year  1,468,800    259,200  1,728,000          1.00           2.00
       """
 
-    a_second_more = stays.join("").replace("09-02T00:00:00", "09-02T00:00:01")
+    a_second_more = stays[..3] + [stay("oryx", "2023-09-01", day + 1s, 9500, 500)]
     expect run_map(strip, a_second_more).stderr
       == result.stderr + off_map_warning("10.0%", "the time in dry")
   })
@@ -1153,9 +1093,9 @@ test "positions in degrees get a warning, after the others, and a season with no
     zones: [circle_zone("Dam", -9, -9, 1)],
   }
 
-  fixes = stay("o1", "2023-08-01", "2023-08-09", 37, 1)
+  fixes = stay("o1", "2023-08-01", 8 * day, 37, 1)
   with_tool(() => {
-    expect run_map(plan, fixes).stderr
+    expect run_map(plan, [fixes]).stderr
       == no_cell_warning("Dam") + off_map_warning("100.0%", "the time in dry")
     expect run_pressure(plan, [fixes]).stderr
       == untracked_warning("o1", "wet")
@@ -1171,10 +1111,10 @@ test "pressure's share off the map is by head, and leaves out what's untracked" 
   }
 
   stays = [
-    stay("z1", "2023-01-01", "2023-01-08", 500, 500),
-    stay("z2", "2023-01-01", "2023-01-11", 9500, 500),
-    stay("z1", "2023-07-01", "2023-07-09", 1500, 500),
-    stay("z2", "2023-07-01", "2023-07-09", 1500, 500),
+    stay("z1", "2023-01-01", 7 * day, 500, 500),
+    stay("z2", "2023-01-01", 10 * day, 9500, 500),
+    stay("z1", "2023-07-01", 8 * day, 1500, 500),
+    stay("z2", "2023-07-01", 8 * day, 1500, 500),
   ]
   off_map = off_map_warning("25.0%", "zebra's use in wet")
   with_tool(() => {
@@ -1189,8 +1129,8 @@ type Visit { on_map: DayCount, off_map: DayCount }
 
 fn Visit.fixes(self, herd: Str, month: Int) -> Text {
   (first, next) = ("2023-0{month}", "2023-0{month + 1}")
-  stay(herd, "{first}-10", "{first}-{10 + @on_map}", 500, 500)
-    + stay(herd, "{next}-10", "{next}-{10 + @off_map}", 9500, 500)
+  stay(herd, "{first}-10", @on_map * day, 500, 500)
+    + stay(herd, "{next}-10", @off_map * day, 9500, 500)
 }
 
 fn expected_warning(visits: [Visit], what: Str) -> Text {
@@ -1233,7 +1173,7 @@ test "each season or species with over a tenth off the map gets one warning, and
   }
 
   with_tool(() => {
-    (mapped, weighed) = (run_map(plan, stays.join("")), run_pressure(plan, stays))
+    (mapped, weighed) = (run_map(plan, stays), run_pressure(plan, stays))
     expect mapped.exit_code == 0 and mapped.stderr == of_time
     expect weighed.exit_code == 0 and weighed.stderr == untracked + of_use
   })
@@ -1261,7 +1201,7 @@ test "an L-shaped block and a corridor that leaves the map are named on their ow
   // A kilometer is 20 pixels, and each name has to be that far inside.
   plan = PlanFile { ..square(45, 1000), zones }
   with_tool(() => {
-    expect run_map(plan, "").exit_code == 0
+    expect run_map(plan, []).exit_code == 0
     (x, y) = place_of_name(saved("all-year.svg"), "Grazing block")
     expect 120.0 < x < 160.0 and 420.0 < y < 780.0 or 120.0 < x < 480.0 and 740.0 < y < 780.0
     expect place_of_name(saved("all-year.svg"), "Reserve") == (340.0, 560.0)
@@ -1317,7 +1257,7 @@ test "a zone that has a cell is named well inside its land, and none is named of
   zones = List.filled_by(4, at => plots[at].zone("plot-{at}"))
   plan = PlanFile { ..small_plan, zones: zones + [dam] }
   with_tool(() => {
-    warnings = run_map(plan, "").stderr
+    warnings = run_map(plan, []).stderr
     expect run_pressure(plan, []).exit_code == 0
     for at, plot in plots {
       name = "plot-{at}"
@@ -1346,7 +1286,7 @@ test "a move of under half a cell is shared between the cells that it's in" with
   plan = PlanFile { ..strip, herds: [rated("oryx", "0")] }
   fixes = "oryx,2024-03-01T00:00:00Z,700,500\noryx,2024-03-01T12:00:00Z,1190,500"
   with_tool(() => {
-    expect run_map(plan, fixes).exit_code == 0
+    expect run_map(plan, [fixes]).exit_code == 0
     expect (wet_seconds()[1] - 16_750).abs() <= 43_200 / 20
   })
 }
@@ -1355,7 +1295,7 @@ test "a short move northward gives both of its large cells a part in the wider r
     with scenarios {
   fixes = "oryx,2024-03-01T00:00:00Z,2500,5600\noryx,2024-03-01T04:00:00Z,2500,3600"
   with_tool(() => {
-    report = run_map(with_rate(square(2, 5000), "oryx", "1.5"), fixes).stdout
+    report = run_map(with_rate(square(2, 5000), "oryx", "1.5"), [fixes]).stdout
     expect report.lines()[5]
       == "year        14,400          0   14,400         25.00          50.00"
   })
@@ -1382,7 +1322,7 @@ test "a polygon whose sides cross is refused before anything is written" with sc
   )
   refusal = refused("plan.json: the zone \"Swapped\" has sides that cross: {sides}")
   with_tool(() => {
-    expect run_map(plan_with_polygon("Swapped", corners), "") == refusal
+    expect run_map(plan_with_polygon("Swapped", corners), []) == refusal
     expect run_pressure(plan_with_polygon("Swapped", corners), []) == refusal
     expect run_command("simulate plan.json --herds 1 --years 1 --every-minutes 60000") == refusal
     expect read_file("maps/excluded.csv") is none
@@ -1403,7 +1343,7 @@ test "sides may touch or run along each other, and corners may be repeated" with
     ),
   )
   with_tool(() => {
-    result = run_map(plan_with_polygon("Touching", corners), "")
+    result = run_map(plan_with_polygon("Touching", corners), [])
     expect result.exit_code == 0 and printed_zones(result).lines()[3].words().get(2) == area
   })
 }
@@ -1422,7 +1362,7 @@ test "a plan is refused just when two sides cross, and two that do are named" (
   })
 
   with_tool(() => {
-    result = run_map(plan_with_polygon("Drawn", shown.join(", ")), "")
+    result = run_map(plan_with_polygon("Drawn", shown.join(", ")), [])
     expect if refusals.is_empty() { result.exit_code == 0 } else { refusals.has(result) }
   })
 }
@@ -1483,7 +1423,7 @@ test "a gap that's exactly at a limit is accepted, and one that breaks both is t
     kudu,2024-03-01T13:00:00Z,99000,30000
     """
   with_tool(() => {
-    result = run_map(plan, fixes)
+    result = run_map(plan, [fixes])
     expect result.exit_code == 0 and result.stderr == ""
     expect result.stdout == """
       Herd       Fixes  Gaps too long  Gaps too fast  Excluded s  Accepted s  Rate m²/s
@@ -1519,9 +1459,11 @@ test "cells that tie are in a range together, neighbors share no cell, and a bow
     wider_percent: 80,
   }
 
-  fixes = rest("a", 500, 500, 4h) + rest("b", 1500, 1500, 4h) + rest("c", 3500, 500, 2h)
+  fixes = stay("a", "2024-03-01", 4h, 500, 500)
+    + stay("b", "2024-03-01", 4h, 1500, 1500)
+    + stay("c", "2024-03-01", 2h, 3500, 500)
   with_tool(() => {
-    result = run_map(plan, fixes)
+    result = run_map(plan, [fixes])
     expect result.exit_code == 0 and result.stderr == ""
     expect result.stdout == """
       Herd       Fixes  Gaps too long  Gaps too fast  Excluded s  Accepted s  Rate m²/s
@@ -1556,8 +1498,8 @@ const with_kudu = PlanFile {
 }
 
 const wet_stays: List<Text> = [
-  stay("z1", "2023-02-01", "2023-02-07", 500, 500),
-  stay("z1", "2023-04-01", "2023-04-03", 1500, 500),
+  stay("z1", "2023-02-01", 6 * day, 500, 500),
+  stay("z1", "2023-04-01", 2 * day, 1500, 500),
 ]
 
 test "use that --fill leaves untracked is in no zone's density" with scenarios {
@@ -1600,7 +1542,7 @@ test "use that --fill leaves untracked is in no zone's density" with scenarios {
 }
 
 test "a species' picture never replaces an input, even for a season with no use" with scenarios {
-  fixes = "herd,time,x,y\n{wet_stays.join("")}"
+  fixes = fixes_file(wet_stays)
   with_tool(() => {
     write_plan(with_kudu)
     write_file("maps/zebra.dry.svg", fixes)
