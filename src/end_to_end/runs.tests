@@ -31,7 +31,3 @@ pub fn saved(name: Str) -> Text { read_file("maps/{name}") else panic("{name} wa
 pub fn printed_zones(result: CommandResult) -> Str {
   result.stdout.split_text("\n\n").get(2) else panic("there's no table of zones")
 }
-
-pub fn refused(message: Str) -> CommandResult {
-  CommandResult { exit_code: 2, stderr: "rangemap: {message}\n" }
-}
