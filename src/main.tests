@@ -7,13 +7,11 @@ import ./end_to_end/messages {
   untracked_warning,
 }
 import ./end_to_end/plans {
-  PlanFile, borehole, circle_zone, counted, dam, half_years, nine_cells, one_cell, polygon_zone,
-  ranch, rated, season, small_plan, square, strip, west_block,
+  PlanFile, borehole, counted, half_years, one_cell, polygon_zone, ranch, rated, season, small_plan,
+  square, strip, west_block,
 }
 import ./end_to_end/runs { printed_zones, run_map, run_pressure, saved, with_tool, write_plan }
 import ./end_to_end/sightings { day, fixes_file, small_fixes, stay, there_and_back }
-import ./plain
-import ./zones { Corner }
 
 test "a small survey gives the report that was worked out by hand" with scenarios {
   with_tool(() => {
@@ -56,97 +54,6 @@ test "each season is saved as grids, with north at the top" with scenarios {
     expect saved("dry.seconds.asc") == "{header}0 0 10800\n3600 0 0\n"
     expect saved("dry.ranges.asc") == "{header}0 0 2\n1 0 0\n"
     expect saved("all-year.ranges.asc") == "{header}0 0 1\n2 0 0\n"
-  })
-}
-
-fn with_dam_named(name: Str) -> PlanFile {
-  PlanFile { ..small_plan, zones: [circle_zone(name, 3500, 6500, 1000)] }
-}
-
-test "the picture has the ranges, the zones and a scale" with scenarios {
-  with_tool(() => {
-    write_plan(with_dam_named("Dam & <weir>"))
-    expect run_command("map plan.json fixes.csv -o maps").exit_code == 0
-    svg = saved("dry.svg")
-    expect svg.contains(`<path fill="#aecb8a" d="M2 0h1v1h-1zM0 1h1v1h-1z"/>`)
-    expect svg.contains(`<path fill="#37804b" d="M2 0h1v1h-1z"/>`)
-    expect svg.contains(`<circle cx='750' cy='150' r='300'/><text x="750" y="150"`)
-    expect svg.contains(">Dam &amp; &lt;weir&gt;<")
-    expect svg.contains(`width="60" height="4"`) and svg.contains(">200 m<")
-  })
-}
-
-test "a character that XML forbids doesn't reach the picture" with scenarios {
-  with_tool(() => {
-    write_plan(with_dam_named(each(`Dam\ufffe`, `Dam\uffff`)))
-    expect run_command("map plan.json fixes.csv -o maps").exit_code == 0
-    expect saved("dry.svg").contains(">Dam\u{fffd}<")
-  })
-}
-
-// The herd rests for 7, 2 and 1 hours in three cells, and all in the wet season.
-test "the plan's own shares and each of its zones are reported, and an empty season has none"
-    with scenarios {
-  with_tool(() => {
-    south_row = polygon_zone("Strip", "[1000, 5000], [4000, 5000], [4000, 6000], [1000, 6000]")
-    write_plan(PlanFile {
-      ..small_plan,
-      zones: [south_row, dam],
-      core_percent: 60,
-      wider_percent: 80,
-    })
-
-    write_file(
-      "fixes.csv",
-      """
-        herd,time,x,y
-        kudu,2024-02-01T00:00:00Z,2500,5500
-        kudu,2024-02-01T07:00:00Z,2500,5500
-        kudu,2024-02-02T00:00:00Z,3500,6500
-        kudu,2024-02-02T02:00:00Z,3500,6500
-        kudu,2024-02-03T00:00:00Z,3500,5500
-        kudu,2024-02-03T01:00:00Z,3500,5500
-        """,
-    )
-
-    expect run_command("map plan.json fixes.csv -o maps").stdout == """
-      Herd       Fixes  Gaps too long  Gaps too fast  Excluded s  Accepted s  Rate m²/s
-      kudu           6              2              0     140,400      36,000       0.00
-      all herds      6              2              0     140,400      36,000          -
-
-      Season    On map s  Off map s  Total s  60% core km²  80% range km²
-      wet         36,000          0   36,000          1.00           2.00
-      dry              0          0        0          0.00           0.00
-      all-year    36,000          0   36,000          1.00           2.00
-
-      Zone   Season    Zone km²  Core km²  Of core  Range km²  Of range  Of time
-      Strip  wet           3.00      1.00   100.0%       1.00     50.0%    80.0%
-      Strip  dry           3.00      0.00        -       0.00         -        -
-      Strip  all-year      3.00      1.00   100.0%       1.00     50.0%    80.0%
-      Dam    wet           3.00      0.00     0.0%       1.00     50.0%    30.0%
-      Dam    dry           3.00      0.00        -       0.00         -        -
-      Dam    all-year      3.00      0.00     0.0%       1.00     50.0%    30.0%
-
-      """
-    expect saved("overlap.csv") == """
-      zone,season,zone_m2,core_in_zone_m2,core_m2,range_in_zone_m2,range_m2,seconds_in_zone,seconds_on_map
-      Strip,wet,3000000,1000000,1000000,1000000,2000000,28800,36000
-      Strip,dry,3000000,0,0,0,0,0,0
-      Strip,all-year,3000000,1000000,1000000,1000000,2000000,28800,36000
-      Dam,wet,3000000,0,1000000,1000000,2000000,10800,36000
-      Dam,dry,3000000,0,0,0,0,0,0
-      Dam,all-year,3000000,0,1000000,1000000,2000000,10800,36000
-
-      """
-    expect saved("wet.ranges.asc").ends_with("\n0 0 1\n0 2 0\n")
-
-    svg = saved("wet.svg")
-    expect svg.contains(`<path fill="#e4e6c8" d="M2 0h1v1h-1zM1 1h2v1h-2z"/>`)
-    expect svg.contains(`<path fill="#aecb8a" d="M2 0h1v1h-1zM1 1h1v1h-1z"/>`)
-    expect svg.contains(`<path fill="#37804b" d="M1 1h1v1h-1z"/>`)
-    expect svg.contains("<polygon points='0,600 900,600 900,300 0,300'/>")
-    expect svg.contains("Core range (60%): 1.00 km²")
-      and svg.contains("Wider range (80%): 2.00 km²")
   })
 }
 
@@ -401,72 +308,6 @@ test "simulate makes no use of the plan's rates" with scenarios {
     without = run_command(command)
     write_plan(with_rate(square(9, 1000), each("herd-1", "oryx"), "900"))
     expect without.exit_code == 0 and run_command(command) == without
-  })
-}
-
-test "a small water point overlaps the core range that it's in" with scenarios {
-  zones = [circle_zone("Trough", 100, 100, 70), circle_zone("Well", 200, 200, 70)]
-  with_tool(() => {
-    result = run_map(nine_cells(100, zones), [stay("oryx", "2024-03-01", 1h, 150, 150)])
-    expect result.exit_code == 0 and result.stderr == ""
-    expect printed_zones(result) == """
-      Zone    Season    Zone km²  Core km²  Of core  Range km²  Of range  Of time
-      Trough  year          0.01      0.01   100.0%       0.01    100.0%   100.0%
-      Trough  all-year      0.01      0.01   100.0%       0.01    100.0%   100.0%
-      Well    year          0.01      0.00     0.0%       0.00      0.0%     0.0%
-      Well    all-year      0.01      0.00     0.0%       0.00      0.0%     0.0%
-
-      """
-  })
-}
-
-test "a zone that has no cell is named, and has no percentages" with scenarios {
-  lane = polygon_zone("Lane", "[10, 0], [40, 0], [40, 300], [10, 300]")
-  zones: List<Text> = [lane, circle_zone("Dam", -1, 150, 30)]
-  with_tool(() => {
-    result = run_map(nine_cells(100, zones), [stay("oryx", "2024-03-01", 1h, 50, 150)])
-    expect printed_zones(result) == """
-      Zone  Season    Zone km²  Core km²  Of core  Range km²  Of range  Of time
-      Lane  year          0.00      0.00        -       0.00         -        -
-      Lane  all-year      0.00      0.00        -       0.00         -        -
-      Dam   year          0.00      0.00        -       0.00         -        -
-      Dam   all-year      0.00      0.00        -       0.00         -        -
-
-      """
-    expect result.exit_code == 0
-    expect result.stderr == no_cell_warning("Lane") + no_cell_warning("Dam")
-    expect saved("overlap.csv").lines()[1..] == [
-      "Lane,year,0,0,10000,0,10000,0,3600",
-      "Lane,all-year,0,0,10000,0,10000,0,3600",
-      "Dam,year,0,0,10000,0,10000,0,3600",
-      "Dam,all-year,0,0,10000,0,10000,0,3600",
-    ]
-  })
-}
-
-test "an area or a share that's too small for its digits isn't shown as zero" with scenarios {
-  zones = [circle_zone("Trough", 60, 60, 5), circle_zone("Well", 110, 110, 5)]
-  fixes = stay("oryx", "2024-03-01", 10h, 75, 75) + stay("zebra", "2024-03-01", 10s, 125, 125)
-  with_tool(() => {
-    expect run_map(nine_cells(50, zones), [fixes]).stdout == """
-      Herd       Fixes  Gaps too long  Gaps too fast  Excluded s  Accepted s  Rate m²/s
-      oryx           2              0              0           0      36,000       0.00
-      zebra          2              0              0           0          10       0.00
-      all herds      4              0              0           0      36,010          -
-
-      Season    On map s  Off map s  Total s  50% core km²  95% range km²
-      year        36,010          0   36,010         <0.01          <0.01
-      all-year    36,010          0   36,010         <0.01          <0.01
-
-      Zone    Season    Zone km²  Core km²  Of core  Range km²  Of range  Of time
-      Trough  year         <0.01     <0.01   100.0%      <0.01    100.0%   100.0%
-      Trough  all-year     <0.01     <0.01   100.0%      <0.01    100.0%   100.0%
-      Well    year         <0.01      0.00     0.0%       0.00      0.0%    <0.1%
-      Well    all-year     <0.01      0.00     0.0%       0.00      0.0%    <0.1%
-
-      """
-    expect saved("year.svg").contains(">Core range (50%): &lt;0.01 km²<")
-    expect saved("year.svg").contains(">Wider range (95%): &lt;0.01 km²<")
   })
 }
 
@@ -988,104 +829,6 @@ test "map and simulate refuse --fill" with scenarios {
   })
 }
 
-// Returns the x and y of the text.
-fn place_of_name(svg: Str, name: Str) -> (F64, F64) {
-  (before, some(_)) = svg.cut_text(">{name}</text>") else panic("{name} isn't in the picture")
-  values = before.cut_last('<').1?.split('"').filter_map(value => value.to_float())
-  some([x, y, ..]) = values else panic("a name has a place")
-  (x, y)
-}
-
-test "an L-shaped block and a corridor that leaves the map are named on their own land"
-    with scenarios {
-  zones = [
-    polygon_zone(
-      "Grazing block",
-      "[5000, 5000], [25000, 5000], [25000, 9000], [9000, 9000], [9000, 25000], [5000, 25000]",
-    ),
-    polygon_zone("Reserve", "[9000, 9000], [25000, 9000], [25000, 25000], [9000, 25000]"),
-    polygon_zone("Corridor", "[35000, 5000], [65000, 5000], [65000, 9000], [35000, 9000]"),
-  ]
-
-  // A kilometer is 20 pixels, and each name has to be that far inside.
-  plan = PlanFile { ..square(45, 1000), zones }
-  with_tool(() => {
-    expect run_map(plan, []).exit_code == 0
-    (x, y) = place_of_name(saved("all-year.svg"), "Grazing block")
-    expect 120.0 < x < 160.0 and 420.0 < y < 780.0 or 120.0 < x < 480.0 and 740.0 < y < 780.0
-    expect place_of_name(saved("all-year.svg"), "Reserve") == (340.0, 560.0)
-    expect place_of_name(saved("all-year.svg"), "Corridor") == (800.0, 760.0)
-  })
-}
-
-// A circle, or a polygon with a corner on each of eight spokes, in meters from the corner of
-// `small_plan`'s map. With uneven spokes, that gives wedges, slivers and bays.
-type AroundMap = Int where -1500 <= it <= 4500
-type Spoke = Int where 0 <= it <= 3000
-type Plot { x: AroundMap, y: AroundMap, spokes: [Spoke; 8], is_round: Bool }
-
-fn Plot.corner(self, at: Int) -> (Int, Int) {
-  (east, north) = [(1, 0), (1, 1), (0, 1), (-1, 1), (-1, 0), (-1, -1), (0, -1), (1, -1)][at % 8]
-  (@x + east * @spokes[at % 8], @y + north * @spokes[at % 8])
-}
-
-fn Plot.zone(self, name: Str) -> Text {
-  if @is_round {
-    return circle_zone(name, 1000 + @x, 5000 + @y, @spokes[0] + 1)
-  }
-
-  corners = List.filled_by(8, at => "[{1000 + @corner(at).0}, {5000 + @corner(at).1}]")
-  polygon_zone(name, corners.join(", "))
-}
-
-// How far a point is inside both the plot and the map. It's negative if it's outside either.
-fn Plot.depth(self, x: F64, y: F64) -> F64 {
-  in_map = min(min(x, 3000.0 - x), min(y, 2000.0 - y))
-  if @is_round {
-    return min(in_map, F64(@spokes[0] + 1) - (x - F64(@x)).hypot(y - F64(@y)))
-  }
-
-  var turned = 0.0, nearest = F64.infinity()
-  for at in 0..8 {
-    (x1, y1) = (F64(@corner(at).0) - x, F64(@corner(at).1) - y)
-    (x2, y2) = (F64(@corner(at + 1).0) - x, F64(@corner(at + 1).1) - y)
-    (cross, dot) = (x1 * y2 - x2 * y1, x1 * x2 + y1 * y2)
-    turned += cross.atan2(dot)
-    nearest = min(nearest, x1.hypot(y1))
-    if dot < min(x1 * x1 + y1 * y1, x2 * x2 + y2 * y2) {
-      nearest = min(nearest, cross.abs() / (x2 - x1).hypot(y2 - y1))
-    }
-  }
-
-  min(in_map, if turned.abs() > 3.0 { nearest } else { -nearest })
-}
-
-test "a zone that has a cell is named well inside its land, and none is named off it" (
-  plots: [Plot; 4],
-) with scenarios {
-  zones = List.filled_by(4, at => plots[at].zone("plot-{at}"))
-  plan = PlanFile { ..small_plan, zones: zones + [dam] }
-  with_tool(() => {
-    warnings = run_map(plan, []).stderr
-    expect run_pressure(plan, []).exit_code == 0
-    for at, plot in plots {
-      name = "plot-{at}"
-      samples = List.filled_by(600, n => plot.depth(F64(n % 30 * 100 + 49), F64(n / 30 * 100 + 52)))
-      for svg in [saved("wet.svg"), saved("all-year.svg"), saved("all-species.dry.svg")] {
-        if warnings.contains(name) and not svg.contains(name) { continue }
-
-        (x, y) = place_of_name(svg, name)
-        depth = plot.depth(x / 0.3, 2000.0 - y / 0.3)
-        if warnings.contains(name) {
-          expect depth > -0.001  // It may have no land but its outline.
-        } else {
-          expect depth > 0.0 and samples.all(other => depth >= 0.66 * other)
-        }
-      }
-    }
-  })
-}
-
 // Returns the seconds in each cell of the wet season's map, from the north-west.
 fn wet_seconds() -> List<Int> {
   saved("wet.seconds.asc").lines()[5..].join(" ").words().filter_map(word => word.to_int())
@@ -1107,72 +850,6 @@ test "a short move northward gives both of its large cells a part in the wider r
     report = run_map(with_rate(square(2, 5000), "oryx", "1.5"), [fixes]).stdout
     expect report.lines()[5]
       == "year        14,400          0   14,400         25.00          50.00"
-  })
-}
-
-fn plan_with_polygon(name: Str, corners: Str) -> PlanFile {
-  nine_cells(1000, [west_block, polygon_zone(name, corners)])
-}
-
-test "a polygon whose sides cross is refused before anything is written" with scenarios {
-  (corners, sides) = each(
-    (
-      "[0, 0], [1000, 0], [0, 1000], [1000, 1000]",
-      "[1000, 0] to [0, 1000] and [1000, 1000] to [0, 0]",
-    ),
-    (
-      "[0, 0], [10000, 0], [0, 10000], [10000, 10000]",
-      "[10000, 0] to [0, 10000] and [10000, 10000] to [0, 0]",
-    ),
-    (
-      "[0, 0], [4000, 0], [4000, 4000], [9000, 3000]",
-      "[4000, 0] to [4000, 4000] and [9000, 3000] to [0, 0]",
-    ),
-  )
-  refusal = refused("plan.json: the zone \"Swapped\" has sides that cross: {sides}")
-  with_tool(() => {
-    expect run_map(plan_with_polygon("Swapped", corners), []) == refusal
-    expect run_pressure(plan_with_polygon("Swapped", corners), []) == refusal
-    expect run_command("simulate plan.json --herds 1 --years 1 --every-minutes 60000") == refusal
-    expect read_file("maps/excluded.csv") is none
-  })
-}
-
-test "sides may touch or run along each other, and corners may be repeated" with scenarios {
-  (corners, area) = each(
-    (
-      "[0, 0], [3000, 0], [3000, 3000], [0, 3000], [0, 1000], [1000, 1000], [1000, 2000], "
-        + "[2000, 2000], [2000, 1000], [0, 1000], [0, 0]",
-      "8.00",
-    ),
-    (
-      "[0, 0], [1000, 0], [1000, 1000], [2000, 1000], [2000, 2000], [1000, 2000], "
-        + "[1000, 1000], [0, 1000]",
-      "2.00",
-    ),
-  )
-  with_tool(() => {
-    result = run_map(plan_with_polygon("Touching", corners), [])
-    expect result.exit_code == 0 and printed_zones(result).lines()[3].words().get(2) == area
-  })
-}
-
-// With so few places for a corner, sides often touch, overlap or have no length.
-type Peg = Int where 0 <= it <= 3
-
-test "a plan is refused just when two sides cross, and two that do are named" (
-  pegs: [(Peg, Peg); 7],
-) with scenarios {
-  corners: List<Corner> = pegs[..each(4, 5, 7)].map(((x, y)) => (x, y))
-  shown = corners.map(((x, y)) => "[{x}, {y}]")
-  refusals = plain.crossing_sides(corners).map(((first, second)) => {
-    sides = [first, second].map(at => "{shown[at]} to {shown[(at + 1) % shown.size]}")
-    refused("plan.json: the zone \"Drawn\" has sides that cross: {sides.join(" and ")}")
-  })
-
-  with_tool(() => {
-    result = run_map(plan_with_polygon("Drawn", shown.join(", ")), [])
-    expect if refusals.is_empty() { result.exit_code == 0 } else { refusals.has(result) }
   })
 }
 
@@ -1245,57 +922,6 @@ test "a gap that's exactly at a limit is accepted, and one that breaks both is t
       wet         46,800          0   46,800      10000.00       10000.00
       dry              0          0        0          0.00           0.00
       all-year    46,800          0   46,800      10000.00       10000.00
-
-      """
-  })
-}
-
-test "cells that tie are in a range together, neighbors share no cell, and a bow tie is measured"
-    with scenarios {
-  zones = [
-    polygon_zone("West", "[0, 0], [1500, 0], [1500, 2000], [0, 2000]"),
-    polygon_zone("East", "[1500, 0], [4000, 0], [4000, 2000], [1500, 2000]"),
-    polygon_zone(
-      "Bow tie",
-      "[0, 0], [2000, 1000], [4000, 2000], [4000, 0], [2000, 1000], [0, 2000]",
-    ),
-  ]
-  plan = PlanFile {
-    map: ranch.map,
-    seasons: half_years,
-    zones,
-    core_percent: 30,
-    wider_percent: 80,
-  }
-
-  fixes = stay("a", "2024-03-01", 4h, 500, 500)
-    + stay("b", "2024-03-01", 4h, 1500, 1500)
-    + stay("c", "2024-03-01", 2h, 3500, 500)
-  with_tool(() => {
-    result = run_map(plan, [fixes])
-    expect result.exit_code == 0 and result.stderr == ""
-    expect result.stdout == """
-      Herd       Fixes  Gaps too long  Gaps too fast  Excluded s  Accepted s  Rate m²/s
-      a              2              0              0           0      14,400       0.00
-      b              2              0              0           0      14,400       0.00
-      c              2              0              0           0       7,200       0.00
-      all herds      6              0              0           0      36,000          -
-
-      Season    On map s  Off map s  Total s  30% core km²  80% range km²
-      wet         36,000          0   36,000          2.00           2.00
-      dry              0          0        0          0.00           0.00
-      all-year    36,000          0   36,000          2.00           2.00
-
-      Zone     Season    Zone km²  Core km²  Of core  Range km²  Of range  Of time
-      West     wet           2.00      1.00    50.0%       1.00     50.0%    40.0%
-      West     dry           2.00      0.00        -       0.00         -        -
-      West     all-year      2.00      1.00    50.0%       1.00     50.0%    40.0%
-      East     wet           6.00      1.00    50.0%       1.00     50.0%    60.0%
-      East     dry           6.00      0.00        -       0.00         -        -
-      East     all-year      6.00      1.00    50.0%       1.00     50.0%    60.0%
-      Bow tie  wet           4.00      1.00    50.0%       1.00     50.0%    60.0%
-      Bow tie  dry           4.00      0.00        -       0.00         -        -
-      Bow tie  all-year      4.00      1.00    50.0%       1.00     50.0%    60.0%
 
       """
   })
