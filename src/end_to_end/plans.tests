@@ -127,3 +127,13 @@ pub const strip = PlanFile {
   zones: [polygon_zone("Block", "[0, 0], [1000, 0], [1000, 1000], [0, 1000]")],
   max_gap_minutes: 14_400,
 }
+
+pub const with_bachelors = PlanFile {
+  ..strip,
+  herds: [counted("z1", "zebra", 100), counted("bachelors", "zebra", 300)],
+}
+
+pub const with_kudu = PlanFile {
+  ..strip,
+  herds: [counted("z1", "zebra", 40), counted("z2", "zebra", 60), counted("k1", "kudu", 5)],
+}

@@ -31,3 +31,14 @@ pub const there_and_back = """
   oryx,2024-03-01T01:00:00Z,50600,50000
   oryx,2024-03-01T02:00:00Z,50000,50000
   """
+
+pub const z1_stays: List<Text> = [
+  stay("z1", "2023-01-01", 6 * day, 500, 500),
+  stay("z1", "2023-03-01", 2 * day, 1500, 500),
+  stay("z1", "2023-08-01", 8 * day, 2500, 500),
+]
+
+pub const wet_stays: List<Text> = [
+  stay("z1", "2023-02-01", 6 * day, 500, 500),
+  stay("z1", "2023-04-01", 2 * day, 1500, 500),
+]
