@@ -137,3 +137,7 @@ pub const with_kudu = PlanFile {
   ..strip,
   herds: [counted("z1", "zebra", 40), counted("z2", "zebra", 60), counted("k1", "kudu", 5)],
 }
+
+pub fn with_rate(plan: PlanFile, herd: Str, rate: Str) -> PlanFile {
+  PlanFile { ..plan, herds: [rated(herd, rate)] }
+}
