@@ -60,7 +60,7 @@ fn range_path(grid: Grid, cells: [Int], range: Range) -> Text {
 test "a map with more cells than pixels is drawn in larger blocks" {
   grid = Grid { west: 0, south: 0, cell_meters: 1, columns: 1000, rows: 3 }
   cells = List.filled_by(3000, at => Int(10 <= at % 1000 < 20))
-  expect range_path(grid, cells, Range { least_seconds: 1 }) == "M10 0h10v2h-10zM10 2h10v2h-10z"
+  expect range_path(grid, cells, Range { least_amount: 1 }) == "M10 0h10v2h-10zM10 2h10v2h-10z"
 }
 
 fn View.outline(self, shape: Shape) -> Html {
@@ -124,7 +124,7 @@ pub fn svg(title: Str, map: RangeMap, drawn_zones: [Html], plan: Plan) -> Text {
   page_height = height + F64(heading_height + legend_height)
   core_area = square_kilometers(grid, map.summary.whole.core_cells)
   wider_area = square_kilometers(grid, map.summary.whole.wider_cells)
-  layers = [Range { least_seconds: 1 }, map.ranges.wider, map.ranges.core]
+  layers = [Range { least_amount: 1 }, map.ranges.wider, map.ranges.core]
   paths = parallel.map(layers, range => range_path(grid, cells, range))
   page: Html = """
     <svg xmlns="http://www.w3.org/2000/svg" viewBox="0 0 {page_width} {page_height}"

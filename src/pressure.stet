@@ -160,7 +160,7 @@ fn UseMap.new(
   plan: Plan,
 ) -> UseMap {
   // What's reported adds up to the species' head times the season's length.
-  claim result.pressure.summary.whole.seconds
+  claim result.pressure.summary.whole.amount
       + result.pressure.summary.off_map
       + result.pressure.untracked
     == species.head * result.pressure.season_days * 86_400

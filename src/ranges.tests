@@ -1,6 +1,6 @@
 fn members(cells: [Int], percent: Percent) -> List<Int> {
   range = smallest_range(cells, percent)
-  cells.filter(seconds => range.includes(seconds))
+  cells.filter(amount => range.includes(amount))
 }
 
 test members {
@@ -15,10 +15,10 @@ test "a range is what you get by taking the busiest cells in turn" (
   small: List<u8>,
   percent: Percent,
 ) {
-  cells = small.map(seconds => Int(seconds))
+  cells = small.map(amount => Int(amount))
   var taken = List<Int>()
-  for seconds in cells.sorted().reversed() {
-    if taken.sum() * 100 < cells.sum() * percent or taken.last() == seconds { taken.push(seconds) }
+  for amount in cells.sorted().reversed() {
+    if taken.sum() * 100 < cells.sum() * percent or taken.last() == amount { taken.push(amount) }
   }
 
   expect members(cells, percent).sorted() == taken.reversed()
@@ -26,12 +26,12 @@ test "a range is what you get by taking the busiest cells in turn" (
 
 test "the core is the busier part of the wider range" {
   ranges = find([60, 25, 11, 4], 50, 95)
-  expect (ranges.core.least_seconds, ranges.wider.least_seconds) == (60, 11)
+  expect (ranges.core.least_amount, ranges.wider.least_amount) == (60, 11)
 }
 
 test "a map that's summed in parts gives the same range" {
   cells = List.filled_by(2 * cells_per_thread + 1, at => at % 3)
-  expect smallest_range(cells, 66).least_seconds == 2
-  expect smallest_range(cells, 67).least_seconds == 1
+  expect smallest_range(cells, 66).least_amount == 2
+  expect smallest_range(cells, 67).least_amount == 1
   expect parallel_sum_from(cells, 1) == cells.sum()
 }

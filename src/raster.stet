@@ -3,7 +3,7 @@ import parallel
 import ./ground { Grid }
 import ./ranges { Ranges }
 
-pub fn seconds<E>(grid: Grid, cells: [Int], add: fn([u8]) fails E) {
+pub fn amounts<E>(grid: Grid, cells: [Int], add: fn([u8]) fails E) {
   encode(grid, cells, add, (row, edit out) => {
     for cell in row {
       out.extend_number(cell, 10)
@@ -62,7 +62,7 @@ test "a grid of many bands has every row once, from the north" {
   grid = Grid { west: 0, south: 0, cell_meters: 1, columns: 3000, rows: 3 * bands_at_once + 4 }
   cells = List.filled_by(grid.columns * grid.rows, at => at * at)
   var out = List<u8>()
-  seconds(grid, cells, text => out.extend(text))
+  amounts(grid, cells, text => out.extend(text))
   expected = cells.chunks(grid.columns).map(row => row.map(cell => "{cell}").join(" ")).reversed()
   expect out.ends_with("cellsize 1\n{expected.join("\n")}\n")
 }

@@ -60,9 +60,9 @@ fn season_table(plan: Plan, summaries: [Summary]) -> Text {
   for summary in summaries {
     rows.push([
       summary.season,
-      summary.whole.seconds.with_commas(),
+      summary.whole.amount.with_commas(),
       summary.off_map.with_commas(),
-      (summary.whole.seconds + summary.off_map).with_commas(),
+      (summary.whole.amount + summary.off_map).with_commas(),
       square_kilometers(plan.map, summary.whole.core_cells),
       square_kilometers(plan.map, summary.whole.wider_cells),
     ])
@@ -83,7 +83,7 @@ fn species_table(plan: Plan, pressures: [Pressure]) -> Text {
     rows.push([
       species,
       summary.season,
-      animal_days(summary.whole.seconds),
+      animal_days(summary.whole.amount),
       animal_days(summary.off_map),
       animal_days(untracked),
       square_kilometers(plan.map, summary.whole.core_cells),
@@ -119,7 +119,7 @@ fn zone_row(name: Str, inside: Tally, summary: Summary, grid: Grid) -> List<Text
     share(inside, summary.whole, tally => tally.core_cells),
     square_kilometers(grid, inside.wider_cells),
     share(inside, summary.whole, tally => tally.wider_cells),
-    share(inside, summary.whole, tally => tally.seconds),
+    share(inside, summary.whole, tally => tally.amount),
   ]
 }
 
@@ -139,15 +139,15 @@ fn zone_pressure_table(plan: Plan, pressures: [Pressure]) -> Text {
 
 fn pressure_numbers(inside: Tally, pressure: Pressure, grid: Grid) -> List<Text> {
   whole = pressure.summary.whole
-  is_all_untracked = whole.seconds + pressure.summary.off_map == 0
+  is_all_untracked = whole.amount + pressure.summary.off_map == 0
   if inside.cells == 0 or is_all_untracked { return ["-", "-", "-", "-", "-"] }
 
   [
-    animal_days(inside.seconds),
-    density(inside.seconds, pressure.season_days, grid.square_meters(inside.cells)),
+    animal_days(inside.amount),
+    density(inside.amount, pressure.season_days, grid.square_meters(inside.cells)),
     percent(inside.core_cells, whole.core_cells),
     percent(inside.wider_cells, whole.wider_cells),
-    percent(inside.seconds, whole.seconds),
+    percent(inside.amount, whole.amount),
   ]
 }
 
@@ -293,7 +293,7 @@ fn finish_overlap_row(edit out: csv.Writer, inside: Tally, summary: Summary, gri
     out.write_cell("{grid.square_meters(cell_count)}")
   }
 
-  out.write_cell("{inside.seconds}")
-  out.write_cell("{whole.seconds}")
+  out.write_cell("{inside.amount}")
+  out.write_cell("{whole.amount}")
   out.end_row()
 }

@@ -223,7 +223,7 @@ pub type RangeMap {
   pub readonly summary: Summary,
 }
   // What's reported is what's on the map.
-  claim @summary.whole.seconds == @usage.cells.sum() and @summary.off_map == @usage.off_map
+  claim @summary.whole.amount == @usage.cells.sum() and @summary.off_map == @usage.off_map
 
 // `total` is the accepted time, or for a map of use, the animal-seconds that were tracked.
 pub fn RangeMap.new(season: Str, take usage: Usage, total: Int, plan: Plan) -> RangeMap {
@@ -244,13 +244,13 @@ pub fn RangeMap.new(season: Str, take usage: Usage, total: Int, plan: Plan) -> R
   RangeMap { usage, ranges: found, summary }
 }
 
-spec fn RangeMap.has_total(self, seconds: Int) -> Bool {
-  @usage.cells.sum() + @usage.off_map == seconds
+spec fn RangeMap.has_total(self, total: Int) -> Bool {
+  @usage.cells.sum() + @usage.off_map == total
 }
 
 // Painting isn't proved, so every map is checked before anyone can plan by it.
-fn check_total(usage: Usage, accepted_seconds: Int) {
-  if usage.total() != accepted_seconds { panic("a map's total isn't the accepted tracking time") }
+fn check_total(usage: Usage, expected: Int) {
+  if usage.total() != expected { panic("a map's total isn't the accepted tracking time") }
 }
 
 fn map_of_season(season: Season, herds: [Herd], plan: Plan) -> RangeMap {

@@ -77,7 +77,7 @@ test "excluded gaps leave no trace on any map" {
 test "a month that takes several blocks and jobs loses no leg" {
   count = 64 * packed.max_fixes + each(-1, 0, 1)
   maps = maps_of([List.filled_by(count + 1, second => fix(second, 550, 550))])
-  expect maps[0].summary.whole.seconds == count
+  expect maps[0].summary.whole.amount == count
 }
 
 test "the maps that are made are those that were listed" {

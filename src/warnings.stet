@@ -64,8 +64,8 @@ fn off_map(what: Str, summary: Summary) -> Text? {
 
 // Returns the percentage that's off the map, if it's enough to warn of.
 fn large_share_off_map(summary: Summary) -> Text? {
-  claim (result is not none) == (10 * summary.off_map > summary.whole.seconds + summary.off_map)
+  claim (result is not none) == (10 * summary.off_map > summary.whole.amount + summary.off_map)
 
-  total = summary.whole.seconds + summary.off_map
+  total = summary.whole.amount + summary.off_map
   if summary.off_map > total.floor_div(10) { percent(summary.off_map, total) } else { none }
 }

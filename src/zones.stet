@@ -100,21 +100,21 @@ pub fn Shape.spans(self, grid: Grid) -> List<Span> {
   spans
 }
 
-// What some piece of land holds.
+// What some piece of land holds. `amount` is in the same unit as the cells.
 pub type Tally {
   pub readonly cells: Int = 0,
   pub readonly wider_cells: Int = 0,
   pub readonly core_cells: Int = 0,
-  pub readonly seconds: Int = 0,
+  pub readonly amount: Int = 0,
 }
   // No land is reported to have more core range than wider range, or more of that than its area.
   claim 0 <= @core_cells <= @wider_cells <= @cells
 
 simd fn Tally.add(edit self, cells: [Int], ranges: Ranges) {
   @cells += cells.size
-  @wider_cells += cells.count(seconds => ranges.wider.includes(seconds))
-  @core_cells += cells.count(seconds => ranges.core.includes(seconds))
-  @seconds += cells.sum()
+  @wider_cells += cells.count(amount => ranges.wider.includes(amount))
+  @core_cells += cells.count(amount => ranges.core.includes(amount))
+  @amount += cells.sum()
 }
 
 pub fn Tally.of_map(cells: [Int], ranges: Ranges) -> Tally {

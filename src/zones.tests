@@ -66,7 +66,7 @@ test "a zone's tally counts only its own cells" {
   found = ranges.find(cells, 50, 95)
   zone = Zone { name: "East", shape: :polygon([(10, 0), (90, 0), (90, 90), (10, 90)]) }
   expect Tally.of_map(cells, found)
-    == Tally { cells: 6, wider_cells: 4, core_cells: 2, seconds: 100 }
+    == Tally { cells: 6, wider_cells: 4, core_cells: 2, amount: 100 }
   expect Tally.of_zone(zone, grid, cells, found)
-    == Tally { cells: 4, wider_cells: 2, core_cells: 1, seconds: 50 }
+    == Tally { cells: 4, wider_cells: 2, core_cells: 1, amount: 50 }
 }
