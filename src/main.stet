@@ -140,7 +140,7 @@ fn Output.save(self, name: Str, write: fn(fn([u8]) fails io.Error) fails io.Erro
 }
 
 fn Output.save_map(self, files: MapFiles, range_map: RangeMap, drawn_zones: [Html], plan: Plan) {
-  cells = range_map.usage.cells
+  cells = range_map.amounts.cells
   @save(files.amounts, add => raster.amounts(plan.map, cells, add))
   @save(files.ranges, add => raster.classes(plan.map, cells, range_map.ranges, add))
   @save(files.picture, add => add(picture.svg(files.title, range_map, drawn_zones, plan)))

@@ -116,7 +116,7 @@ fn View.scale_bar(self) -> Html {
 }
 
 pub fn svg(title: Str, map: RangeMap, drawn_zones: [Html], plan: Plan) -> Text {
-  (grid, cells) = (plan.map, map.usage.cells[..])
+  (grid, cells) = (plan.map, map.amounts.cells[..])
   view = View(grid)
   width = view.pixels(grid.columns * grid.cell_meters)
   height = view.pixels(grid.rows * grid.cell_meters)

@@ -1,10 +1,10 @@
 // Weighs each herd by its head, and not by how long it was tracked, to map each species' use of the
 // land in animal-seconds.
+import ./amounts { Amounts, is_rounded_share }
 import ./legs { seconds_per_day }
 import ./plan { BadPlan, Head, Plan, Season, all_species, all_year }
 import ./survey { Herd, RangeMap, Summary }
 import ./tracks { Track }
-import ./usage { Usage, is_rounded_share }
 
 const days_per_year = 365
 
@@ -70,17 +70,18 @@ fn members_by_species(plan: Plan, herds: [Herd]) -> Map<Text, List<Member>> {
   listed_members(plan, herds).group_by(member => copy member.species)
 }
 
-// `filled` is how much of `tracked` was filled in.
-type Use { tracked: Usage, untracked: Int, filled: Int = 0 }
+// Some herds' animal-seconds. Those that are placed are on the map or off it, and the untracked
+// ones are nowhere. `filled` is how many of the placed ones were untracked at first.
+type Use { placed: Amounts, untracked: Int, filled: Int = 0 }
 
-spec fn Use.total(self) -> Int { @tracked.exact_total() + @untracked }
+spec fn Use.total(self) -> Int { @placed.exact_total() + @untracked }
 
-fn Use.empty(plan: Plan) -> Use { Use { tracked: Usage.empty(plan.map), untracked: 0 } }
+fn Use.empty(plan: Plan) -> Use { Use { placed: Amounts.empty(plan.map), untracked: 0 } }
 
 fn Use.add(edit self, other: Use) {
   claim @total() == (old self).total() + other.total()
 
-  @tracked.add(other.tracked)
+  @placed.add(other.placed)
   @untracked += other.untracked
   @filled += other.filled
 }
@@ -91,12 +92,12 @@ fn Use.add_herd(edit self, member: Member, season: Season, plan: Plan) {
   claim if member.herd is some(herd) and herd.seconds_in(season) >= plan.min_tracked_days * 86_400 {
     @untracked == old @untracked
   } else {
-    @tracked == old @tracked
+    @placed == old @placed
   }
 
   amount = member.head * season.days() * seconds_per_day
   if member.herd is some(herd) and member.is_tracked(season, plan) {
-    @tracked.add_shares(amount, herd.usage_in(season, plan.map))
+    @placed.add_shares(amount, herd.time_spent_in(season, plan.map))
   } else {
     @untracked += amount
   }
@@ -114,32 +115,32 @@ fn Use.of_herds(members: [Member], season: Season, plan: Plan) -> Use {
 // Sends the untracked use where the tracked use went. If there's none to follow, it stays
 // untracked, since dropping it would lose animals.
 fn Use.fill(edit self) {
-  spec before = old @tracked
+  spec before = old @placed
   spec amount = old @untracked
   claim @total() == (old self).total()
   claim if amount > 0 and before.exact_total() > 0 {
     @untracked == 0
       and @filled == old @filled + amount
       and is_rounded_share(
-        @tracked.off_map - before.off_map,
+        @placed.off_map - before.off_map,
         amount,
         before.off_map,
         before.exact_total(),
       )
       and every at, had in before.cells {
-        is_rounded_share(@tracked.cells[at] - had, amount, had, before.exact_total())
+        is_rounded_share(@placed.cells[at] - had, amount, had, before.exact_total())
       }
   } else {
     self == old self
   }
 
   // No cell's use is lowered, and no animal is put where its species never went.
-  claim @tracked.cells.size == before.cells.size and every at, had in before.cells {
-    if had > 0 { @tracked.cells[at] >= had } else if had == 0 { @tracked.cells[at] == 0 }
+  claim @placed.cells.size == before.cells.size and every at, had in before.cells {
+    if had > 0 { @placed.cells[at] >= had } else if had == 0 { @placed.cells[at] == 0 }
   }
 
-  if @untracked > 0 and @tracked.total() > 0 {
-    @tracked.add_shares(@untracked, @tracked)
+  if @untracked > 0 and @placed.total() > 0 {
+    @placed.add_shares(@untracked, @placed)
     @filled += @untracked
     @untracked = 0
   }
@@ -150,24 +151,25 @@ type Species { name: Str, head: Int }
 // What's reported of one species in one season.
 pub data Pressure { species: Text, season_days: Int, untracked: Int, filled: Int, summary: Summary }
 
-pub data UseMap { range_map: RangeMap, pressure: Pressure }
+// A range map of a species' placed use, with what's reported of it.
+pub data SpeciesRangeMap { range_map: RangeMap, pressure: Pressure }
 
-fn UseMap.new(
+fn SpeciesRangeMap.new(
   species: Species,
   season: Str,
   season_days: Int,
   take use: Use,
   plan: Plan,
-) -> UseMap {
+) -> SpeciesRangeMap {
   // What's reported adds up to the species' head times the season's length.
   claim result.pressure.summary.whole.amount
       + result.pressure.summary.off_map
       + result.pressure.untracked
     == species.head * result.pressure.season_days * 86_400
 
-  Use { tracked, untracked, filled } = take use
+  Use { placed, untracked, filled } = take use
   range_map =
-    RangeMap(season, tracked, species.head * season_days * seconds_per_day - untracked, plan)
+    RangeMap(season, placed, species.head * season_days * seconds_per_day - untracked, plan)
   pressure = Pressure {
     species: species.name,
     season_days,
@@ -176,19 +178,24 @@ fn UseMap.new(
     summary: range_map.summary,
   }
 
-  UseMap { range_map, pressure }
+  SpeciesRangeMap { range_map, pressure }
 }
 
 // `use_in` is given a season's position in the plan.
-fn Species.each_map<E>(self, plan: Plan, handle: fn(UseMap) fails E, use_in: fn(Int) -> Use) {
+fn Species.each_map<E>(
+  self,
+  plan: Plan,
+  handle: fn(SpeciesRangeMap) fails E,
+  use_in: fn(Int) -> Use,
+) {
   var year = Use.empty(plan)
   for at, season in plan.seasons {
     use = use_in(at)
     year.add(use)
-    handle(UseMap(self, season.name, season.days(), use, plan))
+    handle(SpeciesRangeMap(self, season.name, season.days(), use, plan))
   }
 
-  handle(UseMap(self, all_year, days_per_year, year, plan))
+  handle(SpeciesRangeMap(self, all_year, days_per_year, year, plan))
 }
 
 // The species and season of each map that `each_map` will pass on, in order. The fixes make no
@@ -201,7 +208,12 @@ pub fn list_maps(plan: Plan) -> List<(Text, Text)> {
 
 // Passes on each species' maps and then those of their sum. However many herds and species there
 // are, that keeps a map for each season in memory, and three more.
-pub fn each_map<E>(plan: Plan, herds: [Herd], should_fill: Bool, handle: fn(UseMap) fails E) {
+pub fn each_map<E>(
+  plan: Plan,
+  herds: [Herd],
+  should_fill: Bool,
+  handle: fn(SpeciesRangeMap) fails E,
+) {
   var sums = plan.seasons.map(_ => Use.empty(plan))
   for name, members in members_by_species(plan, herds) {
     species = Species { name, head: members.sum(member => member.head) }

@@ -51,17 +51,17 @@ fn survey_of(collars: [Collar]) -> (Plan, List<Track>) {
   (Plan { ..reserve, herds }, tracks)
 }
 
-fn maps_of(collars: [Collar], should_fill: Bool = false) -> List<UseMap> {
+fn maps_of(collars: [Collar], should_fill: Bool = false) -> List<SpeciesRangeMap> {
   (plan, tracks) = survey_of(collars)
   backwards = tracks.reversed()
-  var maps = List<UseMap>()
+  var maps = List<SpeciesRangeMap>()
   each_map(plan, survey.screen_herds(backwards, plan), should_fill, map => maps.push(map))
   maps
 }
 
 // The cells, then the land off the map, and then what's untracked.
-fn parts(map: UseMap) -> List<Int> {
-  map.range_map.usage.cells + [map.range_map.usage.off_map, map.pressure.untracked]
+fn parts(map: SpeciesRangeMap) -> List<Int> {
+  map.range_map.amounts.cells + [map.range_map.amounts.off_map, map.pressure.untracked]
 }
 
 fn sum_of(lists: [List<Int>]) -> List<Int> {
@@ -70,8 +70,8 @@ fn sum_of(lists: [List<Int>]) -> List<Int> {
 
 test "a herd's use follows the time that map gives it, or is all untracked" (collar: Collar) {
   (plan, tracks) = survey_of([collar])
-  var times = List<Usage>()
-  survey.each_map(plan, survey.screen_herds(tracks, plan), map => times.push(map.usage))
+  var times = List<Amounts>()
+  survey.each_map(plan, survey.screen_herds(tracks, plan), map => times.push(map.amounts))
 
   maps = maps_of([collar])
   for season, length in season_seconds {
@@ -113,12 +113,12 @@ test "the maps that are made are those that were listed" (collars: [Collar; 3], 
 fn filled(before: [Int]) -> List<Int> {
   last = before.size - 1
   var use = Use {
-    tracked: Usage { cells: copy before[..last - 1], off_map: before[last - 1] },
+    placed: Amounts { cells: copy before[..last - 1], off_map: before[last - 1] },
     untracked: before[last],
   }
 
   use.fill()
-  use.tracked.cells + [use.tracked.off_map, use.untracked]
+  use.placed.cells + [use.placed.off_map, use.untracked]
 }
 
 test filled {

@@ -2,6 +2,7 @@
 part proofs/survey
 
 import parallel
+import ./amounts { Amounts }
 import ./bridge { Fit, Motion }
 import ./gaps {
   Exclusion, Gap, Instant, Limits, accepted_among, excluded_among, first_time, last_time,
@@ -14,7 +15,6 @@ import ./ranges { Ranges }
 import ./routes { Route, covers }
 import ./tiles
 import ./tracks { Track }
-import ./usage { Usage }
 import ./zones { Tally }
 
 pub type Herd {
@@ -206,51 +206,52 @@ pub fn Herd.seconds_in(self, season: Season) -> Int {
 }
 
 // What the season's map would have if this were the only herd.
-pub fn Herd.usage_in(self, season: Season, grid: Grid) -> Usage {
+pub fn Herd.time_spent_in(self, season: Season, grid: Grid) -> Amounts {
   var routes = List<Route>()
   @add_routes(season, edit routes)
-  usage = tiles.total(grid, routes)
-  check_total(usage, @seconds_in(season))
-  usage
+  amounts = tiles.total(grid, routes)
+  check_total(amounts, @seconds_in(season))
+  amounts
 }
 
 // `zones` is in the plan's order.
 pub data Summary { season: Text, off_map: Int, whole: Tally, zones: List<Tally> }
 
+// A season's amounts, with the ranges that were found in them.
 pub type RangeMap {
-  pub readonly usage: Usage,
+  pub readonly amounts: Amounts,
   pub readonly ranges: Ranges,
   pub readonly summary: Summary,
 }
   // What's reported is what's on the map.
-  claim @summary.whole.amount == @usage.cells.sum() and @summary.off_map == @usage.off_map
+  claim @summary.whole.amount == @amounts.cells.sum() and @summary.off_map == @amounts.off_map
 
-// `total` is the accepted time, or for a map of use, the animal-seconds that were tracked.
-pub fn RangeMap.new(season: Str, take usage: Usage, total: Int, plan: Plan) -> RangeMap {
-  claim result.summary.season == season and result.usage == old usage
+// `total` is the accepted time, or for a map of use, the animal-seconds that were placed.
+pub fn RangeMap.new(season: Str, take amounts: Amounts, total: Int, plan: Plan) -> RangeMap {
+  claim result.summary.season == season and result.amounts == old amounts
   claim result.has_total(total)
-  claim result.ranges.are_smallest_for(result.usage.cells, plan.core_percent, plan.wider_percent)
+  claim result.ranges.are_smallest_for(result.amounts.cells, plan.core_percent, plan.wider_percent)
   claim result.summary.zones.size == plan.zones.size and every at, zone in plan.zones {
-    if zone.is_centered_in(result.ranges.core, plan.map, result.usage.cells) {
+    if zone.is_centered_in(result.ranges.core, plan.map, result.amounts.cells) {
       result.summary.zones[at].core_cells > 0
     }
   }
 
-  check_total(usage, total)
-  found = ranges.find(usage.cells, plan.core_percent, plan.wider_percent)
-  whole = Tally.of_map(usage.cells, found)
-  zones = parallel.map(plan.zones, zone => Tally.of_zone(zone, plan.map, usage.cells, found))
-  summary = Summary { season, off_map: usage.off_map, whole, zones }
-  RangeMap { usage, ranges: found, summary }
+  check_total(amounts, total)
+  found = ranges.find(amounts.cells, plan.core_percent, plan.wider_percent)
+  whole = Tally.of_map(amounts.cells, found)
+  zones = parallel.map(plan.zones, zone => Tally.of_zone(zone, plan.map, amounts.cells, found))
+  summary = Summary { season, off_map: amounts.off_map, whole, zones }
+  RangeMap { amounts, ranges: found, summary }
 }
 
 spec fn RangeMap.has_total(self, total: Int) -> Bool {
-  @usage.cells.sum() + @usage.off_map == total
+  @amounts.cells.sum() + @amounts.off_map == total
 }
 
 // Painting isn't proved, so every map is checked before anyone can plan by it.
-fn check_total(usage: Usage, expected: Int) {
-  if usage.total() != expected { panic("a map's total isn't the accepted tracking time") }
+fn check_total(amounts: Amounts, expected: Int) {
+  if amounts.total() != expected { panic("a map's total isn't the accepted tracking time") }
 }
 
 fn map_of_season(season: Season, herds: [Herd], plan: Plan) -> RangeMap {
@@ -269,11 +270,11 @@ fn map_of_season(season: Season, herds: [Herd], plan: Plan) -> RangeMap {
 
 spec fn all_seconds() -> List<Int> { range_list(gaps.earliest, gaps.latest) }
 
-fn map_of_year(take usage: Usage, herds: [Herd], plan: Plan) -> RangeMap {
+fn map_of_year(take amounts: Amounts, herds: [Herd], plan: Plan) -> RangeMap {
   claim result.summary.season == all_year
   claim result.has_total(herds.sum(herd => herd.accepted_seconds))
 
-  RangeMap(all_year, usage, herds.sum(herd => herd.accepted_seconds), plan)
+  RangeMap(all_year, amounts, herds.sum(herd => herd.accepted_seconds), plan)
 }
 
 // The seasons that `each_map` will pass on, in order.
@@ -281,10 +282,10 @@ pub fn list_maps(plan: Plan) -> List<Text> { plan.seasons.map(season => season.n
 
 // Passes on each season's map and then the whole year's, so that only two are in memory at once.
 pub fn each_map<E>(plan: Plan, herds: [Herd], handle: fn(RangeMap) fails E) {
-  var year = Usage.empty(plan.map)
+  var year = Amounts.empty(plan.map)
   for season in plan.seasons {
     map = map_of_season(season, herds, plan)
-    year.add(map.usage)
+    year.add(map.amounts)
     handle(map)
   }
 

@@ -47,7 +47,7 @@ test "each season's map has exactly that season's accepted time" (herds: [[Sight
     }
   }
 
-  expect maps_of(tracks).map(map => map.usage.cells.sum() + map.usage.off_map)
+  expect maps_of(tracks).map(map => map.amounts.cells.sum() + map.amounts.off_map)
     == [wet, dry, wet + dry]
 }
 
@@ -61,12 +61,12 @@ test "a walk into a new season leaves each half on its own season's map" {
 
   // The season changes at x = 320, and a blur reaches 80 m.
   for at in 0..100 {
-    if at % 10 < 2 { expect maps[0].usage.cells[at] == 0 }
-    if at % 10 > 3 { expect maps[1].usage.cells[at] == 0 }
-    expect maps[2].usage.cells[at] == maps[0].usage.cells[at] + maps[1].usage.cells[at]
+    if at % 10 < 2 { expect maps[0].amounts.cells[at] == 0 }
+    if at % 10 > 3 { expect maps[1].amounts.cells[at] == 0 }
+    expect maps[2].amounts.cells[at] == maps[0].amounts.cells[at] + maps[1].amounts.cells[at]
   }
 
-  expect maps.map(map => map.usage.total()) == [1400, 600, 2000]
+  expect maps.map(map => map.amounts.total()) == [1400, 600, 2000]
 }
 
 test "excluded gaps leave no trace on any map" {
@@ -90,11 +90,11 @@ test "a season with no time has no ranges" {
 
 test "no map is made whose total is a second out" {
   sim.allow_panics(1)
-  usage = Usage { cells: List.filled(100, 3), off_map: 7 }
-  expect RangeMap("wet", usage, 307, reserve).usage == usage
+  amounts = Amounts { cells: List.filled(100, 3), off_map: 7 }
+  expect RangeMap("wet", amounts, 307, reserve).amounts == amounts
   accepted = each(306, 308, 300)
   expect tasks.isolated(
-    () => RangeMap("wet", usage, accepted, reserve).summary.off_map
+    () => RangeMap("wet", amounts, accepted, reserve).summary.off_map
   ) fails tasks.StopReport { .. }
 }
 
@@ -143,7 +143,7 @@ fn check_against_plain(seed: u32, rates: [SquareMetersPerSecond?; 2]) {
   herds = [any_walk(packed.max_fixes + rng.below(40), 40, edit rng), any_walk(30, 250, edit rng)]
   blurs = List.filled_by(2, at => plain_blurs(herds[at], rates[at]))
   (dry, wet) = (blurs.flat_map(both => both.0), blurs.flat_map(both => both.1))
-  expected = [wet, dry].map(season => Usage {
+  expected = [wet, dry].map(season => Amounts {
     cells: plain.cells(reserve.map, season),
     off_map: season.sum(one => one.seconds_off(reserve.map)),
   })
@@ -154,8 +154,8 @@ fn check_against_plain(seed: u32, rates: [SquareMetersPerSecond?; 2]) {
   }
 
   maps = maps_of(herds, Plan { ..reserve, herds: listed, fix_error_meters: 12 })
-  expect maps[0].usage == expected[0] and maps[1].usage == expected[1]
-  expect maps[2].usage.cells
+  expect maps[0].amounts == expected[0] and maps[1].amounts == expected[1]
+  expect maps[2].amounts.cells
     == List.filled_by(100, at => expected[0].cells[at] + expected[1].cells[at])
 }
 
@@ -205,7 +205,7 @@ fn check_against_formula(gap: Gap, grid: Grid, fix_error: Int, rate: SquareMeter
     max_speed_kmh: 1_000_000,
   }
 
-  year = maps_of([[gap.from, gap.to]], plan)[2].usage
+  year = maps_of([[gap.from, gap.to]], plan)[2].amounts
   expected = seconds_by_formula(gap, grid, fix_error, F64(rate.units) / 100.0)
   limit = max(F64(gap.seconds()) / 20.0, 300.0)
   expect year.total() == gap.seconds()

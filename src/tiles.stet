@@ -6,6 +6,7 @@
 // their blurs is painted once, whole. A leg that overflows the margin goes to every large tile that
 // it may touch. Those have no margin, and each paints only its own part.
 import parallel
+import ./amounts { Amounts }
 import ./blur
 import ./bridge { Motion }
 import ./canvas { Canvas, Patch }
@@ -14,7 +15,6 @@ import ./group { Frame }
 import ./legs { Leg }
 import ./queue { Slices }
 import ./routes { NumberedLeg, Route, legs_add_up, legs_fill_their_stretch }
-import ./usage { Usage }
 
 const small_side = 64
 const large_side = group.side
@@ -396,34 +396,34 @@ simd fn add_patch(edit cells: [Int], grid: Grid, patch: Patch) -> Int {
   off_map
 }
 
-type Agenda { jobs: List<Job>, usage: Usage }
+type Agenda { jobs: List<Job>, amounts: Amounts }
 
-pub fn total(grid: Grid, routes: [Route]) -> Usage {
+pub fn total(grid: Grid, routes: [Route]) -> Amounts {
   tiling = Tiling(grid)
   batches = parallel.filled_by(
     routes.size.ceil_div(routes_per_batch),
     at => Batch(tiling, routes, at * routes_per_batch),
   )
 
-  var usage = Usage.empty(grid), lots = List<Lot>()
+  var amounts = Amounts.empty(grid), lots = List<Lot>()
   for batch in take batches {
-    usage.off_map += batch.off_map
+    amounts.off_map += batch.off_map
     lots.append(batch.lots)
   }
 
   finished = parallel.work_through(
-    Agenda { jobs: tiling.jobs(lots), usage },
+    Agenda { jobs: tiling.jobs(lots), amounts },
     at_once: 256,
     next: (edit agenda) => agenda.jobs.pop(),
     run: (take job) => (tiling.is_large(job.tile), job.patches(tiling, routes)),
     finish: (edit agenda, take painted) => {
       (is_large, patches) = painted
       for patch in patches {
-        off_map = add_patch(edit agenda.usage.cells, grid, patch)
-        if not is_large { agenda.usage.off_map += off_map }
+        off_map = add_patch(edit agenda.amounts.cells, grid, patch)
+        if not is_large { agenda.amounts.off_map += off_map }
       }
     },
   )
 
-  finished.usage
+  finished.amounts
 }

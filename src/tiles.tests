@@ -7,7 +7,7 @@ import ./packed { Block }
 import ./plain
 import ./walks
 
-fn total_of(grid: Grid, legs: [Leg], motion: Motion) -> Usage {
+fn total_of(grid: Grid, legs: [Leg], motion: Motion) -> Amounts {
   blocks = legs.map(leg => Block([leg.gap.from, leg.gap.to]))
   routes = List.filled_by(legs.size, at => {
     Route(blocks[at], Stretch { month: 1, start: legs[at].start, end: legs[at].end }, motion)
@@ -17,9 +17,9 @@ fn total_of(grid: Grid, legs: [Leg], motion: Motion) -> Usage {
 }
 
 fn check_against_plain(grid: Grid, legs: [Leg], motion: Motion) {
-  usage = total_of(grid, legs, motion)
-  expect usage.cells == plain.cells(grid, walks.blurs_of(legs, motion, grid))
-  expect usage.total() == legs.sum(leg => leg.seconds())
+  amounts = total_of(grid, legs, motion)
+  expect amounts.cells == plain.cells(grid, walks.blurs_of(legs, motion, grid))
+  expect amounts.total() == legs.sum(leg => leg.seconds())
 }
 
 fn rest(place: Point, start: u32, seconds: u32) -> Leg {
@@ -118,7 +118,7 @@ test "no time is lost from a blur of any size at any place" (
 test "one cell can hold more seconds than fit in 32 bits" {
   grid = Grid { west: 0, south: 0, cell_meters: 100, columns: 1, rows: 1 }
   legs = List.filled(2, rest(Point { x: 50, y: 50 }, 0, 35_000 * 65_535))
-  expect total_of(grid, legs, still(1.0)) == Usage { cells: [70_000 * 65_535], off_map: 0 }
+  expect total_of(grid, legs, still(1.0)) == Amounts { cells: [70_000 * 65_535], off_map: 0 }
 }
 
 type Wandering = Int where 0 <= it <= 20

@@ -1,9 +1,9 @@
 // In both lists, the last item is the land off the map.
 fn shares(amount: Int, seconds: [Int]) -> List<Int> {
   last = seconds.size - 1
-  var usage = Usage { cells: List.filled(last, 0), off_map: 0 }
-  usage.add_shares(amount, Usage { cells: copy seconds[..last], off_map: seconds[last] })
-  usage.cells + [usage.off_map]
+  var amounts = Amounts { cells: List.filled(last, 0), off_map: 0 }
+  amounts.add_shares(amount, Amounts { cells: copy seconds[..last], off_map: seconds[last] })
+  amounts.cells + [amounts.off_map]
 }
 
 test shares {
