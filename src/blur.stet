@@ -9,7 +9,7 @@
 // Each rounding adds a pseudorandom fraction, the dither, which makes it right on average.
 part proofs/blur
 
-import ./ground { Grid, Side, max_side }
+import ./ground { Grid, SideCells, max_side }
 
 // Fractions are in fixed point. A fraction of a blur's seconds fits in 32 bits.
 const fraction_bits = 15
@@ -61,7 +61,7 @@ pub type Bell {
   claim @end == @side or @origin + @stride * @end >= steps << step_bits
 
 // All three are in cells.
-inline fn Bell.new(center: F64, deviation: F64, side: Side) -> Bell {
+inline fn Bell.new(center: F64, deviation: F64, side: SideCells) -> Bell {
   claim result.side == side
 
   stride = nearest((steps_per_deviation * F64(1 << step_bits) / deviation).ceil())

@@ -147,13 +147,13 @@ pub inline fn seed_for(gap: Gap, start: Int) -> u32 {
 }
 
 // What a blur is made from. Its lengths are in meters.
-pub spec data Spot { x: F64, y: F64, deviation: F64, seconds: Int, seed: u32 }
+pub spec data BlurRecipe { x: F64, y: F64, deviation: F64, seconds: Int, seed: u32 }
 
 // The blur that stands for the time from `start` to `end` is where the bridge is midway through it.
-pub spec fn Motion.spot(self, gap: Gap, start: Instant, end: Instant) -> Spot {
+pub spec fn Motion.recipe(self, gap: Gap, start: Instant, end: Instant) -> BlurRecipe {
   progress = F64(start + end - 2 * gap.from.time) / F64(2 * gap.seconds())
   (x, y) = center(gap, progress)
-  Spot {
+  BlurRecipe {
     x,
     y,
     deviation: @deviation(gap, progress),
@@ -171,9 +171,9 @@ pub spec fn slice_start(leg: Leg, count: Int, slice: Int) -> Instant {
   )
 }
 
-pub spec fn Motion.spot_of_slice(self, leg: Leg, grid: Grid, slice: Int) -> Spot {
+pub spec fn Motion.recipe_of_slice(self, leg: Leg, grid: Grid, slice: Int) -> BlurRecipe {
   count = @blur_count(leg, grid)
-  @spot(leg.gap, slice_start(leg, count, slice), slice_start(leg, count, slice + 1))
+  @recipe(leg.gap, slice_start(leg, count, slice), slice_start(leg, count, slice + 1))
 }
 
 // Cuts the leg into nearly equal slices of whole seconds, and adds a blur at the middle of each.
@@ -182,7 +182,7 @@ pub fn Motion.spread(self, leg: Leg, grid: Grid, edit blurs: List<Blur>) {
   claim blurs.size == (old blurs).size + @blur_count(leg, grid)
   claim every at in (old blurs).size..blurs.size { blurs[at].is_for(grid) }
   claim every slice in 0..@blur_count(leg, grid) {
-    Spot { x, y, deviation, seconds, seed } = @spot_of_slice(leg, grid, slice)
+    BlurRecipe { x, y, deviation, seconds, seed } = @recipe_of_slice(leg, grid, slice)
     0 <= seconds <= max_seconds
       and blurs[(old blurs).size + slice] == Blur(grid, x, y, deviation, u32(seconds), seed)
   }
@@ -196,10 +196,10 @@ pub fn Motion.spread(self, leg: Leg, grid: Grid, edit blurs: List<Blur>) {
       == (old blurs).sum(blur => blur.seconds) + start - leg.start
     invariant blurs.size == (old blurs).size + slice
     invariant every done in 0..slice {
-      spot = @spot_of_slice(leg, grid, done)
-      0 <= spot.seconds <= max_seconds
+      recipe = @recipe_of_slice(leg, grid, done)
+      0 <= recipe.seconds <= max_seconds
         and blurs[(old blurs).size + done]
-          == Blur(grid, spot.x, spot.y, spot.deviation, u32(spot.seconds), spot.seed)
+          == Blur(grid, recipe.x, recipe.y, recipe.deviation, u32(recipe.seconds), recipe.seed)
     }
 
     seconds = shortest + Int(slice < longer_count)

@@ -20,15 +20,15 @@ expect Point { x: -1, y: 2 }.distance(Point { x: 2, y: -2 }) == 5.0
 
 pub type CellMeters = Int where 1 <= it <= 100_000
 pub const max_side = 10_000
-pub type Side = Int where 1 <= it <= max_side
+pub type SideCells = Int where 1 <= it <= max_side
 
 // The map's square cells. Columns count from the west, and rows from the south.
 pub data Grid {
   west: Coordinate,
   south: Coordinate,
   cell_meters: CellMeters,
-  columns: Side,
-  rows: Side,
+  columns: SideCells,
+  rows: SideCells,
 }
 
 pub fn Grid.square_meters(self, cell_count: Int) -> Int { cell_count * @cell_meters * @cell_meters }

@@ -1,6 +1,6 @@
 // Makes the same blurs as `Motion.spread`, eight at a time, and holds them until they're painted.
 import ./blur { max_seconds }
-import ./bridge { Motion, Spot, center, seed_for }
+import ./bridge { BlurRecipe, Motion, center, seed_for }
 import ./ground { Grid }
 import ./legs { Leg }
 
@@ -22,8 +22,8 @@ pub spec fn Slices.start_of(self, slice: Int) -> Int {
   @leg.start + slice * @shortest + min(slice, @longer_count)
 }
 
-pub spec fn Slices.spot(self, slice: Int) -> Spot {
-  @motion.spot(
+pub spec fn Slices.recipe(self, slice: Int) -> BlurRecipe {
+  @motion.recipe(
     @leg.gap,
     @start_of(slice).clamp(@leg.start, @leg.end),
     @start_of(slice + 1).clamp(@leg.start, @leg.end),
@@ -41,7 +41,7 @@ pub fn Slices.new(leg: Leg, motion: Motion, grid: Grid) -> Slices {
   // They're the ones that `Motion.spread` makes.
   claim result.end == motion.blur_count(leg, grid)
   claim every slice in 0..result.end {
-    identical(result.spot(slice), motion.spot_of_slice(leg, grid, slice))
+    identical(result.recipe(slice), motion.recipe_of_slice(leg, grid, slice))
   }
 
   (seconds, count) = (u32(leg.seconds()), u32(motion.blur_count(leg, grid)))
@@ -85,10 +85,16 @@ pub type Queue {
 }
   claim every seconds in @seconds { seconds <= max_seconds }
 
-pub spec fn Queue.spot(self, at: Int) -> Spot {
+pub spec fn Queue.recipe(self, at: Int) -> BlurRecipe {
   require 0 <= at < room
 
-  Spot { x: @x[at], y: @y[at], deviation: @deviation[at], seconds: @seconds[at], seed: @seed[at] }
+  BlurRecipe {
+    x: @x[at],
+    y: @y[at],
+    deviation: @deviation[at],
+    seconds: @seconds[at],
+    seed: @seed[at],
+  }
 }
 
 pub spec fn Queue.total(self) -> Int { @seconds[..@count].sum() }
@@ -100,8 +106,8 @@ pub inline fn Queue.add(edit self, slices: Slices, next: u32) -> u32 {
   require @count < capacity, next < slices.end
   claim 1 <= result <= slices.end - next and @count == old @count + result
   claim @total() == old @total() + slices.start_of(next + result) - slices.start_of(next)
-  claim every k in 0..result { identical(@spot(old @count + k), slices.spot(next + k)) }
-  claim every at in 0..old @count { identical(@spot(at), (old self).spot(at)) }
+  claim every k in 0..result { identical(@recipe(old @count + k), slices.recipe(next + k)) }
+  claim every at in 0..old @count { identical(@recipe(at), (old self).recipe(at)) }
 
   (at, gap) = (@count, slices.leg.gap)
   var start = [0; at_once], seconds = [0; at_once], progress = [0.0; at_once]
@@ -145,7 +151,7 @@ inline fn Queue.copy_blur(edit self, from: Int, to: Int) {
 // Removes the first `capacity` blurs.
 pub inline fn Queue.advance(edit self) {
   claim @total() == old @total() - (old @seconds)[..capacity].sum()
-  claim every at in 0..@count { identical(@spot(at), (old self).spot(capacity + at)) }
+  claim every at in 0..@count { identical(@recipe(at), (old self).recipe(capacity + at)) }
 
   for k in 0..at_once { @copy_blur(capacity + k, k) }
   @count -= capacity
@@ -155,7 +161,7 @@ pub inline fn Queue.advance(edit self) {
 pub fn Queue.close(edit self) -> Int {
   claim result == old @count and @count == 0
   claim every end in result..=capacity { @seconds[..end].sum() == old @total() }
-  claim every at in 0..result { identical(@spot(at), (old self).spot(at)) }
+  claim every at in 0..result { identical(@recipe(at), (old self).recipe(at)) }
 
   for at in @count..capacity {
     @copy_blur(0, at)

@@ -32,25 +32,25 @@ pub type Positive = u32 where it >= 1
 
 pub data Settings { herds: Positive, years: Years, every_minutes: Positive, seed: Int }
 
-type Spot { x: F64, y: F64 }
+type Place { x: F64, y: F64 }
 
-fn Spot.scattered(self, deviation: F64, edit rng: Rng) -> Spot {
-  Spot { x: @x + deviation * rng.normal(), y: @y + deviation * rng.normal() }
+fn Place.scattered(self, deviation: F64, edit rng: Rng) -> Place {
+  Place { x: @x + deviation * rng.normal(), y: @y + deviation * rng.normal() }
 }
 
 // A herd walks steadily while it's far from its goal, and slows as it arrives.
-fn Spot.toward(self, goal: Spot, seconds: F64) -> Spot {
+fn Place.toward(self, goal: Place, seconds: F64) -> Place {
   distance = (goal.x - @x).hypot(goal.y - @y)
   part = min(1.0 - (-seconds / settling_time).exp(), walking_speed * seconds / distance)
-  Spot { x: @x + part * (goal.x - @x), y: @y + part * (goal.y - @y) }
+  Place { x: @x + part * (goal.x - @x), y: @y + part * (goal.y - @y) }
 }
 
 // Returns each month's pastures, with January's first.
-fn place_pastures(plan: Plan, edit rng: Rng) -> List<List<Spot>> {
+fn place_pastures(plan: Plan, edit rng: Rng) -> List<List<Place>> {
   grid = plan.map
-  var months = List.filled(12, List<Spot>())
+  var months = List.filled(12, List<Place>())
   for season in plan.seasons {
-    pastures = List.filled_by(pastures_per_season, _ => Spot {
+    pastures = List.filled_by(pastures_per_season, _ => Place {
       x: F64(grid.west) + (0.1 + 0.8 * rng.float()) * F64(grid.columns * grid.cell_meters),
       y: F64(grid.south) + (0.1 + 0.8 * rng.float()) * F64(grid.rows * grid.cell_meters),
     })
@@ -61,7 +61,7 @@ fn place_pastures(plan: Plan, edit rng: Rng) -> List<List<Spot>> {
   months
 }
 
-fn observe(place: Spot, fix_error: F64, edit rng: Rng) -> Point {
+fn observe(place: Place, fix_error: F64, edit rng: Rng) -> Point {
   var seen = place.scattered(fix_error, edit rng)
   if rng.chance(wild_fix_chance) {
     angle = tau * rng.float()
@@ -86,7 +86,7 @@ fn happens_within(seconds: Int, mean_wait: F64, edit rng: Rng) -> Bool {
 fn roam<E>(
   plan: Plan,
   settings: Settings,
-  pastures: [List<Spot>],
+  pastures: [List<Place>],
   edit rng: Rng,
   report: fn(Fix) fails E,
 ) {

@@ -29,25 +29,25 @@ fn rest(place: Point, start: u32, seconds: u32) -> Leg {
 
 fn still(fix_error: F64) -> Motion { Motion { fix_error, variance_rate: 0.0 } }
 
-// A spot's place is in hundredths of the map's size, and may be off it.
+// A halt's place is in hundredths of the map's size, and may be off it.
 type Percent = Int where -20 <= it <= 120
 type Doublings = Int where 0 <= it <= 11
 type Seconds = u16 where it > 0
-type Spot { x: Percent, y: Percent, seconds: Seconds, start: u32 }
-type Side = Int where 1 <= it <= 2 * small_side + 3
+type Halt { x: Percent, y: Percent, seconds: Seconds, start: u32 }
+type SideCells = Int where 1 <= it <= 2 * small_side + 3
 
 test "tiles give what the plain version does" (
-  columns: Side,
-  rows: Side,
+  columns: SideCells,
+  rows: SideCells,
   doublings: Doublings,
-  spots: [Spot; 4],
+  halts: [Halt; 4],
 ) {
   grid = Grid { west: 0, south: 0, cell_meters: 10, columns, rows }
-  legs = spots.map(
-    spot => rest(
-      Point { x: spot.x * columns / 10, y: spot.y * rows / 10 },
-      spot.start,
-      spot.seconds,
+  legs = halts.map(
+    halt => rest(
+      Point { x: halt.x * columns / 10, y: halt.y * rows / 10 },
+      halt.start,
+      halt.seconds,
     )
   )
   check_against_plain(grid, legs, still(F64(1 << doublings)))
