@@ -1,16 +1,11 @@
 import random
-import ./gaps { Fix, Instant }
-import ./ground { Coordinate, Point }
 import ./plain
+import ./walks { fix, no_wandering, whole_leg }
 
 const meadow = Grid { west: 0, south: 0, cell_meters: 100, columns: 20, rows: 14 }
 
-fn fix(time: Instant, x: Coordinate, y: Coordinate) -> Fix { Fix { time, place: Point { x, y } } }
-
 fn blurs_of(motion: Motion, gap: Gap) -> List<Blur> {
-  var blurs = List<Blur>()
-  motion.spread(Leg { gap, start: gap.from.time, end: gap.to.time }, meadow, edit blurs)
-  blurs
+  walks.blurs_of([whole_leg(gap)], motion, meadow)
 }
 
 test "a bridge is as narrow as a fix at its ends, and widest midway" (seconds: u16, rate: u8) {
@@ -54,7 +49,7 @@ test "a bridge that's many cells wide still takes only a few blurs" {
 }
 
 test "a long rest is cut into blurs that aren't too heavy, and a dash into whole seconds" {
-  still = Motion { fix_error: 1.0, variance_rate: 0.0 }
+  still = no_wandering(1.0)
   rest = Gap { from: fix(0, 0, 0), to: fix(131_071, 0, 0) }
   expect blurs_of(still, rest).map(blur => blur.seconds) == [43_691, 43_690, 43_690]
   dash = Gap { from: fix(0, 0, 0), to: fix(3, 9000, 0) }

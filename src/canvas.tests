@@ -1,10 +1,9 @@
 import random
 import ./bridge { Motion }
-import ./gaps { Fix, Gap }
 import ./ground { Grid, Point, max_meters }
 import ./legs { Leg }
 import ./plain
-import ./walks
+import ./walks { no_wandering, rest }
 
 // The frame has to cover the map. Returns the seconds in the whole frame.
 fn check_against_plain(frame: Frame, legs: [Leg], motion: Motion) -> Int {
@@ -47,11 +46,7 @@ test "a blur that spans any number of strips is painted once in each" {
   var rng = random.new(1)
   grid = Grid { west: 0, south: 0, cell_meters: 10, columns: group.side, rows: 2 }
   legs = List.filled_by(4, _ => walks.any_leg(grid, 0, 60_000, edit rng))
-  motion = Motion {
-    fix_error: 10.0 * F64(each(2, 4, 6, 8, 10, 12, 14, 25, 200)),
-    variance_rate: 0.0,
-  }
-
+  motion = no_wandering(10.0 * F64(each(2, 4, 6, 8, 10, 12, 14, 25, 200)))
   _ = check_against_plain(Frame { grid, column: 0, row: -99 }, legs, motion)
 }
 
@@ -61,13 +56,8 @@ test "no cell is lost to wrapping, as the queue fills and the cells are carried 
   (fix_error, seconds) =
     each((1.0, 2044), (25.0, 2000), (26.0, 2045), (120.0, 15_000), (1.0, 65_535))
   place = Point { x: 48, y: 53 }
-  legs = List.filled_by(300, _ => {
-    start = rng.below(1 << 30)
-    end = start + seconds
-    Leg { gap: Gap { from: Fix { time: start, place }, to: Fix { time: end, place } }, start, end }
-  })
-
-  motion = Motion { fix_error, variance_rate: 0.0 }
+  legs = List.filled_by(300, _ => rest(place, rng.below(1 << 30), seconds))
+  motion = no_wandering(fix_error)
   expect check_against_plain(Frame { grid, column: -14, row: -15 }, legs, motion) == 300 * seconds
 }
 
@@ -85,14 +75,8 @@ test "a blur of any size at any place matches the plain version" (
     rows: 4,
   }
 
-  end = Int(seconds) + 1
-  leg = Leg {
-    gap: Gap { from: Fix { time: 0, place }, to: Fix { time: end, place } },
-    start: 0,
-    end,
-  }
-
-  motion = Motion { fix_error: (F64(doublings) / 5.0).exp2(), variance_rate: 0.0 }
+  leg = rest(place, 0, Int(seconds) + 1)
+  motion = no_wandering((F64(doublings) / 5.0).exp2())
   _ = check_against_plain(Frame { grid, column: 0, row: 4 - group.side }, [leg], motion)
 }
 
@@ -104,13 +88,8 @@ test "a patch that's nearly full isn't added to, however a blur is painted" {
   index = canvas.patch_at(0, 0)
   canvas.patches[index].cells.value[0][0] = nearly_full
 
-  (place, end) = (Point { x: 50, y: 50 }, each(100, 65_535))
-  leg = Leg {
-    gap: Gap { from: Fix { time: 0, place }, to: Fix { time: end, place } },
-    start: 0,
-    end,
-  }
-
-  canvas.add([Slices(leg, Motion { fix_error: 1.0, variance_rate: 0.0 }, grid)])
-  expect canvas.finish().map(patch => Int(patch.cells.value[0][0])) == [Int(nearly_full), end]
+  leg = rest(Point { x: 50, y: 50 }, 0, each(100, 65_535))
+  canvas.add([Slices(leg, no_wandering(1.0), grid)])
+  expect canvas.finish().map(patch => Int(patch.cells.value[0][0]))
+    == [Int(nearly_full), leg.seconds()]
 }

@@ -1,8 +1,7 @@
 import ./ground { Coordinate, max_meters }
+import ./walks { fix }
 
 const walking = Limits { max_seconds: 7200, max_meters_per_hour: 5000 }
-
-fn fix(time: Instant, x: Coordinate, y: Coordinate) -> Fix { Fix { time, place: Point { x, y } } }
 
 fn objection_to(seconds: Instant, x: Coordinate, y: Coordinate) -> Reason? {
   walking.objection(Gap { from: fix(0, 0, 0), to: fix(seconds, x, y) })

@@ -1,11 +1,8 @@
 import random
 import ./blur { portion, row_dither }
-import ./bridge { Motion }
-import ./gaps { Fix, Gap }
 import ./ground { Point }
-import ./legs { Leg }
 import ./queue { Slices }
-import ./walks
+import ./walks { no_wandering, rest }
 
 expect List.filled_by(steps, step => cumulative[step + 1] - cumulative[step]).max() == steepest
 
@@ -18,7 +15,7 @@ test "the spans leave out no second, and the shares are each row's own" (
 ) {
   grid = Grid { west: -700, south: 900, cell_meters: 100, columns: side, rows: side }
   frame = Frame { grid, column: 0, row: 0 }
-  motion = Motion { fix_error: F64(1 << doublings) * 1.1, variance_rate: 0.0 }
+  motion = no_wandering(F64(1 << doublings) * 1.1)
   var rng = random.new(seed)
   var waiting = Queue()
   var shares: Shares = [0; (pairs + overrun) * words_per_pair]
@@ -55,13 +52,9 @@ test "the spans leave out no second, and the shares are each row's own" (
 test "no cell gets more than the peak, even if all of a group's blurs are on its middle" {
   grid = Grid { west: 0, south: 0, cell_meters: 100, columns: 1, rows: 1 }
   (place, seconds) = (Point { x: 50, y: 50 }, each(1, 900, 65_535))
-  legs = List.filled_by(lane_count, start => {
-    end = start + seconds
-    Leg { gap: Gap { from: Fix { time: start, place }, to: Fix { time: end, place } }, start, end }
-  })
-
+  legs = List.filled_by(lane_count, start => rest(place, start, seconds))
   for step in 0..200 {
-    motion = Motion { fix_error: F64(1.05).powi(step), variance_rate: 0.0 }
+    motion = no_wandering(F64(1.05).powi(step))
     var waiting = Queue()
     for leg in legs { expect waiting.add(Slices(leg, motion, grid), 0) == 1 }
     peak = Group(waiting, 0, Frame { grid, column: 0, row: 0 }).peak()

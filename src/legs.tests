@@ -1,8 +1,7 @@
-import ./ground { Point }
+import ./walks { fix }
 
 fn resting(start: Instant, end: Instant) -> Gap {
-  place = Point { x: 0, y: 0 }
-  Gap { from: Fix { time: start, place }, to: Fix { time: end, place } }
+  Gap { from: fix(start, 0, 0), to: fix(end, 0, 0) }
 }
 
 fn seconds_by_month(gap: Gap) -> List<Int> {

@@ -2,11 +2,11 @@ import random { Rng }
 import sim
 import tasks
 import ./blur { Blur }
-import ./gaps { Fix, Instant }
-import ./ground { Coordinate, Point }
+import ./gaps { Fix }
 import ./legs { Leg }
 import ./plain
 import ./plan { ListedHerd, SquareMetersPerSecond }
+import ./walks { fix }
 
 const reserve = Plan {
   map: Grid { west: 0, south: 0, cell_meters: 100, columns: 10, rows: 10 },
@@ -17,8 +17,6 @@ const reserve = Plan {
   max_gap_minutes: 60,
   max_speed_kmh: 3.6,
 }
-
-fn fix(time: Instant, x: Coordinate, y: Coordinate) -> Fix { Fix { time, place: Point { x, y } } }
 
 fn maps_of(fixes_by_herd: [List<Fix>], plan: Plan = reserve) -> List<RangeMap> {
   tracks =

@@ -5,7 +5,7 @@ import ./ground { Point }
 import ./legs { Stretch }
 import ./packed { Block }
 import ./plain
-import ./walks
+import ./walks { no_wandering, rest, whole_leg }
 
 fn total_of(grid: Grid, legs: [Leg], motion: Motion) -> Amounts {
   blocks = legs.map(leg => Block([leg.gap.from, leg.gap.to]))
@@ -21,13 +21,6 @@ fn check_against_plain(grid: Grid, legs: [Leg], motion: Motion) {
   expect amounts.cells == plain.cells(grid, walks.blurs_of(legs, motion, grid))
   expect amounts.total() == legs.sum(leg => leg.seconds())
 }
-
-fn rest(place: Point, start: u32, seconds: u32) -> Leg {
-  end = Int(start) + seconds
-  Leg { gap: Gap { from: Fix { time: start, place }, to: Fix { time: end, place } }, start, end }
-}
-
-fn still(fix_error: F64) -> Motion { Motion { fix_error, variance_rate: 0.0 } }
 
 // A halt's place is in hundredths of the map's size, and may be off it.
 type Percent = Int where -20 <= it <= 120
@@ -50,7 +43,7 @@ test "tiles give what the plain version does" (
       halt.seconds,
     )
   )
-  check_against_plain(grid, legs, still(F64(1 << doublings)))
+  check_against_plain(grid, legs, no_wandering(F64(1 << doublings)))
 }
 
 test "long legs give what the plain version does, in small tiles or across large ones" (
@@ -78,13 +71,13 @@ test "a blur where four tiles meet is shared among them exactly" {
     each((small_side, 1.0), (small_side, 10.0), (small_side, 300.0), (large_side, 700.0))
   grid = Grid { west: 0, south: 0, cell_meters: 10, columns: side + 9, rows: side + 2 }
   place = Point { x: side * 10 + each(-41, 0, 3), y: side * 10 + each(-1, 0) }
-  check_against_plain(grid, [rest(place, 0, 65_535)], still(fix_error))
+  check_against_plain(grid, [rest(place, 0, 65_535)], no_wandering(fix_error))
 }
 
 test "a blur that only just fits in the margin, or only just doesn't, loses nothing" {
   grid = Grid { west: 0, south: 0, cell_meters: 10, columns: small_side, rows: 1 }
-  legs = List.filled_by(8, n => rest(Point { x: n % 2 * 639, y: 0 }, u32(n), 65_535))
-  check_against_plain(grid, legs, still(F64(margin * 10 / 4 + each(-6..4))))
+  legs = List.filled_by(8, n => rest(Point { x: n % 2 * 639, y: 0 }, n, 65_535))
+  check_against_plain(grid, legs, no_wandering(F64(margin * 10 / 4 + each(-6..4))))
 }
 
 test "every leg is painted once, however many batches and jobs there are" {
@@ -92,8 +85,8 @@ test "every leg is painted once, however many batches and jobs there are" {
   count = each(0, 1, routes_per_batch, routes_per_batch + 1, 3 * least_legs_per_job - 1)
   check_against_plain(
     grid,
-    List.filled_by(count, n => rest(Point { x: n % 50, y: 9 }, u32(n), u32(n + 1))),
-    still(8.0),
+    List.filled_by(count, n => rest(Point { x: n % 50, y: 9 }, n, n + 1)),
+    no_wandering(8.0),
   )
 }
 
@@ -112,13 +105,13 @@ test "no time is lost from a blur of any size at any place" (
     rows: 4,
   }
 
-  check_against_plain(grid, [rest(at, start, seconds)], still((F64(doublings) / 5.0).exp2()))
+  check_against_plain(grid, [rest(at, start, seconds)], no_wandering((F64(doublings) / 5.0).exp2()))
 }
 
 test "one cell can hold more seconds than fit in 32 bits" {
   grid = Grid { west: 0, south: 0, cell_meters: 100, columns: 1, rows: 1 }
   legs = List.filled(2, rest(Point { x: 50, y: 50 }, 0, 35_000 * 65_535))
-  expect total_of(grid, legs, still(1.0)) == Amounts { cells: [70_000 * 65_535], off_map: 0 }
+  expect total_of(grid, legs, no_wandering(1.0)) == Amounts { cells: [70_000 * 65_535], off_map: 0 }
 }
 
 type Wandering = Int where 0 <= it <= 20
@@ -166,7 +159,7 @@ test "heavy blurs leave their far tails in the large tile that they're approachi
 
   end = 40 * 60_000
   gap = Gap { from: Fix { time: 0, place: ends[0] }, to: Fix { time: end, place: ends[1] } }
-  check_against_plain(grid, [Leg { gap, start: 0, end }], still(240.0))
+  check_against_plain(grid, [whole_leg(gap)], no_wandering(240.0))
 }
 
 test "no blur reaches past its leg's cover" (
@@ -199,7 +192,7 @@ test "no blur reaches past its leg's cover" (
 test "a large leg's time off the map is exact, however close it comes to any edge" {
   (columns, rows) = each((40, 90), (90, 40))
   grid = Grid { west: 0, south: 0, cell_meters: 10, columns, rows }
-  motion = still(each(1.0, 20.0))
+  motion = no_wandering(each(1.0, 20.0))
   for inward in -120..120 by 7 {
     for (x, y) in [
       (inward, 200),
