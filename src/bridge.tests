@@ -22,15 +22,7 @@ test "the blurs put 97% of the time where the bridge's formula does" {
   rate = each(0.0, 0.5, 6.0, 40.0)
   east = each(0, 900)
   gap = Gap { from: fix(0, 530, 610), to: fix(20_000, 530 + east, 780) }
-
-  var expected = List.filled(20 * 14, 0.0)
-  for time in 50..20_000 by 100 {
-    part = F64(time) / 20_000.0
-    deviation = (900.0 + rate * F64(time) * F64(20_000 - time) / 20_000.0).sqrt()
-    across = List.filled_by(20, n => plain.chance(n * 100, 530.0 + F64(east) * part, deviation))
-    up = List.filled_by(14, n => plain.chance(n * 100, 610.0 + 170.0 * part, deviation))
-    for at, edit seconds in expected { seconds += 100.0 * across[at % 20] * up[at / 20] }
-  }
+  expected = plain.seconds_by_formula(gap, meadow, 30, rate)
 
   var misplaced = 0.0
   for at, seconds in plain.cells(

@@ -174,25 +174,6 @@ test "a second fix a few seconds after each doesn't shrink the ranges" {
   expect 0.97 < F64(cells[1]) / F64(cells[0]) < 1.03
 }
 
-// Adds up README.md's formula over a thousand moments of the gap.
-fn seconds_by_formula(gap: Gap, grid: Grid, fix_error: Int, rate: F64) -> List<F64> {
-  (from, to, seconds, cell) = (gap.from.place, gap.to.place, F64(gap.seconds()), grid.cell_meters)
-  var cells = List.filled(grid.columns * grid.rows, 0.0)
-  for moment in 0..1000 {
-    a = (F64(moment) + 0.5) / 1000.0
-    deviation = (F64(fix_error * fix_error) + rate * seconds * a * (1.0 - a)).sqrt()
-    (x, y) = (F64(from.x) + a * F64(to.x - from.x), F64(from.y) + a * F64(to.y - from.y))
-    across =
-      List.filled_by(grid.columns, n => plain.chance(grid.west + n * cell, x, deviation, cell))
-    up = List.filled_by(grid.rows, n => plain.chance(grid.south + n * cell, y, deviation, cell))
-    for at, edit sum in cells {
-      sum += seconds / 1000.0 * across[at % grid.columns] * up[at / grid.columns]
-    }
-  }
-
-  cells
-}
-
 fn check_against_formula(gap: Gap, grid: Grid, fix_error: Int, rate: SquareMetersPerSecond) {
   plan = Plan {
     ..reserve,
@@ -204,7 +185,7 @@ fn check_against_formula(gap: Gap, grid: Grid, fix_error: Int, rate: SquareMeter
   }
 
   year = maps_of([[gap.from, gap.to]], plan)[2].amounts
-  expected = seconds_by_formula(gap, grid, fix_error, F64(rate.units) / 100.0)
+  expected = plain.seconds_by_formula(gap, grid, fix_error, F64(rate.units) / 100.0)
   limit = max(F64(gap.seconds()) / 20.0, 300.0)
   expect year.total() == gap.seconds()
   expect (F64(year.off_map) - (F64(gap.seconds()) - expected.sum())).abs() <= limit
