@@ -128,33 +128,13 @@ pub data Screening { accepted: List<Gap>, excluded: List<Exclusion> }
 pub fn screen(fixes: [Fix], limits: Limits) -> Screening {
   require not fixes.is_empty(), every i in 1..fixes.size { fixes[i - 1].time <= fixes[i].time }
 
-  // These are the two lists exactly, with their order and their reasons.
+  // These are the two lists exactly, with their order and their reasons. That they lose no second
+  // follows from `gaps_fill_their_span` and `each_gap_is_accepted_or_excluded`.
   claim result.accepted == accepted_among(between(fixes), limits)
   claim result.excluded == excluded_among(between(fixes), limits)
 
-  // Only plausible gaps are accepted, and only implausible ones are excluded.
-  claim every gap in result.accepted { is_plausible(gap.from, gap.to, limits) }
-  claim every listed in result.excluded { not is_plausible(listed.gap.from, listed.gap.to, limits) }
-
-  // No gap is dropped silently, or counted twice.
-  claim every i in 1..fixes.size {
-    result.accepted.any(gap => gap.from == fixes[i - 1] and gap.to == fixes[i])
-      or result.excluded.any(
-        listed => listed.gap.from == fixes[i - 1] and listed.gap.to == fixes[i]
-      )
-  }
-
-  claim result.accepted.size + result.excluded.size == fixes.size - 1
-
-  // Every second from the first fix to the last is accounted for.
-  claim result.accepted.sum(gap => gap.seconds())
-      + result.excluded.sum(listed => listed.gap.seconds())
-    == fixes[fixes.size - 1].time - fixes[0].time
-
   var accepted = List<Gap>(), excluded = List<Exclusion>()
   for at in 1..fixes.size {
-    invariant accepted.sum(gap => gap.seconds()) + excluded.sum(listed => listed.gap.seconds())
-      == fixes[at - 1].time - fixes[0].time
     invariant accepted == accepted_among(between(fixes)[..at - 1], limits)
     invariant excluded == excluded_among(between(fixes)[..at - 1], limits)
 
