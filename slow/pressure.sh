@@ -2,15 +2,14 @@
 # Times $PROGRAM's pressure on ten years of 50 herds and on the largest map, and then gives it the
 # most animals. Start it in an empty folder.
 set -e
+. "$(dirname "$0")/../test/helpers.sh"
 
 measure() {
   herds=$1 species=$2 years=$3 cell=$4 columns=$5 rows=$6
   listed=$(for n in $(seq "$herds"); do
     echo "{\"name\": \"herd-$n\", \"species\": \"kind-$((n % species))\", \"head\": 1000000}"
   done | paste -s -d ,)
-  grid="\"cell_meters\": $cell, \"columns\": $columns, \"rows\": $rows"
-  sed "s/\"cell_meters\": 100, .*}/$grid}, \"herds\": [$listed]/" \
-    "$(dirname "$0")/../example/plan.json" > plan.json
+  resized_example "$cell" "$columns" "$rows" "$listed" > plan.json
   "$PROGRAM" simulate plan.json --herds "$herds" --years "$years" > fixes.csv
   env time -f "$herds herds of $species species on $columns by $rows cells: %e s, %M KB" \
     "$PROGRAM" pressure plan.json fixes.csv --out maps > report

@@ -2,9 +2,9 @@
 # Times $PROGRAM on ten years of 50 herds, in order of time, in cells of 50 m. Start it in an empty
 # folder. If $OLD names another build, the two have to write the same bytes.
 set -e
+. "$(dirname "$0")/../test/helpers.sh"
 
-sed 's/"cell_meters": 100, .*}/"cell_meters": 50, "columns": 800, "rows": 600}/' \
-  "$(dirname "$0")/../example/plan.json" > plan.json
+resized_example 50 800 600 > plan.json
 
 for minutes in 60 240; do
   "$PROGRAM" simulate plan.json --herds 50 --years 10 --every-minutes "$minutes" > by-herd.csv

@@ -2,9 +2,9 @@
 # The other tests run vector code a lane at a time. This checks the real instructions against the
 # checksums of maps that were made by the program's first, plainer tiles.
 set -e
+. "$(dirname "$0")/helpers.sh"
 
-sed 's/"cell_meters": 100, .*}/"cell_meters": 50, "columns": 800, "rows": 600}/' \
-  "$(dirname "$0")/../example/plan.json" > plan.json
+resized_example 50 800 600 > plan.json
 
 check() {
   "$PROGRAM" simulate plan.json --herds 5 --years 2 --every-minutes "$1" |

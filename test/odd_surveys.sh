@@ -2,6 +2,7 @@
 # The example's blurs are narrow, light and in small tiles. These surveys take the built program
 # down its other paths, on real vectors and threads. In each, awk adds up the saved map.
 set -e
+. "$(dirname "$0")/helpers.sh"
 
 # Every gap is accepted. Each herd's fixes are scattered over the map and a tenth of it around.
 check() {
@@ -45,9 +46,8 @@ END
     diff -r 1 "$threads"
   done
 
-  on_map=$(awk 'NR > 5 { for (i = 1; i <= NF; i++) sum += $i } END { printf "%.0f", sum }' \
-    1/all-year.seconds.asc)
-  off_map=$(awk '$1 == "all-year" { print $3 }' 1/report | tr -d ,)
+  on_map=$(sum_grid 1/all-year.seconds.asc)
+  off_map=$(year_off_map 1/report)
   actual="$(grep -c '^elephant-' 1/report) herds, $((on_map + off_map)) seconds"
   expected="$herds herds, $((herds * (fixes - 1) * hours * 3600)) seconds"
   echo "$name: expected $expected, and found $actual"

@@ -2,15 +2,11 @@
 # Maps years of hourly fixes on real threads. Every thread count has to give the same bytes,
 # and the saved map has to add up to the accepted time as awk works it out.
 set -e
+. "$(dirname "$0")/helpers.sh"
 
-plan=$(dirname "$0")/../example/plan.json
+plan=$project/example/plan.json
 "$PROGRAM" simulate "$plan" --herds "${HERDS:-5}" --years "${YEARS:-4}" > fixes.csv
-
-for threads in 1 2 3 8; do
-  STET_CORES=8 "$PROGRAM" map "$plan" fixes.csv --out "$threads" --threads "$threads" > report
-  mv report "$threads/"
-  diff -r 1 "$threads"
-done
+same_on_any_threads maps map "$plan" fixes.csv
 
 # The plan allows 12 hours and 15 km/h.
 expected=$(awk -F '[,TZ:]' '
@@ -28,10 +24,9 @@ expected=$(awk -F '[,TZ:]' '
   }
   END { printf "%.0f seconds, %d excluded", accepted, excluded }' fixes.csv)
 
-on_map=$(awk 'NR > 5 { for (i = 1; i <= NF; i++) sum += $i } END { printf "%.0f", sum }' \
-  1/all-year.seconds.asc)
-off_map=$(awk '$1 == "all-year" { print $3 }' 1/report | tr -d ,)
-actual="$((on_map + off_map)) seconds, $(grep -c ',too_' 1/excluded.csv) excluded"
+on_map=$(sum_grid maps/all-year.seconds.asc)
+off_map=$(year_off_map maps/report)
+actual="$((on_map + off_map)) seconds, $(grep -c ',too_' maps/excluded.csv) excluded"
 
 echo "expected $expected, and found $actual"
 [ "$off_map" -gt 0 ]
