@@ -4,8 +4,8 @@
 set -e
 . "$(dirname "$0")/../test/helpers.sh"
 
-HERDS=50 YEARS=10 sh "$project/test/threads.sh"
-FIXES=20000 sh "$project/test/odd_surveys.sh"
+sh "$project/test/threads.sh" 50 10
+sh "$project/test/odd_surveys.sh" 20000
 
 resized_example 4 10000 10000 > plan.json
 "$PROGRAM" simulate plan.json --herds 2 --years 1 | "$PROGRAM" map plan.json - --out largest > report

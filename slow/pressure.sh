@@ -1,6 +1,6 @@
 #!/bin/sh
-# Times $PROGRAM's pressure on ten years of 50 herds and on the largest map, and then gives it the
-# most animals. Start it in an empty folder.
+# Times $PROGRAM's pressure on ten years of 50 herds and on the largest map. Start it in an
+# empty folder.
 set -e
 . "$(dirname "$0")/../test/helpers.sh"
 
@@ -23,4 +23,3 @@ measure() {
 measure 50 5 10 50 800 600
 measure 50 50 10 50 800 600
 measure 2 1 1 4 10000 10000
-MAP_THEM=yes sh "$(dirname "$0")/../test/most_head.sh"

@@ -43,3 +43,21 @@ same_on_any_threads() (
     rm -r latest
   done
 )
+
+# write_crowded_survey HEAD
+# Writes plan.json and fixes.csv, for 292,471 herds of a million with one fix each, and a tracked
+# herd called last. With a HEAD of 208,677 in that, they have the most animals that pressure takes.
+write_crowded_survey() {
+  awk -v head="$1" 'BEGIN {
+    print "{\"map\": {\"west\": 0, \"south\": 0, \"cell_meters\": 1000, \"columns\": 1, \"rows\": 1},"
+    print "\"seasons\": [{\"name\": \"any\", \"months\": [1, 2, 3, 4, 5, 6, 7, 8, 9, 10, 11, 12]}],"
+    print "\"herds\": ["
+    print "herd,time,x,y" > "fixes.csv"
+    for (n = 0; n < 292471; n++) {
+      print "{\"name\": \"" n "\", \"species\": \"gnu\", \"head\": 1000000},"
+      print n ",2024-01-01T00:00:00Z,500,500" > "fixes.csv"
+    }
+    print "{\"name\": \"last\", \"species\": \"gnu\", \"head\": " head "}], \"max_gap_minutes\": 14400}"
+    print "last,2024-01-01T00:00:00Z,500,500\nlast,2024-01-08T00:00:00Z,500,500" > "fixes.csv"
+  }' > plan.json
+}

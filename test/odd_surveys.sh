@@ -1,8 +1,13 @@
 #!/bin/sh
 # The example's blurs are narrow, light and in small tiles. These surveys take the built program
 # down its other paths, on real vectors and threads. In each, awk adds up the saved map.
+#
+# Usage: odd_surveys.sh [FIXES], where FIXES is the length of the first survey. It's short by
+# default, since a long one takes minutes in a build that isn't optimized.
 set -e
 . "$(dirname "$0")/helpers.sh"
+
+many=${1:-600}
 
 # Every gap is accepted. Each herd's fixes are scattered over the map and a tenth of it around.
 check() {
@@ -54,9 +59,6 @@ END
   [ "$on_map" -gt 0 ]
   [ "$actual" = "$expected" ]
 }
-
-# slow/large.sh raises this, which takes minutes in a build that isn't optimized.
-many=${FIXES:-600}
 
 #     name             columns rows cell   error herds fixes hours
 check 'two large tiles'    520   64  100      20     1 $many     1

@@ -1,11 +1,14 @@
 #!/bin/sh
 # Maps years of hourly fixes on real threads. Every thread count has to give the same bytes,
 # and the saved map has to add up to the accepted time as awk works it out.
+#
+# Usage: threads.sh [HERDS YEARS]
 set -e
 . "$(dirname "$0")/helpers.sh"
 
+herds=${1:-5} years=${2:-4}
 plan=$project/example/plan.json
-"$PROGRAM" simulate "$plan" --herds "${HERDS:-5}" --years "${YEARS:-4}" > fixes.csv
+"$PROGRAM" simulate "$plan" --herds "$herds" --years "$years" > fixes.csv
 same_on_any_threads maps map "$plan" fixes.csv
 
 # The plan allows 12 hours and 15 km/h.
