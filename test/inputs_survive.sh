@@ -15,54 +15,62 @@ oryx,2024-01-01T00:00:00Z,50,50
 oryx,2024-01-01T01:00:00Z,250,150
 END
 
-# Each way is the input, its operand, its redirection, and any line that the shell reads first.
-ways='plan:named plan:linked fixes:named fixes:linked'
-for redirection in '<' '<>'; do
-  for input in plan fixes; do
-    ways="$ways $input:/dev/stdin:0$redirection $input:/dev/fd/3:3$redirection"
-  done
-
-  ways="$ways fixes:-:0$redirection fixes:-:0$redirection:Title"
-done
-
-# Runs $command into the folder maps, and hands over the file $1 in the current way.
-map() {
+# run_given FILE COMMAND INPUT OPERAND [REDIRECTION [TITLE]]
+# Runs COMMAND into the folder maps, with FILE as its INPUT, which is the plan or the fixes. OPERAND
+# stands for the file on the command line, or is "named" or "linked". With a TITLE, the shell reads
+# the file's first line before the program starts.
+run_given() (
+  file=$1 command=$2 input=$3 operand=$4 redirection=$5 title=$6
   case $operand in
-    named) given=$1 ;;
-    linked) ln -sf "$1" link && given=link ;;
-    *) given=$operand ;;
+    named) operand=$file ;;
+    linked) ln -sf "$file" link && operand=link ;;
   esac
 
   plan=plan.json fixes=fixes.csv
-  case $input in plan) plan=$given ;; fixes) fixes=$given ;; esac
-  eval '{ [ -z "$title" ] || read -r _; "$PROGRAM" "$command" "$plan" "$fixes" --out maps; }' \
-    "${redirection:+$redirection \"\$1\"}" > report
-}
+  case $input in plan) plan=$operand ;; fixes) fixes=$operand ;; esac
+  [ -z "$redirection" ] || eval "exec $redirection\"\$file\""
+  [ -z "$title" ] || read -r _
+  "$PROGRAM" "$command" "$plan" "$fixes" --out maps > report
+)
+
+# check COMMAND INPUT OPERAND [REDIRECTION [TITLE]]
+# Tries one way of handing over an input, under the name of each file that COMMAND saves.
+check() (
+  expected=expected-$1 input=$2 title=$5
+  { [ -z "$title" ] || echo "$title"; cat "$input".*; } > original
+
+  # An input under any other name may share the folder.
+  rm -rf maps && mkdir maps && cp original maps/input
+  run_given maps/input "$@"
+  cmp original maps/input
+  diff -r -x input "$expected" maps
+
+  for name in $(ls "$expected"); do
+    echo "$*: $name"
+    rm -rf maps && mkdir maps && cp original "maps/$name"
+    status=0
+    run_given "maps/$name" "$@" 2> message || status=$?
+    cmp original "maps/$name"
+    [ "$status: $(cat message)" = "2: rangemap: $name would replace an input" ]
+    [ "$(ls -A maps)" = "$name" ]
+  done
+)
 
 for command in map pressure; do
-  rm -rf expected
-  "$PROGRAM" "$command" plan.json fixes.csv --out expected > report
+  "$PROGRAM" "$command" plan.json fixes.csv --out "expected-$command" > report
 
-  for way in $ways; do
-    IFS=: read -r input operand redirection title <<END
-$way
-END
-    { [ -z "$title" ] || echo "$title"; cat "$input".*; } > original
+  for input in plan fixes; do
+    check "$command" "$input" named
+    check "$command" "$input" linked
+  done
 
-    # An input under any other name may share the folder.
-    rm -rf maps && mkdir maps && cp original maps/input
-    map maps/input
-    cmp original maps/input
-    diff -r -x input expected maps
-
-    for name in $(ls expected); do
-      echo "$way: $name"
-      rm -rf maps && mkdir maps && cp original "maps/$name"
-      status=0
-      map "maps/$name" 2> message || status=$?
-      cmp original "maps/$name"
-      [ "$status: $(cat message)" = "2: rangemap: $name would replace an input" ]
-      [ "$(ls -A maps)" = "$name" ]
+  for arrow in '<' '<>'; do
+    for input in plan fixes; do
+      check "$command" "$input" /dev/stdin "0$arrow"
+      check "$command" "$input" /dev/fd/3 "3$arrow"
     done
+
+    check "$command" fixes - "0$arrow"
+    check "$command" fixes - "0$arrow" Title
   done
 done

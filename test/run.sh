@@ -13,18 +13,3 @@ END
 "$PROGRAM" map "$plan" fixes.csv --out maps/new > report
 grep -Eq '^all-year +3,600 +0 +3,600 ' report
 grep -q ',172800,0,too_long$' maps/new/excluded.csv
-
-# Fixes that come on standard input aren't saved over.
-cp fixes.csv maps/excluded.csv
-status=0
-"$PROGRAM" map "$plan" - --out maps < maps/excluded.csv > report || status=$?
-cmp fixes.csv maps/excluded.csv
-[ "$status" -eq 2 ]
-
-# Nor are they if a title line was read first.
-{ echo Title; cat fixes.csv; } > export.csv
-cp export.csv maps/overlap.csv
-status=0
-{ read -r title; "$PROGRAM" map "$plan" - --out maps; } < maps/overlap.csv > report || status=$?
-cmp export.csv maps/overlap.csv
-[ "$status" -eq 2 ]
