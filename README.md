@@ -1,12 +1,41 @@
 # Grazing Range Maps
 
-`rangemap` estimates where a conservancy's herds spend their time. It spreads the time between each two position fixes over the land by a Brownian bridge, and reports each season's core range, its wider range, and how they overlap proposed grazing areas and water points. It can also say how many animals of each species a zone already feeds.
+`rangemap` helps a conservancy to plan grazing areas and water points, by estimating which land its wildlife uses most. You give it **fixes**, which are the positions that the herds' collars reported, and a **plan**, which describes your map, your seasons and the zones that you propose.
+
+Nobody knows just where a herd was in the **gap** between two fixes. So the program spreads that time over the land between them, most widely midway, by a method called a Brownian bridge. For each season it then finds the **core range**, which is the busiest land that holds half of the time, and the **wider range**, which holds 95% of it. It reports how much of each lies in each zone. It can also say how many animals of each species a zone already feeds.
+
+## A first map
+Run these in the project's folder. They build the program, make up five years of hourly fixes for 12 herds from January 1, 2020, and map them with the plan in [example/plan.json](example/plan.json).
 
     stet build -o tmp/rangemap
     tmp/rangemap simulate example/plan.json --herds 12 --years 5 > tmp/fixes.csv
     tmp/rangemap map example/plan.json tmp/fixes.csv --out tmp/maps
 
-`map` uses every core, unless `--threads N` limits it. It prints tables of herds, seasons and zones, and saves these files. The whole year is mapped too, as the season `all-year`.
+`map` prints three tables, of which these are some rows. The first says how much of each herd's tracking could be used.
+
+    Herd         Fixes  Gaps too long  Gaps too fast  Excluded s     Accepted s  Rate m²/s
+    herd-1      41,833             14             46   2,628,000    155,221,200      28.28
+    all herds  498,486            218            446  46,040,400  1,848,060,000          -
+
+A gap is excluded if it's too long, or if it implies an impossible speed. Here 60 of herd-1's gaps were, which cost 2,628,000 seconds, or about 30 days. The rest of its time was accepted, and is mapped. The rate says how much the herd wanders between fixes, and so how widely its time is spread. It's fitted from the herd's own fixes, unless the plan gives it.
+
+The second table has each season's ranges. A season pools all the herds and all the years, and the whole year is mapped too, as `all-year`.
+
+    Season            On map s  Off map s        Total s  50% core km²  95% range km²
+    long-dry       616,496,244    655,356    617,151,600         58.99         315.30
+    all-year     1,845,244,236  2,815,764  1,848,060,000        140.38         543.49
+
+In the long dry season, the herds spent half of their time on 59 km². The year's total, on the map and off it, is exactly the accepted time in the first table.
+
+The third table compares the zones with those ranges.
+
+    Zone                Season       Zone km²  Core km²  Of core  Range km²  Of range  Of time
+    West grazing block  long-dry       171.55     19.51    33.1%      94.21     29.9%    30.5%
+    East grazing block  long-dry        99.00      0.00     0.0%       0.84      0.3%     0.1%
+
+The west block has 19.51 km² of that season's core range, which is 33.1% of it, and the herds spent 30.5% of their time on the map there. The east block has none of the core, so grazing it in that season would compete far less with these herds. A `-` means that there was nothing to measure. A number that's above zero but would round to it is shown as `<0.01` or `<0.1%`, here and in the pictures' legends.
+
+To see the ranges, open tmp/maps/long-dry.svg in a browser. `map` saves these files:
 
 | File | What it has |
 |-|-|
@@ -16,47 +45,15 @@
 | overlap.csv | Each zone's overlap with each season's ranges, in square meters and seconds |
 | excluded.csv | Each gap that was too long or too fast |
 
-It exits with 2 for bad input, with 3 if the output couldn't be written, and with 141 if it prints to a closed pipe. Files are replaced one at a time, so a run that didn't finish can leave new files beside old ones. Run it again before you use them.
+It uses every core, unless `--threads N` limits it. Warnings go to standard error, and the run still exits with 0. It exits with 2 for bad input, which is refused before anything is written, with 3 if the output couldn't be written, and with 141 if it prints to a closed pipe.
 
-## Grazing pressure
-`map` pools collar time, so a small herd that was tracked for years outweighs a large one that wasn't. `pressure` weighs each herd by its head. It takes `map`'s options, and a plan that gives every herd a `species` and a `head`, like [example/species.json](example/species.json).
-
-    tmp/rangemap simulate example/species.json --herds 4 --years 2 > tmp/four.csv
-    tmp/rangemap pressure example/species.json tmp/four.csv --out tmp/pressure
-
-A herd's **use** in a season is its head times the season's length in a 365-day year. That's divided among the cells and the land off the map in proportion to the herd's time there. A species is the sum of its herds, and `all-species` the sum of the species. Each has its own ranges.
-
-If a herd has under `min_tracked_days` of accepted time in a season, over all years, its use in that season is **untracked**, and the herd is named on standard error. That use is put nowhere, so **untracked use makes densities too low.** Look at the `Untracked` column before you rely on one.
-
-A herd that was counted but never collared can be listed with just its `species` and `head`. It's untracked in every season and has no row in the herd table. `map` ignores it.
-
-It prints tables of herds, species and zones. A zone's `Animals/km²` is its animal-days, divided by the season's days and by the area of its cells. Its numbers are all `-` if it has no cell, or if all of the row's use is untracked.
-
-| File | What it has |
-|-|-|
-| SPECIES.SEASON.use.asc | The animal-seconds in each cell |
-| SPECIES.SEASON.ranges.asc, SPECIES.SEASON.svg | The ranges, in the same form as `map`'s |
-| pressure.csv | Each zone's overlap with those ranges, in square meters and animal-seconds |
-| excluded.csv | The same as `map`'s |
-
-### Filling in untracked use
-With `--fill`, untracked animals are taken to go where the rest of their species went. Here one of the two zebra herds has no collar:
-
-    grep -v '^herd-2,' tmp/four.csv | tmp/rangemap pressure example/species.json - --out tmp/filled --fill
-
-A species' untracked use in a season is divided among the cells and the land off the map, in proportion to its tracked use there, and is added to it. An untracked herd's own few fixes play no part. The ranges, tables and files all come from the filled use, and each herd's warning says `is filled in`.
-
-**Filling assumes that the tracked herds are typical.** If the others graze elsewhere, densities are too high where the collars went, and too low where they didn't. The tables and files don't say how much was filled in, so run without `--fill` to see that.
-
-If no herd of a species is tracked in a season, there's nothing to follow. That use stays under `Untracked`, and the warning still says `is untracked in` for that season.
-
-## Input
-**Fixes** are a CSV file, or `-` for standard input, with rows in any order. Positions are meters in a flat projection such as UTM, and not degrees. Other columns are ignored.
+## Your own fixes and plan
+The fixes are a CSV file, or `-` for standard input. Rows may be in any order, and other columns are ignored. Positions are meters in a flat projection such as UTM, and not degrees. One unreadable row refuses the whole file, and the message gives its line.
 
     herd,time,x,y
     oryx,2024-03-01T06:00:00Z,310250,30480
 
-**The plan** is JSON, like [example/plan.json](example/plan.json). Its lengths are whole meters.
+The plan is a JSON file, and the easiest way to write one is to copy the example. Its lengths are whole meters, and its months are in UTC.
 
 | Setting | Meaning | Default |
 |-|-|-|
@@ -70,58 +67,108 @@ If no herd of a species is tracked in a season, there's nothing to follow. That 
 | `fix_error_meters` | The standard deviation of a fix | 20 |
 | `core_percent`, `wider_percent` | The share of the time on the map that each range holds | 50, 95 |
 
-Time is counted in whole seconds, so choose cells that are large enough to get many of them. Otherwise the ranges are speckled.
+A polygon's corners go in order around it, and the last is joined to the first. Sides may touch or run along each other, and corners may be repeated. The plan is refused if two sides cross, which means that they share just one point and it's an end of neither. The message names the zone and two such sides.
 
-### Rates of wandering
-A herd's rate sets how wide its bridges are, and is the last column of the herd table. It's fitted from the herd's own fixes, which has two limits. Take one herd's year of four-hourly fixes on the example plan, with a rate of 45.15 m²/s and a core range of 62 km²:
-- **A wild fix that's within the speed limit raises the rate.** Moving one fix by 50 km makes that core about 79 km².
-- **Bursts in which the herd hardly moves lower it,** even to 0, if they last five minutes or more. Repeating each fix five minutes later makes the core 29 km².
-
-If a rate looks wrong beside those of similar herds or other years, give it in the plan. In both cases this brings the core back to 61 or 62 km²:
+If a herd's fitted rate looks wrong beside those of similar herds or other years, give it in the plan:
 
     "herds": [{"name": "herd-1", "wander_rate": 45.15}]
 
-The rate is in m²/s, from 0 to 10000, with at most two decimals. It's used in every season, and other herds are still fitted. A bad rate, a name that's listed twice or a rate for a name that no fix has exactly is refused before anything is written. `simulate` makes no use of the list.
+The rate is in m²/s, from 0 to 10000, with at most two decimals. It's used in every season, and other herds are still fitted. A bad rate is refused, and so is a name that's listed twice, or a rate for a name that no fix has.
 
-### Polygons
-A polygon's corners go in order around it, and the last is joined to the first. A plan is refused if two sides of a polygon cross, which means that they share just one point and it's an end of neither. The message names the zone and two such sides, and nothing is written. Sides may touch or run along each other, and corners may be repeated. Checking 50,000 corners takes under a second.
+## How many animals a zone feeds
+`map` counts collar time, and `pressure` counts animals. It takes `map`'s options, and a plan that gives every herd a `species` and a `head`, which is its number of animals, as [example/species.json](example/species.json) does.
 
-### Small zones
-A zone has the cells whose centers are in it, and a circle also has the cell that holds its own center, if that's on the map. So a small water point is measured as one whole cell.
+    tmp/rangemap simulate example/species.json --herds 4 --years 2 > tmp/four.csv
+    tmp/rangemap pressure example/species.json tmp/four.csv --out tmp/pressure
 
-A zone that has no cell, such as a thin lane or one off the map, shows `-` for its percentages and is named on standard error. The run still exits with 0, and the zone keeps its rows in overlap.csv.
+It prints the table of herds, and then these two:
 
-In the tables and the pictures' legends, an area or a percentage that's above zero but would round to it is shown as `<0.01` or `<0.1%`.
+    Species      Season       Animal-days on map  Off map  Untracked  50% core km²  95% range km²
+    zebra        long-dry               140300.0      0.0        0.0         41.08         205.10
 
-### Time off the map
-Ranges and zones' percentages count only what's on the map, so a map that misses the herds misleads. If more than a tenth is off it, standard error says so, after any other warnings. `map` has a line for each such season, and `pressure` for each such species and season, leaving out untracked use. `all-year` and `all-species` get none, and the run still exits with 0.
+    Zone                Species      Season       Animal-days  Animals/km²  Of core  Of range  Of use
+    West grazing block  zebra        long-dry         43622.4         2.08    31.1%     28.3%   31.1%
 
-    rangemap: 20.0% of the time in wet is off the map
-    rangemap: 25.0% of zebra's use in wet is off the map
+A herd's **use** in a season is its head times the season's length in a 365-day year. That's divided among the cells and the land off the map, in proportion to the herd's time there. A species is the sum of its herds, and `all-species` the sum of the species. Each has its own ranges.
 
-Check that the positions are in the map's meters, and that the map is large enough.
+Here 1,150 zebra for 122 days make 140,300 animal-days, of which the west block has 31.1%. Dividing its animal-days by the season's days and by the area of its cells gives an average of 2.08 zebra on each km². A zone's numbers are all `-` if it has no cell, or if none of the row's use was tracked.
+
+| File | What it has |
+|-|-|
+| SPECIES.SEASON.use.asc | The animal-seconds in each cell |
+| SPECIES.SEASON.ranges.asc, SPECIES.SEASON.svg | The ranges, in the same form as `map`'s |
+| pressure.csv | Each zone's overlap with those ranges, in square meters and animal-seconds |
+| excluded.csv | The same as `map`'s |
+
+If a herd has under `min_tracked_days` of accepted time in a season, on the map or off it and over all years, its use in that season is **untracked**. That use is put nowhere, and a warning names the herd. A herd that was counted but never collared can be listed with just its `species` and `head`. It's untracked in every season and has no row in the herd table, and `map` ignores it.
+
+With `--fill`, untracked animals are taken to go where the rest of their species went. Here one of the two zebra herds has no collar:
+
+    grep -v '^herd-2,' tmp/four.csv | tmp/rangemap pressure example/species.json - --out tmp/filled --fill
+
+A species' untracked use in a season is divided among the cells and the land off the map, in proportion to its tracked use there, and is added to it. An untracked herd's own few fixes play no part. The ranges, tables and files all come from the filled use, and each herd's warning says `is filled in`. If no herd of a species is tracked in a season, there's nothing to follow, so that use stays untracked and the warning still says so.
+
+## What can mislead you or cost time
+Unless an item says so, there's no warning. Figures for "one herd" are from `simulate example/plan.json --herds 1 --years 1 --every-minutes 240`, which has a rate of 45.15 m²/s and a core range of 62 km² for the year. Those for zebra are from the example above, in the long dry season.
+
+### The collars
+- **A collar that has fallen off counts as a herd that stands still.** If the one herd's collar lies in one place from October 1, its core shrinks to 22 km², so remove such fixes first.
+- **A collar that writes 0,0 when it has no position counts as a herd that's off the map,** since only the gaps into and out of the zeros are excluded. With herd-1 there every July and August, the west block has 1.31 zebra/km², and without those rows it has 1.83.
+- **A slower collar gives larger ranges,** so don't compare herds or years whose schedules differ. A simulated year with a fix each minute has a core of 48 km², which becomes 52, 58 and 84 km² when it's thinned to every 1, 4 and 12 hours.
+- **The default gap limit can drop half of a twice-daily collar's time,** so raise `max_gap_minutes` a little above its schedule. If the one herd's 12-hourly fixes are each up to a minute late, about 360 of 696 gaps are listed as too long, in place of 29.
+- **`map` gives more weight to a herd that was tracked for longer,** however small it is. Use `pressure` to weigh herds by their head.
+
+### The fitted rate
+Each of these can be mended by giving the rate in the plan. In the first two, that brings the core back to 61 or 62 km².
+- **A wild fix that's within the speed limit raises the rate.** Moving one of the one herd's fixes by 50 km makes its core about 79 km².
+- **Bursts in which the herd hardly moves lower it,** even to 0, if they last five minutes or more. Repeating each fix five minutes later makes the core 29 km².
+- **Too large a `fix_error_meters` can take it to 0,** if most of the time is in fixes that are close together. For a year with a fix each minute through July and every four hours after that, 40 m in place of the true 20 takes the rate from 27.36 to 0, and the core from 52 km² to 40.
+
+### The map and the zones
+- **Ranges and percentages count only what's on the map,** so check that the positions are in the map's meters and that it's large enough. There's a warning only for a season, or in `pressure` a species and season, with more than a tenth off the map, such as `20.0% of the time in wet is off the map`.
+- **Very small cells make the ranges speckled, and shrink the wider one,** because time is counted in whole seconds. The one herd's is 316 km² in cells of 100 m, and 219 km² in cells of 4 m.
+- **Zones are measured in whole cells.** A zone has the cells whose centers are in it, and a circle also has the cell that holds its own center, so a small water point counts as one whole cell.
+- **A thin lane, or a zone that's off the map, may have no cell.** It gets a warning and `-` for its percentages, but keeps its rows of zeros in the saved table.
+
+### Counting animals
+- **Untracked use makes densities too low.** The herds are named in warnings, but look at the `Untracked` column before you rely on a density.
+- **`--fill` assumes that the tracked herds are typical, even if that's a few days of one collar.** With no fixes of herd-1 and only July 1 to 9, 2020 of herd-2, the west block goes from 2.08 zebra/km² to 0.00.
+- **The tables and files don't say how much was filled in.** Only the warnings say that anything was, so run without `--fill` to see how much.
+
+### The files
+- **A cell of use can be too large for 32 bits,** and a GIS may read a grid of whole numbers that way. With cells of 1 km and 8,000 head in herd-1, a cell of zebra.all-year.use.asc has about 3.6 billion.
+- **A run that didn't finish can leave new files beside old ones,** since they're replaced one at a time. Run it again before you use them.
+
+### Time and memory
+- **`pressure` takes minutes for many herds on a fine map,** because it goes over the whole map for each herd in each season. `--fill` adds little to that.
+- **`pressure` keeps up to a map for each season in memory, and three more,** however many herds and species there are. On the largest map, each takes 0.8 GB.
+- **A processor with only AVX2 is slower.** The two loads in cells of 50 m below take `map` two to three times as long.
+
+These times are for four cores with AVX-512, with the example's four seasons and five species.
+
+| Fixes | Cells | `map` | `pressure` |
+|-|-|-|-|
+| 12 herds, hourly for 5 years | 400 by 300, of 100 m | 0.15 s, 15 MB | |
+| 2 herds, each minute for 10 years | The same | 0.9 s, 66 MB | |
+| 50 herds, hourly for 10 years | 800 by 600, of 50 m | 1.7 s, 46 MB | 3 s, 65 MB |
+| 50 herds, every four hours for 10 years | The same | 1.6 s, 30 MB | |
+| 500 herds, hourly for a year | 2,000 by 1,500, of 20 m | 5 s, 94 MB | 1 minute, 200 MB |
+| 50 herds, hourly for a year | 10,000 by 10,000, of 4 m | 27 s, 1.6 GB | 4½ minutes, 5.3 GB |
 
 ## How it works
 1. The file is read in pieces on all cores (src/rows.stet, bare_rows.stet), and each fix is kept in about five bytes (packed.stet, bit_fields.stet).
 2. Gaps are screened (gaps.stet) and cut at the ends of months (legs.stet). A gap's part in one month is a leg, and legs are read back from the packed fixes when they're needed (routes.stet).
-3. Each is sliced into Gaussian blurs along the line between its fixes (bridge.stet). At a fraction `a` of the way through a gap of `T` seconds, the variance is `error² + rate·T·a·(1 − a)`. For any one gap, the seconds in each cell, and those off the map, differ from that formula by no more than a twentieth of the gap, or five minutes if that's more. Each herd's rate comes from the plan, or else is fitted from its own fixes. Running totals are rounded in place of shares, so no second is lost (blur.stet).
+3. Each leg is sliced into Gaussian blurs along the line between its fixes (bridge.stet). At a fraction `a` of the way through a gap of `T` seconds, the variance is `error² + rate·T·a·(1 − a)`. Unlike in Horne's formula, a fix's error doesn't shrink midway, so a bridge is always widest there. For any one gap, the seconds in each cell, and those off the map, differ from that formula by no more than a twentieth of the gap, or five minutes if that's more. Running totals are rounded in place of shares, so no second is lost (blur.stet).
 4. The blurs are sorted into tiles, a gap's at a time. A thread takes a tile, or a part of a crowded one's gaps, and totals it on a canvas of its own (tiles.stet, canvas.stet). That's vector code, which works on 32 blurs at once (queue.stet, group.stet) and gives exactly what blur.stet describes.
 5. The busiest cells make up the ranges (ranges.stet), which are compared with the zones (zones.stet) and drawn with them (picture.stet, labels.stet).
 6. `pressure` paints one herd at a time, adds its shares to its species' map, and drops it. `--fill` then fills in that map, before it's added to the sums (pressure.stet, amounts.stet).
+7. results.stet names each command's files, and gathers its tables (report.stet) and warnings (warnings.stet). main.stet reads the command line, and is the only module that reads or saves a file.
 
-| Fixes | Cells | On four cores | Memory |
-|-|-|-|-|
-| 500,000: 12 herds, hourly for 5 years | 400 by 300, of 100 m | 0.1 s | 16 MB |
-| 10 million: 2 herds, each minute for 10 years | The same | 0.7 s | 67 MB |
-| 4 million: 50 herds, hourly for 10 years | 800 by 600, of 50 m | 1.4 s | 48 MB |
-| 1 million: 50 herds, every four hours for 10 years | The same | 1.2 s | 31 MB |
-| 500,000 | 10,000 by 10,000, of 4 m | 21 s | 1.4 GB |
-
-Those times are with AVX-512. With only AVX2, the two loads in cells of 50 m take about three times as long. slow/time.sh runs those two.
-
-`pressure` takes 3.5 s and 67 MB for the third load, with five species. It goes over the whole map for each herd in each season, so 2,000 herds take half a minute. Its memory is up to a map for each season and three more, however many herds and species there are. With four seasons on the largest map, that came to 4.7 GB. `--fill` adds little to the time or the memory. slow/pressure.sh measures it.
+Each module's tests are beside it. Those in src/end_to_end/ run whole commands, with a file for each topic, and those of reading and saving files are in src/main.tests. `stet prove --thorough` checks the proofs, and `stet test --thorough --scripts` runs the tests and the scripts in test/. The scripts in slow/ try the largest inputs, and time them. Start one in an empty folder, with the built program's path in `PROGRAM`. [NOTES.md](NOTES.md) has the rules that must always hold, and the finer ones that aren't given here.
 
 ## What's proved, and what isn't
+A proved rule holds for every input, and a tested one has only been tried on many. In short, the accounting of time and the choice of the ranges are proved, but which cell each second lands in is only tested.
+
 The proofs follow each second from a herd's fixes as far as the painting, which is the code that adds blurs to cells. They take up again at the finished map. They leave out reading the input and nearly all of writing the results, and say nothing about a run that stops with a panic.
 
 **Proved:**
@@ -158,7 +205,7 @@ The proofs follow each second from a herd's fixes as far as the painting, which 
 - With `--fill`, and only then, each species' map for each season is filled in, whatever the other species do, and the sums are made from those. The warnings name the right herds and seasons, in order.
 - The right seasons and species are warned of as being off the map, in order and with the right percentages.
 - `species`, `head` and `min_tracked_days` make no difference to `map` or `simulate`, and nor does a counted herd with no fix.
-- No output replaces an input, whether that's named, or redirected with `<` or `<>`, even after some of it was read.
-- Reading the input and giving each row to its herd, writing the tables and files, including the list of excluded gaps, and the simulator.
+- No output replaces an input, whether that's named, or redirected with `<` or `<>`, even after some of it was read. That a file was compared with the inputs is also checked as it's saved.
+- The input is read correctly, and each row is given to its herd. The tables and files are written correctly, including the list of excluded gaps. The simulator makes usable fixes.
 
 The scripts in test/ run the built program with the vector instructions of the machine that they're on, and no others.
