@@ -67,7 +67,7 @@ The plan is a JSON file, and the easiest way to write one is to copy the example
 | `fix_error_meters` | The standard deviation of a fix | 20 |
 | `core_percent`, `wider_percent` | The share of the time on the map that each range holds | 50, 95 |
 
-A polygon's corners go in order around it, and the last is joined to the first. Sides may touch or run along each other, and corners may be repeated. The plan is refused if two sides cross, which means that they share just one point and it's an end of neither. The message names the zone and two such sides.
+A polygon's corners go in order around it, and the last is joined to the first. Sides may touch or run along each other, and corners may be repeated. The plan is refused if two sides cross, which means that they share just one point and it's an end of neither. The message names the zone and two such sides. Checking 50,000 corners takes under a second.
 
 If a herd's fitted rate looks wrong beside those of similar herds or other years, give it in the plan:
 
@@ -109,7 +109,7 @@ With `--fill`, untracked animals are taken to go where the rest of their species
 A species' untracked use in a season is divided among the cells and the land off the map, in proportion to its tracked use there, and is added to it. An untracked herd's own few fixes play no part. The ranges, tables and files all come from the filled use, and each herd's warning says `is filled in`. If no herd of a species is tracked in a season, there's nothing to follow, so that use stays untracked and the warning still says so.
 
 ## What can mislead you or cost time
-Unless an item says so, there's no warning. Figures for "one herd" are from `simulate example/plan.json --herds 1 --years 1 --every-minutes 240`, which has a rate of 45.15 m²/s and a core range of 62 km² for the year. Those for zebra are from the example above, in the long dry season.
+Most of these give no warning. Figures for "one herd" are from `simulate example/plan.json --herds 1 --years 1 --every-minutes 240`, which has a rate of 45.15 m²/s and a core range of 62 km² for the year. Those for zebra are from the example above, in the long dry season.
 
 ### The collars
 - **A collar that has fallen off counts as a herd that stands still.** If the one herd's collar lies in one place from October 1, its core shrinks to 22 km², so remove such fixes first.
@@ -127,7 +127,7 @@ Each of these can be mended by giving the rate in the plan. In the first two, th
 ### The map and the zones
 - **Ranges and percentages count only what's on the map,** so check that the positions are in the map's meters and that it's large enough. There's a warning only for a season, or in `pressure` a species and season, with more than a tenth off the map, such as `20.0% of the time in wet is off the map`.
 - **Very small cells make the ranges speckled, and shrink the wider one,** because time is counted in whole seconds. The one herd's is 316 km² in cells of 100 m, and 219 km² in cells of 4 m.
-- **Zones are measured in whole cells.** A zone has the cells whose centers are in it, and a circle also has the cell that holds its own center, so a small water point counts as one whole cell.
+- **Zones are measured in whole cells, and only where they're on the map.** A zone has the cells whose centers are in it, and a circle also has the cell that holds its own center, so a small water point counts as one whole cell.
 - **A thin lane, or a zone that's off the map, may have no cell.** It gets a warning and `-` for its percentages, but keeps its rows of zeros in the saved table.
 
 ### Counting animals
@@ -142,7 +142,7 @@ Each of these can be mended by giving the rate in the plan. In the first two, th
 ### Time and memory
 - **`pressure` takes minutes for many herds on a fine map,** because it goes over the whole map for each herd in each season. `--fill` adds little to that.
 - **`pressure` keeps up to a map for each season in memory, and three more,** however many herds and species there are. On the largest map, each takes 0.8 GB.
-- **A processor with only AVX2 is slower.** The two loads in cells of 50 m below take `map` two to three times as long.
+- **A processor with only AVX2 is slower.** The two loads of 50 herds in cells of 50 m below take `map` two to three times as long.
 
 These times are for four cores with AVX-512, with the example's four seasons and five species.
 
@@ -152,6 +152,7 @@ These times are for four cores with AVX-512, with the example's four seasons and
 | 2 herds, each minute for 10 years | The same | 0.9 s, 66 MB | |
 | 50 herds, hourly for 10 years | 800 by 600, of 50 m | 1.7 s, 46 MB | 3 s, 65 MB |
 | 50 herds, every four hours for 10 years | The same | 1.6 s, 30 MB | |
+| 2,000 herds, every four hours for a year | The same | | 40 s, 70 MB |
 | 500 herds, hourly for a year | 2,000 by 1,500, of 20 m | 5 s, 94 MB | 1 minute, 200 MB |
 | 50 herds, hourly for a year | 10,000 by 10,000, of 4 m | 27 s, 1.6 GB | 4½ minutes, 5.3 GB |
 
@@ -167,7 +168,7 @@ These times are for four cores with AVX-512, with the example's four seasons and
 Each module's tests are beside it. Those in src/end_to_end/ run whole commands, with a file for each topic, and those of reading and saving files are in src/main.tests. `stet prove --thorough` checks the proofs, and `stet test --thorough --scripts` runs the tests and the scripts in test/. The scripts in slow/ try the largest inputs, and time them. Start one in an empty folder, with the built program's path in `PROGRAM`. [NOTES.md](NOTES.md) has the rules that must always hold, and the finer ones that aren't given here.
 
 ## What's proved, and what isn't
-A proved rule holds for every input, and a tested one has only been tried on many. In short, the accounting of time and the choice of the ranges are proved, but which cell each second lands in is only tested.
+A proved rule holds for every input, and a tested one has only been tried on many. In short, it's proved which time is sent to be mapped, and how the ranges are chosen from a map. That a map has all of that time is checked on every run. Which cell each second lands in is only tested.
 
 The proofs follow each second from a herd's fixes as far as the painting, which is the code that adds blurs to cells. They take up again at the finished map. They leave out reading the input and nearly all of writing the results, and say nothing about a run that stops with a panic.
 
